@@ -1,0 +1,135 @@
+// Turns Arabic text into symbols, and works out which letters are missing a vowel.
+
+import unicode
+import ./symbols { Symbol, missing, is_letter, is_sun_letter }
+
+// Why some text isn't a name.
+pub type Unreadable = no_letters | unknown_character(Char) | stray_mark | conflicting_marks
+
+Unreadable is Shown {
+  fn text(self) -> Text {
+    match self {
+      :no_letters => "it has no Arabic letters"
+      :unknown_character(char) =>
+        "U+{Int(char).hex(4).upper_ascii()} isn't an Arabic letter or mark"
+      :stray_mark => "it has a mark with no letter"
+      :conflicting_marks => "a letter has two different vowels"
+    }
+  }
+}
+
+const tatweel = "\u{640}"
+
+// Returns the name's symbols, in which a mark is `missing` only if convention doesn't supply it.
+pub fn read_name(text: Str) -> List<Symbol> fails Unreadable {
+  var name = decode(text)
+  for at in 0..name.size by 2 {
+    name[at + 1] = conventional_mark(offset => symbols.symbol_at(name, at + offset))
+  }
+
+  name
+}
+
+// Returns the symbols as they're written, so every letter with no vowel has the mark `missing`.
+pub fn decode(text: Str) -> List<Symbol> fails Unreadable {
+  // Normalizing is slow, and would change nothing that matters in most names.
+  decode_normalized(text) catch _ { decode_normalized(normalize(text)) }
+}
+
+// Drops invisible characters and tatweel, joins a separate hamza to its seat, and replaces
+// presentation forms.
+fn normalize(text: Str) -> Text {
+  var visible = ""
+  for char in text.chars {
+    if not unicode.is_default_ignorable(char) { visible.push_char(char) }
+  }
+
+  unicode.words(unicode.nfkc(visible).replace(tatweel, "")).join(" ")
+}
+
+fn decode_normalized(text: Str) -> List<Symbol> fails Unreadable {
+  var name = List<Symbol>(), has_letter = false
+  name.reserve(text.size)
+  for word in text.words() {
+    if not name.is_empty() { name.extend([symbols.space, symbols.no_mark]) }
+    for char in word.chars {
+      symbol = symbols.of_char(char) else fail :unknown_character(char)
+      if symbols.is_mark(symbol) {
+        add_mark(edit name, symbol)
+      } else {
+        name.extend([symbol, if is_letter(symbol) { missing } else { symbols.no_mark }])
+        has_letter |= is_letter(symbol)
+      }
+    }
+  }
+
+  if not has_letter { fail :no_letters }
+  name
+}
+
+// Puts a mark on the last letter. Keyboards and normal forms disagree about the order of a letter's
+// marks, so any order will do, and so will a mark that was typed twice.
+fn add_mark(edit name: List<Symbol>, mark: Symbol) fails Unreadable {
+  if name.size < 2 or not is_letter(name[name.size - 2]) { fail :stray_mark }
+
+  last = name.size - 1
+  vowel = name[last]
+  if mark == symbols.shadda {
+    if symbols.symbol_at(name, last - 2) == symbols.shadda { return }
+    name[last] = mark
+    name.extend([name[last - 1], vowel])
+  } else if vowel == missing or vowel == mark {
+    name[last] = mark
+  } else if (min(vowel, mark), max(vowel, mark)) == (symbols.fatha, symbols.dagger_alif) {
+    name[last] = symbols.dagger_alif
+  } else {
+    fail :conflicting_marks
+  }
+}
+
+// Returns a letter's mark, supplying it if even a fully marked text would leave it out. `near(0)`
+// is the letter, `near(1)` is its mark as written, `near(-2)` is the letter before, and so on.
+//
+// This has no branches, so that it also runs in vector lanes.
+pub inline fn conventional_mark(near: fn(Int) -> u8) -> u8 {
+  letter = near(0)
+  next = near(2)
+  starts_word = not is_letter(near(-2))
+
+  // The article is told from a name such as Ilyas or Iltizam by the marks that follow it.
+  is_lam_silent = ((near(3) == symbols.sukun) | (near(3) == missing))
+    & is_sun_letter(near(4))
+    & (near(5) == symbols.shadda)
+  is_lam_spoken = (near(3) == symbols.sukun) & (near(4) >= symbols.first_moon_letter)
+  is_article_alif =
+    (letter == symbols.alif) & starts_word & (next == symbols.lam) & (is_lam_silent | is_lam_spoken)
+  is_article_lam = (letter == symbols.lam)
+    & (near(-2) == symbols.alif)
+    & (not is_letter(near(-4)))
+    & is_sun_letter(next)
+    & (near(3) == symbols.shadda)
+
+  is_long_a = ((letter == symbols.alif) & (not starts_word))
+    | (letter == symbols.alif_madda)
+    | (letter == symbols.alif_maqsura)
+
+  // Waw and ya are consonants if the next letter needs them to have a vowel, as in Ziyad.
+  needs_vowel = (next == symbols.alif)
+    | (next == symbols.alif_maqsura)
+    | (next == symbols.ta_marbuta)
+    | (((next == symbols.waw) | (next == symbols.ya)) & (near(3) == missing))
+  is_long_u_or_i = (not needs_vowel)
+    & (((letter == symbols.waw) & (near(-1) == symbols.damma))
+      | ((letter == symbols.ya) & (near(-1) == symbols.kasra)))
+
+  has_no_vowel = is_article_lam | is_long_a | is_long_u_or_i
+  implied = if is_article_alif {
+    symbols.fatha
+  } else if has_no_vowel {
+    symbols.sukun
+  } else {
+    missing
+  }
+
+  if near(1) == missing { implied } else { near(1) }
+}

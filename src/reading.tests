@@ -1,0 +1,59 @@
+// Lists a name's symbols, with ? for a missing vowel.
+fn describe(text: Str) -> Text {
+  shown = read_name(text).filter(symbol => symbol != symbols.no_mark)
+  shown.map(symbol => if symbol == missing { "?" } else { symbols.name_of(symbol) }).join(" ")
+}
+
+test "a doubled letter appears twice, whichever mark was typed first" {
+  text = each("ر\u{651}\u{64e}", "ر\u{64e}\u{651}", "ر\u{651}\u{64e}\u{651}\u{64e}")
+  expect describe(text) == "ra shadda ra fatha"
+}
+
+test "a dagger alif absorbs a fatha" {
+  expect describe(each("م\u{64e}\u{670}", "م\u{670}\u{64e}", "م\u{670}")) == "mim dagger_alif"
+}
+
+test "long vowels aren't missing anything" {
+  expect describe("نُور") == "nun damma waw sukun ra ?"
+  expect describe("مُنَى") == "mim damma nun fatha alif_maqsura sukun"
+  expect describe("رَامِي") == "ra fatha alif sukun mim kasra ya sukun"
+}
+
+test "a waw or a ya that may be a consonant is missing its vowel" {
+  expect describe("نور") == "nun ? waw ? ra ?"
+  expect describe("زِياد") == "zay kasra ya ? alif sukun dal ?"
+  expect describe("رِيو") == "ra kasra ya ? waw ?"
+}
+
+test "an unmarked alif starts the article only if the marks after it say so" {
+  expect describe("الْحَج") == "alif fatha lam sukun hha fatha jim ?"
+  expect describe("الرَّب") == "alif fatha lam sukun ra shadda ra fatha ba ?"
+  expect describe("اليَاس").starts_with("alif ? lam ?")
+  expect describe("الْتِزَام").starts_with("alif ? lam sukun")
+  expect describe("غَاليَّة").starts_with("ghayn fatha alif sukun lam ?")
+}
+
+test "how a name was typed makes no difference" {
+  typed = each(
+    "  أَبُو \t لَا ",
+    "\u{200f}أَبُو\u{a0}لَا\u{200e}",
+    "أَبُـــو لَا",
+    "أَبُو ـ لَا",
+    "ا\u{64e}\u{654}بُو لَا",
+    "\u{fe83}\u{64e}\u{fe91}\u{64f}\u{feee} \u{fedf}\u{64e}\u{fe8e}",
+  )
+  expect read_name(typed) == read_name("أَبُو لَا")
+}
+
+test "text that isn't a name is refused" {
+  expect read_name(each("", " ", "-", "\u{200f}")) fails :no_letters
+  expect read_name("عَلِيx") fails :unknown_character('x')
+  expect read_name(each("\u{64e}ب", "ب \u{64e}", "ب-\u{651}")) fails :stray_mark
+  expect read_name("ب\u{64e}\u{650}") fails :conflicting_marks
+}
+
+test "letters and marks always take turns" (text: Text) {
+  name = read_name("بَ{text}") catch _ { return }
+  expect name.size % 2 == 0
+  for at, symbol in name { expect symbols.is_mark(symbol) == (at % 2 == 1) }
+}
