@@ -20,6 +20,18 @@ pub data Rule {
   capital: Capital,
 } where size > 0, lead + size <= pattern.size
 
+pub fn Rule.writes(self, owes_capital: Bool) -> Str {
+  if owes_capital { @capitalized } else { @output }
+}
+
+pub fn Rule.owes_capital_after(self, owes_capital: Bool) -> Bool {
+  match @capital {
+    :leaves => owes_capital
+    :takes => false
+    :owes => true
+  }
+}
+
 pub data RuleError { line: Int, problem: Text }
 
 RuleError is Shown {

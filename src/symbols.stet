@@ -90,6 +90,10 @@ pub fn name_of(symbol: Symbol) -> Text {
   listings.first_where(each => each.symbol == symbol)?.name else panic("the symbol has a name")
 }
 
+pub fn char_of(letter: Symbol) -> Char {
+  listings.first_where(each => each.symbol == letter)?.chars.first() else panic("it's a letter")
+}
+
 pub inline fn is_mark(symbol: u8) -> Bool { symbol < start }
 pub inline fn is_letter(symbol: u8) -> Bool { symbol >= first_letter }
 pub inline fn is_sun_letter(symbol: u8) -> Bool { is_letter(symbol) & (symbol < first_moon_letter) }

@@ -1,0 +1,76 @@
+import ./reading { read_name }
+
+const sample: Str = embed "../demo/house.rules"
+
+fn spell_by(style: Str, arabic: Str) -> Text {
+  Speller(rules.parse(style)).spell(read_name(arabic)).text
+}
+
+fn spell(arabic: Str) -> Text { spell_by(sample, arabic) }
+
+test spell {
+  "مُحَمَّد"            => "Muḥammad"
+  "مُحَمَّدٌ"            => "Muḥammad"
+  "عَلِيّ بْن أَبِي طَالِب" => "ʿAlī ibn Abī Ṭālib"
+  "ابن خَلْدُون"       => "Ibn Khaldūn"
+  "عَبْدُ الرَّحْمَٰن"      => "ʿAbd al-Raḥmān"
+  "عَبْد الله"        => "ʿAbd Allāh"
+  "عَبْد اللّٰه"        => "ʿAbd Allāh"
+  "عَمْرو بْن الْعَاص"   => "ʿAmr ibn al-ʿĀṣ"
+  "إبْرَاهِيم الْأَمِين"  => "Ibrāhīm al-Amīn"
+  "الشَّيْخ، حَنَان"     => "al-Shaykh, Ḥanān"
+  "لَيْلَى بَعْلَبَكِّي"     => "Laylá Baʿlabakkī"
+  "عَائِشَة"           => "ʿĀʾishah"
+  "آمِنَة"            => "Āminah"
+  "سُمَيَّة"            => "Sumayyah"
+  "جَان-پُول"         => "Jān-Pūl"
+}
+
+test "the rules behind a spelling are listed in order" {
+  speller = Speller(rules.parse(sample))
+  used = speller.spell(read_name("أَبُو النُّور")).rules.map(number => speller.rules[number].name)
+  expect used.join(" ") == "first-hamza a b long-u article-sun n long-u r case-ending"
+}
+
+test "a missing vowel is flagged, with the letters to mark" {
+  expect spell("حسَن") fails :missing_vowels([Unmarked { letter: 'ح', number: 1 }])
+  expect spell("عَمّ بَكر") fails :missing_vowels([Unmarked { letter: 'ك', number: 4 }])
+  expect spell(each("محمد", "زِياد", "الخَطِيب", "اليَاس", "مُحَمّد")) fails :missing_vowels(_)
+}
+
+const consonants = """
+  b: [ba] -> "b"
+  t: [ta] -> "t"
+
+  """
+
+const silent_vowels = """
+  a: [fatha] -> ""
+  i: [kasra] -> ""
+  u: [damma] -> ""
+
+  """
+
+test "a missing vowel isn't flagged if different rules would write the same thing" {
+  expect spell_by(consonants + silent_vowels, "بتب") == "Btb"
+  expect spell_by(`at: [fatha ta] -> "t"` + "\n" + consonants + silent_vowels, "بتب") == "Btb"
+}
+
+test "a spelling that only one combination of vowels changes is flagged" {
+  style = `odd: kasra ba damma [ta] -> "T"` + "\n" + consonants + silent_vowels
+  expect spell_by(style, "ببت") fails :missing_vowels([_, _, _])
+  expect spell_by(style, "بَبت") == "Bbt"
+}
+
+test "a vowel that would have no rule isn't assumed to be absent" {
+  expect spell_by(consonants, "بتْ") fails :missing_vowels([_])
+}
+
+test "a letter with no rule is flagged, whatever the vowels are" {
+  expect spell_by(consonants + silent_vowels, each("بَجَ", "بج")) fails :no_rule("jim")
+}
+
+test "a long name with no vowels doesn't take exponential time" {
+  style = `far: ta ta ta ta ta ta ta ta ta ta ta ta [ba] -> "B"` + "\n" + consonants + silent_vowels
+  expect spell_by(style, "ت".repeat(200)) == "T" + "t".repeat(199)
+}
