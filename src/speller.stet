@@ -1,7 +1,9 @@
 // Spells one name at a time, and decides exactly whether its missing vowels matter.
 
 import ./flags { Flag, Unmarked }
+import ./reading
 import ./rules { Rule }
+import ./spellings { Builder }
 import ./symbols { Symbol, SymbolSet, missing, possible_vowels }
 
 pub type Speller {
@@ -32,6 +34,21 @@ pub fn may_match(set: SymbolSet, symbol: Symbol) -> Bool {
 // Returns whether the set has some of the vowels that could be missing, but not all of them.
 pub fn tells_vowels_apart(set: SymbolSet) -> Bool {
   may_match(set, missing) and not possible_vowels.all(vowel => symbols.has(set, vowel))
+}
+
+// Records the outcome for one name of a batch.
+pub fn Speller.spell_into(self, edit results: Builder, index: Int, arabic: Str) {
+  name = reading.read_name(arabic) catch why {
+    results.set_flagged(index, :unreadable(why))
+    return
+  }
+
+  spelled = @spell(name) catch flag {
+    results.set_flagged(index, flag)
+    return
+  }
+
+  results.set_by_rules(index, spelled.text, spelled.rules)
 }
 
 // Returns the spelling that the name has however its missing vowels are filled in, with the rules

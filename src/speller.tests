@@ -64,6 +64,7 @@ test "a spelling that only one combination of vowels changes is flagged" {
 
 test "a vowel that would have no rule isn't assumed to be absent" {
   expect spell_by(consonants, "بتْ") fails :missing_vowels([_])
+  expect spell_by(consonants + `a: [fatha] -> ""`, "بتْ") fails :missing_vowels([_])
 }
 
 test "a letter with no rule is flagged, whatever the vowels are" {

@@ -1,0 +1,221 @@
+// The plain version: README.md's words, done the slow way, with none of the package's code.
+// It expects rules and names that are well formed, and tries every choice of missing vowels.
+
+import unicode
+
+pub const fatha = '\u{64e}'
+pub const kasra = '\u{650}'
+pub const damma = '\u{64f}'
+pub const sukun = '\u{652}'
+pub const shadda = '\u{651}'
+
+pub const mark_names = "fatha kasra damma sukun shadda fathatan kasratan dammatan dagger_alif"
+pub const marks = "\u{64e}\u{650}\u{64f}\u{652}\u{651}\u{64b}\u{64d}\u{64c}\u{670}"
+
+pub const letter_names = """
+  hamza alif_madda alif_hamza waw_hamza alif_hamza_below ya_hamza alif ba ta_marbuta ta tha jim hha
+  kha dal dhal ra zay sin shin sad dad tta zza ayn ghayn fa qaf kaf lam mim nun ha waw alif_maqsura
+  ya pe che zhe ve gaf
+  """
+
+pub const letters = "ءآأؤإئابةتثجحخدذرزسشصضطظعغفقكلمنهوىيپچژڤگ"
+const sun = "تثدذرزسشصضطظلن"
+
+// Here a symbol is a character. ^ and $ are outside the name, ? is a missing vowel, and . is the
+// mark of anything that isn't a letter.
+pub data Rule { sets: List<List<Char>>, open: Int, close: Int, output: Text, is_prefix: Bool }
+
+pub type Answer = spelled(Text, List<u32>) | depends_on_vowel | no_rule
+
+fn is_in(chars: Str, char: Char) -> Bool { chars.char_list().has(char) }
+
+pub fn parse(style: Str) -> List<Rule> {
+  var classes = Map<Text, List<Char>>(), rules = List<Rule>()
+  for (names, chars) in [
+    (mark_names, marks),
+    (letter_names, letters),
+    ("start end space hyphen comma", "^$ -,"),
+  ] {
+    for at, name in names.words().list() { classes[name] = [chars.char_list()[at]] }
+  }
+
+  for (name, chars) in [("mark", marks), ("letter", letters), ("sun", sun), ("edge", "^$ -,")] {
+    classes[name] = chars.char_list()
+  }
+
+  for line in style.lines() {
+    if line.is_blank() or line.starts_with("#") { continue }
+    parts = line.split('"').list()
+    spaced =
+      parts[0].replace("[", " [ ").replace("]", " ] ").replace("(", " ( ").replace(")", " ) ")
+    words = spaced.words().list()
+    if words[0] == "class" {
+      classes[words[1]] = members(words[3..], classes)
+      continue
+    }
+
+    var rule = Rule {
+      sets: [],
+      open: 0,
+      close: 0,
+      output: parts[1],
+      is_prefix: parts[2].contains("prefix"),
+    }
+
+    var group: Int? = none
+    for at in 1..words.size - 1 {
+      match words[at] {
+        "[" => rule.open = rule.sets.size
+        "]" => rule.close = rule.sets.size
+        "(" => group = at + 1
+        ")" => rule.sets.push(members(words[group.take() else panic("no (")..at], classes))
+        else => if group is none { rule.sets.push(members([words[at]], classes)) }
+      }
+    }
+
+    rules.push(rule)
+  }
+
+  rules
+}
+
+fn members(words: [Str], classes: Map<Text, List<Char>>) -> List<Char> {
+  if words.find("except") is some(at) {
+    left_out = members(words[at + 1..], classes)
+    return members(words[..at], classes).filter(char => not left_out.has(char))
+  }
+
+  words.flat_map(word => copy (classes.get(word) else word.char_list()))
+}
+
+data Letter { char: Char, vowel: Char = '.', is_doubled: Bool = false }
+
+fn read_name(arabic: Str) -> List<Char> {
+  var word = [Letter { char: '^' }] + List<Letter>()
+  for char in arabic.chars {
+    if char == shadda {
+      word[word.size - 1].is_doubled = true
+    } else if is_in(marks, char) {
+      word[word.size - 1].vowel = char
+    } else {
+      word.push(Letter { char, vowel: if is_in(letters, char) { '?' } else { '.' } })
+    }
+  }
+
+  size = word.size
+  word.extend([Letter { char: '$' }; 2])
+
+  var name = List<Char>()
+  for at in 1..size {
+    if word[at].is_doubled { name.extend([word[at].char, shadda]) }
+    name.extend([word[at].char, vowel_of(word, at)])
+  }
+
+  name
+}
+
+fn vowel_of(word: [Letter], at: Int) -> Char {
+  (before, letter, after) = (word[at - 1], word[at], word[at + 1])
+  if letter.vowel != '?' { return letter.vowel }
+
+  is_first = not is_in(letters, before.char) and not letter.is_doubled
+  if letter.char == 'ا' and is_first {
+    return if has_article(word, at) { fatha } else { '?' }
+  }
+
+  if is_in("اآى", letter.char) { return sukun }
+  if letter.is_doubled { return '?' }
+
+  if letter.char == 'ل'
+      and before.char == 'ا'
+      and not before.is_doubled
+      and not is_in(letters, word[at - 2].char) {
+    if is_in(sun, after.char) and after.is_doubled { return sukun }
+  }
+
+  is_long =
+    (letter.char, before.vowel) == ('و', damma) or (letter.char, before.vowel) == ('ي', kasra)
+  is_consonant = is_in("اىة", after.char)
+    or (is_in("وي", after.char) and after.vowel == '?' and not after.is_doubled)
+  if is_long and not is_consonant { sukun } else { '?' }
+}
+
+fn has_article(word: [Letter], at: Int) -> Bool {
+  (lam, next) = (word[at + 1], word[at + 2])
+  if lam.char != 'ل' or lam.is_doubled or not is_in(letters, next.char) { return false }
+  if is_in(sun, next.char) {
+    next.is_doubled and lam.vowel is '?' | plain.sukun
+  } else {
+    lam.vowel == sukun
+  }
+}
+
+pub fn spell(rules: [Rule], arabic: Str) -> Answer {
+  var fillings = [read_name(arabic)] + List<List<Char>>()
+  for at, symbol in copy fillings[0] {
+    if symbol != '?' { continue }
+    fillings = fillings.flat_map(name => {
+      [sukun, fatha, kasra, damma].map(vowel => name[..at] + [vowel] + name[at + 1..])
+    })
+  }
+
+  first = spell_marked(rules, fillings[0])
+  if fillings.any(name => spell_marked(rules, name)?.0 != first?.0) { return :depends_on_vowel }
+  if first is some((text, used)) { :spelled(text, used) } else { :no_rule }
+}
+
+fn spell_marked(rules: [Rule], name: [Char]) -> (Text, List<u32>)? {
+  var text = "", used = List<u32>(), at = 0, owes_capital = true
+  while at < name.size {
+    if rules.find_where(rule => match_end(rule, name, at) is not none) is some(number) {
+      rule = rules[number]
+      for char in rule.output.chars {
+        has_case = unicode.is_upper(unicode.upper_char(char))
+        text.push_char(
+          if owes_capital and not rule.is_prefix { unicode.upper_char(char) } else { char }
+        )
+        if has_case { owes_capital = false }
+      }
+
+      if rule.is_prefix { owes_capital = true }
+      used.push(u32(number))
+      at = try match_end(rule, name, at)
+    } else if is_in(" -,", name[at]) {
+      text.push_char(name[at])
+      owes_capital = true
+      at += 1
+    } else if name[at] is plain.sukun | plain.shadda | '.' {
+      at += 1
+    } else {
+      return none
+    }
+  }
+
+  (text, used)
+}
+
+// Returns where the part in brackets ends, if the rule fits with that part starting at `at`.
+fn match_end(rule: Rule, name: [Char], at: Int) -> Int? {
+  var place = at, end = at
+  for step in rule.open..rule.sets.size {
+    if step > rule.open { place += distance(rule.sets[step - 1], rule.sets[step]) }
+    if not rule.sets[step].has(symbol_at(name, place)) { return none }
+    if step < rule.close { end = place + 1 }
+  }
+
+  place = at
+  for step in reverse 0..rule.open {
+    place -= distance(rule.sets[step], rule.sets[step + 1])
+    if not rule.sets[step].has(symbol_at(name, place)) { return none }
+  }
+
+  end
+}
+
+fn distance(a: [Char], b: [Char]) -> Int {
+  if is_in(marks, a[0]) or is_in(marks, b[0]) { 1 } else { 2 }
+}
+
+fn symbol_at(name: [Char], at: Int) -> Char {
+  name.get(at) else if at % 2 != 0 { '.' } else if at < 0 { '^' } else { '$' }
+}
