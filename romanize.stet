@@ -3,6 +3,8 @@
 pub module
 
 import ./src/flags
+import ./src/lanes { Block, lane_count }
+import ./src/machines { Machines }
 import ./src/reading
 import ./src/rules
 import ./src/speller { Speller }
@@ -21,11 +23,12 @@ pub data Name { arabic: Str }
 pub data Citation { name: Str, line: Int }
 
 // A house style that's ready to use.
-pub type House { speller: Speller }
+pub type House { speller: Speller, machines: Machines }
 
 // Compiles a house style. README.md describes the format of the rules.
 pub fn House.new(style: Str) -> House fails RuleError {
-  House { speller: Speller(rules.parse(style)) }
+  parsed = rules.parse(style)
+  House { machines: machines.compile(parsed), speller: Speller(parsed) }
 }
 
 // Says which rule a number in an `Outcome` stands for. Rules are numbered from 0, in order.
@@ -36,7 +39,19 @@ pub fn House.rule(self, number: u32) -> Citation {
 
 // Spells a batch of names. A name that can't be spelled is flagged, and doesn't affect the others.
 pub fn House.spell(self, names: [Name]) -> Spellings {
-  var results = Builder(names.size)
-  for index, name in names { @speller.spell_into(edit results, index, name.arabic) }
+  var results = Builder(names.size), block = Block.new()
+  for first in 0..names.size by lane_count {
+    group = names[first..].first_items(lane_count)
+    block.clear()
+    for lane, name in group { block.load(lane, name.arabic) }
+    block.run(@machines)
+
+    for lane, name in group {
+      if not block.spell_into(edit results, first + lane, lane, @machines) {
+        @speller.spell_into(edit results, first + lane, name.arabic)
+      }
+    }
+  }
+
   results.finish()
 }

@@ -66,10 +66,7 @@ data Probe { rule: u32, tests: List<Test>, is_whole: Bool }
 // `allowed` has `missing` if it has any vowel that could be missing.
 data Test { offset: Offset, allowed: SymbolSet, tells_vowels_apart: Bool }
 
-// Returns none if there are too many rules for a lane to number, which is over 32,000.
-pub fn compile(rules: [Rule]) -> Machines? {
-  if 2 * (64 + rules.size) > u16.max_value() { return none }
-
+pub fn compile(rules: [Rule]) -> Machines {
   var compiled = Machines {
     machines: [],
     default_actions: [unsure | 1; 64],
@@ -77,6 +74,9 @@ pub fn compile(rules: [Rule]) -> Machines? {
   }
 
   compiled.default_actions[symbols.end] = 1
+
+  // A lane numbers pieces in 16 bits. Past 32,000 rules, it's unsure of everything instead.
+  if 2 * (64 + rules.size) > u16.max_value() { return compiled }
 
   // These symbols have a default, which hides any later rule that starts on them.
   var hidden: SymbolSet = 0

@@ -1,6 +1,6 @@
 const sample: Str = embed "../demo/house.rules"
 
-fn compiled(style: Str) -> Machines { compile(rules.parse(style)) else panic("it fits") }
+fn compiled(style: Str) -> Machines { compile(rules.parse(style)) }
 
 test "rules with no context need no machine" {
   machines = compiled(`sh: [lam] -> "sh"`)

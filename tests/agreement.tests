@@ -33,3 +33,41 @@ test "so does the sample style" (seed: u32) {
   var rng = random.new(seed)
   expect_agreement(sample, List.filled_by(12, _ => generate.name(edit rng)))
 }
+
+test "a name's neighbors in the batch make no difference" (seed: u32) {
+  var rng = random.new(seed)
+  house = House(if seed % 2 == 0 { sample } else { generate.style(edit rng) })
+
+  // Long names, short ones and unreadable ones follow each other through the same lanes.
+  var kinds = List.filled_by(6, _ => generate.name(edit rng))
+  kinds.extend(["", "{kinds[0]} x", "لَ".repeat(96), "لَ".repeat(97), "لَّ".repeat(49)])
+  alone = kinds.map(arabic => house.spell([Name { arabic }]))
+
+  chosen =
+    List.filled_by(rng.below(200), at => rng.below(if at / 64 == 1 { 6 } else { kinds.size }))
+  together = house.spell(chosen.map(kind => Name { arabic: kinds[kind] }))
+  for index, kind in chosen { expect together.outcome(index) == alone[kind].outcome(0) }
+}
+
+test "rules that are too large for the machines still apply" {
+  long = "بَ".repeat(20)
+  style = """
+    far: {"ba ".repeat(16)}[ba] -> "f"
+    wide: [ta {"ba ".repeat(16)}] -> "w"
+    wordy: [jim] -> "a text of over sixteen bytes"
+    class one = ta tha dal dhal ra zay sin shin
+    class two = ta tha dal dhal sad dad tta zza
+    class three = ta tha ra zay sad dad lam nun
+    class four = ta dal ra sin sad tta lam fa
+    seventeen-classes: [(sun fa qaf)] one two three four -> "p"
+    rest: [letter] -> "r"
+    a: [fatha] -> "a"
+    """
+
+  expect_agreement(style, [long, "تَ{long}", "جَبَ", "تَ".repeat(6), "تَتَتَتَبَ", "بَ".repeat(100)])
+}
+
+test "so do the rules of a style with more than a lane can number" {
+  house = House("x: [ta] ta -> \"x\"\n".repeat(33_000) + "b: [ba] -> \"b\"")
+  expect house.spell([Name { arabic: "بْ" }]).outcome(0) == :by_rules("B", [33_000])
+}

@@ -29,7 +29,7 @@ pub type Answer = spelled(Text, List<u32>) | depends_on_vowel | no_rule
 
 fn is_in(chars: Str, char: Char) -> Bool { chars.char_list().has(char) }
 
-pub fn parse(style: Str) -> List<Rule> {
+pub fn parse(style: Text) -> List<Rule> {
   var classes = Map<Text, List<Char>>(), rules = List<Rule>()
   for (names, chars) in [
     (mark_names, marks),
@@ -150,7 +150,7 @@ fn has_article(word: [Letter], at: Int) -> Bool {
   }
 }
 
-pub fn spell(rules: [Rule], arabic: Str) -> Answer {
+pub fn spell(rules: [Rule], arabic: Text) -> Answer {
   var fillings = [read_name(arabic)] + List<List<Char>>()
   for at, symbol in copy fillings[0] {
     if symbol != '?' { continue }

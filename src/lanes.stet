@@ -1,0 +1,225 @@
+// Runs the machines over a block of names, one in each vector lane.
+//
+// The names stand side by side in a grid, so that a row has the same position of every name. A name
+// is loaded and its spelling is copied out a lane at a time, and all that's between works on rows.
+
+import ./machines { Machine, Machines, Step, reach, unsure }
+import ./reading
+import ./spellings { Builder }
+import ./symbols { Symbol, missing, no_mark }
+
+pub const lane_count = 64
+
+// A name with more symbols than this is left to speller.stet, so that it can't hold up 63 others.
+const max_size = 192
+
+// The rows before and after the names are as many as a machine can reach.
+const margin = reach + 1
+const grid_size = margin + max_size + margin
+
+pub type Lane = Int where 0 <= it < lane_count
+type Position = Int where 0 <= it < max_size
+type NameSize = Int where 0 <= it <= max_size
+type Row = [u8; lane_count]
+type Grid = [Row; grid_size]
+
+pub type Block {
+  grid: Grid,
+  // The grid again, with each letter replaced by its class in the machine that's running.
+  classes: Grid,
+  // What the winning rule does and writes at each position.
+  actions: [Row; max_size],
+  pieces: [[u16; lane_count]; max_size],
+  // A lane that holds no name has the size 0.
+  sizes: [NameSize; lane_count],
+  longest: NameSize,
+  // All the actions that were taken in each lane, combined.
+  taken: Row,
+  // Where one spelling is put together.
+  text: [u8; max_size * machines.piece_room],
+  rules: [u32; max_size],
+}
+
+pub fn Block.new() -> Box<Block> {
+  var block = Box.of(Block {
+    grid: [[0; lane_count]; grid_size],
+    classes: [[0; lane_count]; grid_size],
+    actions: [[0; lane_count]; max_size],
+    pieces: [[0; lane_count]; max_size],
+    sizes: [0; lane_count],
+    longest: 0,
+    taken: [0; lane_count],
+    text: [0; max_size * machines.piece_room],
+    rules: [0; max_size],
+  })
+
+  for row in 0..grid_size {
+    outside = if row % 2 == 1 {
+      no_mark
+    } else if row < margin {
+      symbols.start
+    } else {
+      symbols.end
+    }
+
+    block.grid[row] = [outside; lane_count]
+    block.classes[row] = [outside; lane_count]
+  }
+
+  block
+}
+
+// Empties every lane.
+pub simd fn Block.clear(edit self) {
+  for at in 0..@longest by 2 {
+    @grid[margin + at] = [symbols.end; lane_count]
+    @grid[margin + at + 1] = [no_mark; lane_count]
+    @classes[margin + at + 1] = [no_mark; lane_count]
+  }
+
+  @sizes = [0; lane_count]
+  @longest = 0
+}
+
+// Puts a name in an empty lane. The lane stays empty if the name is unreadable or too long.
+pub fn Block.load(edit self, lane: Lane, arabic: Str) {
+  name = reading.decode(arabic) catch _ { return }
+  if name.size > max_size { return }
+
+  for at, symbol in name { @grid[margin + at][lane] = symbol }
+  @sizes[lane] = name.size
+  @longest = max(@longest, name.size)
+}
+
+pub simd fn Block.run(edit self, compiled: Machines) {
+  @supply_marks()
+  @apply_defaults(compiled.default_actions)
+
+  // A match overwrites whatever is there, so the machine with the earliest rules goes last.
+  for machine in reverse compiled.machines { @apply_machine(machine) }
+  @choose_pieces()
+}
+
+inline fn Block.supply_marks(edit self) {
+  for at in 0..@longest by 2 {
+    var marks = [u8(0); lane_count]
+    for k in 0..lane_count {
+      marks[k] = reading.conventional_mark(offset => @grid[margin + at + offset][k])
+    }
+
+    @grid[margin + at + 1] = marks
+    @classes[margin + at + 1] = marks
+  }
+}
+
+inline fn Block.apply_defaults(edit self, default_actions: [u8; 64]) {
+  for at in 0..@longest {
+    row = @grid[margin + at]
+    var actions = [u8(0); lane_count], pieces = [u16(0); lane_count]
+    for k in 0..lane_count { actions[k] = default_actions[row[k] & 63] }
+    for k in 0..lane_count { pieces[k] = 2 * u16(row[k]) }
+    @actions[at] = actions
+    @pieces[at] = pieces
+  }
+}
+
+// The position of the lowest bit that's set in a byte's low half and in its high half, or else 8.
+const first_low_bit: [u8; 16] = [8, 0, 1, 0, 2, 0, 1, 0, 3, 0, 1, 0, 2, 0, 1, 0]
+const first_high_bit: [u8; 16] = [8, 4, 5, 4, 6, 4, 5, 4, 7, 4, 5, 4, 6, 4, 5, 4]
+
+inline fn Block.apply_machine(edit self, machine: Machine) {
+  letter_classes = machine.letter_classes
+  for at in 0..margin + @longest + margin by 2 {
+    letters = @grid[at]
+    var classes = [u8(0); lane_count]
+    for k in 0..lane_count { classes[k] = letter_classes[letters[k] & 63] }
+    @classes[at] = classes
+  }
+
+  rule_actions = machine.actions
+  for at in machine.parity..@longest by 2 {
+    fits = advance([machine.first_state; lane_count], machine.steps, @classes, at)
+    surely_fits = advance(fits, machine.vowel_steps, @classes, at)
+
+    var winners = [u8(0); lane_count], actions = @actions[at], pieces = @pieces[at]
+    for k in 0..lane_count {
+      winners[k] = min(first_low_bit[fits[k] & 15], first_high_bit[fits[k] >> 4])
+    }
+
+    for k in 0..lane_count {
+      winner_bit = fits[k] & (0 -% fits[k])
+      doubt = if (winner_bit & surely_fits[k]) == 0 { unsure } else { 0 }
+      action = rule_actions[winners[k] & 15] | doubt
+      actions[k] = if fits[k] != 0 { action } else { actions[k] }
+    }
+
+    for k in 0..lane_count {
+      piece = machine.first_piece +% 2 * u16(winners[k])
+      pieces[k] = if u16(winners[k]) < 8 { piece } else { pieces[k] }
+    }
+
+    @actions[at] = actions
+    @pieces[at] = pieces
+  }
+}
+
+// Steps a machine in every lane, for the rules that would start at this position.
+inline fn advance(first_state: Row, steps: [Step], classes: Grid, at: Position) -> Row {
+  var state = first_state
+  for step in steps {
+    keeps = step.keeps
+    row = classes[margin + at + step.offset]
+    for k in 0..lane_count { state[k] &= keeps[row[k] & 15] }
+  }
+
+  state
+}
+
+// Goes along each name, blanking the positions that an earlier rule has spelled, and choosing the
+// capitalized piece where a capital is owed.
+inline fn Block.choose_pieces(edit self) {
+  var to_skip = [u8(0); lane_count], is_owed = [u8(1); lane_count], taken = [u8(0); lane_count]
+  for at in 0..@longest {
+    actions = @actions[at]
+    var pieces = @pieces[at]
+    for k in 0..lane_count {
+      piece = pieces[k] | u16(is_owed[k])
+      pieces[k] = if u16(to_skip[k]) == 0 { piece } else { machines.blank_piece }
+    }
+
+    for k in 0..lane_count {
+      action = if to_skip[k] == 0 { actions[k] } else { 0 }
+      to_skip[k] = (to_skip[k] | (action & machines.size_bits)) -% 1
+      still_owed = if (action & machines.takes_capital) != 0 { 0 } else { is_owed[k] }
+      is_owed[k] = if (action & machines.owes_capital) != 0 { 1 } else { still_owed }
+      taken[k] |= action
+    }
+
+    @pieces[at] = pieces
+  }
+
+  @taken = taken
+}
+
+// Records a lane's spelling. Returns false if the lane is empty or the machines weren't sure.
+pub fn Block.spell_into(
+  edit self,
+  edit results: Builder,
+  index: Int,
+  lane: Lane,
+  compiled: Machines,
+) -> Bool {
+  if @sizes[lane] == 0 or (@taken[lane] & unsure) != 0 { return false }
+
+  var text_size = 0, rule_count = 0
+  for at in 0..@sizes[lane] {
+    piece = compiled.pieces[@pieces[at][lane]]
+    @text[text_size..text_size + machines.piece_room].copy_from(piece.bytes)
+    @rules[rule_count] = piece.rule
+    text_size += piece.size
+    rule_count += piece.citations
+  }
+
+  results.set_by_rules(index, @text[..text_size], @rules[..rule_count])
+  true
+}
