@@ -1,0 +1,74 @@
+// Times the package on 10,000 made-up names.
+
+import random
+import romanize { House, Name }
+import extra/timing
+import ../src/rules
+import ../src/speller { Speller }
+import ../src/spellings { Builder }
+
+const style: Str = embed "../demo/house.rules"
+const name_count = 10_000
+
+const given_names = """
+  مُحَمَّد أَحْمَد عَلِيّ حَسَن حُسَيْن خَلِيل إِبْرَاهِيم يُوسُف سَمِير نِزَار جُبْرَان أَمِين مَحْمُود غَسَّان طَه
+  لَيْلَى فَاطِمَة عَائِشَة حَنَان هُدَى سُمَيَّة نَجْوَى مَرْيَم زَيْنَب آمِنَة عُمَر خَالِد زِيَاد رَشِيد فُؤَاد
+  """
+
+const family_names = """
+  الْخَطِيب الشَّيْخ الْحَاجّ الرَّيْحَانِي الْبُسْتَانِي الصُّلْح الْأَسْعَد النَّجَّار خُورِي حَدَّاد مَعْلُوف
+  دَرْوِيش بَرَكَات قَبَّانِي كَنَفَانِي نُعَيْمَة زَيْدَان بَعْلَبَكِّي سَلَام عَوَّاد
+  """
+
+fn make_names() -> List<Text> {
+  given = given_names.words().list()
+  family = family_names.words().list()
+  var rng = random.new(1)
+  List.filled_by(name_count, _ => {
+    middle = match rng.below(4) {
+      0 => ""
+      1 => " بْن {given[rng.below(given.size)]}"
+      else => " {given[rng.below(given.size)]}"
+    }
+
+    "{given[rng.below(given.size)]}{middle} {family[rng.below(family.size)]}"
+  })
+}
+
+fn without_marks(arabic: Str) -> Text {
+  var bare = ""
+  for char in arabic.chars {
+    if char is not '\u{64b}'..='\u{652}' { bare.push_char(char) }
+  }
+
+  bare
+}
+
+// Does without the lanes, for comparison.
+fn spell_singly(speller: Speller, names: [Text]) -> Int {
+  var results = Builder(names.size)
+  for index, arabic in names { speller.spell_into(edit results, index, arabic) }
+  results.finish().size()
+}
+
+fn spell(house: House, names: [Text]) -> Int {
+  house.spell(names.map(arabic => Name { arabic })).size()
+}
+
+fn main() {
+  house = House(style)
+  speller = Speller(rules.parse(style))
+  names = make_names()
+  marked = timing.inputs([names])
+  unmarked = timing.inputs([names.map(name => without_marks(name))])
+
+  report = timing.run((edit bench) => {
+    bench.time("one at a time", marked, batch => spell_singly(speller, batch))
+    bench.time("in lanes", marked, batch => spell(house, batch))
+    bench.time("all flagged", unmarked, batch => spell(house, batch))
+    bench.time("compiling", timing.inputs([style]), text => House(text).rule(0).line)
+  })
+
+  Console.print("Each call handles {name_count.with_commas()} names.")
+  Console.print(report.comparison_text("one at a time"))
+}
