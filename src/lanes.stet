@@ -3,6 +3,7 @@
 // The names stand side by side in a grid, so that a row has the same position of every name. A name
 // is loaded and its spelling is copied out a lane at a time, and all that's between works on rows.
 
+import arrays
 import ./machines { Machine, Machines, Step, reach, unsure }
 import ./reading
 import ./spellings { Builder }
@@ -54,23 +55,20 @@ pub fn Block.new() -> Box<Block> {
   })
 
   for row in 0..grid_size {
-    outside = if row % 2 == 1 {
-      no_mark
-    } else if row < margin {
-      symbols.start
-    } else {
-      symbols.end
-    }
-
-    block.grid[row] = [outside; lane_count]
-    block.classes[row] = [outside; lane_count]
+    block.grid[row] = [outside(row); lane_count]
+    block.classes[row] = [outside(row); lane_count]
   }
 
   block
 }
 
+// Returns what a row holds where there's no name.
+fn outside(row: Int) -> Symbol {
+  if row % 2 == 1 { no_mark } else if row < margin { symbols.start } else { symbols.end }
+}
+
 // Empties every lane.
-pub simd fn Block.clear(edit self) {
+pub fn Block.clear(edit self) {
   for at in 0..@longest by 2 {
     @grid[margin + at] = [symbols.end; lane_count]
     @grid[margin + at + 1] = [no_mark; lane_count]
@@ -83,12 +81,80 @@ pub simd fn Block.clear(edit self) {
 
 // Puts a name in an empty lane. The lane stays empty if the name is unreadable or too long.
 pub fn Block.load(edit self, lane: Lane, arabic: Str) {
-  name = reading.decode(arabic) catch _ { return }
-  if name.size > max_size { return }
+  size = @load_tidy(lane, arabic) else @load_any(lane, arabic) else return
+  @sizes[lane] = size
+  @longest = max(@longest, size)
+}
 
+// This is added to any symbol but a letter or a vowel.
+const rare_case: u8 = 0x80
+
+// The symbol for each character from U+0600 to U+06FF, or `missing` if it has none.
+const arabic_block: [u8; 256] = arrays.filled_by(index => {
+  char = Char.of(u32(0x600 + index)) else panic("it's a character")
+  symbol = symbols.of_char(char) else return rare_case | missing
+  if symbol == symbols.shadda or symbol == symbols.comma { rare_case | symbol } else { symbol }
+})
+
+// Decodes a name that needs no normalizing and has at most one vowel on each letter, as nearly all
+// do. Returns its size, or none if it's any other kind of text, and then the lane needs clearing.
+//
+// Letters and vowels come in an order that a processor can't predict, so they share one path.
+inline fn Block.load_tidy(edit self, lane: Lane, text: [u8]) -> NameSize? {
+  var at: Size = 0, size: NameSize = 0, takes_vowel = false, is_untidy = false
+  while at < text.size {
+    if size == max_size { return none }
+
+    var symbol = rare_case | missing
+    if (text[at] & 0xfc) == 0xd8 {
+      symbol = arabic_block[(text[at] & 3) << 6 | (text[at + 1] & 63)]
+      at += 2
+    } else {
+      if text[at] == ' ' { symbol = rare_case | symbols.space }
+      if text[at] == '-' { symbol = rare_case | symbols.hyphen }
+      if text[at] == ',' { symbol = rare_case | symbols.comma }
+      at += 1
+    }
+
+    if symbol < rare_case {
+      is_letter = symbols.is_letter(symbol)
+      is_untidy |= not (is_letter | takes_vowel)
+      takes_vowel = is_letter
+      size += 2 * Int(is_letter)
+
+      // A letter's mark is missing until a vowel follows it.
+      @grid[margin + size - 1][lane] = missing
+      @grid[margin + size - 1 - Int(is_letter)][lane] = symbol
+      continue
+    }
+
+    row = margin + size
+    previous = @grid[row - 2][lane]
+    if symbol == (rare_case | symbols.shadda) {
+      if not symbols.is_letter(previous) or @grid[row - 3][lane] == symbols.shadda { return none }
+      @grid[row][lane] = previous
+      @grid[row + 1][lane] = @grid[row - 1][lane]
+      @grid[row - 1][lane] = symbols.shadda
+    } else {
+      is_extra = previous == symbols.start or previous == symbols.space or at == text.size
+      if symbol == (rare_case | missing) or is_extra { return none }
+      @grid[row][lane] = symbol & ~rare_case
+      takes_vowel = false
+    }
+
+    size += 2
+  }
+
+  if is_untidy { none } else { size }
+}
+
+fn Block.load_any(edit self, lane: Lane, arabic: Str) -> NameSize? {
+  for row in margin - 2..margin + max_size { @grid[row][lane] = outside(row) }
+
+  name = reading.decode(arabic) catch _ { return none }
+  size = try NameSize.of(name.size)
   for at, symbol in name { @grid[margin + at][lane] = symbol }
-  @sizes[lane] = name.size
-  @longest = max(@longest, name.size)
+  size
 }
 
 pub simd fn Block.run(edit self, compiled: Machines) {

@@ -1,3 +1,4 @@
+import unicode
 import ./rules
 
 const sample: Str = embed "../demo/house.rules"
@@ -25,4 +26,25 @@ test "the lanes pass on a name that they can't be sure of" {
 test "a lane holds 96 letters" {
   expect spell_in_lane("بَ".repeat(96), 0) == "B" + "ab".repeat(95)
   expect spell_in_lane("بَ".repeat(97), 0) is none
+}
+
+const odd_characters =
+  "ببلاا\u{64e}\u{64e}\u{650}\u{651}\u{651}\u{670}  -,،\u{640}\u{654}\u{200f}ٱڤیx\t"
+
+test "a lane reads any text as the decoder does" (picks: List<u8>) {
+  choices = odd_characters.char_list()
+  var text = ""
+  for pick in picks { text.push_char(choices[pick % u8(choices.size)]) }
+
+  // Every ending is tried, since most long strings have something wrong with them.
+  for (start, _) in unicode.char_indices(text.last_bytes(24)) {
+    arabic = text.last_bytes(24)[start..]
+    var block = Block.new()
+    block.load(5, arabic)
+    expected = reading.decode(arabic) catch _ { [] }
+    expect block.sizes[5] == expected.size
+    for row in 0..grid_size {
+      expect block.grid[row][5] == symbols.symbol_at(expected, row - margin)
+    }
+  }
 }
