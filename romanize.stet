@@ -5,6 +5,7 @@ pub module
 import ./src/flags
 import ./src/lanes { Block, lane_count }
 import ./src/machines { Machines }
+import ./src/people { People }
 import ./src/reading
 import ./src/rules
 import ./src/speller { Speller }
@@ -12,23 +13,28 @@ import ./src/spellings { Builder }
 
 pub type Flag = flags.Flag
 pub type Outcome = spellings.Outcome
+pub type Person = people.Person
+pub type PersonError = people.PersonError
 pub type RuleError = rules.RuleError
 pub type Spellings = spellings.Spellings
 pub type Unmarked = flags.Unmarked
 pub type Unreadable = reading.Unreadable
 
-pub data Name { arabic: Str }
+// `person` is the id of whoever has the name, if you know. It tells namesakes apart, so a name with
+// an id that isn't listed is spelled by the rules.
+pub data Name { arabic: Str, person: Str? = none }
 
 // A rule's name, and its line in the rules, counting from 1.
 pub data Citation { name: Str, line: Int }
 
 // A house style that's ready to use.
-pub type House { speller: Speller, machines: Machines }
+pub type House { speller: Speller, machines: Machines, people: People }
 
-// Compiles a house style. README.md describes the format of the rules.
-pub fn House.new(style: Str) -> House fails RuleError {
+// Compiles a house style, whose format README.md describes, and lists the people whose own
+// spellings win over it.
+pub fn House.new(style: Str, listed: [Person] = []) -> House fails RuleError | PersonError {
   parsed = rules.parse(style)
-  House { machines: machines.compile(parsed), speller: Speller(parsed) }
+  House { machines: machines.compile(parsed), speller: Speller(parsed), people: People(listed) }
 }
 
 // Says which rule a number in an `Outcome` stands for. Rules are numbered from 0, in order.
@@ -47,8 +53,13 @@ pub fn House.spell(self, names: [Name]) -> Spellings {
     block.run(@machines)
 
     for lane, name in group {
-      if not block.spell_into(edit results, first + lane, lane, @machines) {
-        @speller.spell_into(edit results, first + lane, name.arabic)
+      index = first + lane
+      match @people.preference(name.arabic, name.person, block.fingerprint(lane)) {
+        :listed(_, spelling) => results.set_preferred(index, spelling)
+        :unsure(ids) => results.set_flagged(index, :unsure_person(ids))
+        :unlisted => if not block.spell_into(edit results, index, lane, @machines) {
+          @speller.spell_into(edit results, index, name.arabic)
+        }
       }
     }
   }

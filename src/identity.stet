@@ -1,10 +1,17 @@
 // Decides whether two pieces of Arabic are the same name, though they may be marked differently.
 
+import ./reading { Unreadable }
 import ./symbols { Symbol, symbol_at, is_letter }
 
-// A letter or a separator, and all the ways that it might be pronounced. Bit n of `forms` stands
-// for mark n, and bit 8 + n for that mark on a doubled letter.
-pub data Sound { letter: Symbol, forms: u16 } where forms != 0
+// A letter or a separator, and the ways that it might be pronounced. In both sets, bit n stands for
+// mark n, and bit 8 + n for that mark on a doubled letter.
+pub data Sound {
+  letter: Symbol,
+  forms: u16,
+  // This trusts only the marks that are written. A bare waw after a damma, for instance, may just
+  // have lost its vowel.
+  conceivable: u16,
+}
 
 pub type Identity = List<Sound>
 
@@ -14,7 +21,9 @@ const alif_hamza_below = symbols.named("alif_hamza_below") else panic("it's in t
 const any_form: u16 = 0xffff
 
 // Returns what's left of a name when whatever doesn't tell two people apart is set aside.
-pub fn identity_of(name: [Symbol]) -> Identity {
+pub fn identity_of(arabic: Str) -> Identity fails Unreadable {
+  written = reading.decode(arabic)
+  name = reading.with_conventions(written)
   var sounds = Identity()
   for at in 0..name.size by 2 {
     if name[at + 1] == symbols.shadda { continue }
@@ -22,7 +31,8 @@ pub fn identity_of(name: [Symbol]) -> Identity {
     // Writers often leave the hamza off a word's first alif.
     starts_word = not is_letter(symbol_at(name, at - 2))
     letter = if starts_word { without_hamza(name[at]) } else { name[at] }
-    sounds.push(Sound { letter, forms: forms_at(name, at) })
+    forms = forms_at(name, at) & hamza_forms(name, at)
+    sounds.push(Sound { letter, forms, conceivable: forms_at(written, at) })
   }
 
   sounds
@@ -38,10 +48,6 @@ fn forms_at(name: [Symbol], at: Int) -> u16 {
     1 << symbols.fatha
   } else if mark != symbols.missing {
     u16(1) << mark
-  } else if letter == alif_hamza_below {
-    1 << symbols.kasra
-  } else if letter == alif_hamza {
-    0xff & ~(u16(1) << symbols.kasra)
   } else {
     0xff
   }
@@ -54,6 +60,20 @@ fn forms_at(name: [Symbol], at: Int) -> u16 {
     or follows_article(name, first)
     or (mark == symbols.missing and not is_doubled)
   if may_be_either { vowels | (vowels << 8) } else if is_doubled { vowels << 8 } else { vowels }
+}
+
+// A hamza is written below its alif exactly when its vowel is a kasra.
+fn hamza_forms(name: [Symbol], at: Int) -> u16 {
+  if name[at + 1] != symbols.missing or not is_letter(symbol_at(name, at + 2)) { return any_form }
+
+  kasras: u16 = 0x101 << symbols.kasra
+  if name[at] == alif_hamza_below {
+    kasras
+  } else if name[at] == alif_hamza {
+    ~kasras
+  } else {
+    any_form
+  }
 }
 
 fn follows_article(name: [Symbol], at: Int) -> Bool {
@@ -70,21 +90,20 @@ inline fn without_hamza(letter: u8) -> u8 {
 // Returns whether some way of pronouncing one name is a way of pronouncing the other.
 pub fn may_be_same(a: [Sound], b: [Sound]) -> Bool {
   a.size == b.size and every at in 0..a.size {
-    a[at].letter == b[at].letter and (a[at].forms & b[at].forms) != 0
+    a[at].letter == b[at].letter and (a[at].conceivable & b[at].conceivable) != 0
   }
 }
 
 // Returns whether every way of pronouncing `name` is a way of pronouncing `listed`.
 pub fn covers(listed: [Sound], name: [Sound]) -> Bool {
-  listed.size == name.size and every at in 0..name.size {
-    listed[at].letter == name[at].letter and (name[at].forms & ~listed[at].forms) == 0
-  }
+  may_be_same(listed, name)
+    and every at in 0..name.size { (name[at].forms & ~listed[at].forms) == 0 }
 }
 
 // Names that may be the same have the same fingerprint.
-pub fn fingerprint(name: [Symbol]) -> u32 {
+pub fn fingerprint(name: [Sound]) -> u32 {
   var hash: u32 = 0
-  for at in 0..name.size by 2 { hash = add_to_fingerprint(hash, name[at], name[at + 1]) }
+  for sound in name { hash = add_to_fingerprint(hash, sound.letter, symbols.sukun) }
   hash
 }
 

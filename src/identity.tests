@@ -1,16 +1,18 @@
-import ./reading { read_name }
-
 type Relation = same | first_covers | may_be_same | different
 
 fn relation(first: Str, second: Str) -> Relation {
-  (a, b) = (identity_of(read_name(first)), identity_of(read_name(second)))
+  (a, b) = (identity_of(first), identity_of(second))
   if not may_be_same(a, b) { return :different }
 
-  expect fingerprint(read_name(first)) == fingerprint(read_name(second))
+  expect fingerprint(a) == fingerprint(b)
   if not covers(a, b) { :may_be_same } else if covers(b, a) { :same } else { :first_covers }
 }
 
 test relation {
+  "أِمَام", "أمَام"               => :may_be_same
+  "أَمَام", "إِمَام"               => :different
+  "نُور", "نُوْر"                 => :same
+  "مُوَسَى", "مُوسَى"               => :may_be_same
   "مُحَمَّد عَلِي", "مُحَمَّدٌ عَلِيٌّ"       => :same
   "إِبْرَاهِيم", "إبْرَاهِيم"         => :same
   "أَحْمَد", "اَحْمَد"               => :same
@@ -23,6 +25,6 @@ test relation {
   "حَسَن", "حُسْن"                 => :different
   "حَسَن", "حَسَّن"                 => :different
   "حَسَن", "حَسَن حَسَن"             => :different
-  "أمام", "إمام"               => :different
+  "أمام", "إمام"               => :may_be_same
   "سَأَل", "سَال"                 => :different
 }

@@ -4,6 +4,7 @@
 // is loaded and its spelling is copied out a lane at a time, and all that's between works on rows.
 
 import arrays
+import ./identity
 import ./machines { Machine, Machines, Step, reach, unsure }
 import ./reading
 import ./spellings { Builder }
@@ -36,6 +37,7 @@ pub type Block {
   longest: NameSize,
   // All the actions that were taken in each lane, combined.
   taken: Row,
+  fingerprints: [u32; lane_count],
   // Where one spelling is put together.
   text: [u8; max_size * machines.piece_room],
   rules: [u32; max_size],
@@ -50,6 +52,7 @@ pub fn Block.new() -> Box<Block> {
     sizes: [0; lane_count],
     longest: 0,
     taken: [0; lane_count],
+    fingerprints: [0; lane_count],
     text: [0; max_size * machines.piece_room],
     rules: [0; max_size],
   })
@@ -159,6 +162,7 @@ fn Block.load_any(edit self, lane: Lane, arabic: Str) -> NameSize? {
 
 pub simd fn Block.run(edit self, compiled: Machines) {
   @supply_marks()
+  @take_fingerprints()
   @apply_defaults(compiled.default_actions)
 
   // A match overwrites whatever is there, so the machine with the earliest rules goes last.
@@ -176,6 +180,19 @@ inline fn Block.supply_marks(edit self) {
     @grid[margin + at + 1] = marks
     @classes[margin + at + 1] = marks
   }
+}
+
+inline fn Block.take_fingerprints(edit self) {
+  var hashes = [u32(0); lane_count]
+  for at in 0..@longest by 2 {
+    letters = @grid[margin + at]
+    marks = @grid[margin + at + 1]
+    for k in 0..lane_count {
+      hashes[k] = identity.add_to_fingerprint(hashes[k], letters[k], marks[k])
+    }
+  }
+
+  @fingerprints = hashes
 }
 
 inline fn Block.apply_defaults(edit self, default_actions: [u8; 64]) {
@@ -265,6 +282,11 @@ inline fn Block.choose_pieces(edit self) {
   }
 
   @taken = taken
+}
+
+// Returns none if the lane is empty.
+pub fn Block.fingerprint(self, lane: Lane) -> u32? {
+  if @sizes[lane] == 0 { none } else { @fingerprints[lane] }
 }
 
 // Records a lane's spelling. Returns false if the lane is empty or the machines weren't sure.

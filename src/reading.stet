@@ -21,8 +21,10 @@ Unreadable is Shown {
 const tatweel = "\u{640}"
 
 // Returns the name's symbols, in which a mark is `missing` only if convention doesn't supply it.
-pub fn read_name(text: Str) -> List<Symbol> fails Unreadable {
-  var name = decode(text)
+pub fn read_name(text: Str) -> List<Symbol> fails Unreadable { with_conventions(decode(text)) }
+
+pub fn with_conventions(take written: List<Symbol>) -> List<Symbol> {
+  var name = written
   for at in 0..name.size by 2 {
     name[at + 1] = conventional_mark(offset => symbols.symbol_at(name, at + offset))
   }

@@ -6,19 +6,21 @@ import ./flags { Flag }
 pub type Outcome =
   // The spelling, and the numbers of the rules that wrote it, in order (see `House.rule`).
   | by_rules(Str, [u32])
+  // The spelling that the person prefers.
+  | preferred(Str)
   | flagged(read Flag)
 
 // Returns the spelling, or none if the name was flagged.
 pub fn Outcome.spelling(self) -> Str? {
   match self {
-    :by_rules(text, _) => text
+    :by_rules(text, _) | :preferred(text) => text
     :flagged(_) => none
   }
 }
 
 data Span { start: Size, end: Size }
 
-type Slot = pending | by_rules(Span, Span) | flagged(Size)
+type Slot = pending | by_rules(Span, Span) | preferred(Span) | flagged(Size)
 
 pub type Spellings { slots: List<Slot>, text: Text, rules: List<u32>, flags: List<Flag> }
 
@@ -30,6 +32,7 @@ pub fn Spellings.outcome(self, index: Int) -> Outcome {
 
   match @slots[index] {
     :by_rules(text, rules) => :by_rules(@text[text.start..text.end], @rules[rules.start..rules.end])
+    :preferred(text) => :preferred(@text[text.start..text.end])
     :flagged(at) => :flagged(@flags[at])
     :pending => panic("every name is given an outcome")
   }
@@ -52,6 +55,11 @@ pub fn Builder.set_by_rules(edit self, index: Int, text: [u8], rules: [u32]) {
   @rules.extend(rules)
 }
 
+pub fn Builder.set_preferred(edit self, index: Int, text: Str) {
+  @slots[index] = :preferred(Span { start: @text.size, end: @text.size + text.size })
+  @text.extend(text)
+}
+
 pub fn Builder.set_flagged(edit self, index: Int, take flag: Flag) {
   @slots[index] = :flagged(@flags.size)
   @flags.push(flag)
@@ -61,7 +69,7 @@ pub fn Builder.finish(take self) -> Spellings {
   Builder { slots, text, rules, flags } = take self
   Spellings {
     slots,
-    text: text.into_text() else panic("rules write whole characters"),
+    text: text.into_text() else panic("spellings are whole characters"),
     rules,
     flags,
   }

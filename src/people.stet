@@ -1,0 +1,102 @@
+// The people who have said how they spell their own names.
+
+import ./identity { Identity, Sound, covers, identity_of, may_be_same }
+
+// Someone who goes by several Arabic names may be listed under each, with one id and one spelling.
+pub data Person { id: Text, arabic: Text, spelling: Text }
+
+// `index` is a position in the list of people.
+pub data PersonError { index: Int, problem: Text }
+
+PersonError is Shown {
+  fn text(self) -> Text { "person {@index} in the list: {@problem}" }
+}
+
+data Listing { id: Text, spelling: Text, identity: Identity }
+
+pub type People { spelling_by_id: Map<Text, Text>, by_fingerprint: Map<u32, List<Listing>> }
+
+pub fn People.new(list: [Person]) -> People fails PersonError {
+  var people = People { spelling_by_id: Map(), by_fingerprint: Map() }
+  for index, person in list {
+    name = identity_of(person.arabic) catch why {
+      fail PersonError { index, problem: "the name can't be read, since {why}" }
+    }
+
+    if person.id.is_blank() or person.spelling.is_blank() {
+      fail PersonError { index, problem: "the id and the spelling can't be blank" }
+    }
+
+    if people.spelling_by_id.get_or_insert(person.id, person.spelling) != person.spelling {
+      fail PersonError { index, problem: "{person.id} already has another spelling" }
+    }
+
+    edit listings = people.by_fingerprint.get_or_insert(identity.fingerprint(name), [])
+    listings.push(Listing { id: person.id, spelling: person.spelling, identity: name })
+  }
+
+  people
+}
+
+// What the list says about a name.
+pub type Preference =
+  | unlisted
+  // The person's id and spelling.
+  | listed(Str, Str)
+  // The ids of the people whose name it might be.
+  | unsure(List<Text>)
+
+// `fingerprint` is the name's, if that's known already. It saves reading most names a second time.
+pub fn People.preference(self, arabic: Str, person: Str?, fingerprint: u32?) -> Preference {
+  // An id settles it, whatever the Arabic says.
+  claim if person is some(id) {
+    if @spelling_by_id.get(id) is some(spelling) {
+      result is :listed(_, chosen) and chosen == spelling
+    } else {
+      result is :unlisted
+    }
+  }
+
+  if person is some(id) {
+    return if @spelling_by_id.get(id) is some(spelling) { :listed(id, spelling) } else { :unlisted }
+  }
+
+  if fingerprint is some(known) and not @by_fingerprint.has(known) { return :unlisted }
+  name = identity_of(arabic) catch _ { return :unlisted }
+  listings = @by_fingerprint.get(identity.fingerprint(name)) else return :unlisted
+  choose(listings, name)
+}
+
+fn choose(listings: [Listing], name: [Sound]) -> Preference {
+  from listings
+
+  // The house rules only get a name that can't be any listed person's.
+  claim (result is :unlisted) == listings.all(each => not may_be_same(each.identity, name))
+
+  // Nobody's name is given another person's spelling.
+  claim if result is :listed(_, spelling) {
+    listings.all(each => each.spelling == spelling or not may_be_same(each.identity, name))
+  }
+
+  // A spelling is given exactly when the name is surely a listed one, and it has no rival.
+  claim (result is :listed(_, _)) == listings.any(sure => {
+    covers(sure.identity, name)
+      and listings.all(
+        each => each.spelling == sure.spelling or not may_be_same(each.identity, name)
+      )
+  })
+
+  if listings.find_where(each => covers(each.identity, name)) is some(at) {
+    sure = listings[at]
+    has_rival =
+      listings.any(each => each.spelling != sure.spelling and may_be_same(each.identity, name))
+    if not has_rival { return :listed(sure.id, sure.spelling) }
+  }
+
+  possible = listings.filter(each => may_be_same(each.identity, name))
+  if possible.is_empty() {
+    :unlisted
+  } else {
+    :unsure(Set.of(possible.map(each => each.id)).keys())
+  }
+}

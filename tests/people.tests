@@ -1,0 +1,84 @@
+import random
+import romanize { House, Name, Person }
+import ./generate
+
+const sample: Str = embed "../demo/house.rules"
+
+const listed: List<Person> = [
+  Person { id: "gibran", arabic: "جُبْرَان خَلِيل جُبْرَان", spelling: "Kahlil Gibran" },
+  Person { id: "gibran", arabic: "خَلِيل جُبْرَان", spelling: "Kahlil Gibran" },
+  Person { id: "maalouf", arabic: "أمين معلوف", spelling: "Amin Maalouf" },
+  Person { id: "hassan", arabic: "حَسَن", spelling: "Hassan" },
+  Person { id: "george", arabic: "جُورْج خُورِي", spelling: "George Khoury" },
+  Person { id: "georges", arabic: "جُورْج خُورِي", spelling: "Georges Khouri" },
+]
+
+fn spell(arabic: Str, person: Str? = none) -> Text {
+  spellings = House(sample, listed).spell([Name { arabic, person }])
+  match spellings.outcome(0) {
+    :by_rules(text, _) => "by the rules: {text}"
+    :preferred(text) => text
+    :flagged(flag) => "{flag}"
+  }
+}
+
+test "a listed spelling wins, however the name is marked or typed" {
+  expect spell(each("جُبْرَان خَلِيل جُبْرَان", "خَلِيلُ  جُبْرَانَ", "\u{200f}خَلِيل جُبْــرَان")) == "Kahlil Gibran"
+}
+
+test "a listing with no vowels covers every way of marking the name" {
+  expect spell(each("أمين معلوف", "أَمِين مَعْلُوف", "أمين مَعلوف")) == "Amin Maalouf"
+}
+
+test "a name with other vowels is someone else's" { expect spell("حُسْن") == "by the rules: Ḥusn" }
+
+test "a name that only may be a listed person's is flagged" {
+  expect spell("حسن") == "may be the name of hassan"
+  expect spell("امين معلوف") == "may be the name of maalouf"
+  expect spell("جُورْج خُورِي") == "may be the name of george or georges"
+}
+
+test "a listed name isn't mistaken for another when a vowel's absence looks like a long vowel" {
+  house = House(sample, [Person { id: "m", arabic: "مُوَيْلِح", spelling: "Mouwaileh" }])
+  expect house.spell([Name { arabic: "مُويْلِح" }]).outcome(0) is :flagged(:unsure_person(["m"]))
+}
+
+test "an id settles who is meant" {
+  expect spell("جُورْج خُورِي", "georges") == "Georges Khouri"
+  expect spell("جُورْج خُورِي", "a third one") == "by the rules: Jūrj Khūrī"
+  expect spell(each("حسن", "not Arabic"), "hassan") == "Hassan"
+}
+
+test "a bad list is refused" {
+  second = each(
+    Person { id: "hassan", arabic: "حَسَن", spelling: "Hasan" },
+    Person { id: "other", arabic: "Hasan", spelling: "Hasan" },
+    Person { id: "other", arabic: "حَسَن", spelling: " " },
+    Person { id: "", arabic: "حَسَن", spelling: "Hasan" },
+  )
+
+  expect House(sample, [listed[3], second]) fails romanize.PersonError { index: 1, .. }
+}
+
+fn drop_some_marks(edit rng: random.Rng, arabic: Str) -> Text {
+  var text = ""
+  for char in arabic.chars {
+    if char is not '\u{64b}'..='\u{650}' | '\u{652}' or rng.below(3) == 0 { text.push_char(char) }
+  }
+
+  text
+}
+
+test "a listed name is never spelled by the rules, in any lane or at any length" (seed: u32) {
+  var rng = random.new(seed)
+  var names = List.filled_by(70, _ => generate.name(edit rng))
+  chosen = rng.below(names.size)
+  if rng.below(4) == 0 { names[chosen].add(" بَ".repeat(50)) }
+
+  person = Person { id: "p", arabic: names[chosen], spelling: "Own" }
+  house = House(generate.style(edit rng), [person])
+  names.push(drop_some_marks(edit rng, names[chosen]))
+  spellings = house.spell(names.map(arabic => Name { arabic }))
+  expect spellings.outcome(chosen) == :preferred("Own")
+  expect spellings.outcome(70) is :preferred("Own") | :flagged(:unsure_person(_))
+}
