@@ -115,10 +115,12 @@ pub inline fn conventional_mark(near: fn(Int) -> u8) -> u8 {
     | (letter == symbols.alif_madda)
     | (letter == symbols.alif_maqsura)
 
-  // Waw and ya are consonants if the next letter needs them to have a vowel, as in Ziyad.
+  // Waw and ya are consonants if the next letter needs them to have a vowel, as in Ziyad, or if
+  // it's doubled, as in Muwaffaq.
   needs_vowel = (next == symbols.alif)
     | (next == symbols.alif_maqsura)
     | (next == symbols.ta_marbuta)
+    | (near(3) == symbols.shadda)
     | (((next == symbols.waw) | (next == symbols.ya)) & (near(3) == missing))
   is_long_u_or_i = (not needs_vowel)
     & (((letter == symbols.waw) & (near(-1) == symbols.damma))

@@ -22,6 +22,7 @@ test "long vowels aren't missing anything" {
 test "a waw or a ya that may be a consonant is missing its vowel" {
   expect describe("نور") == "nun ? waw ? ra ?"
   expect describe("زِياد") == "zay kasra ya ? alif sukun dal ?"
+  expect describe("مُوفَّق").starts_with("mim damma waw ? fa shadda")
   expect describe("رِيو") == "ra kasra ya ? waw ?"
 }
 

@@ -135,8 +135,8 @@ fn vowel_of(word: [Letter], at: Int) -> Char {
 
   is_long =
     (letter.char, before.vowel) == ('و', damma) or (letter.char, before.vowel) == ('ي', kasra)
-  is_consonant = is_in("اىة", after.char)
-    or (is_in("وي", after.char) and after.vowel == '?' and not after.is_doubled)
+  is_consonant =
+    is_in("اىة", after.char) or after.is_doubled or (is_in("وي", after.char) and after.vowel == '?')
   if is_long and not is_consonant { sukun } else { '?' }
 }
 
