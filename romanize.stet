@@ -3,6 +3,7 @@
 pub module
 
 import ./src/flags
+import ./src/index
 import ./src/lanes { Block, lane_count }
 import ./src/machines { Machines }
 import ./src/people { People }
@@ -11,10 +12,13 @@ import ./src/rules
 import ./src/speller { Speller }
 import ./src/spellings { Builder }
 
+pub type Collision = index.Collision
+pub type Entry = index.Entry
 pub type Flag = flags.Flag
 pub type Outcome = spellings.Outcome
 pub type Person = people.Person
 pub type PersonError = people.PersonError
+pub type Report = index.Report
 pub type RuleError = rules.RuleError
 pub type Spellings = spellings.Spellings
 pub type Unmarked = flags.Unmarked
@@ -53,16 +57,22 @@ pub fn House.spell(self, names: [Name]) -> Spellings {
     block.run(@machines)
 
     for lane, name in group {
-      index = first + lane
+      at = first + lane
       match @people.preference(name.arabic, name.person, block.fingerprint(lane)) {
-        :listed(_, spelling) => results.set_preferred(index, spelling)
-        :unsure(ids) => results.set_flagged(index, :unsure_person(ids))
-        :unlisted => if not block.spell_into(edit results, index, lane, @machines) {
-          @speller.spell_into(edit results, index, name.arabic)
+        :listed(_, spelling) => results.set_preferred(at, spelling)
+        :unsure(ids) => results.set_flagged(at, :unsure_person(ids))
+        :unlisted => if not block.spell_into(edit results, at, lane, @machines) {
+          @speller.spell_into(edit results, at, name.arabic)
         }
       }
     }
   }
 
   results.finish()
+}
+
+// Finds the entries of an index that are spelled wrongly or inconsistently, and names that collide.
+pub fn House.check(self, entries: [Entry]) -> Report {
+  names = entries.map(entry => Name { arabic: entry.arabic, person: entry.person })
+  index.check(entries, @spell(names), @people)
 }
