@@ -1,11 +1,11 @@
 // Times the package on 10,000 made-up names.
 
 import random
-import romanize { House, Name }
+import romanize { Entry, House, Name, Person }
 import extra/timing
 import ../src/rules
 import ../src/speller { Speller }
-import ../src/spellings { Builder }
+import ../src/spellings { Builder, Spellings }
 
 const style: Str = embed "../demo/house.rules"
 const name_count = 10_000
@@ -45,28 +45,36 @@ fn without_marks(arabic: Str) -> Text {
 }
 
 // Does without the lanes, for comparison.
-fn spell_singly(speller: Speller, names: [Text]) -> Int {
+fn spell_singly(speller: Speller, names: [Text]) -> Spellings {
   var results = Builder(names.size)
   for index, arabic in names { speller.spell_into(edit results, index, arabic) }
-  results.finish().size()
+  results.finish()
 }
 
-fn spell(house: House, names: [Text]) -> Int {
-  house.spell(names.map(arabic => Name { arabic })).size()
+fn spell(house: House, names: [Text]) -> Spellings {
+  house.spell(names.map(arabic => Name { arabic }))
+}
+
+fn check(house: House, names: [Text]) -> Int {
+  house.check(names.map(arabic => Entry { arabic, written: "Ḥanān al-Shaykh" })).differing.size
 }
 
 fn main() {
   house = House(style)
   speller = Speller(rules.parse(style))
   names = make_names()
+  if spell(house, names) != spell_singly(speller, names) { panic("the lanes gave another answer") }
+
+  people = List.filled_by(200, at => Person { id: "{at}", arabic: names[at], spelling: "Own" })
+  with_people = House(style, people)
   marked = timing.inputs([names])
   unmarked = timing.inputs([names.map(name => without_marks(name))])
-
   report = timing.run((edit bench) => {
-    bench.time("one at a time", marked, batch => spell_singly(speller, batch))
-    bench.time("in lanes", marked, batch => spell(house, batch))
-    bench.time("all flagged", unmarked, batch => spell(house, batch))
-    bench.time("compiling", timing.inputs([style]), text => House(text).rule(0).line)
+    bench.time("one at a time", marked, batch => spell_singly(speller, batch).size())
+    bench.time("in lanes", marked, batch => spell(house, batch).size())
+    bench.time("with 200 people", marked, batch => spell(with_people, batch).size())
+    bench.time("all flagged", unmarked, batch => spell(house, batch).size())
+    bench.time("checking an index", marked, batch => check(with_people, batch))
   })
 
   Console.print("Each call handles {name_count.with_commas()} names.")
