@@ -52,8 +52,7 @@ pub fn House.spell(self, names: [Name]) -> Spellings {
   var results = Builder(names.size), block = Block.new()
   for first in 0..names.size by lane_count {
     group = names[first..].first_items(lane_count)
-    block.clear()
-    for lane, name in group { block.load(lane, name.arabic) }
+    block.load(group.size, lane => group[lane].arabic)
     block.run(@machines)
 
     for lane, name in group {

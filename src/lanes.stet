@@ -1,14 +1,15 @@
 // Runs the machines over a block of names, one in each vector lane.
 //
 // The names stand side by side in a grid, so that a row has the same position of every name. A name
-// is loaded and its spelling is copied out a lane at a time, and all that's between works on rows.
+// is copied in, and its spelling out, a lane at a time. All the work between is done on whole rows.
 
-import arrays
+import masks
+import ./decoder { Decoder }
 import ./identity
 import ./machines { Machine, Machines, Step, reach, unsure }
 import ./reading
 import ./spellings { Builder }
-import ./symbols { Symbol, missing, no_mark }
+import ./symbols { Symbol, no_mark }
 
 pub const lane_count = 64
 
@@ -26,6 +27,7 @@ type Row = [u8; lane_count]
 type Grid = [Row; grid_size]
 
 pub type Block {
+  decoder: Decoder,
   grid: Grid,
   // The grid again, with each letter replaced by its class in the machine that's running.
   classes: Grid,
@@ -45,6 +47,7 @@ pub type Block {
 
 pub fn Block.new() -> Box<Block> {
   var block = Box.of(Block {
+    decoder: Decoder.new(),
     grid: [[0; lane_count]; grid_size],
     classes: [[0; lane_count]; grid_size],
     actions: [[0; lane_count]; max_size],
@@ -70,89 +73,62 @@ fn outside(row: Int) -> Symbol {
   if row % 2 == 1 { no_mark } else if row < margin { symbols.start } else { symbols.end }
 }
 
-// Empties every lane.
-pub fn Block.clear(edit self) {
+// Puts a name in each of the first `count` lanes. A lane stays empty if its name is unreadable or
+// too long.
+pub fn Block.load(edit self, count: Int, arabic: fn(Lane) -> Str) {
+  require count <= lane_count
+
+  @clear()
+  var starts = [0; lane_count]
+  for lane in 0..count { starts[lane] = @decoder.add(arabic(lane)) }
+  @decoder.run()
+
+  for lane in 0..count {
+    text = arabic(lane)
+    size = @load_tidy(lane, starts[lane], text.size) else @load_any(lane, text) else continue
+    @sizes[lane] = size
+    @longest = max(@longest, size)
+  }
+}
+
+fn Block.clear(edit self) {
   for at in 0..@longest by 2 {
     @grid[margin + at] = [symbols.end; lane_count]
     @grid[margin + at + 1] = [no_mark; lane_count]
     @classes[margin + at + 1] = [no_mark; lane_count]
   }
 
+  @decoder.clear()
   @sizes = [0; lane_count]
   @longest = 0
 }
 
-// Puts a name in an empty lane. The lane stays empty if the name is unreadable or too long.
-pub fn Block.load(edit self, lane: Lane, arabic: Str) {
-  size = @load_tidy(lane, arabic) else @load_any(lane, arabic) else return
-  @sizes[lane] = size
-  @longest = max(@longest, size)
-}
+// Copies a name from the decoder. Returns none if it's untidy or too long, and then the lane has to
+// be cleared.
+simd fn Block.load_tidy(edit self, lane: Lane, start: Size, byte_count: Size) -> NameSize? {
+  var size: NameSize = 0
+  for done in 0..byte_count by 64 {
+    letters = @decoder.letters[start + done..start + done + 64]
+    marks = @decoder.marks[start + done..start + done + 64]
+    in_name = u64.max_value() >> (64 - min(byte_count - done, 64))
+    if (masks.bitmask_x64(k => letters[k] == decoder.untidy) & in_name) != 0 { return none }
 
-// This is added to any symbol but a letter or a vowel.
-const rare_case: u8 = 0x80
-
-// The symbol for each character from U+0600 to U+06FF, or `missing` if it has none.
-const arabic_block: [u8; 256] = arrays.filled_by(index => {
-  char = Char.of(u32(0x600 + index)) else panic("it's a character")
-  symbol = symbols.of_char(char) else return rare_case | missing
-  if symbol == symbols.shadda or symbol == symbols.comma { rare_case | symbol } else { symbol }
-})
-
-// Decodes a name that needs no normalizing and has at most one vowel on each letter, as nearly all
-// do. Returns its size, or none if it's any other kind of text, and then the lane needs clearing.
-//
-// Letters and vowels come in an order that a processor can't predict, so they share one path.
-inline fn Block.load_tidy(edit self, lane: Lane, text: [u8]) -> NameSize? {
-  var at: Size = 0, size: NameSize = 0, takes_vowel = false, is_untidy = false
-  while at < text.size {
-    if size == max_size { return none }
-
-    var symbol = rare_case | missing
-    if (text[at] & 0xfc) == 0xd8 {
-      symbol = arabic_block[(text[at] & 3) << 6 | (text[at + 1] & 63)]
-      at += 2
-    } else {
-      if text[at] == ' ' { symbol = rare_case | symbols.space }
-      if text[at] == '-' { symbol = rare_case | symbols.hyphen }
-      if text[at] == ',' { symbol = rare_case | symbols.comma }
-      at += 1
+    var found = masks.bitmask_x64(k => letters[k] != decoder.nothing) & in_name
+    if size + 2 * found.count_ones() > max_size { return none }
+    while found != 0 {
+      k = masks.first_set_bit(found)
+      @grid[margin + size][lane] = letters[k]
+      @grid[margin + size + 1][lane] = marks[k]
+      size += 2
+      found = masks.clear_first_set_bit(found)
     }
-
-    if symbol < rare_case {
-      is_letter = symbols.is_letter(symbol)
-      is_untidy |= not (is_letter | takes_vowel)
-      takes_vowel = is_letter
-      size += 2 * Int(is_letter)
-
-      // A letter's mark is missing until a vowel follows it.
-      @grid[margin + size - 1][lane] = missing
-      @grid[margin + size - 1 - Int(is_letter)][lane] = symbol
-      continue
-    }
-
-    row = margin + size
-    previous = @grid[row - 2][lane]
-    if symbol == (rare_case | symbols.shadda) {
-      if not symbols.is_letter(previous) or @grid[row - 3][lane] == symbols.shadda { return none }
-      @grid[row][lane] = previous
-      @grid[row + 1][lane] = @grid[row - 1][lane]
-      @grid[row - 1][lane] = symbols.shadda
-    } else {
-      is_extra = previous == symbols.start or previous == symbols.space or at == text.size
-      if symbol == (rare_case | missing) or is_extra { return none }
-      @grid[row][lane] = symbol & ~rare_case
-      takes_vowel = false
-    }
-
-    size += 2
   }
 
-  if is_untidy { none } else { size }
+  size
 }
 
 fn Block.load_any(edit self, lane: Lane, arabic: Str) -> NameSize? {
-  for row in margin - 2..margin + max_size { @grid[row][lane] = outside(row) }
+  for row in margin..margin + max_size { @grid[row][lane] = outside(row) }
 
   name = reading.decode(arabic) catch _ { return none }
   size = try NameSize.of(name.size)

@@ -7,7 +7,7 @@ const sample: Str = embed "../demo/house.rules"
 fn spell_in_lane(arabic: Str, lane: Lane) -> Text? {
   compiled = machines.compile(rules.parse(sample))
   var block = Block.new(), results = Builder(1)
-  block.load(lane, arabic)
+  block.load(lane + 1, other => if other == lane { arabic } else { "" })
   block.run(compiled)
   if not block.spell_into(edit results, 0, lane, compiled) { return none }
   copy try results.finish().outcome(0).spelling()
@@ -40,7 +40,7 @@ test "a lane reads any text as the decoder does" (picks: List<u8>) {
   for (start, _) in unicode.char_indices(text.last_bytes(24)) {
     arabic = text.last_bytes(24)[start..]
     var block = Block.new()
-    block.load(5, arabic)
+    block.load(7, lane => if lane == 5 { arabic } else { text })
     expected = reading.decode(arabic) catch _ { [] }
     expect block.sizes[5] == expected.size
     for row in 0..grid_size {
