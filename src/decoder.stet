@@ -3,7 +3,6 @@
 // It handles tidy names: those that need no normalizing, and have at most one vowel on each letter.
 // Nearly all are. It marks any other as `untidy`, for reading.stet to decode or refuse.
 
-import arrays
 import ./symbols { is_letter, missing, shadda, space }
 
 // These stand where a symbol would. They count as marks, but not as vowels.
@@ -50,10 +49,13 @@ pub fn Decoder.run(edit self) {
 
 // Returns the symbols of the 64 characters whose UTF-8 starts with this byte.
 fn page(lead: u32) -> [u8; 64] {
-  arrays.filled_by(low => {
+  var found = [untidy; 64]
+  for low in 0..64 {
     char = Char.of(((lead & 31) << 6) | u32(low)) else panic("it's a character")
-    symbols.of_char(char) else untidy
-  })
+    if symbols.of_char(char) is some(symbol) { found[low] = symbol }
+  }
+
+  found
 }
 
 const page_d8 = page(0xd8)

@@ -9,7 +9,6 @@
 // The machines never have to be clever. Wherever they can't be sure, they say so, and that name is
 // passed to speller.stet.
 
-import arrays
 import ./rules { Rule, is_of_marks }
 import ./speller { may_match, tells_vowels_apart }
 import ./symbols { Symbol, SymbolSet, missing }
@@ -132,21 +131,22 @@ fn action_of(rule: Rule, is_sure: Bool) -> u8 {
 }
 
 fn pieces_of(rule: Rule, number: u32) -> [Piece; 2] {
-  arrays.map([false, true], is_owed => {
-    text = rule.writes(is_owed)
+  [piece_of(rule, number, rule.output), piece_of(rule, number, rule.capitalized)]
+}
 
-    // The action for a longer text is `unsure`, so its piece is never used.
-    if text.size > piece_room { return blank }
-    var piece = Piece {
-      ..blank,
-      size: u8(text.size),
-      citations: u8(rule.line is not none),
-      rule: number,
-    }
+fn piece_of(rule: Rule, number: u32, text: Str) -> Piece {
+  // The action for a longer text is `unsure`, so its piece is never used.
+  if text.size > piece_room { return blank }
 
-    piece.bytes[..text.size].copy_from(text.bytes)
-    piece
-  })
+  var piece = Piece {
+    ..blank,
+    size: u8(text.size),
+    citations: u8(rule.line is not none),
+    rule: number,
+  }
+
+  piece.bytes[..text.size].copy_from(text.bytes)
+  piece
 }
 
 fn probe_for(rule: Rule, number: u32, starts: SymbolSet) -> Probe {
