@@ -71,3 +71,24 @@ test "so do the rules of a style with more than a lane can number" {
   house = House("x: [ta] ta -> \"x\"\n".repeat(33_000) + "b: [ba] -> \"b\"")
   expect house.spell([Name { arabic: "بْ" }]).outcome(0) == :by_rules("B", [33_000])
 }
+
+test "marking the letters that a flag lists is always enough" (seed: u32) {
+  var rng = random.new(seed)
+  house = House(if seed % 2 == 0 { sample } else { generate.style(edit rng) })
+  names = List.filled_by(12, _ => generate.name(edit rng))
+  spellings = house.spell(names.map(arabic => Name { arabic }))
+  for index, arabic in names {
+    :flagged(:missing_vowels(listed)) = spellings.outcome(index) else continue
+    var marked = "", number = 0
+    for char in arabic.chars {
+      marked.push_char(char)
+      if not plain.letters.char_list().has(char) { continue }
+      number += 1
+      if listed.has(romanize.Unmarked { letter: char, number }) {
+        marked.push_char([plain.fatha, plain.kasra, plain.damma, plain.sukun][rng.below(4)])
+      }
+    }
+
+    expect house.spell([Name { arabic: marked }]).outcome(0) is not :flagged(:missing_vowels(_))
+  }
+}
