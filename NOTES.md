@@ -12,3 +12,15 @@
 4. A name's spelling doesn't depend on the other names in the batch, or on how its marks were typed.
 5. Every index entry that's spelled wrongly is reported, and so is every one that couldn't be checked.
 6. Two different names never share a spelling without my being told.
+
+## Other rules
+- A missing mark is never taken to be a shadda, a tanwin or a dagger alif.
+- If a name's missing vowels don't change its spelling, the rules listed for it are those that apply when each is a sukun.
+- `missing_vowels` lists every letter whose vowel some rule asks about. Marking them all is enough, and fewer may be.
+- A name that has no rule under some choices of vowels, but a spelling under others, is flagged with `missing_vowels`.
+- ٱ is read as ا, and a fatha with a dagger alif as the dagger alif alone. Any other two vowels on one letter make a name unreadable. So do the Persian ی and ک.
+- When names are compared, a dagger alif counts as a fatha, and a shadda after the article is ignored. Spaces count, so عبدالله and عبد الله need a listing each, or an id.
+- A list of people is refused if an id has two spellings, an id or a spelling is blank, or a name is unreadable.
+- Latin spellings are compared exactly, including capitals and spaces, apart from Unicode's two ways of writing a letter such as ā.
+- A blank entry is `differing` or `unchecked`, but its blank isn't an inconsistency or a collision.
+- Entries are only grouped as `inconsistent` if they're surely the same name or person, and only collide if they surely aren't. Unreadable entries are compared by their text.
