@@ -1,0 +1,101 @@
+// The plain version of src/identity.stet, which reads one letter at a time.
+
+import ../src/reading { Unreadable }
+import ../src/symbols { Symbol, symbol_at, is_letter }
+
+// A letter or a separator, and the ways that it might be pronounced. In both sets, bit n stands for
+// mark n, and bit 8 + n for that mark on a doubled letter.
+pub data Sound {
+  letter: Symbol,
+  forms: u16,
+  // This trusts only the marks that are written. A bare waw after a damma, for instance, may just
+  // have lost its vowel.
+  conceivable: u16,
+}
+
+pub type Identity = List<Sound>
+
+const alif_hamza = symbols.named("alif_hamza") else panic("alif_hamza is in the table")
+const alif_hamza_below = symbols.named("alif_hamza_below") else panic("it's in the table")
+
+const any_form: u16 = 0xffff
+
+// Returns what's left of a name when whatever doesn't tell two people apart is set aside.
+pub fn identity_of(arabic: Str) -> Identity fails Unreadable {
+  written = reading.decode(arabic)
+  name = reading.with_conventions(written)
+  var sounds = Identity()
+  for at in 0..name.size by 2 {
+    if name[at + 1] == symbols.shadda { continue }
+
+    // Writers often leave the hamza off a word's first alif.
+    starts_word = not is_letter(symbol_at(name, at - 2))
+    letter = if starts_word { without_hamza(name[at]) } else { name[at] }
+    forms = forms_at(name, at) & hamza_forms(name, at)
+    sounds.push(Sound { letter, forms, conceivable: forms_at(written, at) })
+  }
+
+  sounds
+}
+
+fn forms_at(name: [Symbol], at: Int) -> u16 {
+  (letter, mark) = (name[at], name[at + 1])
+
+  // A word's last mark is a case ending, which depends on the sentence and not on the person.
+  if not is_letter(letter) or not is_letter(symbol_at(name, at + 2)) { return any_form }
+
+  vowels: u16 = if mark == symbols.dagger_alif {
+    1 << symbols.fatha
+  } else if mark != symbols.missing {
+    u16(1) << mark
+  } else {
+    0xff
+  }
+
+  // Doubling means nothing at the start of a word or after the article, and whoever leaves out a
+  // vowel leaves out the shadda too.
+  is_doubled = symbol_at(name, at - 1) == symbols.shadda
+  first = if is_doubled { at - 2 } else { at }
+  may_be_either = not is_letter(symbol_at(name, first - 2))
+    or follows_article(name, first)
+    or (mark == symbols.missing and not is_doubled)
+  if may_be_either { vowels | (vowels << 8) } else if is_doubled { vowels << 8 } else { vowels }
+}
+
+// A hamza is written below its alif exactly when its vowel is a kasra.
+fn hamza_forms(name: [Symbol], at: Int) -> u16 {
+  if name[at + 1] != symbols.missing or not is_letter(symbol_at(name, at + 2)) { return any_form }
+
+  kasras: u16 = 0x101 << symbols.kasra
+  if name[at] == alif_hamza_below {
+    kasras
+  } else if name[at] == alif_hamza {
+    ~kasras
+  } else {
+    any_form
+  }
+}
+
+fn follows_article(name: [Symbol], at: Int) -> Bool {
+  symbols.is_sun_letter(name[at])
+    and symbol_at(name, at - 2) == symbols.lam
+    and symbol_at(name, at - 4) == symbols.alif
+    and not is_letter(symbol_at(name, at - 6))
+}
+
+fn without_hamza(letter: u8) -> u8 {
+  if letter == alif_hamza or letter == alif_hamza_below { symbols.alif } else { letter }
+}
+
+// Returns whether some way of pronouncing one name is a way of pronouncing the other.
+pub fn may_be_same(a: [Sound], b: [Sound]) -> Bool {
+  a.size == b.size and every at in 0..a.size {
+    a[at].letter == b[at].letter and (a[at].conceivable & b[at].conceivable) != 0
+  }
+}
+
+// Returns whether every way of pronouncing `name` is a way of pronouncing `listed`.
+pub fn covers(listed: [Sound], name: [Sound]) -> Bool {
+  may_be_same(listed, name)
+    and every at in 0..name.size { (name[at].forms & ~listed[at].forms) == 0 }
+}

@@ -1,0 +1,123 @@
+// The plain version of `House.spell` and `House.check`. It takes one entry at a time, searches the
+// whole list of people for each, and compares every pair. It spells by src/speller.stet, which
+// agreement.tests compares with plain.tests.
+
+import romanize { Collision, Entry, Flag, Person }
+import unicode
+import ../src/reading
+import ../src/speller { Speller }
+import ./plain_identity { Identity, covers, identity_of, may_be_same }
+
+pub type Outcome = by_rules(Text, List<u32>) | preferred(Text) | flagged(Flag)
+
+pub data Report {
+  outcomes: List<Outcome>,
+  differing: List<Int>,
+  unchecked: List<Int>,
+  inconsistent: List<List<Int>>,
+  collisions: List<Collision>,
+}
+
+// `name` is none if the Arabic can't be read. Both spellings are normalized.
+data Row {
+  arabic: Text,
+  name: Identity?,
+  person: Text?,
+  outcome: Outcome,
+  right: Text?,
+  written: Text,
+}
+
+pub fn check(speller: Speller, people: [Person], entries: [Entry]) -> Report {
+  listings = people.map(person => (copy person, identity_of(person.arabic)))
+  rows = entries.map(entry => row_for(speller, listings, entry))
+  positions = List.filled_by(rows.size, at => at)
+  Report {
+    outcomes: rows.map(row => row.outcome),
+    differing: positions.filter(at => rows[at].right is some(right) and right != rows[at].written),
+    unchecked: positions.filter(at => rows[at].right is none),
+    inconsistent: find_inconsistent(rows),
+    collisions: find_collisions(rows),
+  }
+}
+
+fn row_for(speller: Speller, listings: [(Person, Identity)], entry: Entry) -> Row {
+  name = some(identity_of(entry.arabic)) catch _ { none }
+  possible = listings.filter(((person, listed)) => {
+    if entry.person is some(id) { return person.id == id }
+    name is some(sounds) and may_be_same(listed, sounds)
+  })
+
+  sure = possible.first_where(((_, listed)) => {
+    entry.person is not none or (name is some(sounds) and covers(listed, sounds))
+  })
+
+  var person = entry.person.map(id => copy id)
+  outcome: Outcome = if possible.is_empty() {
+    by_rules(speller, entry.arabic)
+  } else if sure is some((owner, _)) and possible.all(each => each.0.spelling == owner.spelling) {
+    person = owner.id
+    :preferred(owner.spelling)
+  } else {
+    :flagged(:unsure_person(Set.of(possible.map(each => each.0.id)).keys()))
+  }
+
+  right = match outcome {
+    :by_rules(text, _) | :preferred(text) => some(unicode.nfc(text))
+    :flagged(_) => none
+  }
+
+  Row { arabic: entry.arabic, name, person, outcome, right, written: unicode.nfc(entry.written) }
+}
+
+fn by_rules(speller: Speller, arabic: Str) -> Outcome {
+  name = reading.read_name(arabic) catch why { return :flagged(:unreadable(why)) }
+  spelled = speller.spell(name) catch flag { return :flagged(flag) }
+  :by_rules(spelled.text, spelled.rules)
+}
+
+// Entries with the same key are taken to be about the same person.
+type Key = person(Text) | name(List<(u8, u16)>) | unreadable(Text)
+
+fn Row.key(self) -> Key {
+  if @person is some(id) { return :person(id) }
+  sounds = @name else return :unreadable(@arabic)
+  :name(sounds.map(sound => (sound.letter, sound.forms)))
+}
+
+fn Row.differs_from(self, other: Row) -> Bool {
+  if @person is not none and other.person is not none { return @person != other.person }
+  if @name is some(a) and other.name is some(b) {
+    not may_be_same(a, b)
+  } else {
+    @arabic != other.arabic
+  }
+}
+
+fn find_inconsistent(rows: [Row]) -> List<List<Int>> {
+  var groups = Map<Key, List<Int>>()
+  for at, row in rows {
+    if not row.written.is_blank() { groups.get_or_insert(row.key(), []).push(at) }
+  }
+
+  groups.values().filter(group => group.any(at => rows[at].written != rows[group[0]].written))
+}
+
+fn find_collisions(rows: [Row]) -> List<Collision> {
+  var bearers = Map<Text, List<Int>>()
+  for at, row in rows {
+    if row.right is some(right) { bearers.get_or_insert(right, []).push(at) }
+    if row.right != row.written and not row.written.is_blank() {
+      bearers.get_or_insert(row.written, []).push(at)
+    }
+  }
+
+  var collisions = List<Collision>()
+  for spelling, entries in bearers {
+    if entries.any(a => entries.any(b => rows[a].differs_from(rows[b]))) {
+      collisions.push(Collision { spelling, entries })
+    }
+  }
+
+  collisions
+}

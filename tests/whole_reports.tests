@@ -1,0 +1,96 @@
+// Compares everything that the package returns for an index with the plain version.
+
+import random { Rng }
+import romanize { Entry, House, Person, Spellings }
+import unicode
+import ../bench/books { Line, Publisher, without_marks }
+import ../src/rules
+import ../src/speller { Speller }
+import ./generate
+import ./plain_index
+
+const sample: Str = embed "../demo/house.rules"
+
+fn expect_outcomes(lines: [Line], spellings: Spellings, expected: [plain_index.Outcome]) {
+  expect spellings.size() == lines.size
+  for at, line in lines {
+    outcome: plain_index.Outcome = match spellings.outcome(at) {
+      :by_rules(text, used) => :by_rules(text, used)
+      :preferred(text) => :preferred(text)
+      :flagged(flag) => :flagged(flag)
+    }
+
+    expect (line.arabic, outcome) == (line.arabic, expected[at])
+  }
+}
+
+fn expect_same_report(style: Str, people: [Person], lines: [Line]) {
+  house = House(style, people)
+  entries = lines.map(line => line.entry())
+  expected = plain_index.check(Speller(rules.parse(style)), people, entries)
+  expect_outcomes(lines, house.spell(lines.map(line => line.name())), expected.outcomes)
+
+  report = house.check(entries)
+  expect_outcomes(lines, report.spellings, expected.outcomes)
+  expect report.differing == expected.differing
+  expect report.unchecked == expected.unchecked
+  expect report.inconsistent == expected.inconsistent
+  expect report.collisions == expected.collisions
+}
+
+test "a book's index gets the plain version's report" {
+  set_time_limit(120s)
+  var publisher = Publisher(40)
+  lines = publisher.index(House(sample, publisher.people), 2_000)
+  expect_same_report(sample, publisher.people, lines)
+}
+
+// Returns the name as someone else might type it, which may leave it readable.
+fn retyped(edit rng: Rng, arabic: Str) -> Text {
+  match rng.below(12) {
+    0 | 1 => without_marks(edit rng, arabic, 0.15)
+    2 => "\u{200f}{arabic.replace(" ", "  ")}"
+    3 => "{arabic}\u{64c}"
+    4 => arabic.replace("ا", rng.choice(["أ", "إ"]) else panic("there are two"))
+    5 => rng.choice(["", "?", "{arabic}x"]) else panic("there are three")
+    else => arabic
+  }
+}
+
+const ways: List<Text> = ["", " ", "Ā", "A\u{304}", "B", "Own 0", "O\u{301}wn 1", "\u{212b}", "Å"]
+
+fn made_up_people(edit rng: Rng, names: [Text]) -> List<Person> {
+  List.filled_by(rng.below(4), _ => {
+    number = rng.below(3)
+    arabic = without_marks(edit rng, names[rng.below(names.size)], F64(rng.below(2)))
+    Person { id: "p{number}", arabic, spelling: ["Own 0", "O\u{301}wn 1", "Own 0"][number] }
+  })
+}
+
+test "so does a made-up index, with few names and few ways of writing them" (seed: u32) {
+  var rng = random.new(seed)
+  style = match seed % 4 {
+    0 => copy sample
+    1 => sample.replace("ā", "a\u{304}").replace(`"k"`, "\"\u{323}\"")
+    else => generate.style(edit rng)
+  }
+
+  var names = List.filled_by(1 + rng.below(6), _ => generate.name(edit rng))
+  if rng.below(8) == 0 { names[0].add(" بَلَ".repeat(rng.below(40))) }
+  people = made_up_people(edit rng, names)
+  var lines = List.filled_by(rng.below(30), _ => Line {
+    arabic: retyped(edit rng, names[rng.below(names.size)]),
+    written: ways[rng.below(ways.size)],
+    person: if rng.below(6) == 0 { "p{rng.below(5)}" } else { none },
+  })
+
+  spellings = House(style, people).spell(lines.map(line => line.name()))
+  for at in 0..lines.size {
+    right = spellings.outcome(if rng.below(4) == 0 { rng.below(lines.size) } else { at }).spelling()
+    if right is some(text) and rng.below(3) != 0 {
+      lines[at].written = if rng.below(4) == 0 { unicode.nfd(text) } else { text }
+    }
+  }
+
+  expect_same_report(style, people, lines)
+}
