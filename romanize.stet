@@ -2,12 +2,15 @@
 
 pub module
 
+import parallel
 import ./src/flags
+import ./src/hashing { arabic_span, latin_span }
 import ./src/index
 import ./src/lanes { Block, lane_count }
 import ./src/machines { Machines }
 import ./src/people { People }
 import ./src/reading
+import ./src/repeats { Numbering }
 import ./src/rules
 import ./src/speller { Speller }
 import ./src/spellings { Builder }
@@ -49,6 +52,26 @@ pub fn House.rule(self, number: u32) -> Citation {
 
 // Spells a batch of names. A name that can't be spelled is flagged, and doesn't affect the others.
 pub fn House.spell(self, names: [Name]) -> Spellings {
+  Numbering { numbers, firsts } =
+    repeats.number(names.size, at => hash_of(names[at]), (a, b) => are_equal(names[a], names[b]))
+
+  parts = parallel.map(firsts.chunks(spellings.part_size).list(), positions => {
+    @spell_part(positions.map(at => names[at]))
+  })
+
+  spellings.of_parts(numbers, parts)
+}
+
+inline fn hash_of(name: Name) -> u64 {
+  hash = hashing.hash<arabic_span>(name.arabic)
+  if name.person is some(id) { hash +% hashing.hash<latin_span>(id) } else { hash }
+}
+
+inline fn are_equal(a: Name, b: Name) -> Bool {
+  hashing.are_equal<arabic_span>(a.arabic, b.arabic) and a.person == b.person
+}
+
+fn House.spell_part(self, names: [Name]) -> spellings.Part {
   var results = Builder(names.size), block = Block.new()
   for first in 0..names.size by lane_count {
     group = names[first..].first_items(lane_count)

@@ -5,7 +5,7 @@ import romanize { Entry, House, Name, Person }
 import extra/timing
 import ../src/rules
 import ../src/speller { Speller }
-import ../src/spellings { Builder, Spellings }
+import ../src/spellings { Builder, Part, Spellings }
 
 const style: Str = embed "../demo/house.rules"
 const name_count = 10_000
@@ -45,7 +45,7 @@ fn without_marks(arabic: Str) -> Text {
 }
 
 // Does without the lanes, for comparison.
-fn spell_singly(speller: Speller, names: [Text]) -> Spellings {
+fn spell_singly(speller: Speller, names: [Text]) -> Part {
   var results = Builder(names.size)
   for index, arabic in names { speller.spell_into(edit results, index, arabic) }
   results.finish()
@@ -63,14 +63,17 @@ fn main() {
   house = House(style)
   speller = Speller(rules.parse(style))
   names = make_names()
-  if spell(house, names) != spell_singly(speller, names) { panic("the lanes gave another answer") }
+  (in_lanes, singly) = (spell(house, names), spell_singly(speller, names))
+  for at in 0..name_count {
+    if in_lanes.outcome(at) != singly.outcome(at) { panic("the lanes gave another answer") }
+  }
 
   people = List.filled_by(200, at => Person { id: "{at}", arabic: names[at], spelling: "Own" })
   with_people = House(style, people)
   marked = timing.inputs([names])
   unmarked = timing.inputs([names.map(name => without_marks(name))])
   report = timing.run((edit bench) => {
-    bench.time("one at a time", marked, batch => spell_singly(speller, batch).size())
+    bench.time("one at a time", marked, batch => spell_singly(speller, batch))
     bench.time("in lanes", marked, batch => spell(house, batch).size())
     bench.time("with 200 people", marked, batch => spell(with_people, batch).size())
     bench.time("all flagged", unmarked, batch => spell(house, batch).size())

@@ -22,14 +22,29 @@ data Span { start: Size, end: Size }
 
 type Slot = pending | by_rules(Span, Span) | preferred(Span) | flagged(Size)
 
-pub type Spellings { slots: List<Slot>, text: Text, rules: List<u32>, flags: List<Flag> }
+// A batch's different names are numbered, and spelled in parts of this many.
+pub const part_size = 512
 
-pub fn Spellings.size(self) -> Size { @slots.size }
+// `numbers` has the number of each name in the batch.
+pub type Spellings { numbers: List<Int>, parts: List<Part> }
+
+pub fn of_parts(take numbers: List<Int>, take parts: List<Part>) -> Spellings {
+  Spellings { numbers, parts }
+}
+
+pub fn Spellings.size(self) -> Size { @numbers.size }
 
 // Returns the outcome for the name that had this position in the batch.
 pub fn Spellings.outcome(self, index: Int) -> Outcome {
   require 0 <= index < @size()
 
+  number = @numbers[index]
+  @parts[number / part_size].outcome(number % part_size)
+}
+
+pub type Part { slots: List<Slot>, text: Text, rules: List<u32>, flags: List<Flag> }
+
+pub fn Part.outcome(self, index: Int) -> Outcome {
   match @slots[index] {
     :by_rules(text, rules) => :by_rules(@text[text.start..text.end], @rules[rules.start..rules.end])
     :preferred(text) => :preferred(@text[text.start..text.end])
@@ -38,7 +53,7 @@ pub fn Spellings.outcome(self, index: Int) -> Outcome {
   }
 }
 
-// Collects the outcomes, in any order.
+// Collects a part's outcomes, in any order.
 pub type Builder { slots: List<Slot>, text: List<u8>, rules: List<u32>, flags: List<Flag> }
 
 pub fn Builder.new(count: Size) -> Builder {
@@ -65,12 +80,7 @@ pub fn Builder.set_flagged(edit self, index: Int, take flag: Flag) {
   @flags.push(flag)
 }
 
-pub fn Builder.finish(take self) -> Spellings {
+pub fn Builder.finish(take self) -> Part {
   Builder { slots, text, rules, flags } = take self
-  Spellings {
-    slots,
-    text: text.into_text() else panic("spellings are whole characters"),
-    rules,
-    flags,
-  }
+  Part { slots, text: text.into_text() else panic("spellings are whole characters"), rules, flags }
 }
