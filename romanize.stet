@@ -3,14 +3,16 @@
 pub module
 
 import parallel
+import ./src/decoder
 import ./src/flags
 import ./src/hashing { arabic_span, latin_span }
 import ./src/index
-import ./src/lanes { Block, lane_count }
+import ./src/lanes { Block }
 import ./src/machines { Machines }
 import ./src/people { People }
 import ./src/reading
 import ./src/repeats { Numbering }
+import ./src/rows { lane_count }
 import ./src/rules
 import ./src/speller { Speller }
 import ./src/spellings { Builder }
@@ -72,10 +74,11 @@ inline fn are_equal(a: Name, b: Name) -> Bool {
 }
 
 fn House.spell_part(self, names: [Name]) -> spellings.Part {
+  decoded = decoder.decode(names.size, at => names[at].arabic)
   var results = Builder(names.size), block = Block.new()
   for first in 0..names.size by lane_count {
     group = names[first..].first_items(lane_count)
-    block.load(group.size, lane => group[lane].arabic)
+    block.load(decoded, decoded.names[first..first + group.size])
     block.run(@machines)
 
     for lane, name in group {

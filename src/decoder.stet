@@ -1,129 +1,260 @@
 // Decodes the UTF-8 of many names at once, 64 bytes at a time.
 //
-// It handles tidy names: those that need no normalizing, and have at most one vowel on each letter.
-// Nearly all are. It marks any other as `untidy`, for reading.stet to decode or refuse.
+// The vector code handles tidy names: those that need no normalizing, and have at most one vowel on
+// each letter. Nearly all are. It marks any other as `untidy`, for reading.stet to decode or
+// refuse.
 
-import ./symbols { is_letter, missing, shadda, space }
+import masks
+import cpu/filters
+import ./reading
+import ./rows { Row, low_bits }
+import ./symbols { end, is_letter, missing, no_mark, shadda, space }
 
 // These stand where a symbol would. They count as marks, but not as vowels.
-pub const nothing: u8 = 11
-pub const untidy: u8 = 12
-const between_names: u8 = 13
+const nothing: u8 = 11
+const untidy: u8 = 12
 
-// UTF-8 never has this byte. There are as many between two names as a character looks back or
-// ahead.
-const gap_byte: u8 = 0xff
-const gap = 4
+// This follows each name's text. UTF-8 never has it.
+const end_byte: u8 = 0xff
 
-pub type Decoder {
-  bytes: List<u8> = [],
-  // Each character's symbol, at its last byte.
-  symbols: List<u8> = [],
-  // A letter or a separator and its mark, at the last byte of that character. A shadda stands for
-  // the second of its two letters. Every other byte has the letter `nothing` or `untidy`.
-  pub readonly letters: List<u8> = [],
-  pub readonly marks: List<u8> = [],
+// How far any code looks back from a byte, a symbol or a letter.
+const lead_in = 4
+
+// How far any code reads past the last name.
+pub const run_out = 128
+
+// The names are decoded in groups, so that the bytes are still in the cache for each pass.
+const group_size = 64
+
+// A name's letters and separators. The size is 0 if the name is unreadable.
+pub data Extent { start: Size, size: Size }
+
+// The first three lists have an item for each letter or separator, and an `end` between names.
+pub data Decoded {
+  letters: List<u8>,
+  // The marks as they were written, and with those that convention supplies.
+  written: List<u8>,
+  marks: List<u8>,
+  names: List<Extent>,
 }
 
-pub fn Decoder.new() -> Decoder { Decoder {} }
+pub inline fn decode(count: Size, arabic: fn(Int) -> Str) -> Decoded {
+  var decoder = Decoder {}, byte_count = 0
+  for at in 0..count { byte_count += arabic(at).size + 1 }
 
-pub fn Decoder.clear(edit self) { @bytes.clear() }
+  // A letter takes two bytes, and most are followed by a mark of two more.
+  decoder.letters.reserve(byte_count / 2 + 2 * run_out)
+  decoder.written.reserve(byte_count / 2 + 2 * run_out)
+  for first in 0..count by group_size {
+    var size: Size = lead_in
+    for at in first..min(first + group_size, count) {
+      size = append_text(edit decoder.bytes, size, arabic(at))
+    }
 
-// Returns where the text starts in `letters` and `marks`.
-pub inline fn Decoder.add(edit self, text: Str) -> Size {
-  @bytes.extend([gap_byte; gap])
-  @bytes.extend(text)
-  @bytes.size - text.size
+    decoder.run(size)
+  }
+
+  var names = decoder.find_names(count)
+  if decoder.letters.has(untidy) {
+    for at, edit name in names { decoder.tidy(edit name, arabic(at)) }
+  }
+
+  decoder.finish(names)
 }
 
-// Afterward, a row of 64 letters or marks can be read from anywhere in a name.
-pub fn Decoder.run(edit self) {
-  size = @bytes.size
-  @bytes.grow_by(128 + gap, gap_byte)
-  @symbols.grow_to(@bytes.size, between_names)
-  @letters.grow_to(@bytes.size, nothing)
-  @marks.grow_to(@bytes.size, nothing)
-  find_symbols(@bytes, edit @symbols, size + gap)
-  pair_symbols(@symbols, edit @letters, edit @marks, size)
+type Decoder {
+  bytes: List<u8> = List.filled(lead_in, end_byte),
+  symbols: List<u8> = List.filled(lead_in, end),
+  letters: List<u8> = List.filled(lead_in, end),
+  written: List<u8> = List.filled(lead_in, no_mark),
 }
 
-// Returns the symbols of the 64 characters whose UTF-8 starts with this byte.
-fn page(lead: u32) -> [u8; 64] {
-  var found = [untidy; 64]
-  for low in 0..64 {
-    char = Char.of(((lead & 31) << 6) | u32(low)) else panic("it's a character")
-    if symbols.of_char(char) is some(symbol) { found[low] = symbol }
+// Returns where the next text goes. As in hashing.stet, most texts take the same path.
+inline fn append_text(edit bytes: List<u8>, start: Size, text: [u8]) -> Size {
+  if bytes.size < start + text.size + 1 { bytes.grow_to(2 * (start + text.size + 1), end_byte) }
+
+  edit copied = bytes[start..start + text.size + 1]
+  if 16 <= text.size <= 96 {
+    for piece in 0..6 {
+      at = min(16 * piece, text.size - 16)
+      copied[at..at + 16].copy_from(text[at..at + 16])
+    }
+  } else {
+    copied[..text.size].copy_from(text)
+  }
+
+  copied[text.size] = end_byte
+  start + text.size + 1
+}
+
+// Adds the letters and marks of the first `byte_count` bytes.
+fn Decoder.run(edit self, byte_count: Size) {
+  @bytes.grow_to(byte_count + run_out, end_byte)
+  @symbols.grow_to(byte_count + run_out, end)
+  symbol_count = find_symbols(@bytes, byte_count, edit @symbols)
+
+  start = @letters.size
+  @letters.grow_by(symbol_count + run_out, end)
+  @written.grow_by(symbol_count + run_out, no_mark)
+  size = pair_symbols(@symbols, symbol_count, edit @letters[start..], edit @written[start..])
+  @letters.truncate(start + size)
+  @written.truncate(start + size)
+}
+
+// Returns the symbols of the characters from this one on.
+fn page<n>(first: u32) -> [u8; n] {
+  var found = [untidy; n]
+  for offset in 0..n {
+    char = Char.of(first + u32(offset)) else panic("it's a character")
+    if symbols.of_char(char) is some(symbol) { found[offset] = symbol }
   }
 
   found
 }
 
-const page_d8 = page(0xd8)
-const page_d9 = page(0xd9)
-const page_da = page(0xda)
+// These are for the characters whose UTF-8 starts with 0xd8 or 0xd9, and with 0xda.
+const arabic_page = page<128>(0x600)
+const persian_page = page<64>(0x680)
 
-simd fn find_symbols(bytes: [u8], edit found: [u8], end: Size) {
-  for at in gap..end by 64 {
+// Writes a symbol for each character, and returns where they end.
+simd fn find_symbols(bytes: [u8], byte_count: Size, edit found: [u8]) -> Size {
+  var count = lead_in
+  for at in lead_in..byte_count by 64 {
     window = bytes[at - 1..at + 64]
-    var row = [u8(0); 64]
+    var row: Row = [0; 64]
     for k in 0..64 {
       (lead, byte) = (window[k], window[k + 1])
       var symbol = untidy
       symbol = if byte == ' ' { space } else { symbol }
       symbol = if byte == '-' { symbols.hyphen } else { symbol }
       symbol = if byte == ',' { symbols.comma } else { symbol }
-      symbol = if byte == gap_byte { between_names } else { symbol }
+      symbol = if byte == end_byte { end } else { symbol }
       symbol = if byte -% 0xd8 <= 2 { nothing } else { symbol }
-      (d8, d9, da) = (page_d8[byte & 63], page_d9[byte & 63], page_da[byte & 63])
-      symbol = if lead == 0xd8 { d8 } else { symbol }
-      symbol = if lead == 0xd9 { d9 } else { symbol }
-      row[k] = if lead == 0xda { da } else { symbol }
+      arabic = arabic_page[if lead == 0xd8 { byte & 63 } else { (byte & 63) | 64 }]
+      persian = persian_page[byte & 63]
+      symbol = if (lead | 1) == 0xd9 { arabic } else { symbol }
+      row[k] = if lead == 0xda { persian } else { symbol }
     }
 
-    found[at..at + 64].copy_from(row)
+    kept = masks.bitmask_x64(k => row[k] != nothing) & low_bits(byte_count - at)
+    count = filters.append_selected_u8(row, kept, edit found, count)
   }
+
+  count
 }
 
-inline fn is_vowel(symbol: u8) -> Bool { symbol < shadda }
-
-// Letters and marks take two bytes each, so the characters around one are 2 and 4 bytes away.
-simd fn pair_symbols(found: [u8], edit letters: [u8], edit marks: [u8], end: Size) {
-  for at in gap..end by 64 {
-    window = found[at - gap..at + 64 + gap]
-    var letter_row = [u8(0); 64], mark_row = [u8(0); 64]
+// Writes each letter or separator and its mark, and returns how many there are.
+simd fn pair_symbols(
+  found: [u8],
+  symbol_count: Size,
+  edit letters: [u8],
+  edit marks: [u8],
+) -> Size {
+  var count = 0
+  for at in lead_in..symbol_count by 64 {
+    window = found[at - 2..at + 66]
+    var letter_row: Row = [0; 64], mark_row: Row = [0; 64]
     for k in 0..64 {
-      (letter, mark) = pair_at(offset => window[gap + k + offset])
+      (letter, mark) = pair_at(offset => window[2 + k + offset])
       letter_row[k] = letter
       mark_row[k] = mark
     }
 
-    letters[at..at + 64].copy_from(letter_row)
-    marks[at..at + 64].copy_from(mark_row)
+    kept = masks.bitmask_x64(k => letter_row[k] != nothing) & low_bits(symbol_count - at)
+    _ = filters.append_selected_u8(letter_row, kept, edit letters, count)
+    count = filters.append_selected_u8(mark_row, kept, edit marks, count)
   }
+
+  count
 }
 
+inline fn is_vowel(symbol: u8) -> Bool { symbol < shadda }
+
+// A shadda stands for the second of its two letters, and a vowel for the letter `nothing`.
 inline fn pair_at(near: fn(Int) -> u8) -> (u8, u8) {
-  (symbol, before, after) = (near(0), near(-2), near(2))
+  (symbol, before, after) = (near(0), near(-1), near(1))
 
   // A letter has at most a vowel and a shadda, in either order.
   follows_other_mark = if symbol == shadda { is_vowel(before) } else { before == shadda }
-  has_letter = is_letter(before) | (follows_other_mark & is_letter(near(-4)))
+  has_letter = is_letter(before) | (follows_other_mark & is_letter(near(-2)))
   is_stray_mark = (symbol <= shadda) & (not has_letter)
 
   // A name starts with a letter, and its spaces come singly and between words.
-  is_separator = (symbol >= space) & (not is_letter(symbol))
-  is_first = (near(-1) == between_names) | (before == between_names)
-  is_extra_space = (symbol == space) & ((near(-1) == space) | (near(1) == between_names))
-  is_untidy = (symbol == untidy) | is_stray_mark | (is_separator & is_first) | is_extra_space
+  is_edge = (symbol >= end) & (not is_letter(symbol))
+  starts_badly = is_edge & (symbol != end) & (before == end)
+  is_extra_space = (symbol == space) & ((before == space) | (after == end))
+  is_untidy = (symbol == untidy) | is_stray_mark | starts_badly | is_extra_space
 
-  var letter = if symbol >= space { symbol } else { nothing }
-  doubled = if is_letter(before) { before } else { near(-4) }
+  var letter = if symbol >= end { symbol } else { nothing }
+  doubled = if is_letter(before) { before } else { near(-2) }
   letter = if symbol == shadda { doubled } else { letter }
   letter = if is_untidy { untidy } else { letter }
 
   var mark = if is_vowel(after) { after } else { missing }
-  mark = if (after == shadda) | (is_vowel(after) & (near(4) == shadda)) { shadda } else { mark }
+  mark = if (after == shadda) | (is_vowel(after) & (near(2) == shadda)) { shadda } else { mark }
   mark = if (symbol == shadda) & is_vowel(before) { before } else { mark }
-  mark = if is_separator { symbols.no_mark } else { mark }
+  mark = if is_edge { no_mark } else { mark }
   (letter, mark)
+}
+
+// A row seldom has more ends than this, so this many are written whether they're there or not.
+const ends_at_once = 5
+
+simd fn Decoder.find_names(edit self, count: Size) -> List<Extent> {
+  size = @letters.size
+  @letters.grow_by(64, nothing)
+  var ends = List.filled(count + 1 + ends_at_once, lead_in - 1), found = 1
+  for at in lead_in..size by 64 {
+    row = @letters[at..at + 64]
+    var bits = masks.bitmask_x64(k => row[k] == end)
+    while bits != 0 {
+      edit next = ends[found..found + ends_at_once]
+      found += min(bits.count_ones(), ends_at_once)
+      for k in 0..ends_at_once {
+        next[k] = at + masks.first_set_bit(bits)
+        bits = masks.clear_first_set_bit(bits)
+      }
+    }
+  }
+
+  @letters.truncate(size)
+  List.filled_by(count, at => Extent { start: ends[at] + 1, size: ends[at + 1] - ends[at] - 1 })
+}
+
+// If a name is untidy, decodes it again after the others.
+fn Decoder.tidy(edit self, edit name: Extent, arabic: Str) {
+  if not @letters[name.start..name.start + name.size].has(untidy) { return }
+
+  decoded = reading.decode(arabic) catch _ { [] }
+  name = Extent { start: @letters.size, size: decoded.size / 2 }
+  for at in 0..decoded.size by 2 {
+    @letters.push(decoded[at])
+    @written.push(decoded[at + 1])
+  }
+
+  @letters.push(end)
+  @written.push(no_mark)
+}
+
+simd fn Decoder.finish(take self, take names: List<Extent>) -> Decoded {
+  var letters = take @letters, written = take @written
+  size = letters.size
+  letters.grow_by(run_out, end)
+  written.grow_by(run_out, no_mark)
+
+  var marks = List<u8>.filled(letters.size, no_mark)
+  for at in lead_in..size by 64 {
+    (near_letters, near_marks) = (letters[at - 2..at + 66], written[at - 2..at + 66])
+    var row: Row = [0; 64]
+    for k in 0..64 {
+      row[k] = reading.conventional_mark(offset => {
+        place = k + (offset + 4) / 2
+        if offset % 2 == 0 { near_letters[place] } else { near_marks[place] }
+      })
+    }
+
+    marks[at..at + 64].copy_from(row)
+  }
+
+  Decoded { letters, written, marks, names }
 }

@@ -3,15 +3,12 @@
 // The names stand side by side in a grid, so that a row has the same position of every name. A name
 // is copied in, and its spelling out, a lane at a time. All the work between is done on whole rows.
 
-import masks
-import ./decoder { Decoder }
+import ./decoder { Decoded, Extent }
 import ./identity
 import ./machines { Machine, Machines, Step, reach, unsure }
-import ./reading
+import ./rows { Lane, Row, lane_count, tile_size }
 import ./spellings { Builder }
 import ./symbols { Symbol, no_mark }
-
-pub const lane_count = 64
 
 // A name with more symbols than this is left to speller.stet, so that it can't hold up 63 others.
 const max_size = 192
@@ -20,14 +17,11 @@ const max_size = 192
 const margin = reach + 1
 const grid_size = margin + max_size + margin
 
-pub type Lane = Int where 0 <= it < lane_count
 type Position = Int where 0 <= it < max_size
 type NameSize = Int where 0 <= it <= max_size
-type Row = [u8; lane_count]
 type Grid = [Row; grid_size]
 
 pub type Block {
-  decoder: Decoder,
   grid: Grid,
   // The grid again, with each letter replaced by its class in the machine that's running.
   classes: Grid,
@@ -47,7 +41,6 @@ pub type Block {
 
 pub fn Block.new() -> Box<Block> {
   var block = Box.of(Block {
-    decoder: Decoder.new(),
     grid: [[0; lane_count]; grid_size],
     classes: [[0; lane_count]; grid_size],
     actions: [[0; lane_count]; max_size],
@@ -73,21 +66,30 @@ fn outside(row: Int) -> Symbol {
   if row % 2 == 1 { no_mark } else if row < margin { symbols.start } else { symbols.end }
 }
 
-// Puts a name in each of the first `count` lanes. A lane stays empty if its name is unreadable or
-// too long.
-pub fn Block.load(edit self, count: Int, arabic: fn(Lane) -> Str) {
-  require count <= lane_count
+// Puts a name in each of the first lanes. A lane stays empty if its name is unreadable or too long.
+pub simd fn Block.load(edit self, decoded: Decoded, names: [Extent]) {
+  require names.size <= lane_count
 
   @clear()
-  var starts = [0; lane_count]
-  for lane in 0..count { starts[lane] = @decoder.add(arabic(lane)) }
-  @decoder.run()
-
-  for lane in 0..count {
-    text = arabic(lane)
-    size = @load_tidy(lane, starts[lane], text.size) else @load_any(lane, text) else continue
-    @sizes[lane] = size
+  var starts = [0; lane_count], sizes: Row = [0; lane_count]
+  for lane, name in names {
+    size = NameSize.of(2 * name.size) else continue
+    (starts[lane], sizes[lane], @sizes[lane]) = (name.start, u8(size), size)
     @longest = max(@longest, size)
+  }
+
+  for first in 0..@longest by 2 * tile_size {
+    letters = rows.gather(decoded.letters, lane => starts[lane] + first / 2)
+    marks = rows.gather(decoded.marks, lane => starts[lane] + first / 2)
+    for row in 0..tile_size {
+      at = first + 2 * row
+      for k in 0..lane_count {
+        @grid[margin + at][k] = if u8(at) < sizes[k] { letters[row][k] } else { symbols.end }
+        @grid[margin + at + 1][k] = if u8(at) < sizes[k] { marks[row][k] } else { no_mark }
+      }
+
+      @classes[margin + at + 1] = @grid[margin + at + 1]
+    }
   }
 }
 
@@ -98,64 +100,17 @@ fn Block.clear(edit self) {
     @classes[margin + at + 1] = [no_mark; lane_count]
   }
 
-  @decoder.clear()
   @sizes = [0; lane_count]
   @longest = 0
 }
 
-// Copies a name from the decoder. Returns none if it's untidy or too long, and then the lane has to
-// be cleared.
-simd fn Block.load_tidy(edit self, lane: Lane, start: Size, byte_count: Size) -> NameSize? {
-  var size: NameSize = 0
-  for done in 0..byte_count by 64 {
-    letters = @decoder.letters[start + done..start + done + 64]
-    marks = @decoder.marks[start + done..start + done + 64]
-    in_name = u64.max_value() >> (64 - min(byte_count - done, 64))
-    if (masks.bitmask_x64(k => letters[k] == decoder.untidy) & in_name) != 0 { return none }
-
-    var found = masks.bitmask_x64(k => letters[k] != decoder.nothing) & in_name
-    if size + 2 * found.count_ones() > max_size { return none }
-    while found != 0 {
-      k = masks.first_set_bit(found)
-      @grid[margin + size][lane] = letters[k]
-      @grid[margin + size + 1][lane] = marks[k]
-      size += 2
-      found = masks.clear_first_set_bit(found)
-    }
-  }
-
-  size
-}
-
-fn Block.load_any(edit self, lane: Lane, arabic: Str) -> NameSize? {
-  for row in margin..margin + max_size { @grid[row][lane] = outside(row) }
-
-  name = reading.decode(arabic) catch _ { return none }
-  size = try NameSize.of(name.size)
-  for at, symbol in name { @grid[margin + at][lane] = symbol }
-  size
-}
-
 pub simd fn Block.run(edit self, compiled: Machines) {
-  @supply_marks()
   @take_fingerprints()
   @apply_defaults(compiled.default_actions)
 
   // A match overwrites whatever is there, so the machine with the earliest rules goes last.
   for machine in reverse compiled.machines { @apply_machine(machine) }
   @choose_pieces()
-}
-
-inline fn Block.supply_marks(edit self) {
-  for at in 0..@longest by 2 {
-    var marks = [u8(0); lane_count]
-    for k in 0..lane_count {
-      marks[k] = reading.conventional_mark(offset => @grid[margin + at + offset][k])
-    }
-
-    @grid[margin + at + 1] = marks
-    @classes[margin + at + 1] = marks
-  }
 }
 
 inline fn Block.take_fingerprints(edit self) {

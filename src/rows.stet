@@ -1,0 +1,49 @@
+// Turns bytes that lie along each name into rows that run across 64 names, and back.
+
+pub const lane_count = 64
+
+pub type Lane = Int where 0 <= it < lane_count
+pub type Row = [u8; lane_count]
+
+// Sixteen positions of every name.
+pub const tile_size = 16
+pub type Tile = [Row; tile_size]
+
+// Returns a mask of the first `count` lanes, or of them all if there aren't that many.
+pub inline fn low_bits(count: Int) -> u64 {
+  require count > 0
+
+  u64.max_value() >> max(64 - count, 0)
+}
+
+// Returns the tile that has the 16 bytes from `start(lane)` on in each lane.
+pub inline fn gather(bytes: [u8], start: fn(Lane) -> Int) -> Tile {
+  var tile: Tile = [[0; lane_count]; tile_size]
+  for row in 0..tile_size {
+    for quarter in 0..4 {
+      from = start(quarter * tile_size + row)
+      piece = bytes[from..from + tile_size]
+      for k in 0..tile_size { tile[row][quarter * tile_size + k] = piece[k] }
+    }
+  }
+
+  transposed(tile)
+}
+
+// Transposes each of a tile's four squares. Interleaving its two halves four times does that.
+inline fn transposed(tile: Tile) -> Tile {
+  interleaved(interleaved(interleaved(interleaved(tile))))
+}
+
+inline fn interleaved(tile: Tile) -> Tile {
+  var result: Tile = [[0; lane_count]; tile_size]
+  for row in 0..tile_size {
+    (a, b) = (tile[row / 2], tile[row / 2 + 8])
+    for k in 0..lane_count {
+      from = k / 16 * 16 + row % 2 * 8 + k % 16 / 2
+      result[row][k] = if k % 2 == 0 { a[from] } else { b[from] }
+    }
+  }
+
+  result
+}
