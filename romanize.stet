@@ -7,15 +7,15 @@ import ./src/decoder
 import ./src/flags
 import ./src/hashing { arabic_span, latin_span }
 import ./src/index
+import ./src/drafts { Draft }
 import ./src/lanes { Block }
-import ./src/machines { Machines }
+import ./src/machines { Page }
 import ./src/people { People }
 import ./src/reading
 import ./src/repeats { Numbering }
-import ./src/rows { lane_count }
 import ./src/rules
 import ./src/speller { Speller }
-import ./src/spellings { Builder }
+import ./src/spellings { Part }
 
 pub type Collision = index.Collision
 pub type Entry = index.Entry
@@ -37,13 +37,13 @@ pub data Name { arabic: Str, person: Str? = none }
 pub data Citation { name: Str, line: Int }
 
 // A house style that's ready to use.
-pub type House { speller: Speller, machines: Machines, people: People }
+pub type House { speller: Speller, pages: List<Page>, people: People }
 
 // Compiles a house style, whose format README.md describes, and lists the people whose own
 // spellings win over it.
 pub fn House.new(style: Str, listed: [Person] = []) -> House fails RuleError | PersonError {
   parsed = rules.parse(style)
-  House { machines: machines.compile(parsed), speller: Speller(parsed), people: People(listed) }
+  House { pages: machines.compile(parsed), speller: Speller(parsed), people: People(listed) }
 }
 
 // Says which rule a number in an `Outcome` stands for. Rules are numbered from 0, in order.
@@ -73,27 +73,25 @@ inline fn are_equal(a: Name, b: Name) -> Bool {
   hashing.are_equal<arabic_span>(a.arabic, b.arabic) and a.person == b.person
 }
 
-fn House.spell_part(self, names: [Name]) -> spellings.Part {
+fn House.spell_part(self, names: [Name]) -> Part {
   decoded = decoder.decode(names.size, at => names[at].arabic)
-  var results = Builder(names.size), block = Block.new()
-  for first in 0..names.size by lane_count {
-    group = names[first..].first_items(lane_count)
-    block.load(decoded, decoded.names[first..first + group.size])
-    block.run(@machines)
-
-    for lane, name in group {
-      at = first + lane
-      match @people.preference(name.arabic, name.person, block.fingerprint(lane)) {
-        :listed(_, spelling) => results.set_preferred(at, spelling)
-        :unsure(ids) => results.set_flagged(at, :unsure_person(ids))
-        :unlisted => if not block.spell_into(edit results, at, lane, @machines) {
-          @speller.spell_into(edit results, at, name.arabic)
-        }
+  var block = Block.new(), part = Part(names.size), sure = List<Int>()
+  draft = Draft(edit block, decoded, @pages)
+  for at, name in names {
+    lane = draft.names[at]
+    may_be_listed = name.person is not none or lane.size == 0 or @people.may_list(lane.fingerprint)
+    match if may_be_listed { @people.preference(name.arabic, name.person) } else { :unlisted } {
+      :listed(_, spelling) => part.set_preferred(at, spelling)
+      :unsure(ids) => part.set_flagged(at, :unsure_person(ids))
+      :unlisted if lane.is_sure => sure.push(at)
+      :unlisted => part.set_singly(at, @speller.spell_text(name.arabic)) catch flag {
+        part.set_flagged(at, flag)
       }
     }
   }
 
-  results.finish()
+  draft.write(sure, @pages, edit part)
+  part
 }
 
 // Finds the entries of an index that are spelled wrongly or inconsistently, and names that collide.

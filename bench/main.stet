@@ -1,11 +1,10 @@
 // Times the package on 10,000 made-up names.
 
 import random
-import romanize { Entry, House, Name, Person }
+import romanize { Entry, House, Name, Person, Spellings }
 import extra/timing
 import ../src/rules
-import ../src/speller { Speller }
-import ../src/spellings { Builder, Part, Spellings }
+import ../src/speller { Spelled, Speller }
 
 const style: Str = embed "../demo/house.rules"
 const name_count = 10_000
@@ -45,10 +44,8 @@ fn without_marks(arabic: Str) -> Text {
 }
 
 // Does without the lanes, for comparison.
-fn spell_singly(speller: Speller, names: [Text]) -> Part {
-  var results = Builder(names.size)
-  for index, arabic in names { speller.spell_into(edit results, index, arabic) }
-  results.finish()
+fn spell_singly(speller: Speller, names: [Text]) -> List<Spelled?> {
+  names.map(arabic => some(speller.spell_text(arabic)) catch _ { none })
 }
 
 fn spell(house: House, names: [Text]) -> Spellings {
@@ -65,7 +62,10 @@ fn main() {
   names = make_names()
   (in_lanes, singly) = (spell(house, names), spell_singly(speller, names))
   for at in 0..name_count {
-    if in_lanes.outcome(at) != singly.outcome(at) { panic("the lanes gave another answer") }
+    if singly[at] is not some(spelled)
+        or in_lanes.outcome(at) != :by_rules(spelled.text, spelled.rules) {
+      panic("the lanes gave another answer")
+    }
   }
 
   people = List.filled_by(200, at => Person { id: "{at}", arabic: names[at], spelling: "Own" })

@@ -103,12 +103,12 @@ pub fn covers(listed: [Sound], name: [Sound]) -> Bool {
 // Names that may be the same have the same fingerprint.
 pub fn fingerprint(name: [Sound]) -> u32 {
   var hash: u32 = 0
-  for sound in name { hash = add_to_fingerprint(hash, sound.letter, symbols.sukun) }
+  for sound in name { hash = hash *% 67 +% u32(without_hamza(sound.letter)) }
   hash
 }
 
-// This has no branches, so that it also runs in vector lanes.
-pub inline fn add_to_fingerprint(hash: u32, letter: u8, mark: u8) -> u32 {
+// Works out the low half of a fingerprint. It has no branches, so that it runs in vector lanes.
+pub inline fn add_to_short_fingerprint(hash: u16, letter: u8, mark: u8) -> u16 {
   counts = (letter != symbols.end) & (mark != symbols.shadda)
-  if counts { hash *% 67 +% u32(without_hamza(letter)) } else { hash }
+  if counts { hash *% 67 +% u16(without_hamza(letter)) } else { hash }
 }

@@ -75,8 +75,13 @@ fn subject_of(entry: Entry, people: People) -> Subject {
   from entry
 
   name = some(identity_of(entry.arabic)) catch _ { none }
-  fingerprint = name.map(sounds => identity.fingerprint(sounds))
-  person = match people.preference(entry.arabic, entry.person, fingerprint) {
+  may_be_listed = entry.person is not none
+    or (name is some(sounds) and people.may_list(u16.wrap(identity.fingerprint(sounds))))
+  person = match if may_be_listed {
+    people.preference(entry.arabic, entry.person)
+  } else {
+    :unlisted
+  } {
     :listed(id, _) => some(copy id)
     :unlisted | :unsure(_) => entry.person.map(id => copy id)
   }

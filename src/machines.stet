@@ -6,10 +6,12 @@
 // which differ from machine to machine. A rule with no context needs no machine, and goes in one
 // table of defaults.
 //
+// So that a rule's id fits in a byte too, a long style is divided into pages. Most have only one.
+//
 // The machines never have to be clever. Wherever they can't be sure, they say so, and that name is
 // passed to speller.stet.
 
-import ./rules { Rule, is_of_marks }
+import ./rules { Rule, built_in_count, is_of_marks }
 import ./speller { may_match, tells_vowels_apart }
 import ./symbols { Symbol, SymbolSet, missing }
 
@@ -22,7 +24,16 @@ pub const takes_capital: u8 = 32
 pub const owes_capital: u8 = 64
 pub const unsure: u8 = 128
 
-pub const piece_room = 16
+// On a page, the earlier of two rules has the lower id. The built-in rules come after the house's
+// on the last page, and end with `silent`.
+pub const rules_per_page: u8 = 123
+pub const silent: u8 = rules_per_page + built_in_count - 1
+pub const no_rule: u8 = 127
+
+// A rule writes the piece that has its id, with this bit set if a capital is owed.
+pub const capital_bit: u8 = 128
+
+pub const max_piece_size = 15
 
 pub type Offset = Int where -reach <= it <= reach
 
@@ -35,128 +46,140 @@ pub data Machine {
   letter_classes: [u8; 64],
   first_state: u8,
   // These leave the rules that might fit, and `vowel_steps` those that no missing vowel can upset.
+  // Both are in order of their offsets.
   steps: List<Step>,
   vowel_steps: List<Step>,
-  // The rule at bit n has `actions[n]`, and writes piece `first_piece + 2 * n`.
-  actions: [u8; 16],
-  first_piece: u16,
+  // The id of the earliest rule in a state's low four bits, and in its high four.
+  low_ids: [u8; 16],
+  high_ids: [u8; 16],
 }
 
-// What a rule writes, padded so that it can be copied whole. A built-in rule isn't cited.
-pub data Piece { bytes: [u8; piece_room], size: u8, citations: u8, rule: u32 }
+// What a rule writes, padded so that it can be copied whole. The last byte is its size.
+pub type Piece = [u8; max_piece_size + 1]
 
-pub data Machines {
-  // If several of these match at one place, the first has the earliest rule.
+pub data Page {
   machines: List<Machine>,
-  // Where none matches, symbol n has `default_actions[n]`, and writes piece `2 * n`.
-  default_actions: [u8; 64],
-  // Each even piece is followed by the form that's written when a capital is owed.
-  pieces: List<Piece>,
+  // The id of the rule for each symbol, where no machine finds an earlier one.
+  defaults: [u8; 64],
+  // These are by id. `text_sizes` has the sizes of both a rule's pieces, in four bits each.
+  actions: [u8; 128],
+  text_sizes: [u8; 128],
+  pieces: [Piece; 256],
 }
 
-const blank = Piece { bytes: [0; piece_room], size: 0, citations: 0, rule: 0 }
-
-// No rule starts outside the name, so this piece is always blank.
-pub const blank_piece = 2 * u16(symbols.end)
+const blank_page = Page {
+  machines: [],
+  defaults: [no_rule; 64],
+  actions: [0; 128],
+  text_sizes: [0; 128],
+  pieces: [[0; max_piece_size + 1]; 256],
+}
 
 // What a machine tests for one rule. If that's only part of the rule, a match is `unsure`.
-data Probe { rule: u32, tests: List<Test>, is_whole: Bool }
+data Probe { id: u8, tests: List<Test>, is_whole: Bool }
 
 // `allowed` has `missing` if it has any vowel that could be missing.
 data Test { offset: Offset, allowed: SymbolSet, tells_vowels_apart: Bool }
 
-pub fn compile(rules: [Rule]) -> Machines {
-  var compiled = Machines {
-    machines: [],
-    default_actions: [unsure | 1; 64],
-    pieces: List.filled(128, blank),
-  }
+pub fn compile(rules: [Rule]) -> List<Page> {
+  house_count = rules.size - built_in_count
+  page_count = max(house_count.ceil_div(rules_per_page), 1)
 
-  compiled.default_actions[symbols.end] = 1
+  // A lane numbers pages in a byte. Past 31,000 rules, it leaves everything to the speller instead.
+  if page_count > 256 { return [blank_page] }
 
-  // A lane numbers pieces in 16 bits. Past 32,000 rules, it's unsure of everything instead.
-  if 2 * (64 + rules.size) > u16.max_value() { return compiled }
-
-  // These symbols have a default, which hides any later rule that starts on them.
-  var hidden: SymbolSet = 0
-  var groups = [List<Probe>(), List<Probe>()]
-  for number, rule in rules {
-    first = rule.pattern[rule.lead]
-    starts = with_missing(first) & ~hidden
-    if starts == 0 { continue }
-
-    if rule.pattern.size == 1 {
-      compiled.add_default(rule, u32(number), starts)
-      hidden |= starts
-      continue
+  var pages = List<Page>(), hidden: SymbolSet = 0
+  for page in 0..page_count {
+    first = page * rules_per_page
+    var ids = List.filled_by(min(house_count - first, rules_per_page), id => (u8(id), first + id))
+    if page == page_count - 1 {
+      for at in 0..built_in_count { ids.push((u8(rules_per_page + at), house_count + at)) }
     }
 
-    probe = probe_for(rule, u32(number), starts)
+    pages.push(compile_page(rules, ids, edit hidden))
+  }
+
+  // The places after a name are passed over like its silent marks.
+  pages[page_count - 1].defaults[symbols.end] = silent
+  pages
+}
+
+// `ids` has each rule's id and number. The symbols in `hidden` have a default, which hides any
+// later rule that starts on them.
+fn compile_page(rules: [Rule], ids: [(u8, Int)], edit hidden: SymbolSet) -> Page {
+  var page = copy blank_page, groups = [List<Probe>(), List<Probe>()]
+  for (id, number) in ids {
+    rule = rules[number]
+    page.add_output(id, rule)
+
+    first = rule.pattern[rule.lead]
+    var starts = with_missing(first) & ~hidden
+    if rule.pattern.size == 1 {
+      // It's no default for a missing vowel unless it takes them all.
+      sure = if tells_vowels_apart(first) { starts & ~symbols.only(missing) } else { starts }
+      for symbol in 0..64 {
+        if symbols.has(sure, u8(symbol)) { page.defaults[symbol] = id }
+      }
+
+      hidden |= sure
+      starts &= ~sure
+    }
+
+    if starts == 0 { continue }
+    probe = probe_for(rule, id, starts)
+    if not probe.is_whole { page.actions[id] = unsure | 1 }
+
     parity = Int(is_of_marks(first))
     if groups[parity].size == 8 or letter_classes(groups[parity] + [probe]) is none {
-      compiled.add_machine(rules, parity, groups[parity].take())
+      page.machines.push(machine_for(parity, groups[parity].take()))
     }
 
     groups[parity].push(probe)
   }
 
   for parity, group in groups {
-    if not group.is_empty() { compiled.add_machine(rules, parity, group) }
+    if not group.is_empty() { page.machines.push(machine_for(parity, group)) }
   }
 
-  compiled
+  page
 }
 
 fn with_missing(set: SymbolSet) -> SymbolSet {
   if may_match(set, missing) { set | symbols.only(missing) } else { set }
 }
 
-fn Machines.add_default(edit self, rule: Rule, number: u32, starts: SymbolSet) {
-  for symbol in 0..64 {
-    if not symbols.has(starts, u8(symbol)) { continue }
-    is_sure = symbol != missing or not tells_vowels_apart(rule.pattern[0])
-    @default_actions[symbol] = action_of(rule, is_sure)
-    @pieces[2 * symbol..2 * symbol + 2].copy_from(pieces_of(rule, number))
+fn Page.add_output(edit self, id: u8, rule: Rule) {
+  if rule.size > size_bits or max(rule.output.size, rule.capitalized.size) > max_piece_size {
+    @actions[id] = unsure | 1
+    return
   }
-}
 
-fn action_of(rule: Rule, is_sure: Bool) -> u8 {
-  if not is_sure or max(rule.output.size, rule.capitalized.size) > piece_room { return unsure | 1 }
-
-  u8(rule.size) | match rule.capital {
+  @actions[id] = u8(rule.size) | match rule.capital {
     :leaves => 0
     :takes => takes_capital
     :owes => owes_capital
   }
+
+  @text_sizes[id] = u8(rule.output.size | (rule.capitalized.size << 4))
+  @pieces[id] = piece_of(rule.output)
+  @pieces[id | capital_bit] = piece_of(rule.capitalized)
 }
 
-fn pieces_of(rule: Rule, number: u32) -> [Piece; 2] {
-  [piece_of(rule, number, rule.output), piece_of(rule, number, rule.capitalized)]
-}
-
-fn piece_of(rule: Rule, number: u32, text: Str) -> Piece {
-  // The action for a longer text is `unsure`, so its piece is never used.
-  if text.size > piece_room { return blank }
-
-  var piece = Piece {
-    ..blank,
-    size: u8(text.size),
-    citations: u8(rule.line is not none),
-    rule: number,
-  }
-
-  piece.bytes[..text.size].copy_from(text.bytes)
+fn piece_of(text: Str) -> Piece {
+  var piece: Piece = [0; max_piece_size + 1]
+  piece[..text.size].copy_from(text.bytes)
+  piece[max_piece_size] = u8(text.size)
   piece
 }
 
-fn probe_for(rule: Rule, number: u32, starts: SymbolSet) -> Probe {
+fn probe_for(rule: Rule, id: u8, starts: SymbolSet) -> Probe {
   if rule.pattern.size <= reach {
-    whole = Probe { rule: number, tests: tests_within(rule, starts, reach), is_whole: true }
+    whole = Probe { id, tests: tests_within(rule, starts, reach), is_whole: true }
     if letter_classes([whole]) is not none { return whole }
   }
 
   // This takes in at most four sets of letters, which can't make more than 16 classes.
-  Probe { rule: number, tests: tests_within(rule, starts, 3), is_whole: false }
+  Probe { id, tests: tests_within(rule, starts, 3), is_whole: false }
 }
 
 fn tests_within(rule: Rule, starts: SymbolSet, distance: Offset) -> List<Test> {
@@ -185,7 +208,7 @@ fn letter_classes(probes: [Probe]) -> List<SymbolSet>? {
   if classes.size <= 16 { classes } else { none }
 }
 
-fn Machines.add_machine(edit self, rules: [Rule], parity: Int, probes: [Probe]) {
+fn machine_for(parity: Int, probes: [Probe]) -> Machine {
   classes = letter_classes(probes) else panic("a group only grows while its classes fit")
   var machine = Machine {
     parity,
@@ -193,8 +216,8 @@ fn Machines.add_machine(edit self, rules: [Rule], parity: Int, probes: [Probe]) 
     first_state: u8((1 << probes.size) - 1),
     steps: [],
     vowel_steps: [],
-    actions: [0; 16],
-    first_piece: u16(@pieces.size),
+    low_ids: earliest_ids(probes, 0),
+    high_ids: earliest_ids(probes, 4),
   }
 
   for index, class in classes {
@@ -219,12 +242,16 @@ fn Machines.add_machine(edit self, rules: [Rule], parity: Int, probes: [Probe]) 
     if vowel_step.keeps != [0xff; 16] { machine.vowel_steps.push(vowel_step) }
   }
 
-  for bit, probe in probes {
-    machine.actions[bit] = action_of(rules[probe.rule], probe.is_whole)
-    @pieces.extend(pieces_of(rules[probe.rule], probe.rule))
+  machine
+}
+
+fn earliest_ids(probes: [Probe], first_bit: Int) -> [u8; 16] {
+  var ids = [no_rule; 16]
+  for bits in 1..16 {
+    if probes.get(first_bit + u8(bits).trailing_zeros()) is some(probe) { ids[bits] = probe.id }
   }
 
-  @machines.push(machine)
+  ids
 }
 
 const mark_classes: List<SymbolSet> =

@@ -1,17 +1,22 @@
 const sample: Str = embed "../demo/house.rules"
 
-fn compiled(style: Str) -> Machines { compile(rules.parse(style)) }
+fn compiled(style: Str) -> Page { compile(rules.parse(style))[0] }
+
+// Every style also has a machine on marks, in which the built-in sukun may fit a missing vowel.
+fn letter_machines(style: Str) -> List<Machine> {
+  compiled(style).machines.filter(machine => machine.parity == 0)
+}
 
 test "rules with no context need no machine" {
-  machines = compiled(`sh: [lam] -> "sh"`)
-  expect machines.machines.is_empty()
-  expect machines.default_actions[symbols.lam] == (takes_capital | 1)
-  expect machines.default_actions[symbols.waw] == (unsure | 1)
-  expect machines.pieces[2 * symbols.lam + 1].bytes[..2] == "Sh".bytes
+  page = compiled(`sh: [lam] -> "sh"`)
+  expect letter_machines(`sh: [lam] -> "sh"`).is_empty()
+  expect page.defaults[symbols.lam] == 0 and page.actions[0] == (takes_capital | 1)
+  expect page.defaults[symbols.waw] == no_rule
+  expect page.pieces[capital_bit][..2] == "Sh".bytes
 }
 
 test "letters that a machine's rules treat alike share a class" {
-  [machine] = compiled(`l: [lam] (waw ya) -> "l"`).machines[..] else panic("there's one machine")
+  [machine] = letter_machines(`l: [lam] (waw ya) -> "l"`)[..] else panic("there's one machine")
   classes = machine.letter_classes
   expect classes[symbols.waw] == classes[symbols.ya]
     and classes[symbols.waw] != classes[symbols.lam]
@@ -21,16 +26,16 @@ test "letters that a machine's rules treat alike share a class" {
 }
 
 test "a rule that can never win is left out" {
-  expect compiled("l: [lam] -> \"l\"\nlate: [lam] waw -> \"x\"").machines.is_empty()
+  expect letter_machines("l: [lam] -> \"l\"\nlate: [lam] waw -> \"x\"").is_empty()
 }
 
 test "a rule that's too large for a machine is unsure" {
-  rule = each("l: [lam] {"waw ".repeat(16)}-> \"l\"", "l: [lam] waw -> \"{"l".repeat(17)}\"")
-  expect (compiled(rule).machines[0].actions[0] & unsure) != 0
+  rule = each("l: [lam] {"waw ".repeat(16)}-> \"l\"", "l: [lam] waw -> \"{"l".repeat(16)}\"")
+  expect (compiled(rule).actions[0] & unsure) != 0
 }
 
-test "the sample style fits in a few machines" {
-  machines = compiled(sample).machines
-  expect machines.size <= 5
-  expect machines.all(machine => machine.actions.all(action => (action & unsure) == 0))
+test "the sample style fits in a few machines, on one page" {
+  [page] = compile(rules.parse(sample))[..] else panic("there's one page")
+  expect page.machines.size <= 5
+  expect page.actions.all(action => (action & unsure) == 0)
 }

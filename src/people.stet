@@ -14,10 +14,20 @@ PersonError is Shown {
 
 data Listing { id: Text, spelling: Text, identity: Identity }
 
-pub type People { spelling_by_id: Map<Text, Text>, by_fingerprint: Map<u32, List<Listing>> }
+pub type People {
+  spelling_by_id: Map<Text, Text>,
+  by_fingerprint: Map<u32, List<Listing>>,
+  // This has a bit set for the low half of each listed fingerprint.
+  short_fingerprints: List<u64>,
+}
 
 pub fn People.new(list: [Person]) -> People fails PersonError {
-  var people = People { spelling_by_id: Map(), by_fingerprint: Map() }
+  var people = People {
+    spelling_by_id: Map(),
+    by_fingerprint: Map(),
+    short_fingerprints: List.filled(1024, 0),
+  }
+
   for index, person in list {
     name = identity_of(person.arabic) catch why {
       fail PersonError { index, problem: "the name can't be read, since {why}" }
@@ -31,7 +41,9 @@ pub fn People.new(list: [Person]) -> People fails PersonError {
       fail PersonError { index, problem: "{person.id} already has another spelling" }
     }
 
-    edit listings = people.by_fingerprint.get_or_insert(identity.fingerprint(name), [])
+    fingerprint = identity.fingerprint(name)
+    people.short_fingerprints[u16.wrap(fingerprint) / 64] |= u64(1) << (fingerprint % 64)
+    edit listings = people.by_fingerprint.get_or_insert(fingerprint, [])
     listings.push(Listing { id: person.id, spelling: person.spelling, identity: name })
   }
 
@@ -46,8 +58,12 @@ pub type Preference =
   // The ids of the people whose name it might be.
   | unsure(List<Text>)
 
-// `fingerprint` is the name's, if that's known already. It saves reading most names a second time.
-pub fn People.preference(self, arabic: Str, person: Str?, fingerprint: u32?) -> Preference {
+// Returns false if no listed name has this short fingerprint, which is so for most names.
+pub inline fn People.may_list(self, fingerprint: u16) -> Bool {
+  ((@short_fingerprints[fingerprint / 64] >> (fingerprint % 64)) & 1) != 0
+}
+
+pub fn People.preference(self, arabic: Str, person: Str?) -> Preference {
   // An id settles it, whatever the Arabic says.
   claim if person is some(id) {
     if @spelling_by_id.get(id) is some(spelling) {
@@ -61,7 +77,6 @@ pub fn People.preference(self, arabic: Str, person: Str?, fingerprint: u32?) -> 
     return if @spelling_by_id.get(id) is some(spelling) { :listed(id, spelling) } else { :unlisted }
   }
 
-  if fingerprint is some(known) and not @by_fingerprint.has(known) { return :unlisted }
   name = identity_of(arabic) catch _ { return :unlisted }
   listings = @by_fingerprint.get(identity.fingerprint(name)) else return :unlisted
   choose(listings, name)

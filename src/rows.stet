@@ -1,5 +1,7 @@
 // Turns bytes that lie along each name into rows that run across 64 names, and back.
 
+import cpu/simd512
+
 pub const lane_count = 64
 
 pub type Lane = Int where 0 <= it < lane_count
@@ -30,8 +32,21 @@ pub inline fn gather(bytes: [u8], start: fn(Lane) -> Int) -> Tile {
   transposed(tile)
 }
 
+// Writes each lane's 16 bytes from `start(lane)` on.
+pub inline fn scatter(tile: Tile, edit bytes: [u8], start: fn(Lane) -> Int) {
+  turned = transposed(tile)
+  for row in 0..tile_size {
+    for quarter in 0..4 {
+      to = start(quarter * tile_size + row)
+      edit piece = bytes[to..to + tile_size]
+      for k in 0..tile_size { piece[k] = turned[row][quarter * tile_size + k] }
+    }
+  }
+}
+
 // Transposes each of a tile's four squares. Interleaving its two halves four times does that.
 inline fn transposed(tile: Tile) -> Tile {
+  simd512.enable()
   interleaved(interleaved(interleaved(interleaved(tile))))
 }
 

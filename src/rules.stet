@@ -54,7 +54,10 @@ const built_in_classes: Classes = Map.of_pairs([
   ("edge", outside | only(symbols.space) | only(symbols.hyphen) | only(symbols.comma)),
 ])
 
-// Returns the rules in the order that they're tried, which ends with the built-in ones.
+pub const built_in_count = 4
+
+// Returns the rules in the order that they're tried, which ends with the built-in ones. The very
+// last is the one that writes nothing.
 pub fn parse(text: Str) -> List<Rule> fails RuleError {
   var rules = List<Rule>(), classes = copy built_in_classes
   for index, line in text.lines() {
@@ -63,11 +66,11 @@ pub fn parse(text: Str) -> List<Rule> fails RuleError {
     }
   }
 
-  silent = only(symbols.sukun) | only(symbols.shadda) | only(symbols.no_mark)
-  rules.push(built_in(silent, "", :leaves))
   rules.push(built_in(only(symbols.space), " ", :owes))
   rules.push(built_in(only(symbols.hyphen), "-", :owes))
   rules.push(built_in(only(symbols.comma), ",", :owes))
+  silent = only(symbols.sukun) | only(symbols.shadda) | only(symbols.no_mark)
+  rules.push(built_in(silent, "", :leaves))
   rules
 }
 

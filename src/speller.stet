@@ -3,7 +3,6 @@
 import ./flags { Flag, Unmarked }
 import ./reading
 import ./rules { Rule }
-import ./spellings { Builder }
 import ./symbols { Symbol, SymbolSet, missing, possible_vowels }
 
 pub type Speller {
@@ -36,19 +35,9 @@ pub fn tells_vowels_apart(set: SymbolSet) -> Bool {
   may_match(set, missing) and not possible_vowels.all(vowel => symbols.has(set, vowel))
 }
 
-// Records the outcome for one name of a batch.
-pub fn Speller.spell_into(self, edit results: Builder, index: Int, arabic: Str) {
-  name = reading.read_name(arabic) catch why {
-    results.set_flagged(index, :unreadable(why))
-    return
-  }
-
-  spelled = @spell(name) catch flag {
-    results.set_flagged(index, flag)
-    return
-  }
-
-  results.set_by_rules(index, spelled.text, spelled.rules)
+pub fn Speller.spell_text(self, arabic: Str) -> Spelled fails Flag {
+  name = reading.read_name(arabic) catch why { fail :unreadable(why) }
+  @spell(name)
 }
 
 // Returns the spelling that the name has however its missing vowels are filled in, with the rules

@@ -1,6 +1,7 @@
 // The results for a batch of names. They share a few buffers, so a name costs no allocation.
 
 import ./flags { Flag }
+import ./speller { Spelled }
 
 // What became of one name.
 pub type Outcome =
@@ -17,10 +18,6 @@ pub fn Outcome.spelling(self) -> Str? {
     :flagged(_) => none
   }
 }
-
-data Span { start: Size, end: Size }
-
-type Slot = pending | by_rules(Span, Span) | preferred(Span) | flagged(Size)
 
 // A batch's different names are numbered, and spelled in parts of this many.
 pub const part_size = 512
@@ -42,45 +39,62 @@ pub fn Spellings.outcome(self, index: Int) -> Outcome {
   @parts[number / part_size].outcome(number % part_size)
 }
 
-pub type Part { slots: List<Slot>, text: Text, rules: List<u32>, flags: List<Flag> }
+// Where a spelling from the lanes is in its part's `text` and `rules`. A lane's name and pieces are
+// short, so these all fit.
+pub data Packed { text_start: u32, rules_start: u32, text_size: u16, rule_count: u8 }
 
-pub fn Part.outcome(self, index: Int) -> Outcome {
+// The last three hold a position in the part's list of that name.
+type Slot = pending | packed(Packed) | singly(u32) | preferred(u32) | flagged(u32)
+
+// The outcomes of up to `part_size` names, which are set in any order.
+pub type Part {
+  slots: List<Slot>,
+  text: Text = "",
+  rules: List<u32> = [],
+  singly: List<Spelled> = [],
+  // Each of these is a range of `preferred_text`.
+  preferred: List<(Size, Size)> = [],
+  preferred_text: Text = "",
+  flagged: List<Flag> = [],
+}
+
+pub fn Part.new(count: Size) -> Part { Part { slots: List.filled(count, :pending) } }
+
+pub inline fn Part.outcome(self, index: Int) -> Outcome {
   match @slots[index] {
-    :by_rules(text, rules) => :by_rules(@text[text.start..text.end], @rules[rules.start..rules.end])
-    :preferred(text) => :preferred(@text[text.start..text.end])
-    :flagged(at) => :flagged(@flags[at])
+    :packed(at) => :by_rules(
+      @text[at.text_start..Int(at.text_start) + at.text_size],
+      @rules[at.rules_start..Int(at.rules_start) + at.rule_count],
+    )
+    :singly(at) => :by_rules(@singly[at].text, @singly[at].rules)
+    :preferred(at) => :preferred(@preferred_text[@preferred[at].0..@preferred[at].1])
+    :flagged(at) => :flagged(@flagged[at])
     :pending => panic("every name is given an outcome")
   }
 }
 
-// Collects a part's outcomes, in any order.
-pub type Builder { slots: List<Slot>, text: List<u8>, rules: List<u32>, flags: List<Flag> }
-
-pub fn Builder.new(count: Size) -> Builder {
-  Builder { slots: List.filled(count, :pending), text: [], rules: [], flags: [] }
+pub inline fn Part.set_packed(edit self, index: Int, packed: Packed) {
+  @slots[index] = :packed(packed)
 }
 
-pub fn Builder.set_by_rules(edit self, index: Int, text: [u8], rules: [u32]) {
-  @slots[index] = :by_rules(
-    Span { start: @text.size, end: @text.size + text.size },
-    Span { start: @rules.size, end: @rules.size + rules.size },
-  )
-
-  @text.extend(text)
-  @rules.extend(rules)
+// Stores what the packed outcomes refer to.
+pub fn Part.set_contents(edit self, take text: List<u8>, take rules: List<u32>) {
+  @text = text.into_text() else panic("spellings are whole characters")
+  @rules = rules
 }
 
-pub fn Builder.set_preferred(edit self, index: Int, text: Str) {
-  @slots[index] = :preferred(Span { start: @text.size, end: @text.size + text.size })
-  @text.extend(text)
+pub fn Part.set_singly(edit self, index: Int, take spelled: Spelled) {
+  @slots[index] = :singly(u32(@singly.size))
+  @singly.push(spelled)
 }
 
-pub fn Builder.set_flagged(edit self, index: Int, take flag: Flag) {
-  @slots[index] = :flagged(@flags.size)
-  @flags.push(flag)
+pub fn Part.set_preferred(edit self, index: Int, text: Str) {
+  @slots[index] = :preferred(u32(@preferred.size))
+  @preferred.push((@preferred_text.size, @preferred_text.size + text.size))
+  @preferred_text.add(text)
 }
 
-pub fn Builder.finish(take self) -> Part {
-  Builder { slots, text, rules, flags } = take self
-  Part { slots, text: text.into_text() else panic("spellings are whole characters"), rules, flags }
+pub fn Part.set_flagged(edit self, index: Int, take flag: Flag) {
+  @slots[index] = :flagged(u32(@flagged.size))
+  @flagged.push(flag)
 }

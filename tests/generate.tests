@@ -68,6 +68,12 @@ pub fn style(edit rng: Rng) -> Text {
   var text = ""
   for _ in 0..rng.below(if rng.below(2) == 0 { 6 } else { 40 }) { text.add(rule(edit rng)) }
 
+  // Some styles are long enough for a second page, which may start among any of these rules.
+  if rng.below(4) == 0 {
+    text.add("filler: [ve] ve -> \"x\"\n".repeat(rng.between(80, 125)))
+    for _ in 0..rng.below(20) { text.add(rule(edit rng)) }
+  }
+
   // Some styles drop the vowels, so that missing ones matter less. Some leave gaps.
   drops_vowels = rng.below(2) == 0
   for vowel in ["fatha", "kasra", "damma"] {
