@@ -9,7 +9,7 @@ import ./src/hashing { arabic_span, latin_span }
 import ./src/index
 import ./src/drafts { Draft }
 import ./src/lanes { Block }
-import ./src/machines { Page }
+import ./src/machines { Machines }
 import ./src/people { People }
 import ./src/reading
 import ./src/repeats { Numbering }
@@ -37,13 +37,13 @@ pub data Name { arabic: Str, person: Str? = none }
 pub data Citation { name: Str, line: Int }
 
 // A house style that's ready to use.
-pub type House { speller: Speller, pages: List<Page>, people: People }
+pub type House { speller: Speller, machines: Machines, people: People }
 
 // Compiles a house style, whose format README.md describes, and lists the people whose own
 // spellings win over it.
 pub fn House.new(style: Str, listed: [Person] = []) -> House fails RuleError | PersonError {
   parsed = rules.parse(style)
-  House { pages: machines.compile(parsed), speller: Speller(parsed), people: People(listed) }
+  House { machines: machines.compile(parsed), speller: Speller(parsed), people: People(listed) }
 }
 
 // Says which rule a number in an `Outcome` stands for. Rules are numbered from 0, in order.
@@ -76,21 +76,24 @@ inline fn are_equal(a: Name, b: Name) -> Bool {
 fn House.spell_part(self, names: [Name]) -> Part {
   decoded = decoder.decode(names.size, at => names[at].arabic)
   var block = Block.new(), part = Part(names.size), sure = List<Int>()
-  draft = Draft(edit block, decoded, @pages)
+  draft = Draft(edit block, decoded, @machines.pages)
   for at, name in names {
     lane = draft.names[at]
     may_be_listed = name.person is not none or lane.size == 0 or @people.may_list(lane.fingerprint)
     match if may_be_listed { @people.preference(name.arabic, name.person) } else { :unlisted } {
       :listed(_, spelling) => part.set_preferred(at, spelling)
       :unsure(ids) => part.set_flagged(at, :unsure_person(ids))
-      :unlisted if lane.is_sure => sure.push(at)
-      :unlisted => part.set_singly(at, @speller.spell_text(name.arabic)) catch flag {
-        part.set_flagged(at, flag)
-      }
+      :unlisted => if lane.is_sure { sure.push(at) }
     }
   }
 
-  draft.write(sure, @pages, edit part)
+  draft.write(sure, @machines.pages, edit part)
+  draft.flag(edit block, decoded, @machines, edit part)
+  for at, name in names {
+    if not part.is_pending(at) { continue }
+    part.set_singly(at, @speller.spell_text(name.arabic)) catch flag { part.set_flagged(at, flag) }
+  }
+
   part
 }
 

@@ -4,7 +4,7 @@ import masks
 import cpu/filters
 import ./decoder { Decoded }
 import ./lanes { Block, max_letters }
-import ./machines { Page, capital_bit, max_piece_size, rules_per_page, silent }
+import ./machines { Machines, Page, capital_bit, max_piece_size, rules_per_page, silent }
 import ./rows { Row, lane_count, low_bits }
 import ./spellings { Packed, Part }
 
@@ -20,15 +20,16 @@ pub data Drafted {
 
 pub type Draft {
   pub readonly names: List<Drafted>,
+  order: List<Int>,
   pieces: List<u8> = [],
   // The page of each piece, if the style has more than one.
   page_numbers: List<u8> = [],
 }
 
 pub fn Draft.new(edit block: Block, decoded: Decoded, pages: [Page]) -> Draft {
-  var draft = Draft { names: List.filled(decoded.names.size, Drafted {}) }
+  var draft = Draft { names: List.filled(decoded.names.size, Drafted {}), order: by_size(decoded) }
   draft.pieces.reserve(3 * decoded.letters.size)
-  for group in by_size(decoded).chunks(lane_count) {
+  for group in draft.order.chunks(lane_count) {
     names = group.map(at => decoded.names[at])
     block.load(decoded, names)
     walk = block.spell(pages)
@@ -74,6 +75,19 @@ fn by_size(decoded: Decoded) -> List<Int> {
   }
 
   order
+}
+
+// Flags each name that has no outcome yet, if the lanes can tell that it needs a vowel.
+pub fn Draft.flag(self, edit block: Block, decoded: Decoded, compiled: Machines, edit part: Part) {
+  for group in @order.filter(at => part.is_pending(at)).chunks(lane_count) {
+    block.load(decoded, group.map(at => decoded.names[at]))
+    doubts = block.doubts(compiled)
+    for lane, at in group {
+      if ((doubts.settled >> lane) & 1) == 0 { continue }
+      letters = lanes.letters_to_mark(doubts.letters[lane * block.lane_size()..], @names[at].size)
+      part.set_flagged(at, :missing_vowels(letters))
+    }
+  }
 }
 
 // Records the spellings of these names, which the lanes were sure of.

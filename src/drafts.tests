@@ -4,7 +4,7 @@ const sample: Str = embed "../demo/house.rules"
 
 // Returns what the lanes make of a name by themselves, with no speller to fall back on.
 fn spell_in_lane(arabic: Str, lane: Int, style: Str = sample) -> Text? {
-  pages = machines.compile(rules.parse(style))
+  pages = machines.compile(rules.parse(style)).pages
   decoded = decoder.decode(lane + 1, other => if other == lane { arabic } else { "ب" })
   var block = Block.new(), part = Part(lane + 1)
   draft = Draft(edit block, decoded, pages)
@@ -35,4 +35,26 @@ test "the lanes spell by a style of several pages, wherever they divide it" {
 
 test "a capital may be shorter than its small letter" {
   expect spell_in_lane("بْبْ بْ", 0, `dotless: [ba] -> "ı"`) == "Iı I"
+}
+
+// Returns the flag that the lanes give a name by themselves.
+fn flag_in_lane(arabic: Str, style: Str = sample) -> Text? {
+  compiled = machines.compile(rules.parse(style))
+  decoded = decoder.decode(1, _ => arabic)
+  var block = Block.new(), part = Part(1)
+  Draft(edit block, decoded, compiled.pages).flag(edit block, decoded, compiled, edit part)
+  if part.is_pending(0) { return none }
+  :flagged(flag) = part.outcome(0) else panic("it has no other outcome")
+  "{flag}"
+}
+
+test "the lanes flag ordinary names without help" {
+  style = "unused: [ve] ve -> \"x\"\n".repeat(each(0, 100)) + sample
+  expect flag_in_lane("عَمّ بَكر", style) == "needs a vowel mark on letter 4 (ك)"
+  expect flag_in_lane("خالد", style) == "needs a vowel mark on letters 1 (خ), 3 (ل)"
+  expect flag_in_lane("ب".repeat(96), style) is some(flag) and flag.ends_with("94 (ب), 95 (ب)")
+}
+
+test "the lanes don't flag a name whose vowels may not matter" {
+  expect flag_in_lane("بب", "b: [ba] -> \"b\"\nv: [(fatha kasra damma)] -> \"\"") is none
 }

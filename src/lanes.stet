@@ -3,12 +3,16 @@
 // The names stand side by side in a grid, so that a row has the same position of every name, and
 // all the work is done on whole rows.
 
+part surveys
+
 import masks
+import cpu/filters
 import ./decoder { Decoded, Extent }
+import ./flags { Unmarked }
 import ./identity
-import ./machines { Machine, Page, Step, no_rule, reach, silent, unsure }
+import ./machines { Machine, Machines, Page, Step, no_rule, reach, silent, unsure }
 import ./rows { Row, Tile, lane_count, tile_size }
-import ./symbols { no_mark }
+import ./symbols { missing, no_mark }
 
 // A name with more letters than this is left to speller.stet, so that it can't hold up 63 others.
 pub const max_letters = 96
@@ -22,17 +26,21 @@ const grid_size = margin + max_size + margin
 const stride = 4
 type States = [Row; stride]
 
+const blank: Row = [0; lane_count]
+
 // What the rules do at one position of every name.
 data Place {
   // On the page that's running, the id of the earliest rule that might fit, and of the earliest
   // that a missing vowel could upset.
-  earliest: Row,
-  earliest_in_doubt: Row,
+  earliest: Row = blank,
+  earliest_in_doubt: Row = blank,
   // These are for the earliest rule on any page. `walk` turns its id into a piece.
-  page: Row,
-  piece: Row,
-  action: Row,
-  text_sizes: Row,
+  page: Row = blank,
+  piece: Row = blank,
+  action: Row = blank,
+  text_sizes: Row = blank,
+  // In a survey, this is 0 once some rule surely fits.
+  is_open: Row = blank,
 }
 
 pub type Block {
@@ -78,15 +86,7 @@ pub simd fn Block.load(edit self, decoded: Decoded, names: [Extent]) {
   }
 
   @size = 2 * longest.round_up(stride)
-  blank: Row = [0; lane_count]
-  @places.grow_to(@size.round_up(tile_size), Place {
-    earliest: blank,
-    earliest_in_doubt: blank,
-    page: blank,
-    piece: blank,
-    action: blank,
-    text_sizes: blank,
-  })
+  @places.grow_to(@size.round_up(tile_size), Place {})
 }
 
 // Returns the row, with `outside` in each lane whose name has ended before this letter.

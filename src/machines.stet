@@ -52,7 +52,13 @@ pub data Machine {
   // The id of the earliest rule in a state's low four bits, and in its high four.
   low_ids: [u8; 16],
   high_ids: [u8; 16],
+  jumps: List<Jump>,
+  // The rules that it tests only part of.
+  partial_rules: u8,
 }
+
+// The rules of a machine that spell this many symbols.
+pub data Jump { size: Int where 0 < it <= reach, rules: u8 }
 
 // What a rule writes, padded so that it can be copied whole. The last byte is its size.
 pub type Piece = [u8; max_piece_size + 1]
@@ -67,6 +73,15 @@ pub data Page {
   pieces: [Piece; 256],
 }
 
+pub data Machines {
+  pages: List<Page>,
+  // The same pages, but taking each missing vowel for a sukun or for a fatha.
+  with_sukuns: List<Page>,
+  with_fathas: List<Page>,
+  // This is 0 for a symbol that has no default on any page.
+  has_default: [u8; 64],
+}
+
 const blank_page = Page {
   machines: [],
   defaults: [no_rule; 64],
@@ -76,12 +91,42 @@ const blank_page = Page {
 }
 
 // What a machine tests for one rule. If that's only part of the rule, a match is `unsure`.
-data Probe { id: u8, tests: List<Test>, is_whole: Bool }
+data Probe { id: u8, size: Size, tests: List<Test>, is_whole: Bool }
 
 // `allowed` has `missing` if it has any vowel that could be missing.
 data Test { offset: Offset, allowed: SymbolSet, tells_vowels_apart: Bool }
 
-pub fn compile(rules: [Rule]) -> List<Page> {
+pub fn compile(rules: [Rule]) -> Machines {
+  pages = compile_pages(rules)
+  var has_default = [u8(0); 64]
+  for symbol in 0..64 {
+    has_default[symbol] = u8(pages.any(page => page.defaults[symbol] != no_rule))
+  }
+
+  Machines {
+    with_sukuns: pages.map(page => assuming(page, symbols.sukun)),
+    with_fathas: pages.map(page => assuming(page, symbols.fatha)),
+    pages,
+    has_default,
+  }
+}
+
+fn assuming(take original: Page, vowel: Symbol) -> Page {
+  var page = original
+  page.defaults[missing] = page.defaults[vowel]
+  for edit machine in page.machines {
+    machine.vowel_steps.clear()
+    for edit step in machine.steps {
+      if is_on_marks(machine.parity, step.offset) { step.keeps[missing] = step.keeps[vowel] }
+    }
+  }
+
+  page
+}
+
+fn is_on_marks(parity: Int, offset: Offset) -> Bool { (offset + parity) % 2 != 0 }
+
+fn compile_pages(rules: [Rule]) -> List<Page> {
   house_count = rules.size - built_in_count
   page_count = max(house_count.ceil_div(rules_per_page), 1)
 
@@ -174,12 +219,12 @@ fn piece_of(text: Str) -> Piece {
 
 fn probe_for(rule: Rule, id: u8, starts: SymbolSet) -> Probe {
   if rule.pattern.size <= reach {
-    whole = Probe { id, tests: tests_within(rule, starts, reach), is_whole: true }
+    whole = Probe { id, size: rule.size, tests: tests_within(rule, starts, reach), is_whole: true }
     if letter_classes([whole]) is not none { return whole }
   }
 
   // This takes in at most four sets of letters, which can't make more than 16 classes.
-  Probe { id, tests: tests_within(rule, starts, 3), is_whole: false }
+  Probe { id, size: rule.size, tests: tests_within(rule, starts, 3), is_whole: false }
 }
 
 fn tests_within(rule: Rule, starts: SymbolSet, distance: Offset) -> List<Test> {
@@ -218,6 +263,8 @@ fn machine_for(parity: Int, probes: [Probe]) -> Machine {
     vowel_steps: [],
     low_ids: earliest_ids(probes, 0),
     high_ids: earliest_ids(probes, 4),
+    jumps: [],
+    partial_rules: rules_where(probes, probe => not probe.is_whole),
   }
 
   for index, class in classes {
@@ -227,7 +274,7 @@ fn machine_for(parity: Int, probes: [Probe]) -> Machine {
   }
 
   for offset in -reach..=reach {
-    on_marks = (offset + parity) % 2 != 0
+    on_marks = is_on_marks(parity, offset)
     var step = Step { offset, keeps: [0xff; 16] }, vowel_step = step
     for bit, probe in probes {
       test = probe.tests.first_where(each => each.offset == offset) else continue
@@ -242,7 +289,18 @@ fn machine_for(parity: Int, probes: [Probe]) -> Machine {
     if vowel_step.keeps != [0xff; 16] { machine.vowel_steps.push(vowel_step) }
   }
 
+  for size in 1..=reach {
+    rules = rules_where(probes, probe => probe.size == size)
+    if rules != 0 { machine.jumps.push(Jump { size, rules }) }
+  }
+
   machine
+}
+
+fn rules_where(probes: [Probe], test: fn(Probe) -> Bool) -> u8 {
+  var rules: u8 = 0
+  for bit, probe in probes { rules |= u8(test(probe)) << bit }
+  rules
 }
 
 fn earliest_ids(probes: [Probe], first_bit: Int) -> [u8; 16] {

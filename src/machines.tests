@@ -1,6 +1,6 @@
 const sample: Str = embed "../demo/house.rules"
 
-fn compiled(style: Str) -> Page { compile(rules.parse(style))[0] }
+fn compiled(style: Str) -> Page { compile(rules.parse(style)).pages[0] }
 
 // Every style also has a machine on marks, in which the built-in sukun may fit a missing vowel.
 fn letter_machines(style: Str) -> List<Machine> {
@@ -35,7 +35,7 @@ test "a rule that's too large for a machine is unsure" {
 }
 
 test "the sample style fits in a few machines, on one page" {
-  [page] = compile(rules.parse(sample))[..] else panic("there's one page")
+  [page] = compile(rules.parse(sample)).pages[..] else panic("there's one page")
   expect page.machines.size <= 5
   expect page.actions.all(action => (action & unsure) == 0)
 }

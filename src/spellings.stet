@@ -73,6 +73,8 @@ pub inline fn Part.outcome(self, index: Int) -> Outcome {
   }
 }
 
+pub inline fn Part.is_pending(self, index: Int) -> Bool { @slots[index] is :pending }
+
 pub inline fn Part.set_packed(edit self, index: Int, packed: Packed) {
   @slots[index] = :packed(packed)
 }

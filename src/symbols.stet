@@ -90,9 +90,11 @@ pub fn name_of(symbol: Symbol) -> Text {
   listings.first_where(each => each.symbol == symbol)?.name else panic("the symbol has a name")
 }
 
-pub fn char_of(letter: Symbol) -> Char {
-  listings.first_where(each => each.symbol == letter)?.chars.first() else panic("it's a letter")
-}
+const first_chars: List<Char?> = List.filled_by(64, symbol => {
+  copy try listings.first_where(each => each.symbol == symbol)?.chars.first()
+})
+
+pub inline fn char_of(letter: Symbol) -> Char { first_chars[letter] else panic("it's a letter") }
 
 pub inline fn is_mark(symbol: u8) -> Bool { symbol < start }
 pub inline fn is_letter(symbol: u8) -> Bool { symbol >= first_letter }

@@ -94,3 +94,14 @@ test "so does a made-up index, with few names and few ways of writing them" (see
 
   expect_same_report(style, people, lines)
 }
+
+test "so do long names with few marks, whose flags list many letters" (seed: u32) {
+  var rng = random.new(seed)
+  style = if seed % 4 == 0 { copy sample } else { generate.style(edit rng) }
+  lines = List.filled_by(20, _ => {
+    marked = List.filled_by(1 + rng.below(4), _ => generate.name(edit rng)).join(" ")
+    Line { arabic: without_marks(edit rng, marked, rng.float()), written: "", person: none }
+  })
+
+  expect_same_report(style, [], lines)
+}
