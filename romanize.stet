@@ -6,6 +6,7 @@ import parallel
 import ./src/decoder
 import ./src/flags
 import ./src/hashing { arabic_span, latin_span }
+import ./src/identity
 import ./src/index
 import ./src/drafts { Draft }
 import ./src/lanes { Block }
@@ -80,7 +81,11 @@ fn House.spell_part(self, names: [Name]) -> Part {
   for at, name in names {
     lane = draft.names[at]
     may_be_listed = name.person is not none or lane.size == 0 or @people.may_list(lane.fingerprint)
-    match if may_be_listed { @people.preference(name.arabic, name.person) } else { :unlisted } {
+    match if may_be_listed {
+      @people.preference(identity.identity_of(decoded, decoded.names[at]), name.person)
+    } else {
+      :unlisted
+    } {
       :listed(_, spelling) => part.set_preferred(at, spelling)
       :unsure(ids) => part.set_flagged(at, :unsure_person(ids))
       :unlisted => if lane.is_sure { sure.push(at) }

@@ -1,114 +1,152 @@
 // Decides whether two pieces of Arabic are the same name, though they may be marked differently.
 
-import ./reading { Unreadable }
-import ./symbols { Symbol, symbol_at, is_letter }
+import masks
+import cpu/filters
+import ./decoder { Decoded, Extent }
+import ./rows { low_bits }
+import ./symbols { is_letter, missing, shadda }
 
-// A letter or a separator, and the ways that it might be pronounced. In both sets, bit n stands for
-// mark n, and bit 8 + n for that mark on a doubled letter.
-pub data Sound {
-  letter: Symbol,
-  forms: u16,
-  // This trusts only the marks that are written. A bare waw after a damma, for instance, may just
-  // have lost its vowel.
-  conceivable: u16,
-}
+// A letter or a separator, and the ways that it might be pronounced: single or doubled, with any of
+// a set of vowels. The letter is in the low six bits, and bit 8 + n stands for mark n.
+pub type Sound = u16
 
+const letter_bits: Sound = 63
+const single: u8 = 64
+const doubled: u8 = 128
+const any_vowel: u8 = 127
+
+// This is set beside the vowels if none was written. A bare waw after a damma, for instance, may
+// just have lost its vowel.
+const unwritten: u8 = 128
+
+const doubling_bits: Sound = u16(single | doubled)
+const vowel_bits: Sound = u16(any_vowel) << 8
+const unwritten_bit: Sound = u16(unwritten) << 8
+
+// What's left of a name when whatever doesn't tell two people apart is set aside. It's empty if the
+// name is unreadable.
 pub type Identity = List<Sound>
+
+// How many sounds are worked on at once. Most names have fewer.
+pub const width = 32
 
 const alif_hamza = symbols.named("alif_hamza") else panic("alif_hamza is in the table")
 const alif_hamza_below = symbols.named("alif_hamza_below") else panic("it's in the table")
 
-const any_form: u16 = 0xffff
-
-// Returns what's left of a name when whatever doesn't tell two people apart is set aside.
-pub fn identity_of(arabic: Str) -> Identity fails Unreadable {
-  written = reading.decode(arabic)
-  name = reading.with_conventions(written)
-  var sounds = Identity()
-  for at in 0..name.size by 2 {
-    if name[at + 1] == symbols.shadda { continue }
-
-    // Writers often leave the hamza off a word's first alif.
-    starts_word = not is_letter(symbol_at(name, at - 2))
-    letter = if starts_word { without_hamza(name[at]) } else { name[at] }
-    forms = forms_at(name, at) & hamza_forms(name, at)
-    sounds.push(Sound { letter, forms, conceivable: forms_at(written, at) })
-  }
-
+pub simd fn identity_of(decoded: Decoded, name: Extent) -> Identity {
+  var sounds = Identity.filled(name.size + width, 0)
+  size = write_identity(decoded, name, edit sounds, 0)
+  sounds.truncate(size)
   sounds
 }
 
-fn forms_at(name: [Symbol], at: Int) -> u16 {
-  (letter, mark) = (name[at], name[at + 1])
+// Writes a name's sounds from `start` on, and returns where they end. It needs room for `width`
+// more.
+pub inline fn write_identity(
+  decoded: Decoded,
+  name: Extent,
+  edit sounds: [Sound],
+  start: Size,
+) -> Size {
+  var end = start
+  for done in 0..name.size by width {
+    at = name.start + done
+    letters = decoded.letters[at - 4..at + width + 1]
+    marks = decoded.marks[at - 1..at + width]
+    written = decoded.written[at..at + width]
 
-  // A word's last mark is a case ending, which depends on the sentence and not on the person.
-  if not is_letter(letter) or not is_letter(symbol_at(name, at + 2)) { return any_form }
+    var lows = [u8(0); width], highs = [u8(0); width], row = [u16(0); width]
+    for k in 0..width {
+      is_doubled = marks[k] == shadda
+      (low, high) = sound_at(offset => letters[4 + k + offset], marks[k + 1], is_doubled)
+      lows[k] = low
+      highs[k] = if written[k] == missing { high | unwritten } else { high }
+    }
 
-  vowels: u16 = if mark == symbols.dagger_alif {
-    1 << symbols.fatha
-  } else if mark != symbols.missing {
-    u16(1) << mark
-  } else {
-    0xff
+    for k in 0..width { row[k] = u16(lows[k]) | (u16(highs[k]) << 8) }
+    kept = u64(masks.bitmask_x32(k => marks[k + 1] != shadda)) & low_bits(name.size - done)
+    end = filters.append_selected_u16(row, kept, edit sounds, end)
   }
+
+  end
+}
+
+// A dagger alif counts as a fatha.
+const vowels_by_mark: [u8; 16] = [1, 2, 4, 8, 16, 32, 64, 1, 0, any_vowel, any_vowel, 0, 0, 0, 0, 0]
+
+// Returns a sound's two bytes. `near(0)` is its letter, and `near(-1)` is the one before.
+//
+// This has no branches, so that it runs in vectors.
+inline fn sound_at(near: fn(Int) -> u8, mark: u8, is_doubled: Bool) -> (u8, u8) {
+  letter = near(0)
+
+  // A hamza is written below its alif exactly when its vowel is a kasra.
+  kasra: u8 = 1 << symbols.kasra
+  var vowels = vowels_by_mark[mark & 15]
+  vowels = if (mark == missing) & (letter == alif_hamza_below) { kasra } else { vowels }
+  vowels = if (mark == missing) & (letter == alif_hamza) { any_vowel ^ kasra } else { vowels }
 
   // Doubling means nothing at the start of a word or after the article, and whoever leaves out a
   // vowel leaves out the shadda too.
-  is_doubled = symbol_at(name, at - 1) == symbols.shadda
-  first = if is_doubled { at - 2 } else { at }
-  may_be_either = not is_letter(symbol_at(name, first - 2))
-    or follows_article(name, first)
-    or (mark == symbols.missing and not is_doubled)
-  if may_be_either { vowels | (vowels << 8) } else if is_doubled { vowels << 8 } else { vowels }
-}
+  before = if is_doubled { near(-2) } else { near(-1) }
+  two_before = if is_doubled { near(-3) } else { near(-2) }
+  three_before = if is_doubled { near(-4) } else { near(-3) }
+  follows_article = symbols.is_sun_letter(letter)
+    & (before == symbols.lam)
+    & (two_before == symbols.alif)
+    & (not is_letter(three_before))
+  may_be_either = (not is_letter(before)) | follows_article | ((mark == missing) & (not is_doubled))
 
-// A hamza is written below its alif exactly when its vowel is a kasra.
-fn hamza_forms(name: [Symbol], at: Int) -> u16 {
-  if name[at + 1] != symbols.missing or not is_letter(symbol_at(name, at + 2)) { return any_form }
+  // A word's last mark is a case ending, which depends on the sentence and not on the person.
+  is_free = (not is_letter(letter)) | (not is_letter(near(1)))
+  as_written = if is_doubled { doubled } else { single }
+  doubling = if is_free | may_be_either { single | doubled } else { as_written }
 
-  kasras: u16 = 0x101 << symbols.kasra
-  if name[at] == alif_hamza_below {
-    kasras
-  } else if name[at] == alif_hamza {
-    ~kasras
-  } else {
-    any_form
-  }
-}
-
-fn follows_article(name: [Symbol], at: Int) -> Bool {
-  symbols.is_sun_letter(name[at])
-    and symbol_at(name, at - 2) == symbols.lam
-    and symbol_at(name, at - 4) == symbols.alif
-    and not is_letter(symbol_at(name, at - 6))
+  // Writers often leave the hamza off a word's first alif.
+  plain_letter = if is_letter(near(-1)) { letter } else { without_hamza(letter) }
+  (plain_letter | doubling, if is_free { any_vowel } else { vowels })
 }
 
 inline fn without_hamza(letter: u8) -> u8 {
   if (letter == alif_hamza) | (letter == alif_hamza_below) { symbols.alif } else { letter }
 }
 
+// This trusts only the marks that are written.
+inline fn conceivable(sound: Sound) -> Sound {
+  if (sound & unwritten_bit) != 0 { sound | vowel_bits | u16(doubled) } else { sound }
+}
+
+inline fn may_sound_alike(a: Sound, b: Sound) -> Bool {
+  shared = conceivable(a) & conceivable(b)
+  (((a ^ b) & letter_bits) == 0) & ((shared & doubling_bits) != 0) & ((shared & vowel_bits) != 0)
+}
+
 // Returns whether some way of pronouncing one name is a way of pronouncing the other.
 pub fn may_be_same(a: [Sound], b: [Sound]) -> Bool {
-  a.size == b.size and every at in 0..a.size {
-    a[at].letter == b[at].letter and (a[at].conceivable & b[at].conceivable) != 0
-  }
+  a.size == b.size and every at in 0..a.size { may_sound_alike(a[at], b[at]) }
 }
 
 // Returns whether every way of pronouncing `name` is a way of pronouncing `listed`.
 pub fn covers(listed: [Sound], name: [Sound]) -> Bool {
   may_be_same(listed, name)
-    and every at in 0..name.size { (name[at].forms & ~listed[at].forms) == 0 }
+    and every at in 0..name.size { (name[at] & ~listed[at] & (doubling_bits | vowel_bits)) == 0 }
 }
+
+// Two sounds have the same key if they have just the same ways of being pronounced.
+pub inline fn key_of(sound: Sound) -> Sound { sound & ~unwritten_bit }
 
 // Names that may be the same have the same fingerprint.
 pub fn fingerprint(name: [Sound]) -> u32 {
   var hash: u32 = 0
-  for sound in name { hash = hash *% 67 +% u32(without_hamza(sound.letter)) }
+  for sound in name {
+    hash = hash *% 67 +% u32(without_hamza(u8(sound & letter_bits)))
+  }
+
   hash
 }
 
 // Works out the low half of a fingerprint. It has no branches, so that it runs in vector lanes.
 pub inline fn add_to_short_fingerprint(hash: u16, letter: u8, mark: u8) -> u16 {
-  counts = (letter != symbols.end) & (mark != symbols.shadda)
+  counts = (letter != symbols.end) & (mark != shadda)
   if counts { hash *% 67 +% u16(without_hamza(letter)) } else { hash }
 }

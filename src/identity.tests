@@ -1,7 +1,17 @@
+import random
+import ../bench/books { without_marks }
+import ../tests/generate
+import ../tests/plain_identity as plain
+
+fn identities(first: Str, second: Str) -> (Identity, Identity) {
+  decoded = decoder.decode(2, at => if at == 0 { first } else { second })
+  (identity_of(decoded, decoded.names[0]), identity_of(decoded, decoded.names[1]))
+}
+
 type Relation = same | first_covers | may_be_same | different
 
 fn relation(first: Str, second: Str) -> Relation {
-  (a, b) = (identity_of(first), identity_of(second))
+  (a, b) = identities(first, second)
   if not may_be_same(a, b) { return :different }
 
   expect fingerprint(a) == fingerprint(b)
@@ -27,4 +37,34 @@ test relation {
   "حَسَن", "حَسَن حَسَن"             => :different
   "أمام", "إمام"               => :may_be_same
   "سَأَل", "سَال"                 => :different
+}
+
+// Returns the name with some of its marks or hamzas changed.
+fn varied(edit rng: random.Rng, arabic: Str) -> Text {
+  var text = ""
+  for char in without_marks(edit rng, arabic, F64(rng.below(3)) / 8.0).chars {
+    others =
+      (if char is 'ا' | 'أ' | 'إ' { "اأإ" } else { "\u{64e}\u{650}\u{652}\u{670}" }).char_list()
+    text.push_char(
+      if others.has(char) and rng.below(8) == 0 { others[rng.below(others.size)] } else { char }
+    )
+  }
+
+  text
+}
+
+test "names compare as they do in the plain version" (seed: u32) {
+  var rng = random.new(seed)
+  arabic = "بَ".repeat(rng.below(2) * rng.below(70)) + " " + generate.name(edit rng)
+  for _ in 0..20 {
+    (first, second) = (varied(edit rng, arabic.trim()), varied(edit rng, arabic.trim()))
+    (a, b) = identities(first, second)
+    plain_a = plain.identity_of(first) catch _ { continue }
+    plain_b = plain.identity_of(second) catch _ { continue }
+    expect may_be_same(a, b) == plain.may_be_same(plain_a, plain_b)
+    expect covers(a, b) == plain.covers(plain_a, plain_b)
+    expect (a.map(key_of) == b.map(key_of))
+      == (plain_a.map(each => (each.letter, each.forms))
+        == plain_b.map(each => (each.letter, each.forms)))
+  }
 }

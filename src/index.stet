@@ -1,6 +1,7 @@
 // Checks the spellings in a book's index.
 
 import unicode
+import ./decoder
 import ./identity { Identity, identity_of, may_be_same }
 import ./people { People }
 import ./spellings { Spellings }
@@ -35,7 +36,11 @@ pub fn check(entries: [Entry], take spellings: Spellings, people: People) -> Rep
   })
 
   (differing, unchecked) = compare(pairs)
-  subjects = entries.map(entry => subject_of(entry, people))
+  decoded = decoder.decode(entries.size, at => entries[at].arabic)
+  subjects = List.filled_by(entries.size, at => {
+    subject_of(entries[at], identity_of(decoded, decoded.names[at]), people)
+  })
+
   Report {
     spellings,
     differing,
@@ -71,31 +76,24 @@ fn compare(pairs: [Pair]) -> (List<Int>, List<Int>) {
 // Whom an entry is about, as far as we can tell. `name` is none if the Arabic can't be read.
 data Subject { person: Text?, arabic: Str, name: Identity? }
 
-fn subject_of(entry: Entry, people: People) -> Subject {
+fn subject_of(entry: Entry, take sounds: Identity, people: People) -> Subject {
   from entry
 
-  name = some(identity_of(entry.arabic)) catch _ { none }
-  may_be_listed = entry.person is not none
-    or (name is some(sounds) and people.may_list(u16.wrap(identity.fingerprint(sounds))))
-  person = match if may_be_listed {
-    people.preference(entry.arabic, entry.person)
-  } else {
-    :unlisted
-  } {
+  person = match people.preference(sounds, entry.person) {
     :listed(id, _) => some(copy id)
     :unlisted | :unsure(_) => entry.person.map(id => copy id)
   }
 
-  Subject { person, arabic: entry.arabic, name }
+  Subject { person, arabic: entry.arabic, name: if sounds.is_empty() { none } else { sounds } }
 }
 
 // Entries with the same key are taken to be about the same person.
-type SubjectKey = person(Text) | name(List<(u8, u16)>) | unreadable(Text)
+type SubjectKey = person(Text) | name(Identity) | unreadable(Text)
 
 fn Subject.key(self) -> SubjectKey {
   if @person is some(id) { return :person(id) }
   sounds = @name else return :unreadable(@arabic)
-  :name(sounds.map(sound => (sound.letter, sound.forms)))
+  :name(sounds.map(sound => identity.key_of(sound)))
 }
 
 fn Subject.differs_from(self, other: Subject) -> Bool {

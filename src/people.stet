@@ -1,5 +1,7 @@
 // The people who have said how they spell their own names.
 
+import ./decoder
+import ./reading
 import ./identity { Identity, Sound, covers, identity_of, may_be_same }
 
 // Someone who goes by several Arabic names may be listed under each, with one id and one spelling.
@@ -28,9 +30,13 @@ pub fn People.new(list: [Person]) -> People fails PersonError {
     short_fingerprints: List.filled(1024, 0),
   }
 
+  decoded = decoder.decode(list.size, at => list[at].arabic)
   for index, person in list {
-    name = identity_of(person.arabic) catch why {
-      fail PersonError { index, problem: "the name can't be read, since {why}" }
+    name = identity_of(decoded, decoded.names[index])
+    if name.is_empty() {
+      _ = reading.decode(person.arabic) catch why {
+        fail PersonError { index, problem: "the name can't be read, since {why}" }
+      }
     }
 
     if person.id.is_blank() or person.spelling.is_blank() {
@@ -63,7 +69,7 @@ pub inline fn People.may_list(self, fingerprint: u16) -> Bool {
   ((@short_fingerprints[fingerprint / 64] >> (fingerprint % 64)) & 1) != 0
 }
 
-pub fn People.preference(self, arabic: Str, person: Str?) -> Preference {
+pub fn People.preference(self, name: [Sound], person: Str?) -> Preference {
   // An id settles it, whatever the Arabic says.
   claim if person is some(id) {
     if @spelling_by_id.get(id) is some(spelling) {
@@ -77,7 +83,6 @@ pub fn People.preference(self, arabic: Str, person: Str?) -> Preference {
     return if @spelling_by_id.get(id) is some(spelling) { :listed(id, spelling) } else { :unlisted }
   }
 
-  name = identity_of(arabic) catch _ { return :unlisted }
   listings = @by_fingerprint.get(identity.fingerprint(name)) else return :unlisted
   choose(listings, name)
 }
