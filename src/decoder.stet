@@ -6,6 +6,7 @@
 
 import masks
 import cpu/filters
+import ./hashing { arabic_span }
 import ./reading
 import ./rows { Row, low_bits }
 import ./symbols { end, is_letter, missing, no_mark, shadda, space }
@@ -69,21 +70,12 @@ type Decoder {
   written: List<u8> = List.filled(lead_in, no_mark),
 }
 
-// Returns where the next text goes. As in hashing.stet, most texts take the same path.
+// Returns where the next text goes.
 inline fn append_text(edit bytes: List<u8>, start: Size, text: [u8]) -> Size {
   if bytes.size < start + text.size + 1 { bytes.grow_to(2 * (start + text.size + 1), end_byte) }
 
-  edit copied = bytes[start..start + text.size + 1]
-  if 16 <= text.size <= 96 {
-    for piece in 0..6 {
-      at = min(16 * piece, text.size - 16)
-      copied[at..at + 16].copy_from(text[at..at + 16])
-    }
-  } else {
-    copied[..text.size].copy_from(text)
-  }
-
-  copied[text.size] = end_byte
+  hashing.copy_short<arabic_span>(text, edit bytes[start..start + text.size])
+  bytes[start + text.size] = end_byte
   start + text.size + 1
 }
 

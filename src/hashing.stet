@@ -1,4 +1,4 @@
-// Hashes and compares short texts.
+// Hashes, compares and copies short texts.
 //
 // A loop that stopped at the end of a name would be mispredicted about once a name, which costs
 // more than the work. So each pass reads `span` bytes whatever the size, and loads that would run
@@ -10,7 +10,9 @@ const mixer: u64 = 0x9e37_79b9_7f4a_7c15
 pub const arabic_span = 96
 pub const latin_span = 48
 
-pub inline fn mix(a: u64, b: u64) -> u64 { (a *% b) ^ a.mul_high(b) }
+inline fn mix(a: u64, b: u64) -> u64 { (a *% b) ^ a.mul_high(b) }
+
+pub inline fn scrambled(number: u64) -> u64 { mix(number, mixer) }
 
 pub inline fn hash<span>(bytes: [u8]) -> u64 {
   var sum = u64(bytes.size)
@@ -40,4 +42,17 @@ pub inline fn are_equal<span>(a: [u8], b: [u8]) -> Bool {
   }
 
   difference == 0
+}
+
+pub inline fn copy_short<span>(text: [u8], edit target: [u8]) {
+  require target.size == text.size
+
+  if 16 <= text.size <= span {
+    for piece in 0..span / 16 {
+      at = min(16 * piece, text.size - 16)
+      target[at..at + 16].copy_from(text[at..at + 16])
+    }
+  } else {
+    target.copy_from(text)
+  }
 }

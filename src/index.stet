@@ -1,10 +1,17 @@
 // Checks the spellings in a book's index.
+//
+// The names, their subjects and the Latin spellings are each given numbers first, and the findings
+// come from comparing those.
 
+import parallel
 import unicode
-import ./decoder
-import ./identity { Identity, identity_of, may_be_same }
-import ./people { People }
-import ./spellings { Spellings }
+import ./batches { Name, Style }
+import ./findings { Index, unknown }
+import ./hashing { latin_span }
+import ./repeats
+import ./spellings { Part, Spellings, part_size }
+import ./subjects { Subject, Subjects }
+import ./wordings
 
 // A name in the index, and how its translator wrote it. `person` is as in `Name`.
 pub data Entry { arabic: Str, written: Str, person: Str? = none }
@@ -26,122 +33,124 @@ pub data Report {
 // as it was written.
 pub data Collision { spelling: Text, entries: List<Int> }
 
-// An entry's two spellings, normalized, since ā may be typed as one character or as two.
-data Pair { written: Text, right: Text? }
+inline fn Entry.name(self) -> Name { Name { arabic: @arabic, person: @person } }
 
-pub fn check(entries: [Entry], take spellings: Spellings, people: People) -> Report {
-  pairs = List.filled_by(entries.size, at => {
-    right = spellings.outcome(at).spelling().map(text => unicode.nfc(text))
-    Pair { written: unicode.nfc(entries[at].written), right }
+pub fn check(style: Style, entries: [Entry]) -> Report {
+  names = batches.number_names(entries.size, at => entries[at].name())
+  parts = parallel.map(names.firsts.chunks(part_size).list(), positions => {
+    study(style, entries, positions)
   })
 
-  (differing, unchecked) = compare(pairs)
-  decoded = decoder.decode(entries.size, at => entries[at].arabic)
-  subjects = List.filled_by(entries.size, at => {
-    subject_of(entries[at], identity_of(decoded, decoded.names[at]), people)
-  })
+  corrections = corrections_in(parts)
+  (subject_numbers, worded) = parallel.both_complete(
+    () => number_subjects(parts),
+    () => wordings.number(entries.size + corrections.size, at => text_at(entries, corrections, at)),
+  )
 
-  Report {
-    spellings,
-    differing,
-    unchecked,
-    inconsistent: find_inconsistent(subjects, pairs),
-    collisions: find_collisions(subjects, pairs),
-  }
-}
-
-// Returns the entries that differ, and those that can't be checked.
-fn compare(pairs: [Pair]) -> (List<Int>, List<Int>) {
-  // An entry goes unmentioned exactly when it's written the right way.
-  claim every at in 0..pairs.size {
-    (result.0.has(at) or result.1.has(at)) == (pairs[at].right != pairs[at].written)
+  index = Index {
+    names: names.numbers,
+    written: worded.numbers[..entries.size],
+    subjects: subject_numbers,
+    rights: rights_of(names.firsts, parts, worded.numbers, entries.size),
+    is_blank: worded.is_blank,
   }
 
-  // A translator is never told that an entry is wrong when nobody knows what's right.
-  claim every at in 0..pairs.size { result.1.has(at) == (pairs[at].right is none) }
-  claim every at in 0..pairs.size { not (result.0.has(at) and result.1.has(at)) }
-
-  var differing = List<Int>(), unchecked = List<Int>()
-  for at, pair in pairs {
-    if pair.right is none {
-      unchecked.push(at)
-    } else if pair.right != pair.written {
-      differing.push(at)
-    }
-  }
-
-  (differing, unchecked)
-}
-
-// Whom an entry is about, as far as we can tell. `name` is none if the Arabic can't be read.
-data Subject { person: Text?, arabic: Str, name: Identity? }
-
-fn subject_of(entry: Entry, take sounds: Identity, people: People) -> Subject {
-  from entry
-
-  person = match people.preference(sounds, entry.person) {
-    :listed(id, _) => some(copy id)
-    :unlisted | :unsure(_) => entry.person.map(id => copy id)
-  }
-
-  Subject { person, arabic: entry.arabic, name: if sounds.is_empty() { none } else { sounds } }
-}
-
-// Entries with the same key are taken to be about the same person.
-type SubjectKey = person(Text) | name(Identity) | unreadable(Text)
-
-fn Subject.key(self) -> SubjectKey {
-  if @person is some(id) { return :person(id) }
-  sounds = @name else return :unreadable(@arabic)
-  :name(sounds.map(sound => identity.key_of(sound)))
-}
-
-fn Subject.differs_from(self, other: Subject) -> Bool {
-  if @person is not none and other.person is not none { return @person != other.person }
-  if @name is some(a) and other.name is some(b) {
-    not may_be_same(a, b)
-  } else {
-    @arabic != other.arabic
-  }
-}
-
-// An entry that's still blank isn't a way of writing the name, here or in a collision.
-fn find_inconsistent(subjects: [Subject], pairs: [Pair]) -> List<List<Int>> {
-  var groups = Map<SubjectKey, List<Int>>()
-  for at, subject in subjects {
-    if not pairs[at].written.is_blank() { groups.get_or_insert(subject.key(), []).push(at) }
-  }
-
-  groups.values().filter(group => group.any(at => pairs[at].written != pairs[group[0]].written))
-}
-
-fn find_collisions(subjects: [Subject], pairs: [Pair]) -> List<Collision> {
-  var bearers = Map<Text, List<Int>>()
-  for at, pair in pairs {
-    if pair.right is some(right) { bearers.get_or_insert(right, []).push(at) }
-    if pair.right != pair.written and not pair.written.is_blank() {
-      bearers.get_or_insert(pair.written, []).push(at)
-    }
-  }
+  (((differing, unchecked), inconsistent), shared) = parallel.both_complete(
+    () => parallel.both_complete(() => index.compare(), () => index.find_inconsistent()),
+    () => index.find_collisions(
+      (a, b) => subjects.differ(subject_of(parts, a), subject_of(parts, b))
+    ),
+  )
 
   var collisions = List<Collision>()
-  for spelling, entries in bearers {
-    if any_differ(subjects, entries) { collisions.push(Collision { spelling, entries }) }
+  for (wording, bearers) in take shared {
+    spelling = unicode.nfc(text_at(entries, corrections, worded.firsts[wording]))
+    collisions.push(Collision { spelling, entries: bearers })
   }
 
-  collisions
+  var outcomes = List<Part>()
+  for studied in take parts { outcomes.push(take studied.outcomes) }
+  Report {
+    spellings: spellings.of_parts(names.numbers, outcomes),
+    differing,
+    unchecked,
+    inconsistent,
+    collisions,
+  }
 }
 
-// Every pair has to be compared, since an unmarked name may be the same as two that differ. A name
-// that's repeated is only compared once.
-fn any_differ(subjects: [Subject], entries: [Int]) -> Bool {
-  var distinct = List<Int>()
-  for at in entries {
-    subject = subjects[at]
-    if distinct.any(other => subjects[other] == subject) { continue }
-    if distinct.any(other => subjects[other].differs_from(subject)) { return true }
-    distinct.push(at)
+// One part of the index's different names.
+data Studied {
+  outcomes: Part,
+  subjects: Subjects,
+  is_spelled: List<Bool>,
+  // The names whose right spelling isn't what their first entry has.
+  corrected: List<Int>,
+}
+
+// `positions` has the first entry of each name.
+fn study(style: Style, entries: [Entry], positions: [Int]) -> Studied {
+  from style, entries
+
+  names = positions.map(at => entries[at].name())
+  decoded = batches.decode(names)
+  (outcomes, listed) = batches.spell_part(style, names, decoded)
+
+  var is_spelled = List.filled(names.size, false), corrected = List<Int>()
+  for name, at in positions {
+    right = outcomes.outcome(name).spelling() else continue
+    is_spelled[name] = true
+    if not hashing.are_equal<latin_span>(right, entries[at].written) { corrected.push(name) }
   }
 
-  false
+  Studied { outcomes, subjects: Subjects(names, decoded, listed), is_spelled, corrected }
+}
+
+inline fn subject_of(parts: [Studied], name: Int) -> Subject {
+  parts[name / part_size].subjects.get(name % part_size)
+}
+
+fn number_subjects(parts: [Studied]) -> List<Int> {
+  var hashes = List<u64>()
+  for part in parts { hashes.extend(part.subjects.hashes) }
+  repeats.number_by(
+    hashes,
+    (a, b) => subjects.are_same(subject_of(parts, a), subject_of(parts, b)),
+  ).numbers
+}
+
+fn corrections_in(parts: [Studied]) -> List<Str> {
+  var corrections = List<Str>()
+  for part in parts {
+    for name in part.corrected {
+      corrections.push(part.outcomes.outcome(name).spelling() else panic("it was spelled"))
+    }
+  }
+
+  corrections
+}
+
+// Returns the number of each name's right spelling, given the numbers of the texts of `text_at`.
+fn rights_of(firsts: [Int], parts: [Studied], numbers: [Int], entry_count: Size) -> List<Int> {
+  var rights = List.filled(firsts.size, unknown), next_correction = entry_count
+  for number, part in parts {
+    start = number * part_size
+    for name, is_spelled in part.is_spelled {
+      as_written = numbers[firsts[start + name]]
+      rights[start + name] = if is_spelled { as_written } else { unknown }
+    }
+
+    for name in part.corrected {
+      rights[start + name] = numbers[next_correction]
+      next_correction += 1
+    }
+  }
+
+  rights
+}
+
+// The texts to number are what each entry has, and then the right spellings that may not be among
+// those.
+inline fn text_at(entries: [Entry], corrections: [Str], at: Int) -> Str {
+  if at < entries.size { entries[at].written } else { corrections[at - entries.size] }
 }

@@ -25,8 +25,13 @@ pub inline fn number(
     for at in 0..chunk.size { chunk[at] = hash_at(start + at) }
   })
 
+  number_by(hashes, are_equal)
+}
+
+// Does the same for items whose hashes are known.
+pub inline fn number_by(hashes: [u64], are_equal: pure fn(Int, Int) -> Bool) -> Numbering {
   var earliest = earliest_by_hash(hashes)
-  mistaken = parallel.filled_by(count.ceil_div(chunk_size), chunk => {
+  mistaken = parallel.filled_by(hashes.size.ceil_div(chunk_size), chunk => {
     repeats_in(earliest, chunk * chunk_size).into_filtered(at => not are_equal(earliest[at], at))
   })
 
