@@ -1,10 +1,13 @@
 // Puts a part's names through the lanes, and joins the pieces that come out into spellings.
 
+import hint
 import masks
 import cpu/filters
 import ./decoder { Decoded }
 import ./lanes { Block, max_letters }
-import ./machines { Machines, Page, capital_bit, max_piece_size, rules_per_page, silent }
+import ./machines {
+  Machines, Page, Piece, capital_bit, long_piece, max_piece_size, no_byte, rules_per_page, silent,
+}
 import ./rows { Row, lane_count, low_bits }
 import ./spellings { Packed, Part }
 
@@ -124,7 +127,8 @@ simd fn Draft.write_from_one_page(self, chosen: [Int], page: Page, edit part: Pa
     text_size += name.text_size
   }
 
-  text = joined(pieces[..piece_count], page, text_size)
+  pieces[piece_count..piece_count + lane_count].fill(silent)
+  text = joined(pieces[..piece_count.round_up(lane_count)], page, text_size)
   part.set_contents(text, cited[..cited_count].map(id => u32(id)))
 }
 
@@ -137,16 +141,47 @@ inline fn packed(text_start: Int, name: Drafted, rules_start: Int, rules_end: In
   }
 }
 
-fn joined(pieces: [u8], page: Page, text_size: Size) -> List<u8> {
-  var text = List.filled(text_size + max_piece_size + 1, u8(0)), end: Size = 0
-  for number in pieces {
-    piece = page.pieces[number]
-    text[end..end + piece.size].copy_from(piece)
-    end += piece[max_piece_size]
+// Joins the pieces, which are padded to whole rows with silent ones.
+simd fn joined(pieces: [u8], page: Page, text_size: Size) -> List<u8> {
+  var text = List.filled(text_size + lane_count, u8(0)), end = 0
+  for at in 0..pieces.size by lane_count {
+    numbers = pieces[at..at + lane_count]
+    var bytes = [[u8(0); lane_count]; 4]
+    for place in 0..4 {
+      (small, capital) = (page.piece_bytes[0][place], page.piece_bytes[1][place])
+      for k in 0..lane_count {
+        (as_small, as_capital) = (small[numbers[k] & 127], capital[numbers[k] & 127])
+        bytes[place][k] = if numbers[k] < capital_bit { as_small } else { as_capital }
+      }
+    }
+
+    if masks.bitmask_x64(k => bytes[0][k] == long_piece) != 0 {
+      end = write_pieces(numbers, page, edit text, end)
+      continue
+    }
+
+    ordered = rows.along(bytes)
+    for quarter in 0..4 {
+      kept = masks.bitmask_x64(k => ordered[quarter][k] != no_byte)
+      end = filters.append_selected_u8(ordered[quarter], kept, edit text, end)
+    }
   }
 
   text.truncate(end)
   text
+}
+
+fn write_pieces(numbers: [u8], page: Page, edit text: [u8], start: Int) -> Int {
+  hint.no_inline()
+  var end = start
+  for number in numbers { end = write_piece(page.pieces[number], edit text, end) }
+  end
+}
+
+// Returns where the piece ends. Its padding is written too.
+inline fn write_piece(piece: Piece, edit text: [u8], start: Int) -> Int {
+  text[start..start + piece.size].copy_from(piece)
+  start + piece[max_piece_size]
 }
 
 fn Draft.write_from_pages(self, chosen: [Int], pages: [Page], edit part: Part) {
@@ -158,9 +193,7 @@ fn Draft.write_from_pages(self, chosen: [Int], pages: [Page], edit part: Part) {
     (text_start, rules_start) = (end, rule_count)
     for place in name.start..Int(name.start) + name.size {
       (page, id) = (@page_numbers[place], @pieces[place] & ~capital_bit)
-      piece = pages[page].pieces[@pieces[place]]
-      text[end..end + piece.size].copy_from(piece)
-      end += piece[max_piece_size]
+      end = write_piece(pages[page].pieces[@pieces[place]], edit text, end)
       rules[rule_count] = u32(page) * rules_per_page + id
       rule_count += Int(id < rules_per_page)
     }

@@ -71,7 +71,14 @@ pub data Page {
   actions: [u8; 128],
   text_sizes: [u8; 128],
   pieces: [Piece; 256],
+  // For vectors, a table by id of each of a piece's first four bytes, without and with a capital. A
+  // shorter piece is filled up with `no_byte`, and a longer one starts with `long_piece`.
+  piece_bytes: [[[u8; 128]; 4]; 2],
 }
+
+// UTF-8 never has these.
+pub const no_byte: u8 = 0xff
+pub const long_piece: u8 = 0xfe
 
 pub data Machines {
   pages: List<Page>,
@@ -88,6 +95,7 @@ const blank_page = Page {
   actions: [0; 128],
   text_sizes: [0; 128],
   pieces: [[0; max_piece_size + 1]; 256],
+  piece_bytes: [[[no_byte; 128]; 4]; 2],
 }
 
 // What a machine tests for one rule. If that's only part of the rule, a match is `unsure`.
@@ -206,15 +214,17 @@ fn Page.add_output(edit self, id: u8, rule: Rule) {
   }
 
   @text_sizes[id] = u8(rule.output.size | (rule.capitalized.size << 4))
-  @pieces[id] = piece_of(rule.output)
-  @pieces[id | capital_bit] = piece_of(rule.capitalized)
+  @set_piece(id, rule.output)
+  @set_piece(id | capital_bit, rule.capitalized)
 }
 
-fn piece_of(text: Str) -> Piece {
-  var piece: Piece = [0; max_piece_size + 1]
-  piece[..text.size].copy_from(text.bytes)
-  piece[max_piece_size] = u8(text.size)
-  piece
+fn Page.set_piece(edit self, number: u8, text: Str) {
+  @pieces[number][..text.size].copy_from(text.bytes)
+  @pieces[number][max_piece_size] = u8(text.size)
+
+  edit tables = @piece_bytes[number / capital_bit]
+  for at, byte in text.bytes.first_items(4) { tables[at][number % capital_bit] = byte }
+  if text.size > 4 { tables[0][number % capital_bit] = long_piece }
 }
 
 fn probe_for(rule: Rule, id: u8, starts: SymbolSet) -> Probe {

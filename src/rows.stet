@@ -62,3 +62,19 @@ inline fn interleaved(tile: Tile) -> Tile {
 
   result
 }
+
+// Returns lane 0's four bytes, then lane 1's, and so on.
+pub inline fn along(rows: [Row; 4]) -> [Row; 4] { zipped(zipped(rows)) }
+
+inline fn zipped(rows: [Row; 4]) -> [Row; 4] {
+  var result = [[u8(0); lane_count]; 4]
+  for row in 0..4 {
+    (a, b) = (rows[row / 2], rows[row / 2 + 2])
+    for k in 0..lane_count {
+      from = row % 2 * 32 + k / 2
+      result[row][k] = if k % 2 == 0 { a[from] } else { b[from] }
+    }
+  }
+
+  result
+}
