@@ -40,7 +40,7 @@ pub fn Draft.new(edit block: Block, decoded: Decoded, pages: [Page]) -> Draft {
 
     (start, lane_size) = (draft.pieces.size, block.lane_size())
     draft.pieces.grow_by(lane_count * lane_size, silent)
-    block.unload_pieces(edit draft.pieces[start..])
+    block.unload(edit draft.pieces[start..])
     if pages.size > 1 {
       draft.page_numbers.grow_by(lane_count * lane_size, 0)
       block.unload_pages(edit draft.page_numbers[start..])

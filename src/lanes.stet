@@ -7,6 +7,7 @@ part surveys
 
 import masks
 import cpu/filters
+import cpu/simd
 import ./decoder { Decoded, Extent }
 import ./flags { Unmarked }
 import ./identity
@@ -28,26 +29,17 @@ type States = [Row; stride]
 
 const blank: Row = [0; lane_count]
 
-// What the rules do at one position of every name.
-data Place {
-  // On the page that's running, the id of the earliest rule that might fit, and of the earliest
-  // that a missing vowel could upset.
-  earliest: Row = blank,
-  earliest_in_doubt: Row = blank,
-  // These are for the earliest rule on any page. `walk` turns its id into a piece.
-  page: Row = blank,
-  piece: Row = blank,
-  action: Row = blank,
-  text_sizes: Row = blank,
-  // In a survey, this is 0 once some rule surely fits.
-  is_open: Row = blank,
-}
+// In a style of several pages, what the earliest rule on any of them does at one position.
+data Choice { page: Row = blank, id: Row = blank, action: Row = blank, text_sizes: Row = blank }
 
 pub type Block {
   letters: [Row; grid_size / 2],
   // Each letter's class in the machine that's running, followed by its mark.
   grid: [Row; grid_size],
-  places: List<Place>,
+  // While a page runs, each position has the rank of the earliest rule that might fit there. In the
+  // end it has what's to be unloaded.
+  results: [Row; max_size],
+  choices: List<Choice>,
   // The positions in use, which are those of the longest name and up to six more.
   pub readonly size: Int where 0 <= it <= max_size,
 }
@@ -56,7 +48,8 @@ pub fn Block.new() -> Box<Block> {
   var block = Box.of(Block {
     letters: [[symbols.end; lane_count]; grid_size / 2],
     grid: [[no_mark; lane_count]; grid_size],
-    places: [],
+    results: [blank; max_size],
+    choices: [],
     size: 0,
   })
 
@@ -68,35 +61,26 @@ pub fn Block.new() -> Box<Block> {
 pub simd fn Block.load(edit self, decoded: Decoded, names: [Extent]) {
   require names.size <= lane_count
 
-  var starts = [0; lane_count], sizes: Row = [0; lane_count]
+  var starts: [Size; lane_count] = [0; lane_count], sizes = blank
   for lane, name in names { (starts[lane], sizes[lane]) = (name.start, u8(name.size)) }
 
   // What the last names left behind is overwritten too.
   longest = Int(sizes.max() else panic("there are lanes"))
   for first in 0..max(longest, @size / 2) by tile_size {
-    letters = rows.gather(decoded.letters, lane => starts[lane] + first)
-    for row in 0..tile_size {
-      @letters[margin / 2 + first + row] = within(sizes, first + row, letters[row], symbols.end)
-    }
-
-    marks = rows.gather(decoded.marks, lane => starts[lane] + first)
-    for row in 0..tile_size {
-      @grid[margin + 2 * (first + row) + 1] = within(sizes, first + row, marks[row], no_mark)
+    var letters: Tile = [blank; tile_size], marks: Tile = [blank; tile_size]
+    rows.gather(decoded.letters[first..], starts, edit letters)
+    rows.gather(decoded.marks[first..], starts, edit marks)
+    for at in first..first + tile_size {
+      for k in 0..lane_count {
+        (letter, mark) = (letters[at - first][k], marks[at - first][k])
+        is_inside = u8(at) < sizes[k]
+        @letters[margin / 2 + at][k] = if is_inside { letter } else { symbols.end }
+        @grid[margin + 2 * at + 1][k] = if is_inside { mark } else { no_mark }
+      }
     }
   }
 
   @size = 2 * longest.round_up(stride)
-  @places.grow_to(@size.round_up(tile_size), Place {})
-}
-
-// Returns the row, with `outside` in each lane whose name has ended before this letter.
-inline fn within(sizes: Row, letter: Int, row: Row, outside: u8) -> Row {
-  var kept: Row = [0; lane_count]
-  for k in 0..lane_count {
-    kept[k] = if u8(letter) < sizes[k] { row[k] } else { outside }
-  }
-
-  kept
 }
 
 pub simd fn Block.fingerprints(self) -> [u16; lane_count] {
@@ -116,46 +100,90 @@ pub data Walk { unsure: u64, stuck: u64, text_sizes: [u16; lane_count] }
 
 // Chooses the piece to write at each position.
 pub simd fn Block.spell(edit self, pages: [Page]) -> Walk {
+  if pages is [page] {
+    @run(page)
+    (actions, text_sizes) = (page.actions, page.text_sizes)
+    return walk(edit @results[..@size], (_, ranks) => choice_by(ranks, actions, text_sizes))
+  }
+
+  @choices.clear()
+  @choices.grow_to(@lane_size(), Choice { id: [no_rule; lane_count] })
   for number, page in reverse pages {
-    @apply_defaults(page.defaults)
-    for machine in page.machines { @apply_machine(machine) }
-    @adopt(page, u8(number), number == pages.size - 1)
+    @run(page)
+    for at in 0..@size {
+      adopt(edit @choices[at], choice_by(@results[at], page.actions, page.text_sizes), u8(number))
+    }
   }
 
-  @walk()
+  walk(edit @results[..@size], (at, _) => @choices[at])
 }
 
-inline fn Block.apply_defaults(edit self, defaults: [u8; 64]) {
-  for at in 0..@size by 2 {
-    (letters, marks) = (@letters[(margin + at) / 2], @grid[margin + at + 1])
-    edit pair = @places[at..at + 2]
-    for k in 0..lane_count { pair[0].earliest[k] = defaults[letters[k] & 63] }
-    for k in 0..lane_count { pair[1].earliest[k] = defaults[marks[k] & 63] }
-    for edit place in pair { place.earliest_in_doubt = [no_rule; lane_count] }
+// The earlier of two rules has the lower rank, whose last bit says that a missing vowel could upset
+// the rule.
+inline fn rank_of(id: u8, is_in_doubt: Bool) -> u8 {
+  (id <<% 1) | if is_in_doubt { 1 } else { 0 }
+}
+
+inline fn choice_by(ranks: Row, actions: [u8; 128], text_sizes: [u8; 128]) -> Choice {
+  var choice = Choice {}
+  for k in 0..lane_count {
+    id = ranks[k] >> 1
+    choice.id[k] = id
+    choice.action[k] = actions[id] | if (ranks[k] & 1) != 0 { unsure } else { 0 }
+    choice.text_sizes[k] = text_sizes[id]
+  }
+
+  choice
+}
+
+// Lets a page's rule replace that of a later page, wherever it has one.
+inline fn adopt(edit choice: Choice, earlier: Choice, page: u8) {
+  for k in 0..lane_count {
+    wins = earlier.id[k] != no_rule
+    choice.page[k] = if wins { page } else { choice.page[k] }
+    choice.id[k] = if wins { earlier.id[k] } else { choice.id[k] }
+    choice.action[k] = if wins { earlier.action[k] } else { choice.action[k] }
+    choice.text_sizes[k] = if wins { earlier.text_sizes[k] } else { choice.text_sizes[k] }
   }
 }
 
-inline fn Block.apply_machine(edit self, machine: Machine) {
+simd fn Block.run(edit self, page: Page) {
+  for at in 0..@size {
+    symbols_here = @symbols_at(at)
+    var ranks = blank
+    for k in 0..lane_count {
+      ranks[k] = rank_of(page.defaults[symbols_here[k] & 63], false)
+    }
+
+    @results[at] = ranks
+  }
+
+  for machine in page.machines { @apply(machine) }
+}
+
+inline fn Block.symbols_at(self, at: Int) -> Row {
+  if at % 2 == 0 { @letters[(margin + at) / 2] } else { @grid[margin + at] }
+}
+
+inline fn Block.apply(edit self, machine: Machine) {
   @classify(machine)
+  (low_ids, high_ids) = (machine.low_ids, machine.high_ids)
   for first in 0..@size by 2 * stride {
     at = first + machine.parity
     fits = @advance([[machine.first_state; lane_count]; stride], machine.steps, at)
     surely_fits = @advance(fits, machine.vowel_steps, at)
-
-    edit places = @places[at..at + 2 * stride - 1]
     for row in 0..stride {
-      edit place = places[2 * row]
+      var ranks = @results[at + 2 * row]
       for k in 0..lane_count {
-        in_doubt = fits[row][k] ^ surely_fits[row][k]
-        place.earliest[k] = min(place.earliest[k], earliest_id(machine, fits[row][k]))
-        place.earliest_in_doubt[k] = min(place.earliest_in_doubt[k], earliest_id(machine, in_doubt))
+        state = fits[row][k]
+        id = min(low_ids[state & 15], high_ids[state >> 4])
+        first_bit = state & (0 -% state)
+        ranks[k] = min(ranks[k], rank_of(id, (first_bit & ~surely_fits[row][k]) != 0))
       }
+
+      @results[at + 2 * row] = ranks
     }
   }
-}
-
-inline fn earliest_id(machine: Machine, state: u8) -> u8 {
-  min(machine.low_ids[state & 15], machine.high_ids[state >> 4])
 }
 
 // Puts the machine's classes in the grid, as far as it looks.
@@ -176,57 +204,33 @@ inline fn Block.advance(self, first_states: States, steps: [Step], at: Int) -> S
 
   var states = first_states
   for step in steps {
-    keeps = step.keeps
+    var keeps = blank
+    for k in 0..lane_count { keeps[k] = step.keeps[k % 16] }
     for row in 0..stride {
-      classes = @grid[margin + at + 2 * row + step.offset]
-      for k in 0..lane_count { states[row][k] &= keeps[classes[k] & 15] }
+      kept = simd.shuffle_u8x64(keeps, @grid[margin + at + 2 * row + step.offset])
+      for k in 0..lane_count { states[row][k] &= kept[k] }
     }
   }
 
   states
 }
 
-// Lets a page's rules replace those of the later pages, wherever it has one.
-inline fn Block.adopt(edit self, page: Page, number: u8, is_last: Bool) {
-  (actions, text_sizes) = (page.actions, page.text_sizes)
-  for edit place in @places[..@size] {
-    ids = place.earliest
-    var action: Row = [0; lane_count], sizes: Row = [0; lane_count]
-    for k in 0..lane_count {
-      is_in_doubt = (place.earliest_in_doubt[k] == ids[k]) & (ids[k] != no_rule)
-      action[k] = actions[ids[k] & 127] | if is_in_doubt { unsure } else { 0 }
-      sizes[k] = text_sizes[ids[k] & 127]
-    }
-
-    if is_last {
-      (place.page, place.piece) = ([number; lane_count], ids)
-      (place.action, place.text_sizes) = (action, sizes)
-    } else {
-      for k in 0..lane_count {
-        place.page[k] = if ids[k] != no_rule { number } else { place.page[k] }
-        place.piece[k] = if ids[k] != no_rule { ids[k] } else { place.piece[k] }
-        place.action[k] = if ids[k] != no_rule { action[k] } else { place.action[k] }
-        place.text_sizes[k] = if ids[k] != no_rule { sizes[k] } else { place.text_sizes[k] }
-      }
-    }
-  }
-}
-
-// Goes along each name, silencing the positions that an earlier rule has spelled, and choosing the
-// capitalized piece where a capital is owed.
-inline fn Block.walk(edit self) -> Walk {
-  var to_skip: Row = [0; lane_count], taken: Row = [0; lane_count]
+// Goes along each name and replaces its results with pieces. It silences the positions that an
+// earlier rule has spelled, and chooses the capitalized piece where a capital is owed.
+inline fn walk(edit results: [Row], choice_at: fn(Int, Row) -> Choice) -> Walk {
+  var to_skip = blank, taken = blank
   var owed: Row = [machines.capital_bit; lane_count], text_sizes = [u16(0); lane_count]
-  for edit place in @places[..@size] {
-    var sizes: Row = [0; lane_count]
+  for at, edit row in results {
+    choice = choice_at(at, row)
+    var sizes = blank
     for k in 0..lane_count {
       is_next = to_skip[k] == 0
-      size = if owed[k] == 0 { place.text_sizes[k] & 15 } else { place.text_sizes[k] >> 4 }
+      size = if owed[k] == 0 { choice.text_sizes[k] & 15 } else { choice.text_sizes[k] >> 4 }
       sizes[k] = if is_next { size } else { 0 }
-      place.piece[k] = if is_next { place.piece[k] | owed[k] } else { silent }
+      row[k] = if is_next { choice.id[k] | owed[k] } else { silent }
 
       // With no rule, the count wraps to 255, so a lane that's stuck skips all the rest.
-      action = if is_next { place.action[k] } else { 0 }
+      action = if is_next { choice.action[k] } else { 0 }
       to_skip[k] = (to_skip[k] | (action & machines.size_bits)) -% 1
       still_owed = if (action & machines.takes_capital) != 0 { 0 } else { owed[k] }
       owed[k] = if (action & machines.owes_capital) != 0 {
@@ -252,20 +256,10 @@ inline fn Block.walk(edit self) -> Walk {
 // How many bytes each lane is unloaded as.
 pub fn Block.lane_size(self) -> Int { @size.round_up(tile_size) }
 
-// Writes out each lane's pieces, one lane after another.
-pub simd fn Block.unload_pieces(self, edit bytes: [u8]) {
-  @unload(edit bytes, place => place.piece)
-}
+// Writes out each lane's results, one lane after another.
+pub fn Block.unload(self, edit bytes: [u8]) { rows.scatter(@results[..@lane_size()], edit bytes) }
 
-// Does the same with the pages that they're on.
-pub simd fn Block.unload_pages(self, edit bytes: [u8]) { @unload(edit bytes, place => place.page) }
-
-inline fn Block.unload(self, edit bytes: [u8], row_of: fn(Place) -> Row) {
-  lane_size = @lane_size()
-  for first in 0..lane_size by tile_size {
-    places = @places[first..first + tile_size]
-    var tile: Tile = [[0; lane_count]; tile_size]
-    for row in 0..tile_size { tile[row] = row_of(places[row]) }
-    rows.scatter(tile, edit bytes, lane => lane * lane_size + first)
-  }
+// Does the same with the page that each piece is on.
+pub fn Block.unload_pages(self, edit bytes: [u8]) {
+  rows.scatter(@choices.map(choice => choice.page), edit bytes)
 }

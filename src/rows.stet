@@ -1,5 +1,6 @@
 // Turns bytes that lie along each name into rows that run across 64 names, and back.
 
+import hint
 import cpu/simd512
 
 pub const lane_count = 64
@@ -18,28 +19,36 @@ pub inline fn low_bits(count: Int) -> u64 {
   u64.max_value() >> max(64 - count, 0)
 }
 
-// Returns the tile that has the 16 bytes from `start(lane)` on in each lane.
-pub inline fn gather(bytes: [u8], start: fn(Lane) -> Int) -> Tile {
-  var tile: Tile = [[0; lane_count]; tile_size]
+// Gives each lane of the tile the 16 bytes from its start on.
+pub simd fn gather(bytes: [u8], starts: [Size; lane_count], edit tile: Tile) {
+  require every lane in 0..lane_count { starts[lane] + tile_size <= bytes.size }
+
+  hint.no_inline()
+
+  var pieces: Tile = [[0; lane_count]; tile_size]
   for row in 0..tile_size {
     for quarter in 0..4 {
-      from = start(quarter * tile_size + row)
-      piece = bytes[from..from + tile_size]
-      for k in 0..tile_size { tile[row][quarter * tile_size + k] = piece[k] }
+      start = starts[quarter * tile_size + row]
+      for k in 0..tile_size { pieces[row][quarter * tile_size + k] = bytes[start + k] }
     }
   }
 
-  transposed(tile)
+  tile = transposed(pieces)
 }
 
-// Writes each lane's 16 bytes from `start(lane)` on.
-pub inline fn scatter(tile: Tile, edit bytes: [u8], start: fn(Lane) -> Int) {
-  turned = transposed(tile)
-  for row in 0..tile_size {
+// Writes out all that lane 0 has in these rows, then all that lane 1 has, and so on.
+pub simd fn scatter(rows: [Row], edit bytes: [u8]) {
+  require rows.size % tile_size == 0, bytes.size >= lane_count * rows.size
+
+  for first in 0..rows.size by tile_size {
+    var tile: Tile = [[0; lane_count]; tile_size]
+    tile.copy_from(rows[first..first + tile_size])
+    pieces = transposed(tile)
     for quarter in 0..4 {
-      to = start(quarter * tile_size + row)
-      edit piece = bytes[to..to + tile_size]
-      for k in 0..tile_size { piece[k] = turned[row][quarter * tile_size + k] }
+      for row in 0..tile_size {
+        start = (quarter * tile_size + row) * rows.size + first
+        for k in 0..tile_size { bytes[start + k] = pieces[row][quarter * tile_size + k] }
+      }
     }
   }
 }

@@ -21,11 +21,11 @@ pub fn Block.doubts(edit self, compiled: Machines) -> Doubts {
 
   unknown = @survey(compiled)
   var letters = List.filled(lane_count * @lane_size() + lane_count, u8(0))
-  @unload_pieces(edit letters)
+  @unload(edit letters)
   Doubts { settled: differ & ~(a.unsure | b.unsure | unknown), letters }
 }
 
-// Replaces the pieces with the letters to mark. Returns the lanes where a rule might apply that's
+// Replaces the results with the letters to mark. Returns the lanes where a rule might apply that's
 // too large for its machine.
 simd fn Block.survey(edit self, compiled: Machines) -> u64 {
   candidates = @find_candidates(compiled.pages)
@@ -37,7 +37,7 @@ simd fn Block.survey(edit self, compiled: Machines) -> u64 {
   for at in 0..@size {
     (is_reached, symbols_here) = (reached[at], @symbols_at(at))
     for k in 0..lane_count {
-      takes_default = @places[at].is_open[k] & compiled.has_default[symbols_here[k] & 63]
+      takes_default = @results[at][k] & compiled.has_default[symbols_here[k] & 63]
       reached[at + 1][k] |= if is_reached[k] != 0 { takes_default } else { 0 }
     }
 
@@ -66,19 +66,15 @@ simd fn Block.survey(edit self, compiled: Machines) -> u64 {
   masks.bitmask_x64(k => unknown[k] != 0)
 }
 
-inline fn Block.symbols_at(self, at: Int) -> Row {
-  if at % 2 == 0 { @letters[(margin + at) / 2] } else { @grid[margin + at] }
-}
-
 // Makes the row true in each lane where any of these rules is tried.
 inline fn add_where(edit row: Row, tried: Row, rules: u8) {
   for k in 0..lane_count { row[k] |= tried[k] & rules }
 }
 
 // Returns a row for each machine and letter. It has the rules that might fit there, if no earlier
-// one surely does.
+// one surely does. The results are left as 0 at each position where some rule surely fits.
 inline fn Block.find_candidates(edit self, pages: [Page]) -> List<Row> {
-  for edit place in @places[..@size] { place.is_open = [0xff; lane_count] }
+  @results[..@size].fill([0xff; lane_count])
 
   var candidates = List<Row>()
   candidates.reserve(pages.sum(page => page.machines.size) * @size / 2)
@@ -90,7 +86,7 @@ inline fn Block.find_candidates(edit self, pages: [Page]) -> List<Row> {
         var fits = @advance([[machine.first_state; lane_count]; stride], machine.steps, at)
         surely_fits = @advance(fits, machine.vowel_steps, at)
         for row in 0..stride {
-          edit is_open = @places[at + 2 * row].is_open
+          edit is_open = @results[at + 2 * row]
           for k in 0..lane_count {
             sure = surely_fits[row][k]
             up_to_first_sure = sure ^ (sure -% 1)
@@ -111,13 +107,13 @@ inline fn Block.list_letters(edit self, asked: [Row]) {
   var numbers = blank
   for at in 0..@size by 2 {
     (letters, marks, is_asked) = (@symbols_at(at), @symbols_at(at + 1), asked[at + 1])
-    edit pair = @places[at..at + 2]
+    edit pair = @results[at..at + 2]
     for k in 0..lane_count {
       // This never wraps, since a lane has at most 96 letters.
       numbers[k] +%= u8(symbols.is_letter(letters[k]) & (marks[k] != symbols.shadda))
       needs_mark = (marks[k] == missing) & (is_asked[k] != 0)
-      pair[0].piece[k] = if needs_mark { letters[k] } else { 0 }
-      pair[1].piece[k] = if needs_mark { numbers[k] } else { 0 }
+      pair[0][k] = if needs_mark { letters[k] } else { 0 }
+      pair[1][k] = if needs_mark { numbers[k] } else { 0 }
     }
   }
 }
