@@ -56,6 +56,16 @@ fn check_book(house: House, lines: [Line], edit times: Times, edit last: Monoton
   sum_of_outcomes(report.spellings) + sum_of_findings(report)
 }
 
+// The time for reading a book's results includes freeing them.
+fn time_book(house: House, lines: [Line], edit times: Times) -> Int {
+  var last = Clock.monotonic()
+  var sum = spell_book(house, lines, edit times, edit last)
+  lap(edit last, edit times.reading)
+  sum += check_book(house, lines, edit times, edit last)
+  lap(edit last, edit times.reading)
+  sum
+}
+
 fn main() {
   var publisher = Publisher(people_count), checksum = 0
   var times = Times { compiling: 0s, spelling: 0s, checking: 0s, reading: 0s }
@@ -63,14 +73,8 @@ fn main() {
   house = House(style, publisher.people)
   lap(edit last, edit times.compiling)
 
-  // The time for reading a book's results includes freeing them.
   for _ in 0..book_count {
-    lines = publisher.index(house, entry_count)
-    last = Clock.monotonic()
-    checksum += spell_book(house, lines, edit times, edit last)
-    lap(edit last, edit times.reading)
-    checksum += check_book(house, lines, edit times, edit last)
-    lap(edit last, edit times.reading)
+    checksum += time_book(house, publisher.index(house, entry_count), edit times)
   }
 
   Times { compiling, spelling, checking, reading } = times
