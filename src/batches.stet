@@ -29,7 +29,12 @@ pub fn spell(style: Style, names: [Name]) -> Spellings {
 }
 
 pub inline fn number_names(count: Size, name_at: pure fn(Int) -> Name) -> Numbering {
-  repeats.number(count, at => hash_of(name_at(at)), (a, b) => are_equal(name_at(a), name_at(b)))
+  repeats.number(
+    count,
+    at => hashing.prefetch(name_at(at).arabic),
+    at => hash_of(name_at(at)),
+    (a, b) => are_equal(name_at(a), name_at(b)),
+  )
 }
 
 inline fn hash_of(name: Name) -> u64 {

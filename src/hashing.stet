@@ -14,6 +14,11 @@ inline fn mix(a: u64, b: u64) -> u64 { (a *% b) ^ a.mul_high(b) }
 
 pub inline fn scrambled(number: u64) -> u64 { mix(number, mixer) }
 
+pub inline fn prefetch(bytes: [u8]) {
+  bytes.prefetch(0)
+  bytes.prefetch(bytes.size - 1)
+}
+
 pub inline fn hash<span>(bytes: [u8]) -> u64 {
   var sum = u64(bytes.size)
   if bytes.size < 8 { return mix(bytes.load_le64_padded() ^ mixer, sum ^ ~mixer) }

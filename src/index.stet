@@ -115,6 +115,7 @@ fn number_subjects(parts: [Studied]) -> List<Int> {
   for part in parts { hashes.extend(part.subjects.hashes) }
   repeats.number_by(
     hashes,
+    at => subject_of(parts, at).name.prefetch(0),
     (a, b) => subjects.are_same(subject_of(parts, a), subject_of(parts, b)),
   ).numbers
 }

@@ -13,26 +13,39 @@ pub data Numbering {
   firsts: List<Int>,
 }
 
+// How many items ahead their bytes are fetched.
+const lookahead = 16
+
 // Numbers `count` items. Equal items must have equal hashes, but `are_equal` always has the last
-// word.
+// word. `prefetch` is told which item will be needed soon.
 pub inline fn number(
   count: Size,
+  prefetch: pure fn(Int),
   hash_at: pure fn(Int) -> u64,
   are_equal: pure fn(Int, Int) -> Bool,
 ) -> Numbering {
   var hashes = List.filled(count, u64(0))
   hashes.parallel_chunks(chunk_size, (start, edit chunk) => {
-    for at in 0..chunk.size { chunk[at] = hash_at(start + at) }
+    for at in 0..chunk.size {
+      prefetch(min(start + at + lookahead, count - 1))
+      chunk[at] = hash_at(start + at)
+    }
   })
 
-  number_by(hashes, are_equal)
+  number_by(hashes, prefetch, are_equal)
 }
 
 // Does the same for items whose hashes are known.
-pub inline fn number_by(hashes: [u64], are_equal: pure fn(Int, Int) -> Bool) -> Numbering {
+pub inline fn number_by(
+  hashes: [u64],
+  prefetch: pure fn(Int),
+  are_equal: pure fn(Int, Int) -> Bool,
+) -> Numbering {
   var earliest = earliest_by_hash(hashes)
   mistaken = parallel.filled_by(hashes.size.ceil_div(chunk_size), chunk => {
-    repeats_in(earliest, chunk * chunk_size).into_filtered(at => not are_equal(earliest[at], at))
+    repeats = repeats_in(earliest, chunk * chunk_size)
+    for at in repeats { prefetch(earliest[at]) }
+    repeats.filter(at => not are_equal(earliest[at], at))
   })
 
   // These items only share a hash with an earlier one, which almost never happens.
@@ -46,19 +59,37 @@ pub inline fn number_by(hashes: [u64], are_equal: pure fn(Int, Int) -> Bool) -> 
   numbering_of(earliest)
 }
 
-// Returns, for each hash, the position where it first appears. Whether it's new is too hard to
-// predict, so nothing here branches on that.
+// Returns, for each hash, the position where it first appears.
 fn earliest_by_hash(hashes: [u64]) -> List<Int> {
   slot_count = 1 << u64(2 * hashes.size).bit_width()
-  var slots = List.filled(slot_count, hashes.size), earliest = List.filled(hashes.size, 0)
+
+  // Narrow slots stay in the cache.
+  if hashes.size <= u16.max_value() {
+    var slots = List.filled(slot_count, u16.max_value())
+    look_up(hashes, edit slots, at => u16(at), at => Int(at))
+  } else {
+    var slots = List.filled(slot_count, Int.max_value())
+    look_up(hashes, edit slots, at => at, at => at)
+  }
+}
+
+// An empty slot holds a position after any other. Whether a hash is new is too hard to predict, so
+// nothing here branches on that.
+inline fn look_up<Slot: Plain>(
+  hashes: [u64],
+  edit slots: [Slot],
+  stored: fn(Int) -> Slot,
+  position: fn(Slot) -> Int,
+) -> List<Int> {
+  var earliest = List.filled(hashes.size, 0)
   for at, hash in hashes {
-    var slot = Int(hash.mul_high(u64(slot_count)))
+    var slot = Int(hash.mul_high(u64(slots.size)))
     loop {
-      first = min(slots[slot], at)
-      slots[slot] = first
+      first = min(position(slots[slot]), at)
+      slots[slot] = stored(first)
       earliest[at] = first
       if hashes[first] == hash { break }
-      slot = (slot + 1) & (slot_count - 1)
+      slot = (slot + 1) & (slots.size - 1)
     }
   }
 

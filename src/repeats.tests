@@ -1,5 +1,5 @@
 fn expect_numbered(items: [Int], hash_of: pure fn(Int) -> u64) {
-  numbering = number(items.size, at => hash_of(items[at]), (a, b) => items[a] == items[b])
+  numbering = number(items.size, _ => {}, at => hash_of(items[at]), (a, b) => items[a] == items[b])
   distinct = Set.of(items).keys()
   expect numbering.numbers.map(each => distinct[each]) == items
   expect numbering.firsts.map(at => some(at)) == distinct.map(item => items.find(item))
@@ -12,4 +12,15 @@ test "equal items share a number, however poor the hash is" (items: List<u8>, ha
 test "repeats are found across chunks" {
   items = List.filled_by(3 * chunk_size + 1, at => at * at % 701)
   expect_numbered(items, item => u64(item / 2) *% 0x9e37_79b9_7f4a_7c15)
+}
+
+test "and in a list whose positions only just fit narrow slots, or don't" {
+  count = each(65_534, 65_535, 65_536, 65_537)
+  numbering = number(
+    count + 1,
+    _ => {},
+    at => u64(min(at, count - 1)) *% 0x9e37_79b9_7f4a_7c15,
+    (_, _) => true,
+  )
+  expect numbering.firsts.size == count and numbering.numbers[count] == count - 1
 }

@@ -44,6 +44,7 @@ pub inline fn number(count: Size, text_at: pure fn(Int) -> Str) -> Wordings {
 inline fn number_as_typed(count: Size, text_at: pure fn(Int) -> Str) -> Numbering {
   repeats.number(
     count,
+    at => hashing.prefetch(text_at(at)),
     at => hashing.hash<latin_span>(text_at(at)),
     (a, b) => hashing.are_equal<latin_span>(text_at(a), text_at(b)),
   )
