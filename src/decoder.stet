@@ -49,6 +49,7 @@ pub inline fn decode(count: Size, arabic: fn(Int) -> Str) -> Decoded {
   for first in 0..count by group_size {
     var size: Size = lead_in
     for at in first..min(first + group_size, count) {
+      hashing.prefetch(arabic(min(at + hashing.lookahead, count - 1)))
       size = append_text(edit decoder.bytes, size, arabic(at))
     }
 
@@ -234,7 +235,8 @@ simd fn Decoder.finish(take self, take names: List<Extent>) -> Decoded {
   letters.grow_by(run_out, end)
   written.grow_by(run_out, no_mark)
 
-  var marks = List<u8>.filled(letters.size, no_mark)
+  var marks = List<u8>.filled(lead_in, no_mark)
+  marks.reserve_exact(size + run_out)
   for at in lead_in..size by 64 {
     (near_letters, near_marks) = (letters[at - 2..at + 66], written[at - 2..at + 66])
     var row: Row = [0; 64]
@@ -245,8 +247,9 @@ simd fn Decoder.finish(take self, take names: List<Extent>) -> Decoded {
       })
     }
 
-    marks[at..at + 64].copy_from(row)
+    marks.extend(row)
   }
 
+  marks.grow_to(letters.size, no_mark)
   Decoded { letters, written, marks, names }
 }

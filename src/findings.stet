@@ -36,13 +36,17 @@ pub fn Index.compare(self) -> (List<Int>, List<Int>) {
 
 // Returns the positions that pass a test, without branching on it.
 inline fn positions_where(count: Size, test: fn(Int) -> Bool) -> List<Int> {
-  var found = List.filled(count, 0), size = 0
-  for at in 0..count {
-    found[size] = at
-    size += Int(test(at))
+  var found = List<Int>(), recent = [0; 256]
+  for first in 0..count by recent.size {
+    var size = 0
+    for at in first..min(first + recent.size, count) {
+      recent[size] = at
+      size += Int(test(at))
+    }
+
+    found.extend(recent[..size])
   }
 
-  found.truncate(size)
   found
 }
 

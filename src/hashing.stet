@@ -14,6 +14,9 @@ inline fn mix(a: u64, b: u64) -> u64 { (a *% b) ^ a.mul_high(b) }
 
 pub inline fn scrambled(number: u64) -> u64 { mix(number, mixer) }
 
+// How many texts ahead a loop should fetch.
+pub const lookahead = 16
+
 pub inline fn prefetch(bytes: [u8]) {
   bytes.prefetch(0)
   bytes.prefetch(bytes.size - 1)

@@ -98,6 +98,7 @@ fn study(style: Style, entries: [Entry], positions: [Int]) -> Studied {
 
   var is_spelled = List.filled(names.size, false), corrected = List<Int>()
   for name, at in positions {
+    hashing.prefetch(entries[positions[min(name + hashing.lookahead, names.size - 1)]].written)
     right = outcomes.outcome(name).spelling() else continue
     is_spelled[name] = true
     if not hashing.are_equal<latin_span>(right, entries[at].written) { corrected.push(name) }

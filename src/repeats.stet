@@ -1,6 +1,7 @@
 // Finds the repeats in a list, so that equal items are only worked on once.
 
 import parallel
+import ./hashing { lookahead }
 
 // How many items a core takes at a time.
 const chunk_size = 512
@@ -12,9 +13,6 @@ pub data Numbering {
   // For each number, the position of the first item that has it.
   firsts: List<Int>,
 }
-
-// How many items ahead their bytes are fetched.
-const lookahead = 16
 
 // Numbers `count` items. Equal items must have equal hashes, but `are_equal` always has the last
 // word. `prefetch` is told which item will be needed soon.
