@@ -19,34 +19,43 @@ inline fn Index.subject(self, at: Int) -> Int { @subjects[@names[at]] }
 
 // Returns the entries that differ, and those that can't be checked.
 pub fn Index.compare(self) -> (List<Int>, List<Int>) {
+  require @written.size == @names.size
+  require every at in 0..@names.size { 0 <= @names[at] < @rights.size }
+
   // An entry goes unmentioned exactly when its right spelling is known, and it's written that way.
-  tested claim every at in 0..@names.size {
-    (result.0.has(at) or result.1.has(at)) == (@right(at) == unknown or @right(at) != @written[at])
+  claim every at in 0..@names.size {
+    right = @rights[@names[at]]
+    (result.0.has(at) or result.1.has(at)) == (right == unknown or right != @written[at])
   }
 
   // A translator is never told that an entry is wrong when nobody knows what's right.
-  tested claim every at in 0..@names.size { result.1.has(at) == (@right(at) == unknown) }
-  tested claim every at in 0..@names.size { not (result.0.has(at) and result.1.has(at)) }
+  claim every at in 0..@names.size { result.1.has(at) == (@rights[@names[at]] == unknown) }
+  claim every at in 0..@names.size { not (result.0.has(at) and result.1.has(at)) }
 
-  (
-    positions_where(@names.size, at => (@right(at) != unknown) & (@right(at) != @written[at])),
-    positions_where(@names.size, at => @right(at) == unknown),
-  )
-}
-
-// Returns the positions that pass a test, without branching on it.
-inline fn positions_where(count: Size, test: fn(Int) -> Bool) -> List<Int> {
-  var found = List<Int>(), recent = [0; 256]
-  for first in 0..count by recent.size {
-    var size = 0
-    for at in first..min(first + recent.size, count) {
-      recent[size] = at
-      size += Int(test(at))
-    }
-
-    found.extend(recent[..size])
+  var is_differing = List.filled(@names.size, false), is_unchecked = List.filled(@names.size, false)
+  for at, name in @names {
+    is_differing[at] = (@rights[name] != unknown) & (@rights[name] != @written[at])
+    is_unchecked[at] = @rights[name] == unknown
   }
 
+  (positions_of(is_differing), positions_of(is_unchecked))
+}
+
+// Returns the positions that are chosen, without branching on whether each one is.
+fn positions_of(is_chosen: [Bool]) -> List<Int> {
+  claim every at in 0..is_chosen.size { result.has(at) == is_chosen[at] }
+
+  var found = List.filled(is_chosen.count(each => each) + 1, 0), size: Size = 0
+  for at in 0..is_chosen.size {
+    invariant size <= found.size
+    invariant every place in 0..size { 0 <= found[place] < at and is_chosen[found[place]] }
+    invariant every earlier in 0..at { not is_chosen[earlier] or found[..size].has(earlier) }
+
+    found[size] = at
+    size += Int(is_chosen[at])
+  }
+
+  found.truncate(size)
   found
 }
 
@@ -82,7 +91,7 @@ pub fn Index.find_inconsistent(self) -> List<List<Int>> {
   }
 
   var groups = Groups(@subjects.size)
-  for at in positions_where(@names.size, at => ways[@subject(at)].is_mixed()) {
+  for at in positions_of(@names.map(name => ways[@subjects[name]].is_mixed())) {
     if not @is_blank[@written[at]] { groups.add(@subject(at), at) }
   }
 
@@ -112,10 +121,9 @@ fn Index.shared_spellings(self) -> Groups {
   bearers[unknown + 1] = Spread {}
   is_shared = bearers.map(subjects => subjects.is_mixed())
   var groups = Groups(@is_blank.size)
-  for at in positions_where(
-    @names.size,
-    at => is_shared[@right(at) + 1] | is_shared[@written[at] + 1],
-  ) {
+  has_shared =
+    List.filled_by(@names.size, at => is_shared[@right(at) + 1] | is_shared[@written[at] + 1])
+  for at in positions_of(has_shared) {
     (right, written) = (@right(at), @written[at])
     if is_shared[right + 1] { groups.add(right, at) }
     if written != right and is_shared[written + 1] and not @is_blank[written] {
