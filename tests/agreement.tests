@@ -92,3 +92,10 @@ test "marking the letters that a flag lists is always enough" (seed: u32) {
     expect house.spell([Name { arabic: marked }]).outcome(0) is not :flagged(:missing_vowels(_))
   }
 }
+
+test "a rule on the last page that a lane can number is cited by its own number" {
+  set_time_limit(120s)
+  count = each(256 * 123 - 1, 256 * 123)
+  house = House("x: [ta] ta -> \"x\"\n".repeat(count) + "b: [ba] -> \"b\"")
+  expect house.spell([Name { arabic: "بْ" }]).outcome(0) == :by_rules("B", [u32(count)])
+}
