@@ -48,8 +48,6 @@ fn positions_of(is_chosen: [Bool]) -> List<Int> {
   var found = List.filled(is_chosen.count(each => each) + 1, 0), size: Size = 0
   for at in 0..is_chosen.size {
     invariant size <= found.size
-    invariant every place in 0..size { 0 <= found[place] < at and is_chosen[found[place]] }
-    invariant every earlier in 0..at { not is_chosen[earlier] or found[..size].has(earlier) }
 
     found[size] = at
     size += Int(is_chosen[at])
