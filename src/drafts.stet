@@ -1,6 +1,5 @@
 // Puts a part's names through the lanes, and joins the pieces that come out into spellings.
 
-import hint
 import masks
 import cpu/filters
 import ./decoder { Decoded }
@@ -172,7 +171,6 @@ simd fn joined(pieces: [u8], page: Page, text_size: Size) -> List<u8> {
 }
 
 fn write_pieces(numbers: [u8], page: Page, edit text: [u8], start: Int) -> Int {
-  hint.no_inline()
   var end = start
   for number in numbers { end = write_piece(page.pieces[number], edit text, end) }
   end

@@ -1,6 +1,5 @@
 // Turns bytes that lie along each name into rows that run across 64 names, and back.
 
-import hint
 import cpu/simd512
 
 pub const lane_count = 64
@@ -22,8 +21,6 @@ pub inline fn low_bits(count: Int) -> u64 {
 // Gives each lane of the tile the 16 bytes from its start on.
 pub simd fn gather(bytes: [u8], starts: [Size; lane_count], edit tile: Tile) {
   require every lane in 0..lane_count { starts[lane] + tile_size <= bytes.size }
-
-  hint.no_inline()
 
   var pieces: Tile = [[0; lane_count]; tile_size]
   for row in 0..tile_size {
