@@ -5,10 +5,10 @@
 // refuse.
 
 import masks
-import cpu/filters
 import ./hashing { arabic_span }
+import ./packing
 import ./reading
-import ./rows { Row, low_bits }
+import ./rows { Row }
 import ./symbols { end, is_letter, missing, no_mark, shadda, space }
 
 // These stand where a symbol would. They count as marks, but not as vowels.
@@ -67,6 +67,9 @@ pub inline fn decode(count: Size, arabic: fn(Int) -> Str) -> Decoded {
 type Decoder {
   bytes: List<u8> = List.filled(lead_in, end_byte),
   symbols: List<u8> = List.filled(lead_in, end),
+  // These are still to be packed.
+  loose_letters: List<u8> = [],
+  loose_marks: List<u8> = [],
   letters: List<u8> = List.filled(lead_in, end),
   written: List<u8> = List.filled(lead_in, no_mark),
 }
@@ -83,15 +86,24 @@ inline fn append_text(edit bytes: List<u8>, start: Size, text: [u8]) -> Size {
 // Adds the letters and marks of the first `byte_count` bytes.
 fn Decoder.run(edit self, byte_count: Size) {
   @bytes.grow_to(byte_count + run_out, end_byte)
-  @symbols.grow_to(byte_count + run_out, end)
-  symbol_count = find_symbols(@bytes, byte_count, edit @symbols)
+  @loose_letters.grow_to(byte_count + run_out, nothing)
+  find_symbols(@bytes, byte_count, edit @loose_letters)
 
-  start = @letters.size
-  @letters.grow_by(symbol_count + run_out, end)
-  @written.grow_by(symbol_count + run_out, no_mark)
-  size = pair_symbols(@symbols, symbol_count, edit @letters[start..], edit @written[start..])
-  @letters.truncate(start + size)
-  @written.truncate(start + size)
+  @symbols.grow_to(byte_count + run_out, end)
+  symbol_end =
+    packing.append_except(@loose_letters, byte_count - lead_in, nothing, edit @symbols, lead_in)
+  @loose_marks.grow_to(symbol_end + run_out, nothing)
+  pair_symbols(@symbols, symbol_end, edit @loose_letters, edit @loose_marks)
+
+  pack(@loose_letters, symbol_end - lead_in, edit @letters)
+  pack(@loose_marks, symbol_end - lead_in, edit @written)
+}
+
+fn pack(loose: [u8], size: Size, edit packed: List<u8>) {
+  start = packed.size
+  packed.grow_by(size + 64, nothing)
+  new_size = packing.append_except(loose, size, nothing, edit packed, start)
+  packed.truncate(new_size)
 }
 
 // Returns the symbols of the characters from this one on.
@@ -109,9 +121,8 @@ fn page<n>(first: u32) -> [u8; n] {
 const arabic_page = page<128>(0x600)
 const persian_page = page<64>(0x680)
 
-// Writes a symbol for each character, and returns where they end.
-simd fn find_symbols(bytes: [u8], byte_count: Size, edit found: [u8]) -> Size {
-  var count = lead_in
+// Writes each character's symbol at its last byte, and `nothing` at the others.
+simd fn find_symbols(bytes: [u8], byte_count: Size, edit found: [u8]) {
   for at in lead_in..byte_count by 64 {
     window = bytes[at - 1..at + 64]
     var row: Row = [0; 64]
@@ -129,36 +140,24 @@ simd fn find_symbols(bytes: [u8], byte_count: Size, edit found: [u8]) -> Size {
       row[k] = if lead == 0xda { persian } else { symbol }
     }
 
-    kept = masks.bitmask_x64(k => row[k] != nothing) & low_bits(byte_count - at)
-    count = filters.append_selected_u8(row, kept, edit found, count)
+    found[at - lead_in..at - lead_in + 64].copy_from(row)
   }
-
-  count
 }
 
-// Writes each letter or separator and its mark, and returns how many there are.
-simd fn pair_symbols(
-  found: [u8],
-  symbol_count: Size,
-  edit letters: [u8],
-  edit marks: [u8],
-) -> Size {
-  var count = 0
-  for at in lead_in..symbol_count by 64 {
+// Writes a letter or separator and its mark for each symbol, or `nothing` for both.
+simd fn pair_symbols(found: [u8], symbol_end: Size, edit letters: [u8], edit marks: [u8]) {
+  for at in lead_in..symbol_end by 64 {
     window = found[at - 2..at + 66]
     var letter_row: Row = [0; 64], mark_row: Row = [0; 64]
     for k in 0..64 {
       (letter, mark) = pair_at(offset => window[2 + k + offset])
       letter_row[k] = letter
-      mark_row[k] = mark
+      mark_row[k] = if letter == nothing { nothing } else { mark }
     }
 
-    kept = masks.bitmask_x64(k => letter_row[k] != nothing) & low_bits(symbol_count - at)
-    _ = filters.append_selected_u8(letter_row, kept, edit letters, count)
-    count = filters.append_selected_u8(mark_row, kept, edit marks, count)
+    letters[at - lead_in..at - lead_in + 64].copy_from(letter_row)
+    marks[at - lead_in..at - lead_in + 64].copy_from(mark_row)
   }
-
-  count
 }
 
 inline fn is_vowel(symbol: u8) -> Bool { symbol < shadda }

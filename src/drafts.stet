@@ -1,12 +1,12 @@
 // Puts a part's names through the lanes, and joins the pieces that come out into spellings.
 
 import masks
-import cpu/filters
 import ./decoder { Decoded }
 import ./lanes { Block, max_letters }
 import ./machines {
   Machines, Page, Piece, capital_bit, long_piece, max_piece_size, no_byte, rules_per_page, silent,
 }
+import ./packing
 import ./rows { Row, lane_count, low_bits }
 import ./spellings { Packed, Part }
 
@@ -105,30 +105,41 @@ pub fn Draft.write(self, chosen: [Int], pages: [Page], edit part: Part) {
 // one long loop.
 simd fn Draft.write_from_one_page(self, chosen: [Int], page: Page, edit part: Part) {
   room = chosen.sum(at => Int(@names[at].size)) + lane_count
-  var pieces = List.filled(room, u8(0)), cited = List.filled(room, u8(0))
-  var piece_count = 0, cited_count = 0, text_size = 0
+  var pieces = List.filled(room, u8(0)), piece_count = 0, rule_count = 0, text_size = 0
   for at in chosen {
     name = @names[at]
-    rules_start = cited_count
+    rules_start = rule_count
     for done in 0..name.size by lane_count {
-      drafted = @pieces[name.start + done..name.start + done + lane_count]
-      var row: Row = [0; lane_count], ids: Row = [0; lane_count]
-      for k in 0..lane_count { (row[k], ids[k]) = (drafted[k], drafted[k] & ~capital_bit) }
-
+      var row: Row = [0; lane_count]
+      row.copy_from(@pieces[name.start + done..name.start + done + lane_count])
       in_name = low_bits(name.size - done)
-      written = masks.bitmask_x64(k => ids[k] < silent) & in_name
-      piece_count = filters.append_selected_u8(row, written, edit pieces, piece_count)
-      by_house = masks.bitmask_x64(k => ids[k] < rules_per_page) & in_name
-      cited_count = filters.append_selected_u8(ids, by_house, edit cited, cited_count)
+      written = masks.bitmask_x64(k => id_of(row[k]) < silent) & in_name
+      piece_count = packing.append(row, written, edit pieces, piece_count)
+      rule_count += (masks.bitmask_x64(k => id_of(row[k]) < rules_per_page) & in_name).count_ones()
     }
 
-    part.set_packed(at, packed(text_size, name, rules_start, cited_count))
+    part.set_packed(at, packed(text_size, name, rules_start, rule_count))
     text_size += name.text_size
   }
 
   pieces[piece_count..piece_count + lane_count].fill(silent)
-  text = joined(pieces[..piece_count.round_up(lane_count)], page, text_size)
-  part.set_contents(text, cited[..cited_count].map(id => u32(id)))
+  pieces.truncate(piece_count.round_up(lane_count))
+  part.set_contents(joined(pieces, page, text_size), cited(pieces, rule_count))
+}
+
+inline fn id_of(piece: u8) -> u8 { piece & ~capital_bit }
+
+// Returns the house's rules behind the pieces, which are padded to whole rows with silent ones.
+simd fn cited(pieces: [u8], rule_count: Size) -> List<u32> {
+  var ids = List.filled(rule_count + lane_count, u8(0)), end = 0
+  for at in 0..pieces.size by lane_count {
+    numbers = pieces[at..at + lane_count]
+    var row: Row = [0; lane_count]
+    for k in 0..lane_count { row[k] = id_of(numbers[k]) }
+    end = packing.append(row, masks.bitmask_x64(k => row[k] < rules_per_page), edit ids, end)
+  }
+
+  ids[..end].map(id => u32(id))
 }
 
 inline fn packed(text_start: Int, name: Drafted, rules_start: Int, rules_end: Int) -> Packed {
@@ -140,29 +151,15 @@ inline fn packed(text_start: Int, name: Drafted, rules_start: Int, rules_end: In
   }
 }
 
-// Joins the pieces, which are padded to whole rows with silent ones.
-simd fn joined(pieces: [u8], page: Page, text_size: Size) -> List<u8> {
+// Returns the text of the same pieces.
+fn joined(pieces: [u8], page: Page, text_size: Size) -> List<u8> {
   var text = List.filled(text_size + lane_count, u8(0)), end = 0
-  for at in 0..pieces.size by lane_count {
-    numbers = pieces[at..at + lane_count]
-    var bytes = [[u8(0); lane_count]; 4]
-    for place in 0..4 {
-      (small, capital) = (page.piece_bytes[0][place], page.piece_bytes[1][place])
-      for k in 0..lane_count {
-        (as_small, as_capital) = (small[numbers[k] & 127], capital[numbers[k] & 127])
-        bytes[place][k] = if numbers[k] < capital_bit { as_small } else { as_capital }
-      }
-    }
-
-    if masks.bitmask_x64(k => bytes[0][k] == long_piece) != 0 {
-      end = write_pieces(numbers, page, edit text, end)
-      continue
-    }
-
-    ordered = rows.along(bytes)
-    for quarter in 0..4 {
-      kept = masks.bitmask_x64(k => ordered[quarter][k] != no_byte)
-      end = filters.append_selected_u8(ordered[quarter], kept, edit text, end)
+  var loose = [u8(0); 4 * lane_count]
+  for numbers in pieces.chunks(lane_count) {
+    if spread(numbers, page, edit loose) {
+      end = packing.append_except(loose, loose.size, no_byte, edit text, end)
+    } else {
+      for number in numbers { end = write_piece(page.pieces[number], edit text, end) }
     }
   }
 
@@ -170,10 +167,23 @@ simd fn joined(pieces: [u8], page: Page, text_size: Size) -> List<u8> {
   text
 }
 
-fn write_pieces(numbers: [u8], page: Page, edit text: [u8], start: Int) -> Int {
-  var end = start
-  for number in numbers { end = write_piece(page.pieces[number], edit text, end) }
-  end
+// Writes four bytes for each of a row of pieces. Returns false if that isn't enough for one of
+// them.
+simd fn spread(numbers: [u8], page: Page, edit loose: [u8; 4 * lane_count]) -> Bool {
+  require numbers.size == lane_count
+
+  var bytes = [[u8(0); lane_count]; 4]
+  for place in 0..4 {
+    (small, capital) = (page.piece_bytes[0][place], page.piece_bytes[1][place])
+    for k in 0..lane_count {
+      (as_small, as_capital) = (small[numbers[k] & 127], capital[numbers[k] & 127])
+      bytes[place][k] = if numbers[k] < capital_bit { as_small } else { as_capital }
+    }
+  }
+
+  ordered = rows.along(bytes)
+  for quarter in 0..4 { loose.chunk(quarter, lane_count).copy_from(ordered[quarter]) }
+  masks.bitmask_x64(k => bytes[0][k] == long_piece) == 0
 }
 
 // Returns where the piece ends. Its padding is written too.
@@ -190,7 +200,7 @@ fn Draft.write_from_pages(self, chosen: [Int], pages: [Page], edit part: Part) {
     name = @names[at]
     (text_start, rules_start) = (end, rule_count)
     for place in name.start..Int(name.start) + name.size {
-      (page, id) = (@page_numbers[place], @pieces[place] & ~capital_bit)
+      (page, id) = (@page_numbers[place], id_of(@pieces[place]))
       end = write_piece(pages[page].pieces[@pieces[place]], edit text, end)
       rules[rule_count] = u32(page) * rules_per_page + id
       rule_count += Int(id < rules_per_page)

@@ -1,8 +1,8 @@
 // Decides whether two pieces of Arabic are the same name, though they may be marked differently.
 
 import masks
-import cpu/filters
 import ./decoder { Decoded, Extent }
+import ./packing
 import ./rows { low_bits }
 import ./symbols { is_letter, missing, shadda }
 
@@ -64,8 +64,8 @@ pub inline fn write_identity(
     }
 
     for k in 0..width { row[k] = u16(lows[k]) | (u16(highs[k]) << 8) }
-    kept = u64(masks.bitmask_x32(k => marks[k + 1] != shadda)) & low_bits(name.size - done)
-    end = filters.append_selected_u16(row, kept, edit sounds, end)
+    kept = masks.bitmask_x32(k => marks[k + 1] != shadda) & u32.wrap(low_bits(name.size - done))
+    end = packing.append_wide(row, kept, edit sounds, end)
   }
 
   end

@@ -6,12 +6,11 @@
 part surveys
 
 import masks
-import cpu/filters
-import cpu/simd
 import ./decoder { Decoded, Extent }
 import ./flags { Unmarked }
 import ./identity
 import ./machines { Machine, Machines, Page, Step, no_rule, reach, silent, unsure }
+import ./packing
 import ./rows { Row, Tile, lane_count, tile_size }
 import ./symbols { missing, no_mark }
 
@@ -204,11 +203,10 @@ inline fn Block.advance(self, first_states: States, steps: [Step], at: Int) -> S
 
   var states = first_states
   for step in steps {
-    var keeps = blank
-    for k in 0..lane_count { keeps[k] = step.keeps[k % 16] }
+    keeps = step.keeps
     for row in 0..stride {
-      kept = simd.shuffle_u8x64(keeps, @grid[margin + at + 2 * row + step.offset])
-      for k in 0..lane_count { states[row][k] &= kept[k] }
+      classes = @grid[margin + at + 2 * row + step.offset]
+      for k in 0..lane_count { states[row][k] &= keeps[classes[k] & 15] }
     }
   }
 

@@ -1,7 +1,5 @@
 // Turns bytes that lie along each name into rows that run across 64 names, and back.
 
-import cpu/simd512
-
 pub const lane_count = 64
 
 pub type Lane = Int where 0 <= it < lane_count
@@ -52,7 +50,6 @@ pub simd fn scatter(rows: [Row], edit bytes: [u8]) {
 
 // Transposes each of a tile's four squares. Interleaving its two halves four times does that.
 inline fn transposed(tile: Tile) -> Tile {
-  simd512.enable()
   interleaved(interleaved(interleaved(interleaved(tile))))
 }
 

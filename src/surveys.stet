@@ -125,7 +125,7 @@ pub simd fn letters_to_mark(listed: [u8], size: Int) -> List<Unmarked> {
     var row = blank
     row.copy_from(listed[done..done + lane_count])
     kept = masks.bitmask_x64(k => row[k] != 0) & rows.low_bits(size - done)
-    count = filters.append_selected_u8(row, kept, edit pairs, count)
+    count = packing.append(row, kept, edit pairs, count)
   }
 
   List.filled_by(count / 2, at => {
