@@ -1,5 +1,7 @@
 // Finds the repeats in a list, so that equal items are only worked on once.
 
+part proofs/probing
+
 import parallel
 import ./hashing { lookahead }
 
@@ -57,8 +59,22 @@ pub inline fn number_by(
   numbering_of(earliest)
 }
 
+// Each position leads to the first one that has the same key.
+spec fn leads_to_firsts<Key: Exact>(earliest: [Int], keys: [Key]) -> Bool {
+  earliest.size == keys.size
+    and (every at in 0..keys.size { 0 <= earliest[at] <= at and keys[earliest[at]] == keys[at] })
+    and every a in 0..keys.size {
+      every b in 0..keys.size {
+        if keys[a] == keys[b] { earliest[a] == earliest[b] }
+      }
+    }
+}
+
 // Returns, for each hash, the position where it first appears.
 fn earliest_by_hash(hashes: [u64]) -> List<Int> {
+  claim leads_to_firsts(result, hashes)
+  claim terminates
+
   slot_count = 1 << u64(2 * hashes.size).bit_width()
 
   // Narrow slots stay in the cache.
@@ -71,24 +87,71 @@ fn earliest_by_hash(hashes: [u64]) -> List<Int> {
   }
 }
 
+inline fn home_of(hash: u64, slot_count: Size) -> Size {
+  claim result == home_slot(hash, slot_count)
+
+  Size(hash.mul_high(u64(slot_count)))
+}
+
 // An empty slot holds a position after any other. Whether a hash is new is too hard to predict, so
 // nothing here branches on that.
 inline fn look_up<Slot: Plain>(
   hashes: [u64],
   edit slots: [Slot],
-  stored: fn(Int) -> Slot,
-  position: fn(Slot) -> Int,
+  stored: pure fn(Int) -> Slot,
+  position: pure fn(Slot) -> Int,
 ) -> List<Int> {
+  proved require slots.size > hashes.size
+  proved require every slot in slots { position(slot) >= hashes.size }
+  claim leads_to_firsts(result, hashes)
+
   var earliest = List.filled(hashes.size, 0)
+
+  // The position that each slot holds, and the slot where each hash so far was found.
+  spec var held = range_list(0, slots.size).map(_ => Int(hashes.size))
+  spec var places = List<Int>()
   for at, hash in hashes {
-    var slot = Int(hash.mul_high(u64(slots.size)))
-    loop {
-      first = min(position(slots[slot]), at)
-      slots[slot] = stored(first)
-      earliest[at] = first
-      if hashes[first] == hash { break }
-      slot = (slot + 1) & (slots.size - 1)
+    invariant held.size == slots.size and places.size == at
+    invariant every s in 0..slots.size { min(position(slots[s]), hashes.size) == held[s] }
+    invariant every s in 0..slots.size { 0 <= held[s] < at or held[s] == hashes.size }
+    invariant held.count(each => each < hashes.size) <= at
+    invariant every i in 0..at { 0 <= earliest[i] <= i and hashes[earliest[i]] == hashes[i] }
+    invariant every i in 0..at {
+      0 <= places[i] < held.size and held[places[i]] == earliest[i]
     }
+
+    invariant every i in 0..at { is_passed_over(held, hashes, hashes[i], places[i]) }
+    invariant every a in 0..at {
+      every b in 0..at {
+        if hashes[a] == hashes[b] { earliest[a] == earliest[b] }
+      }
+    }
+
+    var slot = home_of(hash, slots.size), first = at
+
+    // There are more slots than hashes, so the search ends at this one if not before.
+    spec empty = held.find_where(each => each >= hashes.size) else 0
+    prove held[empty] == hashes.size
+    loop {
+      invariant 0 <= slot < slots.size
+      invariant distance(home_slot(hash, held.size), slot, slots.size)
+        <= distance(home_slot(hash, held.size), empty, slots.size)
+      invariant is_passed_over(held, hashes, hash, slot)
+      decreases distance(slot, empty, slots.size)
+
+      first = min(position(slots[slot]), at)
+      if hashes[first] == hash { break }
+      slot = if slot + 1 == slots.size { 0 } else { slot + 1 }
+    }
+
+    prove every i in 0..at {
+      if hashes[i] == hash { places[i] == slot }
+    }
+
+    slots[slot] = stored(first)
+    earliest[at] = first
+    spec held = held.with_item_at(slot, first)
+    spec places = places + [slot]
   }
 
   earliest
