@@ -19,7 +19,7 @@ pub data Name { arabic: Str, person: Str? = none }
 pub data Style { speller: Speller, machines: Machines, people: People }
 
 pub fn spell(style: Style, names: [Name]) -> Spellings {
-  Numbering { numbers, firsts } = number_names(names.size, at => names[at])
+  Numbering { numbers, firsts } = number_names(names.size, proof_only(names), at => names[at])
   parts = parallel.map(firsts.chunks(part_size).list(), positions => {
     distinct = positions.map(at => names[at])
     spell_part(style, distinct, decode(distinct)).0
@@ -28,9 +28,17 @@ pub fn spell(style: Style, names: [Name]) -> Spellings {
   spellings.of_parts(numbers, parts)
 }
 
-pub inline fn number_names(count: Size, name_at: pure fn(Int) -> Name) -> Numbering {
+pub inline fn number_names(
+  count: Size,
+  names: ProofOnly<List<Name>>,
+  name_at: pure fn(Int) -> Name,
+) -> Numbering {
+  proved require names.size == count and every at in 0..count { name_at(at) == names[at] }
+  claim repeats.is_numbering(result.numbers, result.firsts, names)
+
   repeats.number(
     count,
+    names,
     at => hashing.prefetch(name_at(at).arabic),
     at => hash_of(name_at(at)),
     (a, b) => are_equal(name_at(a), name_at(b)),

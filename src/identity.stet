@@ -48,8 +48,12 @@ pub inline fn write_identity(
   edit sounds: [Sound],
   start: Size,
 ) -> Size {
+  claim start <= result and (result <= sounds.size or result == start)
+
   var end = start
   for done in 0..name.size by width {
+    invariant start <= end and (end <= sounds.size or end == start)
+
     at = name.start + done
     letters = decoded.letters[at - 4..at + width + 1]
     marks = decoded.marks[at - 1..at + width]

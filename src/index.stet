@@ -10,7 +10,7 @@ import ./findings { Index, unknown }
 import ./hashing { latin_span }
 import ./repeats
 import ./spellings { Part, Spellings, part_size }
-import ./subjects { Subject, Subjects }
+import ./subjects { Key, Subject, Subjects }
 import ./wordings
 
 // A name in the index, and how its translator wrote it. `person` is as in `Name`.
@@ -36,15 +36,29 @@ pub data Collision { spelling: Text, entries: List<Int> }
 inline fn Entry.name(self) -> Name { Name { arabic: @arabic, person: @person } }
 
 pub fn check(style: Style, entries: [Entry]) -> Report {
-  names = batches.number_names(entries.size, at => entries[at].name())
-  parts = parallel.map(names.firsts.chunks(part_size).list(), positions => {
-    study(style, entries, positions)
+  names = batches.number_names(
+    entries.size,
+    proof_only(entries.map(entry => entry.name())),
+    at => entries[at].name(),
+  )
+  parts = parallel.filled_by(names.firsts.size.ceil_div(part_size), part => {
+    study(style, entries, spellings.in_part(names.firsts, part))
   })
 
+  prove are_parts(parts, names.firsts.size)
   corrections = corrections_in(parts)
+  keys: ProofOnly<List<Key>> = proof_only(
+    range_list(0, names.firsts.size)
+      .map(name => parts[name / part_size].subjects.key(name % part_size))
+  )
+  texts: ProofOnly<List<Str>> = proof_only(entries.map(entry => entry.written) + corrections)
   (subject_numbers, worded) = parallel.both_complete(
-    () => number_subjects(parts),
-    () => wordings.number(entries.size + corrections.size, at => text_at(entries, corrections, at)),
+    () => number_subjects(parts, keys),
+    () => wordings.number(
+      entries.size + corrections.size,
+      texts,
+      at => text_at(entries, corrections, at),
+    ),
   )
 
   index = Index {
@@ -91,6 +105,7 @@ data Studied {
 // `positions` has the first entry of each name.
 fn study(style: Style, entries: [Entry], positions: [Int]) -> Studied {
   from style, entries
+  claim result.subjects.hashes.size == positions.size
 
   names = positions.map(at => entries[at].name())
   decoded = batches.decode(names)
@@ -111,11 +126,35 @@ inline fn subject_of(parts: [Studied], name: Int) -> Subject {
   parts[name / part_size].subjects.get(name % part_size)
 }
 
-fn number_subjects(parts: [Studied]) -> List<Int> {
+// Each part is full but the last, and they have `count` names in all.
+spec fn are_parts(parts: [Studied], count: Int) -> Bool {
+  count >= 0 and parts.size == count.ceil_div(part_size) and every at in 0..parts.size {
+    parts[at].subjects.hashes.size == min(count - at * part_size, part_size)
+  }
+}
+
+fn number_subjects(parts: [Studied], keys: ProofOnly<List<Key>>) -> List<Int> {
+  proved require are_parts(parts, keys.size)
+  proved require every name in 0..keys.size {
+    keys[name] == parts[name / part_size].subjects.key(name % part_size)
+  }
+
+  claim result.size == keys.size and every name in 0..keys.size { 0 <= result[name] < keys.size }
+  claim every a in 0..keys.size {
+    every b in 0..keys.size { (result[a] == result[b]) == (keys[a] == keys[b]) }
+  }
+
   var hashes = List<u64>()
-  for part in parts { hashes.extend(part.subjects.hashes) }
+  for done, part in parts {
+    invariant hashes.size == min(done * part_size, keys.size)
+    invariant every name in 0..hashes.size { hashes[name] == subjects.hash_of(keys[name]) }
+
+    hashes.extend(part.subjects.hashes)
+  }
+
   repeats.number_by(
     hashes,
+    keys,
     at => subject_of(parts, at).name.prefetch(0),
     (a, b) => subjects.are_same(subject_of(parts, a), subject_of(parts, b)),
   ).numbers

@@ -66,6 +66,8 @@ pub simd fn append_except(
 
 // This is `append` for a row of 16-bit lanes.
 pub inline fn append_wide(row: [u16; 32], mask: u32, edit target: [u16], start: Int) -> Int {
+  claim start <= result <= target.size
+
   edit room = target[start..start + 32]
   var count = 0
   for first in 0..32 by 8 {

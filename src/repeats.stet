@@ -16,47 +16,161 @@ pub data Numbering {
   firsts: List<Int>,
 }
 
+// Two items share a number exactly when they have the same key, and each number's first item has
+// it.
+pub spec fn is_numbering<Key: Exact>(numbers: [Int], firsts: [Int], keys: [Key]) -> Bool {
+  numbers.size == keys.size
+    and firsts.size <= keys.size
+    and (every at in 0..keys.size { 0 <= numbers[at] < firsts.size and firsts[numbers[at]] <= at })
+    and (every n in 0..firsts.size { 0 <= firsts[n] < keys.size and numbers[firsts[n]] == n })
+    and every a in 0..keys.size {
+      every b in 0..keys.size { (numbers[a] == numbers[b]) == (keys[a] == keys[b]) }
+    }
+}
+
 // Numbers `count` items. Equal items must have equal hashes, but `are_equal` always has the last
-// word. `prefetch` is told which item will be needed soon.
-pub inline fn number(
+// word. `prefetch` is told which item will be needed soon. `keys` says what makes items equal.
+pub inline fn number<Key: Equal>(
   count: Size,
+  keys: ProofOnly<List<Key>>,
   prefetch: pure fn(Int),
   hash_at: pure fn(Int) -> u64,
   are_equal: pure fn(Int, Int) -> Bool,
 ) -> Numbering {
+  proved require keys.size == count
+  proved require every a in 0..count {
+    every b in 0..count {
+      are_equal(a, b) == (keys[a] == keys[b]) and if keys[a] == keys[b] { hash_at(a) == hash_at(b) }
+    }
+  }
+
+  claim is_numbering(result.numbers, result.firsts, keys)
+
   var hashes = List.filled(count, u64(0))
   hashes.parallel_chunks(chunk_size, (start, edit chunk) => {
+    invariant every i in 0..min(start, count) { hashes[i] == hash_at(i) }
+
     for at in 0..chunk.size {
+      invariant every i in 0..at { chunk[i] == hash_at(start + i) }
+
       prefetch(min(start + at + lookahead, count - 1))
       chunk[at] = hash_at(start + at)
     }
   })
 
-  number_by(hashes, prefetch, are_equal)
+  number_by(hashes, keys, prefetch, are_equal)
 }
 
 // Does the same for items whose hashes are known.
-pub inline fn number_by(
+pub inline fn number_by<Key: Equal>(
   hashes: [u64],
+  keys: ProofOnly<List<Key>>,
   prefetch: pure fn(Int),
   are_equal: pure fn(Int, Int) -> Bool,
 ) -> Numbering {
-  var earliest = earliest_by_hash(hashes)
-  mistaken = parallel.filled_by(hashes.size.ceil_div(chunk_size), chunk => {
-    repeats = repeats_in(earliest, chunk * chunk_size)
-    for at in repeats { prefetch(earliest[at]) }
-    repeats.filter(at => not are_equal(earliest[at], at))
-  })
-
-  // These items only share a hash with an earlier one, which almost never happens.
-  var rivals = Map<u64, List<Int>>()
-  for at in mistaken.flatten() {
-    edit others = rivals.get_or_insert(hashes[at], [])
-    earliest[at] = others.first_where(other => are_equal(other, at)) else at
-    if earliest[at] == at { others.push(at) }
+  proved require keys.size == hashes.size
+  proved require every a in 0..keys.size {
+    every b in 0..keys.size {
+      are_equal(a, b) == (keys[a] == keys[b]) and if keys[a] == keys[b] { hashes[a] == hashes[b] }
+    }
   }
 
-  numbering_of(earliest)
+  claim is_numbering(result.numbers, result.firsts, keys)
+
+  var earliest = earliest_by_hash(hashes)
+  mistaken = parallel.filled_by(hashes.size.ceil_div(chunk_size), chunk => {
+    strays_in(earliest, chunk * chunk_size, keys, prefetch, are_equal)
+  })
+
+  proof chunks_have_all_strays(mistaken, earliest, keys)
+  sort_out(edit earliest, mistaken.flatten(), hashes, keys, are_equal)
+  numbering_of(earliest, keys)
+}
+
+// Returns the items in a chunk that only share a hash with an earlier one, which almost never
+// happens.
+inline fn strays_in<Key: Equal>(
+  earliest: [Int],
+  start: Int,
+  keys: ProofOnly<List<Key>>,
+  prefetch: pure fn(Int),
+  are_equal: pure fn(Int, Int) -> Bool,
+) -> List<Int> {
+  proved require 0 <= start <= earliest.size and keys.size == earliest.size
+  proved require every at in 0..keys.size {
+    0 <= earliest[at] <= at and are_equal(earliest[at], at) == (keys[earliest[at]] == keys[at])
+  }
+
+  claim are_strays(result, earliest, keys, start, min(start + chunk_size, keys.size))
+
+  repeats = repeats_in(earliest, start)
+  for at in repeats { prefetch(earliest[at]) }
+  var strays = List<Int>()
+  for done, at in repeats {
+    invariant are_strays(
+      strays,
+      earliest,
+      keys,
+      start,
+      if done == 0 { start } else { repeats[done - 1] + 1 },
+    )
+
+    if not are_equal(earliest[at], at) { strays.push(at) }
+  }
+
+  strays
+}
+
+// Leads each stray to the first item that's really equal to it.
+inline fn sort_out<Key: Equal>(
+  edit earliest: [Int],
+  strays: [Int],
+  hashes: [u64],
+  keys: ProofOnly<List<Key>>,
+  are_equal: pure fn(Int, Int) -> Bool,
+) {
+  proved require keys.size == hashes.size and leads_to_firsts(earliest, hashes)
+  proved require are_strays(strays, earliest, keys, 0, keys.size)
+  proved require every a in 0..keys.size {
+    every b in 0..keys.size {
+      are_equal(a, b) == (keys[a] == keys[b]) and if keys[a] == keys[b] { hashes[a] == hashes[b] }
+    }
+  }
+
+  claim leads_to_firsts(earliest, keys)
+
+  var rivals = Map<u64, List<Int>>()
+  for done, at in strays {
+    invariant every i in 0..keys.size {
+      keys[(old earliest)[i]] != keys[i] or earliest[i] == (old earliest)[i]
+    }
+
+    invariant every _, others in rivals {
+      every other in others { 0 <= other and done > 0 and other <= strays[done - 1] }
+    }
+
+    invariant every i in 0..done {
+      0 <= earliest[strays[i]] <= strays[i] and keys[earliest[strays[i]]] == keys[strays[i]]
+    }
+
+    invariant every i in 0..done {
+      rivals.get(hashes[strays[i]]) is some(others) and others.has(earliest[strays[i]])
+    }
+
+    invariant every _, others in rivals {
+      every a in others {
+        every b in others { a == b or keys[a] != keys[b] }
+      }
+    }
+
+    edit others = rivals.get_or_insert(hashes[at], [])
+    if others.find_where(other => are_equal(other, at)) is some(place) {
+      earliest[at] = others[place]
+    } else {
+      earliest[at] = at
+      others.push(at)
+    }
+  }
 }
 
 // Each position leads to the first one that has the same key.
@@ -159,9 +273,20 @@ inline fn look_up<Slot: Plain>(
 
 // Returns the positions in a chunk that seem to repeat an earlier one.
 fn repeats_in(earliest: [Int], start: Int) -> List<Int> {
+  proved require 0 <= start <= earliest.size
+  claim is_rising(result)
+    and every at in result { start <= at < min(start + chunk_size, earliest.size) }
+  claim every at in start..min(start + chunk_size, earliest.size) {
+    earliest[at] == at or result.has(at)
+  }
+
   end = min(start + chunk_size, earliest.size)
   var repeats = List.filled(end - start, 0), count = 0
   for at in start..end {
+    invariant 0 <= count <= at - start
+    invariant is_rising(repeats[..count]) and every i in 0..count { start <= repeats[i] < at }
+    invariant every i in start..at { earliest[i] == i or repeats[..count].has(i) }
+
     repeats[count] = at
     count += Int(earliest[at] != at)
   }
@@ -170,9 +295,21 @@ fn repeats_in(earliest: [Int], start: Int) -> List<Int> {
   repeats
 }
 
-fn numbering_of(take earliest: List<Int>) -> Numbering {
+fn numbering_of<Key: Equal>(take earliest: List<Int>, keys: ProofOnly<List<Key>>) -> Numbering {
+  proved require leads_to_firsts(earliest, keys)
+  claim is_numbering(result.numbers, result.firsts, keys)
+
   var numbers = earliest, firsts = List.filled(numbers.size, 0), count = 0
   for at in 0..numbers.size {
+    invariant 0 <= count <= at
+    invariant every i in at..numbers.size { numbers[i] == (old earliest)[i] }
+    invariant every i in 0..at {
+      0 <= numbers[i] < count and firsts[numbers[i]] == (old earliest)[i]
+    }
+
+    invariant every n in 0..count { 0 <= firsts[n] < at and numbers[firsts[n]] == n }
+    invariant every i in 0..at { numbers[i] == numbers[(old earliest)[i]] }
+
     first = numbers[at]
     numbers[at] = count
     numbers[at] = numbers[first]

@@ -1,5 +1,11 @@
 fn expect_numbered(items: [Int], hash_of: pure fn(Int) -> u64) {
-  numbering = number(items.size, _ => {}, at => hash_of(items[at]), (a, b) => items[a] == items[b])
+  numbering = number<Int>(
+    items.size,
+    proof_only(items),
+    _ => {},
+    at => hash_of(items[at]),
+    (a, b) => items[a] == items[b],
+  )
   distinct = Set.of(items).keys()
   expect numbering.numbers.map(each => distinct[each]) == items
   expect numbering.firsts.map(at => some(at)) == distinct.map(item => items.find(item))
@@ -16,8 +22,9 @@ test "repeats are found across chunks" {
 
 test "and in a list whose positions only just fit narrow slots, or don't" {
   count = each(65_534, 65_535, 65_536, 65_537)
-  numbering = number(
+  numbering = number<Int>(
     count + 1,
+    proof_only(range_list(0, count + 1).map(at => min(at, count - 1))),
     _ => {},
     at => u64(min(at, count - 1)) *% 0x9e37_79b9_7f4a_7c15,
     (_, _) => true,

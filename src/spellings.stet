@@ -22,6 +22,11 @@ pub fn Outcome.spelling(self) -> Str? {
 // A batch's different names are numbered, and spelled in parts of this many.
 pub const part_size = 512
 
+// Returns the items that belong to one part.
+pub inline fn in_part(items: [Int], part: Int) -> [Int] {
+  items[part * part_size..min((part + 1) * part_size, items.size)]
+}
+
 // `numbers` has the number of each name in the batch.
 pub type Spellings { numbers: List<Int>, parts: List<Part> }
 

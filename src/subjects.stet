@@ -8,10 +8,20 @@ import ./identity { Sound, key_of, may_be_same, width }
 // `name` is empty if the Arabic can't be read.
 pub data Subject { person: Str?, arabic: Str, name: [Sound] }
 
+// What makes two subjects the same: an id, or else the way that the name sounds.
+pub type Key = person(Text) | name(List<Sound>) | unreadable(Text)
+
+pub spec fn Subject.key(self) -> Key {
+  if @person is some(id) { return :person(id) }
+  if @name.is_empty() { :unreadable(@arabic) } else { :name(@name.map(sound => key_of(sound))) }
+}
+
 // Returns whether the two are taken to be the same person. If so, they never `differ`.
 pub fn are_same(a: Subject, b: Subject) -> Bool {
+  claim result == (a.key() == b.key())
+
   if a.person is not none or b.person is not none { return a.person == b.person }
-  if a.name.is_empty() { return a.arabic == b.arabic }
+  if a.name.is_empty() and b.name.is_empty() { return a.arabic == b.arabic }
   a.name.size == b.name.size
     and every at in 0..a.name.size { key_of(a.name[at]) == key_of(b.name[at]) }
 }
@@ -30,8 +40,50 @@ pub type Subjects {
   sounds: List<Sound>,
   // Where each name's sounds start, and then where the last ones end.
   starts: List<Size>,
-  // Subjects that `are_same` have the same hash.
   pub readonly hashes: List<u64>,
+}
+  claim @hashes.size == @names.size and @starts.size == @names.size + 1
+  claim every at in 0..@names.size { @starts[at] <= @starts[at + 1] <= @sounds.size }
+  // Subjects that `are_same` have the same hash.
+  claim every at in 0..@names.size {
+    @hashes[at] == hash_of(subject_in(@names, @sounds, @starts, at).key())
+  }
+
+spec fn subject_in(names: [Name], sounds: [Sound], starts: [Size], at: Int) -> Subject {
+  require 0 <= at < names.size,
+    starts.size == names.size + 1,
+    starts[at] <= starts[at + 1] <= sounds.size <= Size.max_items()
+
+  Subject {
+    person: names[at].person,
+    arabic: names[at].arabic,
+    name: sounds[starts[at]..starts[at + 1]],
+  }
+}
+
+pub spec fn Subjects.key(self, at: Int) -> Key {
+  require 0 <= at < @hashes.size
+
+  subject_in(@names, @sounds, @starts, at).key()
+}
+
+pub spec fn hash_of(key: Key) -> u64 {
+  match key {
+    :person(id) => hashing.hash<latin_span>(id)
+    :unreadable(arabic) => hashing.hash<arabic_span>(arabic)
+    :name(keys) => hash_of_rows(keys, keys.size.ceil_div(width))
+  }
+}
+
+spec fn hash_of_rows(keys: [Sound], rows: Int) -> u64 {
+  if rows <= 0 { return 0 }
+  hashing.scrambled(hash_of_rows(keys, rows - 1) +% sum_of_row(keys, (rows - 1) * width, width))
+}
+
+spec fn sum_of_row(keys: [Sound], start: Int, count: Int) -> u32 {
+  if not (0 < count <= width) { return 0 }
+  sum_of_row(keys, start, count - 1)
+    +% if keys.get(start + count - 1) is some(key) { u32(key) *% weights[count - 1] } else { 0 }
 }
 
 pub simd fn Subjects.new(
@@ -40,18 +92,26 @@ pub simd fn Subjects.new(
   listed: [(Int, Str)],
 ) -> Subjects {
   from given, listed
+  claim result.hashes.size == given.size
 
   var names = given
   for (at, id) in listed { names[at].person = id }
 
   var sounds = List<Sound>.filled(decoded.letters.size + width, 0)
   var starts = List<Size>.filled(names.size + 1, 0)
-  for at, name in decoded.names {
-    starts[at + 1] = identity.write_identity(decoded, name, edit sounds, starts[at])
+  for at in 0..names.size {
+    invariant starts.size == names.size + 1
+    invariant every i in 0..at { starts[i] <= starts[i + 1] <= sounds.size }
+
+    starts[at + 1] = identity.write_identity(decoded, decoded.names[at], edit sounds, starts[at])
   }
 
   var hashes = List.filled(names.size, u64(0))
   for at, name in names {
+    invariant every i in 0..at {
+      hashes[i] == hash_of(subject_in(names, sounds, starts, i).key())
+    }
+
     hashes[at] = if name.person is some(id) {
       hashing.hash<latin_span>(id)
     } else if starts[at] == starts[at + 1] {
@@ -82,11 +142,20 @@ const weights = make_weights()
 
 // Hashes the first `size` sounds. It reads a whole row, so more have to follow them.
 inline fn hash_of_keys(sounds: [Sound], size: Int) -> u64 {
+  proved require 0 <= size <= sounds.size
+  spec keys = sounds[..size].map(sound => key_of(sound))
+  claim result == hash_of_rows(keys, size.ceil_div(width))
+
   var hash: u64 = 0
-  for done in 0..size by width {
+  for number in 0..size.ceil_div(width) {
+    invariant hash == hash_of_rows(keys, number)
+
+    done = number * width
     (row, count) = (sounds[done..done + width], u32(min(size - done, width)))
     var sum: u32 = 0
     for k in 0..width {
+      invariant sum == sum_of_row(keys, done, k)
+
       sum +%= if u32(k) < count { u32(key_of(row[k])) *% weights[k] } else { 0 }
     }
 

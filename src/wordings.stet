@@ -18,22 +18,29 @@ pub data Wordings {
   is_blank: List<Bool>,
 }
 
-pub inline fn number(count: Size, text_at: pure fn(Int) -> Str) -> Wordings {
-  Numbering { numbers, firsts } = number_as_typed(count, text_at)
+pub inline fn number(
+  count: Size,
+  texts: ProofOnly<List<Str>>,
+  text_at: pure fn(Int) -> Str,
+) -> Wordings {
+  proved require texts.size == count and every at in 0..count { text_at(at) == texts[at] }
+
+  Numbering { numbers, firsts } = number_as_typed(count, texts, text_at)
   chunks = parallel.map(firsts.chunks(chunk_size).list(), positions => {
-    texts = positions.map(at => text_at(at))
-    (texts.map(text => text.is_blank()), normal_forms(texts))
+    distinct = positions.map(at => text_at(at))
+    (distinct.map(text => text.is_blank()), normal_forms(distinct))
   })
 
   var is_blank = List<Bool>()
   for (blanks, _) in chunks { is_blank.extend(blanks) }
   if chunks.all(chunk => chunk.1.is_empty()) { return Wordings { numbers, firsts, is_blank } }
 
-  normal = number_as_typed(firsts.size, at => {
+  normal_texts = List.filled_by(firsts.size, at => {
     (_, forms) = chunks[at / chunk_size]
     if forms.is_empty() { text_at(firsts[at]) } else { forms[at % chunk_size][..] }
   })
 
+  normal = number_as_typed(firsts.size, proof_only(normal_texts), at => normal_texts[at])
   Wordings {
     numbers: numbers.map(typed => normal.numbers[typed]),
     firsts: normal.firsts.map(typed => firsts[typed]),
@@ -41,9 +48,17 @@ pub inline fn number(count: Size, text_at: pure fn(Int) -> Str) -> Wordings {
   }
 }
 
-inline fn number_as_typed(count: Size, text_at: pure fn(Int) -> Str) -> Numbering {
+inline fn number_as_typed(
+  count: Size,
+  texts: ProofOnly<List<Str>>,
+  text_at: pure fn(Int) -> Str,
+) -> Numbering {
+  proved require texts.size == count and every at in 0..count { text_at(at) == texts[at] }
+  claim repeats.is_numbering(result.numbers, result.firsts, texts)
+
   repeats.number(
     count,
+    texts,
     at => hashing.prefetch(text_at(at)),
     at => hashing.hash<latin_span>(text_at(at)),
     (a, b) => hashing.are_equal<latin_span>(text_at(a), text_at(b)),
