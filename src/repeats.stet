@@ -21,6 +21,7 @@ pub data Numbering {
 pub spec fn is_numbering<Key: Exact>(numbers: [Int], firsts: [Int], keys: [Key]) -> Bool {
   numbers.size == keys.size
     and firsts.size <= keys.size
+    and is_rising(firsts)
     and (every at in 0..keys.size { 0 <= numbers[at] < firsts.size and firsts[numbers[at]] <= at })
     and (every n in 0..firsts.size { 0 <= firsts[n] < keys.size and numbers[firsts[n]] == n })
     and every a in 0..keys.size {
@@ -301,7 +302,7 @@ fn numbering_of<Key: Equal>(take earliest: List<Int>, keys: ProofOnly<List<Key>>
 
   var numbers = earliest, firsts = List.filled(numbers.size, 0), count = 0
   for at in 0..numbers.size {
-    invariant 0 <= count <= at
+    invariant 0 <= count <= at and is_rising(firsts[..count])
     invariant every i in at..numbers.size { numbers[i] == (old earliest)[i] }
     invariant every i in 0..at {
       0 <= numbers[i] < count and firsts[numbers[i]] == (old earliest)[i]
