@@ -34,6 +34,8 @@ pub type House { style: Style }
 // Compiles a house style, whose format README.md describes, and lists the people whose own
 // spellings win over it.
 pub fn House.new(style: Str, listed: [Person] = []) -> House fails RuleError | PersonError {
+  claim if succeeds { result.style.people.lists(listed) }
+
   parsed = rules.parse(style)
   compiled = machines.compile(parsed)
   House { style: Style { machines: compiled, speller: Speller(parsed), people: People(listed) } }
@@ -46,7 +48,20 @@ pub fn House.rule(self, number: u32) -> Citation {
 }
 
 // Spells a batch of names. A name that can't be spelled is flagged, and doesn't affect the others.
-pub fn House.spell(self, names: [Name]) -> Spellings { batches.spell(@style, names) }
+pub fn House.spell(self, names: [Name]) -> Spellings {
+  claim result.size() == names.size
+
+  // A name that comes with a listed id always gets that person's spelling.
+  claim every at, name in names {
+    every listing in @style.people.listings {
+      if name.person == listing.id[..] {
+        spellings.answer_at(result, at) == :preferred(listing.spelling.bytes)
+      }
+    }
+  }
+
+  batches.spell(@style, names)
+}
 
 // Finds the entries of an index that are spelled wrongly or inconsistently, and names that collide.
 pub fn House.check(self, entries: [Entry]) -> Report { index.check(@style, entries) }

@@ -39,6 +39,24 @@ pub data Decoded {
   names: List<Extent>,
 }
 
+// A name's letters and marks, taking turns.
+pub spec fn Decoded.symbols_of(self, name: Extent) -> [u8] {
+  opaque
+
+  claim result.size == 2 * name.size
+  claim every at in 0..result.size { result[at] == @symbol(name, at) }
+
+  range_list(0, 2 * name.size).map(at => @symbol(name, at))
+}
+
+pub spec fn Decoded.symbol(self, name: Extent, at: Int) -> u8 {
+  if at % 2 == 0 {
+    @letters.get(name.start + at / 2) else 0
+  } else {
+    @marks.get(name.start + at / 2) else 0
+  }
+}
+
 pub inline fn decode(count: Size, arabic: fn(Int) -> Str) -> Decoded {
   var decoder = Decoder {}, byte_count = 0
   for at in 0..count { byte_count += arabic(at).size + 1 }

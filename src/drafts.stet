@@ -2,6 +2,7 @@
 
 import masks
 import ./decoder { Decoded }
+import ./identity
 import ./lanes { Block, max_letters }
 import ./machines {
   Machines, Page, Piece, capital_bit, long_piece, max_piece_size, no_byte, rules_per_page, silent,
@@ -20,6 +21,10 @@ pub data Drafted {
   fingerprint: u16 = 0,
 }
 
+pub spec fn Drafted.is_of(self, name: [u8]) -> Bool {
+  @size == 0 or @fingerprint == u16.wrap(identity.fingerprint_in(name, name.size / 2))
+}
+
 pub type Draft {
   pub readonly names: List<Drafted>,
   order: List<Int>,
@@ -29,9 +34,19 @@ pub type Draft {
 }
 
 pub fn Draft.new(edit block: Block, decoded: Decoded, pages: [Page]) -> Draft {
+  claim result.names.size == decoded.names.size
+  claim every at in 0..decoded.names.size {
+    result.names[at].is_of(decoded.symbols_of(decoded.names[at]))
+  }
+
   var draft = Draft { names: List.filled(decoded.names.size, Drafted {}), order: by_size(decoded) }
   draft.pieces.reserve(3 * decoded.letters.size)
   for group in draft.order.chunks(lane_count) {
+    invariant draft.names.size == decoded.names.size
+    invariant every at in 0..decoded.names.size {
+      draft.names[at].is_of(decoded.symbols_of(decoded.names[at]))
+    }
+
     names = group.map(at => decoded.names[at])
     block.load(decoded, names)
     walk = block.spell(pages)
@@ -46,6 +61,11 @@ pub fn Draft.new(edit block: Block, decoded: Decoded, pages: [Page]) -> Draft {
     }
 
     for lane, at in group {
+      invariant draft.names.size == decoded.names.size
+      invariant every i in 0..decoded.names.size {
+        draft.names[i].is_of(decoded.symbols_of(decoded.names[i]))
+      }
+
       draft.names[at] = Drafted {
         start: u32(start + lane * lane_size),
         size: u8(2 * names[lane].size),
@@ -81,10 +101,18 @@ fn by_size(decoded: Decoded) -> List<Int> {
 
 // Flags each name that has no outcome yet, if the lanes can tell that it needs a vowel.
 pub fn Draft.flag(self, edit block: Block, decoded: Decoded, compiled: Machines, edit part: Part) {
-  for group in @order.filter(at => part.is_pending(at)).chunks(lane_count) {
+  claim part.fills_in(old part)
+
+  pending = @order.filter(at => part.is_pending(at))
+  prove every at in pending { part.answer(at) is :pending }
+  for group in pending.chunks(lane_count) {
+    invariant part.fills_in(old part)
+
     block.load(decoded, group.map(at => decoded.names[at]))
     doubts = block.doubts(compiled)
     for lane, at in group {
+      invariant part.fills_in(old part)
+
       if ((doubts.settled >> lane) & 1) == 0 { continue }
       letters = lanes.letters_to_mark(doubts.letters[lane * block.lane_size()..], @names[at].size)
       part.set_flagged(at, :missing_vowels(letters))
@@ -94,6 +122,8 @@ pub fn Draft.flag(self, edit block: Block, decoded: Decoded, compiled: Machines,
 
 // Records the spellings of these names, which the lanes were sure of.
 pub fn Draft.write(self, chosen: [Int], pages: [Page], edit part: Part) {
+  claim part.spells_only(old part, chosen)
+
   if pages.size == 1 {
     @write_from_one_page(chosen, pages[0], edit part)
   } else {
@@ -104,9 +134,13 @@ pub fn Draft.write(self, chosen: [Int], pages: [Page], edit part: Part) {
 // Here an id is a rule's number. All the names' pieces are lined up first, so that writing them is
 // one long loop.
 simd fn Draft.write_from_one_page(self, chosen: [Int], page: Page, edit part: Part) {
+  claim part.spells_only(old part, chosen)
+
   room = chosen.sum(at => Int(@names[at].size)) + lane_count
   var pieces = List.filled(room, u8(0)), piece_count = 0, rule_count = 0, text_size = 0
   for at in chosen {
+    invariant part.spells_only(old part, chosen)
+
     name = @names[at]
     rules_start = rule_count
     for done in 0..name.size by lane_count {
@@ -193,10 +227,14 @@ inline fn write_piece(piece: Piece, edit text: [u8], start: Int) -> Int {
 }
 
 fn Draft.write_from_pages(self, chosen: [Int], pages: [Page], edit part: Part) {
+  claim part.spells_only(old part, chosen)
+
   text_size = chosen.sum(at => Int(@names[at].text_size))
   var text = List.filled(text_size + max_piece_size + 1, u8(0)), end: Size = 0
   var rules = List.filled(chosen.sum(at => Int(@names[at].size)), u32(0)), rule_count = 0
   for at in chosen {
+    invariant part.spells_only(old part, chosen)
+
     name = @names[at]
     (text_start, rules_start) = (end, rule_count)
     for place in name.start..Int(name.start) + name.size {

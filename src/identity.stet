@@ -34,6 +34,8 @@ const alif_hamza = symbols.named("alif_hamza") else panic("alif_hamza is in the 
 const alif_hamza_below = symbols.named("alif_hamza_below") else panic("it's in the table")
 
 pub simd fn identity_of(decoded: Decoded, name: Extent) -> Identity {
+  claim fingerprint_of(result) == fingerprint_in(decoded.symbols_of(name), name.size)
+
   var sounds = Identity.filled(name.size + width, 0)
   size = write_identity(decoded, name, edit sounds, 0)
   sounds.truncate(size)
@@ -49,10 +51,17 @@ pub inline fn write_identity(
   start: Size,
 ) -> Size {
   claim start <= result and (result <= sounds.size or result == start)
+  claim if start <= sounds.size {
+    fingerprint_of(sounds[start..result]) == fingerprint_in(decoded.symbols_of(name), name.size)
+  }
 
   var end = start
   for done in 0..name.size by width {
     invariant start <= end and (end <= sounds.size or end == start)
+    invariant if start <= sounds.size {
+      fingerprint_of(sounds[start..end])
+        == fingerprint_in(decoded.symbols_of(name), min(done, name.size))
+    }
 
     at = name.start + done
     letters = decoded.letters[at - 4..at + width + 1]
@@ -61,6 +70,8 @@ pub inline fn write_identity(
 
     var lows = [u8(0); width], highs = [u8(0); width], row = [u16(0); width]
     for k in 0..width {
+      invariant every i in 0..k { is_letter_of(lows[i], letters[4 + i]) }
+
       is_doubled = marks[k] == shadda
       (low, high) = sound_at(offset => letters[4 + k + offset], marks[k + 1], is_doubled)
       lows[k] = low
@@ -69,7 +80,15 @@ pub inline fn write_identity(
 
     for k in 0..width { row[k] = u16(lows[k]) | (u16(highs[k]) << 8) }
     kept = masks.bitmask_x32(k => marks[k + 1] != shadda) & u32.wrap(low_bits(name.size - done))
+    prove every k in 0..width { u8(row[k] & letter_bits) == lows[k] & 63 }
+    prove every k in 0..width {
+      (((u64(kept) >> k) & 1) == 1) == (done + k < name.size and marks[k + 1] != shadda)
+    }
+
+    spec before = if end <= sounds.size { sounds[start..end] } else { [] }
     end = packing.append_wide(row, kept, edit sounds, end)
+    prove sounds[start..end] == before + packing.chosen(row, kept, width)
+    proof row_extends_fingerprint(decoded.symbols_of(name), done, before, row, kept, width)
   }
 
   end
@@ -82,6 +101,8 @@ const vowels_by_mark: [u8; 16] = [1, 2, 4, 8, 16, 32, 64, 1, 0, any_vowel, any_v
 //
 // This has no branches, so that it runs in vectors.
 inline fn sound_at(near: fn(Int) -> u8, mark: u8, is_doubled: Bool) -> (u8, u8) {
+  claim is_letter_of(result.0, near(0))
+
   letter = near(0)
 
   // A hamza is written below its alif exactly when its vowel is a kasra.
@@ -127,6 +148,10 @@ inline fn may_sound_alike(a: Sound, b: Sound) -> Bool {
 
 // Returns whether some way of pronouncing one name is a way of pronouncing the other.
 pub fn may_be_same(a: [Sound], b: [Sound]) -> Bool {
+  claim if result { fingerprint_of(a) == fingerprint_of(b) } by {
+    same_names_share_a_fingerprint(a, b)
+  }
+
   a.size == b.size and every at in 0..a.size { may_sound_alike(a[at], b[at]) }
 }
 
@@ -141,16 +166,96 @@ pub inline fn key_of(sound: Sound) -> Sound { sound & ~unwritten_bit }
 
 // Names that may be the same have the same fingerprint.
 pub fn fingerprint(name: [Sound]) -> u32 {
+  claim result == fingerprint_of(name)
+
   var hash: u32 = 0
-  for sound in name {
-    hash = hash *% 67 +% u32(without_hamza(u8(sound & letter_bits)))
+  for done, sound in name {
+    invariant hash == fingerprint_of(name[..done])
+
+    hash = add_to_fingerprint(hash, u8(sound & letter_bits))
   }
 
   hash
 }
 
+pub spec fn fingerprint_of(name: [Sound]) -> u32 {
+  last = name.last() else return 0
+  add_to_fingerprint(fingerprint_of(name[..name.size - 1]), u8(last & letter_bits))
+}
+
+proof fn same_names_share_a_fingerprint(a: [Sound], b: [Sound]) {
+  require a.size == b.size, every at in 0..a.size { may_sound_alike(a[at], b[at]) }
+  claim fingerprint_of(a) == fingerprint_of(b)
+
+  if a.size > 0 {
+    same_names_share_a_fingerprint(a[..a.size - 1], b[..b.size - 1])
+  }
+}
+
+// The same, from the first `count` letters of a name's symbols.
+pub spec fn fingerprint_in(name: [u8], count: Int) -> u32 {
+  if count <= 0 { return 0 }
+  hash = fingerprint_in(name, count - 1)
+  if symbols.symbol_in(name, 2 * count - 1) == shadda {
+    hash
+  } else {
+    add_to_fingerprint(hash, symbols.symbol_in(name, 2 * count - 2) & 63)
+  }
+}
+
+// A sound's low byte has this letter, with or without its hamza.
+spec fn is_letter_of(low: u8, letter: u8) -> Bool {
+  without_hamza(low & 63) == without_hamza(letter & 63)
+}
+
+proof fn row_extends_fingerprint(
+  name: [u8],
+  done: Int,
+  before: [Sound],
+  row: [Sound],
+  kept: u64,
+  count: Int,
+) {
+  require 0 <= 2 * done <= name.size, name.size % 2 == 0, row.size == width, 0 <= count <= width
+  require fingerprint_of(before) == fingerprint_in(name, done)
+  require every k in 0..width {
+    (((kept >> k) & 1) == 1) == (2 * (done + k) < name.size and name[2 * (done + k) + 1] != shadda)
+  }
+
+  require every k in 0..min(width, name.size / 2 - done) {
+    is_letter_of(u8(row[k] & letter_bits), name[2 * (done + k)])
+  }
+
+  decreases count
+  claim fingerprint_of(before + packing.chosen(row, kept, count))
+    == fingerprint_in(name, min(done + count, name.size / 2))
+
+  if count > 0 {
+    row_extends_fingerprint(name, done, before, row, kept, count - 1)
+    so_far = before + packing.chosen(row, kept, count - 1)
+    if ((kept >> (count - 1)) & 1) == 1 {
+      prove before + packing.chosen(row, kept, count) == so_far + [row[count - 1]]
+      prove fingerprint_of(so_far + [row[count - 1]])
+        == add_to_fingerprint(fingerprint_of(so_far), u8(row[count - 1] & letter_bits))
+    }
+  }
+}
+
+// No name has an `end` in it. It's skipped here as it is in the lanes, so that the two agree on
+// anything.
+inline fn add_to_fingerprint(hash: u32, letter: u8) -> u32 {
+  if letter == symbols.end { hash } else { hash *% 67 +% u32(without_hamza(letter)) }
+}
+
 // Works out the low half of a fingerprint. It has no branches, so that it runs in vector lanes.
 pub inline fn add_to_short_fingerprint(hash: u16, letter: u8, mark: u8) -> u16 {
-  counts = (letter != symbols.end) & (mark != shadda)
-  if counts { hash *% 67 +% u16(without_hamza(letter)) } else { hash }
+  claim every whole: u32 {
+    if u16.wrap(whole) == hash {
+      result
+        == u16.wrap(if mark == shadda { whole } else { add_to_fingerprint(whole, letter & 63) })
+    }
+  }
+
+  counts = ((letter & 63) != symbols.end) & (mark != shadda)
+  if counts { hash *% 67 +% u16(without_hamza(letter & 63)) } else { hash }
 }

@@ -12,7 +12,7 @@ import ./identity
 import ./machines { Machine, Machines, Page, Step, no_rule, reach, silent, unsure }
 import ./packing
 import ./rows { Row, Tile, lane_count, tile_size }
-import ./symbols { missing, no_mark }
+import ./symbols { missing, no_mark, symbol_in }
 
 // A name with more letters than this is left to speller.stet, so that it can't hold up 63 others.
 pub const max_letters = 96
@@ -41,52 +41,127 @@ pub type Block {
   choices: List<Choice>,
   // The positions in use, which are those of the longest name and up to six more.
   pub readonly size: Int where 0 <= it <= max_size,
+  // The symbols of the name in each lane.
+  pub readonly names: ProofOnly<List<List<u8>>>,
 }
+  claim @size % (2 * stride) == 0 and @names.size == lane_count
+  claim every name in @names { name.size <= @size and name.size % 2 == 0 }
+  claim every row in 0..grid_size / 2 {
+    every lane in 0..lane_count {
+      @letters[row][lane] == symbol_in(@names[lane], 2 * row - margin)
+    }
+  }
+  claim every row in 0..grid_size / 2 {
+    every lane in 0..lane_count {
+      @grid[2 * row + 1][lane] == symbol_in(@names[lane], 2 * row + 1 - margin)
+    }
+  }
 
 pub fn Block.new() -> Box<Block> {
-  var block = Box.of(Block {
-    letters: [[symbols.end; lane_count]; grid_size / 2],
+  var letters: [Row; grid_size / 2] = [[symbols.end; lane_count]; grid_size / 2]
+  letters[..margin / 2].fill([symbols.start; lane_count])
+  Box.of(Block {
+    letters,
     grid: [[no_mark; lane_count]; grid_size],
     results: [blank; max_size],
     choices: [],
     size: 0,
+    names: proof_only(range_list(0, lane_count).map(_ => List<u8>())),
   })
-
-  block.letters[..margin / 2].fill([symbols.start; lane_count])
-  block
 }
 
 // Puts a name in each of the first lanes.
 pub simd fn Block.load(edit self, decoded: Decoded, names: [Extent]) {
   require names.size <= lane_count
+  claim every lane in 0..names.size { @names[lane] == decoded.symbols_of(names[lane]) }
 
   var starts: [Size; lane_count] = [0; lane_count], sizes = blank
   for lane, name in names { (starts[lane], sizes[lane]) = (name.start, u8(name.size)) }
 
   // What the last names left behind is overwritten too.
   longest = Int(sizes.max() else panic("there are lanes"))
+  spec loaded = range_list(0, lane_count)
+    .map(lane => if lane < names.size { decoded.symbols_of(names[lane]) } else { [] })
+  prove every lane in 0..lane_count {
+    loaded[lane].size == 2 * sizes[lane] and sizes[lane] <= longest
+  }
+
   for first in 0..max(longest, @size / 2) by tile_size {
+    invariant every row in 0..grid_size / 2 {
+      every lane in 0..lane_count {
+        name = if margin / 2 <= row < margin / 2 + first { loaded[lane] } else { @names[lane] }
+        @letters[row][lane] == symbol_in(name, 2 * row - margin)
+          and @grid[2 * row + 1][lane] == symbol_in(name, 2 * row + 1 - margin)
+      }
+    }
+
     var letters: Tile = [blank; tile_size], marks: Tile = [blank; tile_size]
     rows.gather(decoded.letters[first..], starts, edit letters)
     rows.gather(decoded.marks[first..], starts, edit marks)
     for at in first..first + tile_size {
-      for k in 0..lane_count {
-        (letter, mark) = (letters[at - first][k], marks[at - first][k])
-        is_inside = u8(at) < sizes[k]
-        @letters[margin / 2 + at][k] = if is_inside { letter } else { symbols.end }
-        @grid[margin + 2 * at + 1][k] = if is_inside { mark } else { no_mark }
+      invariant every row in 0..grid_size / 2 {
+        every lane in 0..lane_count {
+          name = if margin / 2 <= row < margin / 2 + at { loaded[lane] } else { @names[lane] }
+          @letters[row][lane] == symbol_in(name, 2 * row - margin)
+            and @grid[2 * row + 1][lane] == symbol_in(name, 2 * row + 1 - margin)
+        }
       }
+
+      letter_row = cut_off(letters[at - first], at, sizes, symbols.end)
+      mark_row = cut_off(marks[at - first], at, sizes, no_mark)
+      prove every lane in 0..lane_count { letter_row[lane] == symbol_in(loaded[lane], 2 * at) }
+      prove every lane in 0..lane_count { mark_row[lane] == symbol_in(loaded[lane], 2 * at + 1) }
+      @letters[margin / 2 + at] = letter_row
+      @grid[margin + 2 * at + 1] = mark_row
     }
   }
 
   @size = 2 * longest.round_up(stride)
+  @names = proof_only(loaded)
+}
+
+// Replaces what the lanes have at this letter with `filler`, where that's past the end of their
+// names.
+inline fn cut_off(row: Row, at: Int, sizes: Row, filler: u8) -> Row {
+  claim every k in 0..lane_count {
+    result[k] == if at < sizes[k] { row[k] } else { filler }
+  }
+
+  var cut = blank
+  for k in 0..lane_count {
+    symbol = row[k]
+    cut[k] = if u8(at) < sizes[k] { symbol } else { filler }
+  }
+
+  cut
 }
 
 pub simd fn Block.fingerprints(self) -> [u16; lane_count] {
+  claim every k in 0..lane_count {
+    result[k] == u16.wrap(identity.fingerprint_in(@names[k], @names[k].size / 2))
+  }
+
   var hashes = [u16(0); lane_count]
-  for at in 0..@size by 2 {
-    (letters, marks) = (@letters[(margin + at) / 2], @grid[margin + at + 1])
+  for at in 0..@size / 2 {
+    invariant every k in 0..lane_count {
+      hashes[k] == u16.wrap(identity.fingerprint_in(@names[k], min(at, @names[k].size / 2)))
+    }
+
+    (letters, marks) = (@letters[margin / 2 + at], @grid[margin + 2 * at + 1])
+    prove every k in 0..lane_count {
+      letters[k] == symbol_in(@names[k], 2 * at) and marks[k] == symbol_in(@names[k], 2 * at + 1)
+    }
+
     for k in 0..lane_count {
+      invariant every i in 0..lane_count {
+        hashes[i] == u16.wrap(
+          identity.fingerprint_in(
+            @names[i],
+            min(if i < k { at + 1 } else { at }, @names[i].size / 2),
+          )
+        )
+      }
+
       hashes[k] = identity.add_to_short_fingerprint(hashes[k], letters[k], marks[k])
     }
   }

@@ -3,6 +3,8 @@
 // A function that these are inlined into gets no version for AVX-512. So code that gains from wide
 // vectors writes whole rows, and leaves `append_except` to pack them afterward.
 
+part proofs/orders
+
 import masks
 import ./rows { Row, lane_count, low_bits }
 
@@ -22,6 +24,15 @@ fn make_orders() -> [[u8; 8]; 256] {
 
 // For each mask of eight lanes, the lanes that it has, in order.
 const orders = make_orders()
+
+// Those of the first `count` items that are in the mask.
+pub spec fn chosen<T: Exact>(items: [T], mask: u64, count: Int) -> [T] {
+  claim result.size <= max(count, 0)
+
+  if not (0 < count <= min(items.size, 64)) { return [] }
+  chosen(items, mask, count - 1)
+    + if ((mask >> (count - 1)) & 1) == 1 { [items[count - 1]] } else { [] }
+}
 
 // Writes the lanes that are in the mask from `start` on, and returns where they end. It needs room
 // for the whole row, and may overwrite all of that.
@@ -66,15 +77,20 @@ pub simd fn append_except(
 
 // This is `append` for a row of 16-bit lanes.
 pub inline fn append_wide(row: [u16; 32], mask: u32, edit target: [u16], start: Int) -> Int {
-  claim start <= result <= target.size
+  claim 0 <= start <= result <= target.size
+  claim target[..result] == (old target)[..start] + chosen(row, mask, 32)
 
   edit room = target[start..start + 32]
   var count = 0
-  for first in 0..32 by 8 {
+  for eighth in 0..4 {
+    invariant 0 <= count <= 8 * eighth and room[..count] == chosen(row, mask, 8 * eighth)
+
+    first = 8 * eighth
     bits = u8.wrap(mask >> first)
     var items = [u16(0); 8], packed = [u16(0); 8]
     for k in 0..8 { items[k] = row[first + k] }
     for k in 0..8 { packed[k] = items[orders[bits][k] & 7] }
+    proof packs_eight(row, mask, first, packed)
     for k in 0..8 { room[count + k] = packed[k] }
     count += bits.count_ones()
   }

@@ -1,8 +1,8 @@
 // The people who have said how they spell their own names.
 
-import ./decoder
+import ./decoder { Decoded }
 import ./reading
-import ./identity { Identity, Sound, covers, identity_of, may_be_same }
+import ./identity { Identity, Sound, covers, fingerprint_of, identity_of, may_be_same }
 
 // Someone who goes by several Arabic names may be listed under each, with one id and one spelling.
 pub data Person { id: Text, arabic: Text, spelling: Text }
@@ -14,24 +14,68 @@ PersonError is Shown {
   fn text(self) -> Text { "person {@index} in the list: {@problem}" }
 }
 
-data Listing { id: Text, spelling: Text, identity: Identity }
+pub data Listing { id: Text, spelling: Text, identity: Identity }
 
 pub type People {
   spelling_by_id: Map<Text, Text>,
   by_fingerprint: Map<u32, List<Listing>>,
   // This has a bit set for the low half of each listed fingerprint.
   short_fingerprints: List<u64>,
+  // The whole list, which the other fields only help to search.
+  pub readonly listings: ProofOnly<List<Listing>>,
+}
+  claim every listing in @listings { @spelling_by_id.get(listing.id) == listing.spelling }
+  claim every id, _ in @spelling_by_id {
+    any listing in @listings { listing.id == id }
+  }
+  claim every listing in @listings {
+    @by_fingerprint.get(fingerprint_of(listing.identity)) is some(found) and found.has(listing)
+  }
+  claim every _, found in @by_fingerprint {
+    every listing in found { @listings.has(listing) }
+  }
+  claim @short_fingerprints.size == 1024
+  claim every listing in @listings {
+    has_bit(@short_fingerprints, u16.wrap(fingerprint_of(listing.identity)))
+  }
+
+inline fn has_bit(words: [u64], bit: u16) -> Bool { ((words[bit / 64] >> (bit % 64)) & 1) != 0 }
+
+inline fn set_bit(edit words: [u64], bit: u16) {
+  proved require words.size == 1024
+  claim has_bit(words, bit)
+  claim every other: u16 {
+    if has_bit(old words, other) { has_bit(words, other) }
+  }
+
+  words[bit / 64] |= u64(1) << (bit % 64)
 }
 
+fn decode(list: [Person]) -> Decoded { decoder.decode(list.size, at => list[at].arabic) }
+
 pub fn People.new(list: [Person]) -> People fails PersonError {
+  // The list is stored whole.
+  claim if succeeds { result.lists(list) }
+  claim if succeeds {
+    every at in 0..list.size {
+      result.listings[at].identity == identity_of(decode(list), decode(list).names[at])
+    }
+  }
+
   var people = People {
     spelling_by_id: Map(),
     by_fingerprint: Map(),
     short_fingerprints: List.filled(1024, 0),
+    listings: proof_only([]),
   }
 
-  decoded = decoder.decode(list.size, at => list[at].arabic)
+  decoded = decode(list)
   for index, person in list {
+    invariant people.lists(list[..index])
+    invariant every at in 0..index {
+      people.listings[at].identity == identity_of(decoded, decoded.names[at])
+    }
+
     name = identity_of(decoded, decoded.names[index])
     if name.is_empty() {
       _ = reading.decode(person.arabic) catch why {
@@ -43,17 +87,56 @@ pub fn People.new(list: [Person]) -> People fails PersonError {
       fail PersonError { index, problem: "the id and the spelling can't be blank" }
     }
 
-    if people.spelling_by_id.get_or_insert(person.id, person.spelling) != person.spelling {
+    if people.spelling_by_id.get(person.id) is some(earlier) and earlier != person.spelling {
       fail PersonError { index, problem: "{person.id} already has another spelling" }
     }
 
-    fingerprint = identity.fingerprint(name)
-    people.short_fingerprints[u16.wrap(fingerprint) / 64] |= u64(1) << (fingerprint % 64)
-    edit listings = people.by_fingerprint.get_or_insert(fingerprint, [])
-    listings.push(Listing { id: person.id, spelling: person.spelling, identity: name })
+    people.add(Listing { id: person.id, spelling: person.spelling, identity: name })
   }
 
   people
+}
+
+pub spec fn People.lists(self, list: [Person]) -> Bool {
+  @listings.size == list.size and every at in 0..list.size {
+    @listings[at].id == list[at].id and @listings[at].spelling == list[at].spelling
+  }
+}
+
+fn People.add(edit self, listing: Listing) {
+  proved require if @spelling_by_id.get(listing.id) is some(earlier) { earlier == listing.spelling }
+  claim @listings == old @listings + [listing]
+
+  fingerprint = identity.fingerprint(listing.identity)
+  @spelling_by_id[listing.id] = listing.spelling
+  set_bit(edit @short_fingerprints, u16.wrap(fingerprint))
+  @by_fingerprint.get_or_insert(fingerprint, []).push(listing)
+  @listings = proof_only(@listings + [listing])
+}
+
+// Whether a name might be this listing's. An id settles it, whatever the Arabic says.
+pub spec fn Listing.might_fit(self, name: [Sound], person: Str?) -> Bool {
+  if person is some(id) { @id == id } else { may_be_same(@identity, name) }
+}
+
+pub spec fn Listing.surely_fits(self, name: [Sound], person: Str?) -> Bool {
+  if person is some(id) { @id == id } else { covers(@identity, name) }
+}
+
+// The name is surely a listed one with this spelling, and can't be one with any other.
+pub spec fn People.prefer(self, spelling: [u8], name: [Sound], person: Str?) -> Bool {
+  (any listing in @listings { listing.surely_fits(name, person) }) and every listing in @listings {
+    if listing.might_fit(name, person) { listing.spelling.bytes == spelling }
+  }
+}
+
+pub spec fn People.might_have(self, name: [Sound], person: Str?) -> Bool {
+  any listing in @listings { listing.might_fit(name, person) }
+}
+
+// The name is surely a listed one, and no listing that might fit has another spelling.
+pub spec fn People.surely_have(self, name: [Sound], person: Str?) -> Bool {
+  any listing in @listings { @prefer(listing.spelling.bytes, name, person) }
 }
 
 // What the list says about a name.
@@ -66,7 +149,11 @@ pub type Preference =
 
 // Returns false if no listed name has this short fingerprint, which is so for most names.
 pub inline fn People.may_list(self, fingerprint: u16) -> Bool {
-  ((@short_fingerprints[fingerprint / 64] >> (fingerprint % 64)) & 1) != 0
+  claim result or every name: List<Sound> {
+    if u16.wrap(fingerprint_of(name)) == fingerprint { not @might_have(name, none) }
+  }
+
+  has_bit(@short_fingerprints, fingerprint)
 }
 
 pub fn People.preference(self, name: [Sound], person: Str?) -> Preference {
@@ -77,6 +164,14 @@ pub fn People.preference(self, name: [Sound], person: Str?) -> Preference {
     } else {
       result is :unlisted
     }
+  }
+
+  // The answer is what searching the whole list would give.
+  claim (result is :unlisted) == not @might_have(name, person)
+  claim (result is :listed(_, _)) == @surely_have(name, person)
+  claim if result is :listed(id, spelling) {
+    @prefer(spelling.bytes, name, person)
+      and any listing in @listings { listing.id == id and listing.surely_fits(name, person) }
   }
 
   if person is some(id) {
@@ -105,6 +200,10 @@ fn choose(listings: [Listing], name: [Sound]) -> Preference {
         each => each.spelling == sure.spelling or not may_be_same(each.identity, name)
       )
   })
+
+  claim if result is :listed(id, _) {
+    listings.any(sure => sure.id == id and covers(sure.identity, name))
+  }
 
   if listings.find_where(each => covers(each.identity, name)) is some(at) {
     sure = listings[at]

@@ -12,6 +12,7 @@ pub type Tile = [Row; tile_size]
 // Returns a mask of the first `count` lanes, or of them all if there aren't that many.
 pub inline fn low_bits(count: Int) -> u64 {
   require count > 0
+  claim every k in 0..64 { (((result >> k) & 1) == 1) == (k < count) }
 
   u64.max_value() >> max(64 - count, 0)
 }
@@ -19,10 +20,25 @@ pub inline fn low_bits(count: Int) -> u64 {
 // Gives each lane of the tile the 16 bytes from its start on.
 pub simd fn gather(bytes: [u8], starts: [Size; lane_count], edit tile: Tile) {
   require every lane in 0..lane_count { starts[lane] + tile_size <= bytes.size }
+  claim every row in 0..tile_size {
+    every lane in 0..lane_count { tile[row][lane] == bytes[starts[lane] + row] }
+  }
 
   var pieces: Tile = [[0; lane_count]; tile_size]
   for row in 0..tile_size {
+    invariant every r in 0..row {
+      every k in 0..lane_count { pieces[r][k] == bytes[starts[k / 16 * 16 + r] + k % 16] }
+    }
+
     for quarter in 0..4 {
+      invariant every r in 0..row {
+        every k in 0..lane_count { pieces[r][k] == bytes[starts[k / 16 * 16 + r] + k % 16] }
+      }
+
+      invariant every k in 0..quarter * tile_size {
+        pieces[row][k] == bytes[starts[k / 16 * 16 + row] + k % 16]
+      }
+
       start = starts[quarter * tile_size + row]
       for k in 0..tile_size { pieces[row][quarter * tile_size + k] = bytes[start + k] }
     }
@@ -50,10 +66,27 @@ pub simd fn scatter(rows: [Row], edit bytes: [u8]) {
 
 // Transposes each of a tile's four squares. Interleaving its two halves four times does that.
 inline fn transposed(tile: Tile) -> Tile {
-  interleaved(interleaved(interleaved(interleaved(tile))))
+  claim every row in 0..tile_size {
+    every k in 0..lane_count { result[row][k] == tile[k % 16][k / 16 * 16 + row] }
+  }
+
+  twice = interleaved(interleaved(tile))
+  prove every row in 0..tile_size {
+    every k in 0..lane_count {
+      twice[row][k] == tile[row / 4 + k % 4 * 4][k / 16 * 16 + row % 4 * 4 + k % 16 / 4]
+    }
+  }
+
+  interleaved(interleaved(twice))
 }
 
 inline fn interleaved(tile: Tile) -> Tile {
+  claim every row in 0..tile_size {
+    every k in 0..lane_count {
+      result[row][k] == tile[row / 2 + k % 2 * 8][k / 16 * 16 + row % 2 * 8 + k % 16 / 2]
+    }
+  }
+
   var result: Tile = [[0; lane_count]; tile_size]
   for row in 0..tile_size {
     (a, b) = (tile[row / 2], tile[row / 2 + 8])

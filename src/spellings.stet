@@ -19,6 +19,24 @@ pub fn Outcome.spelling(self) -> Str? {
   }
 }
 
+// An outcome as the claims see it. It's `pending` until it has been set.
+pub spec type Answer = pending | by_rules(List<u8>, List<u32>) | preferred(List<u8>) | flagged(Flag)
+
+pub spec fn answer_of(outcome: Outcome) -> Answer {
+  match outcome {
+    :by_rules(text, rules) => :by_rules(text.bytes, rules)
+    :preferred(text) => :preferred(text.bytes)
+    :flagged(flag) => :flagged(flag)
+  }
+}
+
+pub spec fn Answer.spelling(self) -> List<u8>? {
+  match self {
+    :by_rules(text, _) | :preferred(text) => text
+    :pending | :flagged(_) => none
+  }
+}
+
 // A batch's different names are numbered, and spelled in parts of this many.
 pub const part_size = 512
 
@@ -31,7 +49,28 @@ pub inline fn in_part(items: [Int], part: Int) -> [Int] {
 pub type Spellings { numbers: List<Int>, parts: List<Part> }
 
 pub fn of_parts(take numbers: List<Int>, take parts: List<Part>) -> Spellings {
+  claim result.size() == numbers.size
+  claim every at in 0..numbers.size { answer_at(result, at) == answer_in(parts, numbers[at]) }
+
   Spellings { numbers, parts }
+}
+
+pub spec fn answer_in(parts: [Part], number: Int) -> Answer {
+  if number >= 0 and parts.get(number / part_size) is some(part) {
+    part.answer(number % part_size)
+  } else {
+    :pending
+  }
+}
+
+pub spec fn answer_at(spellings: Spellings, index: Int) -> Answer {
+  opaque
+
+  if spellings.numbers.get(index) is some(number) {
+    answer_in(spellings.parts, number)
+  } else {
+    :pending
+  }
 }
 
 pub fn Spellings.size(self) -> Size { @numbers.size }
@@ -39,6 +78,7 @@ pub fn Spellings.size(self) -> Size { @numbers.size }
 // Returns the outcome for the name that had this position in the batch.
 pub fn Spellings.outcome(self, index: Int) -> Outcome {
   require 0 <= index < @size()
+  claim answer_of(result) == answer_at(self, index)
 
   number = @numbers[index]
   @parts[number / part_size].outcome(number % part_size)
@@ -62,10 +102,69 @@ pub type Part {
   preferred_text: Text = "",
   flagged: List<Flag> = [],
 }
+  claim every slot in @slots {
+    match slot {
+      :singly(at) => at < @singly.size
+      :preferred(at) => at < @preferred.size
+      :flagged(at) => at < @flagged.size
+      :pending | :packed(_) => true
+    }
+  }
+  claim every range in @preferred { range.0 <= range.1 <= @preferred_text.size }
 
-pub fn Part.new(count: Size) -> Part { Part { slots: List.filled(count, :pending) } }
+pub spec fn Part.size(self) -> Int { @slots.size }
+
+pub spec fn Part.answer(self, index: Int) -> Answer {
+  opaque
+
+  match @slots.get(index) else :pending {
+    :packed(at) => :by_rules(
+      piece_of(@text.bytes, at.text_start, at.text_size),
+      piece_of(@rules, at.rules_start, at.rule_count),
+    )
+    :singly(at) => :by_rules(@singly[at].text.bytes, @singly[at].rules)
+    :preferred(at) => :preferred(@preferred_text.bytes[@preferred[at].0..@preferred[at].1])
+    :flagged(at) => :flagged(@flagged[at])
+    :pending => :pending
+  }
+}
+
+pub spec fn piece_of<T: Exact>(items: [T], start: Int, size: Int) -> [T] {
+  if 0 <= start <= start + size <= items.size { items[start..start + size] } else { [] }
+}
+
+// Only this name's outcome has changed.
+pub spec fn Part.only_changed(self, before: Part, index: Int) -> Bool {
+  @size() == before.size()
+    and every at in 0..@size() { at == index or @answer(at) == before.answer(at) }
+}
+
+// Only names that were pending have changed, and none has become a listed person's.
+pub spec fn Part.fills_in(self, before: Part) -> Bool {
+  @size() == before.size() and every at in 0..@size() {
+    @answer(at) == before.answer(at)
+      or (before.answer(at) is :pending and @answer(at) is not :preferred(_))
+  }
+}
+
+// Only spellings by the rules have been added or changed, and they were only added for these names.
+pub spec fn Part.spells_only(self, before: Part, chosen: [Int]) -> Bool {
+  @size() == before.size() and every at in 0..@size() {
+    @answer(at) == before.answer(at)
+      or (@answer(at) is :by_rules(_, _)
+        and (chosen.has(at) or before.answer(at) is :by_rules(_, _)))
+  }
+}
+
+pub fn Part.new(count: Size) -> Part {
+  claim result.size() == count and every at in 0..count { result.answer(at) is :pending }
+
+  Part { slots: List.filled(count, :pending) }
+}
 
 pub inline fn Part.outcome(self, index: Int) -> Outcome {
+  claim answer_of(result) == @answer(index)
+
   match @slots[index] {
     :packed(at) => :by_rules(
       @text[at.text_start..Int(at.text_start) + at.text_size],
@@ -78,30 +177,52 @@ pub inline fn Part.outcome(self, index: Int) -> Outcome {
   }
 }
 
-pub inline fn Part.is_pending(self, index: Int) -> Bool { @slots[index] is :pending }
+pub inline fn Part.is_pending(self, index: Int) -> Bool {
+  claim result == (@answer(index) is :pending)
+
+  @slots[index] is :pending
+}
 
 pub inline fn Part.set_packed(edit self, index: Int, packed: Packed) {
+  claim @answer(index) is :by_rules(_, _) and @only_changed(old self, index)
+
   @slots[index] = :packed(packed)
 }
 
 // Stores what the packed outcomes refer to.
 pub fn Part.set_contents(edit self, take text: List<u8>, take rules: List<u32>) {
+  claim @size() == (old self).size()
+  claim every at in 0..@size() {
+    if (old self).answer(at) is :by_rules(_, _) {
+      @answer(at) is :by_rules(_, _)
+    } else {
+      @answer(at) == (old self).answer(at)
+    }
+  }
+
   @text = text.into_text() else panic("spellings are whole characters")
   @rules = rules
 }
 
 pub fn Part.set_singly(edit self, index: Int, take spelled: Spelled) {
+  claim @answer(index) == :by_rules(spelled.text.bytes, spelled.rules)
+    and @only_changed(old self, index)
+
   @slots[index] = :singly(u32(@singly.size))
   @singly.push(spelled)
 }
 
 pub fn Part.set_preferred(edit self, index: Int, text: Str) {
+  claim @answer(index) == :preferred(text.bytes) and @only_changed(old self, index)
+
   @slots[index] = :preferred(u32(@preferred.size))
   @preferred.push((@preferred_text.size, @preferred_text.size + text.size))
   @preferred_text.add(text)
 }
 
 pub fn Part.set_flagged(edit self, index: Int, take flag: Flag) {
+  claim @answer(index) == :flagged(flag) and @only_changed(old self, index)
+
   @slots[index] = :flagged(u32(@flagged.size))
   @flagged.push(flag)
 }

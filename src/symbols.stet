@@ -102,6 +102,14 @@ pub inline fn is_sun_letter(symbol: u8) -> Bool { is_letter(symbol) & (symbol < 
 
 // Returns the symbol at any position, inside the name or not.
 pub fn symbol_at(name: [Symbol], at: Int) -> Symbol {
+  claim result == symbol_in(name, at)
+
+  if 0 <= at < name.size { return name[at] }
+  if at % 2 != 0 { no_mark } else if at < 0 { start } else { end }
+}
+
+// The same, for claims.
+pub spec fn symbol_in(name: [u8], at: Int) -> u8 {
   if 0 <= at < name.size { return name[at] }
   if at % 2 != 0 { no_mark } else if at < 0 { start } else { end }
 }
