@@ -64,4 +64,23 @@ pub fn House.spell(self, names: [Name]) -> Spellings {
 }
 
 // Finds the entries of an index that are spelled wrongly or inconsistently, and names that collide.
-pub fn House.check(self, entries: [Entry]) -> Report { index.check(@style, entries) }
+pub fn House.check(self, entries: [Entry]) -> Report {
+  claim result.spellings.size() == entries.size
+  claim every at, entry in entries {
+    batches.honors_id(spellings.answer_at(result.spellings, at), @style.people, entry.person)
+  }
+
+  claim index.lists_mistakes(
+    result.differing,
+    result.unchecked,
+    index.pairs_in(result.spellings, entries),
+  )
+  claim index.lists_repeats_written_otherwise(result.inconsistent, entries)
+  claim index.lists_ids_that_collide(
+    result.collisions,
+    entries,
+    index.pairs_in(result.spellings, entries),
+  )
+
+  index.check(@style, entries)
+}

@@ -148,6 +148,11 @@ inline fn may_sound_alike(a: Sound, b: Sound) -> Bool {
 
 // Returns whether some way of pronouncing one name is a way of pronouncing the other.
 pub fn may_be_same(a: [Sound], b: [Sound]) -> Bool {
+  claim result
+    == (a.size == b.size and every at in 0..a.size {
+      may_sound_alike(b[at], a[at]) and may_sound_alike(a[at], b[at])
+    })
+
   claim if result { fingerprint_of(a) == fingerprint_of(b) } by {
     same_names_share_a_fingerprint(a, b)
   }

@@ -3,15 +3,16 @@
 // The names, their subjects and the Latin spellings are each given numbers first, and the findings
 // come from comparing those.
 
+part promises, proofs/numbers
+
 import parallel
-import unicode
 import ./batches { Name, Style }
 import ./findings { Index, unknown }
 import ./hashing { latin_span }
-import ./repeats
-import ./spellings { Part, Spellings, part_size }
+import ./repeats { Numbering, is_rising }
+import ./spellings { Answer, Part, Spellings, answer_at, part_size }
 import ./subjects { Key, Subject, Subjects }
-import ./wordings
+import ./wordings { is_blank_form, normal_form }
 
 // A name in the index, and how its translator wrote it. `person` is as in `Name`.
 pub data Entry { arabic: Str, written: Str, person: Str? = none }
@@ -36,6 +37,15 @@ pub data Collision { spelling: Text, entries: List<Int> }
 inline fn Entry.name(self) -> Name { Name { arabic: @arabic, person: @person } }
 
 pub fn check(style: Style, entries: [Entry]) -> Report {
+  claim result.spellings.size() == entries.size
+  claim every at in 0..entries.size {
+    batches.honors_id(answer_at(result.spellings, at), style.people, entries[at].person)
+  }
+
+  claim lists_mistakes(result.differing, result.unchecked, pairs_in(result.spellings, entries))
+  claim lists_repeats_written_otherwise(result.inconsistent, entries)
+  claim lists_ids_that_collide(result.collisions, entries, pairs_in(result.spellings, entries))
+
   names = batches.number_names(
     entries.size,
     proof_only(entries.map(entry => entry.name())),
@@ -45,13 +55,72 @@ pub fn check(style: Style, entries: [Entry]) -> Report {
     study(style, entries, spellings.in_part(names.firsts, part))
   })
 
+  spec studied = parts
   prove are_parts(parts, names.firsts.size)
-  corrections = corrections_in(parts)
-  keys: ProofOnly<List<Key>> = proof_only(
-    range_list(0, names.firsts.size)
-      .map(name => parts[name / part_size].subjects.key(name % part_size))
-  )
-  texts: ProofOnly<List<Str>> = proof_only(entries.map(entry => entry.written) + corrections)
+  prove every n in 0..names.firsts.size {
+    parts[n / part_size].entries[n % part_size] == entries[names.firsts[n]]
+  }
+
+  prove every n in 0..names.firsts.size {
+    batches.honors_id(answer_for(parts, n), style.people, entries[names.firsts[n]].person)
+  }
+
+  prove every at in 0..entries.size {
+    entries[names.firsts[names.numbers[at]]].person == entries[at].person
+  }
+
+  spec pairs = pairs_for(entries, parts, names.numbers)
+  spec about = subjects_for(parts, names.numbers)
+  prove every at in 0..entries.size {
+    entries[at].person is none or about[at].person == entries[at].person
+  }
+
+  prove every a in 0..entries.size {
+    every b in 0..entries.size {
+      if entries[a].name() == entries[b].name() { about[a] == about[b] }
+    }
+  }
+
+  Findings { differing, unchecked, inconsistent, collisions } = find(entries, names, parts)
+  proof nothing_plain_is_missed(inconsistent, collisions, entries, pairs, about)
+
+  var outcomes = List<Part>()
+  for done, part in take parts {
+    invariant outcomes.size == done and every k in 0..done { outcomes[k] == studied[k].outcomes }
+
+    outcomes.push(take part.outcomes)
+  }
+
+  prove every n in 0..names.firsts.size {
+    spellings.answer_in(outcomes, n) == answer_for(studied, n)
+  }
+
+  spelled = spellings.of_parts(names.numbers, outcomes)
+  prove pairs_in(spelled, entries) == pairs
+  Report { spellings: spelled, differing, unchecked, inconsistent, collisions }
+}
+
+data Findings {
+  differing: List<Int>,
+  unchecked: List<Int>,
+  inconsistent: List<List<Int>>,
+  collisions: List<Collision>,
+}
+
+fn find(entries: [Entry], names: Numbering, parts: [Studied]) -> Findings {
+  proved require are_studied(parts, entries, names.firsts) and names.numbers.size == entries.size
+  proved require every number in names.numbers { 0 <= number < names.firsts.size }
+  spec pairs = pairs_for(entries, parts, names.numbers)
+  spec about = subjects_for(parts, names.numbers)
+  claim lists_mistakes(result.differing, result.unchecked, pairs)
+  claim lists_inconsistencies(result.inconsistent, pairs, about)
+  claim lists_collisions(result.collisions, pairs, about)
+
+  corrections = corrections_in(parts, names.firsts.size)
+  keys: ProofOnly<List<Key>> =
+    proof_only(range_list(0, names.firsts.size).map(name => subject_for(parts, name).key()))
+  texts: ProofOnly<List<Str>> =
+    proof_only(entries.map(entry => entry.written) + corrections.map(each => each.right))
   (subject_numbers, worded) = parallel.both_complete(
     () => number_subjects(parts, keys),
     () => wordings.number(
@@ -61,51 +130,84 @@ pub fn check(style: Style, entries: [Entry]) -> Report {
     ),
   )
 
+  // What each spelling's number stands for.
+  spec forms = worded.firsts.map(at => normal_form(texts[at]))
+  prove every at in 0..texts.size { forms[worded.numbers[at]] == normal_form(texts[at]) }
+  prove every a in 0..forms.size {
+    every b in 0..forms.size { a == b or forms[a] != forms[b] }
+  }
+
+  prove every n in 0..forms.size { worded.is_blank[n] == is_blank_form(forms[n]) }
   index = Index {
     names: names.numbers,
     written: worded.numbers[..entries.size],
     subjects: subject_numbers,
-    rights: rights_of(names.firsts, parts, worded.numbers, entries.size),
+    rights: rights_of(names.firsts, parts, corrections, worded.numbers, entries, proof_only(forms)),
     is_blank: worded.is_blank,
   }
 
+  different: ProofOnly<List<List<Bool>>> =
+    proof_only(table_of_differences(parts, names.firsts.size))
+  prove index.is_valid()
+  prove has_spellings(index, forms, pairs)
+  prove has_subjects(index, different, about)
   (((differing, unchecked), inconsistent), shared) = parallel.both_complete(
     () => parallel.both_complete(() => index.compare(), () => index.find_inconsistent()),
     () => index.find_collisions(
-      (a, b) => subjects.differ(subject_of(parts, a), subject_of(parts, b))
+      different,
+      (a, b) => subjects.differ(subject_of(parts, a), subject_of(parts, b)),
     ),
   )
 
+  spec numbered = shared
   var collisions = List<Collision>()
-  for (wording, bearers) in take shared {
-    spelling = unicode.nfc(text_at(entries, corrections, worded.firsts[wording]))
+  for done, (wording, bearers) in take shared {
+    invariant collisions.size == done
+    invariant every k in 0..done {
+      collisions[k].spelling.bytes == forms[numbered[k].0]
+        and collisions[k].entries == numbered[k].1
+    }
+
+    spelling = wordings.normalized(text_at(entries, corrections, worded.firsts[wording]))
     collisions.push(Collision { spelling, entries: bearers })
   }
 
-  var outcomes = List<Part>()
-  for studied in take parts { outcomes.push(take studied.outcomes) }
-  Report {
-    spellings: spellings.of_parts(names.numbers, outcomes),
-    differing,
-    unchecked,
-    inconsistent,
-    collisions,
-  }
+  proof mistakes_are_of_texts(index, forms, pairs, differing, unchecked)
+  proof inconsistencies_are_of_texts(index, forms, different, pairs, about, inconsistent)
+  proof collisions_are_of_texts(index, forms, different, pairs, about, numbered, collisions)
+  Findings { differing, unchecked, inconsistent, collisions }
 }
 
 // One part of the index's different names.
-data Studied {
+type Studied {
+  // The first entry of each name.
+  entries: ProofOnly<List<Entry>>,
   outcomes: Part,
   subjects: Subjects,
   is_spelled: List<Bool>,
   // The names whose right spelling isn't what their first entry has.
   corrected: List<Int>,
 }
+  claim @outcomes.size() == @entries.size
+    and @subjects.hashes.size == @entries.size
+    and @is_spelled.size == @entries.size
+  claim every name in @corrected { 0 <= name < @entries.size }
+  claim every name in 0..@entries.size {
+    right = @outcomes.answer(name).spelling()
+    @is_spelled[name] == (right is not none)
+      and (right is none or right == @entries[name].written.bytes or @corrected.has(name))
+  }
 
 // `positions` has the first entry of each name.
 fn study(style: Style, entries: [Entry], positions: [Int]) -> Studied {
   from style, entries
-  claim result.subjects.hashes.size == positions.size
+  proved require every at in positions { 0 <= at < entries.size }
+  claim result.entries == positions.map(at => entries[at])
+  claim every name in 0..positions.size {
+    person = entries[positions[name]].person
+    batches.honors_id(result.outcomes.answer(name), style.people, person)
+      and (person is none or result.subjects.subject(name).person == person)
+  }
 
   names = positions.map(at => entries[at].name())
   decoded = batches.decode(names)
@@ -113,32 +215,38 @@ fn study(style: Style, entries: [Entry], positions: [Int]) -> Studied {
 
   var is_spelled = List.filled(names.size, false), corrected = List<Int>()
   for name, at in positions {
+    invariant is_spelled.size == names.size and every n in corrected { 0 <= n < names.size }
+    invariant every n in name..names.size { not is_spelled[n] }
+    invariant every n in 0..name {
+      spelling = outcomes.answer(n).spelling()
+      is_spelled[n] == (spelling is not none)
+        and (spelling is none
+          or spelling == entries[positions[n]].written.bytes
+          or corrected.has(n))
+    }
+
     hashing.prefetch(entries[positions[min(name + hashing.lookahead, names.size - 1)]].written)
     right = outcomes.outcome(name).spelling() else continue
     is_spelled[name] = true
     if not hashing.are_equal<latin_span>(right, entries[at].written) { corrected.push(name) }
   }
 
-  Studied { outcomes, subjects: Subjects(names, decoded, listed), is_spelled, corrected }
+  Studied {
+    entries: proof_only(positions.map(at => entries[at])),
+    outcomes,
+    subjects: Subjects(names, decoded, listed),
+    is_spelled,
+    corrected,
+  }
 }
 
 inline fn subject_of(parts: [Studied], name: Int) -> Subject {
   parts[name / part_size].subjects.get(name % part_size)
 }
 
-// Each part is full but the last, and they have `count` names in all.
-spec fn are_parts(parts: [Studied], count: Int) -> Bool {
-  count >= 0 and parts.size == count.ceil_div(part_size) and every at in 0..parts.size {
-    parts[at].subjects.hashes.size == min(count - at * part_size, part_size)
-  }
-}
-
 fn number_subjects(parts: [Studied], keys: ProofOnly<List<Key>>) -> List<Int> {
   proved require are_parts(parts, keys.size)
-  proved require every name in 0..keys.size {
-    keys[name] == parts[name / part_size].subjects.key(name % part_size)
-  }
-
+  proved require every name in 0..keys.size { keys[name] == subject_for(parts, name).key() }
   claim result.size == keys.size and every name in 0..keys.size { 0 <= result[name] < keys.size }
   claim every a in 0..keys.size {
     every b in 0..keys.size { (result[a] == result[b]) == (keys[a] == keys[b]) }
@@ -160,11 +268,25 @@ fn number_subjects(parts: [Studied], keys: ProofOnly<List<Key>>) -> List<Int> {
   ).numbers
 }
 
-fn corrections_in(parts: [Studied]) -> List<Str> {
-  var corrections = List<Str>()
-  for part in parts {
-    for name in part.corrected {
-      corrections.push(part.outcomes.outcome(name).spelling() else panic("it was spelled"))
+// A name's right spelling, where that isn't what its first entry has.
+data Correction { name: Int, right: Str }
+
+fn corrections_in(parts: [Studied], name_count: Size) -> List<Correction> {
+  proved require are_parts(parts, name_count)
+  claim are_corrections(result, parts, name_count, name_count)
+
+  var corrections = List<Correction>()
+  for number, part in parts {
+    invariant are_corrections(corrections, parts, name_count, min(number * part_size, name_count))
+
+    for done, name in part.corrected {
+      invariant are_corrections(corrections, parts, name_count, number * part_size)
+      invariant every k in 0..done {
+        any each in corrections { each.name == number * part_size + part.corrected[k] }
+      }
+
+      right = part.outcomes.outcome(name).spelling() else panic("it was spelled")
+      corrections.push(Correction { name: number * part_size + name, right })
     }
   }
 
@@ -172,19 +294,42 @@ fn corrections_in(parts: [Studied]) -> List<Str> {
 }
 
 // Returns the number of each name's right spelling, given the numbers of the texts of `text_at`.
-fn rights_of(firsts: [Int], parts: [Studied], numbers: [Int], entry_count: Size) -> List<Int> {
-  var rights = List.filled(firsts.size, unknown), next_correction = entry_count
-  for number, part in parts {
-    start = number * part_size
-    for name, is_spelled in part.is_spelled {
-      as_written = numbers[firsts[start + name]]
-      rights[start + name] = if is_spelled { as_written } else { unknown }
+fn rights_of(
+  firsts: [Int],
+  parts: [Studied],
+  corrections: [Correction],
+  numbers: [Int],
+  entries: [Entry],
+  forms: ProofOnly<List<List<u8>>>,
+) -> List<Int> {
+  proved require are_studied(parts, entries, firsts)
+    and are_corrections(corrections, parts, firsts.size, firsts.size)
+  proved require numbers.size == entries.size + corrections.size
+  proved require every at in 0..entries.size {
+    forms.get(numbers[at]) == normal_form(entries[at].written)
+  }
+
+  proved require every at in 0..corrections.size {
+    forms.get(numbers[entries.size + at]) == normal_form(corrections[at].right)
+  }
+
+  claim result.size == firsts.size and every name in 0..firsts.size {
+    stands_for(result[name], forms, right_form(answer_for(parts, name)))
+  }
+
+  var rights = List.filled_by(firsts.size, name => {
+    as_written = numbers[firsts[name]]
+    if parts[name / part_size].is_spelled[name % part_size] { as_written } else { unknown }
+  })
+
+  for at, correction in corrections {
+    invariant rights.size == firsts.size
+    invariant every name in 0..firsts.size {
+      stands_for(rights[name], forms, right_form(answer_for(parts, name)))
+        or any k in at..corrections.size { corrections[k].name == name }
     }
 
-    for name in part.corrected {
-      rights[start + name] = numbers[next_correction]
-      next_correction += 1
-    }
+    rights[correction.name] = numbers[entries.size + at]
   }
 
   rights
@@ -192,6 +337,6 @@ fn rights_of(firsts: [Int], parts: [Studied], numbers: [Int], entry_count: Size)
 
 // The texts to number are what each entry has, and then the right spellings that may not be among
 // those.
-inline fn text_at(entries: [Entry], corrections: [Str], at: Int) -> Str {
-  if at < entries.size { entries[at].written } else { corrections[at - entries.size] }
+inline fn text_at(entries: [Entry], corrections: [Correction], at: Int) -> Str {
+  if at < entries.size { entries[at].written } else { corrections[at - entries.size].right }
 }

@@ -33,6 +33,8 @@ pub fn differ(a: Subject, b: Subject) -> Bool {
   not may_be_same(a.name, b.name)
 }
 
+pub proof fn differing_is_mutual(a: Subject, b: Subject) { claim differ(a, b) == differ(b, a) }
+
 // The subjects of one part's names.
 pub type Subjects {
   // Each name has the id that it was given or found to have.
@@ -61,10 +63,10 @@ spec fn subject_in(names: [Name], sounds: [Sound], starts: [Size], at: Int) -> S
   }
 }
 
-pub spec fn Subjects.key(self, at: Int) -> Key {
+pub spec fn Subjects.subject(self, at: Int) -> Subject {
   require 0 <= at < @hashes.size
 
-  subject_in(@names, @sounds, @starts, at).key()
+  subject_in(@names, @sounds, @starts, at)
 }
 
 pub spec fn hash_of(key: Key) -> u64 {
@@ -92,10 +94,24 @@ pub simd fn Subjects.new(
   listed: [(Int, Str)],
 ) -> Subjects {
   from given, listed
+  proved require every (at, id) in listed {
+    0 <= at < given.size and (given[at].person is none or given[at].person == id)
+  }
+
   claim result.hashes.size == given.size
+  claim every at in 0..given.size {
+    given[at].person is none or result.subject(at).person == given[at].person
+  }
 
   var names = given
-  for (at, id) in listed { names[at].person = id }
+  for (at, id) in listed {
+    invariant names.size == (old given).size
+    invariant every i in 0..names.size {
+      (old given)[i].person is none or names[i].person == (old given)[i].person
+    }
+
+    names[at].person = id
+  }
 
   var sounds = List<Sound>.filled(decoded.letters.size + width, 0)
   var starts = List<Size>.filled(names.size + 1, 0)
@@ -125,6 +141,8 @@ pub simd fn Subjects.new(
 }
 
 pub inline fn Subjects.get(self, at: Int) -> Subject {
+  claim 0 <= at < @hashes.size and result == @subject(at)
+
   name = @names[at]
   Subject { person: name.person, arabic: name.arabic, name: @sounds[@starts[at]..@starts[at + 1]] }
 }

@@ -20,10 +20,10 @@ pub data Wordings {
 
 // A text that's plainly normal is taken as it is. wordings.tests checks that normalizing would
 // leave it alone.
-pub spec fn normal_form(text: Str) -> [u8] {
+pub spec fn normal_form(text: [u8]) -> [u8] {
   opaque
 
-  if is_plain(text.bytes) { text.bytes } else { unicode.nfc_spec(text) }
+  if is_plain(text) { text } else { unicode.nfc_spec(text) }
 }
 
 spec fn is_plain(bytes: [u8]) -> Bool {
@@ -153,7 +153,7 @@ inline fn is_all_blank(text: Str) -> Bool {
   text.is_blank()
 }
 
-fn normalized(text: Str) -> Text {
+pub fn normalized(text: Str) -> Text {
   claim result.bytes == normal_form(text)
 
   is_normal = every at in 0..text.size {
