@@ -1,23 +1,43 @@
 // Spells one name at a time, and decides exactly whether its missing vowels matter.
 
+part proofs/candidates
+
 import ./flags { Flag, Unmarked }
+import ./model {
+  filled_with, fills, first_fit, fits, may_fit, may_hold, must_fit, must_hold, rules_from,
+  text_from,
+}
 import ./reading
 import ./rules { Rule }
-import ./symbols { Symbol, SymbolSet, missing, possible_vowels }
+import ./symbols { Symbol, SymbolSet, missing, possible_vowels, symbol_in }
 
 pub type Speller {
   pub readonly rules: List<Rule>,
   // For each symbol, the rules that may start on it, in order.
   starting_on: List<List<u32>>,
 }
+  claim @starting_on.size == 64
+  claim every symbol in 0..64 {
+    start_on(@starting_on[symbol], @rules, u8(symbol), @rules.size)
+  }
 
 // `rules` leaves out the built-in ones.
 pub data Spelled { text: Text, rules: List<u32> }
 
 pub fn Speller.new(take rules: List<Rule>) -> Speller {
+  claim result.rules == rules
+
   var starting_on = List.filled(64, List<u32>())
   for number, rule in rules {
+    invariant starting_on.size == 64
+    invariant every s in 0..64 { start_on(starting_on[s], rules, u8(s), number) }
+
     for symbol in 0..64 {
+      invariant starting_on.size == 64
+      invariant every s in 0..64 {
+        start_on(starting_on[s], rules, u8(s), if s < symbol { number + 1 } else { number })
+      }
+
       if may_match(rule.pattern[rule.lead], u8(symbol)) { starting_on[symbol].push(u32(number)) }
     }
   }
@@ -26,12 +46,16 @@ pub fn Speller.new(take rules: List<Rule>) -> Speller {
 }
 
 pub fn may_match(set: SymbolSet, symbol: Symbol) -> Bool {
+  claim result == may_hold(set, symbol)
+
   if symbol != missing { return symbols.has(set, symbol) }
   possible_vowels.any(vowel => symbols.has(set, vowel))
 }
 
 // Returns whether the set has some of the vowels that could be missing, but not all of them.
 pub fn tells_vowels_apart(set: SymbolSet) -> Bool {
+  claim result == (may_hold(set, missing) and not must_hold(set, missing))
+
   may_match(set, missing) and not possible_vowels.all(vowel => symbols.has(set, vowel))
 }
 
@@ -43,6 +67,12 @@ pub fn Speller.spell_text(self, arabic: Str) -> Spelled fails Flag {
 // Returns the spelling that the name has however its missing vowels are filled in, with the rules
 // that give it when each of them is a sukun.
 pub fn Speller.spell(self, name: [Symbol]) -> Spelled fails Flag {
+  claim if succeeds {
+    marked = filled_with(name, symbols.sukun)
+    model.text_of(@rules, marked) == result.text.bytes
+      and result.rules.map(each => Int(each)) == rules_from(@rules, marked, 0)
+  }
+
   survey = @survey(name)
   attempt = @follow(name, survey, symbols.sukun)
 
@@ -66,47 +96,159 @@ type Survey {
   // For a missing vowel, the last position where it decides whether a rule applies.
   last_use: List<Int?>,
   candidates: List<u32>,
+  // Whether spelling might come to each position, or to the end.
+  is_reached: ProofOnly<List<Bool>>,
 }
 
-fn Survey.candidates_at(self, at: Int) -> [u32] { @candidates[@ranges[at].0..@ranges[at].1] }
+fn Survey.candidates_at(self, at: Int) -> [u32] {
+  claim result == in_range(@candidates, @ranges, at)
+
+  @candidates[@ranges[at].0..@ranges[at].1]
+}
 
 fn Speller.survey(self, name: [Symbol]) -> Survey {
-  var survey = Survey { ranges: [], last_use: List.filled(name.size, none), candidates: [] }
-  survey.ranges.reserve(name.size)
-  survey.candidates.reserve(name.size)
+  claim result.is_of(@rules, name)
+
+  var ranges = List<(Size, Size)>(), candidates = List<u32>()
+  var last_use = List<Int?>.filled(name.size, none)
+  ranges.reserve(name.size)
+  candidates.reserve(name.size)
 
   var is_reached = List.filled(name.size + 1, false)
   is_reached[0] = true
   for at in 0..name.size {
-    first = survey.candidates.size
-    for number in if is_reached[at] { @starting_on[name[at]][..] } else { [] } {
-      rule = @rules[number]
-      fit = fit_at(rule, name, at, _ => missing)
-      if fit is :no { continue }
-
-      survey.candidates.push(number)
-      is_reached[at + rule.size] = true
-      if fit is :yes { break }
-      for step, set in rule.pattern {
-        place = at - rule.lead + step
-        if symbols.symbol_at(name, place) == missing and tells_vowels_apart(set) {
-          survey.last_use[place] = at
-        }
+    invariant ranges.size == at
+      and last_use.size == name.size
+      and is_reached.size == name.size + 1
+      and is_reached[0]
+    invariant every range in ranges { range.0 <= range.1 <= candidates.size }
+    invariant every last in last_use { (last else 0) <= at }
+    invariant every i in 0..at {
+      if is_reached[i] {
+        are_candidates(in_range(candidates, ranges, i), @rules, name, i)
       }
     }
 
-    survey.ranges.push((first, survey.candidates.size))
+    invariant every i in 0..at {
+      are_noted(in_range(candidates, ranges, i), @rules, name, i, is_reached, last_use)
+    }
+
+    first = candidates.size
+    spec earlier = candidates
+    if is_reached[at] {
+      @find_candidates(name, at, edit candidates, edit is_reached, edit last_use)
+    }
+
+    spec earlier_ranges = ranges
+    ranges.push((first, candidates.size))
+    prove every i in 0..at {
+      in_range(candidates, ranges, i) == in_range(earlier, earlier_ranges, i)
+    }
+
+    prove in_range(candidates, ranges, at) == candidates[first..]
   }
 
-  survey
+  Survey { ranges, last_use, candidates, is_reached: proof_only(is_reached) }
+}
+
+// Adds the rules that might apply at this position, and notes where they lead and what they ask
+// about.
+inline fn Speller.find_candidates(
+  self,
+  name: [Symbol],
+  at: Size,
+  edit candidates: List<u32>,
+  edit is_reached: [Bool],
+  edit last_use: [Int?],
+) {
+  proved require at < name.size and last_use.size == name.size and is_reached.size == name.size + 1
+  proved require every last in last_use { (last else 0) <= at }
+  spec first = old candidates.size
+  claim candidates.size >= first and candidates[..first] == old candidates
+  claim are_candidates(candidates[first..], @rules, name, at)
+  claim are_noted(candidates[first..], @rules, name, at, is_reached, last_use)
+  claim every i in 0..is_reached.size {
+    is_reached[i] == (old is_reached)[i] or (is_reached[i] and i > at)
+  }
+
+  claim every i in 0..name.size { last_use[i] == (old last_use)[i] or last_use[i] == at }
+
+  numbers = @starting_on[name[at]]
+  prove every n in 0..@rules.size {
+    if may_fit(@rules[n], name, at) { may_hold(@rules[n].pattern[@rules[n].lead], name[at]) }
+  }
+
+  for done, number in numbers {
+    invariant candidates.size >= first and candidates[..first] == old candidates
+    invariant is_rising(candidates[first..])
+      and every n in candidates[first..] { done > 0 and n <= numbers[done - 1] and n < @rules.size }
+    invariant every k in 0..done {
+      if may_fit(@rules[numbers[k]], name, at) { candidates[first..].has(numbers[k]) }
+    }
+
+    invariant are_noted(candidates[first..], @rules, name, at, is_reached, last_use)
+    invariant every i in 0..is_reached.size {
+      is_reached[i] == (old is_reached)[i] or (is_reached[i] and i > at)
+    }
+
+    invariant every i in 0..name.size { last_use[i] == (old last_use)[i] or last_use[i] == at }
+
+    rule = @rules[number]
+    fit = fit_at(rule, name, at, proof_only(name), _ => missing)
+    if fit is :no { continue }
+
+    spec earlier = candidates[first..]
+    candidates.push(number)
+    prove candidates[first..] == earlier + [number]
+    is_reached[at + rule.size] = true
+    if fit is :yes { break }
+    spec noted = last_use
+    for step, set in rule.pattern {
+      invariant every i in 0..name.size { last_use[i] == noted[i] or last_use[i] == at }
+      invariant every i in 0..name.size {
+        if i < at - rule.lead + step and asks_about(rule, name, at, i) { last_use[i] == at }
+      }
+
+      place = at - rule.lead + step
+      if symbols.symbol_at(name, place) == missing and tells_vowels_apart(set) {
+        last_use[place] = at
+      }
+    }
+  }
 }
 
 type Fit = no | yes | depends_on(Int)
 
-// `vowel_at` says what to assume for a missing vowel, and may leave it missing.
-fn fit_at(rule: Rule, name: [Symbol], at: Int, vowel_at: fn(Int) -> Symbol) -> Fit {
+// `vowel_at` says what to assume for a missing vowel, and may leave it missing. `known` is the name
+// with those assumptions.
+fn fit_at(
+  rule: Rule,
+  name: [Symbol],
+  at: Int,
+  known: ProofOnly<List<u8>>,
+  vowel_at: pure fn(Int) -> Symbol,
+) -> Fit {
+  proved require known.size == name.size
+  proved require every i in 0..name.size {
+    known[i] == if name[i] == missing { vowel_at(i) } else { name[i] }
+  }
+
+  claim (result is :no) == not may_fit(rule, known, at)
+  claim (result is :yes) == must_fit(rule, known, at)
+  claim if result is :depends_on(place) { symbol_in(known, place) == missing }
+
   var fit = Fit.yes
   for step, set in rule.pattern {
+    invariant fit is not :no and every i in 0..step {
+      may_hold(rule.pattern[i], symbol_in(known, at - rule.lead + i))
+    }
+
+    invariant (fit is :yes) == every i in 0..step {
+      must_hold(rule.pattern[i], symbol_in(known, at - rule.lead + i))
+    }
+
+    invariant if fit is :depends_on(asked) { symbol_in(known, asked) == missing }
+
     place = at - rule.lead + step
     written = symbols.symbol_at(name, place)
     symbol = if written == missing { vowel_at(place) } else { written }
@@ -125,13 +267,34 @@ fn Attempt.text(self) -> Str? {
 
 // Spells the name as if each missing vowel were the given one.
 fn Speller.follow(self, name: [Symbol], survey: Survey, vowel: Symbol) -> Attempt {
+  proved require survey.is_of(@rules, name) and model.is_vowel(vowel)
+  spec marked = filled_with(name, vowel)
+  claim match result {
+    :spelled(done) => model.text_of(@rules, marked) == done.text.bytes
+      and done.rules.map(each => Int(each)) == rules_from(@rules, marked, 0)
+    :stuck_on(_) => model.text_of(@rules, marked) is none
+  }
+
+  known: ProofOnly<List<u8>> = proof_only(marked)
   var spelled = Spelled { text: "", rules: [] }, at = 0, owes_capital = true
   spelled.text.reserve(name.size)
   spelled.rules.reserve(name.size)
   while at < name.size {
-    number = survey.candidates_at(at)
-        .first_where(each => { fit_at(@rules[each], name, at, _ => vowel) is :yes })
-      else return :stuck_on(name[at])
+    invariant survey.reaches(at)
+    invariant model.text_of(@rules, marked)
+      == after(spelled.text.bytes, text_from(@rules, marked, at, owes_capital))
+    invariant rules_from(@rules, marked, 0)
+      == spelled.rules.map(each => Int(each)) + rules_from(@rules, marked, at)
+
+    candidates = survey.candidates_at(at)
+    found =
+      candidates.find_where(each => { fit_at(@rules[each], name, at, known, _ => vowel) is :yes })
+    prove every each in candidates {
+      must_fit(@rules[each], marked, at) == fits(@rules[each], marked, at)
+    }
+
+    proof first_fit_is_a_candidate(candidates, @rules, name, marked, at, found else candidates.size)
+    number = candidates[found else return :stuck_on(name[at])]
 
     rule = @rules[number]
     spelled.text.add(rule.writes(owes_capital))
@@ -192,8 +355,9 @@ fn Speller.can_differ(self, name: [Symbol], survey: Survey, expected: Str?) -> B
 type Move = apply(u32) | choose(Int) | stuck
 
 fn Speller.next_move(self, name: [Symbol], survey: Survey, branch: Branch) -> Move {
+  known: ProofOnly<List<u8>> = proof_only(with_vowels(name, branch.assumed))
   for number in survey.candidates_at(branch.at) {
-    fit = fit_at(@rules[number], name, branch.at, place => {
+    fit = fit_at(@rules[number], name, branch.at, known, place => {
       branch.assumed.first_where(each => each.0 == place)?.1 else missing
     })
 

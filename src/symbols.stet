@@ -115,7 +115,12 @@ pub spec fn symbol_in(name: [u8], at: Int) -> u8 {
 }
 
 pub fn only(symbol: Symbol) -> SymbolSet { u64(1) << symbol }
-pub fn has(set: SymbolSet, symbol: Symbol) -> Bool { (set & only(symbol)) != 0 }
+
+pub fn has(set: SymbolSet, symbol: Symbol) -> Bool {
+  claim result == (((set >> symbol) & 1) == 1)
+
+  (set & only(symbol)) != 0
+}
 
 pub fn set_where(test: fn(Symbol) -> Bool) -> SymbolSet {
   var set: SymbolSet = 0
