@@ -42,9 +42,13 @@ pub fn spell(style: Style, names: [Name]) -> Spellings {
   }
 
   Numbering { numbers, firsts } = number_names(names.size, proof_only(names), at => names[at])
-  parts = parallel.filled_by(firsts.size.ceil_div(part_size), part => {
-    spell_at(style, names, spellings.in_part(firsts, part))
-  })
+  groups = List.filled_by(firsts.size.ceil_div(part_size), part => spellings.in_part(firsts, part))
+  parts = parallel.map(groups, positions => spell_at(style, names, positions))
+  prove every k in 0..parts.size {
+    every at in 0..groups[k].size {
+      honors_id(parts[k].answer(at), style.people, names[groups[k][at]].person)
+    }
+  }
 
   prove every n in 0..firsts.size {
     honors_id(spellings.answer_in(parts, n), style.people, names[firsts[n]].person)
@@ -55,9 +59,10 @@ pub fn spell(style: Style, names: [Name]) -> Spellings {
 }
 
 fn spell_at(style: Style, names: [Name], positions: [Int]) -> Part {
-  proved require every at in positions { 0 <= at < names.size }
   claim every at in 0..positions.size {
-    honors_id(result.answer(at), style.people, names[positions[at]].person)
+    if names.get(positions[at]) is some(name) {
+      honors_id(result.answer(at), style.people, name.person)
+    }
   }
 
   distinct = positions.map(at => names[at])

@@ -1,6 +1,7 @@
 // What it means to spell a name by trying the rules one by one. The claims are stated in these
 // words, and none of this is ever run. Keep it apart from the code that it judges.
 
+import ./flags { Flag }
 import ./rules { Rule }
 import ./symbols { SymbolSet, missing, symbol_in }
 
@@ -91,6 +92,15 @@ pub spec fn needs_vowels(rules: [Rule], name: [u8]) -> Bool {
   not always_gives(rules, name, text_of(rules, filled_with(name, symbols.sukun)))
 }
 
+// The name deserves this flag. Which letters or symbol it names isn't covered.
+pub spec fn is_flag(rules: [Rule], name: [u8], flag: Flag) -> Bool {
+  match flag {
+    :missing_vowels(_) => needs_vowels(rules, name)
+    :no_rule(_) => always_gives(rules, name, none)
+    :unsure_person(_) | :unreadable(_) => false
+  }
+}
+
 // These say how a rule fits a name that may still have missing vowels.
 
 pub spec fn may_hold(set: SymbolSet, symbol: u8) -> Bool {
@@ -121,8 +131,13 @@ pub spec fn must_fit(rule: Rule, name: [u8], at: Int) -> Bool {
   }
 }
 
-pub proof fn fit_is_between(rule: Rule, marked: [u8], name: [u8], at: Int) {
+pub proof fn fits_are_between(rules: [Rule], marked: [u8], name: [u8], at: Int) {
   require fills(marked, name)
-  claim if must_fit(rule, name, at) { fits(rule, marked, at) }
-  claim if fits(rule, marked, at) { may_fit(rule, name, at) }
+  claim every n in 0..rules.size {
+    if must_fit(rules[n], name, at) { fits(rules[n], marked, at) }
+  }
+
+  claim every n in 0..rules.size {
+    if fits(rules[n], marked, at) { may_fit(rules[n], name, at) }
+  }
 }

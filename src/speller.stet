@@ -1,11 +1,11 @@
 // Spells one name at a time, and decides exactly whether its missing vowels matter.
 
-part proofs/candidates
+part proofs/candidates, proofs/branches
 
 import ./flags { Flag, Unmarked }
 import ./model {
   filled_with, fills, first_fit, fits, may_fit, may_hold, must_fit, must_hold, rules_from,
-  text_from,
+  text_from, text_of,
 }
 import ./reading
 import ./rules { Rule }
@@ -60,6 +60,12 @@ pub fn tells_vowels_apart(set: SymbolSet) -> Bool {
 }
 
 pub fn Speller.spell_text(self, arabic: Str) -> Spelled fails Flag {
+  claim if reading.read_name(arabic) returns name {
+    (if succeeds {
+      model.is_spelling(@rules, name, result.text.bytes, result.rules)
+    }) and if fails flag { model.is_flag(@rules, name, flag) }
+  }
+
   name = reading.read_name(arabic) catch why { fail :unreadable(why) }
   @spell(name)
 }
@@ -68,13 +74,35 @@ pub fn Speller.spell_text(self, arabic: Str) -> Spelled fails Flag {
 // that give it when each of them is a sukun.
 pub fn Speller.spell(self, name: [Symbol]) -> Spelled fails Flag {
   claim if succeeds {
-    marked = filled_with(name, symbols.sukun)
-    model.text_of(@rules, marked) == result.text.bytes
-      and result.rules.map(each => Int(each)) == rules_from(@rules, marked, 0)
+    model.is_spelling(@rules, name, result.text.bytes, result.rules)
+  }
+
+  claim if fails flag { model.is_flag(@rules, name, flag) }
+
+  // No vowel is ever guessed: if two choices of them differ, there's no spelling.
+  claim every a: List<u8> {
+    every b: List<u8> {
+      if fills(a, name) and fills(b, name) and text_of(@rules, a) != text_of(@rules, b) {
+        fails :missing_vowels(_)
+      }
+    }
   }
 
   survey = @survey(name)
   attempt = @follow(name, survey, symbols.sukun)
+  spec with_sukuns = filled_with(name, symbols.sukun)
+  prove fills(with_sukuns, name) and fills(filled_with(name, symbols.fatha), name)
+  prove if survey.last_use.all(at => at is none) {
+    every marked: List<u8> {
+      if fills(marked, name) { text_of(@rules, marked) == text_of(@rules, with_sukuns) }
+    }
+  } by {
+    prove every marked: List<u8> {
+      if fills(marked, name) { text_of(@rules, marked) == text_of(@rules, with_sukuns) }
+    } by {
+      unused_vowels_are_ignored(@rules, name, survey, marked, with_sukuns, 0, true)
+    }
+  }
 
   // Nearly every name that needs a vowel shows it when fathas are tried, which saves the search.
   if survey.last_use.any(at => at is not none)
@@ -313,62 +341,200 @@ data Branch { at: Int, written: Size, owes_capital: Bool, assumed: List<(Int, Sy
 // getting stuck. A vowel is only chosen when a rule asks about it, and is forgotten after its last
 // use, so branches soon merge, and the work doesn't multiply with the length of the name.
 fn Speller.can_differ(self, name: [Symbol], survey: Survey, expected: Str?) -> Bool {
-  var seen = Set<Branch>()
-  var pending: List<Branch> = [Branch { at: 0, written: 0, owes_capital: true, assumed: [] }]
+  proved require survey.is_of(@rules, name)
+  spec text = bytes_of(expected)
+  claim result == not model.always_gives(@rules, name, text)
+
+  first = Branch { at: 0, written: 0, owes_capital: true, assumed: [] }
+  var seen = Set<Branch>(), pending: List<Branch> = [copy first]
+  prove every marked: List<u8> {
+    first.strays(@rules, name, text, marked)
+      == (fills(marked, name) and text_of(@rules, marked) != text)
+  }
+
   while pending.pop() is some(branch) {
+    invariant seen.has(first) or pending.has(first)
+    invariant every each in pending { each.is_real(@rules, name, survey, text) }
+    invariant every each in seen {
+      0 <= each.at <= name.size and each.is_followed(@rules, name, text, seen, pending)
+    }
+
     if seen.has(branch) { continue }
     seen.add(branch)
+    spec waiting = pending
+    if @explore(name, survey, expected, branch, edit pending) { return true }
+    prove every each in waiting { pending.has(each) }
+  }
 
-    if branch.at == name.size {
-      if expected?.size != branch.written { return true }
-      continue
-    }
-
-    match @next_move(name, survey, branch) {
-      :stuck => if expected is not none { return true }
-      :choose(place) => for vowel in possible_vowels {
-        pending.push(Branch { ..branch, assumed: (branch.assumed + [(place, vowel)]).sorted() })
-      }
-      :apply(number) => {
-        rule = @rules[number]
-        var written = branch.written
-        if expected is some(text) {
-          piece = rule.writes(branch.owes_capital)
-          if not text.bytes[written..].starts_with(piece) { return true }
-          written += piece.size
-        }
-
-        at = branch.at + rule.size
-        assumed = branch.assumed.filter(((place, _)) => {
-          survey.last_use[place] is some(last) and last >= at
-        })
-
-        owes_capital = rule.owes_capital_after(branch.owes_capital)
-        pending.push(Branch { at, written, owes_capital, assumed })
-      }
-    }
+  prove every marked: List<u8> { not first.strays(@rules, name, text, marked) } by {
+    nothing_seen_strays(@rules, name, text, seen, first, marked)
   }
 
   false
 }
 
+// Adds the branches that follow this one, or returns true if it can't give what's expected.
+inline fn Speller.explore(
+  self,
+  name: [Symbol],
+  survey: Survey,
+  expected: Str?,
+  branch: Branch,
+  edit pending: List<Branch>,
+) -> Bool {
+  spec text = bytes_of(expected)
+  proved require survey.is_of(@rules, name) and branch.is_real(@rules, name, survey, text)
+  claim if result { not model.always_gives(@rules, name, text) }
+  claim (old pending).is_prefix_of(pending)
+  claim every at in old pending.size..pending.size {
+    pending[at].is_real(@rules, name, survey, text)
+  }
+
+  claim result or every marked: List<u8> {
+    if branch.strays(@rules, name, text, marked) {
+      any next in pending {
+        next.follows(branch) and next.strays(@rules, name, text, marked)
+      }
+    }
+  }
+
+  spec example = filled_with(with_vowels(name, branch.assumed), symbols.sukun)
+  prove fills(example, name) and branch.allows(example)
+  prove if branch.strays(@rules, name, text, example) { not model.always_gives(@rules, name, text) }
+  if branch.at == name.size { return expected?.size != branch.written }
+
+  match @next_move(name, survey, branch) {
+    :stuck => expected is not none
+    :choose(place) => {
+      spec waiting = pending
+      for done, vowel in possible_vowels {
+        invariant waiting.is_prefix_of(pending) and pending.size == waiting.size + done
+        invariant every k in 0..done { pending[waiting.size + k].adds(branch, place, u8(k)) }
+
+        pending.push(branch.assuming(place, vowel))
+      }
+
+      prove every at in waiting.size..pending.size {
+        pending[at].is_real(@rules, name, survey, text)
+      } by {
+        choosing_is_safe(
+          @rules,
+          name,
+          survey,
+          text,
+          branch,
+          pending[at],
+          place,
+          u8(at - waiting.size),
+        )
+      }
+
+      prove every marked: List<u8> {
+        if branch.strays(@rules, name, text, marked) {
+          next = pending[waiting.size + marked[place]]
+          next.follows(branch) and next.strays(@rules, name, text, marked)
+        }
+      }
+
+      false
+    }
+    :apply(number) => {
+      rule = @rules[number]
+      var written = branch.written
+      if expected is some(whole) {
+        piece = rule.writes(branch.owes_capital)
+        if not whole.bytes[written..].starts_with(piece) { return true }
+        written += piece.size
+      }
+
+      at = branch.at + rule.size
+      assumed = branch.assumed.filter(((place, _)) => is_in_use(survey.last_use[place], at))
+      next = Branch {
+        at,
+        written,
+        owes_capital: rule.owes_capital_after(branch.owes_capital),
+        assumed,
+      }
+
+      prove every marked: List<u8> {
+        if fills(marked, name) and branch.allows(marked) {
+          next.strays(@rules, name, text, marked) == branch.strays(@rules, name, text, marked)
+        }
+      }
+
+      prove every marked: List<u8> {
+        if next.strays(@rules, name, text, marked) { not model.always_gives(@rules, name, text) }
+      } by {
+        forgetting_is_safe(@rules, name, survey, text, branch, next, marked)
+      }
+
+      pending.push(next)
+      false
+    }
+  }
+}
+
+fn is_in_use(last_use: Int?, at: Int) -> Bool { last_use is some(last) and last >= at }
+
+// The assumptions are kept in order, so that branches with the same ones are equal.
+fn Branch.assuming(self, place: Int, vowel: Symbol) -> Branch {
+  claim result.adds(self, place, vowel)
+
+  Branch { ..self, assumed: (@assumed + [(place, vowel)]).sorted() }
+}
+
 type Move = apply(u32) | choose(Int) | stuck
 
 fn Speller.next_move(self, name: [Symbol], survey: Survey, branch: Branch) -> Move {
-  known: ProofOnly<List<u8>> = proof_only(with_vowels(name, branch.assumed))
-  for number in survey.candidates_at(branch.at) {
-    fit = fit_at(@rules[number], name, branch.at, known, place => {
-      branch.assumed.first_where(each => each.0 == place)?.1 else missing
-    })
+  proved require survey.is_of(@rules, name)
+    and branch.is_sound(name, survey)
+    and branch.at < name.size
+  claim match result {
+    :apply(number) => number < @rules.size
+      and survey.reaches(branch.at + @rules[number].size)
+      and every marked: List<u8> {
+        if fills(marked, name) and branch.allows(marked) {
+          first_fit(@rules, marked, branch.at) == Int(number)
+        }
+      }
+    :choose(place) => symbol_in(name, place) == missing
+      and every each in branch.assumed { each.0 != place }
+    :stuck => every marked: List<u8> {
+      if fills(marked, name) and branch.allows(marked) {
+        first_fit(@rules, marked, branch.at) is none
+      }
+    }
+  }
 
+  known: ProofOnly<List<u8>> = proof_only(with_vowels(name, branch.assumed))
+  candidates = survey.candidates_at(branch.at)
+  prove every marked: List<u8> {
+    if fills(marked, name) and branch.allows(marked) { fills(marked, known) }
+  }
+
+  for done, number in candidates {
+    invariant every k in 0..done { not may_fit(@rules[candidates[k]], known, branch.at) }
+
+    fit = fit_at(@rules[number], name, branch.at, known, place => vowel_in(branch.assumed, place))
     match fit {
       :no => {}
-      :yes => return :apply(number)
+      :yes => {
+        proof every_choice_agrees(candidates, @rules, name, known, branch.at, done)
+        return :apply(number)
+      }
       :depends_on(place) => return :choose(place)
     }
   }
 
+  proof every_choice_agrees(candidates, @rules, name, known, branch.at, candidates.size)
   :stuck
+}
+
+fn vowel_in(assumed: [(Int, Symbol)], place: Int) -> Symbol {
+  claim assumed.has((place, result))
+    or (result == missing and every each in assumed { each.0 != place })
+
+  if assumed.find_where(each => each.0 == place) is some(at) { assumed[at].1 } else { missing }
 }
 
 fn letters_to_mark(name: [Symbol], survey: Survey) -> List<Unmarked> {

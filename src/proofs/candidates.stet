@@ -103,12 +103,7 @@ proof fn first_fit_is_a_candidate(
     first_fit(rules, marked, at) is none
   }
 
-  prove every n in 0..rules.size {
-    (if must_fit(rules[n], name, at) { fits(rules[n], marked, at) })
-      and if fits(rules[n], marked, at) { may_fit(rules[n], name, at) }
-  } by {
-    model.fit_is_between(rules[n], marked, name, at)
-  }
+  model.fits_are_between(rules, marked, name, at)
 }
 
 // Joins what's written to the rest, unless the rest is stuck.
@@ -116,10 +111,28 @@ spec fn after(written: [u8], rest: List<u8>?) -> List<u8>? {
   if rest is some(text) { written + text } else { none }
 }
 
-spec fn with_vowels(name: [u8], assumed: [(Int, Symbol)]) -> [u8] {
-  range_list(0, name.size).map(at => if name[at] == missing {
-    assumed.first_where(each => each.0 == at)?.1 else missing
-  } else {
-    name[at]
-  })
+// The same for every choice of the vowels that aren't `known` yet.
+proof fn every_choice_agrees(
+  numbers: [u32],
+  rules: [Rule],
+  name: [u8],
+  known: [u8],
+  at: Int,
+  found: Int,
+) {
+  require are_candidates(numbers, rules, name, at), 0 <= found <= numbers.size
+  require every k in 0..found { not may_fit(rules[numbers[k]], known, at) }
+  require found == numbers.size or must_fit(rules[numbers[found]], known, at)
+  claim every marked: List<u8> {
+    if fills(marked, name) and fills(marked, known) {
+      if found < numbers.size {
+        first_fit(rules, marked, at) == Int(numbers[found])
+      } else {
+        first_fit(rules, marked, at) is none
+      }
+    }
+  } by {
+    model.fits_are_between(rules, marked, known, at)
+    first_fit_is_a_candidate(numbers, rules, name, marked, at, found)
+  }
 }
