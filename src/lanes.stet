@@ -11,7 +11,10 @@ import ./flags { Unmarked }
 import ./identity
 import ./machines { Machine, Machines, Page, Step, no_rule, reach, silent, unsure }
 import ./packing
-import ./rows { Row, Tile, lane_count, tile_size }
+import ./rows { Lane, Row, Tile, lane_count, tile_size }
+import ./runs {
+  Pick, Walker, class_at, machine_rank, pick, piece_at, rank_after, state_after, walker_at,
+}
 import ./symbols { missing, no_mark, symbol_in }
 
 // A name with more letters than this is left to speller.stet, so that it can't hold up 63 others.
@@ -25,6 +28,11 @@ const grid_size = margin + max_size + margin
 // A machine is stepped at this many places at once, which share the cost of loading its tables.
 const stride = 4
 type States = [Row; stride]
+
+// How many symbols a lane has, a position among them, and one that starts a stride.
+pub type NameSize = Int where 0 <= it <= max_size
+type Position = Int where 0 <= it < max_size
+type FirstPosition = Int where 0 <= it <= max_size - 2 * stride + 1
 
 const blank: Row = [0; lane_count]
 
@@ -40,7 +48,7 @@ pub type Block {
   results: [Row; max_size],
   choices: List<Choice>,
   // The positions in use, which are those of the longest name and up to six more.
-  pub readonly size: Int where 0 <= it <= max_size,
+  pub readonly size: NameSize,
   // The symbols of the name in each lane.
   pub readonly names: ProofOnly<List<List<u8>>>,
 }
@@ -172,24 +180,73 @@ pub simd fn Block.fingerprints(self) -> [u16; lane_count] {
 // How spelling went. The masks have a bit for each lane.
 pub data Walk { unsure: u64, stuck: u64, text_sizes: [u16; lane_count] }
 
+pub spec fn Walk.has(self, lane: Lane, walker: Walker) -> Bool {
+  (((@unsure >> lane) & 1) == 1) == walker.is_unsure()
+    and (((@stuck >> lane) & 1) == 1) == walker.is_stuck()
+    and @text_sizes[lane] == walker.text_size
+}
+
+// The results have the pieces that these pages give each name.
+pub spec fn Block.has_pieces(self, pages: [Page]) -> Bool {
+  (every at in 0..@size {
+    every k in 0..lane_count { @results[at][k] == piece_at(pages, @names[k], at) }
+  })
+    and (pages.size == 1
+      or (@choices.size == @size.round_up(tile_size) and every at in 0..@size {
+        every k in 0..lane_count { @choices[at].page[k] == pick(pages, @names[k], at).page }
+      }))
+}
+
+spec fn Choice.does(self, lane: Lane, chosen: Pick) -> Bool {
+  @id[lane] == chosen.id
+    and @action[lane] == chosen.action
+    and @text_sizes[lane] == chosen.text_sizes
+}
+
 // Chooses the piece to write at each position.
 pub simd fn Block.spell(edit self, pages: [Page]) -> Walk {
+  claim @names == old @names and @size == old @size and @has_pieces(pages)
+  claim every lane in 0..lane_count { result.has(lane, walker_at(pages, @names[lane], @size)) }
+
+  (style, names): (ProofOnly<List<Page>>, ProofOnly<List<List<u8>>>) = (proof_only(pages), @names)
   if pages is [page] {
     @run(page)
     (actions, text_sizes) = (page.actions, page.text_sizes)
-    return walk(edit @results[..@size], (_, ranks) => choice_by(ranks, actions, text_sizes))
+    return walk(
+      edit @results[..@size],
+      style,
+      names,
+      (_, ranks) => choice_by(ranks, actions, text_sizes),
+    )
   }
 
   @choices.clear()
   @choices.grow_to(@lane_size(), Choice { id: [no_rule; lane_count] })
   for number, page in reverse pages {
+    invariant @names == old @names
+      and @size == old @size
+      and @choices.size == @size.round_up(tile_size)
+    invariant every at in 0..@size { @choices[at].has_picks(pages, number, @names, at) }
+
     @run(page)
     for at in 0..@size {
+      invariant @choices.size == @size.round_up(tile_size)
+      invariant every i in 0..@size {
+        @choices[i].has_picks(pages, if i < at { number } else { number + 1 }, @names, i)
+      }
+
       adopt(edit @choices[at], choice_by(@results[at], page.actions, page.text_sizes), u8(number))
     }
   }
 
-  walk(edit @results[..@size], (at, _) => @choices[at])
+  walk(edit @results[..@size], style, names, (at, _) => @choices[at])
+}
+
+spec fn Choice.has_picks(self, pages: [Page], first: Int, names: [List<u8>], at: Int) -> Bool {
+  names.size == lane_count and every k in 0..lane_count {
+    chosen = runs.pick_from(pages, first, names[k], at)
+    @does(k, chosen) and @page[k] == chosen.page
+  }
 }
 
 // The earlier of two rules has the lower rank, whose last bit says that a missing vowel could upset
@@ -199,6 +256,13 @@ inline fn rank_of(id: u8, is_in_doubt: Bool) -> u8 {
 }
 
 inline fn choice_by(ranks: Row, actions: [u8; 128], text_sizes: [u8; 128]) -> Choice {
+  claim every k in 0..lane_count {
+    result.id[k] == ranks[k] >> 1
+      and result.text_sizes[k] == text_sizes[ranks[k] >> 1]
+      and result.action[k]
+        == (actions[ranks[k] >> 1] | if (ranks[k] & 1) != 0 { unsure } else { 0 })
+  }
+
   var choice = Choice {}
   for k in 0..lane_count {
     id = ranks[k] >> 1
@@ -212,6 +276,14 @@ inline fn choice_by(ranks: Row, actions: [u8; 128], text_sizes: [u8; 128]) -> Ch
 
 // Lets a page's rule replace that of a later page, wherever it has one.
 inline fn adopt(edit choice: Choice, earlier: Choice, page: u8) {
+  claim every k in 0..lane_count {
+    winner = if earlier.id[k] != no_rule { earlier } else { old choice }
+    choice.id[k] == winner.id[k]
+      and choice.action[k] == winner.action[k]
+      and choice.text_sizes[k] == winner.text_sizes[k]
+      and choice.page[k] == if earlier.id[k] != no_rule { page } else { (old choice).page[k] }
+  }
+
   for k in 0..lane_count {
     wins = earlier.id[k] != no_rule
     choice.page[k] = if wins { page } else { choice.page[k] }
@@ -222,7 +294,16 @@ inline fn adopt(edit choice: Choice, earlier: Choice, page: u8) {
 }
 
 simd fn Block.run(edit self, page: Page) {
+  claim @names == old @names and @size == old @size and @choices == old @choices
+  claim every at in 0..@size {
+    every k in 0..lane_count { @results[at][k] == runs.page_rank(page, @names[k], at) }
+  }
+
   for at in 0..@size {
+    invariant every i in 0..at {
+      every k in 0..lane_count { @results[i][k] == rank_after(page, 0, @names[k], i) }
+    }
+
     symbols_here = @symbols_at(at)
     var ranks = blank
     for k in 0..lane_count {
@@ -232,27 +313,54 @@ simd fn Block.run(edit self, page: Page) {
     @results[at] = ranks
   }
 
-  for machine in page.machines { @apply(machine) }
+  for done, machine in page.machines {
+    invariant @names == old @names and @size == old @size and @choices == old @choices
+    invariant every at in 0..@size {
+      every k in 0..lane_count { @results[at][k] == rank_after(page, done, @names[k], at) }
+    }
+
+    @apply(machine)
+  }
 }
 
-inline fn Block.symbols_at(self, at: Int) -> Row {
+inline fn Block.symbols_at(self, at: Position) -> Row {
+  claim every k in 0..lane_count { result[k] == symbol_in(@names[k], at) }
+
   if at % 2 == 0 { @letters[(margin + at) / 2] } else { @grid[margin + at] }
 }
 
 inline fn Block.apply(edit self, machine: Machine) {
+  claim @names == old @names and @size == old @size and @choices == old @choices
+  claim has_ranks(@results, old @results, machine, @names, @size)
+
   @classify(machine)
   (low_ids, high_ids) = (machine.low_ids, machine.high_ids)
   for first in 0..@size by 2 * stride {
+    invariant first % (2 * stride) == 0 and @size % (2 * stride) == 0
+    invariant has_ranks(@results, old @results, machine, @names, min(first, @size))
+
     at = first + machine.parity
-    fits = @advance([[machine.first_state; lane_count]; stride], machine.steps, at)
-    surely_fits = @advance(fits, machine.vowel_steps, at)
+    (fits, surely_fits) = @states_at(machine, at)
     for row in 0..stride {
+      invariant has_ranks(@results, old @results, machine, @names, first + 2 * row)
+
       var ranks = @results[at + 2 * row]
       for k in 0..lane_count {
+        invariant every i in 0..lane_count {
+          ranks[i]
+            == if i < k {
+              min(@results[at + 2 * row][i], machine_rank(machine, @names[i], at + 2 * row))
+            } else {
+              @results[at + 2 * row][i]
+            }
+        }
+
         state = fits[row][k]
         id = min(low_ids[state & 15], high_ids[state >> 4])
         first_bit = state & (0 -% state)
-        ranks[k] = min(ranks[k], rank_of(id, (first_bit & ~surely_fits[row][k]) != 0))
+        rank = rank_of(id, (first_bit & ~surely_fits[row][k]) != 0)
+        prove rank == machine_rank(machine, @names[k], at + 2 * row)
+        ranks[k] = min(ranks[k], rank)
       }
 
       @results[at + 2 * row] = ranks
@@ -260,26 +368,142 @@ inline fn Block.apply(edit self, machine: Machine) {
   }
 }
 
-// Puts the machine's classes in the grid, as far as it looks.
+// The machine's ranks have been taken into the results, up to `end`.
+spec fn has_ranks(
+  results: [Row; max_size],
+  before: [Row; max_size],
+  machine: Machine,
+  names: [List<u8>],
+  end: Int,
+) -> Bool {
+  names.size == lane_count and every at in 0..max_size {
+    every k in 0..lane_count {
+      results[at][k]
+        == if at < end and at % 2 == machine.parity {
+          min(before[at][k], machine_rank(machine, names[k], at))
+        } else {
+          before[at][k]
+        }
+    }
+  }
+}
+
+// The grid has the machine's classes, as far as it looks.
+spec fn is_classified(
+  grid: [Row; grid_size],
+  letters: [Row; grid_size / 2],
+  size: Int,
+  machine: Machine,
+) -> Bool {
+  every row in 0..grid_size / 2 {
+    if margin + machine.parity + (machine.steps.first()?.offset else 0)
+        <= 2 * row
+        < margin + size + (machine.steps.last()?.offset else 0) {
+      every k in 0..lane_count {
+        grid[2 * row][k] == machine.letter_classes[letters[row][k] & 63]
+      }
+    }
+  }
+}
+
 inline fn Block.classify(edit self, machine: Machine) {
+  claim @names == old @names
+    and @size == old @size
+    and @choices == old @choices
+    and @results == old @results
+  claim is_classified(@grid, @letters, @size, machine)
+
   classes = machine.letter_classes
   first = margin + machine.parity + (machine.steps.first()?.offset else 0)
   end = margin + @size + (machine.steps.last()?.offset else 0)
   for at in first / 2..(end + 1) / 2 {
+    invariant every row in 0..grid_size / 2 { @grid[2 * row + 1] == (old @grid)[2 * row + 1] }
+    invariant every row in first / 2..at {
+      every k in 0..lane_count { @grid[2 * row][k] == classes[@letters[row][k] & 63] }
+    }
+
     letters = @letters[at]
-    for k in 0..lane_count { @grid[2 * at][k] = classes[letters[k] & 63] }
+    var row = blank
+    for k in 0..lane_count { row[k] = classes[letters[k] & 63] }
+    @grid[2 * at] = row
   }
 }
 
-// Steps a machine in every lane, for the rules that would start at this position or the same one of
+// Returns the rules that might fit and those that surely do, at this position and the same one of
 // the next three letters.
-inline fn Block.advance(self, first_states: States, steps: [Step], at: Int) -> States {
-  require 0 <= at <= max_size - 2 * stride + 1
+inline fn Block.states_at(self, machine: Machine, at: FirstPosition) -> (States, States) {
+  proved require is_classified(@grid, @letters, @size, machine)
+    and at % 2 == machine.parity
+    and at + 2 * stride - 2 < @size
+  claim every row in 0..stride {
+    every k in 0..lane_count {
+      result.0[row][k] == runs.fitting(machine, @names[k], at + 2 * row)
+        and result.1[row][k] == runs.surely_fitting(machine, @names[k], at + 2 * row)
+    }
+  }
+
+  classes: ProofOnly<[u8; 64]> = proof_only(machine.letter_classes)
+  prove every place in -margin..max_size + margin {
+    every k in 0..lane_count {
+      symbol_in(@names[k], place)
+        == if place % 2 == 0 {
+          @letters[(margin + place) / 2][k]
+        } else {
+          @grid[2 * ((margin + place) / 2) + 1][k]
+        }
+    }
+  }
+
+  fits = @advance([[machine.first_state; lane_count]; stride], machine.steps, classes, at)
+  (fits, @advance(fits, machine.vowel_steps, classes, at))
+}
+
+// Steps a machine in every lane, at those four positions.
+inline fn Block.advance(
+  self,
+  first_states: States,
+  steps: [Step],
+  table: ProofOnly<[u8; 64]>,
+  at: FirstPosition,
+) -> States {
+  proved require every step in steps {
+    every row in 0..stride {
+      every k in 0..lane_count {
+        (@grid[margin + at + 2 * row + step.offset][k] & 15)
+          == class_at(table, @names[k], at + 2 * row + step.offset)
+      }
+    }
+  }
+
+  claim every row in 0..stride {
+    every k in 0..lane_count {
+      result[row][k]
+        == state_after(first_states[row][k], steps, steps.size, table, @names[k], at + 2 * row)
+    }
+  }
 
   var states = first_states
-  for step in steps {
+  for done, step in steps {
+    invariant every r in 0..stride {
+      every k in 0..lane_count {
+        states[r][k] == state_after(first_states[r][k], steps, done, table, @names[k], at + 2 * r)
+      }
+    }
+
+    spec before = states
     keeps = step.keeps
     for row in 0..stride {
+      invariant every r in 0..stride {
+        every k in 0..lane_count {
+          states[r][k]
+            == if r < row {
+              before[r][k] & keeps[@grid[margin + at + 2 * r + step.offset][k] & 15]
+            } else {
+              before[r][k]
+            }
+        }
+      }
+
       classes = @grid[margin + at + 2 * row + step.offset]
       for k in 0..lane_count { states[row][k] &= keeps[classes[k] & 15] }
     }
@@ -290,17 +514,57 @@ inline fn Block.advance(self, first_states: States, steps: [Step], at: Int) -> S
 
 // Goes along each name and replaces its results with pieces. It silences the positions that an
 // earlier rule has spelled, and chooses the capitalized piece where a capital is owed.
-inline fn walk(edit results: [Row], choice_at: fn(Int, Row) -> Choice) -> Walk {
+inline fn walk(
+  edit results: [Row],
+  pages: ProofOnly<List<Page>>,
+  names: ProofOnly<List<List<u8>>>,
+  choice_at: pure fn(Int, Row) -> Choice,
+) -> Walk {
+  proved require names.size == lane_count and every at in 0..results.size {
+    every k in 0..lane_count {
+      choice_at(at, results[at]).does(k, pick(pages, names[k], at))
+    }
+  }
+
+  claim every at in 0..results.size {
+    every k in 0..lane_count { results[at][k] == piece_at(pages, names[k], at) }
+  }
+
+  claim every k in 0..lane_count { result.has(k, walker_at(pages, names[k], results.size)) }
+
   var to_skip = blank, taken = blank
   var owed: Row = [machines.capital_bit; lane_count], text_sizes = [u16(0); lane_count]
-  for at, edit row in results {
-    choice = choice_at(at, row)
-    var sizes = blank
+  for at in 0..results.size {
+    invariant every i in at..results.size { results[i] == (old results)[i] }
+    invariant every i in 0..at {
+      every k in 0..lane_count { results[i][k] == piece_at(pages, names[k], i) }
+    }
+
+    invariant every k in 0..lane_count {
+      walker_at(pages, names[k], at)
+        == Walker { to_skip: to_skip[k], owed: owed[k], taken: taken[k], text_size: text_sizes[k] }
+    }
+
+    choice = choice_at(at, results[at])
+    prove every k in 0..lane_count { choice.does(k, pick(pages, names[k], at)) }
+    var sizes = blank, pieces = blank
     for k in 0..lane_count {
+      invariant every i in 0..lane_count {
+        walker = walker_at(pages, names[i], if i < k { at + 1 } else { at })
+        to_skip[i] == walker.to_skip
+          and owed[i] == walker.owed
+          and taken[i] == walker.taken
+          and (text_sizes[i] +% u16(sizes[i])) == walker.text_size
+      }
+
+      invariant every i in 0..lane_count {
+        if i < k { pieces[i] == piece_at(pages, names[i], at) } else { sizes[i] == 0 }
+      }
+
       is_next = to_skip[k] == 0
       size = if owed[k] == 0 { choice.text_sizes[k] & 15 } else { choice.text_sizes[k] >> 4 }
       sizes[k] = if is_next { size } else { 0 }
-      row[k] = if is_next { choice.id[k] | owed[k] } else { silent }
+      pieces[k] = if is_next { choice.id[k] | owed[k] } else { silent }
 
       // With no rule, the count wraps to 255, so a lane that's stuck skips all the rest.
       action = if is_next { choice.action[k] } else { 0 }
@@ -317,6 +581,7 @@ inline fn walk(edit results: [Row], choice_at: fn(Int, Row) -> Choice) -> Walk {
 
     // This never wraps, since it's at most 192 pieces of 15 bytes.
     for k in 0..lane_count { text_sizes[k] +%= u16(sizes[k]) }
+    results[at] = pieces
   }
 
   Walk {

@@ -40,21 +40,29 @@ pub type Offset = Int where -reach <= it <= reach
 // A class's item in `keeps` has a bit for each rule that allows that class at this offset.
 pub data Step { offset: Offset, keeps: [u8; 16] }
 
-pub data Machine {
+pub type Machine {
   // This is 0 if its rules start on letters, and 1 if they start on marks.
-  parity: Int where 0 <= it <= 1,
-  letter_classes: [u8; 64],
-  first_state: u8,
+  pub readonly parity: Int where 0 <= it <= 1,
+  pub readonly letter_classes: [u8; 64],
+  pub readonly first_state: u8,
   // These leave the rules that might fit, and `vowel_steps` those that no missing vowel can upset.
   // Both are in order of their offsets.
-  steps: List<Step>,
-  vowel_steps: List<Step>,
+  pub readonly steps: List<Step>,
+  pub readonly vowel_steps: List<Step>,
   // The id of the earliest rule in a state's low four bits, and in its high four.
-  low_ids: [u8; 16],
-  high_ids: [u8; 16],
-  jumps: List<Jump>,
+  pub readonly low_ids: [u8; 16],
+  pub readonly high_ids: [u8; 16],
+  pub readonly jumps: List<Jump>,
   // The rules that it tests only part of.
-  partial_rules: u8,
+  pub readonly partial_rules: u8,
+}
+  claim are_in_order(@steps)
+  claim every step in @vowel_steps { is_on_marks(@parity, step.offset) }
+
+spec fn are_in_order(steps: [Step]) -> Bool {
+  every j in 0..steps.size {
+    every i in 0..j { steps[i].offset < steps[j].offset }
+  }
 }
 
 // The rules of a machine that spell this many symbols.
@@ -122,17 +130,23 @@ pub fn compile(rules: [Rule]) -> Machines {
 fn assuming(take original: Page, vowel: Symbol) -> Page {
   var page = original
   page.defaults[missing] = page.defaults[vowel]
-  for edit machine in page.machines {
-    machine.vowel_steps.clear()
-    for edit step in machine.steps {
-      if is_on_marks(machine.parity, step.offset) { step.keeps[missing] = step.keeps[vowel] }
-    }
-  }
-
+  page.machines = page.machines.map(machine => machine.assuming(vowel))
   page
 }
 
-fn is_on_marks(parity: Int, offset: Offset) -> Bool { (offset + parity) % 2 != 0 }
+fn Machine.assuming(self, vowel: Symbol) -> Machine {
+  steps =
+    @steps.map(step => if is_on_marks(@parity, step.offset) { step.assuming(vowel) } else { step })
+  Machine { ..self, steps, vowel_steps: [] }
+}
+
+fn Step.assuming(self, vowel: Symbol) -> Step {
+  var keeps = @keeps
+  keeps[missing] = @keeps[vowel]
+  Step { offset: @offset, keeps }
+}
+
+pub fn is_on_marks(parity: Int, offset: Offset) -> Bool { (offset + parity) % 2 != 0 }
 
 fn compile_pages(rules: [Rule]) -> List<Page> {
   house_count = rules.size - built_in_count
@@ -283,7 +297,12 @@ fn machine_for(parity: Int, probes: [Probe]) -> Machine {
     }
   }
 
-  for offset in -reach..=reach {
+  for offset in -reach..reach + 1 {
+    invariant machine.parity == parity
+      and are_in_order(machine.steps)
+      and every each in machine.steps { each.offset < offset }
+    invariant every each in machine.vowel_steps { is_on_marks(parity, each.offset) }
+
     on_marks = is_on_marks(parity, offset)
     var step = Step { offset, keeps: [0xff; 16] }, vowel_step = step
     for bit, probe in probes {
@@ -296,7 +315,7 @@ fn machine_for(parity: Int, probes: [Probe]) -> Machine {
     }
 
     if step.keeps != [0xff; 16] { machine.steps.push(step) }
-    if vowel_step.keeps != [0xff; 16] { machine.vowel_steps.push(vowel_step) }
+    if on_marks and vowel_step.keeps != [0xff; 16] { machine.vowel_steps.push(vowel_step) }
   }
 
   for size in 1..=reach {

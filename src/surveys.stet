@@ -82,9 +82,12 @@ inline fn Block.find_candidates(edit self, pages: [Page]) -> List<Row> {
     for machine in page.machines {
       @classify(machine)
       for first in 0..@size by 2 * stride {
+        invariant first % (2 * stride) == 0 and @size % (2 * stride) == 0
+        invariant is_classified(@grid, @letters, @size, machine)
+
         at = first + machine.parity
-        var fits = @advance([[machine.first_state; lane_count]; stride], machine.steps, at)
-        surely_fits = @advance(fits, machine.vowel_steps, at)
+        (may_fit, surely_fits) = @states_at(machine, at)
+        var fits = copy may_fit
         for row in 0..stride {
           edit is_open = @results[at + 2 * row]
           for k in 0..lane_count {
