@@ -33,8 +33,17 @@ pub type Draft {
   page_numbers: List<u8> = [],
 }
 
+// Each of these names fits in a lane.
+spec fn fit_in_lanes(order: [Int], decoded: Decoded) -> Bool {
+  every at in order {
+    decoded.names.get(at) is some(name) and name.size <= max_letters
+  }
+}
+
+pub spec fn Draft.is_for(self, decoded: Decoded) -> Bool { fit_in_lanes(@order, decoded) }
+
 pub fn Draft.new(edit block: Block, decoded: Decoded, pages: [Page]) -> Draft {
-  claim result.names.size == decoded.names.size
+  claim result.names.size == decoded.names.size and result.is_for(decoded)
   claim every at in 0..decoded.names.size {
     result.names[at].is_of(decoded.symbols_of(decoded.names[at]))
   }
@@ -83,14 +92,21 @@ pub fn Draft.new(edit block: Block, decoded: Decoded, pages: [Page]) -> Draft {
 
 // Returns the names that fit in a lane, shortest first, since a block takes as long as its longest.
 fn by_size(decoded: Decoded) -> List<Int> {
+  claim fit_in_lanes(result, decoded)
+
   var starts = [0; max_letters + 2]
   for name in decoded.names {
     if 1 <= name.size <= max_letters { starts[name.size + 1] += 1 }
   }
 
   for size in 1..starts.size { starts[size] += starts[size - 1] }
-  var order = List.filled(starts[max_letters + 1], 0)
+
+  // Every place is overwritten below. Filling them with a name that fits saves proving that.
+  some_name = decoded.names.find_where(name => name.size <= max_letters) else return []
+  var order = List.filled(starts[max_letters + 1], some_name)
   for at, name in decoded.names {
+    invariant fit_in_lanes(order, decoded)
+
     if not (1 <= name.size <= max_letters) { continue }
     order[starts[name.size]] = at
     starts[name.size] += 1
@@ -101,6 +117,7 @@ fn by_size(decoded: Decoded) -> List<Int> {
 
 // Flags each name that has no outcome yet, if the lanes can tell that it needs a vowel.
 pub fn Draft.flag(self, edit block: Block, decoded: Decoded, compiled: Machines, edit part: Part) {
+  proved require @is_for(decoded)
   claim part.fills_in(old part)
 
   pending = @order.filter(at => part.is_pending(at))

@@ -30,7 +30,7 @@ const stride = 4
 type States = [Row; stride]
 
 // How many symbols a lane has, a position among them, and one that starts a stride.
-pub type NameSize = Int where 0 <= it <= max_size
+type NameSize = Int where 0 <= it <= max_size
 type Position = Int where 0 <= it < max_size
 type FirstPosition = Int where 0 <= it <= max_size - 2 * stride + 1
 
@@ -81,6 +81,7 @@ pub fn Block.new() -> Box<Block> {
 // Puts a name in each of the first lanes.
 pub simd fn Block.load(edit self, decoded: Decoded, names: [Extent]) {
   require names.size <= lane_count
+  proved require every name in names { 2 * name.size <= max_size }
   claim every lane in 0..names.size { @names[lane] == decoded.symbols_of(names[lane]) }
 
   var starts: [Size; lane_count] = [0; lane_count], sizes = blank
@@ -145,6 +146,7 @@ inline fn cut_off(row: Row, at: Int, sizes: Row, filler: u8) -> Row {
 }
 
 pub simd fn Block.fingerprints(self) -> [u16; lane_count] {
+  claim never panics
   claim every k in 0..lane_count {
     result[k] == u16.wrap(identity.fingerprint_in(@names[k], @names[k].size / 2))
   }
@@ -205,6 +207,8 @@ spec fn Choice.does(self, lane: Lane, chosen: Pick) -> Bool {
 
 // Chooses the piece to write at each position.
 pub simd fn Block.spell(edit self, pages: [Page]) -> Walk {
+  require pages.size <= machines.max_pages
+  claim never panics
   claim @names == old @names and @size == old @size and @has_pieces(pages)
   claim every lane in 0..lane_count { result.has(lane, walker_at(pages, @names[lane], @size)) }
 

@@ -27,6 +27,7 @@ pub const unsure: u8 = 128
 // On a page, the earlier of two rules has the lower id. The built-in rules come after the house's
 // on the last page, and end with `silent`.
 pub const rules_per_page: u8 = 123
+pub const max_pages = 256
 pub const silent: u8 = rules_per_page + built_in_count - 1
 pub const no_rule: u8 = 127
 
@@ -153,7 +154,7 @@ fn compile_pages(rules: [Rule]) -> List<Page> {
   page_count = max(house_count.ceil_div(rules_per_page), 1)
 
   // A lane numbers pages in a byte. Past 31,000 rules, it leaves everything to the speller instead.
-  if page_count > 256 { return [blank_page] }
+  if page_count > max_pages { return [blank_page] }
 
   var pages = List<Page>(), hidden: SymbolSet = 0
   for page in 0..page_count {
