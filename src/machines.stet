@@ -11,9 +11,13 @@
 // The machines never have to be clever. Wherever they can't be sure, they say so, and that name is
 // passed to speller.stet.
 
+part proofs/probes
+
+import ./model { holds, is_name, may_fit, may_hold, must_fit, must_hold }
+import ./runs
 import ./rules { Rule, built_in_count, is_of_marks }
 import ./speller { may_match, tells_vowels_apart }
-import ./symbols { Symbol, SymbolSet, missing }
+import ./symbols { Symbol, SymbolSet, missing, symbol_in }
 
 // How many symbols a machine can look in each direction.
 pub const reach = 31
@@ -56,9 +60,15 @@ pub type Machine {
   pub readonly jumps: List<Jump>,
   // The rules that it tests only part of.
   pub readonly partial_rules: u8,
+  // What it was made to test.
+  probes: ProofOnly<List<Probe>>,
 }
   claim are_in_order(@steps)
-  claim every step in @vowel_steps { is_on_marks(@parity, step.offset) }
+  claim every step in @vowel_steps { step.is_for_vowels(@parity) }
+
+spec fn Step.is_for_vowels(self, parity: Int) -> Bool {
+  (@offset + parity) % 2 != 0 and every class in 0..16 { class == missing or @keeps[class] == 0xff }
+}
 
 spec fn are_in_order(steps: [Step]) -> Bool {
   every j in 0..steps.size {
@@ -107,11 +117,17 @@ const blank_page = Page {
   piece_bytes: [[[no_byte; 128]; 4]; 2],
 }
 
-// What a machine tests for one rule. If that's only part of the rule, a match is `unsure`.
-data Probe { id: u8, size: Size, tests: List<Test>, is_whole: Bool }
+// What a machine tests for one rule, at each offset from `first_offset` on. If that's only part of
+// the rule, a match is `unsure`.
+data Probe { id: u8, size: Size, first_offset: Offset, tests: List<Test>, is_whole: Bool }
 
 // `allowed` has `missing` if it has any vowel that could be missing.
-data Test { offset: Offset, allowed: SymbolSet, tells_vowels_apart: Bool }
+data Test { allowed: SymbolSet, tells_vowels_apart: Bool }
+
+inline fn Probe.test_at(self, offset: Offset) -> Test {
+  @tests.get(offset - @first_offset)
+    else Test { allowed: u64.max_value(), tells_vowels_apart: false }
+}
 
 pub fn compile(rules: [Rule]) -> Machines {
   pages = compile_pages(rules)
@@ -147,7 +163,7 @@ fn Step.assuming(self, vowel: Symbol) -> Step {
   Step { offset: @offset, keeps }
 }
 
-pub fn is_on_marks(parity: Int, offset: Offset) -> Bool { (offset + parity) % 2 != 0 }
+fn is_on_marks(parity: Int, offset: Offset) -> Bool { (offset + parity) % 2 != 0 }
 
 fn compile_pages(rules: [Rule]) -> List<Page> {
   house_count = rules.size - built_in_count
@@ -213,7 +229,9 @@ fn compile_page(rules: [Rule], ids: [(u8, Int)], edit hidden: SymbolSet) -> Page
 }
 
 fn with_missing(set: SymbolSet) -> SymbolSet {
-  if may_match(set, missing) { set | symbols.only(missing) } else { set }
+  claim every symbol in 0..64 { holds(result, u8(symbol)) == may_hold(set, u8(symbol)) }
+
+  if may_match(set, missing) { set | symbols.only(missing) } else { set & ~symbols.only(missing) }
 }
 
 fn Page.add_output(edit self, id: u8, rule: Rule) {
@@ -243,104 +261,251 @@ fn Page.set_piece(edit self, number: u8, text: Str) {
 }
 
 fn probe_for(rule: Rule, id: u8, starts: SymbolSet) -> Probe {
+  claim result.id == id and result.is_of(rule, starts)
+
   if rule.pattern.size <= reach {
-    whole = Probe { id, size: rule.size, tests: tests_within(rule, starts, reach), is_whole: true }
+    whole = probe_within(rule, id, starts, true)
     if letter_classes([whole]) is not none { return whole }
   }
 
-  // This takes in at most four sets of letters, which can't make more than 16 classes.
-  Probe { id, size: rule.size, tests: tests_within(rule, starts, 3), is_whole: false }
+  probe_within(rule, id, starts, false)
 }
 
-fn tests_within(rule: Rule, starts: SymbolSet, distance: Offset) -> List<Test> {
-  var tests = List<Test>()
-  for step, set in rule.pattern {
-    offset = step - rule.lead
-    if offset.abs() > distance { continue }
-    allowed = if offset == 0 { starts } else { with_missing(set) }
-    tests.push(Test { offset, allowed, tells_vowels_apart: tells_vowels_apart(set) })
-  }
+fn probe_within(rule: Rule, id: u8, starts: SymbolSet, is_whole: Bool) -> Probe {
+  proved require not is_whole or rule.pattern.size <= reach
+  claim result.id == id and result.is_of(rule, starts)
 
-  tests
+  // Part of a rule takes in at most four sets of letters, which can't make more than 16 classes.
+  distance = if is_whole { reach } else { 3 }
+  (first, end) = (max(rule.lead - distance, 0), min(rule.lead + distance + 1, rule.pattern.size))
+  tests = List.filled_by(end - first, at => {
+    set = rule.pattern[first + at]
+    Test {
+      allowed: if first + at == rule.lead { starts } else { with_missing(set) },
+      tells_vowels_apart: tells_vowels_apart(set),
+    }
+  })
+
+  Probe { id, size: rule.size, first_offset: first - rule.lead, tests, is_whole }
 }
 
 // Returns the sets of letters that the probes can't tell apart, or none if there are over 16.
 fn letter_classes(probes: [Probe]) -> List<SymbolSet>? {
+  claim if result is some(classes) { classes.size <= 16 and are_classes(classes, probes) }
+
   var classes: List<SymbolSet> = [~u64(0xffff)]
-  for probe in probes {
-    for test in probe.tests {
-      classes = classes.flat_map(
-        class => [class & test.allowed, class & ~test.allowed].filter(part => part != 0)
-      )
+  prove every letter in 16..64 { holds(classes[0], u8(letter)) }
+  for done, probe in probes {
+    invariant are_classes(classes, probes[..done])
+
+    for tested, test in probe.tests {
+      invariant are_classes(classes, probes[..done])
+      invariant every class in classes {
+        every k in 0..tested { is_alike(class, probe.tests[k].allowed) }
+      }
+
+      classes = split(classes, test.allowed)
     }
   }
 
   if classes.size <= 16 { classes } else { none }
 }
 
+// Divides each class into what's in the set and what isn't.
+fn split(classes: [SymbolSet], set: SymbolSet) -> List<SymbolSet> {
+  claim every part in result { is_alike(part, set) }
+  claim every other: u64 {
+    if (every class in classes { is_alike(class, other) }) {
+      every part in result { is_alike(part, other) }
+    }
+  }
+
+  claim every letter in 16..64 {
+    if (any class in classes { holds(class, u8(letter)) }) {
+      any part in result { holds(part, u8(letter)) }
+    }
+  }
+
+  var parts = List<SymbolSet>()
+  for done, class in classes {
+    invariant every part in parts {
+      any k in 0..done { part == classes[k] & set or part == classes[k] & ~set }
+    }
+
+    invariant every k in 0..done {
+      every letter in 16..64 {
+        if holds(classes[k], u8(letter)) {
+          any part in parts { holds(part, u8(letter)) }
+        }
+      }
+    }
+
+    prove every letter in 16..64 {
+      if holds(class, u8(letter)) {
+        ((class & set) != 0 and holds(class & set, u8(letter)))
+          or ((class & ~set) != 0 and holds(class & ~set, u8(letter)))
+      }
+    }
+
+    if (class & set) != 0 { parts.push(class & set) }
+    if (class & ~set) != 0 { parts.push(class & ~set) }
+  }
+
+  parts
+}
+
 fn machine_for(parity: Int, probes: [Probe]) -> Machine {
+  require 0 <= parity <= 1, probes.size <= 8
+  claim result.parity == parity and result.probes == probes
+  claim if is_group(probes) { result.runs_its_probes() }
+
   classes = letter_classes(probes) else panic("a group only grows while its classes fit")
-  var machine = Machine {
+  class_of = class_table(classes)
+
+  var steps = List<Step>(), vowel_steps = List<Step>()
+  for offset in -reach..reach + 1 {
+    invariant are_in_order(steps) and every each in steps {
+      each.offset < offset and each.tests(probes, class_of, parity)
+    }
+
+    invariant every each in vowel_steps { each.is_for_vowels(parity) }
+    invariant every earlier in -reach..offset { has_step(steps, probes, parity, earlier) }
+    invariant every earlier in -reach..offset {
+      has_vowel_step(vowel_steps, probes, parity, earlier)
+    }
+
+    if probes.all(probe => probe.tests.get(offset - probe.first_offset) is none) { continue }
+    step = step_at(offset, parity, probes, classes, proof_only(class_of))
+    if step.keeps != [0xff; 16] { steps.push(step) }
+
+    asking = rules_where(probes, probe => probe.test_at(offset).tells_vowels_apart)
+    if is_on_marks(parity, offset) and asking != 0 {
+      var keeps = [u8(0xff); 16]
+      keeps[missing] = ~asking
+      vowel_steps.push(Step { offset, keeps })
+    }
+  }
+
+  var jumps = List<Jump>()
+  for size in 1..=reach {
+    rules = rules_where(probes, probe => probe.size == size)
+    if rules != 0 { jumps.push(Jump { size, rules }) }
+  }
+
+  Machine {
     parity,
-    letter_classes: [0; 64],
-    first_state: u8((1 << probes.size) - 1),
-    steps: [],
-    vowel_steps: [],
+    letter_classes: class_of,
+    first_state: rules_where(probes, _ => true),
+    steps,
+    vowel_steps,
     low_ids: earliest_ids(probes, 0),
     high_ids: earliest_ids(probes, 4),
-    jumps: [],
+    jumps,
     partial_rules: rules_where(probes, probe => not probe.is_whole),
+    probes: proof_only(probes),
+  }
+}
+
+fn class_table(classes: [SymbolSet]) -> [u8; 64] {
+  proved require classes.size <= 16 and are_classes(classes, [])
+  claim every letter in 16..64 {
+    result[letter] < classes.size and holds(classes[result[letter]], u8(letter))
+  }
+
+  var table = [u8(0); 64]
+  for letter in 16..64 {
+    invariant every i in 16..letter { table[i] < classes.size and holds(classes[table[i]], u8(i)) }
+
+    table[letter] = u8(
+      classes.find_where(class => symbols.has(class, u8(letter)))
+        else panic("every letter has a class")
+    )
+  }
+
+  table
+}
+
+fn step_at(
+  offset: Offset,
+  parity: Int,
+  probes: [Probe],
+  classes: [SymbolSet],
+  class_of: ProofOnly<[u8; 64]>,
+) -> Step {
+  proved require probes.size <= 8
+    and classes.size <= 16
+    and are_classes(classes, probes)
+    and 0 <= parity <= 1
+  proved require every letter in 16..64 {
+    class_of[letter] < classes.size and holds(classes[class_of[letter]], u8(letter))
+  }
+
+  claim result.offset == offset and result.tests(probes, class_of, parity)
+
+  var keeps = [u8(0xff); 16]
+  if is_on_marks(parity, offset) {
+    for mark in 0..symbols.no_mark + 1 {
+      invariant every m in 0..mark {
+        every bit in 0..probes.size {
+          has_bit(keeps[m], bit) == holds(probes[bit].test_at(offset).allowed, u8(m))
+        }
+      }
+
+      keeps[mark] =
+        ~rules_where(probes, probe => not symbols.has(probe.test_at(offset).allowed, u8(mark)))
+    }
+
+    return Step { offset, keeps }
   }
 
   for index, class in classes {
-    for symbol in 0..64 {
-      if symbols.has(class, u8(symbol)) { machine.letter_classes[symbol] = u8(index) }
-    }
-  }
-
-  for offset in -reach..reach + 1 {
-    invariant machine.parity == parity
-      and are_in_order(machine.steps)
-      and every each in machine.steps { each.offset < offset }
-    invariant every each in machine.vowel_steps { is_on_marks(parity, each.offset) }
-
-    on_marks = is_on_marks(parity, offset)
-    var step = Step { offset, keeps: [0xff; 16] }, vowel_step = step
-    for bit, probe in probes {
-      test = probe.tests.first_where(each => each.offset == offset) else continue
-      for index, class in if on_marks { mark_classes } else { classes } {
-        if (class & test.allowed) == 0 { step.keeps[index] &= ~(u8(1) << bit) }
+    invariant every i in 0..index {
+      every bit in 0..probes.size {
+        has_bit(keeps[i], bit) == ((classes[i] & probes[bit].test_at(offset).allowed) != 0)
       }
-
-      if test.tells_vowels_apart { vowel_step.keeps[missing] &= ~(u8(1) << bit) }
     }
 
-    if step.keeps != [0xff; 16] { machine.steps.push(step) }
-    if on_marks and vowel_step.keeps != [0xff; 16] { machine.vowel_steps.push(vowel_step) }
+    keeps[index] = ~rules_where(probes, probe => (class & probe.test_at(offset).allowed) == 0)
   }
 
-  for size in 1..=reach {
-    rules = rules_where(probes, probe => probe.size == size)
-    if rules != 0 { machine.jumps.push(Jump { size, rules }) }
+  prove every bit in 0..probes.size {
+    every letter in 16..64 {
+      ((classes[class_of[letter]] & probes[bit].test_at(offset).allowed) != 0)
+        == holds(probes[bit].test_at(offset).allowed, u8(letter))
+    }
+  } by {
+    a_letter_stands_for_its_class(
+      classes[class_of[letter]],
+      probes[bit].test_at(offset).allowed,
+      u8(letter),
+    )
   }
 
-  machine
+  Step { offset, keeps }
 }
 
-fn rules_where(probes: [Probe], test: fn(Probe) -> Bool) -> u8 {
+fn rules_where(probes: [Probe], test: pure fn(Probe) -> Bool) -> u8 {
+  claim every bit in 0..8 {
+    has_bit(result, bit) == (bit < probes.size and test(probes[bit]))
+  }
+
   var rules: u8 = 0
-  for bit, probe in probes { rules |= u8(test(probe)) << bit }
+  for bit, probe in probes {
+    invariant every i in 0..8 { has_bit(rules, i) == (i < bit and test(probes[i])) }
+
+    rules |= u8(test(probe)) << bit
+  }
+
   rules
 }
 
 fn earliest_ids(probes: [Probe], first_bit: Int) -> [u8; 16] {
+  claim are_earliest(result, probes, first_bit)
+
   var ids = [no_rule; 16]
   for bits in 1..16 {
-    if probes.get(first_bit + u8(bits).trailing_zeros()) is some(probe) { ids[bits] = probe.id }
+    ids[bits] = probes.get(first_bit + u8(bits).trailing_zeros())?.id else no_rule
   }
 
   ids
 }
-
-const mark_classes: List<SymbolSet> =
-  List.filled_by(symbols.no_mark + 1, mark => symbols.only(u8(mark)))

@@ -7,6 +7,13 @@ import ./symbols { SymbolSet, missing, symbol_in }
 
 pub spec fn holds(set: SymbolSet, symbol: u8) -> Bool { symbol < 64 and ((set >> symbol) & 1) == 1 }
 
+// Letters or separators take turns with marks, as they do in any name that has been read.
+pub spec fn is_name(name: [u8]) -> Bool {
+  name.size % 2 == 0 and every at in 0..name.size {
+    if at % 2 == 0 { symbols.space <= name[at] < 64 } else { name[at] <= symbols.no_mark }
+  }
+}
+
 // The rule fits with the part in its brackets starting at `at`.
 pub spec fn fits(rule: Rule, name: [u8], at: Int) -> Bool {
   every step in 0..rule.pattern.size {
