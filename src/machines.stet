@@ -11,10 +11,10 @@
 // The machines never have to be clever. Wherever they can't be sure, they say so, and that name is
 // passed to speller.stet.
 
-part proofs/probes
+part proofs/probes, proofs/pages
 
-import ./model { holds, is_name, may_fit, may_hold, must_fit, must_hold }
-import ./runs
+import ./model { filled_with, holds, is_name, may_fit, may_hold, must_fit, must_hold }
+import ./runs { Pick }
 import ./rules { Rule, built_in_count, is_of_marks }
 import ./speller { may_match, tells_vowels_apart }
 import ./symbols { Symbol, SymbolSet, missing, symbol_in }
@@ -95,6 +95,39 @@ pub data Page {
   piece_bytes: [[[u8; 128]; 4]; 2],
 }
 
+pub spec fn Page.text_of(self, piece: u8) -> [u8] {
+  @pieces[piece][..min(@pieces[piece][max_piece_size], max_piece_size)]
+}
+
+// The two tables of pieces agree, and nothing is written for `silent` or `no_rule`.
+pub spec fn Page.has_pieces(self) -> Bool {
+  every piece: u8 {
+    (text, tables, id) = (@text_of(piece), @piece_bytes[piece / capital_bit], piece % capital_bit)
+    @pieces[piece][max_piece_size] <= max_piece_size
+      and (id < silent or text.size == 0)
+      and (tables[0][id] == long_piece
+        or (text.size <= 4 and every at in 0..4 {
+          if at < text.size {
+            tables[at][id] == text[at] and text[at] != no_byte
+          } else {
+            tables[at][id] == no_byte
+          }
+        }))
+  }
+}
+
+// The tables say what this rule does.
+pub spec fn Page.writes(self, id: u8, rule: Rule) -> Bool {
+  id < no_rule
+    and (@actions[id] & size_bits) == rule.size
+    and ((@actions[id] & owes_capital) != 0) == (rule.capital is :owes)
+    and ((@actions[id] & takes_capital) != 0) == (rule.capital is :takes)
+    and (@text_sizes[id] & 15) == rule.output.size
+    and @text_sizes[id] >> 4 == rule.capitalized.size
+    and @text_of(id) == rule.output.bytes
+    and @text_of(id + capital_bit) == rule.capitalized.bytes
+}
+
 // UTF-8 never has these.
 pub const no_byte: u8 = 0xff
 pub const long_piece: u8 = 0xfe
@@ -108,13 +141,18 @@ pub data Machines {
   has_default: [u8; 64],
 }
 
-const blank_page = Page {
-  machines: [],
-  defaults: [no_rule; 64],
-  actions: [0; 128],
-  text_sizes: [0; 128],
-  pieces: [[0; max_piece_size + 1]; 256],
-  piece_bytes: [[[no_byte; 128]; 4]; 2],
+fn blank_page() -> Page {
+  claim result.has_pieces() and result.machines.is_empty()
+  claim result.defaults == [no_rule; 64] and result.actions == [0; 128]
+
+  Page {
+    machines: [],
+    defaults: [no_rule; 64],
+    actions: [0; 128],
+    text_sizes: [0; 128],
+    pieces: [[0; max_piece_size + 1]; 256],
+    piece_bytes: [[[no_byte; 128]; 4]; 2],
+  }
 }
 
 // What a machine tests for one rule, at each offset from `first_offset` on. If that's only part of
@@ -130,6 +168,9 @@ inline fn Probe.test_at(self, offset: Offset) -> Test {
 }
 
 pub fn compile(rules: [Rule]) -> Machines {
+  proved require model.is_style(rules)
+  claim result.are_for(rules)
+
   pages = compile_pages(rules)
   var has_default = [u8(0); 64]
   for symbol in 0..64 {
@@ -137,21 +178,63 @@ pub fn compile(rules: [Rule]) -> Machines {
   }
 
   Machines {
-    with_sukuns: pages.map(page => assuming(page, symbols.sukun)),
-    with_fathas: pages.map(page => assuming(page, symbols.fatha)),
+    with_sukuns: assuming(pages, symbols.sukun),
+    with_fathas: assuming(pages, symbols.fatha),
     pages,
     has_default,
   }
 }
 
-fn assuming(take original: Page, vowel: Symbol) -> Page {
-  var page = original
+pub spec fn Machines.are_for(self, rules: [Rule]) -> Bool {
+  runs.follow(@pages, rules)
+    and runs.assume(@with_sukuns, @pages, symbols.sukun)
+    and runs.assume(@with_fathas, @pages, symbols.fatha)
+}
+
+fn assuming(pages: [Page], vowel: Symbol) -> List<Page> {
+  proved require model.is_vowel(vowel)
+  claim runs.assume(result, pages, vowel)
+
+  var assumed = List<Page>()
+  for done, page in pages {
+    invariant assumed.size == done and every k in 0..done { assumed[k].assumes(pages[k], vowel) }
+
+    assumed.push(page.assuming(vowel))
+  }
+
+  prove every name: List<u8> {
+    every at in 0..256 {
+      if is_name(name) {
+        runs.pick(assumed, name, at) == runs.pick(pages, filled_with(name, vowel), at)
+      }
+    }
+  } by {
+    assumed_pages_pick_alike(assumed, pages, vowel, name, at)
+  }
+
+  assumed
+}
+
+fn Page.assuming(self, vowel: Symbol) -> Page {
+  proved require model.is_vowel(vowel)
+  claim result.assumes(self, vowel)
+
+  var page = Page { ..self, machines: [] }
   page.defaults[missing] = page.defaults[vowel]
-  page.machines = page.machines.map(machine => machine.assuming(vowel))
+  for done, machine in @machines {
+    invariant page.machines.size == done
+      and every k in 0..done { page.machines[k].assumes(@machines[k], vowel) }
+
+    page.machines.push(machine.assuming(vowel))
+  }
+
   page
 }
 
 fn Machine.assuming(self, vowel: Symbol) -> Machine {
+  proved require model.is_vowel(vowel)
+  claim result.assumes(self, vowel)
+
   steps =
     @steps.map(step => if is_on_marks(@parity, step.offset) { step.assuming(vowel) } else { step })
   Machine { ..self, steps, vowel_steps: [] }
@@ -165,67 +248,202 @@ fn Step.assuming(self, vowel: Symbol) -> Step {
 
 fn is_on_marks(parity: Int, offset: Offset) -> Bool { (offset + parity) % 2 != 0 }
 
+// Returns the number of the rule that has this id on this page.
+pub inline fn number_of(page: Int, id: u8, rule_count: Int) -> Int {
+  require 0 <= page <= max_pages, 0 <= rule_count <= Size.max_items()
+
+  if id < rules_per_page {
+    page * rules_per_page + id
+  } else {
+    rule_count - built_in_count + id - rules_per_page
+  }
+}
+
 fn compile_pages(rules: [Rule]) -> List<Page> {
+  proved require model.is_style(rules)
+  claim runs.follow(result, rules)
+
   house_count = rules.size - built_in_count
   page_count = max(house_count.ceil_div(rules_per_page), 1)
 
   // A lane numbers pages in a byte. Past 31,000 rules, it leaves everything to the speller instead.
-  if page_count > max_pages { return [blank_page] }
-
-  var pages = List<Page>(), hidden: SymbolSet = 0
-  for page in 0..page_count {
-    first = page * rules_per_page
-    var ids = List.filled_by(min(house_count - first, rules_per_page), id => (u8(id), first + id))
-    if page == page_count - 1 {
-      for at in 0..built_in_count { ids.push((u8(rules_per_page + at), house_count + at)) }
+  if page_count > max_pages {
+    unsure_pages: List<Page> = [Page { ..blank_page(), actions: [unsure | 1; 128] }]
+    prove every name: List<u8> {
+      every at in 0..256 { (runs.pick(unsure_pages, name, at).action & unsure) != 0 }
     }
 
-    pages.push(compile_page(rules, ids, edit hidden))
+    return unsure_pages
   }
 
-  // The places after a name are passed over like its silent marks.
-  pages[page_count - 1].defaults[symbols.end] = silent
+  var pages = List<Page>(), hidden: SymbolSet = 0
+  spec var hidden_before = List<u64>()
+  for number in 0..page_count {
+    invariant pages.size == number and hidden_before.size == number
+    invariant every k in 0..number { pages[k].is_compiled(rules, k, hidden_before[k]) }
+    invariant every k in 0..number { have_defaults(pages, k, hidden_before[k]) }
+    invariant have_defaults(pages, number, hidden)
+
+    spec hidden_before = hidden_before + [hidden]
+    pages.push(compile_page(rules, number, edit hidden))
+  }
+
+  prove every name: List<u8> {
+    every at in 0..256 {
+      if is_name(name) {
+        runs.is_right_pick(runs.pick(pages, name, at), pages, rules, name, at)
+      }
+    }
+  } by {
+    compiled_pages_pick_rightly(pages, rules, hidden_before, name, at)
+  }
+
   pages
 }
 
-// `ids` has each rule's id and number. The symbols in `hidden` have a default, which hides any
-// later rule that starts on them.
-fn compile_page(rules: [Rule], ids: [(u8, Int)], edit hidden: SymbolSet) -> Page {
-  var page = copy blank_page, groups = [List<Probe>(), List<Probe>()]
-  for (id, number) in ids {
-    rule = rules[number]
-    page.add_output(id, rule)
+// Returns whether a page has a rule with this id.
+pub inline fn has_id(page: Int, id: u8, rule_count: Int) -> Bool {
+  require 0 <= page <= max_pages, 0 <= rule_count <= Size.max_items()
 
-    first = rule.pattern[rule.lead]
-    var starts = with_missing(first) & ~hidden
-    if rule.pattern.size == 1 {
-      // It's no default for a missing vowel unless it takes them all.
-      sure = if tells_vowels_apart(first) { starts & ~symbols.only(missing) } else { starts }
-      for symbol in 0..64 {
-        if symbols.has(sure, u8(symbol)) { page.defaults[symbol] = id }
-      }
+  (first, house_count) = (page * rules_per_page, rule_count - built_in_count)
+  if id < rules_per_page {
+    first + id < house_count
+  } else {
+    id < no_rule and first + rules_per_page >= house_count
+  }
+}
 
-      hidden |= sure
-      starts &= ~sure
+// The symbols in `hidden` have a default, which hides any later rule that starts on them.
+fn compile_page(rules: [Rule], number: Int, edit hidden: SymbolSet) -> Page {
+  proved require model.is_style(rules) and 0 <= number < max_pages
+  claim result.is_compiled(rules, number, old hidden)
+  claim hides_defaults(hidden, old hidden, result.defaults)
+
+  var page = blank_page(), grouper = Grouper {}
+  for id in 0..no_rule {
+    invariant page.has_outputs(rules, number, id) and page.actions[no_rule] == 0
+    invariant are_defaults(page.defaults, rules, number, id)
+      and hides_defaults(hidden, old hidden, page.defaults)
+    invariant every (parity, probe) in grouper.added {
+      probe.id < id and probe.is_for(parity, page.actions, rules, number)
     }
 
+    invariant are_offered(page.defaults, grouper.added, rules, number, id, old hidden)
+
+    if not has_id(number, id, rules.size) { continue }
+    rule = rules[number_of(number, id, rules.size)]
+    page.add_output(id, rule)
+
+    starts = add_defaults(edit page.defaults, id, rule, edit hidden)
     if starts == 0 { continue }
     probe = probe_for(rule, id, starts)
     if not probe.is_whole { page.actions[id] = unsure | 1 }
-
-    parity = Int(is_of_marks(first))
-    if groups[parity].size == 8 or letter_classes(groups[parity] + [probe]) is none {
-      page.machines.push(machine_for(parity, groups[parity].take()))
-    }
-
-    groups[parity].push(probe)
+    grouper.add(Int(is_of_marks(rule.pattern[rule.lead])), probe)
   }
 
-  for parity, group in groups {
-    if not group.is_empty() { page.machines.push(machine_for(parity, group)) }
+  // The places after a name are passed over like its silent marks.
+  if has_id(number, silent, rules.size) { page.defaults[symbols.end] = silent }
+
+  spec added = grouper.added
+  page.machines = grouper.finish()
+  prove every (parity, probe) in added {
+    any machine in page.machines { machine.parity == parity and machine.probes.has(probe) }
   }
 
   page
+}
+
+// Makes a rule with no context the default for its symbols. Returns those that a machine has to
+// look for it on.
+fn add_defaults(edit defaults: [u8; 64], id: u8, rule: Rule, edit hidden: SymbolSet) -> SymbolSet {
+  claim every symbol in 0..64 {
+    is_open = may_hold(rule.pattern[rule.lead], u8(symbol)) and not holds(old hidden, u8(symbol))
+    is_default = is_open and rule.pattern.size == 1 and must_hold(rule.pattern[0], u8(symbol))
+    defaults[symbol] == (if is_default { id } else { (old defaults)[symbol] })
+      and holds(hidden, u8(symbol)) == (is_default or holds(old hidden, u8(symbol)))
+      and holds(result, u8(symbol)) == (is_open and not is_default)
+  }
+
+  first = rule.pattern[rule.lead]
+  starts = with_missing(first) & ~hidden
+  if rule.pattern.size > 1 { return starts }
+
+  // It's no default for a missing vowel unless it takes them all.
+  sure = if tells_vowels_apart(first) { starts & ~symbols.only(missing) } else { starts }
+  prove every symbol in 0..64 {
+    holds(sure, u8(symbol)) == (must_hold(first, u8(symbol)) and not holds(hidden, u8(symbol)))
+  }
+
+  for symbol in 0..64 {
+    invariant every s in 0..64 {
+      defaults[s] == if s < symbol and holds(sure, u8(s)) { id } else { (old defaults)[s] }
+    }
+
+    if symbols.has(sure, u8(symbol)) { defaults[symbol] = id }
+  }
+
+  hidden |= sure
+  starts & ~sure
+}
+
+// Gathers probes into machines. It has an open group for each parity.
+type Grouper {
+  machines: List<Machine> = [],
+  groups: [List<Probe>; 2] = [[], []],
+  added: ProofOnly<List<(Int, Probe)>> = proof_only([]),
+}
+  claim every machine in @machines {
+    machine.runs_its_probes()
+      and every probe in machine.probes { @added.has((machine.parity, probe)) }
+  }
+  claim every parity in 0..2 {
+    is_group(@groups[parity]) and every probe in @groups[parity] { @added.has((parity, probe)) }
+  }
+  claim every (parity, probe) in @added {
+    0 <= parity <= 1
+      and (@groups[parity].has(probe)
+        or any machine in @machines { machine.parity == parity and machine.probes.has(probe) })
+  }
+
+fn Grouper.add(edit self, parity: Int, probe: Probe) {
+  proved require 0 <= parity <= 1
+    and probe.id < no_rule
+    and every (_, earlier) in @added { earlier.id < probe.id }
+  claim @added == old @added + [(parity, probe)]
+
+  if @groups[parity].size == 8 or letter_classes(@groups[parity] + [probe]) is none {
+    @close(parity)
+  }
+
+  @groups[parity].push(probe)
+  @added = proof_only(@added + [(parity, probe)])
+}
+
+fn Grouper.close(edit self, parity: Int) {
+  proved require 0 <= parity <= 1
+  claim @added == old @added
+    and @groups[parity].is_empty()
+    and @groups[1 - parity] == (old @groups)[1 - parity]
+
+  if @groups[parity].is_empty() { return }
+  @machines.push(machine_for(parity, @groups[parity]))
+  @groups[parity].clear()
+}
+
+fn Grouper.finish(take self) -> List<Machine> {
+  claim every machine in result {
+    machine.runs_its_probes()
+      and every probe in machine.probes { @added.has((machine.parity, probe)) }
+  }
+
+  claim every (parity, probe) in @added {
+    any machine in result { machine.parity == parity and machine.probes.has(probe) }
+  }
+
+  var grouper = self
+  grouper.close(0)
+  grouper.close(1)
+  grouper.machines
 }
 
 fn with_missing(set: SymbolSet) -> SymbolSet {
@@ -235,6 +453,13 @@ fn with_missing(set: SymbolSet) -> SymbolSet {
 }
 
 fn Page.add_output(edit self, id: u8, rule: Rule) {
+  proved require id < no_rule
+    and @has_pieces()
+    and (id != silent or (rule.output == "" and rule.capitalized == ""))
+  claim @has_pieces() and @defaults == old @defaults
+  claim (@actions[id] & unsure) != 0 or @writes(id, rule)
+  claim every other in 0..128 { other == id or @has_same_output(old self, u8(other)) }
+
   if rule.size > size_bits or max(rule.output.size, rule.capitalized.size) > max_piece_size {
     @actions[id] = unsure | 1
     return
@@ -246,18 +471,30 @@ fn Page.add_output(edit self, id: u8, rule: Rule) {
     :owes => owes_capital
   }
 
-  @text_sizes[id] = u8(rule.output.size | (rule.capitalized.size << 4))
+  @text_sizes[id] = u8(rule.output.size) | (u8(rule.capitalized.size) << 4)
   @set_piece(id, rule.output)
-  @set_piece(id | capital_bit, rule.capitalized)
+  @set_piece(id + capital_bit, rule.capitalized)
 }
 
 fn Page.set_piece(edit self, number: u8, text: Str) {
-  @pieces[number][..text.size].copy_from(text.bytes)
-  @pieces[number][max_piece_size] = u8(text.size)
+  require text.size <= max_piece_size
+  proved require @has_pieces() and (number % capital_bit < silent or text == "")
+  claim @has_pieces() and @text_of(number) == text.bytes
+  claim every other: u8 { other == number or @pieces[other] == (old @pieces)[other] }
+  claim @defaults == old @defaults and @actions == old @actions and @text_sizes == old @text_sizes
 
+  var piece: Piece = [0; max_piece_size + 1]
+  piece[..text.size].copy_from(text.bytes)
+  piece[max_piece_size] = u8(text.size)
+  @pieces[number] = piece
+
+  // No text has `no_byte`, but one that did would only be copied the slow way.
+  is_short = text.size <= 4 and not text.bytes.has(no_byte)
   edit tables = @piece_bytes[number / capital_bit]
-  for at, byte in text.bytes.first_items(4) { tables[at][number % capital_bit] = byte }
-  if text.size > 4 { tables[0][number % capital_bit] = long_piece }
+  tables[0][number % capital_bit] = if is_short { text.get(0) else no_byte } else { long_piece }
+  tables[1][number % capital_bit] = text.get(1) else no_byte
+  tables[2][number % capital_bit] = text.get(2) else no_byte
+  tables[3][number % capital_bit] = text.get(3) else no_byte
 }
 
 fn probe_for(rule: Rule, id: u8, starts: SymbolSet) -> Probe {

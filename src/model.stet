@@ -2,7 +2,7 @@
 // words, and none of this is ever run. Keep it apart from the code that it judges.
 
 import ./flags { Flag }
-import ./rules { Rule }
+import ./rules { Rule, built_in_count, is_of_marks }
 import ./symbols { SymbolSet, missing, symbol_in }
 
 pub spec fn holds(set: SymbolSet, symbol: u8) -> Bool { symbol < 64 and ((set >> symbol) & 1) == 1 }
@@ -12,6 +12,33 @@ pub spec fn is_name(name: [u8]) -> Bool {
   name.size % 2 == 0 and every at in 0..name.size {
     if at % 2 == 0 { symbols.space <= name[at] < 64 } else { name[at] <= symbols.no_mark }
   }
+}
+
+// What parsing makes sure of. The rules end with the built-in ones, and only the very last starts
+// on `no_mark`. A rule starts on letters or on marks, and never outside the name.
+pub spec fn is_style(rules: [Rule]) -> Bool {
+  rules.size >= built_in_count
+    and rules.size <= Size.max_items()
+    and is_silent(rules[rules.size - 1])
+    and every number, rule in rules {
+      starts_well(rule)
+        and (rule.line is none) == (number >= rules.size - built_in_count)
+        and (number == rules.size - 1 or not holds(rule.pattern[rule.lead], symbols.no_mark))
+    }
+}
+
+pub spec fn starts_well(rule: Rule) -> Bool {
+  first = rule.pattern[rule.lead]
+  not holds(first, symbols.end)
+    and (first & if is_of_marks(first) { ~u64(0xffff) } else { 0xffff }) == 0
+}
+
+pub spec fn is_silent(rule: Rule) -> Bool {
+  rule.pattern.size == 1
+    and holds(rule.pattern[0], symbols.no_mark)
+    and rule.output == ""
+    and rule.capitalized == ""
+    and rule.capital is :leaves
 }
 
 // The rule fits with the part in its brackets starting at `at`.

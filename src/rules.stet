@@ -1,6 +1,7 @@
 // Parses a house style. README.md describes the format.
 
 import unicode
+import ./model { holds, starts_well }
 import ./symbols { SymbolSet, only }
 
 // What a rule does to the capital letter that each word is owed.
@@ -59,8 +60,12 @@ pub const built_in_count = 4
 // Returns the rules in the order that they're tried, which ends with the built-in ones. The very
 // last is the one that writes nothing.
 pub fn parse(text: Str) -> List<Rule> fails RuleError {
+  claim if succeeds { model.is_style(result) }
+
   var rules = List<Rule>(), classes = copy built_in_classes
   for index, line in text.lines() {
+    invariant every rule in rules { is_house_rule(rule) }
+
     parse_line(line, index + 1, edit classes, edit rules) catch problem {
       fail RuleError { line: index + 1, problem: problem.message }
     }
@@ -73,6 +78,14 @@ pub fn parse(text: Str) -> List<Rule> fails RuleError {
   rules.push(built_in(silent, "", :leaves))
   rules
 }
+
+spec fn is_house_rule(rule: Rule) -> Bool {
+  rule.line is not none
+    and starts_well(rule)
+    and not holds(rule.pattern[rule.lead], symbols.no_mark)
+}
+
+spec fn is_unmixed(set: SymbolSet) -> Bool { not is_of_marks(set) or (set & ~marks) == 0 }
 
 fn built_in(set: SymbolSet, output: Str, capital: Capital) -> Rule {
   Rule {
@@ -88,6 +101,10 @@ fn built_in(set: SymbolSet, output: Str, capital: Capital) -> Rule {
 }
 
 fn parse_line(line: Str, number: Int, edit classes: Classes, edit rules: List<Rule>) fails Problem {
+  claim if (every rule in old rules { is_house_rule(rule) }) {
+    every rule in rules { is_house_rule(rule) }
+  }
+
   (head, quoted) = line.cut('"')
   (code, comment) = head.cut('#')
   words = tokens(code)
@@ -165,6 +182,10 @@ fn capitalize(output: Str) -> (Text, Capital) {
 
 // Returns a rule's `pattern`, `lead` and `size`.
 fn parse_pattern(words: [Text], classes: Classes) -> (List<SymbolSet>, Size, Size) fails Problem {
+  claim if succeeds {
+    result.0.get(result.1) is some(first) and is_unmixed(first) and (first & outside) == 0
+  }
+
   brackets = Problem { message: "a rule needs one pair of [ ] around what it spells" }
   open = words.find("[") else fail brackets
   close = words.find("]") else fail brackets
@@ -177,13 +198,21 @@ fn parse_pattern(words: [Text], classes: Classes) -> (List<SymbolSet>, Size, Siz
     fail Problem { message: "`start`, `end` and `edge` can't be inside [ ]" }
   }
 
-  lead = with_marks(before + [spelled[0]]).size - 1
-  (with_marks(before + spelled + after), lead, with_marks(spelled).size)
+  var pattern = List<SymbolSet>()
+  add_sets(edit pattern, before)
+  add_sets(edit pattern, spelled[..1])
+  lead = pattern.size - 1
+  add_sets(edit pattern, spelled[1..])
+  size = pattern.size - lead
+  add_sets(edit pattern, after)
+  (pattern, lead, size)
 }
 
 // Allows any mark between two letters that a rule puts side by side.
-fn with_marks(sets: [SymbolSet]) -> List<SymbolSet> fails Problem {
-  var pattern = List<SymbolSet>()
+fn add_sets(edit pattern: List<SymbolSet>, sets: [SymbolSet]) fails Problem {
+  claim (old pattern).is_prefix_of(pattern)
+  claim if succeeds and sets.size > 0 { pattern.last() == sets.last() }
+
   for set in sets {
     if pattern.last() is some(last) and is_of_marks(last) == is_of_marks(set) {
       if is_of_marks(set) {
@@ -195,13 +224,16 @@ fn with_marks(sets: [SymbolSet]) -> List<SymbolSet> fails Problem {
 
     pattern.push(set)
   }
-
-  pattern
 }
 
-pub fn is_of_marks(set: SymbolSet) -> Bool { (set & marks) != 0 }
+// Marks are the symbols below 16.
+pub fn is_of_marks(set: SymbolSet) -> Bool { (set & 0xffff) != 0 }
 
 fn parse_sets(words: [Text], classes: Classes) -> List<SymbolSet> fails Problem {
+  claim if succeeds {
+    every set in result { is_unmixed(set) }
+  }
+
   var sets = List<SymbolSet>(), rest = words
   while not rest.is_empty() {
     if rest[0] == "(" {
@@ -219,6 +251,8 @@ fn parse_sets(words: [Text], classes: Classes) -> List<SymbolSet> fails Problem 
 
 // Reads a list of symbols and classes, such as `letter except waw ya`.
 fn parse_set(words: [Text], classes: Classes) -> SymbolSet fails Problem {
+  claim if succeeds { is_unmixed(result) }
+
   var set: SymbolSet = 0, is_excepting = false
   for word in words {
     if word == "except" and not is_excepting {

@@ -2,6 +2,8 @@
 // vector code does this, and that this is what trying the rules one by one gives.
 
 import ./machines { Machine, Page, Step, capital_bit, no_rule, silent, size_bits, unsure }
+import ./model { filled_with, is_name, may_fit, must_fit }
+import ./rules { Rule }
 import ./symbols { symbol_in }
 
 // What a machine with these letter classes looks up for a place in the name.
@@ -94,6 +96,57 @@ pub spec fn pick(pages: [Page], name: [u8], at: Int) -> Pick {
   opaque
 
   if pages.size == 1 { pick_on(pages, 0, name, at) } else { pick_from(pages, 0, name, at) }
+}
+
+// Unless it's unsure, the pick is the first rule that fits however the missing vowels are chosen.
+// After the name, it's the rule that writes nothing.
+pub spec fn is_right_pick(chosen: Pick, pages: [Page], rules: [Rule], name: [u8], at: Int) -> Bool {
+  if (chosen.action & unsure) != 0 { return true }
+  if chosen.id == no_rule {
+    return at < name.size
+      and chosen.action == 0
+      and every n in 0..rules.size { not may_fit(rules[n], name, at) }
+  }
+
+  if not (0 <= chosen.page < min(pages.size, machines.max_pages)
+      and rules.size <= Size.max_items()) {
+    return false
+  }
+
+  page = pages[chosen.page]
+  number = machines.number_of(chosen.page, chosen.id, rules.size)
+  0 <= number < rules.size
+    and page.writes(chosen.id, rules[number])
+    and chosen.action == page.actions[chosen.id]
+    and chosen.text_sizes == page.text_sizes[chosen.id]
+    and (rules[number].line is none) == (chosen.id >= machines.rules_per_page)
+    and if at < name.size {
+      must_fit(rules[number], name, at) and every n in 0..number { not may_fit(rules[n], name, at) }
+    } else {
+      chosen.id == silent and model.is_silent(rules[number])
+    }
+}
+
+// The pages pick rightly at every position that a lane has, in any name.
+pub spec fn follow(pages: [Page], rules: [Rule]) -> Bool {
+  1 <= pages.size <= machines.max_pages
+    and (every page in pages { page.has_pieces() })
+    and every name: List<u8> {
+      every at in 0..256 {
+        if is_name(name) { is_right_pick(pick(pages, name, at), pages, rules, name, at) }
+      }
+    }
+}
+
+// The `assumed` pages pick what the others would if each missing vowel were this one.
+pub spec fn assume(assumed: [Page], pages: [Page], vowel: u8) -> Bool {
+  assumed.size == pages.size and every name: List<u8> {
+    every at in 0..256 {
+      if is_name(name) {
+        pick(assumed, name, at) == pick(pages, filled_with(name, vowel), at)
+      }
+    }
+  }
 }
 
 // What a lane carries along its name. `taken` has the bits of every action that it took.
