@@ -5,11 +5,9 @@ pub module
 import ./src/batches { Style }
 import ./src/flags
 import ./src/index
-import ./src/machines
 import ./src/people { People }
 import ./src/reading
 import ./src/rules
-import ./src/speller { Speller }
 import ./src/spellings
 
 pub type Collision = index.Collision
@@ -37,8 +35,7 @@ pub fn House.new(style: Str, listed: [Person] = []) -> House fails RuleError | P
   claim if succeeds { result.style.people.lists(listed) }
 
   parsed = rules.parse(style)
-  compiled = machines.compile(parsed)
-  House { style: Style { machines: compiled, speller: Speller(parsed), people: People(listed) } }
+  House { style: Style(parsed, People(listed)) }
 }
 
 // Says which rule a number in an `Outcome` stands for. Rules are numbered from 0, in order.

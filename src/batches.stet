@@ -7,8 +7,10 @@ import ./hashing { arabic_span, latin_span }
 import ./identity { Sound, identity_of }
 import ./lanes { Block }
 import ./machines { Machines }
+import ./model
 import ./people { People }
 import ./repeats { Numbering }
+import ./rules { Rule }
 import ./speller { Speller }
 import ./spellings { Answer, Part, Spellings, answer_at, part_size }
 
@@ -16,7 +18,15 @@ import ./spellings { Answer, Part, Spellings, answer_at, part_size }
 // an id that isn't listed is spelled by the rules.
 pub data Name { arabic: Str, person: Str? = none }
 
-pub data Style { speller: Speller, machines: Machines, people: People }
+pub type Style { pub readonly speller: Speller, machines: Machines, pub readonly people: People }
+  claim @machines.are_for(@speller.rules)
+
+pub fn Style.new(take rules: List<Rule>, take listed: People) -> Style {
+  proved require model.is_style(rules)
+  claim result.speller.rules == rules and identical(result.people, listed)
+
+  Style { machines: machines.compile(rules), speller: Speller(rules), people: listed }
+}
 
 // A name that's surely a listed person's has that person's spelling, and one that only might be is
 // flagged. No other name has a listed spelling.
@@ -162,7 +172,7 @@ pub fn spell_part(style: Style, names: [Name], decoded: Decoded) -> (Part, List<
 
   spec listed_only = part
   draft.write(sure, style.machines.pages, edit part)
-  draft.flag(edit block, decoded, style.machines, edit part)
+  draft.flag(edit block, decoded, style.machines, edit part, proof_only(style.speller.rules))
   for at, name in names {
     invariant part.fills_in(listed_only)
 

@@ -7,7 +7,10 @@ import ./lanes { Block, max_letters }
 import ./machines {
   Machines, Page, Piece, capital_bit, long_piece, max_piece_size, no_byte, rules_per_page, silent,
 }
+import ./model
 import ./packing
+import ./rules { Rule }
+import ./runs
 import ./rows { Row, lane_count, low_bits }
 import ./spellings { Packed, Part }
 
@@ -115,22 +118,46 @@ fn by_size(decoded: Decoded) -> List<Int> {
   order
 }
 
+// Each name whose outcome has changed was flagged for its vowels, and really needs them.
+pub spec fn has_fair_flags(part: Part, before: Part, rules: [Rule], decoded: Decoded) -> Bool {
+  every at in 0..min(part.size(), decoded.names.size) {
+    name = decoded.symbols_of(decoded.names[at])
+    part.answer(at) == before.answer(at)
+      or (part.answer(at) is :flagged(:missing_vowels(_))
+        and if model.is_name(name) { model.needs_vowels(rules, name) })
+  }
+}
+
 // Flags each name that has no outcome yet, if the lanes can tell that it needs a vowel.
-pub fn Draft.flag(self, edit block: Block, decoded: Decoded, compiled: Machines, edit part: Part) {
-  proved require @is_for(decoded)
-  claim part.fills_in(old part)
+pub fn Draft.flag(
+  self,
+  edit block: Block,
+  decoded: Decoded,
+  compiled: Machines,
+  edit part: Part,
+  rules: ProofOnly<List<Rule>>,
+) {
+  proved require @is_for(decoded) and compiled.are_for(rules)
+  claim part.fills_in(old part) and has_fair_flags(part, old part, rules, decoded)
 
   pending = @order.filter(at => part.is_pending(at))
-  prove every at in pending { part.answer(at) is :pending }
-  for group in pending.chunks(lane_count) {
-    invariant part.fills_in(old part)
+  prove fit_in_lanes(pending, decoded) and every at in pending { part.answer(at) is :pending }
+  for first in 0..pending.size by lane_count {
+    invariant part.fills_in(old part) and has_fair_flags(part, old part, rules, decoded)
 
+    group = pending[first..min(first + lane_count, pending.size)]
+    prove fit_in_lanes(group, decoded) and every at in group { (old part).answer(at) is :pending }
     block.load(decoded, group.map(at => decoded.names[at]))
+    spec (loaded, size) = (block.names, block.size)
     doubts = block.doubts(compiled)
     for lane, at in group {
-      invariant part.fills_in(old part)
+      invariant part.fills_in(old part) and has_fair_flags(part, old part, rules, decoded)
 
       if ((doubts.settled >> lane) & 1) == 0 { continue }
+      prove if model.is_name(loaded[lane]) { model.needs_vowels(rules, loaded[lane]) } by {
+        runs.differing_lanes_need_vowels(compiled, rules, loaded[lane], size)
+      }
+
       letters = lanes.letters_to_mark(doubts.letters[lane * block.lane_size()..], @names[at].size)
       part.set_flagged(at, :missing_vowels(letters))
     }

@@ -1,5 +1,3 @@
-import ./rules
-
 const sample: Str = embed "../demo/house.rules"
 
 // Returns what the lanes make of a name by themselves, with no speller to fall back on.
@@ -39,10 +37,12 @@ test "a capital may be shorter than its small letter" {
 
 // Returns the flag that the lanes give a name by themselves.
 fn flag_in_lane(arabic: Str, style: Str = sample) -> Text? {
-  compiled = machines.compile(rules.parse(style))
+  parsed = rules.parse(style)
+  compiled = machines.compile(parsed)
   decoded = decoder.decode(1, _ => arabic)
   var block = Block.new(), part = Part(1)
-  Draft(edit block, decoded, compiled.pages).flag(edit block, decoded, compiled, edit part)
+  Draft(edit block, decoded, compiled.pages)
+    .flag(edit block, decoded, compiled, edit part, proof_only(parsed))
   if part.is_pending(0) { return none }
   :flagged(flag) = part.outcome(0) else panic("it has no other outcome")
   "{flag}"

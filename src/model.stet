@@ -92,6 +92,11 @@ pub spec fn owes_after(rule: Rule, owes_capital: Bool) -> Bool {
   rule.capital is :owes or (owes_capital and rule.capital is :leaves)
 }
 
+// Joins what's written to the rest, unless the rest is stuck.
+pub spec fn after(written: [u8], rest: List<u8>?) -> List<u8>? {
+  if rest is some(text) { written + text } else { none }
+}
+
 pub spec fn text_of(rules: [Rule], name: [u8]) -> List<u8>? { text_from(rules, name, 0, true) }
 
 // The four vowels that might be missing are the first four symbols.

@@ -1,8 +1,10 @@
 // What a lane does with the compiled tables, for one name. These words join two proofs: that the
 // vector code does this, and that this is what trying the rules one by one gives.
 
+part proofs/walks
+
 import ./machines { Machine, Page, Step, capital_bit, no_rule, silent, size_bits, unsure }
-import ./model { filled_with, is_name, may_fit, must_fit }
+import ./model { filled_with, fills, is_name, may_fit, must_fit }
 import ./rules { Rule }
 import ./symbols { symbol_in }
 
@@ -187,4 +189,82 @@ pub spec fn piece_at(pages: [Page], name: [u8], at: Int) -> u8 {
 
   walker = walker_at(pages, name, at)
   if walker.to_skip == 0 { pick(pages, name, at).id | walker.owed } else { silent }
+}
+
+// What the lane writes for the first `count` positions, and the house's rules that it cites.
+pub spec fn text_by(pages: [Page], name: [u8], count: Int) -> [u8] {
+  if count <= 0 { return [] }
+  text_by(pages, name, count - 1)
+    + if pages.get(pick(pages, name, count - 1).page) is some(page) {
+      page.text_of(piece_at(pages, name, count - 1))
+    } else {
+      []
+    }
+}
+
+pub spec fn rules_by(pages: [Page], name: [u8], count: Int) -> [Int] {
+  if count <= 0 { return [] }
+  id = piece_at(pages, name, count - 1) % capital_bit
+  rules_by(pages, name, count - 1)
+    + if id < machines.rules_per_page {
+      [pick(pages, name, count - 1).page * machines.rules_per_page + id]
+    } else {
+      []
+    }
+}
+
+// How far a lane may walk before a count that has wrapped could pass for a rule's size.
+pub const max_walk = 224
+
+// A lane that walks this far, and is neither unsure nor stuck, has the name's spelling.
+pub proof fn a_sure_lane_is_right(pages: [Page], rules: [Rule], name: [u8], size: Int) {
+  require follow(pages, rules), is_name(name), name.size <= size <= max_walk
+
+  spec walker = walker_at(pages, name, size)
+
+  require not walker.is_unsure(), not walker.is_stuck()
+
+  claim model.always_gives(rules, name, some(text_by(pages, name, name.size)))
+  claim model.rules_from(rules, filled_with(name, symbols.sukun), 0)
+    == rules_by(pages, name, name.size)
+  claim walker.text_size == text_by(pages, name, name.size).size
+
+  prove every marked: List<u8> {
+    if fills(marked, name) {
+      model.text_of(rules, marked) == text_by(pages, name, name.size)
+    }
+  } by {
+    a_lane_keeps_pace(pages, rules, name, marked, size)
+  }
+
+  a_lane_keeps_pace(pages, rules, name, filled_with(name, symbols.sukun), size)
+}
+
+// Two walks over one name end so differently that they can't have the same spelling.
+pub spec fn surely_differ(a: Walker, b: Walker) -> Bool {
+  not a.is_unsure()
+    and not b.is_unsure()
+    and (a.is_stuck() != b.is_stuck() or (not a.is_stuck() and a.text_size != b.text_size))
+}
+
+pub proof fn differing_lanes_need_vowels(
+  compiled: machines.Machines,
+  rules: [Rule],
+  name: [u8],
+  size: Int,
+) {
+  require compiled.are_for(rules), is_name(name), name.size <= size <= max_walk
+  require surely_differ(
+    walker_at(compiled.with_sukuns, name, size),
+    walker_at(compiled.with_fathas, name, size),
+  )
+  claim model.needs_vowels(rules, name)
+
+  (with_sukuns, with_fathas) = (filled_with(name, symbols.sukun), filled_with(name, symbols.fatha))
+  assumed_lanes_walk_alike(compiled.with_sukuns, compiled.pages, name, symbols.sukun, size)
+  assumed_lanes_walk_alike(compiled.with_fathas, compiled.pages, name, symbols.fatha, size)
+  a_lane_keeps_pace(compiled.pages, rules, with_sukuns, with_sukuns, size)
+  a_lane_keeps_pace(compiled.pages, rules, with_fathas, with_fathas, size)
+  prove fills(with_fathas, name)
+    and model.text_of(rules, with_fathas) != model.text_of(rules, with_sukuns)
 }

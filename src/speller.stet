@@ -310,7 +310,7 @@ fn Speller.follow(self, name: [Symbol], survey: Survey, vowel: Symbol) -> Attemp
   while at < name.size {
     invariant survey.reaches(at)
     invariant model.text_of(@rules, marked)
-      == after(spelled.text.bytes, text_from(@rules, marked, at, owes_capital))
+      == model.after(spelled.text.bytes, text_from(@rules, marked, at, owes_capital))
     invariant rules_from(@rules, marked, 0)
       == spelled.rules.map(each => Int(each)) + rules_from(@rules, marked, at)
 

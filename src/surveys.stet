@@ -15,6 +15,16 @@ pub data Doubts {
 }
 
 pub fn Block.doubts(edit self, compiled: Machines) -> Doubts {
+  claim every lane in 0..lane_count {
+    if ((result.settled >> lane) & 1) == 1 {
+      (name, size) = ((old @names)[lane], old @size)
+      runs.surely_differ(
+        walker_at(compiled.with_sukuns, name, size),
+        walker_at(compiled.with_fathas, name, size),
+      )
+    }
+  }
+
   (a, b) = (@spell(compiled.with_sukuns), @spell(compiled.with_fathas))
   sizes_differ = masks.bitmask_x64(k => a.text_sizes[k] != b.text_sizes[k])
   differ = (a.stuck ^ b.stuck) | (sizes_differ & ~a.stuck & ~b.stuck)

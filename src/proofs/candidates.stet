@@ -106,11 +106,6 @@ proof fn first_fit_is_a_candidate(
   model.fits_are_between(rules, marked, name, at)
 }
 
-// Joins what's written to the rest, unless the rest is stuck.
-spec fn after(written: [u8], rest: List<u8>?) -> List<u8>? {
-  if rest is some(text) { written + text } else { none }
-}
-
 // The same for every choice of the vowels that aren't `known` yet.
 proof fn every_choice_agrees(
   numbers: [u32],
