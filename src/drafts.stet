@@ -66,10 +66,10 @@ pub fn Draft.new(edit block: Block, decoded: Decoded, pages: [Page]) -> Draft {
 
     (start, lane_size) = (draft.pieces.size, block.lane_size())
     draft.pieces.grow_by(lane_count * lane_size, silent)
-    block.unload(edit draft.pieces[start..])
+    block.unload(edit draft.pieces[start..], proof_only(pages))
     if pages.size > 1 {
       draft.page_numbers.grow_by(lane_count * lane_size, 0)
-      block.unload_pages(edit draft.page_numbers[start..])
+      block.unload_pages(edit draft.page_numbers[start..], proof_only(pages))
     }
 
     for lane, at in group {

@@ -599,9 +599,28 @@ inline fn walk(
 pub fn Block.lane_size(self) -> Int { @size.round_up(tile_size) }
 
 // Writes out each lane's results, one lane after another.
-pub fn Block.unload(self, edit bytes: [u8]) { rows.scatter(@results[..@lane_size()], edit bytes) }
+pub fn Block.unload(self, edit bytes: [u8], pages: ProofOnly<List<Page>>) {
+  claim if @has_pieces(pages) {
+    every lane in 0..lane_count {
+      every at in 0..@size {
+        bytes.get(lane * @lane_size() + at) == piece_at(pages, @names[lane], at)
+      }
+    }
+  }
+
+  rows.scatter(@results[..@lane_size()], edit bytes)
+}
 
 // Does the same with the page that each piece is on.
-pub fn Block.unload_pages(self, edit bytes: [u8]) {
+pub fn Block.unload_pages(self, edit bytes: [u8], pages: ProofOnly<List<Page>>) {
+  claim if pages.size > 1 and @has_pieces(pages) {
+    every lane in 0..lane_count {
+      every at in 0..@size {
+        bytes.get(lane * @lane_size() + at) is some(page)
+          and page == pick(pages, @names[lane], at).page
+      }
+    }
+  }
+
   rows.scatter(@choices.map(choice => choice.page), edit bytes)
 }

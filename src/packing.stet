@@ -37,9 +37,15 @@ pub spec fn chosen<T: Exact>(items: [T], mask: u64, count: Int) -> [T] {
 // Writes the lanes that are in the mask from `start` on, and returns where they end. It needs room
 // for the whole row, and may overwrite all of that.
 pub inline fn append(row: Row, mask: u64, edit target: [u8], start: Int) -> Int {
+  claim 0 <= start <= result <= target.size
+  claim target[..result] == (old target)[..start] + chosen(row, mask, lane_count)
+
   edit room = target[start..start + lane_count]
   var count = 0
-  for first in 0..lane_count by 16 {
+  for quarter in 0..4 {
+    invariant 0 <= count <= 16 * quarter and room[..count] == chosen(row, mask, 16 * quarter)
+
+    first = 16 * quarter
     (low, high) = (u8.wrap(mask >> first), u8.wrap(mask >> (first + 8)))
     var bytes = [u8(0); 16], order = [u8(0); 16], packed = [u8(0); 16]
     for k in 0..16 { bytes[k] = row[first + k] }
@@ -47,8 +53,15 @@ pub inline fn append(row: Row, mask: u64, edit target: [u8], start: Int) -> Int 
     for k in 0..8 { order[8 + k] = orders[high][k] }
     for k in 0..16 { packed[k] = bytes[(order[k] | u8(k & 8)) & 15] }
 
+    proof orders_are_lanes(low)
+    proof orders_are_lanes(high)
+    prove every k in 0..8 { packed[k] == row[first + (orders[low][k] & 7)] }
+    prove every k in 0..8 { packed[8 + k] == row[first + 8 + (orders[high][k] & 7)] }
+    proof packs_eight(row, mask, first, packed[..8])
+    proof packs_eight(row, mask, first + 8, packed[8..])
     for k in 0..8 { room[count + k] = packed[k] }
     count += low.count_ones()
+    prove room[..count] == chosen(row, mask, first + 8)
     for k in 0..8 { room[count + k] = packed[8 + k] }
     count += high.count_ones()
   }
@@ -64,11 +77,24 @@ pub simd fn append_except(
   edit target: [u8],
   start: Int,
 ) -> Int {
+  claim if 0 <= start <= target.size and size <= bytes.size {
+    start <= result <= target.size
+      and target[..result] == (old target)[..start] + bytes[..size].filter(byte => byte != dropped)
+  }
+
   var end = start
   for at in 0..size by lane_count {
+    invariant if 0 <= start <= target.size and size <= bytes.size {
+      start <= end <= target.size
+        and target[..end]
+          == (old target)[..start] + bytes[..min(at, size)].filter(byte => byte != dropped)
+    }
+
     var row: Row = [0; lane_count]
     row.copy_from(bytes[at..at + lane_count])
     kept = masks.bitmask_x64(k => row[k] != dropped) & low_bits(size - at)
+    proof a_mask_is_a_filter(row, kept, min(size - at, lane_count), dropped, lane_count)
+    prove bytes[..min(at + lane_count, size)] == bytes[..at] + row[..min(size - at, lane_count)]
     end = append(row, kept, edit target, end)
   }
 

@@ -50,18 +50,53 @@ pub simd fn gather(bytes: [u8], starts: [Size; lane_count], edit tile: Tile) {
 // Writes out all that lane 0 has in these rows, then all that lane 1 has, and so on.
 pub simd fn scatter(rows: [Row], edit bytes: [u8]) {
   require rows.size % tile_size == 0, bytes.size >= lane_count * rows.size
+  claim every lane in 0..lane_count { has_lane(bytes, rows, lane, rows.size) }
 
   for first in 0..rows.size by tile_size {
+    invariant first % tile_size == 0
+      and every lane in 0..lane_count { has_lane(bytes, rows, lane, min(first, rows.size)) }
+
     var tile: Tile = [[0; lane_count]; tile_size]
     tile.copy_from(rows[first..first + tile_size])
     pieces = transposed(tile)
     for quarter in 0..4 {
+      invariant every lane in 0..lane_count {
+        has_lane(
+          bytes,
+          rows,
+          lane,
+          if lane < quarter * tile_size { first + tile_size } else { first },
+        )
+      }
+
       for row in 0..tile_size {
+        invariant every lane in 0..lane_count {
+          has_lane(
+            bytes,
+            rows,
+            lane,
+            if lane < quarter * tile_size + row { first + tile_size } else { first },
+          )
+        }
+
         start = (quarter * tile_size + row) * rows.size + first
+        prove every lane in 0..lane_count {
+          if lane < quarter * tile_size + row {
+            lane * rows.size + rows.size <= start
+          } else {
+            lane == quarter * tile_size + row or start + tile_size <= lane * rows.size
+          }
+        }
+
         for k in 0..tile_size { bytes[start + k] = pieces[row][quarter * tile_size + k] }
       }
     }
   }
+}
+
+// The bytes have this lane of the first `count` rows, in the place where `scatter` puts it.
+pub spec fn has_lane(bytes: [u8], rows: [Row], lane: Lane, count: Int) -> Bool {
+  count <= rows.size and every at in 0..count { bytes.get(lane * rows.size + at) == rows[at][lane] }
 }
 
 // Transposes each of a tile's four squares. Interleaving its two halves four times does that.
@@ -100,9 +135,21 @@ inline fn interleaved(tile: Tile) -> Tile {
 }
 
 // Returns lane 0's four bytes, then lane 1's, and so on.
-pub inline fn along(rows: [Row; 4]) -> [Row; 4] { zipped(zipped(rows)) }
+pub inline fn along(rows: [Row; 4]) -> [Row; 4] {
+  claim every row in 0..4 {
+    every k in 0..lane_count { result[row][k] == rows[k % 4][row * 16 + k / 4] }
+  }
+
+  zipped(zipped(rows))
+}
 
 inline fn zipped(rows: [Row; 4]) -> [Row; 4] {
+  claim every row in 0..4 {
+    every k in 0..lane_count {
+      result[row][k] == rows[row / 2 + k % 2 * 2][row % 2 * 32 + k / 2]
+    }
+  }
+
   var result = [[u8(0); lane_count]; 4]
   for row in 0..4 {
     (a, b) = (rows[row / 2], rows[row / 2 + 2])

@@ -31,7 +31,7 @@ pub fn Block.doubts(edit self, compiled: Machines) -> Doubts {
 
   unknown = @survey(compiled)
   var letters = List.filled(lane_count * @lane_size() + lane_count, u8(0))
-  @unload(edit letters)
+  rows.scatter(@results[..@lane_size()], edit letters)
   Doubts { settled: differ & ~(a.unsure | b.unsure | unknown), letters }
 }
 

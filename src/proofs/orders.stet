@@ -24,7 +24,7 @@ fn check_orders(table: [[u8; 8]; 256]) -> Bool {
 fn is_in_order(order: [u8; 8], bits: u8, lane: Int) -> Bool {
   require 0 <= lane < 8
 
-  ((bits >> lane) & 1) == 0 or order.get(rank(bits, lane)) == u8(lane)
+  order[lane] < 8 and (((bits >> lane) & 1) == 0 or order.get(rank(bits, lane)) == u8(lane))
 }
 
 const are_orders_right: Bool = check_orders(orders)
@@ -70,4 +70,47 @@ proof fn packs_some<T: Exact>(row: [T], mask: u64, first: Int, packed: [T], coun
     lane_is_in_order(bits, count - 1)
     prove ((bits >> (count - 1)) & 1) == ((mask >> (first + count - 1)) & 1) by { cases count }
   }
+}
+
+proof fn orders_are_lanes(bits: u8) {
+  claim every lane in 0..8 { orders[bits][lane] < 8 }
+
+  prove are_orders_right
+  prove every lane in 0..8 { is_in_order(orders[bits], bits, lane) }
+}
+
+proof fn a_mask_is_a_filter(row: [u8], mask: u64, size: Int, dropped: u8, count: Int) {
+  require row.size == lane_count, 0 <= size <= lane_count, 0 <= count <= lane_count
+  require every k in 0..lane_count { (((mask >> k) & 1) == 1) == (k < size and row[k] != dropped) }
+  decreases count
+  claim chosen(row, mask, count) == row[..min(count, size)].filter(byte => byte != dropped)
+
+  if count > 0 { a_mask_is_a_filter(row, mask, size, dropped, count - 1) }
+}
+
+pub proof fn a_mask_chooses_its_ones(row: [u8], mask: u64) {
+  require row.size == lane_count
+  claim chosen(row, mask, lane_count).size == mask.count_ones()
+
+  prove every eighth in 0..8 {
+    chosen(row, mask, 8 * eighth + 8).size
+      == chosen(row, mask, 8 * eighth).size + u8.wrap(mask >> (8 * eighth)).count_ones()
+  } by {
+    packs_eight(
+      row,
+      mask,
+      8 * eighth,
+      range_list(0, 8).map(k => row[8 * eighth + (orders[u8.wrap(mask >> (8 * eighth))][k] & 7)]),
+    )
+  }
+
+  prove mask.count_ones()
+    == u8.wrap(mask).count_ones()
+      + u8.wrap(mask >> 8).count_ones()
+      + u8.wrap(mask >> 16).count_ones()
+      + u8.wrap(mask >> 24).count_ones()
+      + u8.wrap(mask >> 32).count_ones()
+      + u8.wrap(mask >> 40).count_ones()
+      + u8.wrap(mask >> 48).count_ones()
+      + u8.wrap(mask >> 56).count_ones() by bits
 }
