@@ -142,7 +142,10 @@ pub fn spell_part(style: Style, names: [Name], decoded: Decoded) -> (Part, List<
       }
     }
 
-    invariant every i in sure { 0 <= i < at and part.answer(i) is :pending }
+    invariant every i in sure {
+      0 <= i < at and part.answer(i) is :pending and draft.names[i].is_sure
+    }
+
     invariant every (i, id) in listed {
       0 <= i < names.size and (names[i].person is none or names[i].person == id)
     }
@@ -171,7 +174,13 @@ pub fn spell_part(style: Style, names: [Name], decoded: Decoded) -> (Part, List<
   }
 
   spec listed_only = part
-  draft.write(sure, style.machines.pages, edit part)
+  draft.write(
+    sure,
+    style.machines.pages,
+    edit part,
+    proof_only(decoded),
+    proof_only(style.speller.rules),
+  )
   draft.flag(edit block, decoded, style.machines, edit part, proof_only(style.speller.rules))
   for at, name in names {
     invariant part.fills_in(listed_only)

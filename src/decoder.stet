@@ -6,6 +6,7 @@
 
 import masks
 import ./hashing { arabic_span }
+import ./model
 import ./packing
 import ./reading
 import ./rows { Row }
@@ -47,6 +48,15 @@ pub spec fn Decoded.symbols_of(self, name: Extent) -> [u8] {
   claim every at in 0..result.size { result[at] == @symbol(name, at) }
 
   range_list(0, 2 * name.size).map(at => @symbol(name, at))
+}
+
+pub spec fn Decoded.name(self, at: Int) -> [u8] {
+  if @names.get(at) is some(name) { @symbols_of(name) } else { [] }
+}
+
+// Letters and marks take turns in every name. That's only tested.
+pub spec fn Decoded.has_names(self) -> Bool {
+  every at in 0..@names.size { model.is_name(@name(at)) }
 }
 
 pub spec fn Decoded.symbol(self, name: Extent, at: Int) -> u8 {

@@ -1,17 +1,20 @@
 // Puts a part's names through the lanes, and joins the pieces that come out into spellings.
 
+part proofs/joining
+
 import masks
 import ./decoder { Decoded }
 import ./identity
 import ./lanes { Block, max_letters }
 import ./machines {
-  Machines, Page, Piece, capital_bit, long_piece, max_piece_size, no_byte, rules_per_page, silent,
+  Machines, Page, capital_bit, long_piece, max_piece_size, no_byte, rules_per_page, silent,
 }
 import ./model
 import ./packing
 import ./rules { Rule }
-import ./runs
+import ./runs { piece_at, rules_by, text_by }
 import ./rows { Row, lane_count, low_bits }
+import ./symbols
 import ./spellings { Packed, Part }
 
 // What a lane made of a name. Its pieces are the `size` from `start` on. The size is 0 if the name
@@ -39,58 +42,101 @@ pub type Draft {
 // Each of these names fits in a lane.
 spec fn fit_in_lanes(order: [Int], decoded: Decoded) -> Bool {
   every at in order {
-    decoded.names.get(at) is some(name) and name.size <= max_letters
+    decoded.names.get(at) is some(name) and 1 <= name.size <= max_letters
   }
 }
 
-pub spec fn Draft.is_for(self, decoded: Decoded) -> Bool { fit_in_lanes(@order, decoded) }
+// The draft has what these pages make of each name.
+pub spec fn Draft.is_for(self, decoded: Decoded, pages: [Page]) -> Bool {
+  fit_in_lanes(@order, decoded) and are_drafted(@names, @pieces, @page_numbers, decoded, pages)
+}
 
 pub fn Draft.new(edit block: Block, decoded: Decoded, pages: [Page]) -> Draft {
-  claim result.names.size == decoded.names.size and result.is_for(decoded)
+  claim result.names.size == decoded.names.size and result.is_for(decoded, pages)
   claim every at in 0..decoded.names.size {
     result.names[at].is_of(decoded.symbols_of(decoded.names[at]))
   }
 
-  var draft = Draft { names: List.filled(decoded.names.size, Drafted {}), order: by_size(decoded) }
+  order = by_size(decoded)
+  var draft = Draft { names: List.filled(decoded.names.size, Drafted {}), order: [] }
   draft.pieces.reserve(3 * decoded.letters.size)
-  for group in draft.order.chunks(lane_count) {
-    invariant draft.names.size == decoded.names.size
-    invariant every at in 0..decoded.names.size {
-      draft.names[at].is_of(decoded.symbols_of(decoded.names[at]))
-    }
+  for first in 0..order.size by lane_count {
+    invariant are_drafted(draft.names, draft.pieces, draft.page_numbers, decoded, pages)
+    invariant pages.size <= 1 or draft.page_numbers.size == draft.pieces.size
 
-    names = group.map(at => decoded.names[at])
-    block.load(decoded, names)
-    walk = block.spell(pages)
-    fingerprints = block.fingerprints()
-
-    (start, lane_size) = (draft.pieces.size, block.lane_size())
-    draft.pieces.grow_by(lane_count * lane_size, silent)
-    block.unload(edit draft.pieces[start..], proof_only(pages))
-    if pages.size > 1 {
-      draft.page_numbers.grow_by(lane_count * lane_size, 0)
-      block.unload_pages(edit draft.page_numbers[start..], proof_only(pages))
-    }
-
-    for lane, at in group {
-      invariant draft.names.size == decoded.names.size
-      invariant every i in 0..decoded.names.size {
-        draft.names[i].is_of(decoded.symbols_of(decoded.names[i]))
-      }
-
-      draft.names[at] = Drafted {
-        start: u32(start + lane * lane_size),
-        size: u8(2 * names[lane].size),
-        is_sure: (((walk.unsure | walk.stuck) >> lane) & 1) == 0,
-        text_size: walk.text_sizes[lane],
-        fingerprint: fingerprints[lane],
-      }
-    }
+    group = order[first..min(first + lane_count, order.size)]
+    prove fit_in_lanes(group, decoded)
+    draft.add(edit block, decoded, group, pages)
   }
 
   // Pieces are read a whole row at a time.
+  spec unpadded = draft.pieces
   draft.pieces.grow_by(lane_count, silent)
+  proof growing_keeps_drafts(
+    draft.names, unpadded, draft.page_numbers, draft.pieces, draft.page_numbers, decoded, pages,
+  )
+  draft.order = order
   draft
+}
+
+// Puts one group of names through the lanes.
+fn Draft.add(edit self, edit block: Block, decoded: Decoded, group: [Int], pages: [Page]) {
+  proved require fit_in_lanes(group, decoded)
+    and are_drafted(@names, @pieces, @page_numbers, decoded, pages)
+  proved require pages.size <= 1 or @page_numbers.size == @pieces.size
+  claim are_drafted(@names, @pieces, @page_numbers, decoded, pages)
+  claim pages.size <= 1 or @page_numbers.size == @pieces.size
+
+  names = group.map(at => decoded.names[at])
+  block.load(decoded, names)
+  walk = block.spell(pages)
+  fingerprints = block.fingerprints()
+
+  (start, lane_size) = (@pieces.size, block.lane_size())
+  @pieces.grow_by(lane_count * lane_size, silent)
+  block.unload(edit @pieces[start..], proof_only(pages))
+  if pages.size > 1 {
+    @page_numbers.grow_by(lane_count * lane_size, 0)
+    block.unload_pages(edit @page_numbers[start..], proof_only(pages))
+  }
+
+  proof growing_keeps_drafts(
+    @names,
+    old @pieces,
+    old @page_numbers,
+    @pieces,
+    @page_numbers,
+    decoded,
+    pages,
+  )
+  for lane, at in group {
+    invariant are_drafted(@names, @pieces, @page_numbers, decoded, pages)
+
+    drafted = Drafted {
+      start: u32(start + lane * lane_size),
+      size: u8(2 * names[lane].size),
+      is_sure: (((walk.unsure | walk.stuck) >> lane) & 1) == 0,
+      text_size: walk.text_sizes[lane],
+      fingerprint: fingerprints[lane],
+    }
+
+    spec name = block.names[lane]
+    prove name == decoded.symbols_of(decoded.names[at])
+      and name.size == drafted.size
+      and name.size <= block.size
+    prove every i in 0..name.size {
+      @pieces[start..].get(lane * lane_size + i) == piece_at(pages, name, i)
+    }
+
+    prove pages.size <= 1 or every i in 0..name.size {
+      @page_numbers[start..].get(lane * lane_size + i) is some(page)
+        and page == runs.pick(pages, name, i).page
+    }
+
+    prove drafted.has_pieces(@pieces, @page_numbers, pages, name)
+    prove not drafted.is_sure or drafted.ends_surely(pages, name, block.size)
+    @names[at] = drafted
+  }
 }
 
 // Returns the names that fit in a lane, shortest first, since a block takes as long as its longest.
@@ -105,7 +151,7 @@ fn by_size(decoded: Decoded) -> List<Int> {
   for size in 1..starts.size { starts[size] += starts[size - 1] }
 
   // Every place is overwritten below. Filling them with a name that fits saves proving that.
-  some_name = decoded.names.find_where(name => name.size <= max_letters) else return []
+  some_name = decoded.names.find_where(name => 1 <= name.size <= max_letters) else return []
   var order = List.filled(starts[max_letters + 1], some_name)
   for at, name in decoded.names {
     invariant fit_in_lanes(order, decoded)
@@ -137,7 +183,7 @@ pub fn Draft.flag(
   edit part: Part,
   rules: ProofOnly<List<Rule>>,
 ) {
-  proved require @is_for(decoded) and compiled.are_for(rules)
+  proved require @is_for(decoded, compiled.pages) and compiled.are_for(rules)
   claim part.fills_in(old part) and has_fair_flags(part, old part, rules, decoded)
 
   pending = @order.filter(at => part.is_pending(at))
@@ -165,56 +211,144 @@ pub fn Draft.flag(
 }
 
 // Records the spellings of these names, which the lanes were sure of.
-pub fn Draft.write(self, chosen: [Int], pages: [Page], edit part: Part) {
+pub fn Draft.write(
+  self,
+  chosen: [Int],
+  pages: [Page],
+  edit part: Part,
+  decoded: ProofOnly<Decoded>,
+  rules: ProofOnly<List<Rule>>,
+) {
+  proved require @is_for(decoded, pages) and runs.follow(pages, rules)
+  proved require every at in chosen { @names.get(at) is some(name) and name.is_sure }
   claim part.spells_only(old part, chosen)
+  claim if decoded.has_names() {
+    every at in chosen {
+      part.answer(at) is :by_rules(text, used)
+        and model.is_spelling(rules, decoded.name(at), text, used)
+    }
+  }
+
+  prove if decoded.has_names() {
+    every at in chosen { is_right(@names[at], pages, rules, decoded.name(at)) }
+  } by {
+    prove every at in chosen { is_right(@names[at], pages, rules, decoded.name(at)) } by {
+      a_sure_draft_is_right(@names[at], pages, rules, decoded.name(at))
+    }
+  }
 
   if pages.size == 1 {
-    @write_from_one_page(chosen, pages[0], edit part)
+    @write_from_one_page(chosen, pages, edit part, decoded)
   } else {
-    @write_from_pages(chosen, pages, edit part)
+    @write_from_pages(chosen, pages, edit part, decoded)
   }
 }
 
 // Here an id is a rule's number. All the names' pieces are lined up first, so that writing them is
 // one long loop.
-simd fn Draft.write_from_one_page(self, chosen: [Int], page: Page, edit part: Part) {
+simd fn Draft.write_from_one_page(
+  self,
+  chosen: [Int],
+  pages: [Page],
+  edit part: Part,
+  decoded: ProofOnly<Decoded>,
+) {
+  proved require pages.size == 1 and @can_write(chosen, pages, decoded)
+  spec are_sized = @has_text_sizes(chosen, pages, decoded)
   claim part.spells_only(old part, chosen)
+  claim if are_sized {
+    every at in chosen { is_written(part.answer(at), pages, decoded.name(at)) }
+  }
 
+  page = pages[0]
   room = chosen.sum(at => Int(@names[at].size)) + lane_count
   var pieces = List.filled(room, u8(0)), piece_count = 0, rule_count = 0, text_size = 0
-  for at in chosen {
+  for done, at in chosen {
     invariant part.spells_only(old part, chosen)
+    invariant 0 <= piece_count <= pieces.size and rule_count == ids_of(pieces[..piece_count]).size
+    invariant if are_sized {
+      text_size == text_of(page, pieces[..piece_count]).size
+        and are_packed(
+          part,
+          chosen[..done],
+          text_of(page, pieces[..piece_count]),
+          ids_of(pieces[..piece_count]),
+          pages,
+          decoded,
+        )
+    }
 
     name = @names[at]
     rules_start = rule_count
-    for done in 0..name.size by lane_count {
+    spec (earlier, was) = (pieces[..piece_count], part)
+    spec own = @pieces[name.start..name.start + name.size]
+    for first in 0..name.size by lane_count {
+      invariant 0 <= piece_count <= pieces.size and rule_count == ids_of(pieces[..piece_count]).size
+      invariant text_of(page, pieces[..piece_count])
+        == text_of(page, earlier) + text_of(page, own[..min(first, own.size)])
+      invariant ids_of(pieces[..piece_count])
+        == ids_of(earlier) + ids_of(own[..min(first, own.size)])
+
       var row: Row = [0; lane_count]
-      row.copy_from(@pieces[name.start + done..name.start + done + lane_count])
-      in_name = low_bits(name.size - done)
+      row.copy_from(@pieces[name.start + first..name.start + first + lane_count])
+      in_name = low_bits(name.size - first)
       written = masks.bitmask_x64(k => id_of(row[k]) < silent) & in_name
+      cites = masks.bitmask_x64(k => id_of(row[k]) < rules_per_page) & in_name
+      spec size = min(name.size - first, lane_count)
+      prove own[..first + size] == own[..first] + row[..size]
+      proof silent_pieces_can_go(page, row, written, cites, size, lane_count)
+      proof packing.a_mask_chooses_its_ones(row, cites)
       piece_count = packing.append(row, written, edit pieces, piece_count)
-      rule_count += (masks.bitmask_x64(k => id_of(row[k]) < rules_per_page) & in_name).count_ones()
+      rule_count += cites.count_ones()
     }
 
+    proof one_page_joins_its_pieces(pages, decoded.name(at), own, own.size)
     part.set_packed(at, packed(text_size, name, rules_start, rule_count))
     text_size += name.text_size
+    proof if are_sized {
+      packing_one_more(
+        was,
+        part,
+        chosen[..done],
+        at,
+        text_of(page, earlier),
+        ids_of(earlier),
+        pages,
+        decoded,
+      )
+    }
   }
 
+  spec unpadded = pieces[..piece_count]
   pieces[piece_count..piece_count + lane_count].fill(silent)
   pieces.truncate(piece_count.round_up(lane_count))
+  proof padding_writes_nothing(page, pieces, piece_count)
+  prove pieces[..piece_count] == unpadded
   part.set_contents(joined(pieces, page, text_size), cited(pieces, rule_count))
 }
 
-inline fn id_of(piece: u8) -> u8 { piece & ~capital_bit }
+inline fn id_of(piece: u8) -> u8 {
+  claim result == piece % capital_bit
+
+  piece & ~capital_bit
+}
 
 // Returns the house's rules behind the pieces, which are padded to whole rows with silent ones.
 simd fn cited(pieces: [u8], rule_count: Size) -> List<u32> {
+  claim result.map(id => Int(id)) == ids_of(pieces)
+
   var ids = List.filled(rule_count + lane_count, u8(0)), end = 0
   for at in 0..pieces.size by lane_count {
+    invariant 0 <= end <= ids.size
+      and ids[..end].map(id => Int(id)) == ids_of(pieces[..min(at, pieces.size)])
+
     numbers = pieces[at..at + lane_count]
     var row: Row = [0; lane_count]
     for k in 0..lane_count { row[k] = id_of(numbers[k]) }
-    end = packing.append(row, masks.bitmask_x64(k => row[k] < rules_per_page), edit ids, end)
+    cites = masks.bitmask_x64(k => row[k] < rules_per_page)
+    proof a_mask_finds_the_ids(numbers, row, cites, lane_count)
+    prove pieces[..at + lane_count] == pieces[..at] + numbers
+    end = packing.append(row, cites, edit ids, end)
   }
 
   ids[..end].map(id => u32(id))
@@ -231,13 +365,25 @@ inline fn packed(text_start: Int, name: Drafted, rules_start: Int, rules_end: In
 
 // Returns the text of the same pieces.
 fn joined(pieces: [u8], page: Page, text_size: Size) -> List<u8> {
+  proved require page.has_pieces()
+  claim result == text_of(page, pieces)
+
   var text = List.filled(text_size + lane_count, u8(0)), end = 0
   var loose = [u8(0); 4 * lane_count]
-  for numbers in pieces.chunks(lane_count) {
+  for at in 0..pieces.size by lane_count {
+    invariant 0 <= end <= text.size and text[..end] == text_of(page, pieces[..min(at, pieces.size)])
+
+    numbers = pieces[at..at + lane_count]
+    prove pieces[..at + lane_count] == pieces[..at] + numbers
     if spread(numbers, page, edit loose) {
       end = packing.append_except(loose, loose.size, no_byte, edit text, end)
     } else {
-      for number in numbers { end = write_piece(page.pieces[number], edit text, end) }
+      for done, number in numbers {
+        invariant 0 <= end <= text.size
+          and text[..end] == text_of(page, pieces[..at]) + text_of(page, numbers[..done])
+
+        end = write_piece(page, number, edit text, end)
+      }
     }
   }
 
@@ -249,46 +395,106 @@ fn joined(pieces: [u8], page: Page, text_size: Size) -> List<u8> {
 // them.
 simd fn spread(numbers: [u8], page: Page, edit loose: [u8; 4 * lane_count]) -> Bool {
   require numbers.size == lane_count
+  proved require page.has_pieces()
+  claim if result {
+    loose[..].filter(byte => byte != no_byte) == text_of(page, numbers)
+  }
 
   var bytes = [[u8(0); lane_count]; 4]
   for place in 0..4 {
+    invariant every p in 0..place {
+      every k in 0..lane_count { bytes[p][k] == byte_of_piece(page, numbers[k], p) }
+    }
+
     (small, capital) = (page.piece_bytes[0][place], page.piece_bytes[1][place])
     for k in 0..lane_count {
+      invariant every p in 0..place {
+        every i in 0..lane_count { bytes[p][i] == byte_of_piece(page, numbers[i], p) }
+      }
+
+      invariant every i in 0..k { bytes[place][i] == byte_of_piece(page, numbers[i], place) }
+
       (as_small, as_capital) = (small[numbers[k] & 127], capital[numbers[k] & 127])
       bytes[place][k] = if numbers[k] < capital_bit { as_small } else { as_capital }
     }
   }
 
   ordered = rows.along(bytes)
-  for quarter in 0..4 { loose.chunk(quarter, lane_count).copy_from(ordered[quarter]) }
-  masks.bitmask_x64(k => bytes[0][k] == long_piece) == 0
+  for quarter in 0..4 {
+    invariant every i in 0..quarter * lane_count { loose[i] == bytes[i % 4][i / 4] }
+
+    loose[quarter * lane_count..(quarter + 1) * lane_count].copy_from(ordered[quarter])
+  }
+
+  long = masks.bitmask_x64(k => bytes[0][k] == long_piece)
+  proof if long == 0 { short_pieces_join(page, numbers, loose, lane_count) }
+  long == 0
 }
 
 // Returns where the piece ends. Its padding is written too.
-inline fn write_piece(piece: Piece, edit text: [u8], start: Int) -> Int {
+inline fn write_piece(page: Page, number: u8, edit text: [u8], start: Int) -> Int {
+  proved require page.has_pieces()
+  claim 0 <= start <= result <= text.size
+    and text[..result] == (old text)[..start] + page.text_of(number)
+
+  piece = page.pieces[number]
   text[start..start + piece.size].copy_from(piece)
   start + piece[max_piece_size]
 }
 
-fn Draft.write_from_pages(self, chosen: [Int], pages: [Page], edit part: Part) {
+fn Draft.write_from_pages(
+  self,
+  chosen: [Int],
+  pages: [Page],
+  edit part: Part,
+  decoded: ProofOnly<Decoded>,
+) {
+  proved require pages.size > 1 and @can_write(chosen, pages, decoded)
+  spec are_sized = @has_text_sizes(chosen, pages, decoded)
   claim part.spells_only(old part, chosen)
+  claim if are_sized {
+    every at in chosen { is_written(part.answer(at), pages, decoded.name(at)) }
+  }
 
   text_size = chosen.sum(at => Int(@names[at].text_size))
   var text = List.filled(text_size + max_piece_size + 1, u8(0)), end: Size = 0
   var rules = List.filled(chosen.sum(at => Int(@names[at].size)), u32(0)), rule_count = 0
-  for at in chosen {
+  for done, at in chosen {
     invariant part.spells_only(old part, chosen)
+      and end <= text.size
+      and 0 <= rule_count <= rules.size
+    invariant if are_sized {
+      are_packed(
+        part,
+        chosen[..done],
+        text[..end],
+        rules[..rule_count].map(each => Int(each)),
+        pages,
+        decoded,
+      )
+    }
 
     name = @names[at]
     (text_start, rules_start) = (end, rule_count)
-    for place in name.start..Int(name.start) + name.size {
-      (page, id) = (@page_numbers[place], id_of(@pieces[place]))
-      end = write_piece(pages[page].pieces[@pieces[place]], edit text, end)
-      rules[rule_count] = u32(page) * rules_per_page + id
-      rule_count += Int(id < rules_per_page)
+    spec (earlier_text, earlier_rules, was) =
+      (text[..end], rules[..rule_count].map(each => Int(each)), part)
+    for step in 0..name.size {
+      invariant end <= text.size
+        and text[..end] == earlier_text + text_by(pages, decoded.name(at), step)
+      invariant 0 <= rule_count <= rules.size
+      invariant rules[..rule_count].map(each => Int(each))
+        == earlier_rules + rules_by(pages, decoded.name(at), step)
+
+      (page, piece) = (@page_numbers[name.start + step], @pieces[name.start + step])
+      end = write_piece(pages[page], piece, edit text, end)
+      rules[rule_count] = u32(page) * rules_per_page + id_of(piece)
+      rule_count += Int(id_of(piece) < rules_per_page)
     }
 
     part.set_packed(at, packed(text_start, name, rules_start, rule_count))
+    proof if are_sized {
+      packing_one_more(was, part, chosen[..done], at, earlier_text, earlier_rules, pages, decoded)
+    }
   }
 
   text.truncate(end)

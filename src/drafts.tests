@@ -2,12 +2,13 @@ const sample: Str = embed "../demo/house.rules"
 
 // Returns what the lanes make of a name by themselves, with no speller to fall back on.
 fn spell_in_lane(arabic: Str, lane: Int, style: Str = sample) -> Text? {
-  pages = machines.compile(rules.parse(style)).pages
+  parsed = rules.parse(style)
+  pages = machines.compile(parsed).pages
   decoded = decoder.decode(lane + 1, other => if other == lane { arabic } else { "ب" })
   var block = Block.new(), part = Part(lane + 1)
   draft = Draft(edit block, decoded, pages)
   if not draft.names[lane].is_sure { return none }
-  draft.write([lane], pages, edit part)
+  draft.write([lane], pages, edit part, proof_only(decoded), proof_only(parsed))
   copy try part.outcome(lane).spelling()
 }
 

@@ -129,6 +129,10 @@ pub spec fn Part.answer(self, index: Int) -> Answer {
   }
 }
 
+pub spec fn Part.packed_at(self, index: Int) -> Packed? {
+  if @slots.get(index) is some(:packed(place)) { place } else { none }
+}
+
 pub spec fn piece_of<T: Exact>(items: [T], start: Int, size: Int) -> [T] {
   if 0 <= start <= start + size <= items.size { items[start..start + size] } else { [] }
 }
@@ -185,6 +189,8 @@ pub inline fn Part.is_pending(self, index: Int) -> Bool {
 
 pub inline fn Part.set_packed(edit self, index: Int, packed: Packed) {
   claim @answer(index) is :by_rules(_, _) and @only_changed(old self, index)
+  claim @packed_at(index) == packed
+    and every at in 0..@size() { at == index or @packed_at(at) == (old self).packed_at(at) }
 
   @slots[index] = :packed(packed)
 }
@@ -192,6 +198,15 @@ pub inline fn Part.set_packed(edit self, index: Int, packed: Packed) {
 // Stores what the packed outcomes refer to.
 pub fn Part.set_contents(edit self, take text: List<u8>, take rules: List<u32>) {
   claim @size() == (old self).size()
+  claim every at in 0..@size() {
+    if (old self).packed_at(at) is some(place) {
+      @answer(at) == :by_rules(
+        piece_of(text, place.text_start, place.text_size),
+        piece_of(rules, place.rules_start, place.rule_count),
+      )
+    }
+  }
+
   claim every at in 0..@size() {
     if (old self).answer(at) is :by_rules(_, _) {
       @answer(at) is :by_rules(_, _)
