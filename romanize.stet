@@ -32,7 +32,10 @@ pub type House { style: Style }
 // Compiles a house style, whose format README.md describes, and lists the people whose own
 // spellings win over it.
 pub fn House.new(style: Str, listed: [Person] = []) -> House fails RuleError | PersonError {
-  claim if succeeds { result.style.people.lists(listed) }
+  claim if succeeds { result.style.speller.rules == rules.parse(style) }
+  claim if succeeds {
+    result.style.people.lists(listed) and identical(result.style.people, People(listed))
+  }
 
   parsed = rules.parse(style)
   House { style: Style(parsed, People(listed)) }
@@ -47,6 +50,11 @@ pub fn House.rule(self, number: u32) -> Citation {
 // Spells a batch of names. A name that can't be spelled is flagged, and doesn't affect the others.
 pub fn House.spell(self, names: [Name]) -> Spellings {
   claim result.size() == names.size
+
+  // Each name gets its listed spelling, or else just what trying the rules one by one gives.
+  claim every at, name in names {
+    batches.is_settled(spellings.answer_at(result, at), @style, name)
+  }
 
   // A name that comes with a listed id always gets that person's spelling.
   claim every at, name in names {
@@ -64,7 +72,10 @@ pub fn House.spell(self, names: [Name]) -> Spellings {
 pub fn House.check(self, entries: [Entry]) -> Report {
   claim result.spellings.size() == entries.size
   claim every at, entry in entries {
-    batches.honors_id(spellings.answer_at(result.spellings, at), @style.people, entry.person)
+    batches.is_settled(spellings.answer_at(result.spellings, at), @style, Name {
+      arabic: entry.arabic,
+      person: entry.person,
+    })
   }
 
   claim index.lists_mistakes(

@@ -9,6 +9,7 @@ import ./lanes { Block }
 import ./machines { Machines }
 import ./model
 import ./people { People }
+import ./reading
 import ./repeats { Numbering }
 import ./rules { Rule }
 import ./speller { Speller }
@@ -36,7 +37,7 @@ pub spec fn honors(answer: Answer, list: People, name: [Sound], person: Str?) ->
   } else if list.might_have(name, person) {
     answer is :flagged(:unsure_person(_))
   } else {
-    answer is not :preferred(_)
+    not answer.is_about_person()
   }
 }
 
@@ -45,38 +46,78 @@ pub spec fn honors_id(answer: Answer, list: People, person: Str?) -> Bool {
   person is none or honors(answer, list, [], person)
 }
 
+// Unless it's a listed person's, the name has the spelling or the flag that the rules give it.
+pub spec fn follows_rules(answer: Answer, rules: [Rule], name: [u8]) -> Bool {
+  match answer {
+    :by_rules(text, used) => model.is_spelling(rules, name, text, used)
+    :preferred(_) | :flagged(:unsure_person(_)) => true
+    :flagged(flag) => model.is_flag(rules, name, flag)
+    :pending => false
+  }
+}
+
+// The answer is right for a name that has this position in `decoded`. The rules are only vouched
+// for if the decoder has read the Arabic as reading.stet does, which is only tested.
+pub spec fn is_right(answer: Answer, style: Style, name: Name, decoded: Decoded, at: Int) -> Bool {
+  0 <= at < decoded.names.size
+    and answer is not :pending
+    and (if identity_of(decoded, decoded.names[at]) returns sounds {
+      honors(answer, style.people, sounds, name.person)
+    })
+    and (if decoded.name(at).is_empty() and reading.read_name(name.arabic) fails {
+      answer is not :by_rules(_, _)
+    })
+    and if decoded.has_names()
+        and reading.read_name(name.arabic) returns symbols
+        and symbols == decoded.name(at) {
+          follows_rules(answer, style.speller.rules, symbols)
+        }
+}
+
+// The answer is right for the name, as it was decoded beside some others.
+pub spec fn is_answer_for(answer: Answer, style: Style, name: Name) -> Bool {
+  opaque
+
+  any batch: List<Name> {
+    decode(batch) returns _ and any at in 0..batch.size {
+      batch[at] == name and is_right(answer, style, name, decode(batch), at)
+    }
+  }
+}
+
 pub fn spell(style: Style, names: [Name]) -> Spellings {
   claim result.size() == names.size
-  claim every at in 0..names.size {
-    honors_id(answer_at(result, at), style.people, names[at].person)
-  }
+  claim every at in 0..names.size { is_settled(answer_at(result, at), style, names[at]) }
 
   Numbering { numbers, firsts } = number_names(names.size, proof_only(names), at => names[at])
   groups = List.filled_by(firsts.size.ceil_div(part_size), part => spellings.in_part(firsts, part))
   parts = parallel.map(groups, positions => spell_at(style, names, positions))
   prove every k in 0..parts.size {
-    every at in 0..groups[k].size {
-      honors_id(parts[k].answer(at), style.people, names[groups[k][at]].person)
-    }
+    every at in 0..groups[k].size { is_settled(parts[k].answer(at), style, names[groups[k][at]]) }
   }
 
   prove every n in 0..firsts.size {
-    honors_id(spellings.answer_in(parts, n), style.people, names[firsts[n]].person)
+    is_settled(spellings.answer_in(parts, n), style, names[firsts[n]])
   }
 
   prove every at in 0..names.size { names[firsts[numbers[at]]] == names[at] }
   spellings.of_parts(numbers, parts)
 }
 
+pub spec fn is_settled(answer: Answer, style: Style, name: Name) -> Bool {
+  honors_id(answer, style.people, name.person) and is_answer_for(answer, style, name)
+}
+
 fn spell_at(style: Style, names: [Name], positions: [Int]) -> Part {
   claim every at in 0..positions.size {
-    if names.get(positions[at]) is some(name) {
-      honors_id(result.answer(at), style.people, name.person)
-    }
+    if names.get(positions[at]) is some(name) { is_settled(result.answer(at), style, name) }
   }
 
   distinct = positions.map(at => names[at])
-  spell_part(style, distinct, decode(distinct)).0
+  decoded = decode(distinct)
+  (part, _) = spell_part(style, distinct, decoded)
+  prove every at in 0..distinct.size { is_answer_for(part.answer(at), style, distinct[at]) }
+  part
 }
 
 pub inline fn number_names(
@@ -115,11 +156,7 @@ pub fn spell_part(style: Style, names: [Name], decoded: Decoded) -> (Part, List<
     honors_id(result.0.answer(at), style.people, names[at].person)
   }
 
-  claim every at in 0..min(names.size, decoded.names.size) {
-    if identity_of(decoded, decoded.names[at]) returns sounds {
-      honors(result.0.answer(at), style.people, sounds, names[at].person)
-    }
-  }
+  claim every at in 0..names.size { is_right(result.0.answer(at), style, names[at], decoded, at) }
 
   // A name that came with an id keeps it.
   claim every (at, id) in result.1 {
@@ -132,7 +169,7 @@ pub fn spell_part(style: Style, names: [Name], decoded: Decoded) -> (Part, List<
     invariant part.size() == names.size and at <= decoded.names.size
     invariant every i in at..names.size { part.answer(i) is :pending }
     invariant every i in 0..at {
-      part.answer(i) is not :by_rules(_, _)
+      (part.answer(i) is :pending or part.answer(i).is_about_person())
         and honors_id(part.answer(i), style.people, names[i].person)
     }
 
@@ -182,8 +219,24 @@ pub fn spell_part(style: Style, names: [Name], decoded: Decoded) -> (Part, List<
     proof_only(style.speller.rules),
   )
   draft.flag(edit block, decoded, style.machines, edit part, proof_only(style.speller.rules))
+  prove part.fills_in(listed_only)
+  prove every i in 0..names.size {
+    part.answer(i) is :pending
+      or not decoded.has_names()
+      or follows_rules(part.answer(i), style.speller.rules, decoded.name(i))
+  }
+
+  prove every i in 0..names.size {
+    if part.answer(i) is :by_rules(_, _) { not decoded.name(i).is_empty() }
+  }
+
   for at, name in names {
     invariant part.fills_in(listed_only)
+    invariant every i in 0..names.size {
+      if i < at or part.answer(i) is not :pending {
+        is_right(part.answer(i), style, names[i], decoded, i)
+      }
+    }
 
     if not part.is_pending(at) { continue }
     part.set_singly(at, style.speller.spell_text(name.arabic)) catch flag {

@@ -39,7 +39,7 @@ inline fn Entry.name(self) -> Name { Name { arabic: @arabic, person: @person } }
 pub fn check(style: Style, entries: [Entry]) -> Report {
   claim result.spellings.size() == entries.size
   claim every at in 0..entries.size {
-    batches.honors_id(answer_at(result.spellings, at), style.people, entries[at].person)
+    batches.is_settled(answer_at(result.spellings, at), style, entries[at].name())
   }
 
   claim lists_mistakes(result.differing, result.unchecked, pairs_in(result.spellings, entries))
@@ -62,11 +62,11 @@ pub fn check(style: Style, entries: [Entry]) -> Report {
   }
 
   prove every n in 0..names.firsts.size {
-    batches.honors_id(answer_for(parts, n), style.people, entries[names.firsts[n]].person)
+    batches.is_settled(answer_for(parts, n), style, entries[names.firsts[n]].name())
   }
 
   prove every at in 0..entries.size {
-    entries[names.firsts[names.numbers[at]]].person == entries[at].person
+    entries[names.firsts[names.numbers[at]]].name() == entries[at].name()
   }
 
   spec pairs = pairs_for(entries, parts, names.numbers)
@@ -205,13 +205,14 @@ fn study(style: Style, entries: [Entry], positions: [Int]) -> Studied {
   claim result.entries == positions.map(at => entries[at])
   claim every name in 0..positions.size {
     person = entries[positions[name]].person
-    batches.honors_id(result.outcomes.answer(name), style.people, person)
+    batches.is_settled(result.outcomes.answer(name), style, entries[positions[name]].name())
       and (person is none or result.subjects.subject(name).person == person)
   }
 
   names = positions.map(at => entries[at].name())
   decoded = batches.decode(names)
   (outcomes, listed) = batches.spell_part(style, names, decoded)
+  prove every at in 0..names.size { batches.is_answer_for(outcomes.answer(at), style, names[at]) }
 
   var is_spelled = List.filled(names.size, false), corrected = List<Int>()
   for name, at in positions {

@@ -60,6 +60,8 @@ pub fn tells_vowels_apart(set: SymbolSet) -> Bool {
 }
 
 pub fn Speller.spell_text(self, arabic: Str) -> Spelled fails Flag {
+  claim never fails :unsure_person(_)
+  claim if reading.read_name(arabic) fails { fails :unreadable(_) }
   claim if reading.read_name(arabic) returns name {
     (if succeeds {
       model.is_spelling(@rules, name, result.text.bytes, result.rules)

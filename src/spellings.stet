@@ -30,6 +30,10 @@ pub spec fn answer_of(outcome: Outcome) -> Answer {
   }
 }
 
+pub spec fn Answer.is_about_person(self) -> Bool {
+  self is :preferred(_) | :flagged(:unsure_person(_))
+}
+
 pub spec fn Answer.spelling(self) -> List<u8>? {
   match self {
     :by_rules(text, _) | :preferred(text) => text
@@ -147,7 +151,9 @@ pub spec fn Part.only_changed(self, before: Part, index: Int) -> Bool {
 pub spec fn Part.fills_in(self, before: Part) -> Bool {
   @size() == before.size() and every at in 0..@size() {
     @answer(at) == before.answer(at)
-      or (before.answer(at) is :pending and @answer(at) is not :preferred(_))
+      or (before.answer(at) is :pending
+        and @answer(at) is not :pending
+        and not @answer(at).is_about_person())
   }
 }
 
