@@ -14,8 +14,9 @@ fn expect_agreement(style: Str, names: [Text]) {
   for index, arabic in names {
     answer: plain.Answer = match spellings.outcome(index) {
       :by_rules(text, used) => :spelled(text, used)
-      :flagged(:missing_vowels([_, ..])) => :depends_on_vowel
-      :flagged(:no_rule(_)) => :no_rule
+      :flagged(:missing_vowels(letters)) if not letters.is_empty() =>
+        :depends_on_vowel(letters.map(each => (each.letter, each.number)))
+      :flagged(:no_rule(symbol)) => :no_rule(symbol)
       else => panic("{arabic} should have been read")
     }
 
@@ -90,6 +91,24 @@ test "marking the letters that a flag lists is always enough" (seed: u32) {
     }
 
     expect house.spell([Name { arabic: marked }]).outcome(0) is not :flagged(:missing_vowels(_))
+  }
+}
+
+test "a flag lists every letter whose vowel alone can change the spelling" (seed: u32) {
+  var rng = random.new(seed)
+  style = if seed % 2 == 0 { copy sample } else { generate.style(edit rng) }
+  names = List.filled_by(6, _ => generate.name(edit rng))
+  spellings = House(style).spell(names.map(arabic => Name { arabic }))
+  rules = plain.parse(style)
+  for index, arabic in names {
+    listed = if spellings.outcome(index) is :flagged(:missing_vowels(letters)) {
+      letters.map(each => (each.letter, each.number))
+    } else {
+      []
+    }
+
+    expect (arabic, plain.deciding_letters(rules, arabic).filter(letter => not listed.has(letter)))
+      == (arabic, [])
   }
 }
 

@@ -25,7 +25,8 @@ const sun = "تثدذرزسشصضطظلن"
 // mark of anything that isn't a letter.
 pub data Rule { sets: List<List<Char>>, open: Int, close: Int, output: Text, is_prefix: Bool }
 
-pub type Answer = spelled(Text, List<u32>) | depends_on_vowel | no_rule
+// A letter to mark is given with its number in the name, and `no_rule` with the symbol's name.
+pub type Answer = spelled(Text, List<u32>) | depends_on_vowel(List<(Char, Int)>) | no_rule(Text)
 
 fn is_in(chars: Str, char: Char) -> Bool { chars.char_list().has(char) }
 
@@ -90,7 +91,7 @@ fn members(words: [Str], classes: Map<Text, List<Char>>) -> List<Char> {
 
 data Letter { char: Char, vowel: Char = '.', is_doubled: Bool = false }
 
-fn read_name(arabic: Str) -> List<Char> {
+pub fn read_name(arabic: Str) -> List<Char> {
   var word = [Letter { char: '^' }] + List<Letter>()
   for char in arabic.chars {
     if char == shadda {
@@ -150,21 +151,107 @@ fn has_article(word: [Letter], at: Int) -> Bool {
   }
 }
 
-pub fn spell(rules: [Rule], arabic: Text) -> Answer {
-  var fillings = [read_name(arabic)] + List<List<Char>>()
-  for at, symbol in copy fillings[0] {
-    if symbol != '?' { continue }
-    fillings = fillings.flat_map(name => {
-      [sukun, fatha, kasra, damma].map(vowel => name[..at] + [vowel] + name[at + 1..])
-    })
-  }
+const vowels = [sukun, fatha, kasra, damma]
 
-  first = spell_marked(rules, fillings[0])
-  if fillings.any(name => spell_marked(rules, name)?.0 != first?.0) { return :depends_on_vowel }
-  if first is some((text, used)) { :spelled(text, used) } else { :no_rule }
+pub fn spell(rules: [Rule], arabic: Text) -> Answer {
+  name = read_name(arabic)
+  spelling = text_of(rules, with_sukuns(name))
+  answer(rules, name, fillings_of(name).any(filling => text_of(rules, filling) != spelling))
 }
 
-fn spell_marked(rules: [Rule], name: [Char]) -> (Text, List<u32>)? {
+// Returns the answer for a name, given whether its spelling depends on a missing vowel.
+pub fn answer(rules: [Rule], name: [Char], depends: Bool) -> Answer {
+  if depends {
+    :depends_on_vowel(letters_at(name, asked_places(rules, name)))
+  } else {
+    spell_marked(rules, with_sukuns(name))
+  }
+}
+
+fn with_sukuns(name: [Char]) -> List<Char> {
+  name.map(symbol => if symbol == '?' { sukun } else { symbol })
+}
+
+fn fillings_of(name: [Char]) -> List<List<Char>> {
+  var fillings = [copy name] + List<List<Char>>()
+  for at, symbol in name {
+    if symbol != '?' { continue }
+    fillings = fillings.flat_map(each => vowels.map(vowel => each[..at] + [vowel] + each[at + 1..]))
+  }
+
+  fillings
+}
+
+fn text_of(rules: [Rule], name: [Char]) -> Text? {
+  if spell_marked(rules, name) is :spelled(text, _) { text } else { none }
+}
+
+// Returns the letters whose vowel alone changes the spelling, for some choice of the others.
+pub fn deciding_letters(rules: [Rule], arabic: Text) -> List<(Char, Int)> {
+  name = read_name(arabic)
+  texts = Map.of(fillings_of(name), filling => (copy filling, text_of(rules, filling)))
+  places = List.filled_by(name.size, at => at).filter(at => {
+    name[at] == '?'
+      and texts.any((filling, text) => texts[filling[..at] + [sukun] + filling[at + 1..]] != text)
+  })
+
+  letters_at(name, Set.of(places))
+}
+
+// Returns the letters that have these places for their marks. A doubled letter counts once.
+fn letters_at(name: [Char], places: Set<Int>) -> List<(Char, Int)> {
+  var found = List<(Char, Int)>(), number = 0
+  for at in 0..name.size by 2 {
+    if is_in(letters, name[at]) and name[at + 1] != shadda { number += 1 }
+    if places.has(at + 1) { found.push((name[at], number)) }
+  }
+
+  found
+}
+
+// Returns the places of the missing vowels that some rule asks about. From each place that spelling
+// may come to, it tries the rules that may fit, until one fits whatever the vowels are.
+fn asked_places(rules: [Rule], name: [Char]) -> Set<Int> {
+  var asked = Set<Int>(), reached = Set.of([0])
+  for at in 0..name.size {
+    if not reached.has(at) { continue }
+
+    var is_settled = false
+    for rule in rules {
+      end = match_end(rule, name, at) else continue
+      reached.add(end)
+      doubts = places_of(rule, at).filter(
+        ((place, set)) => symbol_at(name, place) == '?' and not vowels.all(vowel => set.has(vowel))
+      )
+      asked.extend(doubts.map(doubt => doubt.0))
+      is_settled = doubts.is_empty()
+      if is_settled { break }
+    }
+
+    // The last resort writes nothing for a sukun, but has no rule for another vowel.
+    if not is_settled and name[at] is '?' | ' ' | '-' | ',' | '.' | plain.sukun | plain.shadda {
+      reached.add(at + 1)
+      if name[at] == '?' { asked.add(at) }
+    }
+  }
+
+  asked
+}
+
+// Returns where each of a rule's sets falls, if its brackets start at `at`.
+fn places_of(rule: Rule, at: Int) -> List<(Int, List<Char>)> {
+  var offsets: List<Int> = [0]
+  for step in 1..rule.sets.size {
+    offsets.push(offsets[step - 1] + distance(rule.sets[step - 1], rule.sets[step]))
+  }
+
+  List.filled_by(
+    rule.sets.size,
+    step => (at + offsets[step] - offsets[rule.open], copy rule.sets[step]),
+  )
+}
+
+fn spell_marked(rules: [Rule], name: [Char]) -> Answer {
   var text = "", used = List<u32>(), at = 0, owes_capital = true
   while at < name.size {
     if rules.find_where(rule => match_end(rule, name, at) is not none) is some(number) {
@@ -179,7 +266,7 @@ fn spell_marked(rules: [Rule], name: [Char]) -> (Text, List<u32>)? {
 
       if rule.is_prefix { owes_capital = true }
       used.push(u32(number))
-      at = try match_end(rule, name, at)
+      at = match_end(rule, name, at) else panic("it fits")
     } else if is_in(" -,", name[at]) {
       text.push_char(name[at])
       owes_capital = true
@@ -187,11 +274,21 @@ fn spell_marked(rules: [Rule], name: [Char]) -> (Text, List<u32>)? {
     } else if name[at] is plain.sukun | plain.shadda | '.' {
       at += 1
     } else {
-      return none
+      return :no_rule(name_of(name[at]))
     }
   }
 
-  (text, used)
+  :spelled(text, used)
+}
+
+fn name_of(symbol: Char) -> Text {
+  at = "{marks}{letters}".char_list().find(symbol) else panic("it's a mark or a letter")
+  "{mark_names} {letter_names}".words().list()[at]
+}
+
+// A missing vowel is allowed wherever one of the four would be.
+fn allows(set: [Char], symbol: Char) -> Bool {
+  if symbol == '?' { vowels.any(vowel => set.has(vowel)) } else { set.has(symbol) }
 }
 
 // Returns where the part in brackets ends, if the rule fits with that part starting at `at`.
@@ -199,14 +296,14 @@ fn match_end(rule: Rule, name: [Char], at: Int) -> Int? {
   var place = at, end = at
   for step in rule.open..rule.sets.size {
     if step > rule.open { place += distance(rule.sets[step - 1], rule.sets[step]) }
-    if not rule.sets[step].has(symbol_at(name, place)) { return none }
+    if not allows(rule.sets[step], symbol_at(name, place)) { return none }
     if step < rule.close { end = place + 1 }
   }
 
   place = at
   for step in reverse 0..rule.open {
     place -= distance(rule.sets[step], rule.sets[step + 1])
-    if not rule.sets[step].has(symbol_at(name, place)) { return none }
+    if not allows(rule.sets[step], symbol_at(name, place)) { return none }
   }
 
   end

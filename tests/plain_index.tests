@@ -1,11 +1,14 @@
 // The plain version of `House.spell` and `House.check`. It takes one entry at a time, searches the
-// whole list of people for each, and compares every pair. It spells by src/speller.stet, which
-// agreement.tests compares with plain.tests.
+// whole list of people for each, and compares every pair. Spellings, their rules and the letters
+// that a flag lists come from plain.tests. It only asks src/speller.stet whether a name's missing
+// vowels matter, which that is proved to know, since a long name has too many choices to try.
 
-import romanize { Collision, Entry, Flag, Person }
+import romanize { Collision, Entry, Flag, Person, Unmarked }
 import unicode
 import ../src/reading
+import ../src/rules
 import ../src/speller { Speller }
+import ./plain
 import ./plain_identity { Identity, covers, identity_of, may_be_same }
 
 pub type Outcome = by_rules(Text, List<u32>) | preferred(Text) | flagged(Flag)
@@ -28,9 +31,10 @@ data Row {
   written: Text,
 }
 
-pub fn check(speller: Speller, people: [Person], entries: [Entry]) -> Report {
+pub fn check(text: Str, people: [Person], entries: [Entry]) -> Report {
+  style = Style { speller: Speller(rules.parse(text)), rules: plain.parse(text) }
   listings = people.map(person => (copy person, identity_of(person.arabic)))
-  rows = entries.map(entry => row_for(speller, listings, entry))
+  rows = entries.map(entry => row_for(style, listings, entry))
   positions = List.filled_by(rows.size, at => at)
   Report {
     outcomes: rows.map(row => row.outcome),
@@ -41,7 +45,7 @@ pub fn check(speller: Speller, people: [Person], entries: [Entry]) -> Report {
   }
 }
 
-fn row_for(speller: Speller, listings: [(Person, Identity)], entry: Entry) -> Row {
+fn row_for(style: Style, listings: [(Person, Identity)], entry: Entry) -> Row {
   name = some(identity_of(entry.arabic)) catch _ { none }
   possible = listings.filter(((person, listed)) => {
     if entry.person is some(id) { return person.id == id }
@@ -54,7 +58,7 @@ fn row_for(speller: Speller, listings: [(Person, Identity)], entry: Entry) -> Ro
 
   var person = entry.person.map(id => copy id)
   outcome: Outcome = if possible.is_empty() {
-    by_rules(speller, entry.arabic)
+    by_rules(style, entry.arabic)
   } else if sure is some((owner, _)) and possible.all(each => each.0.spelling == owner.spelling) {
     person = owner.id
     :preferred(owner.spelling)
@@ -70,10 +74,25 @@ fn row_for(speller: Speller, listings: [(Person, Identity)], entry: Entry) -> Ro
   Row { arabic: entry.arabic, name, person, outcome, right, written: unicode.nfc(entry.written) }
 }
 
-fn by_rules(speller: Speller, arabic: Str) -> Outcome {
+// A style as each version parses it.
+data Style { speller: Speller, rules: List<plain.Rule> }
+
+fn by_rules(style: Style, arabic: Str) -> Outcome {
   name = reading.read_name(arabic) catch why { return :flagged(:unreadable(why)) }
-  spelled = speller.spell(name) catch flag { return :flagged(flag) }
-  :by_rules(spelled.text, spelled.rules)
+  depends = {
+    _ = style.speller.spell(name)
+    false
+  } catch flag {
+    flag is :missing_vowels(_)
+  }
+
+  tidy = arabic.replace("\u{200f}", "").words().list().join(" ")
+  match plain.answer(style.rules, plain.read_name(tidy), depends) {
+    :spelled(text, used) => :by_rules(text, used)
+    :depends_on_vowel(letters) =>
+      :flagged(:missing_vowels(letters.map(((letter, number)) => Unmarked { letter, number })))
+    :no_rule(symbol) => :flagged(:no_rule(symbol))
+  }
 }
 
 // Entries with the same key are taken to be about the same person.

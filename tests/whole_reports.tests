@@ -4,8 +4,6 @@ import random { Rng }
 import romanize { Entry, House, Person, Spellings }
 import unicode
 import ../bench/books { Line, Publisher, without_marks }
-import ../src/rules
-import ../src/speller { Speller }
 import ./generate
 import ./plain_index
 
@@ -27,7 +25,7 @@ fn expect_outcomes(lines: [Line], spellings: Spellings, expected: [plain_index.O
 fn expect_same_report(style: Str, people: [Person], lines: [Line]) {
   house = House(style, people)
   entries = lines.map(line => line.entry())
-  expected = plain_index.check(Speller(rules.parse(style)), people, entries)
+  expected = plain_index.check(style, people, entries)
   expect_outcomes(lines, house.spell(lines.map(line => line.name())), expected.outcomes)
 
   report = house.check(entries)
