@@ -6,6 +6,13 @@ fn symbols_of(decoded: Decoded, name: Extent, marks: [u8]) -> List<u8> {
   found
 }
 
+// This is `Decoded.has_names`, which the proofs suppose.
+fn takes_turns(name: [u8]) -> Bool {
+  every at, symbol in name {
+    if at % 2 == 0 { space <= symbol < 64 } else { symbol <= no_mark }
+  }
+}
+
 fn expect_decoded(texts: [Str]) {
   decoded = decode(texts.size, at => texts[at])
   for at, text in texts {
@@ -13,6 +20,7 @@ fn expect_decoded(texts: [Str]) {
     written = reading.decode(text) catch _ { [] }
     expect symbols_of(decoded, name, decoded.written) == written
     expect symbols_of(decoded, name, decoded.marks) == reading.with_conventions(written)
+    expect takes_turns(symbols_of(decoded, name, decoded.marks))
     expect decoded.letters[name.start - 1] == end and decoded.letters[name.start + name.size] == end
   }
 }
@@ -28,6 +36,28 @@ test "any text is read as reading.stet reads it" (picks: List<u8>) {
   // Every ending is tried, since most long strings have something wrong with them.
   ending = text.last_bytes(24)
   expect_decoded(unicode.char_indices(ending).map(((start, _)) => ending[start..]) + [text[..]])
+}
+
+// Returns every text of this many of the characters.
+fn texts_of(chars: Str, count: Int) -> List<Text> {
+  var texts: List<Text> = [""]
+  for _ in 0..count {
+    texts = texts.flat_map(text => chars.char_list().map(char => "{text}{char}"))
+  }
+
+  texts
+}
+
+test "so is every short text of one character of each kind, beside any other" {
+  set_time_limit(120s)
+  texts = texts_of("بل\u{64e}\u{670}\u{651} -\u{640}", each(1..=5))
+  expect_decoded(texts.map(text => text[..]))
+}
+
+test "so is every short run of the letters and marks that the conventions look at" {
+  set_time_limit(120s)
+  texts = texts_of("الوي\u{64f}\u{650}\u{652}\u{651}", 5)
+  expect_decoded(texts.map(text => text[..]))
 }
 
 test "so is every character, and a name of any size at any place in a batch" {

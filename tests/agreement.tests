@@ -7,6 +7,15 @@ import ./plain
 
 const sample: Str = embed "../demo/house.rules"
 
+// This style shows just how a name was read.
+const every_mark = """
+  a: [fatha] -> "a"
+  i: [kasra] -> "i"
+  u: [damma] -> "u"
+  doubled: [shadda] -> "+"
+  c: [letter] -> "c"
+  """
+
 fn expect_agreement(style: Str, names: [Text]) {
   spellings = House(style).spell(names.map(arabic => Name { arabic }))
   rules = plain.parse(style)
@@ -33,6 +42,16 @@ test "made-up styles give the plain version's spellings, rules and flags" (seed:
 test "so does the sample style" (seed: u32) {
   var rng = random.new(seed)
   expect_agreement(sample, List.filled_by(12, _ => generate.name(edit rng)))
+}
+
+test "so does every short word of the letters that may be bare by convention" {
+  set_time_limit(120s)
+  letters = "الويبى".char_list()
+  marks = ["", "\u{64f}", "\u{650}", "\u{652}", "\u{651}"]
+  syllables = letters.flat_map(letter => marks.map(mark => "{letter}{mark}"))
+  before = each("", "ا", "بُ", "بِ", "بَ ال")
+  names = syllables.flat_map(first => syllables.map(second => "{before}{first}{second}"))
+  expect_agreement(every_mark, names)
 }
 
 test "a name's neighbors in the batch make no difference" (seed: u32) {
