@@ -62,6 +62,17 @@ pub fn People.new(list: [Person]) -> People fails PersonError {
     }
   }
 
+  // It's only refused for a fault in the person that the error names.
+  claim if fails error {
+    list.get(error.index) is some(person)
+      and (person.id.is_blank()
+        or person.spelling.is_blank()
+        or reading.decode(person.arabic) fails
+        or any earlier in list[..error.index] {
+          earlier.id == person.id and earlier.spelling != person.spelling
+        })
+  }
+
   var people = People {
     spelling_by_id: Map(),
     by_fingerprint: Map(),
