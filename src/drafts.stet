@@ -61,20 +61,11 @@ pub fn Draft.new(edit block: Block, decoded: Decoded, pages: [Page]) -> Draft {
   var draft = Draft { names: List.filled(decoded.names.size, Drafted {}), order: [] }
   draft.pieces.reserve(3 * decoded.letters.size)
   for first in 0..order.size by lane_count {
-    invariant are_drafted(draft.names, draft.pieces, draft.page_numbers, decoded, pages)
-    invariant pages.size <= 1 or draft.page_numbers.size == draft.pieces.size
-
     group = order[first..min(first + lane_count, order.size)]
-    prove fit_in_lanes(group, decoded)
     draft.add(edit block, decoded, group, pages)
   }
 
-  // Pieces are read a whole row at a time.
-  spec unpadded = draft.pieces
   draft.pieces.grow_by(lane_count, silent)
-  proof growing_keeps_drafts(
-    draft.names, unpadded, draft.page_numbers, draft.pieces, draft.page_numbers, decoded, pages,
-  )
   draft.order = order
   draft
 }
@@ -100,18 +91,7 @@ fn Draft.add(edit self, edit block: Block, decoded: Decoded, group: [Int], pages
     block.unload_pages(edit @page_numbers[start..], proof_only(pages))
   }
 
-  proof growing_keeps_drafts(
-    @names,
-    old @pieces,
-    old @page_numbers,
-    @pieces,
-    @page_numbers,
-    decoded,
-    pages,
-  )
   for lane, at in group {
-    invariant are_drafted(@names, @pieces, @page_numbers, decoded, pages)
-
     drafted = Drafted {
       start: u32(start + lane * lane_size),
       size: u8(2 * names[lane].size),
@@ -120,21 +100,6 @@ fn Draft.add(edit self, edit block: Block, decoded: Decoded, group: [Int], pages
       fingerprint: fingerprints[lane],
     }
 
-    spec name = block.names[lane]
-    prove name == decoded.symbols_of(decoded.names[at])
-      and name.size == drafted.size
-      and name.size <= block.size
-    prove every i in 0..name.size {
-      @pieces[start..].get(lane * lane_size + i) == piece_at(pages, name, i)
-    }
-
-    prove pages.size <= 1 or every i in 0..name.size {
-      @page_numbers[start..].get(lane * lane_size + i) is some(page)
-        and page == runs.pick(pages, name, i).page
-    }
-
-    prove drafted.has_pieces(@pieces, @page_numbers, pages, name)
-    prove not drafted.is_sure or drafted.ends_surely(pages, name, block.size)
     @names[at] = drafted
   }
 }
@@ -154,8 +119,6 @@ fn by_size(decoded: Decoded) -> List<Int> {
   some_name = decoded.names.find_where(name => 1 <= name.size <= max_letters) else return []
   var order = List.filled(starts[max_letters + 1], some_name)
   for at, name in decoded.names {
-    invariant fit_in_lanes(order, decoded)
-
     if not (1 <= name.size <= max_letters) { continue }
     order[starts[name.size]] = at
     starts[name.size] += 1
@@ -187,18 +150,14 @@ pub fn Draft.flag(
   claim part.fills_in(old part) and has_fair_flags(part, old part, rules, decoded)
 
   pending = @order.filter(at => part.is_pending(at))
-  prove fit_in_lanes(pending, decoded) and every at in pending { part.answer(at) is :pending }
   for first in 0..pending.size by lane_count {
     invariant part.fills_in(old part) and has_fair_flags(part, old part, rules, decoded)
 
     group = pending[first..min(first + lane_count, pending.size)]
-    prove fit_in_lanes(group, decoded) and every at in group { (old part).answer(at) is :pending }
     block.load(decoded, group.map(at => decoded.names[at]))
     spec (loaded, size) = (block.names, block.size)
     doubts = block.doubts(compiled)
     for lane, at in group {
-      invariant part.fills_in(old part) and has_fair_flags(part, old part, rules, decoded)
-
       if ((doubts.settled >> lane) & 1) == 0 { continue }
       prove if model.is_name(loaded[lane]) { model.needs_vowels(rules, loaded[lane]) } by {
         runs.differing_lanes_need_vowels(compiled, rules, loaded[lane], size)
@@ -408,12 +367,6 @@ simd fn spread(numbers: [u8], page: Page, edit loose: [u8; 4 * lane_count]) -> B
 
     (small, capital) = (page.piece_bytes[0][place], page.piece_bytes[1][place])
     for k in 0..lane_count {
-      invariant every p in 0..place {
-        every i in 0..lane_count { bytes[p][i] == byte_of_piece(page, numbers[i], p) }
-      }
-
-      invariant every i in 0..k { bytes[place][i] == byte_of_piece(page, numbers[i], place) }
-
       (as_small, as_capital) = (small[numbers[k] & 127], capital[numbers[k] & 127])
       bytes[place][k] = if numbers[k] < capital_bit { as_small } else { as_capital }
     }
@@ -421,8 +374,6 @@ simd fn spread(numbers: [u8], page: Page, edit loose: [u8; 4 * lane_count]) -> B
 
   ordered = rows.along(bytes)
   for quarter in 0..4 {
-    invariant every i in 0..quarter * lane_count { loose[i] == bytes[i % 4][i / 4] }
-
     loose[quarter * lane_count..(quarter + 1) * lane_count].copy_from(ordered[quarter])
   }
 
@@ -481,7 +432,6 @@ fn Draft.write_from_pages(
     for step in 0..name.size {
       invariant end <= text.size
         and text[..end] == earlier_text + text_by(pages, decoded.name(at), step)
-      invariant 0 <= rule_count <= rules.size
       invariant rules[..rule_count].map(each => Int(each))
         == earlier_rules + rules_by(pages, decoded.name(at), step)
 
@@ -492,9 +442,6 @@ fn Draft.write_from_pages(
     }
 
     part.set_packed(at, packed(text_start, name, rules_start, rule_count))
-    proof if are_sized {
-      packing_one_more(was, part, chosen[..done], at, earlier_text, earlier_rules, pages, decoded)
-    }
   }
 
   text.truncate(end)

@@ -54,7 +54,6 @@ fn positions_of(is_chosen: [Bool]) -> List<Int> {
 
   var found = List.filled(is_chosen.count(each => each) + 1, 0), size: Size = 0
   for at in 0..is_chosen.size {
-    invariant size <= found.size
     invariant is_rising(found[..size]) and every i in 0..size { 0 <= found[i] < at }
 
     found[size] = at
@@ -180,7 +179,6 @@ pub inline fn Index.find_collisions(
   Groups { keys, lists, .. } = take groups
   var collisions = List<(Int, List<Int>)>(), distinct = List<Int>()
   for place, entries in take lists {
-    invariant every found in collisions { @is_collision(found.0, found.1, differing) }
     invariant every p in 0..place {
       if (any a in shared.lists[p] {
         any b in shared.lists[p] { @clash(a, b, differing) }
@@ -189,7 +187,6 @@ pub inline fn Index.find_collisions(
       }
     }
 
-    prove entries == shared.of(keys[place])
     if @any_differ(entries, edit distinct, differing, differ) {
       collisions.push((keys[place], entries))
     }
@@ -298,14 +295,10 @@ inline fn Index.any_differ(
     }
 
     invariant every i in 0..done { distinct.has(@names[entries[i]]) }
-    invariant every a in distinct {
-      every b in distinct { @subjects[a] == @subjects[b] or not differing[a][b] }
-    }
 
     name = @names[at]
     if distinct.has(name) { continue }
     if distinct.any(other => @subjects[other] != @subjects[name] and differ(other, name)) {
-      prove any i in 0..done { @clash(entries[i], at, differing) }
       return true
     }
 

@@ -46,18 +46,13 @@ pub inline fn are_equal<span>(a: [u8], b: [u8]) -> Bool {
   var difference: u64 = 0
   for done in 0..a.size by span {
     invariant if a == b { difference == 0 }
-    invariant if difference == 0 {
-      every i in 0..min(done, a.size) { a[i] == b[i] }
-    }
 
     for word in 0..span / 8 {
-      invariant if a == b { difference == 0 }
       invariant if difference == 0 {
         every i in 0..min(done + 8 * word, a.size) { a[i] == b[i] }
       }
 
       at = min(done + 8 * word, a.size - 8)
-      proof loads_same(a, at, b, at)
       difference |= a.load_le64(at) ^ b.load_le64(at)
     }
   }
@@ -71,8 +66,6 @@ pub inline fn copy_short<span>(text: [u8], edit target: [u8]) {
 
   if 16 <= text.size <= span {
     for piece in 0..span / 16 {
-      invariant every i in 0..min(16 * piece, text.size) { target[i] == text[i] }
-
       at = min(16 * piece, text.size - 16)
       target[at..at + 16].copy_from(text[at..at + 16])
     }

@@ -57,7 +57,6 @@ pub inline fn write_identity(
 
   var end = start
   for done in 0..name.size by width {
-    invariant start <= end and (end <= sounds.size or end == start)
     invariant if start <= sounds.size {
       fingerprint_of(sounds[start..end])
         == fingerprint_in(decoded.symbols_of(name), min(done, name.size))
@@ -81,13 +80,9 @@ pub inline fn write_identity(
     for k in 0..width { row[k] = u16(lows[k]) | (u16(highs[k]) << 8) }
     kept = masks.bitmask_x32(k => marks[k + 1] != shadda) & u32.wrap(low_bits(name.size - done))
     prove every k in 0..width { u8(row[k] & letter_bits) == lows[k] & 63 }
-    prove every k in 0..width {
-      (((u64(kept) >> k) & 1) == 1) == (done + k < name.size and marks[k + 1] != shadda)
-    }
 
     spec before = if end <= sounds.size { sounds[start..end] } else { [] }
     end = packing.append_wide(row, kept, edit sounds, end)
-    prove sounds[start..end] == before + packing.chosen(row, kept, width)
     proof row_extends_fingerprint(decoded.symbols_of(name), done, before, row, kept, width)
   }
 
@@ -174,11 +169,7 @@ pub fn fingerprint(name: [Sound]) -> u32 {
   claim result == fingerprint_of(name)
 
   var hash: u32 = 0
-  for done, sound in name {
-    invariant hash == fingerprint_of(name[..done])
-
-    hash = add_to_fingerprint(hash, u8(sound & letter_bits))
-  }
+  for sound in name { hash = add_to_fingerprint(hash, u8(sound & letter_bits)) }
 
   hash
 }
@@ -237,12 +228,6 @@ proof fn row_extends_fingerprint(
 
   if count > 0 {
     row_extends_fingerprint(name, done, before, row, kept, count - 1)
-    so_far = before + packing.chosen(row, kept, count - 1)
-    if ((kept >> (count - 1)) & 1) == 1 {
-      prove before + packing.chosen(row, kept, count) == so_far + [row[count - 1]]
-      prove fingerprint_of(so_far + [row[count - 1]])
-        == add_to_fingerprint(fingerprint_of(so_far), u8(row[count - 1] & letter_bits))
-    }
   }
 }
 

@@ -278,8 +278,6 @@ fn corrections_in(parts: [Studied], name_count: Size) -> List<Correction> {
 
   var corrections = List<Correction>()
   for number, part in parts {
-    invariant are_corrections(corrections, parts, name_count, min(number * part_size, name_count))
-
     for done, name in part.corrected {
       invariant are_corrections(corrections, parts, name_count, number * part_size)
       invariant every k in 0..done {
@@ -324,7 +322,6 @@ fn rights_of(
   })
 
   for at, correction in corrections {
-    invariant rights.size == firsts.size
     invariant every name in 0..firsts.size {
       stands_for(rights[name], forms, right_form(answer_for(parts, name)))
         or any k in at..corrections.size { corrections[k].name == name }

@@ -158,20 +158,8 @@ pub simd fn Block.fingerprints(self) -> [u16; lane_count] {
     }
 
     (letters, marks) = (@letters[margin / 2 + at], @grid[margin + 2 * at + 1])
-    prove every k in 0..lane_count {
-      letters[k] == symbol_in(@names[k], 2 * at) and marks[k] == symbol_in(@names[k], 2 * at + 1)
-    }
 
     for k in 0..lane_count {
-      invariant every i in 0..lane_count {
-        hashes[i] == u16.wrap(
-          identity.fingerprint_in(
-            @names[i],
-            min(if i < k { at + 1 } else { at }, @names[i].size / 2),
-          )
-        )
-      }
-
       hashes[k] = identity.add_to_short_fingerprint(hashes[k], letters[k], marks[k])
     }
   }
@@ -227,14 +215,10 @@ pub simd fn Block.spell(edit self, pages: [Page]) -> Walk {
   @choices.clear()
   @choices.grow_to(@lane_size(), Choice { id: [no_rule; lane_count] })
   for number, page in reverse pages {
-    invariant @names == old @names
-      and @size == old @size
-      and @choices.size == @size.round_up(tile_size)
     invariant every at in 0..@size { @choices[at].has_picks(pages, number, @names, at) }
 
     @run(page)
     for at in 0..@size {
-      invariant @choices.size == @size.round_up(tile_size)
       invariant every i in 0..@size {
         @choices[i].has_picks(pages, if i < at { number } else { number + 1 }, @names, i)
       }
@@ -318,7 +302,6 @@ simd fn Block.run(edit self, page: Page) {
   }
 
   for done, machine in page.machines {
-    invariant @names == old @names and @size == old @size and @choices == old @choices
     invariant every at in 0..@size {
       every k in 0..lane_count { @results[at][k] == rank_after(page, done, @names[k], at) }
     }
@@ -341,7 +324,6 @@ inline fn Block.apply(edit self, machine: Machine) {
   (low_ids, high_ids) = (machine.low_ids, machine.high_ids)
   for first in 0..@size by 2 * stride {
     invariant first % (2 * stride) == 0 and @size % (2 * stride) == 0
-    invariant has_ranks(@results, old @results, machine, @names, min(first, @size))
 
     at = first + machine.parity
     (fits, surely_fits) = @states_at(machine, at)
@@ -421,11 +403,6 @@ inline fn Block.classify(edit self, machine: Machine) {
   first = margin + machine.parity + (machine.steps.first()?.offset else 0)
   end = margin + @size + (machine.steps.last()?.offset else 0)
   for at in first / 2..(end + 1) / 2 {
-    invariant every row in 0..grid_size / 2 { @grid[2 * row + 1] == (old @grid)[2 * row + 1] }
-    invariant every row in first / 2..at {
-      every k in 0..lane_count { @grid[2 * row][k] == classes[@letters[row][k] & 63] }
-    }
-
     letters = @letters[at]
     var row = blank
     for k in 0..lane_count { row[k] = classes[letters[k] & 63] }
@@ -447,16 +424,6 @@ inline fn Block.states_at(self, machine: Machine, at: FirstPosition) -> (States,
   }
 
   classes: ProofOnly<[u8; 64]> = proof_only(machine.letter_classes)
-  prove every place in -margin..max_size + margin {
-    every k in 0..lane_count {
-      symbol_in(@names[k], place)
-        == if place % 2 == 0 {
-          @letters[(margin + place) / 2][k]
-        } else {
-          @grid[2 * ((margin + place) / 2) + 1][k]
-        }
-    }
-  }
 
   fits = @advance([[machine.first_state; lane_count]; stride], machine.steps, classes, at)
   (fits, @advance(fits, machine.vowel_steps, classes, at))
@@ -539,7 +506,6 @@ inline fn walk(
   var to_skip = blank, taken = blank
   var owed: Row = [machines.capital_bit; lane_count], text_sizes = [u16(0); lane_count]
   for at in 0..results.size {
-    invariant every i in at..results.size { results[i] == (old results)[i] }
     invariant every i in 0..at {
       every k in 0..lane_count { results[i][k] == piece_at(pages, names[k], i) }
     }

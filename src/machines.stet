@@ -196,11 +196,7 @@ fn assuming(pages: [Page], vowel: Symbol) -> List<Page> {
   claim runs.assume(result, pages, vowel)
 
   var assumed = List<Page>()
-  for done, page in pages {
-    invariant assumed.size == done and every k in 0..done { assumed[k].assumes(pages[k], vowel) }
-
-    assumed.push(page.assuming(vowel))
-  }
+  for page in pages { assumed.push(page.assuming(vowel)) }
 
   prove every name: List<u8> {
     every at in 0..256 {
@@ -221,12 +217,7 @@ fn Page.assuming(self, vowel: Symbol) -> Page {
 
   var page = Page { ..self, machines: [] }
   page.defaults[missing] = page.defaults[vowel]
-  for done, machine in @machines {
-    invariant page.machines.size == done
-      and every k in 0..done { page.machines[k].assumes(@machines[k], vowel) }
-
-    page.machines.push(machine.assuming(vowel))
-  }
+  for machine in @machines { page.machines.push(machine.assuming(vowel)) }
 
   page
 }
@@ -280,7 +271,6 @@ fn compile_pages(rules: [Rule]) -> List<Page> {
   spec var hidden_before = List<u64>()
   for number in 0..page_count {
     invariant pages.size == number and hidden_before.size == number
-    invariant every k in 0..number { pages[k].is_compiled(rules, k, hidden_before[k]) }
     invariant every k in 0..number { have_defaults(pages, k, hidden_before[k]) }
     invariant have_defaults(pages, number, hidden)
 
@@ -344,11 +334,7 @@ fn compile_page(rules: [Rule], number: Int, edit hidden: SymbolSet) -> Page {
   // The places after a name are passed over like its silent marks.
   if has_id(number, silent, rules.size) { page.defaults[symbols.end] = silent }
 
-  spec added = grouper.added
   page.machines = grouper.finish()
-  prove every (parity, probe) in added {
-    any machine in page.machines { machine.parity == parity and machine.probes.has(probe) }
-  }
 
   page
 }
@@ -370,15 +356,8 @@ fn add_defaults(edit defaults: [u8; 64], id: u8, rule: Rule, edit hidden: Symbol
 
   // It's no default for a missing vowel unless it takes them all.
   sure = if tells_vowels_apart(first) { starts & ~symbols.only(missing) } else { starts }
-  prove every symbol in 0..64 {
-    holds(sure, u8(symbol)) == (must_hold(first, u8(symbol)) and not holds(hidden, u8(symbol)))
-  }
 
   for symbol in 0..64 {
-    invariant every s in 0..64 {
-      defaults[s] == if s < symbol and holds(sure, u8(s)) { id } else { (old defaults)[s] }
-    }
-
     if symbols.has(sure, u8(symbol)) { defaults[symbol] = id }
   }
 
@@ -531,18 +510,8 @@ fn letter_classes(probes: [Probe]) -> List<SymbolSet>? {
   claim if result is some(classes) { classes.size <= 16 and are_classes(classes, probes) }
 
   var classes: List<SymbolSet> = [~u64(0xffff)]
-  prove every letter in 16..64 { holds(classes[0], u8(letter)) }
-  for done, probe in probes {
-    invariant are_classes(classes, probes[..done])
-
-    for tested, test in probe.tests {
-      invariant are_classes(classes, probes[..done])
-      invariant every class in classes {
-        every k in 0..tested { is_alike(class, probe.tests[k].allowed) }
-      }
-
-      classes = split(classes, test.allowed)
-    }
+  for probe in probes {
+    for test in probe.tests { classes = split(classes, test.allowed) }
   }
 
   if classes.size <= 16 { classes } else { none }
@@ -564,19 +533,7 @@ fn split(classes: [SymbolSet], set: SymbolSet) -> List<SymbolSet> {
   }
 
   var parts = List<SymbolSet>()
-  for done, class in classes {
-    invariant every part in parts {
-      any k in 0..done { part == classes[k] & set or part == classes[k] & ~set }
-    }
-
-    invariant every k in 0..done {
-      every letter in 16..64 {
-        if holds(classes[k], u8(letter)) {
-          any part in parts { holds(part, u8(letter)) }
-        }
-      }
-    }
-
+  for class in classes {
     prove every letter in 16..64 {
       if holds(class, u8(letter)) {
         ((class & set) != 0 and holds(class & set, u8(letter)))
@@ -605,7 +562,6 @@ fn machine_for(parity: Int, probes: [Probe]) -> Machine {
       each.offset < offset and each.tests(probes, class_of, parity)
     }
 
-    invariant every each in vowel_steps { each.is_for_vowels(parity) }
     invariant every earlier in -reach..offset { has_step(steps, probes, parity, earlier) }
     invariant every earlier in -reach..offset {
       has_vowel_step(vowel_steps, probes, parity, earlier)
@@ -651,8 +607,6 @@ fn class_table(classes: [SymbolSet]) -> [u8; 64] {
 
   var table = [u8(0); 64]
   for letter in 16..64 {
-    invariant every i in 16..letter { table[i] < classes.size and holds(classes[table[i]], u8(i)) }
-
     table[letter] = u8(
       classes.find_where(class => symbols.has(class, u8(letter)))
         else panic("every letter has a class")
@@ -703,19 +657,6 @@ fn step_at(
     }
 
     keeps[index] = ~rules_where(probes, probe => (class & probe.test_at(offset).allowed) == 0)
-  }
-
-  prove every bit in 0..probes.size {
-    every letter in 16..64 {
-      ((classes[class_of[letter]] & probes[bit].test_at(offset).allowed) != 0)
-        == holds(probes[bit].test_at(offset).allowed, u8(letter))
-    }
-  } by {
-    a_letter_stands_for_its_class(
-      classes[class_of[letter]],
-      probes[bit].test_at(offset).allowed,
-      u8(letter),
-    )
   }
 
   Step { offset, keeps }

@@ -84,17 +84,10 @@ pub simd fn append_except(
 
   var end = start
   for at in 0..size by lane_count {
-    invariant if 0 <= start <= target.size and size <= bytes.size {
-      start <= end <= target.size
-        and target[..end]
-          == (old target)[..start] + bytes[..min(at, size)].filter(byte => byte != dropped)
-    }
-
     var row: Row = [0; lane_count]
     row.copy_from(bytes[at..at + lane_count])
     kept = masks.bitmask_x64(k => row[k] != dropped) & low_bits(size - at)
     proof a_mask_is_a_filter(row, kept, min(size - at, lane_count), dropped, lane_count)
-    prove bytes[..min(at + lane_count, size)] == bytes[..at] + row[..min(size - at, lane_count)]
     end = append(row, kept, edit target, end)
   }
 
@@ -109,8 +102,6 @@ pub inline fn append_wide(row: [u16; 32], mask: u32, edit target: [u16], start: 
   edit room = target[start..start + 32]
   var count = 0
   for eighth in 0..4 {
-    invariant 0 <= count <= 8 * eighth and room[..count] == chosen(row, mask, 8 * eighth)
-
     first = 8 * eighth
     bits = u8.wrap(mask >> first)
     var items = [u16(0); 8], packed = [u16(0); 8]

@@ -52,8 +52,6 @@ pub inline fn number<Key: Equal>(
     invariant every i in 0..min(start, count) { hashes[i] == hash_at(i) }
 
     for at in 0..chunk.size {
-      invariant every i in 0..at { chunk[i] == hash_at(start + i) }
-
       prefetch(min(start + at + lookahead, count - 1))
       chunk[at] = hash_at(start + at)
     }
@@ -226,7 +224,6 @@ inline fn look_up<Slot: Plain>(
   spec var held = range_list(0, slots.size).map(_ => Int(hashes.size))
   spec var places = List<Int>()
   for at, hash in hashes {
-    invariant held.size == slots.size and places.size == at
     invariant every s in 0..slots.size { min(position(slots[s]), hashes.size) == held[s] }
     invariant every s in 0..slots.size { 0 <= held[s] < at or held[s] == hashes.size }
     invariant held.count(each => each < hashes.size) <= at
@@ -236,19 +233,13 @@ inline fn look_up<Slot: Plain>(
     }
 
     invariant every i in 0..at { is_passed_over(held, hashes, hashes[i], places[i]) }
-    invariant every a in 0..at {
-      every b in 0..at {
-        if hashes[a] == hashes[b] { earliest[a] == earliest[b] }
-      }
-    }
 
     var slot = home_of(hash, slots.size), first = at
 
     // There are more slots than hashes, so the search ends at this one if not before.
     spec empty = held.find_where(each => each >= hashes.size) else 0
-    prove held[empty] == hashes.size
     loop {
-      invariant 0 <= slot < slots.size
+      // The search never passes the empty slot.
       invariant distance(home_slot(hash, held.size), slot, slots.size)
         <= distance(home_slot(hash, held.size), empty, slots.size)
       invariant is_passed_over(held, hashes, hash, slot)
@@ -259,6 +250,7 @@ inline fn look_up<Slot: Plain>(
       slot = if slot + 1 == slots.size { 0 } else { slot + 1 }
     }
 
+    // An equal hash took the same way, so it stopped at the same slot.
     prove every i in 0..at {
       if hashes[i] == hash { places[i] == slot }
     }
@@ -284,9 +276,7 @@ fn repeats_in(earliest: [Int], start: Int) -> List<Int> {
   end = min(start + chunk_size, earliest.size)
   var repeats = List.filled(end - start, 0), count = 0
   for at in start..end {
-    invariant 0 <= count <= at - start
     invariant is_rising(repeats[..count]) and every i in 0..count { start <= repeats[i] < at }
-    invariant every i in start..at { earliest[i] == i or repeats[..count].has(i) }
 
     repeats[count] = at
     count += Int(earliest[at] != at)
@@ -302,14 +292,9 @@ fn numbering_of<Key: Equal>(take earliest: List<Int>, keys: ProofOnly<List<Key>>
 
   var numbers = earliest, firsts = List.filled(numbers.size, 0), count = 0
   for at in 0..numbers.size {
-    invariant 0 <= count <= at and is_rising(firsts[..count])
-    invariant every i in at..numbers.size { numbers[i] == (old earliest)[i] }
     invariant every i in 0..at {
       0 <= numbers[i] < count and firsts[numbers[i]] == (old earliest)[i]
     }
-
-    invariant every n in 0..count { 0 <= firsts[n] < at and numbers[firsts[n]] == n }
-    invariant every i in 0..at { numbers[i] == numbers[(old earliest)[i]] }
 
     first = numbers[at]
     numbers[at] = count

@@ -35,10 +35,6 @@ pub simd fn gather(bytes: [u8], starts: [Size; lane_count], edit tile: Tile) {
         every k in 0..lane_count { pieces[r][k] == bytes[starts[k / 16 * 16 + r] + k % 16] }
       }
 
-      invariant every k in 0..quarter * tile_size {
-        pieces[row][k] == bytes[starts[k / 16 * 16 + row] + k % 16]
-      }
-
       start = starts[quarter * tile_size + row]
       for k in 0..tile_size { pieces[row][quarter * tile_size + k] = bytes[start + k] }
     }
@@ -53,9 +49,6 @@ pub simd fn scatter(rows: [Row], edit bytes: [u8]) {
   claim every lane in 0..lane_count { has_lane(bytes, rows, lane, rows.size) }
 
   for first in 0..rows.size by tile_size {
-    invariant first % tile_size == 0
-      and every lane in 0..lane_count { has_lane(bytes, rows, lane, min(first, rows.size)) }
-
     var tile: Tile = [[0; lane_count]; tile_size]
     tile.copy_from(rows[first..first + tile_size])
     pieces = transposed(tile)
@@ -80,13 +73,6 @@ pub simd fn scatter(rows: [Row], edit bytes: [u8]) {
         }
 
         start = (quarter * tile_size + row) * rows.size + first
-        prove every lane in 0..lane_count {
-          if lane < quarter * tile_size + row {
-            lane * rows.size + rows.size <= start
-          } else {
-            lane == quarter * tile_size + row or start + tile_size <= lane * rows.size
-          }
-        }
 
         for k in 0..tile_size { bytes[start + k] = pieces[row][quarter * tile_size + k] }
       }
@@ -106,11 +92,6 @@ inline fn transposed(tile: Tile) -> Tile {
   }
 
   twice = interleaved(interleaved(tile))
-  prove every row in 0..tile_size {
-    every k in 0..lane_count {
-      twice[row][k] == tile[row / 4 + k % 4 * 4][k / 16 * 16 + row % 4 * 4 + k % 16 / 4]
-    }
-  }
 
   interleaved(interleaved(twice))
 }

@@ -265,6 +265,4 @@ pub proof fn differing_lanes_need_vowels(
   assumed_lanes_walk_alike(compiled.with_fathas, compiled.pages, name, symbols.fatha, size)
   a_lane_keeps_pace(compiled.pages, rules, with_sukuns, with_sukuns, size)
   a_lane_keeps_pace(compiled.pages, rules, with_fathas, with_fathas, size)
-  prove fills(with_fathas, name)
-    and model.text_of(rules, with_fathas) != model.text_of(rules, with_sukuns)
 }

@@ -29,15 +29,7 @@ pub fn Speller.new(take rules: List<Rule>) -> Speller {
 
   var starting_on = List.filled(64, List<u32>())
   for number, rule in rules {
-    invariant starting_on.size == 64
-    invariant every s in 0..64 { start_on(starting_on[s], rules, u8(s), number) }
-
     for symbol in 0..64 {
-      invariant starting_on.size == 64
-      invariant every s in 0..64 {
-        start_on(starting_on[s], rules, u8(s), if s < symbol { number + 1 } else { number })
-      }
-
       if may_match(rule.pattern[rule.lead], u8(symbol)) { starting_on[symbol].push(u32(number)) }
     }
   }
@@ -93,7 +85,6 @@ pub fn Speller.spell(self, name: [Symbol]) -> Spelled fails Flag {
   survey = @survey(name)
   attempt = @follow(name, survey, symbols.sukun)
   spec with_sukuns = filled_with(name, symbols.sukun)
-  prove fills(with_sukuns, name) and fills(filled_with(name, symbols.fatha), name)
   prove if survey.last_use.all(at => at is none) {
     every marked: List<u8> {
       if fills(marked, name) { text_of(@rules, marked) == text_of(@rules, with_sukuns) }
@@ -152,7 +143,6 @@ fn Speller.survey(self, name: [Symbol]) -> Survey {
       and is_reached.size == name.size + 1
       and is_reached[0]
     invariant every range in ranges { range.0 <= range.1 <= candidates.size }
-    invariant every last in last_use { (last else 0) <= at }
     invariant every i in 0..at {
       if is_reached[i] {
         are_candidates(in_range(candidates, ranges, i), @rules, name, i)
@@ -164,18 +154,11 @@ fn Speller.survey(self, name: [Symbol]) -> Survey {
     }
 
     first = candidates.size
-    spec earlier = candidates
     if is_reached[at] {
       @find_candidates(name, at, edit candidates, edit is_reached, edit last_use)
     }
 
-    spec earlier_ranges = ranges
     ranges.push((first, candidates.size))
-    prove every i in 0..at {
-      in_range(candidates, ranges, i) == in_range(earlier, earlier_ranges, i)
-    }
-
-    prove in_range(candidates, ranges, at) == candidates[first..]
   }
 
   Survey { ranges, last_use, candidates, is_reached: proof_only(is_reached) }
@@ -209,27 +192,17 @@ inline fn Speller.find_candidates(
   }
 
   for done, number in numbers {
-    invariant candidates.size >= first and candidates[..first] == old candidates
     invariant is_rising(candidates[first..])
       and every n in candidates[first..] { done > 0 and n <= numbers[done - 1] and n < @rules.size }
     invariant every k in 0..done {
       if may_fit(@rules[numbers[k]], name, at) { candidates[first..].has(numbers[k]) }
     }
 
-    invariant are_noted(candidates[first..], @rules, name, at, is_reached, last_use)
-    invariant every i in 0..is_reached.size {
-      is_reached[i] == (old is_reached)[i] or (is_reached[i] and i > at)
-    }
-
-    invariant every i in 0..name.size { last_use[i] == (old last_use)[i] or last_use[i] == at }
-
     rule = @rules[number]
     fit = fit_at(rule, name, at, proof_only(name), _ => missing)
     if fit is :no { continue }
 
-    spec earlier = candidates[first..]
     candidates.push(number)
-    prove candidates[first..] == earlier + [number]
     is_reached[at + rule.size] = true
     if fit is :yes { break }
     spec noted = last_use
@@ -269,16 +242,6 @@ fn fit_at(
 
   var fit = Fit.yes
   for step, set in rule.pattern {
-    invariant fit is not :no and every i in 0..step {
-      may_hold(rule.pattern[i], symbol_in(known, at - rule.lead + i))
-    }
-
-    invariant (fit is :yes) == every i in 0..step {
-      must_hold(rule.pattern[i], symbol_in(known, at - rule.lead + i))
-    }
-
-    invariant if fit is :depends_on(asked) { symbol_in(known, asked) == missing }
-
     place = at - rule.lead + step
     written = symbols.symbol_at(name, place)
     symbol = if written == missing { vowel_at(place) } else { written }
@@ -349,10 +312,6 @@ fn Speller.can_differ(self, name: [Symbol], survey: Survey, expected: Str?) -> B
 
   first = Branch { at: 0, written: 0, owes_capital: true, assumed: [] }
   var seen = Set<Branch>(), pending: List<Branch> = [copy first]
-  prove every marked: List<u8> {
-    first.strays(@rules, name, text, marked)
-      == (fills(marked, name) and text_of(@rules, marked) != text)
-  }
 
   while pending.pop() is some(branch) {
     invariant seen.has(first) or pending.has(first)
@@ -363,9 +322,7 @@ fn Speller.can_differ(self, name: [Symbol], survey: Survey, expected: Str?) -> B
 
     if seen.has(branch) { continue }
     seen.add(branch)
-    spec waiting = pending
     if @explore(name, survey, expected, branch, edit pending) { return true }
-    prove every each in waiting { pending.has(each) }
   }
 
   prove every marked: List<u8> { not first.strays(@rules, name, text, marked) } by {
@@ -402,7 +359,6 @@ inline fn Speller.explore(
 
   spec example = filled_with(with_vowels(name, branch.assumed), symbols.sukun)
   prove fills(example, name) and branch.allows(example)
-  prove if branch.strays(@rules, name, text, example) { not model.always_gives(@rules, name, text) }
   if branch.at == name.size { return expected?.size != branch.written }
 
   match @next_move(name, survey, branch) {
@@ -515,8 +471,6 @@ fn Speller.next_move(self, name: [Symbol], survey: Survey, branch: Branch) -> Mo
   }
 
   for done, number in candidates {
-    invariant every k in 0..done { not may_fit(@rules[candidates[k]], known, branch.at) }
-
     fit = fit_at(@rules[number], name, branch.at, known, place => vowel_in(branch.assumed, place))
     match fit {
       :no => {}

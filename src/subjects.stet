@@ -105,7 +105,6 @@ pub simd fn Subjects.new(
 
   var names = given
   for (at, id) in listed {
-    invariant names.size == (old given).size
     invariant every i in 0..names.size {
       (old given)[i].person is none or names[i].person == (old given)[i].person
     }
@@ -116,18 +115,11 @@ pub simd fn Subjects.new(
   var sounds = List<Sound>.filled(decoded.letters.size + width, 0)
   var starts = List<Size>.filled(names.size + 1, 0)
   for at in 0..names.size {
-    invariant starts.size == names.size + 1
-    invariant every i in 0..at { starts[i] <= starts[i + 1] <= sounds.size }
-
     starts[at + 1] = identity.write_identity(decoded, decoded.names[at], edit sounds, starts[at])
   }
 
   var hashes = List.filled(names.size, u64(0))
   for at, name in names {
-    invariant every i in 0..at {
-      hashes[i] == hash_of(subject_in(names, sounds, starts, i).key())
-    }
-
     hashes[at] = if name.person is some(id) {
       hashing.hash<latin_span>(id)
     } else if starts[at] == starts[at + 1] {

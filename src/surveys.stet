@@ -93,7 +93,6 @@ inline fn Block.find_candidates(edit self, pages: [Page]) -> List<Row> {
       @classify(machine)
       for first in 0..@size by 2 * stride {
         invariant first % (2 * stride) == 0 and @size % (2 * stride) == 0
-        invariant is_classified(@grid, @letters, @size, machine)
 
         at = first + machine.parity
         (may_fit, surely_fits) = @states_at(machine, at)

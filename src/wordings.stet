@@ -73,21 +73,13 @@ pub inline fn number(
     is_blank.extend(chunk.is_blank)
   }
 
-  if chunks.all(chunk => chunk.forms.is_empty()) {
-    prove every n in 0..firsts.size { forms[firsts[n]] == texts[firsts[n]].bytes }
-    prove every at in 0..count {
-      texts[firsts[numbers[at]]] == texts[at] and forms[at] == texts[at].bytes
-    }
-
-    return Wordings { numbers, firsts, is_blank }
-  }
+  if chunks.all(chunk => chunk.forms.is_empty()) { return Wordings { numbers, firsts, is_blank } }
 
   normal_texts = List.filled_by(firsts.size, at => {
     chunk = chunks[at / chunk_size]
     if chunk.forms.is_empty() { text_at(firsts[at]) } else { chunk.forms[at % chunk_size][..] }
   })
 
-  prove every n in 0..firsts.size { normal_texts[n].bytes == forms[firsts[n]] }
   prove every at in 0..count {
     texts[firsts[numbers[at]]] == texts[at] and normal_texts[numbers[at]].bytes == forms[at]
   }
@@ -137,12 +129,7 @@ fn inspect(texts: [Str]) -> Inspected {
   }
 
   var forms = List<Text>()
-  for done, text in texts {
-    invariant forms.size == done
-      and every at in 0..done { forms[at].bytes == normal_form(texts[at]) }
-
-    forms.push(normalized(text))
-  }
+  for text in texts { forms.push(normalized(text)) }
 
   Inspected { texts: proof_only(texts), is_blank: forms.map(form => is_all_blank(form)), forms }
 }
@@ -195,19 +182,8 @@ simd fn are_plainly_normal(texts: [Str]) -> Bool {
 
     window = bytes[at - 1..at + 64]
     found = masks.bitmask_x64(k => leaves_plain_ranges(window[k], window[k + 1]))
-    prove if found == 0 {
-      every i in at..at + 64 { not leaves_plain_ranges(window[i - at], window[i - at + 1]) }
-    }
 
     others |= found
-  }
-
-  prove if others == 0 {
-    every i in 0..texts.size {
-      every k in 0..texts[i].size {
-        not leaves_plain_ranges(bytes[starts[i] + k - 1], bytes[starts[i] + k])
-      }
-    }
   }
 
   others == 0

@@ -78,11 +78,6 @@ proof fn choosing_is_safe(
     model.is_vowel(vowel)
   require symbol_in(name, place) == missing, every each in branch.assumed { each.0 != place }
   claim next.is_real(rules, name, survey, text)
-
-  prove next.is_sound(name, survey)
-  prove every marked: List<u8> {
-    if next.strays(rules, name, text, marked) { branch.strays(rules, name, text, marked) }
-  }
 }
 
 spec fn Branch.follows(self, earlier: Branch) -> Bool {
@@ -181,12 +176,6 @@ proof fn asked_vowels_decide(rule: Rule, name: [u8], a: [u8], b: [u8], at: Int) 
   }
 
   claim fits(rule, a, at) == fits(rule, b, at)
-
-  prove every step in 0..rule.pattern.size {
-    place = at - rule.lead + step
-    model.holds(rule.pattern[step], symbol_in(a, place))
-      == model.holds(rule.pattern[step], symbol_in(b, place))
-  }
 }
 
 // If the next branch strays with vowels that contradict forgotten assumptions, it strays with those
@@ -220,8 +209,5 @@ proof fn forgetting_is_safe(
   known = with_vowels(name, branch.assumed)
   mended =
     range_list(0, name.size).map(at => if known[at] == missing { marked[at] } else { known[at] })
-  prove fills(mended, name) and branch.allows(mended) and next.allows(mended)
   unused_vowels_are_ignored(rules, name, survey, marked, mended, next.at, next.owes_capital)
-  prove next.strays(rules, name, text, mended)
-  prove branch.strays(rules, name, text, mended)
 }

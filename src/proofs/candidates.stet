@@ -102,8 +102,6 @@ proof fn first_fit_is_a_candidate(
   } else {
     first_fit(rules, marked, at) is none
   }
-
-  model.fits_are_between(rules, marked, name, at)
 }
 
 // The same for every choice of the vowels that aren't `known` yet.
@@ -126,8 +124,5 @@ proof fn every_choice_agrees(
         first_fit(rules, marked, at) is none
       }
     }
-  } by {
-    model.fits_are_between(rules, marked, known, at)
-    first_fit_is_a_candidate(numbers, rules, name, marked, at, found)
   }
 }

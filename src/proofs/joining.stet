@@ -45,21 +45,6 @@ spec fn are_drafted(
   }
 }
 
-proof fn growing_keeps_drafts(
-  names: [Drafted],
-  pieces: [u8],
-  page_numbers: [u8],
-  more_pieces: [u8],
-  more_numbers: [u8],
-  decoded: Decoded,
-  pages: [Page],
-) {
-  require are_drafted(names, pieces, page_numbers, decoded, pages),
-    pieces.is_prefix_of(more_pieces),
-    page_numbers.is_prefix_of(more_numbers)
-  claim are_drafted(names, more_pieces, more_numbers, decoded, pages)
-}
-
 spec fn is_right(drafted: Drafted, pages: [Page], rules: [Rule], name: [u8]) -> Bool {
   model.always_gives(rules, name, some(text_by(pages, name, name.size)))
     and model.rules_from(rules, model.filled_with(name, symbols.sukun), 0)
@@ -171,11 +156,7 @@ proof fn one_page_joins_its_pieces(pages: [Page], name: [u8], pieces: [u8], coun
   claim text_of(pages[0], pieces[..count]) == text_by(pages, name, count)
     and ids_of(pieces[..count]) == rules_by(pages, name, count)
 
-  if count > 0 {
-    one_page_joins_its_pieces(pages, name, pieces, count - 1)
-    prove runs.pick(pages, name, count - 1).page == 0
-    prove pieces[..count] == pieces[..count - 1] + [pieces[count - 1]]
-  }
+  if count > 0 { one_page_joins_its_pieces(pages, name, pieces, count - 1) }
 }
 
 proof fn silent_pieces_can_go(
@@ -217,10 +198,7 @@ proof fn padding_writes_nothing(page: Page, pieces: [u8], size: Int) {
   claim text_of(page, pieces) == text_of(page, pieces[..size])
     and ids_of(pieces) == ids_of(pieces[..size])
 
-  if size < pieces.size {
-    padding_writes_nothing(page, pieces, size + 1)
-    prove pieces[..size + 1] == pieces[..size] + [silent]
-  }
+  if size < pieces.size { padding_writes_nothing(page, pieces, size + 1) }
 }
 
 proof fn a_mask_finds_the_ids(pieces: [u8], ids: [u8], cites: u64, count: Int) {
@@ -232,10 +210,7 @@ proof fn a_mask_finds_the_ids(pieces: [u8], ids: [u8], cites: u64, count: Int) {
   decreases count
   claim packing.chosen(ids, cites, count).map(id => Int(id)) == ids_of(pieces[..count])
 
-  if count > 0 {
-    a_mask_finds_the_ids(pieces, ids, cites, count - 1)
-    prove pieces[..count] == pieces[..count - 1] + [pieces[count - 1]]
-  }
+  if count > 0 { a_mask_finds_the_ids(pieces, ids, cites, count - 1) }
 }
 
 spec fn byte_of_piece(page: Page, piece: u8, place: Int) -> u8 {
@@ -255,12 +230,6 @@ proof fn short_pieces_join(page: Page, pieces: [u8], loose: [u8], count: Int) {
     short_pieces_join(page, pieces, loose, count - 1)
     (piece, at) = (pieces[count - 1], 4 * count - 4)
     four = [loose[at], loose[at + 1], loose[at + 2], loose[at + 3]]
-    prove pieces[..count] == pieces[..count - 1] + [piece]
-      and loose[..4 * count] == loose[..at] + four
-    prove page.text_of(piece).size <= 4
-      and every k in 0..4 { four[k] == byte_of_piece(page, piece, k) }
-    prove four[..].filter(byte => byte != no_byte) == page.text_of(piece) by {
-      cases page.text_of(piece).size
-    }
+    prove four[..].filter(byte => byte != no_byte) == page.text_of(piece)
   }
 }

@@ -174,10 +174,6 @@ proof fn collisions_are_of_texts(
   claim lists_collisions(collisions, pairs, about)
 
   prove every n in 0..forms.size {
-    every at in 0..pairs.size { index.bears(at, n) == pairs[at].bears(forms[n]) }
-  }
-
-  prove every n in 0..forms.size {
     every a in 0..pairs.size {
       every b in 0..pairs.size {
         if are_different(about[a], about[b]) { tells_of(collisions, forms[n], pairs[a], pairs[b]) }

@@ -37,10 +37,6 @@ proof fn lane_is_in_order(bits: u8, lane: Int) {
 
   prove are_orders_right
   prove is_in_order(orders[bits], bits, lane)
-  prove 0 <= rank(bits, lane) <= lane
-      and rank(bits, lane + 1) == rank(bits, lane) + ((bits >> lane) & 1) by {
-    cases lane
-  }
 }
 
 proof fn packs_eight<T: Exact>(row: [T], mask: u64, first: Int, packed: [T]) {
@@ -68,15 +64,11 @@ proof fn packs_some<T: Exact>(row: [T], mask: u64, first: Int, packed: [T], coun
   if count > 0 {
     packs_some(row, mask, first, packed, count - 1)
     lane_is_in_order(bits, count - 1)
-    prove ((bits >> (count - 1)) & 1) == ((mask >> (first + count - 1)) & 1) by { cases count }
   }
 }
 
 proof fn orders_are_lanes(bits: u8) {
   claim every lane in 0..8 { orders[bits][lane] < 8 }
-
-  prove are_orders_right
-  prove every lane in 0..8 { is_in_order(orders[bits], bits, lane) }
 }
 
 proof fn a_mask_is_a_filter(row: [u8], mask: u64, size: Int, dropped: u8, count: Int) {

@@ -131,16 +131,6 @@ proof fn a_probe_tests_its_rule(probe: Probe, rule: Rule, name: [u8], at: Int) {
     must_fit(rule, name, at)
   }
 
-  prove every offset in -reach..reach + 1 { symbol_in(name, at + offset) < 64 }
-  prove if may_fit(rule, name, at) {
-    every offset in -reach..reach + 1 {
-      if 0 <= offset - probe.first_offset < probe.tests.size {
-        may_hold(rule.pattern[rule.lead + offset], symbol_in(name, at + offset))
-      }
-    }
-  }
-
-  prove if probe.passes(name, at) { holds(probe.test_at(0).allowed, symbol_in(name, at)) }
   prove if probe.passes(name, at) and probe.is_whole and probe.is_firm(name, at) {
     every step in 0..rule.pattern.size {
       (test, symbol) = (probe.test_at(step - rule.lead), symbol_in(name, at - rule.lead + step))
@@ -187,7 +177,6 @@ proof fn a_page_misses_nothing(
   rule = rule_for(rules, number, id) else never
   symbol = symbol_in(name, at)
   a_page_has_the_lowest_rank(page, page.machines.size, name, at)
-  prove may_hold(rule.pattern[rule.lead], symbol) and symbol < 64 and model.starts_well(rule)
   prove (at % 2 == 1) == is_of_marks(rule.pattern[rule.lead])
   prove every machine in page.machines {
     every probe in machine.probes {
@@ -233,7 +222,6 @@ proof fn a_page_invents_nothing(
   claim rank >> 1 <= page.defaults[symbol_in(name, at) & 63] <= no_rule
 
   a_page_has_the_lowest_rank(page, page.machines.size, name, at)
-  prove symbol_in(name, at) < 64
   prove every machine in page.machines {
     every probe in machine.probes {
       if probe.id == rank >> 1
@@ -307,10 +295,6 @@ proof fn no_earlier_rule_fits(
   house_count = rules.size - built_in_count
   its_page = if n < house_count { n / rules_per_page } else { pages.size - 1 }
   its_id = u8(if n < house_count { n % rules_per_page } else { n - house_count + rules_per_page })
-  prove 0 <= its_page < pages.size
-    and its_id < no_rule
-    and rule_for(rules, its_page, its_id) == rules[n]
-    and number_of(its_page, its_id, rules.size) == n
   prove may_hold(rules[n].pattern[rules[n].lead], symbol_in(name, at))
     and symbol_in(name, at) < 64
     and symbol_in(name, at) != symbols.end
@@ -319,7 +303,6 @@ proof fn no_earlier_rule_fits(
   }
 
   a_page_misses_nothing(pages[its_page], rules, its_page, hidden[its_page], name, at, its_id)
-  prove if its_page <= page { not holds(hidden[its_page], symbol_in(name, at)) }
 }
 
 proof fn compiled_pages_pick_rightly(
@@ -337,27 +320,21 @@ proof fn compiled_pages_pick_rightly(
   the_first_page_with_a_rule_wins(pages, 0, name, at)
   a_page_invents_nothing(pages[last], rules, last, hidden[last], name, at)
   page = if chosen.id == no_rule { pages.size } else { chosen.page }
-  prove 0 <= page <= pages.size
-    and every k in 0..page { runs.page_rank(pages[k], name, at) >> 1 == no_rule }
   prove rule_for(rules, last, silent) == rules[rules.size - 1]
   if chosen.id == no_rule {
     prove every n in 0..rules.size { not may_fit(rules[n], name, at) } by {
       no_earlier_rule_fits(pages, rules, hidden, name, at, page, n)
     }
 
-    prove symbol_in(name, at) != symbols.end
-    prove if symbol_in(name, at) == symbols.no_mark { may_fit(rules[rules.size - 1], name, at) }
     prove chosen.action == 0
   } else {
     prove page < pages.size and chosen == runs.pick_on(pages, page, name, at)
     a_page_invents_nothing(pages[page], rules, page, hidden[page], name, at)
     number = number_of(page, chosen.id, rules.size)
-    prove 0 <= number < rules.size and rule_for(rules, page, chosen.id) == rules[number]
     prove every n in 0..number { not may_fit(rules[n], name, at) } by {
       no_earlier_rule_fits(pages, rules, hidden, name, at, page, n)
     }
 
-    prove if at >= name.size { chosen.id == silent and number == rules.size - 1 }
     prove if (chosen.action & unsure) == 0 {
       (runs.page_rank(pages[page], name, at) & 1) == 0
         and chosen.action == pages[page].actions[chosen.id]
@@ -428,11 +405,6 @@ proof fn assumed_machines_step_alike(
 
   if count > 0 {
     assumed_machines_step_alike(assumed, original, vowel, name, at, count - 1)
-    place = at + original.steps[count - 1].offset
-    prove assumed.steps[count - 1].keeps[runs.class_at(original.letter_classes, name, place)]
-      == original.steps[count - 1].keeps[
-        runs.class_at(original.letter_classes, filled_with(name, vowel), place)
-      ]
   }
 }
 
@@ -461,11 +433,6 @@ proof fn nothing_upsets_a_marked_name(
 
   if count > 0 {
     nothing_upsets_a_marked_name(first, machine, vowel, name, at, count - 1)
-    prove runs.class_at(
-      machine.letter_classes,
-      filled_with(name, vowel),
-      at + machine.vowel_steps[count - 1].offset,
-    ) != missing
   }
 }
 
@@ -528,29 +495,5 @@ proof fn assumed_pages_pick_alike(
     runs.pick_on(assumed, k, name, at) == runs.pick_on(pages, k, filled_with(name, vowel), at)
   } by {
     assumed_pages_rank_alike(assumed[k], pages[k], vowel, name, at, pages[k].machines.size)
-  }
-
-  like_picks_give_like_winners(assumed, name, pages, filled_with(name, vowel), at, 0)
-}
-
-proof fn like_picks_give_like_winners(
-  a: [Page],
-  a_name: [u8],
-  b: [Page],
-  b_name: [u8],
-  at: Int,
-  first: Int,
-) {
-  require a.size == b.size,
-    0 <= first <= a.size,
-    every k in 0..a.size {
-      runs.pick_on(a, k, a_name, at) == runs.pick_on(b, k, b_name, at)
-    }
-
-  decreases a.size - first
-  claim runs.pick_from(a, first, a_name, at) == runs.pick_from(b, first, b_name, at)
-
-  if first < a.size {
-    like_picks_give_like_winners(a, a_name, b, b_name, at, first + 1)
   }
 }

@@ -56,11 +56,6 @@ spec fn are_classes(classes: [SymbolSet], probes: [Probe]) -> Bool {
     }
 }
 
-proof fn a_letter_stands_for_its_class(class: SymbolSet, set: SymbolSet, letter: u8) {
-  require holds(class, letter), is_alike(class, set)
-  claim ((class & set) != 0) == holds(set, letter)
-}
-
 // The step keeps just the probes that allow the symbol at its offset.
 spec fn Step.tests(self, probes: [Probe], class_of: [u8; 64], parity: Int) -> Bool {
   every bit in 0..probes.size {
@@ -193,14 +188,6 @@ spec fn is_rank_among(rank: u8, probes: [Probe], name: [u8], at: Int) -> Bool {
 proof fn earliest_id_is_of_lowest_bit(machine: Machine, state: u8) {
   require machine.runs_its_probes(), state != 0, state.trailing_zeros() < machine.probes.size
   claim runs.earliest_id(machine, state) == machine.probes[state.trailing_zeros()].id
-
-  prove if (state & 15) != 0 {
-    (state & 15).trailing_zeros() == state.trailing_zeros()
-  } else {
-    state >> 4 != 0 and (state >> 4).trailing_zeros() + 4 == state.trailing_zeros()
-  }
-
-  prove if (state & 15) != 0 { state.trailing_zeros() < 4 }
 }
 
 proof fn a_machine_finds_its_earliest_probe(machine: Machine, name: [u8], at: Int) {
@@ -218,10 +205,8 @@ proof fn a_machine_finds_its_earliest_probe(machine: Machine, name: [u8], at: In
 
   if state == 0 {
     prove rank == 2 * no_rule
-    prove every bit in 0..8 { not has_bit(state, bit) }
   } else {
     first = state.trailing_zeros()
-    prove has_bit(state, first) and every bit in 0..first { not has_bit(state, bit) }
     prove ((state & (0 -% state) & ~sure) == 0) == has_bit(sure, first)
     a_bit_is_a_probe(machine, name, at, first)
     earliest_id_is_of_lowest_bit(machine, state)

@@ -73,6 +73,5 @@ proof fn chunks_have_all_strays<Key: Exact>(chunks: [List<Int>], earliest: [Int]
   if chunks.size > 0 {
     rest = chunks[..chunks.size - 1]
     chunks_have_all_strays(rest, earliest, keys)
-    prove chunks.flat_map(chunk => chunk) == rest.flat_map(chunk => chunk) + chunks[chunks.size - 1]
   }
 }

@@ -45,12 +45,7 @@ proof fn a_lane_keeps_pace(pages: [Page], rules: [Rule], name: [u8], marked: [u8
       } else {
         prove (chosen.action & unsure) == 0
         model.fits_are_between(rules, marked, name, at)
-        if chosen.id == no_rule {
-          prove model.first_fit(rules, marked, at) is none
-          prove model.text_from(rules, marked, at, before.owed != 0) is none
-        } else {
-          applying_keeps_pace(pages, rules, name, marked, at)
-        }
+        if chosen.id == no_rule {} else { applying_keeps_pace(pages, rules, name, marked, at) }
       }
     }
   }
@@ -65,7 +60,6 @@ proof fn skipping_keeps_pace(pages: [Page], rules: [Rule], name: [u8], marked: [
 
   before = walker_at(pages, name, at)
   prove walker_at(pages, name, at + 1) == Walker { ..before, to_skip: before.to_skip - 1 }
-  prove piece_at(pages, name, at) == silent
   prove text_by(pages, name, at + 1) == text_by(pages, name, at)
     and rules_by(pages, name, at + 1) == rules_by(pages, name, at)
 }
