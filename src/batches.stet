@@ -90,6 +90,8 @@ pub fn spell(style: Style, names: [Name]) -> Spellings {
   claim every at in 0..names.size { is_settled(answer_at(result, at), style, names[at]) }
 
   Numbering { numbers, firsts } = number_names(names.size, proof_only(names), at => names[at])
+
+  // With `parallel.filled_by`, the prover loses what `spell_at` claims.
   groups = List.filled_by(firsts.size.ceil_div(part_size), part => spellings.in_part(firsts, part))
   parts = parallel.map(groups, positions => spell_at(style, names, positions))
   prove every k in 0..parts.size {
@@ -104,6 +106,7 @@ pub fn spell(style: Style, names: [Name]) -> Spellings {
   spellings.of_parts(numbers, parts)
 }
 
+// What `spell` and `check` promise of each name.
 pub spec fn is_settled(answer: Answer, style: Style, name: Name) -> Bool {
   honors_id(answer, style.people, name.person) and is_answer_for(answer, style, name)
 }

@@ -161,7 +161,8 @@ pub fn Index.find_inconsistent(self) -> List<List<Int>> {
   take groups.lists
 }
 
-// Returns each spelling that names which `differ` have, with its entries.
+// Returns each spelling that names which `differ` have, with its entries. `differing` has the
+// answer of `differ` for each pair of names.
 pub inline fn Index.find_collisions(
   self,
   differing: ProofOnly<List<List<Bool>>>,

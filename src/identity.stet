@@ -1,5 +1,7 @@
 // Decides whether two pieces of Arabic are the same name, though they may be marked differently.
 
+part proofs/fingerprints
+
 import masks
 import ./decoder { Decoded, Extent }
 import ./packing
@@ -179,15 +181,6 @@ pub spec fn fingerprint_of(name: [Sound]) -> u32 {
   add_to_fingerprint(fingerprint_of(name[..name.size - 1]), u8(last & letter_bits))
 }
 
-proof fn same_names_share_a_fingerprint(a: [Sound], b: [Sound]) {
-  require a.size == b.size, every at in 0..a.size { may_sound_alike(a[at], b[at]) }
-  claim fingerprint_of(a) == fingerprint_of(b)
-
-  if a.size > 0 {
-    same_names_share_a_fingerprint(a[..a.size - 1], b[..b.size - 1])
-  }
-}
-
 // The same, from the first `count` letters of a name's symbols.
 pub spec fn fingerprint_in(name: [u8], count: Int) -> u32 {
   if count <= 0 { return 0 }
@@ -196,38 +189,6 @@ pub spec fn fingerprint_in(name: [u8], count: Int) -> u32 {
     hash
   } else {
     add_to_fingerprint(hash, symbols.symbol_in(name, 2 * count - 2) & 63)
-  }
-}
-
-// A sound's low byte has this letter, with or without its hamza.
-spec fn is_letter_of(low: u8, letter: u8) -> Bool {
-  without_hamza(low & 63) == without_hamza(letter & 63)
-}
-
-proof fn row_extends_fingerprint(
-  name: [u8],
-  done: Int,
-  before: [Sound],
-  row: [Sound],
-  kept: u64,
-  count: Int,
-) {
-  require 0 <= 2 * done <= name.size, name.size % 2 == 0, row.size == width, 0 <= count <= width
-  require fingerprint_of(before) == fingerprint_in(name, done)
-  require every k in 0..width {
-    (((kept >> k) & 1) == 1) == (2 * (done + k) < name.size and name[2 * (done + k) + 1] != shadda)
-  }
-
-  require every k in 0..min(width, name.size / 2 - done) {
-    is_letter_of(u8(row[k] & letter_bits), name[2 * (done + k)])
-  }
-
-  decreases count
-  claim fingerprint_of(before + packing.chosen(row, kept, count))
-    == fingerprint_in(name, min(done + count, name.size / 2))
-
-  if count > 0 {
-    row_extends_fingerprint(name, done, before, row, kept, count - 1)
   }
 }
 

@@ -3,7 +3,7 @@
 // The names stand side by side in a grid, so that a row has the same position of every name, and
 // all the work is done on whole rows.
 
-part surveys
+part surveys, proofs/grid
 
 import masks
 import ./decoder { Decoded, Extent }
@@ -187,12 +187,6 @@ pub spec fn Block.has_pieces(self, pages: [Page]) -> Bool {
       }))
 }
 
-spec fn Choice.does(self, lane: Lane, chosen: Pick) -> Bool {
-  @id[lane] == chosen.id
-    and @action[lane] == chosen.action
-    and @text_sizes[lane] == chosen.text_sizes
-}
-
 // Chooses the piece to write at each position.
 pub simd fn Block.spell(edit self, pages: [Page]) -> Walk {
   require pages.size <= machines.max_pages
@@ -228,13 +222,6 @@ pub simd fn Block.spell(edit self, pages: [Page]) -> Walk {
   }
 
   walk(edit @results[..@size], style, names, (at, _) => @choices[at])
-}
-
-spec fn Choice.has_picks(self, pages: [Page], first: Int, names: [List<u8>], at: Int) -> Bool {
-  names.size == lane_count and every k in 0..lane_count {
-    chosen = runs.pick_from(pages, first, names[k], at)
-    @does(k, chosen) and @page[k] == chosen.page
-  }
 }
 
 // The earlier of two rules has the lower rank, whose last bit says that a missing vowel could upset
@@ -350,44 +337,6 @@ inline fn Block.apply(edit self, machine: Machine) {
       }
 
       @results[at + 2 * row] = ranks
-    }
-  }
-}
-
-// The machine's ranks have been taken into the results, up to `end`.
-spec fn has_ranks(
-  results: [Row; max_size],
-  before: [Row; max_size],
-  machine: Machine,
-  names: [List<u8>],
-  end: Int,
-) -> Bool {
-  names.size == lane_count and every at in 0..max_size {
-    every k in 0..lane_count {
-      results[at][k]
-        == if at < end and at % 2 == machine.parity {
-          min(before[at][k], machine_rank(machine, names[k], at))
-        } else {
-          before[at][k]
-        }
-    }
-  }
-}
-
-// The grid has the machine's classes, as far as it looks.
-spec fn is_classified(
-  grid: [Row; grid_size],
-  letters: [Row; grid_size / 2],
-  size: Int,
-  machine: Machine,
-) -> Bool {
-  every row in 0..grid_size / 2 {
-    if margin + machine.parity + (machine.steps.first()?.offset else 0)
-        <= 2 * row
-        < margin + size + (machine.steps.last()?.offset else 0) {
-      every k in 0..lane_count {
-        grid[2 * row][k] == machine.letter_classes[letters[row][k] & 63]
-      }
     }
   }
 }

@@ -1,5 +1,7 @@
 // Whom an index's names are about, as far as we can tell.
 
+part proofs/keys
+
 import ./batches { Name }
 import ./decoder { Decoded }
 import ./hashing { arabic_span, latin_span }
@@ -51,41 +53,10 @@ pub type Subjects {
     @hashes[at] == hash_of(subject_in(@names, @sounds, @starts, at).key())
   }
 
-spec fn subject_in(names: [Name], sounds: [Sound], starts: [Size], at: Int) -> Subject {
-  require 0 <= at < names.size,
-    starts.size == names.size + 1,
-    starts[at] <= starts[at + 1] <= sounds.size <= Size.max_items()
-
-  Subject {
-    person: names[at].person,
-    arabic: names[at].arabic,
-    name: sounds[starts[at]..starts[at + 1]],
-  }
-}
-
 pub spec fn Subjects.subject(self, at: Int) -> Subject {
   require 0 <= at < @hashes.size
 
   subject_in(@names, @sounds, @starts, at)
-}
-
-pub spec fn hash_of(key: Key) -> u64 {
-  match key {
-    :person(id) => hashing.hash<latin_span>(id)
-    :unreadable(arabic) => hashing.hash<arabic_span>(arabic)
-    :name(keys) => hash_of_rows(keys, keys.size.ceil_div(width))
-  }
-}
-
-spec fn hash_of_rows(keys: [Sound], rows: Int) -> u64 {
-  if rows <= 0 { return 0 }
-  hashing.scrambled(hash_of_rows(keys, rows - 1) +% sum_of_row(keys, (rows - 1) * width, width))
-}
-
-spec fn sum_of_row(keys: [Sound], start: Int, count: Int) -> u32 {
-  if not (0 < count <= width) { return 0 }
-  sum_of_row(keys, start, count - 1)
-    +% if keys.get(start + count - 1) is some(key) { u32(key) *% weights[count - 1] } else { 0 }
 }
 
 pub simd fn Subjects.new(

@@ -1,0 +1,44 @@
+// Shows that a fingerprint depends only on a name's letters, however it's worked out.
+
+part of identity
+
+proof fn same_names_share_a_fingerprint(a: [Sound], b: [Sound]) {
+  require a.size == b.size, every at in 0..a.size { may_sound_alike(a[at], b[at]) }
+  claim fingerprint_of(a) == fingerprint_of(b)
+
+  if a.size > 0 {
+    same_names_share_a_fingerprint(a[..a.size - 1], b[..b.size - 1])
+  }
+}
+
+// A sound's low byte has this letter, with or without its hamza.
+spec fn is_letter_of(low: u8, letter: u8) -> Bool {
+  without_hamza(low & 63) == without_hamza(letter & 63)
+}
+
+proof fn row_extends_fingerprint(
+  name: [u8],
+  done: Int,
+  before: [Sound],
+  row: [Sound],
+  kept: u64,
+  count: Int,
+) {
+  require 0 <= 2 * done <= name.size, name.size % 2 == 0, row.size == width, 0 <= count <= width
+  require fingerprint_of(before) == fingerprint_in(name, done)
+  require every k in 0..width {
+    (((kept >> k) & 1) == 1) == (2 * (done + k) < name.size and name[2 * (done + k) + 1] != shadda)
+  }
+
+  require every k in 0..min(width, name.size / 2 - done) {
+    is_letter_of(u8(row[k] & letter_bits), name[2 * (done + k)])
+  }
+
+  decreases count
+  claim fingerprint_of(before + packing.chosen(row, kept, count))
+    == fingerprint_in(name, min(done + count, name.size / 2))
+
+  if count > 0 {
+    row_extends_fingerprint(name, done, before, row, kept, count - 1)
+  }
+}
