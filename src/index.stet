@@ -46,6 +46,13 @@ pub fn check(style: Style, entries: [Entry]) -> Report {
   claim lists_repeats_written_otherwise(result.inconsistent, entries)
   claim lists_ids_that_collide(result.collisions, entries, pairs_in(result.spellings, entries))
 
+  // The report has all that `find` found, whose claims cover the entries with no id too.
+  claim any find(searched, _, _) returned found {
+    searched == entries
+      and result.inconsistent == found.inconsistent
+      and result.collisions == found.collisions
+  }
+
   names = batches.number_names(
     entries.size,
     proof_only(entries.map(entry => entry.name())),
