@@ -38,6 +38,16 @@ test "a missing vowel is flagged, with the letters to mark" {
   expect spell(each("محمد", "زِياد", "الخَطِيب", "اليَاس", "مُحَمّد")) fails :missing_vowels(_)
 }
 
+test "an alif after the article isn't taken for a long vowel" {
+  expect spell("الْاِسْكَنْدَر") == "al-Iskandar"
+  expect spell("الْاسْكَنْدَر") fails :missing_vowels([Unmarked { letter: 'ا', number: 3 }])
+}
+
+test "nor is the waw before a diphthong" {
+  expect spell("سُوَيْد") == "Suwayd"
+  expect spell("سُويْد") fails :missing_vowels([Unmarked { letter: 'و', number: 2 }])
+}
+
 const consonants = """
   b: [ba] -> "b"
   t: [ta] -> "t"
