@@ -265,11 +265,11 @@ simd fn Decoder.finish(take self, take names: List<Extent>) -> Decoded {
   var marks = List<u8>.filled(lead_in, no_mark)
   marks.reserve_exact(size + run_out)
   for at in lead_in..size by 64 {
-    (near_letters, near_marks) = (letters[at - 2..at + 66], written[at - 2..at + 66])
+    (near_letters, near_marks) = (letters[at - 3..at + 66], written[at - 3..at + 66])
     var row: Row = [0; 64]
     for k in 0..64 {
       row[k] = reading.conventional_mark(offset => {
-        place = k + (offset + 4) / 2
+        place = k + (offset + 6) / 2
         if offset % 2 == 0 { near_letters[place] } else { near_marks[place] }
       })
     }

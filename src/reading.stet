@@ -99,9 +99,8 @@ pub inline fn conventional_mark(near: fn(Int) -> u8) -> u8 {
   starts_word = not is_letter(near(-2))
 
   // The article is told from a name such as Ilyas or Iltizam by the marks that follow it.
-  is_lam_silent = ((near(3) == symbols.sukun) | (near(3) == missing))
-    & is_sun_letter(near(4))
-    & (near(5) == symbols.shadda)
+  is_lam_silent =
+    is_sukun_or_missing(near(3)) & is_sun_letter(near(4)) & (near(5) == symbols.shadda)
   is_lam_spoken = (near(3) == symbols.sukun) & (near(4) >= symbols.first_moon_letter)
   is_article_alif =
     (letter == symbols.alif) & starts_word & (next == symbols.lam) & (is_lam_silent | is_lam_spoken)
@@ -111,17 +110,22 @@ pub inline fn conventional_mark(near: fn(Int) -> u8) -> u8 {
     & is_sun_letter(next)
     & (near(3) == symbols.shadda)
 
-  is_long_a = ((letter == symbols.alif) & (not starts_word))
+  // An alif after the article starts the name itself, as in al-Iskandar, so it has a vowel.
+  may_follow_article = (near(-2) == symbols.lam)
+    & is_sukun_or_missing(near(-1))
+    & (near(-4) == symbols.alif)
+    & (not is_letter(near(-6)))
+  is_long_a = ((letter == symbols.alif) & (not starts_word) & (not may_follow_article))
     | (letter == symbols.alif_madda)
     | (letter == symbols.alif_maqsura)
 
-  // Waw and ya are consonants if the next letter needs them to have a vowel, as in Ziyad, or if
-  // it's doubled, as in Muwaffaq.
+  // Waw and ya are consonants if the next letter needs them to have a vowel, as in Ziyad and
+  // Suwayd, or if it's doubled, as in Muwaffaq.
   needs_vowel = (next == symbols.alif)
     | (next == symbols.alif_maqsura)
     | (next == symbols.ta_marbuta)
     | (near(3) == symbols.shadda)
-    | (((next == symbols.waw) | (next == symbols.ya)) & (near(3) == missing))
+    | (((next == symbols.waw) | (next == symbols.ya)) & is_sukun_or_missing(near(3)))
   is_long_u_or_i = (not needs_vowel)
     & (((letter == symbols.waw) & (near(-1) == symbols.damma))
       | ((letter == symbols.ya) & (near(-1) == symbols.kasra)))
@@ -137,3 +141,5 @@ pub inline fn conventional_mark(near: fn(Int) -> u8) -> u8 {
 
   if near(1) == missing { implied } else { near(1) }
 }
+
+inline fn is_sukun_or_missing(mark: u8) -> Bool { (mark == symbols.sukun) | (mark == missing) }

@@ -124,6 +124,10 @@ fn vowel_of(word: [Letter], at: Int) -> Char {
     return if has_article(word, at) { fatha } else { '?' }
   }
 
+  if letter.char == 'ا' and at >= 3 and may_be_article(word, at - 2) and not letter.is_doubled {
+    return '?'
+  }
+
   if is_in("اآى", letter.char) { return sukun }
   if letter.is_doubled { return '?' }
 
@@ -136,9 +140,17 @@ fn vowel_of(word: [Letter], at: Int) -> Char {
 
   is_long =
     (letter.char, before.vowel) == ('و', damma) or (letter.char, before.vowel) == ('ي', kasra)
-  is_consonant =
-    is_in("اىة", after.char) or after.is_doubled or (is_in("وي", after.char) and after.vowel == '?')
+  is_consonant = is_in("اىة", after.char)
+    or after.is_doubled
+    or (is_in("وي", after.char) and after.vowel is '?' | plain.sukun)
   if is_long and not is_consonant { sukun } else { '?' }
+}
+
+fn may_be_article(word: [Letter], at: Int) -> Bool {
+  not is_in(letters, word[at - 1].char)
+    and word[at].char == 'ا'
+    and not word[at].is_doubled
+    and word[at + 1] is Letter { char: 'ل', vowel: '?' | plain.sukun, is_doubled: false }
 }
 
 fn has_article(word: [Letter], at: Int) -> Bool {
