@@ -26,6 +26,13 @@ test "a listed spelling wins, however the name is marked or typed" {
   expect spell(each("جُبْرَان خَلِيل جُبْرَان", "خَلِيلُ  جُبْرَانَ", "\u{200f}خَلِيل جُبْــرَان")) == "Kahlil Gibran"
 }
 
+test "a listed spelling wins over a tanwin that's written with an alif" {
+  expect spell(each("حَسَنًا", "حَسَناً")) == "Hassan"
+
+  house = House(sample, [Person { id: "h", arabic: "هُدَى بَرَكَات", spelling: "Hoda Barakat" }])
+  expect house.spell([Name { arabic: "هُدًى بَرَكَات" }]).outcome(0) == :preferred("Hoda Barakat")
+}
+
 test "a listing with no vowels covers every way of marking the name" {
   expect spell(each("أمين معلوف", "أَمِين مَعْلُوف", "أمين مَعلوف")) == "Amin Maalouf"
 }
