@@ -67,6 +67,31 @@ test "a bad list is refused" {
   expect House(sample, [listed[3], second]) fails romanize.PersonError { index: 1, .. }
 }
 
+// Returns the word in each case, with a tanwin typed on either of the letters that it's seen on.
+fn declined(word: Str) -> List<Text> {
+  for alif in ["ا", "ى"] {
+    if word.strip_suffix("\u{64e}{alif}") is some(stem) {
+      return [word, "{stem}\u{64b}{alif}", "{word}\u{64b}"]
+    }
+  }
+
+  endings = ["", "\u{64e}", "\u{650}", "\u{64f}", "\u{64d}", "\u{64c}", "\u{64b}ا", "ا\u{64b}"]
+  endings.map(ending => "{word}{ending}")
+}
+
+const words = "حَسَن مُحَمَّد عَلِيّ حَاجّ فَاطِمَة بَهَاء رِضَا حَنَّا هُدَى مُثَنَّى"
+
+test "a listed spelling wins whatever case each word is in" {
+  (first, second) = (each(words.words().list()), each(words.words().list()))
+  separator = each(" ", "، ")
+  house = House(sample, [Person { id: "p", arabic: "{first}{separator}{second}", spelling: "Own" }])
+  names = declined(first).flat_map(a => declined(second).map(b => "{a}{separator}{b}"))
+  spellings = house.spell(names.map(arabic => Name { arabic }))
+  for at, name in names {
+    expect (name, spellings.outcome(at)) == (name, :preferred("Own"))
+  }
+}
+
 fn drop_some_marks(edit rng: random.Rng, arabic: Str) -> Text {
   var text = ""
   for char in arabic.chars {
