@@ -19,7 +19,8 @@
 - `missing_vowels` lists every letter whose vowel some rule asks about. Marking them all is enough, and fewer may be.
 - A name that has no rule under some choices of vowels, but a spelling under others, is flagged with `missing_vowels`.
 - ٱ is read as ا, and a fatha with a dagger alif as the dagger alif alone. Any other two vowels on one letter make a name unreadable. So do the Persian ی and ک.
-- When names are compared, a dagger alif counts as a fatha, and a shadda after the article is ignored. Spaces count, so عبدالله and عبد الله need a listing each, or an id.
+- When names are compared, a dagger alif counts as a fatha, a tanwin as its short vowel, and a shadda after the article is ignored. Spaces count, so عبدالله and عبد الله need a listing each, or an id.
+- The alif of a tanwin may or may not belong to the name, so حَسَنًا fits a listing of حَسَن, and رِضًا one of رِضَا. حَسَنًا and حَسَن never collide, but are only grouped as `inconsistent` if they're one person's.
 - A list of people is refused if an id has two spellings, an id or a spelling is blank, or a name is unreadable.
 - Latin spellings are compared exactly, including capitals and spaces, apart from Unicode's two ways of writing a letter such as ā.
 - A blank entry is `differing` or `unchecked`, but its blank isn't an inconsistency or a collision.

@@ -9,13 +9,19 @@ import ./rows { low_bits }
 import ./symbols { is_letter, missing, shadda }
 
 // A letter or a separator, and the ways that it might be pronounced: single or doubled, with any of
-// a set of vowels. The letter is in the low six bits, and bit 8 + n stands for mark n.
+// a set of vowels. The letter is in the low six bits, and bit 8 + n stands for vowel n.
 pub type Sound = u16
 
 const letter_bits: Sound = 63
 const single: u8 = 64
 const doubled: u8 = 128
-const any_vowel: u8 = 127
+const any_vowel: u8 = 15
+
+// A word's last alif has no sound of its own, and the letter before says whether there is one. With
+// a tanwin it has both bits, since that alif may belong to the name, as in Ridan, or only to the
+// case ending, as in Hasanan.
+const with_alif: u8 = 16
+const without_alif: u8 = 32
 
 // This is set beside the vowels if none was written. A bare waw after a damma, for instance, may
 // just have lost its vowel.
@@ -23,6 +29,7 @@ const unwritten: u8 = 128
 
 const doubling_bits: Sound = u16(single | doubled)
 const vowel_bits: Sound = u16(any_vowel) << 8
+const alif_bits: Sound = u16(with_alif | without_alif) << 8
 const unwritten_bit: Sound = u16(unwritten) << 8
 
 // What's left of a name when whatever doesn't tell two people apart is set aside. It's empty if the
@@ -65,22 +72,26 @@ pub inline fn write_identity(
     }
 
     at = name.start + done
-    letters = decoded.letters[at - 4..at + width + 1]
-    marks = decoded.marks[at - 1..at + width]
+    letters = decoded.letters[at - 4..at + width + 3]
+    marks = decoded.marks[at - 1..at + width + 2]
     written = decoded.written[at..at + width]
 
     var lows = [u8(0); width], highs = [u8(0); width], row = [u16(0); width]
     for k in 0..width {
       invariant every i in 0..k { is_letter_of(lows[i], letters[4 + i]) }
 
-      is_doubled = marks[k] == shadda
-      (low, high) = sound_at(offset => letters[4 + k + offset], marks[k + 1], is_doubled)
+      (low, high) = sound_at(offset => letters[4 + k + offset], offset => marks[1 + k + offset])
       lows[k] = low
       highs[k] = if written[k] == missing { high | unwritten } else { high }
     }
 
     for k in 0..width { row[k] = u16(lows[k]) | (u16(highs[k]) << 8) }
-    kept = masks.bitmask_x32(k => marks[k + 1] != shadda) & u32.wrap(low_bits(name.size - done))
+    in_name = u32.wrap(low_bits(name.size - done))
+    kept = in_name & masks.bitmask_x32(k => {
+      before = if marks[k] == shadda { letters[2 + k] } else { letters[3 + k] }
+      (marks[k + 1] != shadda) & (not is_last_alif(before, letters[4 + k], letters[5 + k]))
+    })
+
     prove every k in 0..width { u8(row[k] & letter_bits) == lows[k] & 63 }
 
     spec before = if end <= sounds.size { sounds[start..end] } else { [] }
@@ -91,16 +102,17 @@ pub inline fn write_identity(
   end
 }
 
-// A dagger alif counts as a fatha.
-const vowels_by_mark: [u8; 16] = [1, 2, 4, 8, 16, 32, 64, 1, 0, any_vowel, any_vowel, 0, 0, 0, 0, 0]
+// A tanwin counts as its short vowel, and a dagger alif as a fatha.
+const vowels_by_mark: [u8; 16] = [1, 2, 4, 8, 1, 2, 4, 1, 0, any_vowel, any_vowel, 0, 0, 0, 0, 0]
 
-// Returns a sound's two bytes. `near(0)` is its letter, and `near(-1)` is the one before.
+// Returns a sound's two bytes. `near(0)` is its letter, and `near(-1)` is the one before. `marks`
+// has their marks.
 //
 // This has no branches, so that it runs in vectors.
-inline fn sound_at(near: fn(Int) -> u8, mark: u8, is_doubled: Bool) -> (u8, u8) {
+inline fn sound_at(near: fn(Int) -> u8, marks: fn(Int) -> u8) -> (u8, u8) {
   claim is_letter_of(result.0, near(0))
 
-  letter = near(0)
+  (letter, mark, is_doubled) = (near(0), marks(0), marks(-1) == shadda)
 
   // A hamza is written below its alif exactly when its vowel is a kasra.
   kasra: u8 = 1 << symbols.kasra
@@ -126,7 +138,21 @@ inline fn sound_at(near: fn(Int) -> u8, mark: u8, is_doubled: Bool) -> (u8, u8) 
 
   // Writers often leave the hamza off a word's first alif.
   plain_letter = if is_letter(near(-1)) { letter } else { without_hamza(letter) }
-  (plain_letter | doubling, if is_free { any_vowel } else { vowels })
+  (plain_letter | doubling, (if is_free { any_vowel } else { vowels }) | alif_after(near, marks))
+}
+
+inline fn is_last_alif(before: u8, letter: u8, after: u8) -> Bool {
+  is_letter(before) & (letter == symbols.alif) & (not is_letter(after))
+}
+
+// Typists put a tanwin on the alif as often as before it, and the shadda of a lam too.
+inline fn alif_after(near: fn(Int) -> u8, marks: fn(Int) -> u8) -> u8 {
+  has_shadda = marks(1) == shadda
+  has_alif = is_last_alif(near(0), near(1), if has_shadda { near(3) } else { near(2) })
+  alif_mark = if has_shadda { marks(2) } else { marks(1) }
+  has_tanwin = (marks(0) == symbols.fathatan) | (alif_mark == symbols.fathatan)
+  (if has_alif { with_alif } else { 0 })
+    | if (not has_alif) | has_tanwin { without_alif } else { 0 }
 }
 
 inline fn without_hamza(letter: u8) -> u8 {
@@ -140,7 +166,10 @@ inline fn conceivable(sound: Sound) -> Sound {
 
 inline fn may_sound_alike(a: Sound, b: Sound) -> Bool {
   shared = conceivable(a) & conceivable(b)
-  (((a ^ b) & letter_bits) == 0) & ((shared & doubling_bits) != 0) & ((shared & vowel_bits) != 0)
+  (((a ^ b) & letter_bits) == 0)
+    & ((shared & doubling_bits) != 0)
+    & ((shared & vowel_bits) != 0)
+    & ((shared & alif_bits) != 0)
 }
 
 // Returns whether some way of pronouncing one name is a way of pronouncing the other.
@@ -163,8 +192,9 @@ pub fn covers(listed: [Sound], name: [Sound]) -> Bool {
     and every at in 0..name.size { (name[at] & ~listed[at] & (doubling_bits | vowel_bits)) == 0 }
 }
 
-// Two sounds have the same key if they have just the same ways of being pronounced.
-pub inline fn key_of(sound: Sound) -> Sound { sound & ~unwritten_bit }
+// Two sounds have the same key if they have just the same ways of being pronounced, and an alif
+// follows both or neither.
+pub inline fn key_of(sound: Sound) -> Sound { sound & ~(u16(unwritten | without_alif) << 8) }
 
 // Names that may be the same have the same fingerprint.
 pub fn fingerprint(name: [Sound]) -> u32 {
@@ -192,10 +222,14 @@ pub spec fn fingerprint_in(name: [u8], count: Int) -> u32 {
   }
 }
 
-// No name has an `end` in it. It's skipped here as it is in the lanes, so that the two agree on
-// anything.
+// An alif may come and go, and so may its hamza. No name has an `end` in it, but the lanes are
+// padded with them.
+inline fn is_in_fingerprint(letter: u8) -> Bool {
+  (without_hamza(letter) != symbols.alif) & (letter != symbols.end)
+}
+
 inline fn add_to_fingerprint(hash: u32, letter: u8) -> u32 {
-  if letter == symbols.end { hash } else { hash *% 67 +% u32(without_hamza(letter)) }
+  if is_in_fingerprint(letter) { hash *% 67 +% u32(letter) } else { hash }
 }
 
 // Works out the low half of a fingerprint. It has no branches, so that it runs in vector lanes.
@@ -207,6 +241,6 @@ pub inline fn add_to_short_fingerprint(hash: u16, letter: u8, mark: u8) -> u16 {
     }
   }
 
-  counts = ((letter & 63) != symbols.end) & (mark != shadda)
-  if counts { hash *% 67 +% u16(without_hamza(letter & 63)) } else { hash }
+  counts = is_in_fingerprint(letter & 63) & (mark != shadda)
+  if counts { hash *% 67 +% u16(letter & 63) } else { hash }
 }

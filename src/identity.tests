@@ -36,10 +36,18 @@ test relation {
   "حَسَن", "حَسَّن"                 => :different
   "حَسَن", "حَسَن حَسَن"             => :different
   "أمام", "إمام"               => :may_be_same
+  "حَسَن", "حَسَنًا"                => :first_covers
+  "رِضَا", "رِضًا"                 => :same
+  "هُدَى", "هُدًى"                 => :same
+  "حَسَن", "حَسَنَا"                => :different
+  "حسن", "حسنا"                => :different
+  "حَنَّا", "حَنَا"                 => :different
+  "مُلَّا", "مُلاَّ"                 => :may_be_same
+  "اّ", "?"                     => :different
   "سَأَل", "سَال"                 => :different
 }
 
-// Returns the name with some of its marks or hamzas changed.
+// Returns the name with some of its marks or hamzas changed, and perhaps another ending.
 fn varied(edit rng: random.Rng, arabic: Str) -> Text {
   var text = ""
   for char in without_marks(edit rng, arabic, F64(rng.below(3)) / 8.0).chars {
@@ -50,7 +58,7 @@ fn varied(edit rng: random.Rng, arabic: Str) -> Text {
     )
   }
 
-  text
+  text + (rng.choice(["", "", "", "ا", "\u{64b}ا", "ا\u{64b}"]) else panic("there are endings"))
 }
 
 test "names compare as they do in the plain version" (seed: u32) {
@@ -64,7 +72,7 @@ test "names compare as they do in the plain version" (seed: u32) {
     expect may_be_same(a, b) == plain.may_be_same(plain_a, plain_b)
     expect covers(a, b) == plain.covers(plain_a, plain_b)
     expect (a.map(key_of) == b.map(key_of))
-      == (plain_a.map(each => (each.letter, each.forms))
-        == plain_b.map(each => (each.letter, each.forms)))
+      == (plain_a.map(each => (each.letter, each.forms, each.has_alif))
+        == plain_b.map(each => (each.letter, each.forms, each.has_alif)))
   }
 }

@@ -13,6 +13,7 @@ pub const fatha: Symbol = 0
 pub const kasra: Symbol = 1
 pub const damma: Symbol = 2
 pub const sukun: Symbol = 3
+pub const fathatan: Symbol = 4
 pub const dagger_alif: Symbol = 7
 
 // A doubled letter appears twice. The first has this mark, and the second has the vowel.
@@ -132,6 +133,7 @@ pub fn set_where(test: fn(Symbol) -> Bool) -> SymbolSet {
 }
 
 expect [named("fatha"), named("kasra"), named("damma"), named("sukun")] == [0, 1, 2, 3]
+expect named("fathatan") == fathatan and named("kasratan") == 5 and named("dammatan") == 6
 expect named("dagger_alif") == dagger_alif and named("shadda") == shadda
 expect named("space") == space and named("hyphen") == hyphen and named("comma") == comma
 expect named("ba") == first_moon_letter

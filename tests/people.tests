@@ -69,10 +69,10 @@ test "a bad list is refused" {
 
 // Returns the word in each case, with a tanwin typed on either of the letters that it's seen on.
 fn declined(word: Str) -> List<Text> {
-  for alif in ["ا", "ى"] {
-    if word.strip_suffix("\u{64e}{alif}") is some(stem) {
-      return [word, "{stem}\u{64b}{alif}", "{word}\u{64b}"]
-    }
+  if word.ends_with("ا") or word.ends_with("ى") {
+    // The last fatha may come before a shadda.
+    end = word.last_bytes(6)
+    return [word, word.trim_suffix(end) + end.replace("\u{64e}", "\u{64b}"), "{word}\u{64b}"]
   }
 
   endings = ["", "\u{64e}", "\u{650}", "\u{64f}", "\u{64d}", "\u{64c}", "\u{64b}ا", "ا\u{64b}"]

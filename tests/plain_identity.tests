@@ -11,6 +11,9 @@ pub data Sound {
   // This trusts only the marks that are written. A bare waw after a damma, for instance, may just
   // have lost its vowel.
   conceivable: u16,
+  // Whether an alif follows it and ends the word, and whether a tanwin may be all that it's for.
+  has_alif: Bool = false,
+  may_lack_alif: Bool = true,
 }
 
 pub type Identity = List<Sound>
@@ -30,6 +33,15 @@ pub fn identity_of(arabic: Str) -> Identity fails Unreadable {
 
     // Writers often leave the hamza off a word's first alif.
     starts_word = not is_letter(symbol_at(name, at - 2))
+    before = if symbol_at(name, at - 1) == symbols.shadda { at - 4 } else { at - 2 }
+    ends_word = not is_letter(symbol_at(name, at + 2))
+    if name[at] == symbols.alif and ends_word and is_letter(symbol_at(name, before)) {
+      edit last = sounds[sounds.size - 1]
+      last.has_alif = true
+      last.may_lack_alif = [name[before + 1], name[at + 1]].has(symbols.fathatan)
+      continue
+    }
+
     letter = if starts_word { without_hamza(name[at]) } else { name[at] }
     forms = forms_at(name, at) & hamza_forms(name, at)
     sounds.push(Sound { letter, forms, conceivable: forms_at(written, at) })
@@ -44,12 +56,15 @@ fn forms_at(name: [Symbol], at: Int) -> u16 {
   // A word's last mark is a case ending, which depends on the sentence and not on the person.
   if not is_letter(letter) or not is_letter(symbol_at(name, at + 2)) { return any_form }
 
-  vowels: u16 = if mark == symbols.dagger_alif {
-    1 << symbols.fatha
-  } else if mark != symbols.missing {
-    u16(1) << mark
-  } else {
+  vowels: u16 = if mark == symbols.missing {
     0xff
+  } else {
+    match symbols.name_of(mark)[..] {
+      "fathatan" | "dagger_alif" => 1 << symbols.fatha
+      "kasratan" => 1 << symbols.kasra
+      "dammatan" => 1 << symbols.damma
+      else => u16(1) << mark
+    }
   }
 
   // Doubling means nothing at the start of a word or after the article, and whoever leaves out a
@@ -90,7 +105,9 @@ fn without_hamza(letter: u8) -> u8 {
 // Returns whether some way of pronouncing one name is a way of pronouncing the other.
 pub fn may_be_same(a: [Sound], b: [Sound]) -> Bool {
   a.size == b.size and every at in 0..a.size {
-    a[at].letter == b[at].letter and (a[at].conceivable & b[at].conceivable) != 0
+    a[at].letter == b[at].letter
+      and (a[at].conceivable & b[at].conceivable) != 0
+      and (a[at].has_alif == b[at].has_alif or (a[at].may_lack_alif and b[at].may_lack_alif))
   }
 }
 

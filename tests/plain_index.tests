@@ -96,12 +96,12 @@ fn by_rules(style: Style, arabic: Str) -> Outcome {
 }
 
 // Entries with the same key are taken to be about the same person.
-type Key = person(Text) | name(List<(u8, u16)>) | unreadable(Text)
+type Key = person(Text) | name(List<(u8, u16, Bool)>) | unreadable(Text)
 
 fn Row.key(self) -> Key {
   if @person is some(id) { return :person(id) }
   sounds = @name else return :unreadable(@arabic)
-  :name(sounds.map(sound => (sound.letter, sound.forms)))
+  :name(sounds.map(sound => (sound.letter, sound.forms, sound.has_alif)))
 }
 
 fn Row.differs_from(self, other: Row) -> Bool {

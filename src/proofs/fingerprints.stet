@@ -27,7 +27,9 @@ proof fn row_extends_fingerprint(
   require 0 <= 2 * done <= name.size, name.size % 2 == 0, row.size == width, 0 <= count <= width
   require fingerprint_of(before) == fingerprint_in(name, done)
   require every k in 0..width {
-    (((kept >> k) & 1) == 1) == (2 * (done + k) < name.size and name[2 * (done + k) + 1] != shadda)
+    at = 2 * (done + k)
+    has_sound = at < name.size and name[at + 1] != shadda
+    if ((kept >> k) & 1) == 1 { has_sound } else { not has_sound or name[at] == symbols.alif }
   }
 
   require every k in 0..min(width, name.size / 2 - done) {
