@@ -37,6 +37,11 @@ test "a listing with no vowels covers every way of marking the name" {
   expect spell(each("أمين معلوف", "أَمِين مَعْلُوف", "أمين مَعلوف")) == "Amin Maalouf"
 }
 
+test "a listed spelling wins if the hamza after the article is left off" {
+  house = House(sample, [Person { id: "a", arabic: "حَسَن الْأَمِين", spelling: "Hassan el-Amine" }])
+  expect house.spell([Name { arabic: "حَسَن الْاَمِين" }]).outcome(0) == :preferred("Hassan el-Amine")
+}
+
 test "a name with other vowels is someone else's" { expect spell("حُسْن") == "by the rules: Ḥusn" }
 
 test "a name that only may be a listed person's is flagged" {
