@@ -97,6 +97,15 @@ test "a listed spelling wins whatever case each word is in" {
   }
 }
 
+test "a hamza that opens a name may be left off in the list or in the index, wherever it stands" {
+  before = each("", "ال", "الْ", "أَلْ", "حَسَن ", "حَسَن الْ", "حَسَن-الْ")
+  word = each("أَمِين", "إِمَام", "أُسْطَى")
+  forms = ["{before}{word}", "{before}ا{word[2..]}"]
+  house = House(sample, [Person { id: "p", arabic: forms[each(0, 1)], spelling: "Own" }])
+  spellings = house.spell(forms.map(arabic => Name { arabic }))
+  expect spellings.outcome(0) == :preferred("Own") and spellings.outcome(1) == :preferred("Own")
+}
+
 fn drop_some_marks(edit rng: random.Rng, arabic: Str) -> Text {
   var text = ""
   for char in arabic.chars {
