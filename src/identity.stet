@@ -125,19 +125,24 @@ inline fn sound_at(near: fn(Int) -> u8, marks: fn(Int) -> u8) -> (u8, u8) {
   before = if is_doubled { near(-2) } else { near(-1) }
   two_before = if is_doubled { near(-3) } else { near(-2) }
   three_before = if is_doubled { near(-4) } else { near(-3) }
-  follows_article = symbols.is_sun_letter(letter)
-    & (before == symbols.lam)
-    & (two_before == symbols.alif)
+  follows_article = (before == symbols.lam)
+    & (without_hamza(two_before) == symbols.alif)
     & (not is_letter(three_before))
-  may_be_either = (not is_letter(before)) | follows_article | ((mark == missing) & (not is_doubled))
+  absorbs_article = follows_article & (two_before == symbols.alif) & symbols.is_sun_letter(letter)
+  may_be_either = (not is_letter(before)) | absorbs_article | ((mark == missing) & (not is_doubled))
 
   // A word's last mark is a case ending, which depends on the sentence and not on the person.
   is_free = (not is_letter(letter)) | (not is_letter(near(1)))
   as_written = if is_doubled { doubled } else { single }
   doubling = if is_free | may_be_either { single | doubled } else { as_written }
 
-  // Writers often leave the hamza off a word's first alif.
-  plain_letter = if is_letter(near(-1)) { letter } else { without_hamza(letter) }
+  // Writers often leave the hamza off a word's first alif, and off one after the article.
+  plain_letter = if (not is_letter(before)) | follows_article {
+    without_hamza(letter)
+  } else {
+    letter
+  }
+
   (plain_letter | doubling, (if is_free { any_vowel } else { vowels }) | alif_after(near, marks))
 }
 

@@ -44,6 +44,9 @@ test relation {
   "حَنَّا", "حَنَا"                 => :different
   "مُلَّا", "مُلاَّ"                 => :may_be_same
   "اّ", "?"                     => :different
+  "الْأَمِين", "الْاَمِين"           => :same
+  "الامين", "الْأَمِين"           => :first_covers
+  "الْأَمَام", "الْإِمَام"           => :different
   "سَأَل", "سَال"                 => :different
 }
 

@@ -31,8 +31,6 @@ pub fn identity_of(arabic: Str) -> Identity fails Unreadable {
   for at in 0..name.size by 2 {
     if name[at + 1] == symbols.shadda { continue }
 
-    // Writers often leave the hamza off a word's first alif.
-    starts_word = not is_letter(symbol_at(name, at - 2))
     before = if symbol_at(name, at - 1) == symbols.shadda { at - 4 } else { at - 2 }
     ends_word = not is_letter(symbol_at(name, at + 2))
     if name[at] == symbols.alif and ends_word and is_letter(symbol_at(name, before)) {
@@ -42,7 +40,12 @@ pub fn identity_of(arabic: Str) -> Identity fails Unreadable {
       continue
     }
 
-    letter = if starts_word { without_hamza(name[at]) } else { name[at] }
+    // Writers often leave the hamza off a word's first alif, and off one after the article.
+    opens_name = not is_letter(symbol_at(name, before))
+      or (name[before] == symbols.lam
+        and without_hamza(symbol_at(name, before - 2)) == symbols.alif
+        and not is_letter(symbol_at(name, before - 4)))
+    letter = if opens_name { without_hamza(name[at]) } else { name[at] }
     forms = forms_at(name, at) & hamza_forms(name, at)
     sounds.push(Sound { letter, forms, conceivable: forms_at(written, at) })
   }
