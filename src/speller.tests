@@ -61,6 +61,10 @@ const silent_vowels = """
 
   """
 
+test "a letter whose capital takes two characters still gets it" {
+  expect spell_by(sample.replace(`"kh"`, `"ẖ"`), "خَلِيل") == "H\u{331}alīl"
+}
+
 test "a missing vowel isn't flagged if different rules would write the same thing" {
   expect spell_by(consonants + silent_vowels, "بتب") == "Btb"
   expect spell_by(`at: [fatha ta] -> "t"` + "\n" + consonants + silent_vowels, "بتب") == "Btb"
