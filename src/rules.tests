@@ -30,6 +30,23 @@ test capitalize {
   ""      => ("", :leaves)
 }
 
+test "any letter that has a capital takes it, and anything else passes it on" {
+  for code in 0..0x2200 {
+    char = Char.of(u32(code)) else panic("it's a character")
+    (first, output) = ("{char}", "{char}z")
+    (capitalized, _) = capitalize(output)
+    if unicode.upper(first) == unicode.lower(first) and not unicode.is_upper(char) {
+      expect capitalized == "{char}Z"
+    } else {
+      expect capitalized.ends_with("z") and unicode.upper(capitalized) == unicode.upper(output)
+
+      // Georgian doesn't start its words with capitals.
+      capitals = capitalized.char_list().count(each => unicode.lower_char(each) != each)
+      expect capitals == 1 or unicode.is_upper(char) or unicode.script(char) is :georgian
+    }
+  }
+}
+
 test "a bad line is refused, with its number and the reason" {
   (line, reason) = each(
     (`[ba] -> "b"`, "expected"),
