@@ -171,13 +171,23 @@ fn parse_output(quoted: Str) -> (Text, Bool) fails Problem {
 // A sign such as ʿ has no capital, so the capital goes to the first letter that has one.
 fn capitalize(output: Str) -> (Text, Capital) {
   for (at, char) in unicode.char_indices(output) {
-    capital = unicode.title_char(char)
-    if capital != char or unicode.is_upper(char) {
-      return ("{output[..at]}{capital}{output[at + char.utf8_size()..]}", :takes)
-    }
+    capital = capital_of(char) else continue
+    return ("{output[..at]}{capital}{output[at + char.utf8_size()..]}", :takes)
   }
 
   (output, :leaves)
+}
+
+// A letter such as ẖ has no capital of its own, but folding it gives a letter that does.
+fn capital_of(char: Char) -> Text? {
+  var parts = (if has_case(char) { "{char}" } else { unicode.fold_full("{char}") }).char_list()
+  at = try parts.find_where(has_case)
+  parts[at] = unicode.title_char(parts[at])
+  parts.map(part => "{part}").join("")
+}
+
+fn has_case(char: Char) -> Bool {
+  unicode.upper_char(char) != unicode.lower_char(char) or unicode.is_upper(char)
 }
 
 // Returns a rule's `pattern`, `lead` and `size`.

@@ -15,6 +15,7 @@ const outputs: List<Text> = [
   "ʿ",
   "ʿā",
   "X",
+  "ẖ",
   "a very long piece of text",
 ]
 

@@ -269,10 +269,9 @@ fn spell_marked(rules: [Rule], name: [Char]) -> Answer {
     if rules.find_where(rule => match_end(rule, name, at) is not none) is some(number) {
       rule = rules[number]
       for char in rule.output.chars {
-        has_case = unicode.is_upper(unicode.upper_char(char))
-        text.push_char(
-          if owes_capital and not rule.is_prefix { unicode.upper_char(char) } else { char }
-        )
+        capital = unicode.upper("{char}")
+        has_case = capital.char_list().any(unicode.is_upper)
+        text.add(if owes_capital and not rule.is_prefix { capital } else { "{char}" })
         if has_case { owes_capital = false }
       }
 
