@@ -24,6 +24,16 @@ test "an index that's right has nothing to report" {
   expect check([]).spellings.size() == 0
 }
 
+test "a space before a comma is an extra one" {
+  house = House(sample, [Person { id: "m", arabic: "مَعْلُوف، أَمِين", spelling: "Maalouf, Amin" }])
+  report = house.check([
+    Entry { arabic: "مَعْلُوف ، أَمِين", written: "Maalouf, Amin" },
+    Entry { arabic: "الشَّيْخ ، حَنَان", written: "al-Shaykh, Ḥanān" },
+  ])
+
+  expect report.differing == [] and report.unchecked == []
+}
+
 test "a spelling that isn't the house's, or the person's, differs" {
   report = check([("حَسَن", "Hassan"), ("أَدُونِيس", "Adūnīs"), ("نُور", "nūr"), ("هُدَى", "")])
   expect report.differing == [0, 1, 2, 3]
