@@ -46,6 +46,14 @@ test "how a name was typed makes no difference" {
   expect read_name(typed) == read_name("أَبُو لَا")
 }
 
+test "spaces before a comma or another space, or at either end, make no difference" {
+  (comma, extra) = (each(",", "،", "\u{ff0c}"), each(" ", "  ", "\t", "\u{a0}", " \u{200f}"))
+  parts = ["", "خُورِي", "{comma}", " أَبُو", " سَعْد", "{comma}", " عَلِيّ", ""]
+  at = each(1..parts.size)
+  typed = parts[..at].join("") + extra + parts[at..].join("")
+  expect read_name(typed) == read_name(parts.join(""))
+}
+
 test "text that isn't a name is refused" {
   expect read_name(each("", " ", "-", "\u{200f}")) fails :no_letters
   expect read_name("عَلِيx") fails :unknown_character('x')
