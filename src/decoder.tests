@@ -50,7 +50,7 @@ fn texts_of(chars: Str, count: Int) -> List<Text> {
 
 test "so is every short text of one character of each kind, beside any other" {
   set_time_limit(120s)
-  texts = texts_of("بل\u{64e}\u{670}\u{651} -\u{640}", each(1..=5))
+  texts = texts_of("بل\u{64e}\u{670}\u{651} -،\u{640}", each(1..=5))
   expect_decoded(texts.map(text => text[..]))
 }
 

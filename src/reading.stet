@@ -53,7 +53,9 @@ fn decode_normalized(text: Str) -> List<Symbol> fails Unreadable {
   var name = List<Symbol>(), has_letter = false
   name.reserve(text.size)
   for word in text.words() {
-    if not name.is_empty() { name.extend([symbols.space, symbols.no_mark]) }
+    // Arabic is often typed with a space before a comma.
+    is_comma = word.chars.first() is some(first) and symbols.of_char(first) == symbols.comma
+    if not name.is_empty() and not is_comma { name.extend([symbols.space, symbols.no_mark]) }
     for char in word.chars {
       symbol = symbols.of_char(char) else fail :unknown_character(char)
       if symbols.is_mark(symbol) {
