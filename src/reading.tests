@@ -46,6 +46,10 @@ test "how a name was typed makes no difference" {
   expect read_name(typed) == read_name("أَبُو لَا")
 }
 
+test "a mark's presentation form is that mark" {
+  expect read_name("مُحَم\u{fc60}د") == read_name("مُحَمَّد")
+}
+
 test "spaces before a comma or another space, or at either end, make no difference" {
   (comma, extra) = (each(",", "،", "\u{ff0c}"), each(" ", "  ", "\t", "\u{a0}", " \u{200f}"))
   parts = ["", "خُورِي", "{comma}", " أَبُو", " سَعْد", "{comma}", " عَلِيّ", ""]
