@@ -50,6 +50,22 @@ test "a mark's presentation form is that mark" {
   expect read_name("مُحَم\u{fc60}د") == read_name("مُحَمَّد")
 }
 
+test "so is every presentation form that's drawn as marks alone, or on a tatweel" {
+  var count = 0
+  for code in 0xfb50..0xfeff {
+    form = Char.of(u32(code)) else panic("it's a character")
+    marks = unicode.nfkc("{form}").trim().replace(tatweel, "")
+    if not marks.chars.all(char => symbols.of_char(char) is some(each) and symbols.is_mark(each)) {
+      continue
+    }
+
+    count += 1
+    expect (code, read_name("ب{form}ت")) == (code, read_name("ب{marks}ت"))
+  }
+
+  expect count == 23
+}
+
 test "spaces before a comma or another space, or at either end, make no difference" {
   (comma, extra) = (each(",", "،", "\u{ff0c}"), each(" ", "  ", "\t", "\u{a0}", " \u{200f}"))
   parts = ["", "خُورِي", "{comma}", " أَبُو", " سَعْد", "{comma}", " عَلِيّ", ""]
