@@ -43,7 +43,12 @@ pub fn decode(text: Str) -> List<Symbol> fails Unreadable {
 fn normalize(text: Str) -> Text {
   var visible = ""
   for char in text.chars {
-    if not unicode.is_default_ignorable(char) { visible.push_char(char) }
+    if char is '\u{fc5e}'..='\u{fc63}' | '\u{fe70}'..='\u{fe7f}' {
+      // Unicode would put these marks on a space, which would part them from their letter.
+      visible.add(unicode.nfkc("{char}").trim_start())
+    } else if not unicode.is_default_ignorable(char) {
+      visible.push_char(char)
+    }
   }
 
   unicode.words(unicode.nfkc(visible).replace(tatweel, "")).join(" ")
