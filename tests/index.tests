@@ -71,6 +71,26 @@ test "namesakes collide, and aren't inconsistent" {
   expect report.collisions == [Collision { spelling: "Nūr", entries: [0, 1] }]
 }
 
+test "a name that either of two listed people may have isn't taken for the first one's" {
+  namesakes = ["a", "b"].map(id => Person { id, arabic: "جُورْج خُورِي", spelling: "Georges Khoury" })
+  report = House(sample, namesakes).check([
+    Entry { arabic: "جُورْج خُورِي", written: "Georges Khoury" },
+    Entry { arabic: "جُورْج خُورِي", written: "Georges Khoury", person: each("a", "b") },
+  ])
+
+  expect report.differing == [] and report.unchecked == [] and report.collisions == []
+}
+
+test "so it doesn't hide a collision with that person's other name" {
+  house = House(sample, [
+    Person { id: "a", arabic: "حسن", spelling: "Hassan" },
+    Person { id: "b", arabic: "حُسْن", spelling: "Hassan" },
+  ])
+
+  report = house.check(["حَسَن", "حُسْن"].map(arabic => Entry { arabic, written: "Hassan" }))
+  expect report.collisions == [Collision { spelling: "Hassan", entries: [0, 1] }]
+}
+
 // Each row is a different name, in two forms.
 table Who    | arabic: Str | variant: Str    | right: Str? {
   hasan      | "حَسَن"       | "حَسَنُ"           | "Ḥasan"
