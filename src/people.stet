@@ -216,6 +216,11 @@ fn choose(listings: [Listing], name: [Sound]) -> Preference {
     listings.any(sure => sure.id == id and covers(sure.identity, name))
   }
 
+  // A name is only taken to be one person's if it can't be another's.
+  claim if result is :listed(id, _) {
+    listings.all(each => each.id == id or not may_be_same(each.identity, name))
+  }
+
   if listings.find_where(each => covers(each.identity, name)) is some(at) {
     sure = listings[at]
     has_rival =
