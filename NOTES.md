@@ -21,7 +21,8 @@
 - ٱ is read as ا, and a fatha with a dagger alif as the dagger alif alone. Any other two vowels on one letter make a name unreadable. So do the Persian ی and ک.
 - When names are compared, a dagger alif counts as a fatha, a tanwin as its short vowel, and a shadda after the article is ignored. Spaces count, so عبدالله and عبد الله need a listing each, or an id.
 - The alif of a tanwin may or may not belong to the name, so حَسَنًا fits a listing of حَسَن, and رِضًا one of رِضَا. حَسَنًا and حَسَن never collide, but are only grouped as `inconsistent` if they're one person's.
+- A name with no id that several listed people may have, all with one spelling, gets that spelling, but is compared with other entries as a name and not as any of those people.
 - A list of people is refused if an id has two spellings, an id or a spelling is blank, or a name is unreadable.
 - Latin spellings are compared exactly, including capitals and spaces, apart from Unicode's two ways of writing a letter such as ā.
 - A blank entry is `differing` or `unchecked`, but its blank isn't an inconsistency or a collision.
-- Entries are only grouped as `inconsistent` if they're surely the same name or person, and only collide if they surely aren't. Unreadable entries are compared by their text.
+- Entries are only grouped as `inconsistent` if they're surely the same name or person, and only collide if they're surely different names or people. Unreadable entries are compared by their text.

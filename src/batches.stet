@@ -151,7 +151,7 @@ inline fn are_equal(a: Name, b: Name) -> Bool {
 
 pub fn decode(names: [Name]) -> Decoded { decoder.decode(names.size, at => names[at].arabic) }
 
-// Returns the outcomes, and the position and id of each name that's a listed person's.
+// Returns the outcomes, and the position and id of each name that's surely one listed person's.
 pub fn spell_part(style: Style, names: [Name], decoded: Decoded) -> (Part, List<(Int, Str)>) {
   from style, names
   claim result.0.size() == names.size
@@ -204,9 +204,9 @@ pub fn spell_part(style: Style, names: [Name], decoded: Decoded) -> (Part, List<
     }
 
     match take preference {
-      :listed(id, spelling) => {
+      :listed(person, spelling) => {
         part.set_preferred(at, spelling)
-        listed.push((at, id))
+        if person is some(id) { listed.push((at, id)) }
       }
       :unsure(ids) => part.set_flagged(at, :unsure_person(ids))
       :unlisted => if drafted.is_sure { sure.push(at) }

@@ -153,8 +153,8 @@ pub spec fn People.surely_have(self, name: [Sound], person: Str?) -> Bool {
 // What the list says about a name.
 pub type Preference =
   | unlisted
-  // The person's id and spelling.
-  | listed(Str, Str)
+  // The person's id, unless the name may also be another's who spells it alike, and the spelling.
+  | listed(Str?, Str)
   // The ids of the people whose name it might be.
   | unsure(List<Text>)
 
@@ -180,9 +180,10 @@ pub fn People.preference(self, name: [Sound], person: Str?) -> Preference {
   // The answer is what searching the whole list would give.
   claim (result is :unlisted) == not @might_have(name, person)
   claim (result is :listed(_, _)) == @surely_have(name, person)
-  claim if result is :listed(id, spelling) {
-    @prefer(spelling.bytes, name, person)
-      and any listing in @listings { listing.id == id and listing.surely_fits(name, person) }
+  claim if result is :listed(_, spelling) { @prefer(spelling.bytes, name, person) }
+  claim if result is :listed(some(id), _) {
+    (any listing in @listings { listing.id == id and listing.surely_fits(name, person) })
+      and every listing in @listings { listing.id == id or not listing.might_fit(name, person) }
   }
 
   if person is some(id) {
@@ -212,20 +213,28 @@ fn choose(listings: [Listing], name: [Sound]) -> Preference {
       )
   })
 
-  claim if result is :listed(id, _) {
+  claim if result is :listed(some(id), _) {
     listings.any(sure => sure.id == id and covers(sure.identity, name))
   }
 
-  // A name is only taken to be one person's if it can't be another's.
-  claim if result is :listed(id, _) {
-    listings.all(each => each.id == id or not may_be_same(each.identity, name))
+  // A name is taken to be one person's exactly when it can't be another's.
+  claim if result is :listed(found, _) {
+    every sure in listings {
+      if covers(sure.identity, name) {
+        (found == sure.id[..])
+          == listings.all(each => each.id == sure.id or not may_be_same(each.identity, name))
+      }
+    }
   }
 
   if listings.find_where(each => covers(each.identity, name)) is some(at) {
     sure = listings[at]
     has_rival =
       listings.any(each => each.spelling != sure.spelling and may_be_same(each.identity, name))
-    if not has_rival { return :listed(sure.id, sure.spelling) }
+    has_namesake = listings.any(each => each.id != sure.id and may_be_same(each.identity, name))
+    if not has_rival {
+      return :listed(if has_namesake { none } else { sure.id[..] }, sure.spelling)
+    }
   }
 
   possible = listings.filter(each => may_be_same(each.identity, name))

@@ -60,7 +60,7 @@ fn row_for(style: Style, listings: [(Person, Identity)], entry: Entry) -> Row {
   outcome: Outcome = if possible.is_empty() {
     by_rules(style, entry.arabic)
   } else if sure is some((owner, _)) and possible.all(each => each.0.spelling == owner.spelling) {
-    person = owner.id
+    if possible.all(each => each.0.id == owner.id) { person = owner.id }
     :preferred(owner.spelling)
   } else {
     :flagged(:unsure_person(Set.of(possible.map(each => each.0.id)).keys()))
