@@ -45,17 +45,28 @@ fn with_omissions(word: Str) -> List<Text> {
   ways
 }
 
+// Ilyās with no hamza and no kasra is typed just as al-Yās is, so it has to be read as that.
+fn with_article(word: Str) -> Text {
+  if word.strip_prefix("اِلْ") is some(rest) { "اَلْ{rest}" } else { word }
+}
+
+test "a bare alif before لْ and a moon letter is the article's" {
+  spellings = House(sample).spell(["اِلْبَاي", "الْبَاي"].map(arabic => Name { arabic }))
+  expect spellings.outcome(0).spelling() == "Ilbāy" and spellings.outcome(1).spelling() == "al-Bāy"
+}
+
 test "leaving out vowels gets a name flagged, or else leaves its spelling as it was" (seed: u32) {
   var rng = random.new(seed)
   house = House(sample)
   for _ in 0..4 {
     word = marked_word(edit rng)
-    marked = house.spell([Name { arabic: word }])
+    marked = house.spell([word, with_article(word)].map(arabic => Name { arabic }))
     ways = with_omissions(word)
     spellings = house.spell(ways.map(arabic => Name { arabic }))
     for at, way in ways {
       if spellings.outcome(at).spelling() is some(text) {
-        expect (word, way, some(text)) == (word, way, marked.outcome(0).spelling())
+        meant = marked.outcome(if way.starts_with("الْ") { 1 } else { 0 })
+        expect (word, way, some(text)) == (word, way, meant.spelling())
       }
     }
   }
