@@ -71,6 +71,20 @@ test "namesakes collide, and aren't inconsistent" {
   expect report.collisions == [Collision { spelling: "Nūr", entries: [0, 1] }]
 }
 
+test "a blank id is no id" {
+  house = House(sample, [Person { id: "m", arabic: "أَمِين مَعْلُوف", spelling: "Amin Maalouf" }])
+  report = house.check([
+    Entry { arabic: "أَمِين مَعْلُوف", written: "Amin Maalouf", person: "" },
+    Entry { arabic: "أَمِين مَعْلُوف", written: "Amin Maalouf", person: " " },
+    Entry { arabic: "أَدْهَم", written: "Adham", person: "" },
+    Entry { arabic: "أَذَم", written: "Adham", person: "" },
+  ])
+
+  expect report.spellings.outcome(each(0, 1)) == :preferred("Amin Maalouf")
+  expect report.differing == [] and report.unchecked == [] and report.inconsistent == []
+  expect report.collisions == [Collision { spelling: "Adham", entries: [2, 3] }]
+}
+
 test "a name that either of two listed people may have isn't taken for the first one's" {
   namesakes = ["a", "b"].map(id => Person { id, arabic: "جُورْج خُورِي", spelling: "Georges Khoury" })
   report = House(sample, namesakes).check([

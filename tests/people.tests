@@ -61,6 +61,11 @@ test "an id settles who is meant" {
   expect spell(each("حسن", "not Arabic"), "hassan") == "Hassan"
 }
 
+test "a blank id leaves it to the Arabic, and any other is compared exactly" {
+  expect spell("حَسَن", each("", " ", "\t\u{a0}")) == "Hassan"
+  expect spell("حَسَن", each(" hassan", "Hassan")) == "by the rules: Ḥasan"
+}
+
 test "a bad list is refused" {
   second = each(
     Person { id: "hassan", arabic: "حَسَن", spelling: "Hasan" },
