@@ -56,6 +56,13 @@ pub fn House.spell(self, names: [Name]) -> Spellings {
     batches.is_settled(spellings.answer_at(result, at), @style, name)
   }
 
+  // A blank id is no id.
+  claim every at, name in names {
+    if name.person is some(id) and id.is_blank() {
+      batches.is_settled(spellings.answer_at(result, at), @style, Name { arabic: name.arabic })
+    }
+  }
+
   // A name that comes with a listed id always gets that person's spelling.
   claim every at, name in names {
     every listing in @style.people.listings {

@@ -47,16 +47,17 @@ pub fn check(text: Str, people: [Person], entries: [Entry]) -> Report {
 
 fn row_for(style: Style, listings: [(Person, Identity)], entry: Entry) -> Row {
   name = some(identity_of(entry.arabic)) catch _ { none }
+  given = if entry.person is some(id) and id.is_blank() { none } else { entry.person }
   possible = listings.filter(((person, listed)) => {
-    if entry.person is some(id) { return person.id == id }
+    if given is some(id) { return person.id == id }
     name is some(sounds) and may_be_same(listed, sounds)
   })
 
   sure = possible.first_where(((_, listed)) => {
-    entry.person is not none or (name is some(sounds) and covers(listed, sounds))
+    given is not none or (name is some(sounds) and covers(listed, sounds))
   })
 
-  var person = entry.person.map(id => copy id)
+  var person = given.map(id => copy id)
   outcome: Outcome = if possible.is_empty() {
     by_rules(style, entry.arabic)
   } else if sure is some((owner, _)) and possible.all(each => each.0.spelling == owner.spelling) {

@@ -65,6 +65,14 @@ fn made_up_people(edit rng: Rng, names: [Text]) -> List<Person> {
   })
 }
 
+fn made_up_id(edit rng: Rng) -> Text? {
+  match rng.below(12) {
+    0 | 1 => "p{rng.below(5)}"
+    2 | 3 => rng.choice(["", " ", "\t\u{a0}", " p0"]) else panic("there are four")
+    else => none
+  }
+}
+
 test "so does a made-up index, with few names and few ways of writing them" (seed: u32) {
   var rng = random.new(seed)
   style = match seed % 4 {
@@ -79,7 +87,7 @@ test "so does a made-up index, with few names and few ways of writing them" (see
   var lines = List.filled_by(rng.below(30), _ => Line {
     arabic: retyped(edit rng, names[rng.below(names.size)]),
     written: ways[rng.below(ways.size)],
-    person: if rng.below(6) == 0 { "p{rng.below(5)}" } else { none },
+    person: made_up_id(edit rng),
   })
 
   spellings = House(style, people).spell(lines.map(line => line.name()))
