@@ -4,7 +4,6 @@
 - **Which unmarked letters are missing a vowel?** Even a fully marked name leaves some letters bare, so those aren't flagged (README.md lists them). One of them is the alif of the article. That means الْيَاس, typed with neither its hamza nor its kasra, reads as al-Yās and not as Ilyās. Flagging it would flag every name with an article. Likewise, دِيَرْبَكْر without its first fatha reads as Dīrbakr, since flagging that would flag جُورْج too.
 - **What makes a name a listed person's?** SPEC.md doesn't say. A caller may give a person's id with a name. Without one, the Arabic decides, and a name that only might be a listed person's is flagged, since either answer would be a guess.
 - **Which other forms of a listed name should count as it?** Today these get the house spelling, with no flag, unless they're listed too: أَبِي or أَبَا for أَبُو, عَمْرِو for عَمْرُو, a comma with no space after it, and a hyphen with spaces around it. They could be matched, or flagged.
-- **Is a blank id no id?** Today it's an id like any other. So a caller who passes "" for an empty cell loses those entries' listed spellings, and they all count as one person, who never collides with itself. It could be taken for no id, or flagged.
 - **Should a mark that's typed after لا go on the lam?** Many typists write صَلاَح for صَلَاح. Today the mark stays on the alif, so the sample style flags the name.
 - **What is a collision?** We take it to be one Latin spelling that two different names or people have, whether by right or as a translator wrote it. Two of a listed person's names collide while one is flagged `unsure_person`, which may be a false alarm. بِير and بِيَر never collide, since the first may just have lost its fatha, so a style that drops vowels could spell both alike unreported. Either could go the other way.
 
@@ -15,6 +14,7 @@
 4. A name's spelling doesn't depend on the other names in the batch, or on how its marks were typed.
 5. Every index entry that's spelled wrongly is reported, and so is every one that couldn't be checked.
 6. Two different names never share a spelling without my being told.
+7. An entry with a blank id gets just the answers that it would get with no id.
 
 ## Other rules
 - A missing mark is never taken to be a shadda, a tanwin or a dagger alif.

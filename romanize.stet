@@ -47,20 +47,22 @@ pub fn House.rule(self, number: u32) -> Citation {
   Citation { name: rule.name, line: rule.line else panic("the style has no such rule") }
 }
 
+// A blank id is no id, and any other is taken as it stands.
+spec fn is_settled(answer: spellings.Answer, style: Style, arabic: Str, person: Str?) -> Bool {
+  if person is some(id) and id.is_blank() {
+    batches.is_settled(answer, style, Name { arabic })
+  } else {
+    batches.is_settled(answer, style, Name { arabic, person })
+  }
+}
+
 // Spells a batch of names. A name that can't be spelled is flagged, and doesn't affect the others.
 pub fn House.spell(self, names: [Name]) -> Spellings {
   claim result.size() == names.size
 
   // Each name gets its listed spelling, or else just what trying the rules one by one gives.
   claim every at, name in names {
-    batches.is_settled(spellings.answer_at(result, at), @style, name)
-  }
-
-  // A blank id is no id.
-  claim every at, name in names {
-    if name.person is some(id) and id.is_blank() {
-      batches.is_settled(spellings.answer_at(result, at), @style, Name { arabic: name.arabic })
-    }
+    is_settled(spellings.answer_at(result, at), @style, name.arabic, name.person)
   }
 
   // A name that comes with a listed id always gets that person's spelling.
@@ -79,10 +81,7 @@ pub fn House.spell(self, names: [Name]) -> Spellings {
 pub fn House.check(self, entries: [Entry]) -> Report {
   claim result.spellings.size() == entries.size
   claim every at, entry in entries {
-    batches.is_settled(spellings.answer_at(result.spellings, at), @style, Name {
-      arabic: entry.arabic,
-      person: entry.person,
-    })
+    is_settled(spellings.answer_at(result.spellings, at), @style, entry.arabic, entry.person)
   }
 
   claim index.lists_mistakes(

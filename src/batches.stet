@@ -16,8 +16,13 @@ import ./speller { Speller }
 import ./spellings { Answer, Part, Spellings, answer_at, part_size }
 
 // `person` is the id of whoever has the name, if you know. It tells namesakes apart, so a name with
-// an id that isn't listed is spelled by the rules.
+// an id that isn't listed is spelled by the rules. A blank id is no id.
 pub data Name { arabic: Str, person: Str? = none }
+
+// `spell` and `check` see a caller's names only through this.
+pub inline fn without_blank_id(name: Name) -> Name {
+  if name.person is some(id) and id.is_blank() { Name { arabic: name.arabic } } else { name }
+}
 
 pub type Style { pub readonly speller: Speller, machines: Machines, pub readonly people: People }
   claim @machines.are_for(@speller.rules)
@@ -87,22 +92,24 @@ pub spec fn is_answer_for(answer: Answer, style: Style, name: Name) -> Bool {
 
 pub fn spell(style: Style, names: [Name]) -> Spellings {
   claim result.size() == names.size
-  claim every at in 0..names.size { is_settled(answer_at(result, at), style, names[at]) }
+  spec meant = names.map(name => without_blank_id(name))
+  claim every at in 0..names.size { is_settled(answer_at(result, at), style, meant[at]) }
 
-  Numbering { numbers, firsts } = number_names(names.size, proof_only(names), at => names[at])
+  Numbering { numbers, firsts } =
+    number_names(names.size, proof_only(meant), at => without_blank_id(names[at]))
 
   // With `parallel.filled_by`, the prover loses what `spell_at` claims.
   groups = List.filled_by(firsts.size.ceil_div(part_size), part => spellings.in_part(firsts, part))
   parts = parallel.map(groups, positions => spell_at(style, names, positions))
   prove every k in 0..parts.size {
-    every at in 0..groups[k].size { is_settled(parts[k].answer(at), style, names[groups[k][at]]) }
+    every at in 0..groups[k].size { is_settled(parts[k].answer(at), style, meant[groups[k][at]]) }
   }
 
   prove every n in 0..firsts.size {
-    is_settled(spellings.answer_in(parts, n), style, names[firsts[n]])
+    is_settled(spellings.answer_in(parts, n), style, meant[firsts[n]])
   }
 
-  prove every at in 0..names.size { names[firsts[numbers[at]]] == names[at] }
+  prove every at in 0..names.size { meant[firsts[numbers[at]]] == meant[at] }
   spellings.of_parts(numbers, parts)
 }
 
@@ -113,10 +120,12 @@ pub spec fn is_settled(answer: Answer, style: Style, name: Name) -> Bool {
 
 fn spell_at(style: Style, names: [Name], positions: [Int]) -> Part {
   claim every at in 0..positions.size {
-    if names.get(positions[at]) is some(name) { is_settled(result.answer(at), style, name) }
+    if names.get(positions[at]) is some(name) {
+      is_settled(result.answer(at), style, without_blank_id(name))
+    }
   }
 
-  distinct = positions.map(at => names[at])
+  distinct = positions.map(at => without_blank_id(names[at]))
   decoded = decode(distinct)
   (part, _) = spell_part(style, distinct, decoded)
   prove every at in 0..distinct.size { is_answer_for(part.answer(at), style, distinct[at]) }

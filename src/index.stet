@@ -34,7 +34,11 @@ pub data Report {
 // as it was written.
 pub data Collision { spelling: Text, entries: List<Int> }
 
-inline fn Entry.name(self) -> Name { Name { arabic: @arabic, person: @person } }
+inline fn Entry.name(self) -> Name {
+  batches.without_blank_id(Name { arabic: @arabic, person: @person })
+}
+
+spec fn Entry.id(self) -> Str? { @name().person }
 
 pub fn check(style: Style, entries: [Entry]) -> Report {
   claim result.spellings.size() == entries.size
@@ -79,7 +83,7 @@ pub fn check(style: Style, entries: [Entry]) -> Report {
   spec pairs = pairs_for(entries, parts, names.numbers)
   spec about = subjects_for(parts, names.numbers)
   prove every at in 0..entries.size {
-    entries[at].person is none or about[at].person == entries[at].person
+    entries[at].id() is none or about[at].person == entries[at].id()
   }
 
   prove every a in 0..entries.size {
@@ -211,7 +215,7 @@ fn study(style: Style, entries: [Entry], positions: [Int]) -> Studied {
   proved require every at in positions { 0 <= at < entries.size }
   claim result.entries == positions.map(at => entries[at])
   claim every name in 0..positions.size {
-    person = entries[positions[name]].person
+    person = entries[positions[name]].id()
     batches.is_settled(result.outcomes.answer(name), style, entries[positions[name]].name())
       and (person is none or result.subjects.subject(name).person == person)
   }

@@ -25,6 +25,7 @@ pub type People {
   pub readonly listings: ProofOnly<List<Listing>>,
 }
   claim every listing in @listings { @spelling_by_id.get(listing.id) == listing.spelling }
+  claim every listing in @listings { not listing.id.is_blank() }
   claim every id, _ in @spelling_by_id {
     any listing in @listings { listing.id == id }
   }
@@ -116,6 +117,7 @@ pub spec fn People.lists(self, list: [Person]) -> Bool {
 
 fn People.add(edit self, listing: Listing) {
   proved require if @spelling_by_id.get(listing.id) is some(earlier) { earlier == listing.spelling }
+  proved require not listing.id.is_blank()
   claim @listings == old @listings + [listing]
 
   fingerprint = identity.fingerprint(listing.identity)

@@ -108,8 +108,8 @@ spec fn has_all_bearers(found: Collision, pairs: [Pair]) -> Bool {
 pub spec fn lists_repeats_written_otherwise(groups: [List<Int>], entries: [Entry]) -> Bool {
   every a in 0..entries.size {
     every b in 0..entries.size {
-      if entries[a].person == entries[b].person
-          and (entries[a].person is not none or entries[a].arabic == entries[b].arabic)
+      if entries[a].id() == entries[b].id()
+          and (entries[a].id() is not none or entries[a].arabic == entries[b].arabic)
           and are_two_ways(normal_form(entries[a].written), normal_form(entries[b].written)) {
         any group in groups { group.has(a) and group.has(b) }
       }
@@ -127,9 +127,7 @@ pub spec fn lists_ids_that_collide(
     and (every found in collisions { has_all_bearers(found, pairs) })
     and every a in 0..entries.size {
       every b in 0..entries.size {
-        if entries[a].person is some(first)
-            and entries[b].person is some(second)
-            and first != second {
+        if entries[a].id() is some(first) and entries[b].id() is some(second) and first != second {
           tells_of(collisions, pairs[a].right, pairs[a], pairs[b])
             and tells_of(collisions, pairs[a].written, pairs[a], pairs[b])
         }

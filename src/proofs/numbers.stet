@@ -194,7 +194,7 @@ proof fn nothing_plain_is_missed(
     pairs.size == entries.size
   require every at, entry in entries {
     pairs[at].written == normal_form(entry.written)
-      and (entry.person is none or about[at].person == entry.person)
+      and (entry.id() is none or about[at].person == entry.id())
   }
 
   require every a in 0..entries.size {
