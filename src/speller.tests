@@ -24,6 +24,11 @@ test spell {
   "آمِنَة"            => "Āminah"
   "سُمَيَّة"            => "Sumayyah"
   "جَان-پُول"         => "Jān-Pūl"
+  "إِيمَان"           => "Īmān"
+  "إِيْلِي"            => "Īlī"
+  "الْإِيرَانِي"        => "al-Īrānī"
+  "إِيَاد"            => "Iyād"
+  "إلْيَاس"           => "Ilyās"
 }
 
 test "the rules behind a spelling are listed in order" {
