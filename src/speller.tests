@@ -1,3 +1,4 @@
+import unicode
 import ./reading { read_name }
 
 const sample: Str = embed "../demo/house.rules"
@@ -29,6 +30,25 @@ test spell {
   "الْإِيرَانِي"        => "al-Īrānī"
   "إِيَاد"            => "Iyād"
   "إلْيَاس"           => "Ilyās"
+}
+
+test "an opening hamza writes nothing, and leaves its vowel as it is after any other letter" {
+  before = each("", "الْ", "حَسَن ", "حَسَن الْ", "حَسَن-", "حَسَن، ")
+  (seat, vowel, latin) = each(
+    ("أ", "\u{64e}", "A"),
+    ("أ", "\u{64f}", "U"),
+    ("إ", "\u{650}", "I"),
+    ("أ", "\u{64e}ا", "Ā"),
+    ("أ", "\u{64f}و", "Ū"),
+    ("إ", "\u{650}ي", "Ī"),
+    ("إ", "\u{650}يْ", "Ī"),
+    ("أ", "\u{64e}يْ", "Ay"),
+    ("إ", "\u{650}يَا", "Iyā"),
+  )
+
+  rest = "{vowel}{each("مَان", "د", "سَى")}"
+  expected = spell("{before}ب{rest}").replace("B{unicode.lower(latin)}", latin)
+  expect spell("{before}{each(seat, "ا")}{rest}") == expected
 }
 
 test "the rules behind a spelling are listed in order" {
