@@ -6,6 +6,7 @@
 - **Which other forms of a listed name should count as it?** Today these get the house spelling, with no flag, unless they're listed too: أَبِي or أَبَا for أَبُو, عَمْرِو for عَمْرُو, a comma with no space after it, and a hyphen with spaces around it. They could be matched, or flagged.
 - **Should a mark that's typed after لا go on the lam?** Many typists write صَلاَح for صَلَاح. Today the mark stays on the alif, so the sample style flags the name.
 - **What is a collision?** We take it to be one Latin spelling that two different names or people have, whether by right or as a translator wrote it. Two of a listed person's names collide while one is flagged `unsure_person`, which may be a false alarm. بِير and بِيَر never collide, since the first may just have lost its fatha, so a style that drops vowels could spell both alike unreported. Either could go the other way.
+- **Is a doubled ي after an opening إ a long one?** We take it not to be, so the sample style gives إِيَّاس as Iyyās, though it writes īy inside a word. Two more rules would make it Īyās.
 
 ## Rules that must always hold
 1. Every spelling, and the list of rules behind it, is exactly what I'd get by trying the house rules one by one.
@@ -29,3 +30,4 @@
 - Latin spellings are compared exactly, including capitals and spaces, apart from Unicode's two ways of writing a letter such as ā.
 - A blank entry is `differing` or `unchecked`, but its blank isn't an inconsistency or a collision.
 - Entries are only grouped as `inconsistent` if they're surely the same name or person, and only collide if they're surely different names or people. Unreadable entries are compared by their text.
+- The sample style writes ī where a word, or what follows the article, opens with إ, a kasra and a long ي. It needs that kasra marked, so إيْمَان is flagged.

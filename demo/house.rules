@@ -18,6 +18,8 @@ article-sun:    edge [alif fatha lam sukun sun shadda]          -> "al-" prefix
 article:        edge [alif fatha lam sukun]                     -> "al-" prefix
 
 # Hamza isn't written at the start of a word, or after the article.
+first-long-i:   edge [alif_hamza_below kasra ya sukun]          -> "ī"
+first-long-i:   edge alif fatha lam sukun [alif_hamza_below kasra ya sukun] -> "ī"
 first-i:        edge [alif_hamza_below mark]                    -> "i"
 first-i:        edge alif fatha lam sukun [alif_hamza_below mark] -> "i"
 first-hamza:    edge [(alif hamzas)]                            -> ""
