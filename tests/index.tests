@@ -34,6 +34,20 @@ test "a space before a comma is an extra one" {
   expect report.differing == [] and report.unchecked == []
 }
 
+test "a comma has one space after it, however the Arabic was typed" {
+  house = House(sample, [Person { id: "m", arabic: "مَعْلُوف،أَمِين", spelling: "Maalouf, Amin" }])
+  report = house.check([
+    Entry { arabic: "مَعْلُوف، أَمِين", written: "Maalouf, Amin" },
+    Entry { arabic: "مَعْلُوف ،أَمِين", written: "Maalouf, Amin" },
+    Entry { arabic: "مَعْلُوف,أَمِين", written: "Maalouf, Amin" },
+    Entry { arabic: "الشَّيْخ،حَنَان", written: "al-Shaykh,Ḥanān" },
+  ])
+
+  expect report.spellings.outcome(each(0..3)) == :preferred("Maalouf, Amin")
+  expect report.spellings.outcome(3).spelling() == "al-Shaykh, Ḥanān"
+  expect report.differing == [3] and report.unchecked == []
+}
+
 test "a spelling that isn't the house's, or the person's, differs" {
   report = check([("حَسَن", "Hassan"), ("أَدُونِيس", "Adūnīs"), ("نُور", "nūr"), ("هُدَى", "")])
   expect report.differing == [0, 1, 2, 3]

@@ -13,8 +13,8 @@ const listed: List<Person> = [
   Person { id: "georges", arabic: "جُورْج خُورِي", spelling: "Georges Khouri" },
 ]
 
-fn spell(arabic: Str, person: Str? = none) -> Text {
-  spellings = House(sample, listed).spell([Name { arabic, person }])
+fn spell(arabic: Str, person: Str? = none, people: [Person] = listed) -> Text {
+  spellings = House(sample, people).spell([Name { arabic, person }])
   match spellings.outcome(0) {
     :by_rules(text, _) => "by the rules: {text}"
     :preferred(text) => text
@@ -40,6 +40,13 @@ test "a listing with no vowels covers every way of marking the name" {
 test "a listed spelling wins if the hamza after the article is left off" {
   house = House(sample, [Person { id: "a", arabic: "حَسَن الْأَمِين", spelling: "Hassan el-Amine" }])
   expect house.spell([Name { arabic: "حَسَن الْاَمِين" }]).outcome(0) == :preferred("Hassan el-Amine")
+}
+
+test "a hyphen has no spaces around it, and isn't a space" {
+  people = [Person { id: "j", arabic: "جَان-بُول", spelling: "Jean-Paul" }]
+  expect spell(each("جَان - بُول", "جَان -بُول"), people: people) == "Jean-Paul"
+  expect spell("جَان بُول", people: people) == "by the rules: Jān Būl"
+  expect spell("جَان - بُول") == "by the rules: Jān-Būl"
 }
 
 test "a name with other vowels is someone else's" { expect spell("حُسْن") == "by the rules: Ḥusn" }
