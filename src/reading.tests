@@ -74,6 +74,22 @@ test "spaces before a comma or another space, or at either end, make no differen
   expect read_name(typed) == read_name(parts.join(""))
 }
 
+// Returns the letters and separators that were read.
+fn spacing(text: Str) -> Text {
+  shown = read_name(text).filter(symbol => not symbols.is_mark(symbol))
+  shown
+    .map(symbol => if symbol == symbols.space { " " } else { "{symbols.char_of(symbol)}" })
+    .join("")
+}
+
+test "whatever spaces are typed beside commas and hyphens, only a comma's next letter gets one" {
+  tidy = each("ب, ت", "ب-ت", "ب-, ت", "ب,-ت", "ب,, ت", "ب--ت", ", ب-", "-ب,", "ب-ت, ث")
+  (comma, hyphen) = each((",", "-"), ("،", "\u{2010}"))
+  var typed = ""
+  for char in tidy.replace(" ", "").chars { typed.add("{char}{each("", " ", "\u{a0} ")}") }
+  expect spacing(typed.replace(",", comma).replace("-", hyphen)) == tidy
+}
+
 test "text that isn't a name is refused" {
   expect read_name(each("", " ", "-", "\u{200f}")) fails :no_letters
   expect read_name("عَلِيx") fails :unknown_character('x')

@@ -91,9 +91,20 @@ fn members(words: [Str], classes: Map<Text, List<Char>>) -> List<Char> {
 
 data Letter { char: Char, vowel: Char = '.', is_doubled: Bool = false }
 
+// A comma has one space before a letter that follows it, and a hyphen has none around it.
+fn respaced(arabic: Str) -> Text {
+  var text = arabic.words().list().join(" ")
+  for sign in [",", "-"] {
+    text = text.replace(" {sign}", sign).replace("{sign} ", sign)
+  }
+
+  for letter in letters.chars { text = text.replace(",{letter}", ", {letter}") }
+  text
+}
+
 pub fn read_name(arabic: Str) -> List<Char> {
   var word = [Letter { char: '^' }] + List<Letter>()
-  for char in arabic.chars {
+  for char in respaced(arabic).chars {
     if char == shadda {
       word[word.size - 1].is_doubled = true
     } else if is_in(marks, char) {

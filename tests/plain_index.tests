@@ -87,8 +87,7 @@ fn by_rules(style: Style, arabic: Str) -> Outcome {
     flag is :missing_vowels(_)
   }
 
-  tidy = arabic.replace("\u{200f}", "").words().list().join(" ")
-  match plain.answer(style.rules, plain.read_name(tidy), depends) {
+  match plain.answer(style.rules, plain.read_name(arabic.replace("\u{200f}", "")), depends) {
     :spelled(text, used) => :by_rules(text, used)
     :depends_on_vowel(letters) =>
       :flagged(:missing_vowels(letters.map(((letter, number)) => Unmarked { letter, number })))

@@ -51,6 +51,8 @@ fn retyped(edit rng: Rng, arabic: Str) -> Text {
     3 => "{arabic}\u{64c}"
     4 => arabic.replace("ا", rng.choice(["أ", "إ"]) else panic("there are two"))
     5 => rng.choice(["", "?", "{arabic}x"]) else panic("there are three")
+    6 => arabic.replace(", ", rng.choice([",", " ,"]) else panic("there are two"))
+    7 => arabic.replace("-", rng.choice([" - ", " -", "- "]) else panic("there are three"))
     else => arabic
   }
 }
