@@ -199,12 +199,12 @@ inline fn pair_at(near: fn(Int) -> u8) -> (u8, u8) {
   has_letter = is_letter(before) | (follows_other_mark & is_letter(near(-2)))
   is_stray_mark = (symbol <= shadda) & (not has_letter)
 
-  // A name starts with a letter, and its spaces come singly, between words and not before commas.
+  // A name starts with a letter, and its spaces are just those that reading.stet would give it.
   is_edge = (symbol >= end) & (not is_letter(symbol))
   starts_badly = is_edge & (symbol != end) & (before == end)
-  is_extra_space =
-    (symbol == space) & ((before == space) | (after == end) | (after == symbols.comma))
-  is_untidy = (symbol == untidy) | is_stray_mark | starts_badly | is_extra_space
+  is_extra_space = (symbol == space) & ((before == symbols.hyphen) | (not is_letter(after)))
+  lacks_space = (symbol == symbols.comma) & is_letter(after)
+  is_untidy = (symbol == untidy) | is_stray_mark | starts_badly | is_extra_space | lacks_space
 
   var letter = if symbol >= end { symbol } else { nothing }
   doubled = if is_letter(before) { before } else { near(-2) }

@@ -58,16 +58,23 @@ fn decode_normalized(text: Str) -> List<Symbol> fails Unreadable {
   var name = List<Symbol>(), has_letter = false
   name.reserve(text.size)
   for word in text.words() {
-    // Arabic is often typed with a space before a comma.
-    is_comma = word.chars.first() is some(first) and symbols.of_char(first) == symbols.comma
-    if not name.is_empty() and not is_comma { name.extend([symbols.space, symbols.no_mark]) }
+    word_start = name.size
     for char in word.chars {
       symbol = symbols.of_char(char) else fail :unknown_character(char)
       if symbols.is_mark(symbol) {
+        if name.size == word_start { fail :stray_mark }
         add_mark(edit name, symbol)
+      } else if is_letter(symbol) {
+        // A typed space only counts between letters, and a letter after a comma always gets one.
+        last = symbols.symbol_at(name, name.size - 2)
+        if last == symbols.comma or (is_letter(last) and name.size == word_start) {
+          name.extend([symbols.space, symbols.no_mark])
+        }
+
+        name.extend([symbol, missing])
+        has_letter = true
       } else {
-        name.extend([symbol, if is_letter(symbol) { missing } else { symbols.no_mark }])
-        has_letter |= is_letter(symbol)
+        name.extend([symbol, symbols.no_mark])
       }
     }
   }
