@@ -61,6 +61,11 @@ test "a name that's written two ways is reported, even if it couldn't be checked
   expect report.unchecked == [0, 2] and report.differing == [3, 4]
 }
 
+test "Amr is one name in every case" {
+  report = check([("عَمْرُو", "ʿAmr"), ("عَمْرِو", "Amr")])
+  expect report.inconsistent == [[0, 1]] and report.differing == [1] and report.collisions == []
+}
+
 test "names collide if the rules spell them alike" {
   report = check([("أَشْعَر", "Ashʿar"), ("أَسْهْعَر", "As-hʿar")])
   expect report.collisions == [Collision { spelling: "Ashʿar", entries: [0, 1] }]

@@ -33,6 +33,12 @@ test "a listed spelling wins over a tanwin that's written with an alif" {
   expect house.spell([Name { arabic: "هُدًى بَرَكَات" }]).outcome(0) == :preferred("Hoda Barakat")
 }
 
+test "a listed spelling wins over the case ending inside Amr" {
+  people = [Person { id: "d", arabic: "عَمْرُو دِيَاب", spelling: "Amr Diab" }]
+  expect spell(each("عَمْرِو دِيَاب", "عَمْرٍو دِيَاب", "عَمْرو دِيَاب"), people: people) == "Amr Diab"
+  expect spell("عُمَر دِيَاب", people: people) == "by the rules: ʿUmar Diyāb"
+}
+
 test "a listing with no vowels covers every way of marking the name" {
   expect spell(each("أمين معلوف", "أَمِين مَعْلُوف", "أمين مَعلوف")) == "Amin Maalouf"
 }
