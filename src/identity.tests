@@ -64,18 +64,29 @@ fn varied(edit rng: random.Rng, arabic: Str) -> Text {
   text + (rng.choice(["", "", "", "ا", "\u{64b}ا", "ا\u{64b}"]) else panic("there are endings"))
 }
 
+fn expect_plain_comparison(first: Str, second: Str) {
+  (a, b) = identities(first, second)
+  plain_a = plain.identity_of(first) catch _ { return }
+  plain_b = plain.identity_of(second) catch _ { return }
+  expect may_be_same(a, b) == plain.may_be_same(plain_a, plain_b)
+  expect covers(a, b) == plain.covers(plain_a, plain_b)
+  expect (a.map(key_of) == b.map(key_of))
+    == (plain_a.map(each => (each.letter, each.forms, each.has_alif))
+      == plain_b.map(each => (each.letter, each.forms, each.has_alif)))
+}
+
 test "names compare as they do in the plain version" (seed: u32) {
   var rng = random.new(seed)
   arabic = "بَ".repeat(rng.below(2) * rng.below(70)) + " " + generate.name(edit rng)
   for _ in 0..20 {
-    (first, second) = (varied(edit rng, arabic.trim()), varied(edit rng, arabic.trim()))
-    (a, b) = identities(first, second)
-    plain_a = plain.identity_of(first) catch _ { continue }
-    plain_b = plain.identity_of(second) catch _ { continue }
-    expect may_be_same(a, b) == plain.may_be_same(plain_a, plain_b)
-    expect covers(a, b) == plain.covers(plain_a, plain_b)
-    expect (a.map(key_of) == b.map(key_of))
-      == (plain_a.map(each => (each.letter, each.forms, each.has_alif))
-        == plain_b.map(each => (each.letter, each.forms, each.has_alif)))
+    expect_plain_comparison(varied(edit rng, arabic.trim()), varied(edit rng, arabic.trim()))
   }
+}
+
+test "so do Amr and the words like it, at any place in a name" {
+  before = each("", "ال", "بَ-", "عَمْرُو ", "{"بَ".repeat(each(27..33))} ")
+  stem = each("عَمْر", "عُمَر", "عَّمَّر", "عَمْرّ", "غَمْر", "مَر")
+  after = each("و", "وّ", "و بَ", "و، بَ", "وا", "ون", "ي")
+  mark = each("", "\u{650}", "\u{64c}")
+  expect_plain_comparison("{before}{stem}{mark}{after}", "{before}{stem}\u{64f}{after}")
 }

@@ -99,10 +99,13 @@ fn declined(word: Str) -> List<Text> {
   }
 
   endings = ["", "\u{64e}", "\u{650}", "\u{64f}", "\u{64d}", "\u{64c}", "\u{64b}ا", "ا\u{64b}"]
+
+  // Amr's waw is silent, and comes after the ending.
+  if word == "عَمْرُو" { return endings[..6].map(ending => "عَمْر{ending}و") }
   endings.map(ending => "{word}{ending}")
 }
 
-const words = "حَسَن مُحَمَّد عَلِيّ حَاجّ فَاطِمَة بَهَاء رِضَا حَنَّا هُدَى مُثَنَّى"
+const words = "حَسَن مُحَمَّد عَلِيّ حَاجّ فَاطِمَة بَهَاء رِضَا حَنَّا هُدَى مُثَنَّى عَمْرُو"
 
 test "a listed spelling wins whatever case each word is in" {
   (first, second) = (each(words.words().list()), each(words.words().list()))

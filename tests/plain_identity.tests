@@ -58,6 +58,7 @@ fn forms_at(name: [Symbol], at: Int) -> u16 {
 
   // A word's last mark is a case ending, which depends on the sentence and not on the person.
   if not is_letter(letter) or not is_letter(symbol_at(name, at + 2)) { return any_form }
+  if symbols.char_of(letter) == 'ر' and word_at(name, at) == "عمرو" { return any_form }
 
   vowels: u16 = if mark == symbols.missing {
     0xff
@@ -78,6 +79,18 @@ fn forms_at(name: [Symbol], at: Int) -> u16 {
     or follows_article(name, first)
     or (mark == symbols.missing and not is_doubled)
   if may_be_either { vowels | (vowels << 8) } else if is_doubled { vowels << 8 } else { vowels }
+}
+
+// Returns the letters of the word that has this place, with a doubled one written once.
+fn word_at(name: [Symbol], at: Int) -> Text {
+  var place = at, word = ""
+  while is_letter(symbol_at(name, place - 2)) { place -= 2 }
+  while is_letter(symbol_at(name, place)) {
+    if name[place + 1] != symbols.shadda { word.push_char(symbols.char_of(name[place])) }
+    place += 2
+  }
+
+  word
 }
 
 // A hamza is written below its alif exactly when its vowel is a kasra.
