@@ -41,6 +41,10 @@ pub const width = 32
 
 const alif_hamza = symbols.named("alif_hamza") else panic("alif_hamza is in the table")
 const alif_hamza_below = symbols.named("alif_hamza_below") else panic("it's in the table")
+const ayn = symbols.named("ayn") else panic("ayn is in the table")
+const mim = symbols.named("mim") else panic("mim is in the table")
+const ra = symbols.named("ra") else panic("ra is in the table")
+const amr: [u8; 4] = [ayn, mim, ra, symbols.waw]
 
 pub simd fn identity_of(decoded: Decoded, name: Extent) -> Identity {
   claim fingerprint_of(result) == fingerprint_in(decoded.symbols_of(name), name.size)
@@ -64,7 +68,7 @@ pub inline fn write_identity(
     fingerprint_of(sounds[start..result]) == fingerprint_in(decoded.symbols_of(name), name.size)
   }
 
-  var end = start
+  var end = start, may_have_amr = false
   for done in 0..name.size by width {
     invariant if start <= sounds.size {
       fingerprint_of(sounds[start..end])
@@ -92,6 +96,13 @@ pub inline fn write_identity(
       (marks[k + 1] != shadda) & (not is_last_alif(before, letters[4 + k], letters[5 + k]))
     })
 
+    like_amr = masks.bitmask_x32(k => {
+      before = if marks[k] == shadda { letters[2 + k] } else { letters[3 + k] }
+      (before == mim) & (letters[4 + k] == ra) & (letters[5 + k] == symbols.waw)
+    })
+
+    may_have_amr |= (like_amr & in_name) != 0
+
     prove every k in 0..width { u8(row[k] & letter_bits) == lows[k] & 63 }
 
     spec before = if end <= sounds.size { sounds[start..end] } else { [] }
@@ -99,7 +110,30 @@ pub inline fn write_identity(
     proof row_extends_fingerprint(decoded.symbols_of(name), done, before, row, kept, width)
   }
 
+  if may_have_amr { ignore_ending_of_amr(edit sounds[start..end]) }
   end
+}
+
+// The waw of Amr is silent, so its case ending is the mark on its ra.
+fn ignore_ending_of_amr(edit name: [Sound]) {
+  claim fingerprint_of(name) == fingerprint_of(old name)
+
+  for at in 0..name.size - 3 {
+    is_amr = is_word(name, at, amr.size)
+      and (every k, letter in amr { letter_of(name[at + k]) == letter })
+      and ((name[at + 3] >> 8) & with_alif) == 0
+    if is_amr { name[at + 2] |= doubling_bits | vowel_bits }
+  }
+}
+
+inline fn letter_of(sound: Sound) -> u8 { u8(sound & letter_bits) }
+
+// Returns whether the name has `size` sounds from `start` on, with no letter on either side.
+inline fn is_word(name: [Sound], start: Size, size: Size) -> Bool {
+  end = start + size
+  end <= name.size
+    and (start == 0 or not is_letter(letter_of(name[start - 1])))
+    and (end == name.size or not is_letter(letter_of(name[end])))
 }
 
 // A tanwin counts as its short vowel, and a dagger alif as a fatha.
