@@ -66,6 +66,12 @@ test "Amr is one name in every case" {
   expect report.inconsistent == [[0, 1]] and report.differing == [1] and report.collisions == []
 }
 
+test "Abu and Abi are different words in a report" {
+  report = check([("أَبُو نَصْر", "Abū Naṣr"), ("أَبِي نَصْر", "Abī Naṣr"), ("أَبَا نَصْر", "Abū Naṣr")])
+  expect report.inconsistent == []
+  expect report.collisions == [Collision { spelling: "Abū Naṣr", entries: [0, 2] }]
+}
+
 test "names collide if the rules spell them alike" {
   report = check([("أَشْعَر", "Ashʿar"), ("أَسْهْعَر", "As-hʿar")])
   expect report.collisions == [Collision { spelling: "Ashʿar", entries: [0, 1] }]

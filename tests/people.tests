@@ -68,6 +68,28 @@ test "a listed name isn't mistaken for another when a vowel's absence looks like
   expect house.spell([Name { arabic: "مُويْلِح" }]).outcome(0) is :flagged(:unsure_person(["m"]))
 }
 
+test "a name that may be a listed Abu in another case is flagged" {
+  people = [Person { id: "nuwas", arabic: "أَبُو نُوَاس", spelling: "Abu Nuwas" }]
+  expect spell(each("أَبِي نُوَاس", "أَبَا نُوَاس", "أبي نواس"), people: people)
+    == "may be the name of nuwas"
+  expect spell("أَبِي نُوَاس", "nuwas", people) == "Abu Nuwas"
+  expect spell("أَبِي نُوَاس", "another", people) == "by the rules: Abī Nuwās"
+  expect spell("أُبَيّ نُوَاس", people: people) == "by the rules: Ubayy Nuwās"
+  expect spell("أَبِي تَمَّام", people: people) == "by the rules: Abī Tammām"
+}
+
+test "but not if a listing fits it as it stands" {
+  people = [
+    Person { id: "abou", arabic: "أَبُو نَصْر", spelling: "Abou Nasr" },
+    Person { id: "abi", arabic: "أَبِي نَصْر", spelling: "Abi Nasr" },
+  ]
+
+  expect spell("أَبُو نَصْر", people: people) == "Abou Nasr"
+  expect spell("أَبِي نَصْر", people: people) == "Abi Nasr"
+  expect spell("أبي نصر", people: people) == "may be the name of abi"
+  expect spell("أَبَا نَصْر", people: people) == "may be the name of abou or abi"
+}
+
 test "an id settles who is meant" {
   expect spell("جُورْج خُورِي", "georges") == "Georges Khouri"
   expect spell("جُورْج خُورِي", "a third one") == "by the rules: Jūrj Khūrī"
