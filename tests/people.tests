@@ -140,6 +140,22 @@ test "a listed spelling wins whatever case each word is in" {
   }
 }
 
+test "a listed name is flagged in any other case of its Abus, and never left to the rules" {
+  cases = ["أَبُو", "أَبِي", "أَبَا"]
+  (before, between, after) = (each("", "حَسَن "), each(" ", "-", " بَكْر بْن "), each("", "، حَسَن"))
+  names = cases.flat_map(a => cases.map(b => "{before}{a}{between}{b}{after}"))
+  own = each(names)
+  house = House(sample, [Person { id: "p", arabic: own, spelling: "Own" }])
+  spellings = house.spell(names.map(arabic => Name { arabic }))
+  for at, name in names {
+    if name == own {
+      expect spellings.outcome(at) == :preferred("Own")
+    } else {
+      expect spellings.outcome(at) is :flagged(:unsure_person(["p"]))
+    }
+  }
+}
+
 test "a hamza that opens a name may be left off in the list or in the index, wherever it stands" {
   before = each("", "ال", "الْ", "أَلْ", "حَسَن ", "حَسَن الْ", "حَسَن-الْ")
   word = each("أَمِين", "إِمَام", "أُسْطَى")

@@ -132,3 +132,32 @@ pub fn covers(listed: [Sound], name: [Sound]) -> Bool {
   may_be_same(listed, name)
     and every at in 0..name.size { (name[at].forms & ~listed[at].forms) == 0 }
 }
+
+// Returns whether the names may be the same if Abu, Abi and Aba are one word.
+pub fn may_be_same_but_for_abu(a: [Sound], b: [Sound]) -> Bool {
+  (first, second) = (words_of(a), words_of(b))
+  first.size == second.size and every at, word in first {
+    may_be_same(word, second[at]) or (may_be_abu(word) and may_be_abu(second[at]))
+  }
+}
+
+// Each separator counts as a word.
+fn words_of(name: [Sound]) -> List<Identity> {
+  var words = [Identity()] + List<Identity>()
+  for sound in name {
+    if is_letter(sound.letter) {
+      words[words.size - 1].push(sound)
+    } else {
+      words.push([sound])
+      words.push([])
+    }
+  }
+
+  words
+}
+
+fn may_be_abu(word: [Sound]) -> Bool {
+  ["أَبُو", "أَبِي", "أَبَا"].any(form => may_be_same(word, identity_of(form) catch _ {
+    panic("it's a name")
+  }))
+}

@@ -9,7 +9,7 @@ import ../src/reading
 import ../src/rules
 import ../src/speller { Speller }
 import ./plain
-import ./plain_identity { Identity, covers, identity_of, may_be_same }
+import ./plain_identity { Identity, covers, identity_of, may_be_same, may_be_same_but_for_abu }
 
 pub type Outcome = by_rules(Text, List<u32>) | preferred(Text) | flagged(Flag)
 
@@ -57,9 +57,15 @@ fn row_for(style: Style, listings: [(Person, Identity)], entry: Entry) -> Row {
     given is not none or (name is some(sounds) and covers(listed, sounds))
   })
 
+  in_another_case = listings.filter(((_, listed)) => {
+    given is none and name is some(sounds) and may_be_same_but_for_abu(listed, sounds)
+  })
+
   var person = given.map(id => copy id)
-  outcome: Outcome = if possible.is_empty() {
+  outcome: Outcome = if possible.is_empty() and in_another_case.is_empty() {
     by_rules(style, entry.arabic)
+  } else if possible.is_empty() {
+    :flagged(:unsure_person(Set.of(in_another_case.map(each => each.0.id)).keys()))
   } else if sure is some((owner, _)) and possible.all(each => each.0.spelling == owner.spelling) {
     if possible.all(each => each.0.id == owner.id) { person = owner.id }
     :preferred(owner.spelling)

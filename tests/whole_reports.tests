@@ -113,3 +113,33 @@ test "so do long names with few marks, whose flags list many letters" (seed: u32
 
   expect_same_report(style, [], lines)
 }
+
+// Abu and Amr in each case and with few marks, and words that only look like them.
+const declined_words = """
+  أَبُو أَبِي أَبَا أَبُو أَبِي أَبَا أبو ابي أبا اَبُوْ أَبًا أَبِيّ أُبَيّ أَب أَبَّا أَبَى أَبُوا آبِي الْأَبِي أَبُوه بُو حَبِي عَمْرُو عَمْرِو عمرو
+  """
+
+test "so do names and listings whose words differ in case, wherever they stand" (seed: u32) {
+  var rng = random.new(seed)
+  words = declined_words.words().list()
+  frame = rng.choice([
+    "_ نَصْر",
+    "نَصْر _",
+    "_",
+    "_ _",
+    "_-نَصْر, _",
+    "{"بَ".repeat(rng.between(28, 100))} _ _",
+  ]) else panic("there are frames")
+  names = List.filled_by(30, _ => {
+    parts = frame.split('_').list()
+    parts[0] + parts[1..].map(part => words[rng.below(words.size)] + part).join("")
+  })
+
+  lines = names.map(arabic => Line {
+    arabic,
+    written: ways[rng.below(ways.size)],
+    person: made_up_id(edit rng),
+  })
+
+  expect_same_report(sample, made_up_people(edit rng, names), lines)
+}
