@@ -3,7 +3,6 @@
 ## Open questions
 - **Which unmarked letters are missing a vowel?** Even a fully marked name leaves some letters bare, so those aren't flagged (README.md lists them). One of them is the alif of the article. That means الْيَاس, typed with neither its hamza nor its kasra, reads as al-Yās and not as Ilyās. Flagging it would flag every name with an article. Likewise, دِيَرْبَكْر without its first fatha reads as Dīrbakr, since flagging that would flag جُورْج too.
 - **What makes a name a listed person's?** SPEC.md doesn't say. A caller may give a person's id with a name. Without one, the Arabic decides, and a name that only might be a listed person's is flagged, since either answer would be a guess.
-- **Which other forms of a listed name should count as it?** Today these get the house spelling, with no flag, unless they're listed too: أَبِي or أَبَا for أَبُو. They could be matched, or flagged.
 - **Should a mark that's typed after لا go on the lam?** Many typists write صَلاَح for صَلَاح. Today the mark stays on the alif, so the sample style flags the name.
 - **What is a collision?** We take it to be one Latin spelling that two different names or people have, whether by right or as a translator wrote it. Two of a listed person's names collide while one is flagged `unsure_person`, which may be a false alarm. بِير and بِيَر never collide, since the first may just have lost its fatha, so a style that drops vowels could spell both alike unreported. Either could go the other way.
 - **Is a doubled ي after an opening إ a long one?** We take it not to be, so the sample style gives إِيَّاس as Iyyās, though it writes īy inside a word. Two more rules would make it Īyās.
@@ -33,3 +32,4 @@
 - The sample style writes ī where a word, or what follows the article, opens with إ, a kasra and a long ي. It needs that kasra marked, so إيْمَان is flagged.
 - Where a comma and a hyphen stand side by side, there's no space between them, or after the hyphen.
 - Any word of just the four letters عمرو counts as that word when names are compared, however it's marked.
+- A word may be أَبُو, أَبِي or أَبَا if it might fit a listing of one of them. So ابو, أَبًا and أَبِيّ may, and أُبَيّ and أَب may not.

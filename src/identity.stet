@@ -41,6 +41,7 @@ pub const width = 32
 
 const alif_hamza = symbols.named("alif_hamza") else panic("alif_hamza is in the table")
 const alif_hamza_below = symbols.named("alif_hamza_below") else panic("it's in the table")
+const ba = symbols.named("ba") else panic("ba is in the table")
 const ayn = symbols.named("ayn") else panic("ayn is in the table")
 const mim = symbols.named("mim") else panic("mim is in the table")
 const ra = symbols.named("ra") else panic("ra is in the table")
@@ -231,11 +232,48 @@ pub fn covers(listed: [Sound], name: [Sound]) -> Bool {
     and every at in 0..name.size { (name[at] & ~listed[at] & (doubling_bits | vowel_bits)) == 0 }
 }
 
+// Abu has its case ending in a letter: it's Abi or Aba in the other cases.
+const cases_of_abu: List<Identity> = ["أَبُو", "أَبِي", "أَبَا"].map(word => {
+  decoded = decoder.decode(1, _ => word)
+  identity_of(decoded, decoded.names[0])
+})
+
+// Returns the size of the word that starts here, if its marks allow it to be a case of Abu.
+fn abu_at(name: [Sound], start: Size) -> Size? {
+  for abu in cases_of_abu {
+    if is_word(name, start, abu.size) and may_be_same(abu, name[start..start + abu.size]) {
+      return abu.size
+    }
+  }
+
+  none
+}
+
+// Returns whether the names may be the same, if the three cases of Abu are taken for one word.
+pub fn may_be_same_but_for_abu(a: [Sound], b: [Sound]) -> Bool {
+  claim if result { fingerprint_of(a) == fingerprint_of(b) }
+
+  var in_a: Size = 0, in_b: Size = 0
+  while in_a < a.size and in_b < b.size {
+    if abu_at(a, in_a) is some(size_in_a) and abu_at(b, in_b) is some(size_in_b) {
+      in_a += size_in_a
+      in_b += size_in_b
+    } else if may_sound_alike(a[in_a], b[in_b]) {
+      in_a += 1
+      in_b += 1
+    } else {
+      return false
+    }
+  }
+
+  in_a == a.size and in_b == b.size
+}
+
 // Two sounds have the same key if they have just the same ways of being pronounced, and an alif
 // follows both or neither.
 pub inline fn key_of(sound: Sound) -> Sound { sound & ~(u16(unwritten | without_alif) << 8) }
 
-// Names that may be the same have the same fingerprint.
+// Names that may be the same, even but for the case of an Abu, have the same fingerprint.
 pub fn fingerprint(name: [Sound]) -> u32 {
   claim result == fingerprint_of(name)
 
@@ -261,14 +299,17 @@ pub spec fn fingerprint_in(name: [u8], count: Int) -> u32 {
   }
 }
 
-// An alif may come and go, and so may its hamza. No name has an `end` in it, but the lanes are
-// padded with them.
-inline fn is_in_fingerprint(letter: u8) -> Bool {
-  (without_hamza(letter) != symbols.alif) & (letter != symbols.end)
+// An alif may come and go, and so may its hamza. So may a waw or a ya after a ba, as in Abu. No
+// name has an `end` in it, but the lanes are padded with them.
+inline fn is_in_fingerprint(letter: u8, follows_ba: Bool) -> Bool {
+  may_end_abu = follows_ba & ((letter == symbols.waw) | (letter == symbols.ya))
+  (without_hamza(letter) != symbols.alif) & (not may_end_abu) & (letter != symbols.end)
 }
 
+// A fingerprint is odd if the last letter that counted is a ba.
 inline fn add_to_fingerprint(hash: u32, letter: u8) -> u32 {
-  if is_in_fingerprint(letter) { hash *% 67 +% u32(letter) } else { hash }
+  added = (hash & ~1) *% 67 +% 2 *% u32(letter) +% u32(letter == ba)
+  if is_in_fingerprint(letter, (hash & 1) == 1) { added } else { hash }
 }
 
 // Works out the low half of a fingerprint. It has no branches, so that it runs in vector lanes.
@@ -280,6 +321,7 @@ pub inline fn add_to_short_fingerprint(hash: u16, letter: u8, mark: u8) -> u16 {
     }
   }
 
-  counts = is_in_fingerprint(letter & 63) & (mark != shadda)
-  if counts { hash *% 67 +% u16(letter & 63) } else { hash }
+  counts = is_in_fingerprint(letter & 63, (hash & 1) == 1) & (mark != shadda)
+  added = (hash & ~1) *% 67 +% 2 *% u16(letter & 63) +% u16((letter & 63) == ba)
+  if counts { added } else { hash }
 }

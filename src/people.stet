@@ -2,7 +2,9 @@
 
 import ./decoder { Decoded }
 import ./reading
-import ./identity { Identity, Sound, covers, fingerprint_of, identity_of, may_be_same }
+import ./identity {
+  Identity, Sound, covers, fingerprint_of, identity_of, may_be_same, may_be_same_but_for_abu,
+}
 
 // Someone who goes by several Arabic names may be listed under each, with one id and one spelling.
 pub data Person { id: Text, arabic: Text, spelling: Text }
@@ -143,8 +145,12 @@ pub spec fn People.prefer(self, spelling: [u8], name: [Sound], person: Str?) -> 
   }
 }
 
+// Some listing might fit the name, as it stands or with an Abu in another case.
 pub spec fn People.might_have(self, name: [Sound], person: Str?) -> Bool {
-  any listing in @listings { listing.might_fit(name, person) }
+  any listing in @listings {
+    listing.might_fit(name, person)
+      or (person is none and may_be_same_but_for_abu(listing.identity, name))
+  }
 }
 
 // The name is surely a listed one, and no listing that might fit has another spelling.
@@ -200,7 +206,9 @@ fn choose(listings: [Listing], name: [Sound]) -> Preference {
   from listings
 
   // The house rules only get a name that can't be any listed person's.
-  claim (result is :unlisted) == listings.all(each => not may_be_same(each.identity, name))
+  claim (result is :unlisted) == listings.all(each => {
+    not may_be_same(each.identity, name) and not may_be_same_but_for_abu(each.identity, name)
+  })
 
   // Nobody's name is given another person's spelling.
   claim if result is :listed(_, spelling) {
@@ -239,7 +247,12 @@ fn choose(listings: [Listing], name: [Sound]) -> Preference {
     }
   }
 
-  possible = listings.filter(each => may_be_same(each.identity, name))
+  var possible = listings.filter(each => may_be_same(each.identity, name))
+  if possible.is_empty() {
+    // Abi Nasr may be Abu Nasr in another case, or may be of another family.
+    possible = listings.filter(each => may_be_same_but_for_abu(each.identity, name))
+  }
+
   if possible.is_empty() {
     :unlisted
   } else {
