@@ -73,6 +73,18 @@ test "nor is the waw before a diphthong" {
   expect spell("سُويْد") fails :missing_vowels([Unmarked { letter: 'و', number: 2 }])
 }
 
+test "a fatha or a shadda that's typed after لا is the lam's" {
+  expect spell("صَلاَح") == "Ṣalāḥ"
+  expect spell("نِقُولاَ") == "Niqūlā"
+  expect spell("عَلاَّم") == "ʿAllām"
+  expect spell("اللاَّذِقِي") == "al-Lādhiqī"
+}
+
+test "but not after what may be the article" {
+  expect spell("الْاَمِين") == "al-Amīn"
+  expect spell("الاَمِين") fails :missing_vowels(_)
+}
+
 const consonants = """
   b: [ba] -> "b"
   t: [ta] -> "t"

@@ -55,6 +55,11 @@ test "a hyphen has no spaces around it, and isn't a space" {
   expect spell("جَان - بُول") == "by the rules: Jān-Būl"
 }
 
+test "a listing may have its fatha typed after لا" {
+  people = [Person { id: "j", arabic: "صَلاَح جَاهِين", spelling: "Salah Jahin" }]
+  expect spell("صَلَاح جَاهِين", people: people) == "Salah Jahin"
+}
+
 test "a name with other vowels is someone else's" { expect spell("حُسْن") == "by the rules: Ḥusn" }
 
 test "a name that only may be a listed person's is flagged" {
