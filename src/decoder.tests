@@ -60,6 +60,15 @@ test "so is every short run of the letters and marks that the conventions look a
   expect_decoded(texts.map(text => text[..]))
 }
 
+test "so is every way of marking لا, wherever it stands in a word" {
+  marks = ["", "\u{64e}", "\u{652}", "\u{651}"].flat_map(
+    a => ["", "\u{64e}", "\u{651}"].map(b => "{a}{b}")
+  )
+  before = each("", "ب", "بَ", "ا", "اَ", "اّ", "ب ا", "ب-اَ", "با", "بَا", "بَّاَ", "ال")
+  texts = marks.flat_map(early => marks.map(late => "{before}ل{early}ا{late}"))
+  expect_decoded(texts.map(text => text[..]))
+}
+
 test "so is every character, and a name of any size at any place in a batch" {
   chars = List.filled_by(0x800, code => "ب{Char.of(u32(code)) else panic("it's a character")}")
   expect_decoded(chars.map(text => text[..]))

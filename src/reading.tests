@@ -90,6 +90,31 @@ test "whatever spaces are typed beside commas and hyphens, only a comma's next l
   expect spacing(typed.replace(",", comma).replace("-", hyphen)) == tidy
 }
 
+// Every way of typing a fatha and a shadda on the lam of لا, on its alif or on both.
+fn marks_of_lam_alif() -> (Text, Text) {
+  ways = ["", "\u{64e}", "\u{651}", "\u{64e}\u{651}", "\u{651}\u{64e}"]
+  (ways[each(0..ways.size)], ways[each(0..ways.size)])
+}
+
+test "the lam of لا has the same marks whether they're typed before its alif or after" {
+  before = each("", "بَ", "ال", "أَ", "بَا", "ا ", "ا-", "لا")
+  (early, late) = marks_of_lam_alif()
+  after = each("", "ب", "\u{64b}", "\u{650}ب")
+  typed = each("ل{early}ا{late}", "ل{early}ـٱ{late}", "\u{fefb}{early}{late}")
+  expect read_name("{before}{typed}{after}") == read_name("{before}ل{early}{late}ا{after}")
+}
+
+test "they stay on the alif if the lam has another vowel, or follows a word's opening alif" {
+  (shadda, late) = (each("", "\u{651}"), each("\u{64e}", "\u{651}\u{64e}", "\u{64e}\u{651}"))
+  start = each(
+    "بَل{each("\u{652}", "\u{650}", "\u{64f}", "\u{64b}", "\u{670}")}",
+    "{each("", "ب ", "ب-")}{each("ا", "اَ", "ٱ", "اّ")}ل{each("", "\u{64e}")}",
+  )
+
+  expect describe("{start}{shadda}ا{late}")
+    .ends_with(if late.contains("\u{651}") { "alif shadda alif fatha" } else { "alif fatha" })
+}
+
 test "text that isn't a name is refused" {
   expect read_name(each("", " ", "-", "\u{200f}")) fails :no_letters
   expect read_name("عَلِيx") fails :unknown_character('x')

@@ -105,10 +105,16 @@ fn respaced(arabic: Str) -> Text {
 pub fn read_name(arabic: Str) -> List<Char> {
   var word = [Letter { char: '^' }] + List<Letter>()
   for char in respaced(arabic).chars {
+    owner = if char is plain.fatha | plain.shadda and ends_with_lam_alif(word) {
+      word.size - 2
+    } else {
+      word.size - 1
+    }
+
     if char == shadda {
-      word[word.size - 1].is_doubled = true
+      word[owner].is_doubled = true
     } else if is_in(marks, char) {
-      word[word.size - 1].vowel = char
+      word[owner].vowel = char
     } else {
       word.push(Letter { char, vowel: if is_in(letters, char) { '?' } else { '.' } })
     }
@@ -124,6 +130,15 @@ pub fn read_name(arabic: Str) -> List<Char> {
   }
 
   name
+}
+
+// Returns whether these end with a لا whose ل takes a fatha or a shadda that's typed after it.
+fn ends_with_lam_alif(word: [Letter]) -> Bool {
+  at = word.size - 2
+  at >= 1
+    and (word[at].char, word[at + 1].char) == ('ل', 'ا')
+    and word[at].vowel is '?' | plain.fatha
+    and not (word[at - 1].char == 'ا' and not is_in(letters, word[at - 2].char))
 }
 
 fn vowel_of(word: [Letter], at: Int) -> Char {
