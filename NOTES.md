@@ -3,9 +3,9 @@
 ## Open questions
 - **Which unmarked letters are missing a vowel?** Even a fully marked name leaves some letters bare, so those aren't flagged (README.md lists them). One of them is the alif of the article. That means الْيَاس, typed with neither its hamza nor its kasra, reads as al-Yās and not as Ilyās. Flagging it would flag every name with an article. Likewise, دِيَرْبَكْر without its first fatha reads as Dīrbakr, since flagging that would flag جُورْج too.
 - **What makes a name a listed person's?** SPEC.md doesn't say. A caller may give a person's id with a name. Without one, the Arabic decides, and a name that only might be a listed person's is flagged, since either answer would be a guess.
-- **Should a mark that's typed after لا go on the lam?** Many typists write صَلاَح for صَلَاح. Today the mark stays on the alif, so the sample style flags the name.
 - **What is a collision?** We take it to be one Latin spelling that two different names or people have, whether by right or as a translator wrote it. Two of a listed person's names collide while one is flagged `unsure_person`, which may be a false alarm. بِير and بِيَر never collide, since the first may just have lost its fatha, so a style that drops vowels could spell both alike unreported. Either could go the other way.
 - **Is a doubled ي after an opening إ a long one?** We take it not to be, so the sample style gives إِيَّاس as Iyyās, though it writes īy inside a word. Two more rules would make it Īyās.
+- **Should a name be flagged if it's a listed one only with a mark left on the ا of لا?** A bare ل takes that mark unless its word opens with ال. So أَلاَمِين reads as Alāmīn, and no longer may be a listed أَلْاَمِين. Nor may عَبْدُالاَمِير be a listed عَبْدُالْاَمِير. Flagging them would make a spelling depend on where a mark was typed.
 
 ## Rules that must always hold
 1. Every spelling, and the list of rules behind it, is exactly what I'd get by trying the house rules one by one.
@@ -19,7 +19,7 @@
 ## Other rules
 - A missing mark is never taken to be a shadda, a tanwin or a dagger alif.
 - If a name's missing vowels don't change its spelling, the rules listed for it are those that apply when each is a sukun.
-- `missing_vowels` lists every letter whose vowel some rule asks about. Marking them all is enough, and fewer may be.
+- `missing_vowels` lists every letter whose vowel some rule asks about. Marking them all is enough, and fewer may be. A ل whose shadda was typed after the ا of لا has to be given a fatha, or else that shadda.
 - A name that has no rule under some choices of vowels, but a spelling under others, is flagged with `missing_vowels`.
 - ٱ is read as ا, and a fatha with a dagger alif as the dagger alif alone. Any other two vowels on one letter make a name unreadable. So do the Persian ی and ک.
 - When names are compared, a dagger alif counts as a fatha, a tanwin as its short vowel, and a shadda after the article is ignored. Spaces count, so عبدالله and عبد الله need a listing each, or an id.
@@ -33,3 +33,4 @@
 - Where a comma and a hyphen stand side by side, there's no space between them, or after the hyphen.
 - Any word of just the four letters عمرو counts as that word when names are compared, however it's marked.
 - A word may be أَبُو, أَبِي or أَبَا if it might fit a listing of one of them. So ابو, أَبًا and أَبِيّ may, and أُبَيّ and أَب may not.
+- A tanwin or a dagger alif on the ل of لا counts as a vowel other than a fatha. No mark moves from أ, إ or آ.

@@ -1,16 +1,16 @@
 // Decodes the UTF-8 of many names at once, 64 bytes at a time.
 //
-// The vector code handles tidy names: those that need no normalizing, and have at most one vowel on
-// each letter. Nearly all are. It marks any other as `untidy`, for reading.stet to decode or
-// refuse.
+// The vector code handles tidy names: those that need no normalizing or respacing, and have each
+// mark on its own letter, with at most one vowel. Nearly all are. It marks any other as `untidy`,
+// for reading.stet to decode or refuse.
 
 import masks
 import ./hashing { arabic_span }
 import ./model
 import ./packing
-import ./reading
+import ./reading { may_be_typed_late }
 import ./rows { Row }
-import ./symbols { end, is_letter, missing, no_mark, shadda, space }
+import ./symbols { alif, end, is_letter, lam, missing, no_mark, shadda, space }
 
 // These stand where a symbol would. They count as marks, but not as vowels.
 const nothing: u8 = 11
@@ -175,10 +175,10 @@ simd fn find_symbols(bytes: [u8], byte_count: Size, edit found: [u8]) {
 // Writes a letter or separator and its mark for each symbol, or `nothing` for both.
 simd fn pair_symbols(found: [u8], symbol_end: Size, edit letters: [u8], edit marks: [u8]) {
   for at in lead_in..symbol_end by 64 {
-    window = found[at - 2..at + 66]
+    window = found[at - 4..at + 66]
     var letter_row: Row = [0; 64], mark_row: Row = [0; 64]
     for k in 0..64 {
-      (letter, mark) = pair_at(offset => window[2 + k + offset])
+      (letter, mark) = pair_at(offset => window[4 + k + offset])
       letter_row[k] = letter
       mark_row[k] = if letter == nothing { nothing } else { mark }
     }
@@ -204,7 +204,8 @@ inline fn pair_at(near: fn(Int) -> u8) -> (u8, u8) {
   starts_badly = is_edge & (symbol != end) & (before == end)
   is_extra_space = (symbol == space) & ((before == symbols.hyphen) | (not is_letter(after)))
   lacks_space = (symbol == symbols.comma) & is_letter(after)
-  is_untidy = (symbol == untidy) | is_stray_mark | starts_badly | is_extra_space | lacks_space
+  is_spaced_badly = starts_badly | is_extra_space | lacks_space
+  is_untidy = (symbol == untidy) | is_stray_mark | is_spaced_badly | may_have_mark_of_lam(near)
 
   var letter = if symbol >= end { symbol } else { nothing }
   doubled = if is_letter(before) { before } else { near(-2) }
@@ -216,6 +217,21 @@ inline fn pair_at(near: fn(Int) -> u8) -> (u8, u8) {
   mark = if (symbol == shadda) & is_vowel(before) { before } else { mark }
   mark = if is_edge { no_mark } else { mark }
   (letter, mark)
+}
+
+// Returns whether this is the alif of لا, with a mark that reading.stet may move to the lam.
+inline fn may_have_mark_of_lam(near: fn(Int) -> u8) -> Bool {
+  has_mark = may_be_typed_late(near(1)) | (is_vowel(near(1)) & (near(2) == shadda))
+  follows_lam = (near(-1) == lam)
+    | (may_be_typed_late(near(-1))
+      & ((near(-2) == lam) | (may_be_typed_late(near(-2)) & (near(-3) == lam))))
+
+  // Nothing moves to the article's lam, so those names needn't be slowed down.
+  (opening, outside) = if is_vowel(near(-2)) { (near(-3), near(-4)) } else { (near(-2), near(-3)) }
+  follows_article =
+    (near(-1) == lam) & (opening == alif) & (outside >= end) & (not is_letter(outside))
+
+  (near(0) == alif) & has_mark & follows_lam & (not follows_article)
 }
 
 // A row seldom has more ends than this, so this many are written whether they're there or not.

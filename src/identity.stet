@@ -185,7 +185,7 @@ inline fn is_last_alif(before: u8, letter: u8, after: u8) -> Bool {
   is_letter(before) & (letter == symbols.alif) & (not is_letter(after))
 }
 
-// Typists put a tanwin on the alif as often as before it, and the shadda of a lam too.
+// Typists put a tanwin on the alif as often as before it, and may double that alif by mistake.
 inline fn alif_after(near: fn(Int) -> u8, marks: fn(Int) -> u8) -> u8 {
   has_shadda = marks(1) == shadda
   has_alif = is_last_alif(near(0), near(1), if has_shadda { near(3) } else { near(2) })

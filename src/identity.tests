@@ -42,7 +42,7 @@ test relation {
   "حَسَن", "حَسَنَا"                => :different
   "حسن", "حسنا"                => :different
   "حَنَّا", "حَنَا"                 => :different
-  "مُلَّا", "مُلاَّ"                 => :may_be_same
+  "مُلَّا", "مُلاَّ"                 => :same
   "اّ", "?"                     => :different
   "الْأَمِين", "الْاَمِين"           => :same
   "الامين", "الْأَمِين"           => :first_covers

@@ -63,7 +63,13 @@ fn decode_normalized(text: Str) -> List<Symbol> fails Unreadable {
       symbol = symbols.of_char(char) else fail :unknown_character(char)
       if symbols.is_mark(symbol) {
         if name.size == word_start { fail :stray_mark }
-        add_mark(edit name, symbol)
+        if belongs_to_lam(name, symbol) {
+          alif = name.split_off(name.size - 2)
+          add_mark(edit name, symbol)
+          name.extend(alif)
+        } else {
+          add_mark(edit name, symbol)
+        }
       } else if is_letter(symbol) {
         // A typed space only counts between letters, and a letter after a comma always gets one.
         last = symbols.symbol_at(name, name.size - 2)
@@ -81,6 +87,27 @@ fn decode_normalized(text: Str) -> List<Symbol> fails Unreadable {
 
   if not has_letter { fail :no_letters }
   name
+}
+
+// One key types لا, so the lam's fatha or shadda often comes after the alif. Returns whether this
+// mark, typed at the end of the name so far, is one of those.
+fn belongs_to_lam(name: [Symbol], mark: Symbol) -> Bool {
+  if not may_be_typed_late(mark) { return false }
+  [.., symbols.lam, symbols.fatha | symbols.missing, symbols.alif, _] = name else return false
+
+  // After what may be the article, the alif starts the name itself, as in al-Amin.
+  before = letter_before(name, name.size - 4)
+  symbols.symbol_at(name, before) != symbols.alif
+    or is_letter(symbols.symbol_at(name, letter_before(name, before)))
+}
+
+pub inline fn may_be_typed_late(mark: u8) -> Bool {
+  (mark == symbols.fatha) | (mark == symbols.shadda)
+}
+
+// Returns the place of the letter or separator before this letter, which may be a doubled one.
+fn letter_before(name: [Symbol], at: Int) -> Int {
+  if symbols.symbol_at(name, at - 1) == symbols.shadda { at - 4 } else { at - 2 }
 }
 
 // Puts a mark on the last letter. Keyboards and normal forms disagree about the order of a letter's

@@ -2,6 +2,7 @@
 
 import random
 import romanize { House, Name }
+import unicode
 import ./generate
 import ./plain
 
@@ -100,17 +101,25 @@ test "marking the letters that a flag lists is always enough" (seed: u32) {
   for index, arabic in names {
     :flagged(:missing_vowels(listed)) = spellings.outcome(index) else continue
     var marked = "", number = 0
-    for char in arabic.chars {
+    for (at, char) in unicode.char_indices(arabic) {
       marked.push_char(char)
       if not plain.letters.char_list().has(char) { continue }
       number += 1
       if listed.has(romanize.Unmarked { letter: char, number }) {
-        marked.push_char([plain.fatha, plain.kasra, plain.damma, plain.sukun][rng.below(4)])
+        choices = if generate.may_take_alifs_mark(arabic, at + char.utf8_size()) { 1 } else { 4 }
+        marked.push_char([plain.fatha, plain.kasra, plain.damma, plain.sukun][rng.below(choices)])
       }
     }
 
     expect house.spell([Name { arabic: marked }]).outcome(0) is not :flagged(:missing_vowels(_))
   }
+}
+
+test "a lam whose shadda was typed after its alif only keeps it with a fatha" {
+  spellings = House(every_mark).spell(["اللاّ", "اللَاّ", "اللِاّ"].map(arabic => Name { arabic }))
+  expect spellings.outcome(0) is :flagged(:missing_vowels([romanize.Unmarked { number: 3, .. }]))
+  expect spellings.outcome(1) is :by_rules(_, _)
+  expect spellings.outcome(2) is :flagged(:missing_vowels(_))
 }
 
 test "a flag lists every letter whose vowel alone can change the spelling" (seed: u32) {

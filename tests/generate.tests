@@ -120,3 +120,19 @@ pub fn name(edit rng: Rng) -> Text {
 
   text
 }
+
+// Returns whether the mark at this byte, or one put there, is on a lam that would take a fatha or a
+// shadda from the alif after it, if it had no vowel.
+pub fn may_take_alifs_mark(arabic: Str, at: Int) -> Bool {
+  marks = plain.marks.char_list()
+  word = arabic[..at].split_in(ascii_set(" ,-")).last() else ""
+  letters = word.char_list().filter(char => not marks.has(char))
+  after = arabic[at..].char_list()
+  alif = after.find_where(char => not marks.has(char)) else return false
+  late = after[alif + 1..]
+  late_marks = late[..late.find_where(char => not marks.has(char)) else late.size]
+  letters.last() == 'ل'
+    and letters != ['ا', 'ل']
+    and after[alif] == 'ا'
+    and (late_marks.has(plain.fatha) or late_marks.has(plain.shadda))
+}

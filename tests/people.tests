@@ -1,6 +1,8 @@
 import random
 import romanize { House, Name, Person }
+import unicode
 import ./generate
+import ./plain
 
 const sample: Str = embed "../demo/house.rules"
 
@@ -170,10 +172,19 @@ test "a hamza that opens a name may be left off in the list or in the index, whe
   expect spellings.outcome(0) == :preferred("Own") and spellings.outcome(1) == :preferred("Own")
 }
 
+test "a lam that loses its sukun takes the fatha of the alif after it" {
+  people = [Person { id: "p", arabic: "أَلْاَمِين", spelling: "El-Amine" }]
+  expect spell(each("أَلاَمِين", "أَلَامِين"), people: people) == "by the rules: Alāmīn"
+}
+
+// A vowel that keeps a fatha or a shadda off the lam of لا stays, since that's another name without
+// it.
 fn drop_some_marks(edit rng: random.Rng, arabic: Str) -> Text {
   var text = ""
-  for char in arabic.chars {
-    if char is not '\u{64b}'..='\u{650}' | '\u{652}' or rng.below(3) == 0 { text.push_char(char) }
+  for (at, char) in unicode.char_indices(arabic) {
+    is_vowel = char is '\u{64b}'..='\u{650}' | '\u{652}'
+    stays = not is_vowel or (char != plain.fatha and generate.may_take_alifs_mark(arabic, at))
+    if stays or rng.below(3) == 0 { text.push_char(char) }
   }
 
   text
