@@ -183,6 +183,14 @@ simd fn pair_symbols(found: [u8], symbol_end: Size, edit letters: [u8], edit mar
       mark_row[k] = if letter == nothing { nothing } else { mark }
     }
 
+    // An alif seldom has a mark, so most rows skip this.
+    if masks.bitmask_x64(k => (window[4 + k] == alif) & (window[5 + k] <= shadda)) != 0 {
+      for k in 0..64 {
+        is_untidy = may_have_mark_of_lam(offset => window[4 + k + offset])
+        letter_row[k] = if is_untidy { untidy } else { letter_row[k] }
+      }
+    }
+
     letters[at - lead_in..at - lead_in + 64].copy_from(letter_row)
     marks[at - lead_in..at - lead_in + 64].copy_from(mark_row)
   }
@@ -204,8 +212,7 @@ inline fn pair_at(near: fn(Int) -> u8) -> (u8, u8) {
   starts_badly = is_edge & (symbol != end) & (before == end)
   is_extra_space = (symbol == space) & ((before == symbols.hyphen) | (not is_letter(after)))
   lacks_space = (symbol == symbols.comma) & is_letter(after)
-  is_spaced_badly = starts_badly | is_extra_space | lacks_space
-  is_untidy = (symbol == untidy) | is_stray_mark | is_spaced_badly | may_have_mark_of_lam(near)
+  is_untidy = (symbol == untidy) | is_stray_mark | starts_badly | is_extra_space | lacks_space
 
   var letter = if symbol >= end { symbol } else { nothing }
   doubled = if is_letter(before) { before } else { near(-2) }

@@ -97,11 +97,7 @@ pub inline fn write_identity(
       (marks[k + 1] != shadda) & (not is_last_alif(before, letters[4 + k], letters[5 + k]))
     })
 
-    like_amr = masks.bitmask_x32(k => {
-      before = if marks[k] == shadda { letters[2 + k] } else { letters[3 + k] }
-      (before == mim) & (letters[4 + k] == ra) & (letters[5 + k] == symbols.waw)
-    })
-
+    like_amr = masks.bitmask_x32(k => may_be_mim_of_amr(offset => letters[4 + k + offset]))
     may_have_amr |= (like_amr & in_name) != 0
 
     prove every k in 0..width { u8(row[k] & letter_bits) == lows[k] & 63 }
@@ -113,6 +109,11 @@ pub inline fn write_identity(
 
   if may_have_amr { ignore_ending_of_amr(edit sounds[start..end]) }
   end
+}
+
+// This allows for a doubled mim or ra, and has no branches, so that it runs in vectors.
+inline fn may_be_mim_of_amr(near: fn(Int) -> u8) -> Bool {
+  (near(-1) == ayn) & (near(0) == mim) & ((near(2) == symbols.waw) | (near(2) == ra))
 }
 
 // The waw of Amr is silent, so its case ending is the mark on its ra.
@@ -239,7 +240,9 @@ const cases_of_abu: List<Identity> = ["أَبُو", "أَبِي", "أَبَا"].
 })
 
 // Returns the size of the word that starts here, if its marks allow it to be a case of Abu.
-fn abu_at(name: [Sound], start: Size) -> Size? {
+inline fn abu_at(name: [Sound], start: Size) -> Size? {
+  if letter_of(try name.get(start + 1)) != ba { return none }
+
   for abu in cases_of_abu {
     if is_word(name, start, abu.size) and may_be_same(abu, name[start..start + abu.size]) {
       return abu.size
