@@ -121,11 +121,15 @@ fn ignore_ending_of_amr(edit name: [Sound]) {
   claim fingerprint_of(name) == fingerprint_of(old name)
 
   for at in 0..name.size - 3 {
+    invariant every i in 0..name.size { letter_of(name[i]) == letter_of((old name)[i]) }
+
     is_amr = is_word(name, at, amr.size)
       and (every k, letter in amr { letter_of(name[at + k]) == letter })
       and ((name[at + 3] >> 8) & with_alif) == 0
     if is_amr { name[at + 2] |= doubling_bits | vowel_bits }
   }
+
+  proof same_letters_share_a_fingerprint(name, old name)
 }
 
 inline fn letter_of(sound: Sound) -> u8 { u8(sound & letter_bits) }
@@ -221,7 +225,7 @@ pub fn may_be_same(a: [Sound], b: [Sound]) -> Bool {
     })
 
   claim if result { fingerprint_of(a) == fingerprint_of(b) } by {
-    same_names_share_a_fingerprint(a, b)
+    same_letters_share_a_fingerprint(a, b)
   }
 
   a.size == b.size and every at in 0..a.size { may_sound_alike(a[at], b[at]) }
@@ -241,6 +245,10 @@ const cases_of_abu: List<Identity> = ["أَبُو", "أَبِي", "أَبَا"].
 
 // Returns the size of the word that starts here, if its marks allow it to be a case of Abu.
 inline fn abu_at(name: [Sound], start: Size) -> Size? {
+  claim if result is some(size) {
+    start + size <= name.size and has_letters_of_abu(name[start..start + size])
+  }
+
   if letter_of(try name.get(start + 1)) != ba { return none }
 
   for abu in cases_of_abu {
@@ -258,7 +266,13 @@ pub fn may_be_same_but_for_abu(a: [Sound], b: [Sound]) -> Bool {
 
   var in_a: Size = 0, in_b: Size = 0
   while in_a < a.size and in_b < b.size {
+    invariant in_a <= a.size and in_b <= b.size
+    invariant fingerprint_of(a[..in_a]) == fingerprint_of(b[..in_b])
+    decreases a.size - in_a
+
     if abu_at(a, in_a) is some(size_in_a) and abu_at(b, in_b) is some(size_in_b) {
+      proof abu_counts_as_its_ba(a, in_a, in_a + size_in_a)
+      proof abu_counts_as_its_ba(b, in_b, in_b + size_in_b)
       in_a += size_in_a
       in_b += size_in_b
     } else if may_sound_alike(a[in_a], b[in_b]) {

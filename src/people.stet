@@ -199,6 +199,16 @@ pub fn People.preference(self, name: [Sound], person: Str?) -> Preference {
   }
 
   listings = @by_fingerprint.get(identity.fingerprint(name)) else return :unlisted
+  prove every listing in @listings {
+    if may_be_same(listing.identity, name) { listings.has(listing) }
+  }
+
+  prove every sure in @listings {
+    if @prefer(sure.spelling.bytes, name, none) {
+      any each in listings { covers(each.identity, name) and each.spelling == sure.spelling }
+    }
+  }
+
   choose(listings, name)
 }
 

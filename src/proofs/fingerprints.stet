@@ -2,13 +2,29 @@
 
 part of identity
 
-proof fn same_names_share_a_fingerprint(a: [Sound], b: [Sound]) {
-  require a.size == b.size, every at in 0..a.size { may_sound_alike(a[at], b[at]) }
+proof fn same_letters_share_a_fingerprint(a: [Sound], b: [Sound]) {
+  require a.size == b.size, every at in 0..a.size { letter_of(a[at]) == letter_of(b[at]) }
   claim fingerprint_of(a) == fingerprint_of(b)
 
   if a.size > 0 {
-    same_names_share_a_fingerprint(a[..a.size - 1], b[..b.size - 1])
+    same_letters_share_a_fingerprint(a[..a.size - 1], b[..b.size - 1])
   }
+}
+
+// These are the letters of Abu, Abi or Aba, whose last alif has no sound of its own.
+spec fn has_letters_of_abu(word: [Sound]) -> Bool {
+  2 <= word.size <= 3
+    and letter_of(word[0]) == symbols.alif
+    and letter_of(word[1]) == ba
+    and (word.size == 2 or letter_of(word[2]) == symbols.waw or letter_of(word[2]) == symbols.ya)
+}
+
+proof fn abu_counts_as_its_ba(name: [Sound], start: Int, end: Int) {
+  require 0 <= start <= end <= name.size, has_letters_of_abu(name[start..end])
+  claim fingerprint_of(name[..end]) == add_to_fingerprint(fingerprint_of(name[..start]), ba)
+
+  prove fingerprint_of(name[..start + 1]) == fingerprint_of(name[..start])
+  prove fingerprint_of(name[..start + 2]) == add_to_fingerprint(fingerprint_of(name[..start]), ba)
 }
 
 // A sound's low byte has this letter, with or without its hamza.
