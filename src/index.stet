@@ -38,8 +38,6 @@ inline fn Entry.name(self) -> Name {
   batches.without_blank_id(Name { arabic: @arabic, person: @person })
 }
 
-spec fn Entry.id(self) -> Str? { @name().person }
-
 pub fn check(style: Style, entries: [Entry]) -> Report {
   claim result.spellings.size() == entries.size
   claim every at in 0..entries.size {

@@ -205,7 +205,9 @@ pub fn People.preference(self, name: [Sound], person: Str?) -> Preference {
 
   prove every sure in @listings {
     if @prefer(sure.spelling.bytes, name, none) {
-      any each in listings { covers(each.identity, name) and each.spelling == sure.spelling }
+      any each in listings {
+        covers(each.identity, name) and each.spelling == sure.spelling
+      }
     }
   }
 

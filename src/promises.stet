@@ -103,6 +103,11 @@ spec fn has_all_bearers(found: Collision, pairs: [Pair]) -> Bool {
 
 // The last two don't depend on how the Arabic is read, or on what makes two names the same.
 
+// A blank id is no id.
+spec fn Entry.id(self) -> Str? {
+  if @person is some(id) and id.is_blank() { none } else { @person }
+}
+
 // Two entries with one id, or with the very same Arabic and no id, are never written in two ways
 // unreported.
 pub spec fn lists_repeats_written_otherwise(groups: [List<Int>], entries: [Entry]) -> Bool {
