@@ -1,9 +1,6 @@
 # Notes
 
 ## Open questions
-- **Which unmarked letters are missing a vowel?** Even a fully marked name leaves some letters bare, so those aren't flagged (README.md lists them). One of them is the alif of the article. That means الْيَاس, typed with neither its hamza nor its kasra, reads as al-Yās and not as Ilyās. Flagging it would flag every name with an article. Likewise, دِيَرْبَكْر without its first fatha reads as Dīrbakr, since flagging that would flag جُورْج too.
-- **What makes a name a listed person's?** SPEC.md doesn't say. A caller may give a person's id with a name. Without one, the Arabic decides, and a name that only might be a listed person's is flagged, since either answer would be a guess.
-- **What is a collision?** We take it to be one Latin spelling that two different names or people have, whether by right or as a translator wrote it. Two of a listed person's names collide while one is flagged `unsure_person`, which may be a false alarm. بِير and بِيَر never collide, since the first may just have lost its fatha, so a style that drops vowels could spell both alike unreported. Either could go the other way.
 - **Is a doubled ي after an opening إ a long one?** We take it not to be, so the sample style gives إِيَّاس as Iyyās, though it writes īy inside a word. Two more rules would make it Īyās.
 - **Should a name be flagged if it's a listed one only with a mark left on the ا of لا?** A bare ل takes that mark unless its word opens with ال. So أَلاَمِين reads as Alāmīn, and no longer may be a listed أَلْاَمِين. Nor may عَبْدُالاَمِير be a listed عَبْدُالْاَمِير. Flagging them would make a spelling depend on where a mark was typed.
 
@@ -17,6 +14,9 @@
 7. An entry with a blank id gets just the answers that it would get with no id.
 
 ## Other rules
+- A letter that's bare by convention (README.md lists them) is never missing a vowel, even where a typist may have left one out.
+- An id ties a name to a person, and without one the Arabic does. Any form of a listed name that README.md doesn't match or flag needs its own listing or an id.
+- A collision is one Latin spelling that two different names or people have, whether by right or as a translator wrote it.
 - A missing mark is never taken to be a shadda, a tanwin or a dagger alif.
 - If a name's missing vowels don't change its spelling, the rules listed for it are those that apply when each is a sukun.
 - `missing_vowels` lists every letter whose vowel some rule asks about. Marking them all is enough, and fewer may be. A ل whose shadda was typed after the ا of لا has to be given a fatha, or else that shadda.

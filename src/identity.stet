@@ -121,6 +121,7 @@ fn ignore_ending_of_amr(edit name: [Sound]) {
   claim fingerprint_of(name) == fingerprint_of(old name)
 
   for at in 0..name.size - 3 {
+    // A fingerprint only depends on the letters.
     invariant every i in 0..name.size { letter_of(name[i]) == letter_of((old name)[i]) }
 
     is_amr = is_word(name, at, amr.size)

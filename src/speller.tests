@@ -28,6 +28,7 @@ test spell {
   "إِيمَان"           => "Īmān"
   "إِيْلِي"            => "Īlī"
   "الْإِيرَانِي"        => "al-Īrānī"
+  "إِيَّاس"            => "Iyyās"
   "إِيَاد"            => "Iyād"
   "إلْيَاس"           => "Ilyās"
 }
@@ -61,6 +62,10 @@ test "a missing vowel is flagged, with the letters to mark" {
   expect spell("حسَن") fails :missing_vowels([Unmarked { letter: 'ح', number: 1 }])
   expect spell("عَمّ بَكر") fails :missing_vowels([Unmarked { letter: 'ك', number: 4 }])
   expect spell(each("محمد", "زِياد", "الخَطِيب", "اليَاس", "مُحَمّد")) fails :missing_vowels(_)
+}
+
+test "an opening إ needs its kasra before a long ي" {
+  expect spell("إيْمَان") fails :missing_vowels([Unmarked { letter: 'إ', number: 1 }])
 }
 
 test "an alif after the article isn't taken for a long vowel" {

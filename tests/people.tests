@@ -64,6 +64,16 @@ test "a listing may have its fatha typed after لا" {
 
 test "a name with other vowels is someone else's" { expect spell("حُسْن") == "by the rules: Ḥusn" }
 
+test "any other form of a listed name needs its own listing" {
+  people = [
+    Person { id: "amr", arabic: "عَمْرُو", spelling: "Amr" },
+    Person { id: "nun", arabic: "ذُو النُّون", spelling: "Dhul-Nun" },
+  ]
+
+  expect spell("عَمْرًا", people: people) == "by the rules: ʿAmran"
+  expect spell("ذِي النُّون", people: people) == "by the rules: Dhī al-Nūn"
+}
+
 test "a name that only may be a listed person's is flagged" {
   expect spell("حسن") == "may be the name of hassan"
   expect spell("امين معلوف") == "may be the name of maalouf"
