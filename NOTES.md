@@ -1,8 +1,7 @@
 # Notes
 
 ## Open questions
-- **Is a doubled ي after an opening إ a long one?** We take it not to be, so the sample style gives إِيَّاس as Iyyās, though it writes īy inside a word. Two more rules would make it Īyās.
-- **Should a name be flagged if it's a listed one only with a mark left on the ا of لا?** A bare ل takes that mark unless its word opens with ال. So أَلاَمِين reads as Alāmīn, and no longer may be a listed أَلْاَمِين. Nor may عَبْدُالاَمِير be a listed عَبْدُالْاَمِير. Flagging them would make a spelling depend on where a mark was typed.
+- **Do two people with one whole spelling collide if an index has them in different forms?** We take a collision still to need one spelling that both entries have. So one person's "George Khoury" doesn't collide with another's "Khoury, George", but "Fairuz" as a family name does with "Fairuz" as a whole one.
 
 ## Rules that must always hold
 1. Every spelling, and the list of rules behind it, is exactly what I'd get by trying the house rules one by one.
@@ -12,6 +11,8 @@
 5. Every index entry that's spelled wrongly is reported, and so is every one that couldn't be checked.
 6. Two different names never share a spelling without my being told.
 7. An entry with a blank id gets just the answers that it would get with no id.
+8. A name with no id that might be a listed person's, in any of their forms, never gets the house spelling.
+9. A note on the Arabic never changes an entry's answers.
 
 ## Other rules
 - A letter that's bare by convention (README.md lists them) is never missing a vowel, even where a typist may have left one out.
@@ -25,12 +26,20 @@
 - When names are compared, a dagger alif counts as a fatha, a tanwin as its short vowel, and a shadda after the article is ignored. Spaces count, so عبدالله and عبد الله need a listing each, or an id.
 - The alif of a tanwin may or may not belong to the name, so حَسَنًا fits a listing of حَسَن, and رِضًا one of رِضَا. حَسَنًا and حَسَن never collide, but are only grouped as `inconsistent` if they're one person's.
 - A name with no id that several listed people may have, all with one spelling, gets that spelling, but is compared with other entries as a name and not as any of those people.
-- A list of people is refused if an id has two spellings, an id or a spelling is blank, or a name is unreadable.
+- A list of people is refused if an id has two spellings or two Latin family names, an id or a spelling is blank, a name is unreadable, or a family name doesn't fit its listing.
+- A family name's Arabic has to have أَبُو in the listing's own case. Its spelling has to follow a plain space, and is compared like any other Latin spelling. A listing has a comma if its Arabic or its spelling does.
+- A listing with no family name has no index form, even if its id has a family name in another. If it reads as that other's index form, the two are rivals, so that name needs an id.
+- A family name alone is flagged with the id of everyone whose family name it might be, whether as it stands or with أَبُو in another case.
+- A person's entries are only compared for `inconsistent` if they get the same listed spelling. Their forms never collide with each other.
+- Only ( and ) make a note. The spaces around one are any of Unicode's, and the direction marks include its embeddings, overrides and isolates.
+- A name that's only a note is an empty name, so a listed id still gives it the whole spelling. A written spelling that's only a note is blank.
+- A written spelling that's right as it stands keeps its brackets in `inconsistent` and `collisions` too. Any other is compared there without its note.
 - Latin spellings are compared exactly, including capitals and spaces, apart from Unicode's two ways of writing a letter such as ā.
 - A blank entry is `differing` or `unchecked`, but its blank isn't an inconsistency or a collision.
-- Entries are only grouped as `inconsistent` if they're surely the same name or person, and only collide if they're surely different names or people. Unreadable entries are compared by their text.
-- The sample style writes ī where a word, or what follows the article, opens with إ, a kasra and a long ي. It needs that kasra marked, so إيْمَان is flagged.
+- Entries are only grouped as `inconsistent` if they're surely the same name or person, and only collide if they're surely different names or people. Unreadable entries are compared by their text, without its note.
+- The sample style writes ī where a word, or what follows the article, opens with إ, a kasra and a long ي. It needs that kasra marked, so إيْمَان is flagged. A doubled ي isn't a long one there, so إِيَّاس is Iyyās.
 - Where a comma and a hyphen stand side by side, there's no space between them, or after the hyphen.
 - Any word of just the four letters عمرو counts as that word when names are compared, however it's marked.
 - A word may be أَبُو, أَبِي or أَبَا if it might fit a listing of one of them. So ابو, أَبًا and أَبِيّ may, and أُبَيّ and أَب may not.
 - A tanwin or a dagger alif on the ل of لا counts as a vowel other than a fatha. No mark moves from أ, إ or آ.
+- A name isn't flagged for being a listed one only with a mark left on the ا of لا. So أَلاَمِين is Alāmīn, even if أَلْاَمِين is listed.
