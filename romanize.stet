@@ -5,6 +5,7 @@ pub module
 import ./src/batches { Style }
 import ./src/flags
 import ./src/index
+import ./src/notes { without_note }
 import ./src/people { People }
 import ./src/reading
 import ./src/rules
@@ -47,12 +48,12 @@ pub fn House.rule(self, number: u32) -> Citation {
   Citation { name: rule.name, line: rule.line else panic("the style has no such rule") }
 }
 
-// A blank id is no id, and any other is taken as it stands.
+// A note on the Arabic is set aside. A blank id is no id, and any other is taken as it stands.
 spec fn is_settled(answer: spellings.Answer, style: Style, arabic: Str, person: Str?) -> Bool {
   if person is some(id) and id.is_blank() {
-    batches.is_settled(answer, style, Name { arabic })
+    batches.is_settled(answer, style, Name { arabic: without_note(arabic) })
   } else {
-    batches.is_settled(answer, style, Name { arabic, person })
+    batches.is_settled(answer, style, Name { arabic: without_note(arabic), person })
   }
 }
 

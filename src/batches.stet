@@ -8,6 +8,7 @@ import ./identity { Sound, identity_of }
 import ./lanes { Block }
 import ./machines { Machines }
 import ./model
+import ./notes { without_note }
 import ./people { People }
 import ./reading
 import ./repeats { Numbering }
@@ -16,12 +17,15 @@ import ./speller { Speller }
 import ./spellings { Answer, Part, Spellings, answer_at, part_size }
 
 // `person` is the id of whoever has the name, if you know. It tells namesakes apart, so a name with
-// an id that isn't listed is spelled by the rules. A blank id is no id.
+// an id that isn't listed is spelled by the rules. A blank id is no id. `arabic` may end in a note.
 pub data Name { arabic: Str, person: Str? = none }
 
 // `spell` and `check` see a caller's names only through this.
-pub inline fn without_blank_id(name: Name) -> Name {
-  if name.person is some(id) and id.is_blank() { Name { arabic: name.arabic } } else { name }
+pub inline fn as_meant(name: Name) -> Name {
+  Name {
+    arabic: without_note(name.arabic),
+    person: if name.person is some(id) and id.is_blank() { none } else { name.person },
+  }
 }
 
 pub type Style { pub readonly speller: Speller, machines: Machines, pub readonly people: People }
@@ -92,11 +96,10 @@ pub spec fn is_answer_for(answer: Answer, style: Style, name: Name) -> Bool {
 
 pub fn spell(style: Style, names: [Name]) -> Spellings {
   claim result.size() == names.size
-  spec meant = names.map(name => without_blank_id(name))
+  spec meant = names.map(name => as_meant(name))
   claim every at in 0..names.size { is_settled(answer_at(result, at), style, meant[at]) }
 
-  Numbering { numbers, firsts } =
-    number_names(names.size, proof_only(meant), at => without_blank_id(names[at]))
+  Numbering { numbers, firsts } = number_names(names.size, proof_only(meant), at => names[at])
 
   // With `parallel.filled_by`, the prover loses what `spell_at` claims.
   groups = List.filled_by(firsts.size.ceil_div(part_size), part => spellings.in_part(firsts, part))
@@ -121,31 +124,34 @@ pub spec fn is_settled(answer: Answer, style: Style, name: Name) -> Bool {
 fn spell_at(style: Style, names: [Name], positions: [Int]) -> Part {
   claim every at in 0..positions.size {
     if names.get(positions[at]) is some(name) {
-      is_settled(result.answer(at), style, without_blank_id(name))
+      is_settled(result.answer(at), style, as_meant(name))
     }
   }
 
-  distinct = positions.map(at => without_blank_id(names[at]))
+  distinct = positions.map(at => as_meant(names[at]))
   decoded = decode(distinct)
   (part, _) = spell_part(style, distinct, decoded)
   prove every at in 0..distinct.size { is_answer_for(part.answer(at), style, distinct[at]) }
   part
 }
 
+// `given_at` returns a name as the caller gave it, so that its text can be fetched before it's
+// read.
 pub inline fn number_names(
   count: Size,
   names: ProofOnly<List<Name>>,
-  name_at: pure fn(Int) -> Name,
+  given_at: pure fn(Int) -> Name,
 ) -> Numbering {
-  proved require names.size == count and every at in 0..count { name_at(at) == names[at] }
+  proved require names.size == count
+    and every at in 0..count { as_meant(given_at(at)) == names[at] }
   claim repeats.is_numbering(result.numbers, result.firsts, names)
 
   repeats.number(
     count,
     names,
-    at => hashing.prefetch(name_at(at).arabic),
-    at => hash_of(name_at(at)),
-    (a, b) => are_equal(name_at(a), name_at(b)),
+    at => hashing.prefetch(given_at(at).arabic),
+    at => hash_of(as_meant(given_at(at))),
+    (a, b) => are_equal(as_meant(given_at(a)), as_meant(given_at(b))),
   )
 }
 

@@ -9,6 +9,7 @@ import parallel
 import ./batches { Name, Style }
 import ./findings { Index, unknown }
 import ./hashing { latin_span }
+import ./notes { without_note }
 import ./repeats { Numbering, is_rising }
 import ./spellings { Answer, Part, Spellings, answer_at, part_size }
 import ./subjects { Key, Subject, Subjects }
@@ -34,9 +35,8 @@ pub data Report {
 // as it was written.
 pub data Collision { spelling: Text, entries: List<Int> }
 
-inline fn Entry.name(self) -> Name {
-  batches.without_blank_id(Name { arabic: @arabic, person: @person })
-}
+inline fn Entry.given(self) -> Name { Name { arabic: @arabic, person: @person } }
+inline fn Entry.name(self) -> Name { batches.as_meant(@given()) }
 
 pub fn check(style: Style, entries: [Entry]) -> Report {
   claim result.spellings.size() == entries.size
@@ -58,7 +58,7 @@ pub fn check(style: Style, entries: [Entry]) -> Report {
   names = batches.number_names(
     entries.size,
     proof_only(entries.map(entry => entry.name())),
-    at => entries[at].name(),
+    at => entries[at].given(),
   )
   parts = parallel.filled_by(names.firsts.size.ceil_div(part_size), part => {
     study(style, entries, spellings.in_part(names.firsts, part))

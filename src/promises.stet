@@ -108,13 +108,14 @@ spec fn Entry.id(self) -> Str? {
   if @person is some(id) and id.is_blank() { none } else { @person }
 }
 
-// Two entries with one id, or with the very same Arabic and no id, are never written in two ways
-// unreported.
+// Two entries with one id, or with no id and the very same Arabic but for a note, are never written
+// in two ways unreported.
 pub spec fn lists_repeats_written_otherwise(groups: [List<Int>], entries: [Entry]) -> Bool {
   every a in 0..entries.size {
     every b in 0..entries.size {
       if entries[a].id() == entries[b].id()
-          and (entries[a].id() is not none or entries[a].arabic == entries[b].arabic)
+          and (entries[a].id() is not none
+            or without_note(entries[a].arabic) == without_note(entries[b].arabic))
           and are_two_ways(normal_form(entries[a].written), normal_form(entries[b].written)) {
         any group in groups { group.has(a) and group.has(b) }
       }

@@ -10,6 +10,7 @@ import ../src/rules
 import ../src/speller { Speller }
 import ./plain
 import ./plain_identity { Identity, covers, identity_of, may_be_same, may_be_same_but_for_abu }
+import ./plain_notes { without_note }
 
 pub type Outcome = by_rules(Text, List<u32>) | preferred(Text) | flagged(Flag)
 
@@ -46,7 +47,8 @@ pub fn check(text: Str, people: [Person], entries: [Entry]) -> Report {
 }
 
 fn row_for(style: Style, listings: [(Person, Identity)], entry: Entry) -> Row {
-  name = some(identity_of(entry.arabic)) catch _ { none }
+  arabic = without_note(entry.arabic)
+  name = some(identity_of(arabic)) catch _ { none }
   given = if entry.person is some(id) and id.is_blank() { none } else { entry.person }
   possible = listings.filter(((person, listed)) => {
     if given is some(id) { return person.id == id }
@@ -63,7 +65,7 @@ fn row_for(style: Style, listings: [(Person, Identity)], entry: Entry) -> Row {
 
   var person = given.map(id => copy id)
   outcome: Outcome = if possible.is_empty() and in_another_case.is_empty() {
-    by_rules(style, entry.arabic)
+    by_rules(style, arabic)
   } else if possible.is_empty() {
     :flagged(:unsure_person(Set.of(in_another_case.map(each => each.0.id)).keys()))
   } else if sure is some((owner, _)) and possible.all(each => each.0.spelling == owner.spelling) {
@@ -78,7 +80,7 @@ fn row_for(style: Style, listings: [(Person, Identity)], entry: Entry) -> Row {
     :flagged(_) => none
   }
 
-  Row { arabic: entry.arabic, name, person, outcome, right, written: unicode.nfc(entry.written) }
+  Row { arabic, name, person, outcome, right, written: unicode.nfc(entry.written) }
 }
 
 // A style as each version parses it.

@@ -57,6 +57,13 @@ fn retyped(edit rng: Rng, arabic: Str) -> Text {
   }
 }
 
+// Returns what might follow a name: most often nothing, or else a note or something like one.
+fn made_up_note(edit rng: Rng) -> Str {
+  if rng.below(4) != 0 { return "" }
+  rng.choice([" (1949–)", "(كاتب، 1949)", "\u{200f} (x) \u{200e}", " (x) (y)", " (x", " (x) ب"])
+    else panic("there are notes")
+}
+
 const ways: List<Text> = ["", " ", "Ā", "A\u{304}", "B", "Own 0", "O\u{301}wn 1", "\u{212b}", "Å"]
 
 fn made_up_people(edit rng: Rng, names: [Text]) -> List<Person> {
@@ -87,7 +94,7 @@ test "so does a made-up index, with few names and few ways of writing them" (see
   if rng.below(8) == 0 { names[0].add(" بَلَ".repeat(rng.below(40))) }
   people = made_up_people(edit rng, names)
   var lines = List.filled_by(rng.below(30), _ => Line {
-    arabic: retyped(edit rng, names[rng.below(names.size)]),
+    arabic: retyped(edit rng, names[rng.below(names.size)]) + made_up_note(edit rng),
     written: ways[rng.below(ways.size)],
     person: made_up_id(edit rng),
   })
@@ -142,4 +149,31 @@ test "so do names and listings whose words differ in case, wherever they stand" 
   })
 
   expect_same_report(sample, made_up_people(edit rng, names), lines)
+}
+
+test "a note on the Arabic never changes an entry's answers" (seed: u32) {
+  var rng = random.new(seed)
+  names = List.filled_by(1 + rng.below(6), _ => generate.name(edit rng))
+  house = House(sample, made_up_people(edit rng, names))
+  lines = List.filled_by(rng.below(30), _ => Line {
+    arabic: retyped(edit rng, names[rng.below(names.size)]),
+    written: ways[rng.below(ways.size)],
+    person: made_up_id(edit rng),
+  })
+
+  noted = lines.map(line => {
+    note = rng.choice(["", "()", " (كاتب، 1949)", " ({names[0]}) "]) else panic("there are notes")
+    Line { ..line, arabic: line.arabic + note }
+  })
+
+  before = house.check(lines.map(line => line.entry()))
+  after = house.check(noted.map(line => line.entry()))
+  spellings = house.spell(noted.map(line => line.name()))
+  for at in 0..lines.size {
+    expect after.spellings.outcome(at) == before.spellings.outcome(at)
+    expect spellings.outcome(at) == before.spellings.outcome(at)
+  }
+
+  expect after.differing == before.differing and after.unchecked == before.unchecked
+  expect after.inconsistent == before.inconsistent and after.collisions == before.collisions
 }
