@@ -90,7 +90,11 @@ pub fn House.check(self, entries: [Entry]) -> Report {
     result.unchecked,
     index.pairs_in(result.spellings, entries),
   )
-  claim index.lists_repeats_written_otherwise(result.inconsistent, entries)
+  claim index.lists_repeats_written_otherwise(
+    result.inconsistent,
+    entries,
+    index.pairs_in(result.spellings, entries),
+  )
   claim index.lists_ids_that_collide(
     result.collisions,
     entries,

@@ -15,7 +15,8 @@ import ./spellings { Answer, Part, Spellings, answer_at, part_size }
 import ./subjects { Key, Subject, Subjects }
 import ./wordings { is_blank_form, normal_form }
 
-// A name in the index, and how its translator wrote it. `person` is as in `Name`.
+// A name in the index, and how its translator wrote it. Either may end in a note. `person` is as in
+// `Name`.
 pub data Entry { arabic: Str, written: Str, person: Str? = none }
 
 // Each Int is the position of an entry in the index, and they're listed in order.
@@ -45,7 +46,11 @@ pub fn check(style: Style, entries: [Entry]) -> Report {
   }
 
   claim lists_mistakes(result.differing, result.unchecked, pairs_in(result.spellings, entries))
-  claim lists_repeats_written_otherwise(result.inconsistent, entries)
+  claim lists_repeats_written_otherwise(
+    result.inconsistent,
+    entries,
+    pairs_in(result.spellings, entries),
+  )
   claim lists_ids_that_collide(result.collisions, entries, pairs_in(result.spellings, entries))
 
   // The report has all that `find` found, whose claims cover the entries with no id too.
@@ -128,15 +133,11 @@ fn find(entries: [Entry], names: Numbering, parts: [Studied]) -> Findings {
   corrections = corrections_in(parts, names.firsts.size)
   keys: ProofOnly<List<Key>> =
     proof_only(range_list(0, names.firsts.size).map(name => subject_for(parts, name).key()))
-  texts: ProofOnly<List<Str>> =
-    proof_only(entries.map(entry => entry.written) + corrections.map(each => each.right))
+  texts = texts_to_number(entries, parts, names.numbers, corrections)
+  numbered_texts: ProofOnly<List<Str>> = proof_only(texts)
   (subject_numbers, worded) = parallel.both_complete(
     () => number_subjects(parts, keys),
-    () => wordings.number(
-      entries.size + corrections.size,
-      texts,
-      at => text_at(entries, corrections, at),
-    ),
+    () => wordings.number(texts.size, numbered_texts, at => texts[at]),
   )
 
   // What each spelling's number stands for.
@@ -177,7 +178,7 @@ fn find(entries: [Entry], names: Numbering, parts: [Studied]) -> Findings {
         and collisions[k].entries == numbered[k].1
     }
 
-    spelling = wordings.normalized(text_at(entries, corrections, worded.firsts[wording]))
+    spelling = wordings.normalized(texts[worded.firsts[wording]])
     collisions.push(Collision { spelling, entries: bearers })
   }
 
@@ -301,7 +302,7 @@ fn corrections_in(parts: [Studied], name_count: Size) -> List<Correction> {
   corrections
 }
 
-// Returns the number of each name's right spelling, given the numbers of the texts of `text_at`.
+// Returns the number of each name's right spelling, given the numbers of `texts_to_number`.
 fn rights_of(
   firsts: [Int],
   parts: [Studied],
@@ -344,6 +345,26 @@ fn rights_of(
 
 // The texts to number are what each entry has, and then the right spellings that may not be among
 // those.
-inline fn text_at(entries: [Entry], corrections: [Correction], at: Int) -> Str {
-  if at < entries.size { entries[at].written } else { corrections[at - entries.size].right }
+fn texts_to_number(
+  entries: [Entry],
+  parts: [Studied],
+  names: [Int],
+  corrections: [Correction],
+) -> List<Str> {
+  from entries, corrections
+
+  List.filled_by(entries.size + corrections.size, at => {
+    if at >= entries.size { return corrections[at - entries.size].right }
+    as_compared(entries[at].written, parts, names[at])
+  })
+}
+
+// Sets aside a written spelling's note, unless it's part of the name's right spelling.
+inline fn as_compared(written: Str, parts: [Studied], name: Int) -> Str {
+  from written
+
+  bare = without_note(written)
+  if bare.size == written.size { return written }
+  right = parts[name / part_size].outcomes.outcome(name % part_size).spelling() else return bare
+  if wordings.normalized(right) == wordings.normalized(written) { written } else { bare }
 }

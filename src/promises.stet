@@ -9,11 +9,21 @@ spec fn right_form(answer: Answer) -> List<u8>? {
   if answer.spelling() is some(text) { normal_form(text) } else { none }
 }
 
+// A written spelling loses its note, unless it's right as it stands.
+spec fn written_form(written: Str, answer: Answer) -> [u8] {
+  if right_form(answer) == normal_form(written) {
+    normal_form(written)
+  } else {
+    normal_form(without_note(written))
+  }
+}
+
+spec fn pair_of(entry: Entry, answer: Answer) -> Pair {
+  Pair { written: written_form(entry.written, answer), right: right_form(answer) }
+}
+
 pub spec fn pairs_in(spelled: Spellings, entries: [Entry]) -> [Pair] {
-  range_list(0, entries.size).map(at => Pair {
-    written: normal_form(entries[at].written),
-    right: right_form(answer_at(spelled, at)),
-  })
+  range_list(0, entries.size).map(at => pair_of(entries[at], answer_at(spelled, at)))
 }
 
 spec fn are_positions(positions: [Int], count: Int) -> Bool {
@@ -110,13 +120,17 @@ spec fn Entry.id(self) -> Str? {
 
 // Two entries with one id, or with no id and the very same Arabic but for a note, are never written
 // in two ways unreported.
-pub spec fn lists_repeats_written_otherwise(groups: [List<Int>], entries: [Entry]) -> Bool {
-  every a in 0..entries.size {
+pub spec fn lists_repeats_written_otherwise(
+  groups: [List<Int>],
+  entries: [Entry],
+  pairs: [Pair],
+) -> Bool {
+  pairs.size == entries.size and every a in 0..entries.size {
     every b in 0..entries.size {
       if entries[a].id() == entries[b].id()
           and (entries[a].id() is not none
             or without_note(entries[a].arabic) == without_note(entries[b].arabic))
-          and are_two_ways(normal_form(entries[a].written), normal_form(entries[b].written)) {
+          and are_two_ways(pairs[a].written, pairs[b].written) {
         any group in groups { group.has(a) and group.has(b) }
       }
     }

@@ -37,3 +37,52 @@ test "notes don't tell namesakes apart, even unreadable ones" {
 
   expect report.inconsistent == [[0, 1, 2]] and report.collisions == []
 }
+
+test "a written spelling's note is set aside, whether or not the Arabic has one" {
+  house = House(sample, listed)
+  right = [
+    Entry { arabic: "سَمِير (الأب)", written: "Samīr (father)" },
+    Entry { arabic: "سَمِير", written: "Samīr (d. 1950)" },
+    Entry { arabic: "أَدُونِيس", written: "Adonis (Ali Ahmad Said)" },
+  ]
+
+  clean = house.check(right)
+  expect clean.differing == [] and clean.unchecked == []
+  expect clean.inconsistent == [] and clean.collisions == []
+
+  report = house.check([
+    right[0],
+    right[1],
+    Entry { arabic: "سَمِير (الابن)", written: "Samir (son)" },
+    right[2],
+  ])
+  expect report.differing == [2] and report.unchecked == []
+  expect report.inconsistent == [[0, 1, 2]] and report.collisions == []
+}
+
+test "a listed spelling with brackets is only right as it stands, however its letters are encoded" {
+  house = House(sample, [Person { id: "a", arabic: "أَدُونِيس", spelling: "Adonis (Saʿīd)" }])
+  ways = ["Adonis (Saʿi\u{304}d)", "Adonis", "Adonis (poet)", "Adonis (Saʿīd) (poet)"]
+  report = house.check(ways.map(written => Entry { arabic: "أَدُونِيس (شاعر)", written }))
+  expect report.spellings.outcome(0) == :preferred("Adonis (Saʿīd)")
+  expect report.differing == [1, 2, 3] and report.inconsistent == [[0, 1, 2, 3]]
+}
+
+test "notes don't hide a collision, even between flagged names" {
+  report = House(sample).check([
+    Entry { arabic: "سمير", written: "Samir (poet)" },
+    Entry { arabic: "ثمير", written: "Samir (1900)" },
+  ])
+
+  expect report.collisions == [Collision { spelling: "Samir", entries: [0, 1] }]
+}
+
+test "a spelling that's only a note is blank" {
+  report = House(sample).check([
+    Entry { arabic: "سَمِير", written: "Samīr" },
+    Entry { arabic: "سَمِير", written: "(father)" },
+    Entry { arabic: "نُور", written: "(father)" },
+  ])
+
+  expect report.differing == [1, 2] and report.inconsistent == [] and report.collisions == []
+}

@@ -80,7 +80,9 @@ fn row_for(style: Style, listings: [(Person, Identity)], entry: Entry) -> Row {
     :flagged(_) => none
   }
 
-  Row { arabic, name, person, outcome, right, written: unicode.nfc(entry.written) }
+  var written = unicode.nfc(entry.written)
+  if right != written { written = unicode.nfc(without_note(entry.written)) }
+  Row { arabic, name, person, outcome, right, written }
 }
 
 // A style as each version parses it.

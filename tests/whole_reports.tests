@@ -66,11 +66,13 @@ fn made_up_note(edit rng: Rng) -> Str {
 
 const ways: List<Text> = ["", " ", "Ā", "A\u{304}", "B", "Own 0", "O\u{301}wn 1", "\u{212b}", "Å"]
 
+const own_spellings: List<Text> = ["Own 0", "O\u{301}wn 1", "Own 0", "O\u{301}wn 1 (1949–)"]
+
 fn made_up_people(edit rng: Rng, names: [Text]) -> List<Person> {
   List.filled_by(rng.below(4), _ => {
-    number = rng.below(3)
+    number = rng.below(own_spellings.size)
     arabic = without_marks(edit rng, names[rng.below(names.size)], F64(rng.below(2)))
-    Person { id: "p{number}", arabic, spelling: ["Own 0", "O\u{301}wn 1", "Own 0"][number] }
+    Person { id: "p{number}", arabic, spelling: own_spellings[number] }
   })
 }
 
@@ -105,6 +107,8 @@ test "so does a made-up index, with few names and few ways of writing them" (see
     if right is some(text) and rng.below(3) != 0 {
       lines[at].written = if rng.below(4) == 0 { unicode.nfd(text) } else { text }
     }
+
+    lines[at].written.add(made_up_note(edit rng))
   }
 
   expect_same_report(style, people, lines)

@@ -39,10 +39,7 @@ spec fn subject_for(parts: [Studied], name: Int) -> Subject {
 spec fn pairs_for(entries: [Entry], parts: [Studied], names: [Int]) -> [Pair] {
   require names.size == entries.size
 
-  range_list(0, entries.size).map(at => Pair {
-    written: normal_form(entries[at].written),
-    right: right_form(answer_for(parts, names[at])),
-  })
+  range_list(0, entries.size).map(at => pair_of(entries[at], answer_for(parts, names[at])))
 }
 
 spec fn subjects_for(parts: [Studied], names: [Int]) -> [Subject] {
@@ -192,10 +189,7 @@ proof fn nothing_plain_is_missed(
   require lists_inconsistencies(groups, pairs, about),
     lists_collisions(collisions, pairs, about),
     pairs.size == entries.size
-  require every at, entry in entries {
-    pairs[at].written == normal_form(entry.written)
-      and (entry.id() is none or about[at].person == entry.id())
-  }
+  require every at, entry in entries { entry.id() is none or about[at].person == entry.id() }
 
   require every a in 0..entries.size {
     every b in 0..entries.size {
@@ -203,6 +197,6 @@ proof fn nothing_plain_is_missed(
     }
   }
 
-  claim lists_repeats_written_otherwise(groups, entries)
+  claim lists_repeats_written_otherwise(groups, entries, pairs)
   claim lists_ids_that_collide(collisions, entries, pairs)
 }
