@@ -69,7 +69,7 @@ pub fn House.spell(self, names: [Name]) -> Spellings {
   // A name that comes with a listed id always gets that person's spelling.
   claim every at, name in names {
     every listing in @style.people.listings {
-      if name.person == listing.id[..] {
+      if name.person == listing.id[..] and listing.form is :whole {
         spellings.answer_at(result, at) == :preferred(listing.spelling.bytes)
       }
     }

@@ -56,6 +56,11 @@ pub simd fn identity_of(decoded: Decoded, name: Extent) -> Identity {
   sounds
 }
 
+pub fn identity_of_text(arabic: Str) -> Identity {
+  decoded = decoder.decode(1, _ => arabic)
+  identity_of(decoded, decoded.names[0])
+}
+
 // Writes a name's sounds from `start` on, and returns where they end. It needs room for `width`
 // more.
 pub inline fn write_identity(
@@ -133,7 +138,7 @@ fn ignore_ending_of_amr(edit name: [Sound]) {
   proof same_letters_share_a_fingerprint(name, old name)
 }
 
-inline fn letter_of(sound: Sound) -> u8 { u8(sound & letter_bits) }
+pub inline fn letter_of(sound: Sound) -> u8 { u8(sound & letter_bits) }
 
 // Returns whether the name has `size` sounds from `start` on, with no letter on either side.
 inline fn is_word(name: [Sound], start: Size, size: Size) -> Bool {
@@ -239,10 +244,7 @@ pub fn covers(listed: [Sound], name: [Sound]) -> Bool {
 }
 
 // Abu has its case ending in a letter: it's Abi or Aba in the other cases.
-const cases_of_abu: List<Identity> = ["أَبُو", "أَبِي", "أَبَا"].map(word => {
-  decoded = decoder.decode(1, _ => word)
-  identity_of(decoded, decoded.names[0])
-})
+const cases_of_abu: List<Identity> = ["أَبُو", "أَبِي", "أَبَا"].map(word => identity_of_text(word))
 
 // Returns the size of the word that starts here, if its marks allow it to be a case of Abu.
 inline fn abu_at(name: [Sound], start: Size) -> Size? {

@@ -1,13 +1,21 @@
 // The people who have said how they spell their own names.
 
-import ./decoder { Decoded }
+import ./decoder
+import ./forms { Form, forms_of }
 import ./reading
 import ./identity {
   Identity, Sound, covers, fingerprint_of, identity_of, may_be_same, may_be_same_but_for_abu,
 }
 
 // Someone who goes by several Arabic names may be listed under each, with one id and one spelling.
-pub data Person { id: Text, arabic: Text, spelling: Text }
+pub data Person {
+  id: Text,
+  arabic: Text,
+  spelling: Text,
+  // The family name, which is the last words of `arabic` and of `spelling`. Give both or neither.
+  family_arabic: Text = "",
+  family_spelling: Text = "",
+}
 
 // `index` is a position in the list of people.
 pub data PersonError { index: Int, problem: Text }
@@ -16,20 +24,24 @@ PersonError is Shown {
   fn text(self) -> Text { "person {@index} in the list: {@problem}" }
 }
 
-pub data Listing { id: Text, spelling: Text, identity: Identity }
+// One form of a listed name.
+pub data Listing { id: Text, form: Form, spelling: Text, identity: Identity }
 
 pub type People {
-  spelling_by_id: Map<Text, Text>,
+  by_id: Map<Text, List<Listing>>,
   by_fingerprint: Map<u32, List<Listing>>,
   // This has a bit set for the low half of each listed fingerprint.
   short_fingerprints: List<u64>,
   // The whole list, which the other fields only help to search.
   pub readonly listings: ProofOnly<List<Listing>>,
 }
-  claim every listing in @listings { @spelling_by_id.get(listing.id) == listing.spelling }
+  claim every a in @listings {
+    every b in @listings { not a.contradicts(b) }
+  }
   claim every listing in @listings { not listing.id.is_blank() }
-  claim every id, _ in @spelling_by_id {
-    any listing in @listings { listing.id == id }
+  claim every listing in @listings { @by_id.get(listing.id) is some(found) and found.has(listing) }
+  claim every id, found in @by_id {
+    found.size > 0 and every listing in found { listing.id == id and @listings.has(listing) }
   }
   claim every listing in @listings {
     @by_fingerprint.get(fingerprint_of(listing.identity)) is some(found) and found.has(listing)
@@ -41,6 +53,11 @@ pub type People {
   claim every listing in @listings {
     has_bit(@short_fingerprints, u16.wrap(fingerprint_of(listing.identity)))
   }
+
+// An id has one spelling for each form.
+spec fn Listing.contradicts(self, other: Listing) -> Bool {
+  @id == other.id and @form == other.form and @spelling != other.spelling
+}
 
 inline fn has_bit(words: [u64], bit: u16) -> Bool { ((words[bit / 64] >> (bit % 64)) & 1) != 0 }
 
@@ -54,16 +71,17 @@ inline fn set_bit(edit words: [u64], bit: u16) {
   words[bit / 64] |= u64(1) << (bit % 64)
 }
 
-fn decode(list: [Person]) -> Decoded { decoder.decode(list.size, at => list[at].arabic) }
+fn identities_of(list: [Person]) -> List<Identity> {
+  claim result.size == list.size
+
+  decoded = decoder.decode(list.size, at => list[at].arabic)
+  List.filled_by(list.size, at => identity_of(decoded, decoded.names[at]))
+}
 
 pub fn People.new(list: [Person]) -> People fails PersonError {
-  // The list is stored whole.
+  // The list is stored whole, in all its forms.
   claim if succeeds { result.lists(list) }
-  claim if succeeds {
-    every at in 0..list.size {
-      result.listings[at].identity == identity_of(decode(list), decode(list).names[at])
-    }
-  }
+  claim if succeeds { result.has_forms_of(list, identities_of(list)) }
 
   // It's only refused for a fault in the person that the error names.
   claim if fails error {
@@ -71,26 +89,22 @@ pub fn People.new(list: [Person]) -> People fails PersonError {
       and (person.id.is_blank()
         or person.spelling.is_blank()
         or reading.decode(person.arabic) fails
-        or any earlier in list[..error.index] {
-          earlier.id == person.id and earlier.spelling != person.spelling
-        })
+        or forms_of(person, identities_of(list)[error.index]) fails
+        or any earlier in list[..error.index] { are_at_odds(earlier, person) })
   }
 
   var people = People {
-    spelling_by_id: Map(),
+    by_id: Map(),
     by_fingerprint: Map(),
     short_fingerprints: List.filled(1024, 0),
     listings: proof_only([]),
   }
 
-  decoded = decode(list)
+  names = identities_of(list)
   for index, person in list {
-    invariant people.lists(list[..index])
-    invariant every at in 0..index {
-      people.listings[at].identity == identity_of(decoded, decoded.names[at])
-    }
+    invariant people.lists(list[..index]) and people.has_forms_of(list[..index], names[..index])
 
-    name = identity_of(decoded, decoded.names[index])
+    name = names[index]
     if name.is_empty() {
       _ = reading.decode(person.arabic) catch why {
         fail PersonError { index, problem: "the name can't be read, since {why}" }
@@ -101,29 +115,75 @@ pub fn People.new(list: [Person]) -> People fails PersonError {
       fail PersonError { index, problem: "the id and the spelling can't be blank" }
     }
 
-    if people.spelling_by_id.get(person.id) is some(earlier) and earlier != person.spelling {
-      fail PersonError { index, problem: "{person.id} already has another spelling" }
+    listings = forms_of(person, name) catch misfit {
+      fail PersonError { index, problem: misfit.problem }
     }
 
-    people.add(Listing { id: person.id, spelling: person.spelling, identity: name })
+    for listing in listings {
+      if people.spelling_of(person.id, listing.form) is some(earlier)
+          and earlier != listing.spelling {
+        what = if listing.form is :whole { "spelling" } else { "family name" }
+        fail PersonError { index, problem: "{person.id} already has another {what}" }
+      }
+
+      people.add(listing)
+    }
   }
 
   people
 }
 
+// They give one id two spellings, or two Latin family names.
+spec fn are_at_odds(a: Person, b: Person) -> Bool {
+  a.id == b.id
+    and (a.spelling != b.spelling
+      or (not a.family_spelling.is_blank()
+        and not b.family_spelling.is_blank()
+        and a.family_spelling != b.family_spelling))
+}
+
+// Each person's id has their spelling, and no other id is listed.
 pub spec fn People.lists(self, list: [Person]) -> Bool {
-  @listings.size == list.size and every at in 0..list.size {
-    @listings[at].id == list[at].id and @listings[at].spelling == list[at].spelling
+  (every person in list { @gives(person.id, :whole, person.spelling.bytes) })
+    and every listing in @listings {
+      any person in list { person.id == listing.id }
+    }
+}
+
+pub spec fn People.gives(self, id: Str, form: Form, spelling: [u8]) -> Bool {
+  any listing in @listings {
+    listing.id == id and listing.form == form and listing.spelling.bytes == spelling
   }
 }
 
+// The listings are just the forms of these people, whose whole names have these identities.
+spec fn People.has_forms_of(self, list: [Person], names: [Identity]) -> Bool {
+  list.size == names.size
+    and (every at in 0..list.size {
+      forms_of(list[at], names[at]) returns listings
+        and every listing in listings { @listings.has(listing) }
+    })
+    and every listing in @listings {
+      any at in 0..list.size {
+        forms_of(list[at], names[at]) returns listings and listings.has(listing)
+      }
+    }
+}
+
+fn People.spelling_of(self, id: Str, form: Form) -> Str? {
+  from self
+
+  listing = try (try @by_id.get(id)).first_where(each => each.form == form)
+  listing.spelling
+}
+
 fn People.add(edit self, listing: Listing) {
-  proved require if @spelling_by_id.get(listing.id) is some(earlier) { earlier == listing.spelling }
+  proved require every earlier in @listings { not earlier.contradicts(listing) }
   proved require not listing.id.is_blank()
   claim @listings == old @listings + [listing]
 
   fingerprint = identity.fingerprint(listing.identity)
-  @spelling_by_id[listing.id] = listing.spelling
+  @by_id.get_or_insert(listing.id, []).push(listing)
   set_bit(edit @short_fingerprints, u16.wrap(fingerprint))
   @by_fingerprint.get_or_insert(fingerprint, []).push(listing)
   @listings = proof_only(@listings + [listing])
@@ -131,11 +191,11 @@ fn People.add(edit self, listing: Listing) {
 
 // Whether a name might be this listing's. An id settles it, whatever the Arabic says.
 pub spec fn Listing.might_fit(self, name: [Sound], person: Str?) -> Bool {
-  if person is some(id) { @id == id } else { may_be_same(@identity, name) }
+  if person is some(id) { @id == id and @form is :whole } else { may_be_same(@identity, name) }
 }
 
 pub spec fn Listing.surely_fits(self, name: [Sound], person: Str?) -> Bool {
-  if person is some(id) { @id == id } else { covers(@identity, name) }
+  if person is some(id) { @id == id and @form is :whole } else { covers(@identity, name) }
 }
 
 // The name is surely a listed one with this spelling, and can't be one with any other.
@@ -176,15 +236,6 @@ pub inline fn People.may_list(self, fingerprint: u16) -> Bool {
 }
 
 pub fn People.preference(self, name: [Sound], person: Str?) -> Preference {
-  // An id settles it, whatever the Arabic says.
-  claim if person is some(id) {
-    if @spelling_by_id.get(id) is some(spelling) {
-      result is :listed(_, chosen) and chosen == spelling
-    } else {
-      result is :unlisted
-    }
-  }
-
   // The answer is what searching the whole list would give.
   claim (result is :unlisted) == not @might_have(name, person)
   claim (result is :listed(_, _)) == @surely_have(name, person)
@@ -195,7 +246,11 @@ pub fn People.preference(self, name: [Sound], person: Str?) -> Preference {
   }
 
   if person is some(id) {
-    return if @spelling_by_id.get(id) is some(spelling) { :listed(id, spelling) } else { :unlisted }
+    return if @spelling_of(id, :whole) is some(spelling) {
+      :listed(id, spelling)
+    } else {
+      :unlisted
+    }
   }
 
   listings = @by_fingerprint.get(identity.fingerprint(name)) else return :unlisted

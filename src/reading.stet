@@ -38,6 +38,11 @@ pub fn decode(text: Str) -> List<Symbol> fails Unreadable {
   decode_normalized(text) catch _ { decode_normalized(normalize(text)) }
 }
 
+// Returns whether the text has anything that's read as a comma, even if the rest is unreadable.
+pub fn has_comma(text: Str) -> Bool {
+  text.chars.any(char => char is ',' | '\u{60c}' | '\u{fe10}' | '\u{fe50}' | '\u{ff0c}')
+}
+
 // Drops invisible characters and tatweel, joins a separate hamza to its seat, and replaces
 // presentation forms.
 fn normalize(text: Str) -> Text {

@@ -74,6 +74,15 @@ test "spaces before a comma or another space, or at either end, make no differen
   expect read_name(typed) == read_name(parts.join(""))
 }
 
+test "a text has a comma exactly if one would be read there" {
+  set_time_limit(120s)
+  for code in 0..0x10000 {
+    char = Char.of(u32(code)) else continue
+    is_read = read_name("ب{char}ت").has(symbols.comma) catch _ { false }
+    expect (code, has_comma("x{char}x")) == (code, is_read)
+  }
+}
+
 // Returns the letters and separators that were read.
 fn spacing(text: Str) -> Text {
   shown = read_name(text).filter(symbol => not symbols.is_mark(symbol))

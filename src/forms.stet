@@ -1,0 +1,73 @@
+// Works out the forms in which an index may print a listed person's name.
+
+import ./identity { Identity, Sound, identity_of_text, letter_of, may_be_same }
+import ./people { Listing, Person }
+import ./reading { has_comma }
+import ./symbols
+import ./wordings { normalized }
+
+// These are as in "Amin Maalouf" and "Maalouf, Amin".
+pub type Form = whole | index
+
+// Why a listing's family name is refused.
+pub table Misfit | problem: Str {
+  one_half       | "the family name has to be given in both Arabic and Latin"
+  comma          | "a listing with a family name can't have a comma"
+  arabic         | "the family name has to be the last words of the name, and not all of it"
+  spelling       | "the family name has to be the last words of the spelling, and not all of it"
+}
+
+const comma_and_space: Identity = copy identity_of_text("ب، ب")[1..3]
+
+// Returns a listing for each form, given the identity of the person's whole name.
+pub fn forms_of(person: Person, name: [Sound]) -> List<Listing> fails Misfit {
+  whole = Listing { id: person.id, form: :whole, spelling: person.spelling, identity: name }
+  if person.family_arabic.is_blank() and person.family_spelling.is_blank() { return [whole] }
+  if person.family_arabic.is_blank() or person.family_spelling.is_blank() { fail :one_half }
+  if has_comma(person.arabic) or has_comma(person.spelling) { fail :comma }
+
+  (rest, family) = split_name(name, identity_of_text(person.family_arabic)) else fail :arabic
+  (latin_rest, latin_family) =
+    split_spelling(person.spelling, person.family_spelling) else fail :spelling
+
+  index = Listing {
+    id: person.id,
+    form: :index,
+    spelling: "{latin_family}, {latin_rest}",
+    identity: joined_by_comma(family, rest),
+  }
+
+  [whole, index]
+}
+
+// Returns what comes before the family name's space, and the family name with the name's own marks.
+fn split_name(name: [Sound], family: [Sound]) -> ([Sound], [Sound])? {
+  from name
+
+  space = name.size - family.size - 1
+  if family.is_empty() or space <= 0 or letter_of(name[space]) != symbols.space { return none }
+  if may_be_same(name[space + 1..], family) { (name[..space], name[space + 1..]) } else { none }
+}
+
+// Does the same for a spelling, whose letters may be encoded in another way than the family name's.
+fn split_spelling(spelling: Str, family: Str) -> (Str, Str)? {
+  from spelling
+
+  var space = spelling.size
+  for _ in 0..=family.count(" ") { space = try spelling.bytes[..space].find_last(' ') }
+
+  (rest, last_words) = (spelling[..space], spelling[space + 1..])
+  if rest.is_blank() or normalized(last_words) != normalized(family) { return none }
+  (rest, last_words)
+}
+
+// A comma is only read with a space if a letter follows it, and not a hyphen.
+fn joined_by_comma(first: [Sound], second: [Sound]) -> Identity {
+  between = if symbols.is_letter(letter_of(second[0])) {
+    comma_and_space[..]
+  } else {
+    comma_and_space[..1]
+  }
+
+  first + between + second
+}

@@ -1,0 +1,131 @@
+import romanize { Collision, Entry, House, Name, Person, PersonError }
+
+const sample: Str = embed "../demo/house.rules"
+
+// `names` and `families` each have the Arabic and then the Latin.
+fn listing(id: Str, names: (Str, Str), families: (Str, Str) = ("", "")) -> Person {
+  Person {
+    id,
+    arabic: names.0,
+    spelling: names.1,
+    family_arabic: families.0,
+    family_spelling: families.1,
+  }
+}
+
+const maalouf: Person = listing("maalouf", ("أَمِين مَعْلُوف", "Amin Maalouf"), ("مَعْلُوف", "Maalouf"))
+
+const risha: Person =
+  listing("risha", ("عُمَر أَبُو رِيشَة", "Omar Abu Risha"), ("أَبُو رِيشَة", "Abu Risha"))
+
+const authors: List<Person> = [
+  maalouf,
+  listing("shaykh", ("حَنَان الشَّيْخ", "Hanan al-Shaykh"), ("الشَّيْخ", "al-Shaykh")),
+  listing("gibran", ("جُبْرَان خَلِيل جُبْرَان", "Kahlil Gibran"), ("جُبْرَان", "Gibran")),
+  risha,
+]
+
+const rivals: List<Person> = [
+  maalouf,
+  listing("amine", ("مَعْلُوف، أَمِين", "Malouf, Amine")),
+  listing("fairuz", ("فَيْرُوز", "Fairuz")),
+  listing("samir", ("سَمِير فَيْرُوز", "Samir Fayrouz"), ("فَيْرُوز", "Fayrouz")),
+]
+
+fn spell(people: [Person], arabic: Str, person: Str? = none) -> Text {
+  match House(sample, people).spell([Name { arabic, person }]).outcome(0) {
+    :by_rules(text, _) => "by the rules: {text}"
+    :preferred(text) => text
+    :flagged(flag) => "{flag}"
+  }
+}
+
+test "the index form is one more listing, with the listing's own marks" {
+  people = [Person { ..maalouf, family_arabic: each("مَعْلُوف", "معلوف") }]
+  expect spell(people, "أَمِين مَعْلُوف") == "Amin Maalouf"
+  expect spell(people, each("مَعْلُوف، أَمِين", "مَعْلُوفٍ،أَمِينُ", "مَعْلُوف، أَمِين (1949–)")) == "Maalouf, Amin"
+  expect spell(people, "معلوف، أمين") == "may be the name of maalouf"
+  expect spell(people, "مَعْلُوف، فَوْزِي") == "by the rules: Maʿlūf, Fawzī"
+  expect spell(people, "مَعْلُوف أَمِين") == "by the rules: Maʿlūf Amīn"
+}
+
+test "a family name may have several words, or be a first name too, and no capital changes" {
+  expect spell(authors, "الشَّيْخ، حَنَان") == "al-Shaykh, Hanan"
+  expect spell(authors, "جُبْرَان، جُبْرَان خَلِيل") == "Gibran, Kahlil"
+  expect spell(authors, "أَبُو رِيشَة، عُمَر") == "Abu Risha, Omar"
+  expect spell(authors, "أَبِي رِيشَة، عُمَر") == "may be the name of risha"
+}
+
+test "an index form has rivals like any other listing" {
+  expect spell(rivals, "مَعْلُوف، أَمِين") == "may be the name of maalouf or amine"
+  expect spell(rivals, "فَيْرُوز، سَمِير") == "Fayrouz, Samir"
+
+  own_rival = listing("maalouf", ("مَعْلُوف، أَمِين", "Amin Maalouf"))
+  expect spell([maalouf, own_rival], "مَعْلُوف، أَمِين") == "may be the name of maalouf"
+}
+
+test "a family name is found in a listing however either was typed" {
+  arabic = each("أَمِين  مَعْلُوفٌ ", "\u{200f}أَمِين\u{a0}مَعْــلُوف")
+  person = listing("m", (arabic, "Amīn Maʿlu\u{304}f"), (each(" معلوف", "مَعْلُوفِ\u{200f}"), "Maʿlūf"))
+  expect spell([person], "مَعْلُوف، أَمِين") == "Maʿlu\u{304}f, Amīn"
+
+  hyphened = listing("m", ("- أَمِين مَعْلُوف -", "Amin Maalouf"), ("مَعْلُوف-", "Maalouf"))
+  expect spell([hyphened], "مَعْلُوف -، - أَمِين") == "Maalouf, Amin"
+}
+
+test "a family name that isn't the last words of its listing is refused" {
+  family = each(
+    ("الشَّيْخ", "Shaykh"),
+    ("حَنَان", "al-Shaykh"),
+    ("حَنَان الشَّيْخ", "Hanan al-Shaykh"),
+    ("حَنَان الشَّيْخ", "al-Shaykh"),
+    ("الشَّيْخ", "Hanan al-Shaykh"),
+    ("الشَّيْخ", "Al-Shaykh"),
+    ("شَيْخ", "al-Shaykh"),
+    ("الشِّيخ", "al-Shaykh"),
+    ("الشَّيْخ (كاتبة)", "al-Shaykh"),
+    ("al-Shaykh", "al-Shaykh"),
+    ("الشَّيْخ", each("", " ")),
+    (each("", " "), "al-Shaykh"),
+  )
+
+  second = listing("shaykh", ("حَنَان الشَّيْخ", "Hanan al-Shaykh"), family)
+  expect House(sample, [maalouf, second]) fails PersonError { index: 1, .. }
+}
+
+test "so is one that follows no space or nothing at all, or whose listing has a comma" {
+  names = each(
+    ("حَنَان - الشَّيْخ", "Hanan al-Shaykh"),
+    (" الشَّيْخ", "Hanan al-Shaykh"),
+    ("حَنَان الشَّيْخ", each(" al-Shaykh", "  al-Shaykh")),
+    (each("حَنَان، الشَّيْخ", "حَنَان, الشَّيْخ", "حَنَان\u{ff0c} الشَّيْخ"), "Hanan al-Shaykh"),
+    ("حَنَان الشَّيْخ", "Hanan, al-Shaykh"),
+  )
+
+  second = listing("shaykh", names, ("الشَّيْخ", "al-Shaykh"))
+  expect House(sample, [maalouf, second]) fails PersonError { index: 1, .. }
+}
+
+test "so is one with Abu in another case than its listing's" {
+  expect House(sample, [Person { ..risha, family_arabic: "أَبِي رِيشَة" }]) fails PersonError {
+    index: 0,
+    ..,
+  }
+}
+
+test "a family name whose halves are both blank isn't given" {
+  second = listing("shaykh", ("حَنَان الشَّيْخ", "Hanan al-Shaykh"), (each("", " "), each("", "\t")))
+  expect spell([maalouf, second], "الشَّيْخ، حَنَان") == "by the rules: al-Shaykh, Ḥanān"
+}
+
+test "an id has one Latin family name, however its letters are encoded" {
+  other = Person { ..risha, family_arabic: "رِيشَة", family_spelling: "Risha" }
+  expect House(sample, [maalouf, risha, other]) fails PersonError { index: 2, .. }
+
+  people = [
+    listing("r", ("عُمَر رِيشَة", "Omar Rīsha"), ("رِيشَة", "Rīsha")),
+    listing("r", ("عُمَر أَبُو رِيشَة", "Omar Rīsha"), ("أَبُو رِيشَة", "Ri\u{304}sha")),
+  ]
+
+  expect spell(people, each("رِيشَة، عُمَر", "أَبُو رِيشَة، عُمَر")) == "Rīsha, Omar"
+}
