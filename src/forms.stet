@@ -6,8 +6,8 @@ import ./reading { has_comma }
 import ./symbols
 import ./wordings { normalized }
 
-// These are as in "Amin Maalouf" and "Maalouf, Amin".
-pub type Form = whole | index
+// These are as in "Amin Maalouf", "Maalouf, Amin" and "Maalouf".
+pub type Form = whole | index | family
 
 // Why a listing's family name is refused.
 pub table Misfit | problem: Str {
@@ -37,7 +37,7 @@ pub fn forms_of(person: Person, name: [Sound]) -> List<Listing> fails Misfit {
     identity: joined_by_comma(family, rest),
   }
 
-  [whole, index]
+  [whole, index, Listing { id: person.id, form: :family, spelling: latin_family, identity: family }]
 }
 
 // Returns what comes before the family name's space, and the family name with the name's own marks.

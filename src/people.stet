@@ -30,6 +30,8 @@ pub data Listing { id: Text, form: Form, spelling: Text, identity: Identity }
 pub type People {
   by_id: Map<Text, List<Listing>>,
   by_fingerprint: Map<u32, List<Listing>>,
+  // Family names are kept apart, since they never settle a name that has no id.
+  families_by_fingerprint: Map<u32, List<Listing>>,
   // This has a bit set for the low half of each listed fingerprint.
   short_fingerprints: List<u64>,
   // The whole list, which the other fields only help to search.
@@ -44,15 +46,25 @@ pub type People {
     found.size > 0 and every listing in found { listing.id == id and @listings.has(listing) }
   }
   claim every listing in @listings {
-    @by_fingerprint.get(fingerprint_of(listing.identity)) is some(found) and found.has(listing)
+    listing.form is :family or is_filed(listing, @by_fingerprint)
   }
   claim every _, found in @by_fingerprint {
-    every listing in found { @listings.has(listing) }
+    every listing in found { @listings.has(listing) and listing.form is not :family }
+  }
+  claim every listing in @listings {
+    listing.form is not :family or is_filed(listing, @families_by_fingerprint)
+  }
+  claim every _, found in @families_by_fingerprint {
+    every listing in found { @listings.has(listing) and listing.form is :family }
   }
   claim @short_fingerprints.size == 1024
   claim every listing in @listings {
     has_bit(@short_fingerprints, u16.wrap(fingerprint_of(listing.identity)))
   }
+
+spec fn is_filed(listing: Listing, by_fingerprint: Map<u32, List<Listing>>) -> Bool {
+  by_fingerprint.get(fingerprint_of(listing.identity)) is some(found) and found.has(listing)
+}
 
 // An id has one spelling for each form.
 spec fn Listing.contradicts(self, other: Listing) -> Bool {
@@ -96,6 +108,7 @@ pub fn People.new(list: [Person]) -> People fails PersonError {
   var people = People {
     by_id: Map(),
     by_fingerprint: Map(),
+    families_by_fingerprint: Map(),
     short_fingerprints: List.filled(1024, 0),
     listings: proof_only([]),
   }
@@ -185,17 +198,26 @@ fn People.add(edit self, listing: Listing) {
   fingerprint = identity.fingerprint(listing.identity)
   @by_id.get_or_insert(listing.id, []).push(listing)
   set_bit(edit @short_fingerprints, u16.wrap(fingerprint))
-  @by_fingerprint.get_or_insert(fingerprint, []).push(listing)
+  edit filed = if listing.form is :family { @families_by_fingerprint } else { @by_fingerprint }
+  filed.get_or_insert(fingerprint, []).push(listing)
   @listings = proof_only(@listings + [listing])
 }
 
 // Whether a name might be this listing's. An id settles it, whatever the Arabic says.
 pub spec fn Listing.might_fit(self, name: [Sound], person: Str?) -> Bool {
-  if person is some(id) { @id == id and @form is :whole } else { may_be_same(@identity, name) }
+  if person is some(id) {
+    @id == id and @form is :whole
+  } else {
+    @form is not :family and may_be_same(@identity, name)
+  }
 }
 
 pub spec fn Listing.surely_fits(self, name: [Sound], person: Str?) -> Bool {
-  if person is some(id) { @id == id and @form is :whole } else { covers(@identity, name) }
+  if person is some(id) {
+    @id == id and @form is :whole
+  } else {
+    @form is not :family and covers(@identity, name)
+  }
 }
 
 // The name is surely a listed one with this spelling, and can't be one with any other.
@@ -205,11 +227,14 @@ pub spec fn People.prefer(self, spelling: [u8], name: [Sound], person: Str?) -> 
   }
 }
 
-// Some listing might fit the name, as it stands or with an Abu in another case.
+// Some listing of any form might be the name, as it stands or with an Abu in another case.
 pub spec fn People.might_have(self, name: [Sound], person: Str?) -> Bool {
   any listing in @listings {
-    listing.might_fit(name, person)
-      or (person is none and may_be_same_but_for_abu(listing.identity, name))
+    if person is some(id) {
+      listing.id == id
+    } else {
+      may_be_same(listing.identity, name) or may_be_same_but_for_abu(listing.identity, name)
+    }
   }
 }
 
@@ -253,9 +278,10 @@ pub fn People.preference(self, name: [Sound], person: Str?) -> Preference {
     }
   }
 
-  listings = @by_fingerprint.get(identity.fingerprint(name)) else return :unlisted
+  fingerprint = identity.fingerprint(name)
+  listings = filed_under(@by_fingerprint, fingerprint)
   prove every listing in @listings {
-    if may_be_same(listing.identity, name) { listings.has(listing) }
+    if listing.might_fit(name, none) { listings.has(listing) }
   }
 
   prove every sure in @listings {
@@ -266,7 +292,21 @@ pub fn People.preference(self, name: [Sound], person: Str?) -> Preference {
     }
   }
 
-  choose(listings, name)
+  chosen = choose(listings, name)
+  if chosen is not :unlisted { return chosen }
+
+  // A family name alone could be anyone's.
+  families =
+    filed_under(@families_by_fingerprint, fingerprint).filter(each => each.may_be_family_name(name))
+  if families.is_empty() { :unlisted } else { :unsure(ids_of(families)) }
+}
+
+inline fn filed_under(by_fingerprint: Map<u32, List<Listing>>, fingerprint: u32) -> [Listing] {
+  if by_fingerprint.get(fingerprint) is some(found) { found[..] } else { [] }
+}
+
+fn Listing.may_be_family_name(self, name: [Sound]) -> Bool {
+  @form is :family and (may_be_same(@identity, name) or may_be_same_but_for_abu(@identity, name))
 }
 
 fn choose(listings: [Listing], name: [Sound]) -> Preference {
@@ -320,9 +360,7 @@ fn choose(listings: [Listing], name: [Sound]) -> Preference {
     possible = listings.filter(each => may_be_same_but_for_abu(each.identity, name))
   }
 
-  if possible.is_empty() {
-    :unlisted
-  } else {
-    :unsure(Set.of(possible.map(each => each.id)).keys())
-  }
+  if possible.is_empty() { :unlisted } else { :unsure(ids_of(possible)) }
 }
+
+fn ids_of(listings: [Listing]) -> List<Text> { Set.of(listings.map(each => each.id)).keys() }

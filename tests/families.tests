@@ -64,6 +64,29 @@ test "an index form has rivals like any other listing" {
   expect spell([maalouf, own_rival], "مَعْلُوف، أَمِين") == "may be the name of maalouf"
 }
 
+test "a family name alone is flagged, in any case of its Abu" {
+  people = [Person { ..maalouf, family_arabic: each("مَعْلُوف", "معلوف") }]
+  expect spell(people, each("مَعْلُوف", "معلوف", "مَعْلُوفٍ (أسرة)")) == "may be the name of maalouf"
+  expect spell(people, "مُعْلَوْف") == "by the rules: Muʿlawf"
+  expect spell(authors, each("أَبُو رِيشَة", "أَبِي رِيشَة")) == "may be the name of risha"
+  expect spell(authors, "رِيشَة") == "by the rules: Rīshah"
+}
+
+test "its flag has everyone whose family name it might be, once each" {
+  people = [
+    listing("abi", ("حَسَن أَبِي نَصْر", "Hassan Abi Nasr"), ("أَبِي نَصْر", "Abi Nasr")),
+    listing("abou", ("نُور أَبُو نَصْر", "Nour Abou Nasr"), ("أَبُو نَصْر", "Abou Nasr")),
+    listing("abou", ("نُور عَلِي أَبُو نَصْر", "Nour Abou Nasr"), ("أَبُو نَصْر", "Abou Nasr")),
+  ]
+
+  expect spell(people, "أَبُو نَصْر") == "may be the name of abi or abou"
+}
+
+test "a family name is no rival to a listing that might fit" {
+  expect spell(rivals, "فَيْرُوز") == "Fairuz"
+  expect spell(rivals, "فيروز") == "may be the name of fairuz"
+}
+
 test "a family name is found in a listing however either was typed" {
   arabic = each("أَمِين  مَعْلُوفٌ ", "\u{200f}أَمِين\u{a0}مَعْــلُوف")
   person = listing("m", (arabic, "Amīn Maʿlu\u{304}f"), (each(" معلوف", "مَعْلُوفِ\u{200f}"), "Maʿlūf"))
