@@ -66,11 +66,13 @@ pub fn House.spell(self, names: [Name]) -> Spellings {
     is_settled(spellings.answer_at(result, at), @style, name.arabic, name.person)
   }
 
-  // A name that comes with a listed id always gets that person's spelling.
+  // A name that comes with a listed id always gets one of that person's spellings.
   claim every at, name in names {
     every listing in @style.people.listings {
-      if name.person == listing.id[..] and listing.form is :whole {
-        spellings.answer_at(result, at) == :preferred(listing.spelling.bytes)
+      if name.person == listing.id[..] {
+        any own in @style.people.listings {
+          own.id == listing.id and spellings.answer_at(result, at) == :preferred(own.spelling.bytes)
+        }
       }
     }
   }

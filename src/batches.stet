@@ -38,21 +38,28 @@ pub fn Style.new(take rules: List<Rule>, take listed: People) -> Style {
   Style { machines: machines.compile(rules), speller: Speller(rules), people: listed }
 }
 
-// A name that's surely a listed person's has that person's spelling, and one that only might be is
-// flagged. No other name has a listed spelling.
-pub spec fn honors(answer: Answer, list: People, name: [Sound], person: Str?) -> Bool {
-  if list.surely_have(name, person) {
-    answer is :preferred(spelling) and list.prefer(spelling, name, person)
-  } else if list.might_have(name, person) {
+// A name with a listed id has the spelling of the form that its Arabic picks. With no id, one
+// that's surely a listed person's has that listing's spelling, and one that only might be is
+// flagged. No other name has a listed spelling. `sounds` is the name's identity.
+pub spec fn honors(answer: Answer, list: People, name: Name, sounds: [Sound]) -> Bool {
+  if name.person is some(id) and list.has_id(id) {
+    answer is :preferred(spelling)
+      and list.gives(id, list.form_for(id, name.arabic, sounds), spelling)
+  } else if name.person is none and list.surely_have(sounds) {
+    answer is :preferred(spelling) and list.prefer(spelling, sounds)
+  } else if name.person is none and list.might_have(sounds) {
     answer is :flagged(:unsure_person(_))
   } else {
     not answer.is_about_person()
   }
 }
 
-// The same for a name with an id, whose Arabic doesn't matter.
+// Whatever its Arabic, a name with an id has a listed spelling exactly when the id is listed, and
+// it's then one of that person's.
 pub spec fn honors_id(answer: Answer, list: People, person: Str?) -> Bool {
-  person is none or honors(answer, list, [], person)
+  id = person else return true
+  if not list.has_id(id) { return not answer.is_about_person() }
+  any own in list.listings { own.id == id and answer == :preferred(own.spelling.bytes) }
 }
 
 // Unless it's a listed person's, the name has the spelling or the flag that the rules give it.
@@ -71,7 +78,7 @@ pub spec fn is_right(answer: Answer, style: Style, name: Name, decoded: Decoded,
   0 <= at < decoded.names.size
     and answer is not :pending
     and (if identity_of(decoded, decoded.names[at]) returns sounds {
-      honors(answer, style.people, sounds, name.person)
+      honors(answer, style.people, name, sounds)
     })
     and (if decoded.name(at).is_empty() and reading.read_name(name.arabic) fails {
       answer is not :by_rules(_, _)
@@ -193,7 +200,7 @@ pub fn spell_part(style: Style, names: [Name], decoded: Decoded) -> (Part, List<
 
     invariant every i in 0..at {
       if identity_of(decoded, decoded.names[i]) returns sounds {
-        honors(part.answer(i), style.people, sounds, names[i].person)
+        honors(part.answer(i), style.people, names[i], sounds)
       }
     }
 
@@ -206,16 +213,17 @@ pub fn spell_part(style: Style, names: [Name], decoded: Decoded) -> (Part, List<
     }
 
     drafted = draft.names[at]
-    may_be_listed =
-      name.person is not none or drafted.size == 0 or style.people.may_list(drafted.fingerprint)
-    preference = if may_be_listed {
-      style.people.preference(identity_of(decoded, decoded.names[at]), name.person)
+    may_be_listed = drafted.size == 0 or style.people.may_list(drafted.fingerprint)
+    preference = if name.person is some(id) {
+      style.people.preference_by_id(id, name.arabic, identity_of(decoded, decoded.names[at]))
+    } else if may_be_listed {
+      style.people.preference(identity_of(decoded, decoded.names[at]))
     } else {
       people.Preference.unlisted
     }
 
     prove if not may_be_listed and identity_of(decoded, decoded.names[at]) returns sounds {
-      not style.people.might_have(sounds, none)
+      not style.people.might_have(sounds)
     }
 
     match take preference {

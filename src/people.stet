@@ -2,7 +2,7 @@
 
 import ./decoder
 import ./forms { Form, forms_of }
-import ./reading
+import ./reading { has_comma }
 import ./identity {
   Identity, Sound, covers, fingerprint_of, identity_of, may_be_same, may_be_same_but_for_abu,
 }
@@ -133,7 +133,8 @@ pub fn People.new(list: [Person]) -> People fails PersonError {
     }
 
     for listing in listings {
-      if people.spelling_of(person.id, listing.form) is some(earlier)
+      if people.by_id.get(person.id) is some(own)
+          and spelling_in(own, listing.form) is some(earlier)
           and earlier != listing.spelling {
         what = if listing.form is :whole { "spelling" } else { "family name" }
         fail PersonError { index, problem: "{person.id} already has another {what}" }
@@ -183,10 +184,8 @@ spec fn People.has_forms_of(self, list: [Person], names: [Identity]) -> Bool {
     }
 }
 
-fn People.spelling_of(self, id: Str, form: Form) -> Str? {
-  from self
-
-  listing = try (try @by_id.get(id)).first_where(each => each.form == form)
+fn spelling_in(listings: [Listing], form: Form) -> Str? {
+  listing = try listings.first_where(each => each.form == form)
   listing.spelling
 }
 
@@ -203,44 +202,51 @@ fn People.add(edit self, listing: Listing) {
   @listings = proof_only(@listings + [listing])
 }
 
-// Whether a name might be this listing's. An id settles it, whatever the Arabic says.
-pub spec fn Listing.might_fit(self, name: [Sound], person: Str?) -> Bool {
-  if person is some(id) {
-    @id == id and @form is :whole
-  } else {
-    @form is not :family and may_be_same(@identity, name)
-  }
+// Whether a name with no id might be this listing's. A family name alone isn't enough to go on.
+pub spec fn Listing.might_fit(self, name: [Sound]) -> Bool {
+  @form is not :family and may_be_same(@identity, name)
 }
 
-pub spec fn Listing.surely_fits(self, name: [Sound], person: Str?) -> Bool {
-  if person is some(id) {
-    @id == id and @form is :whole
-  } else {
-    @form is not :family and covers(@identity, name)
-  }
+pub spec fn Listing.surely_fits(self, name: [Sound]) -> Bool {
+  @form is not :family and covers(@identity, name)
 }
 
 // The name is surely a listed one with this spelling, and can't be one with any other.
-pub spec fn People.prefer(self, spelling: [u8], name: [Sound], person: Str?) -> Bool {
-  (any listing in @listings { listing.surely_fits(name, person) }) and every listing in @listings {
-    if listing.might_fit(name, person) { listing.spelling.bytes == spelling }
+pub spec fn People.prefer(self, spelling: [u8], name: [Sound]) -> Bool {
+  (any listing in @listings { listing.surely_fits(name) }) and every listing in @listings {
+    if listing.might_fit(name) { listing.spelling.bytes == spelling }
   }
 }
 
-// Some listing of any form might be the name, as it stands or with an Abu in another case.
-pub spec fn People.might_have(self, name: [Sound], person: Str?) -> Bool {
-  any listing in @listings {
-    if person is some(id) {
-      listing.id == id
-    } else {
-      may_be_same(listing.identity, name) or may_be_same_but_for_abu(listing.identity, name)
-    }
-  }
+// The name might be this one, whatever its form, as it stands or with an Abu in another case.
+spec fn Listing.resembles(self, name: [Sound]) -> Bool {
+  may_be_same(@identity, name) or may_be_same_but_for_abu(@identity, name)
+}
+
+pub spec fn People.might_have(self, name: [Sound]) -> Bool {
+  any listing in @listings { listing.resembles(name) }
 }
 
 // The name is surely a listed one, and no listing that might fit has another spelling.
-pub spec fn People.surely_have(self, name: [Sound], person: Str?) -> Bool {
-  any listing in @listings { @prefer(listing.spelling.bytes, name, person) }
+pub spec fn People.surely_have(self, name: [Sound]) -> Bool {
+  any listing in @listings { @prefer(listing.spelling.bytes, name) }
+}
+
+pub spec fn People.has_id(self, id: Str) -> Bool {
+  any listing in @listings { listing.id == id }
+}
+
+// The form that the Arabic picks for a name with a listed id. `name` is its identity.
+pub spec fn People.form_for(self, id: Str, arabic: Str, name: [Sound]) -> Form {
+  if has_comma(arabic) and any each in @listings { each.id == id and each.form is :index } {
+    :index
+  } else if any each in @listings {
+    each.id == id and each.form is :family and each.resembles(name)
+  } {
+    :family
+  } else {
+    :whole
+  }
 }
 
 // What the list says about a name.
@@ -254,38 +260,54 @@ pub type Preference =
 // Returns false if no listed name has this short fingerprint, which is so for most names.
 pub inline fn People.may_list(self, fingerprint: u16) -> Bool {
   claim result or every name: List<Sound> {
-    if u16.wrap(fingerprint_of(name)) == fingerprint { not @might_have(name, none) }
+    if u16.wrap(fingerprint_of(name)) == fingerprint { not @might_have(name) }
   }
 
   has_bit(@short_fingerprints, fingerprint)
 }
 
-pub fn People.preference(self, name: [Sound], person: Str?) -> Preference {
-  // The answer is what searching the whole list would give.
-  claim (result is :unlisted) == not @might_have(name, person)
-  claim (result is :listed(_, _)) == @surely_have(name, person)
-  claim if result is :listed(_, spelling) { @prefer(spelling.bytes, name, person) }
-  claim if result is :listed(some(id), _) {
-    (any listing in @listings { listing.id == id and listing.surely_fits(name, person) })
-      and every listing in @listings { listing.id == id or not listing.might_fit(name, person) }
+// An id settles who is meant, and the Arabic only picks the form. `name` is its identity.
+pub fn People.preference_by_id(self, id: Str, arabic: Str, name: [Sound]) -> Preference {
+  from self, id
+  claim if @has_id(id) {
+    result is :listed(person, spelling)
+      and person == id
+      and @gives(id, @form_for(id, arabic, name), spelling.bytes)
+  } else {
+    result is :unlisted
   }
 
-  if person is some(id) {
-    return if @spelling_of(id, :whole) is some(spelling) {
-      :listed(id, spelling)
-    } else {
-      :unlisted
-    }
+  listings = @by_id.get(id) else return :unlisted
+  form: Form = if listings.any(each => each.form is :index) and has_comma(arabic) {
+    :index
+  } else if listings.any(each => each.may_be_family_name(name)) {
+    :family
+  } else {
+    :whole
+  }
+
+  :listed(id, spelling_in(listings, form) else panic("every id has a whole spelling"))
+}
+
+// Does the same for a name with no id.
+pub fn People.preference(self, name: [Sound]) -> Preference {
+  // The answer is what searching the whole list would give.
+  claim (result is :unlisted) == not @might_have(name)
+  claim (result is :listed(_, _)) == @surely_have(name)
+  claim if result is :listed(_, spelling) { @prefer(spelling.bytes, name) }
+  claim if result is :listed(some(id), _) {
+    (any listing in @listings { listing.id == id and listing.surely_fits(name) })
+      and every listing in @listings { listing.id == id or not listing.might_fit(name) }
   }
 
   fingerprint = identity.fingerprint(name)
   listings = filed_under(@by_fingerprint, fingerprint)
   prove every listing in @listings {
-    if listing.might_fit(name, none) { listings.has(listing) }
+    if listing.might_fit(name) { listings.has(listing) }
   }
 
   prove every sure in @listings {
-    if @prefer(sure.spelling.bytes, name, none) {
+    if @prefer(sure.spelling.bytes, name) {
       any each in listings {
         covers(each.identity, name) and each.spelling == sure.spelling
       }

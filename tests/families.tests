@@ -87,6 +87,23 @@ test "a family name is no rival to a listing that might fit" {
   expect spell(rivals, "فيروز") == "may be the name of fairuz"
 }
 
+test "with a listed id, the Arabic picks the form" {
+  expect spell(authors, each("مَعْلُوف", "معلوف", "مَعْلُوف (كاتب، 1949)"), "maalouf") == "Maalouf"
+  expect spell(authors, each("معلوف، أ.", "مَعْلُوف\u{ff0c}أَمِين", ","), "maalouf") == "Maalouf, Amin"
+  expect spell(authors, each("أَمِين", "أَمِين مَعْلُوف (كاتب، 1949)", "الشَّيْخ", "(كاتب، 1949)"), "maalouf")
+    == "Amin Maalouf"
+  expect spell(authors, "أَبِي رِيشَة", "risha") == "Abu Risha"
+  expect spell(authors, "مَعْلُوف", "other") == "by the rules: Maʿlūf"
+}
+
+test "it only does if the id has a family name, in any of its listings" {
+  pen_name = listing("maalouf", ("أَبُو رُشْدِي", "Amin Maalouf"))
+  expect spell([pen_name], each("مَعْلُوف", "رُشْدِي، أَبُو"), "maalouf") == "Amin Maalouf"
+  expect spell([pen_name, maalouf], "مَعْلُوف", "maalouf") == "Maalouf"
+  expect spell([pen_name, maalouf], "رُشْدِي، أَبُو", "maalouf") == "Maalouf, Amin"
+  expect spell([pen_name, maalouf], "رُشْدِي", "maalouf") == "Amin Maalouf"
+}
+
 test "a family name is found in a listing however either was typed" {
   arabic = each("أَمِين  مَعْلُوفٌ ", "\u{200f}أَمِين\u{a0}مَعْــلُوف")
   person = listing("m", (arabic, "Amīn Maʿlu\u{304}f"), (each(" معلوف", "مَعْلُوفِ\u{200f}"), "Maʿlūf"))
