@@ -97,6 +97,11 @@ pub fn House.check(self, entries: [Entry]) -> Report {
     entries,
     index.pairs_in(result.spellings, entries),
   )
+  claim index.keeps_forms_apart(
+    result.inconsistent,
+    entries,
+    index.pairs_in(result.spellings, entries),
+  )
   claim index.lists_ids_that_collide(
     result.collisions,
     entries,

@@ -173,8 +173,27 @@ inline fn are_equal(a: Name, b: Name) -> Bool {
 
 pub fn decode(names: [Name]) -> Decoded { decoder.decode(names.size, at => names[at].arabic) }
 
-// Returns the outcomes, and the position and id of each name that's surely one listed person's.
-pub fn spell_part(style: Style, names: [Name], decoded: Decoded) -> (Part, List<(Int, Str)>) {
+// The position of a name that's surely one listed person's, their id, and the spelling that it
+// gets.
+pub data Listed { at: Int, id: Str, spelling: Str }
+
+// Each has its answer's spelling, and any id that it came with. Of the first `count` names, none is
+// left out that came with a listed id.
+pub spec fn are_listed(listed: [Listed], names: [Name], part: Part, count: Int) -> Bool {
+  count <= names.size
+    and (every each in listed {
+      0 <= each.at < count
+        and (names[each.at].person is none or names[each.at].person == each.id)
+        and part.answer(each.at) == :preferred(each.spelling.bytes)
+    })
+    and every at in 0..count {
+      if names[at].person is not none and part.answer(at) is :preferred(_) {
+        any each in listed { each.at == at }
+      }
+    }
+}
+
+pub fn spell_part(style: Style, names: [Name], decoded: Decoded) -> (Part, List<Listed>) {
   from style, names
   claim result.0.size() == names.size
   claim every at in 0..names.size {
@@ -183,12 +202,9 @@ pub fn spell_part(style: Style, names: [Name], decoded: Decoded) -> (Part, List<
 
   claim every at in 0..names.size { is_right(result.0.answer(at), style, names[at], decoded, at) }
 
-  // A name that came with an id keeps it.
-  claim every (at, id) in result.1 {
-    0 <= at < names.size and (names[at].person is none or names[at].person == id)
-  }
+  claim are_listed(result.1, names, result.0, names.size)
 
-  var block = Block.new(), part = Part(names.size), sure = List<Int>(), listed = List<(Int, Str)>()
+  var block = Block.new(), part = Part(names.size), sure = List<Int>(), listed = List<Listed>()
   draft = Draft(edit block, decoded, style.machines.pages)
   for at, name in names {
     invariant part.size() == names.size and at <= decoded.names.size
@@ -208,9 +224,7 @@ pub fn spell_part(style: Style, names: [Name], decoded: Decoded) -> (Part, List<
       0 <= i < at and part.answer(i) is :pending and draft.names[i].is_sure
     }
 
-    invariant every (i, id) in listed {
-      0 <= i < names.size and (names[i].person is none or names[i].person == id)
-    }
+    invariant are_listed(listed, names, part, at)
 
     drafted = draft.names[at]
     may_be_listed = drafted.size == 0 or style.people.may_list(drafted.fingerprint)
@@ -229,7 +243,7 @@ pub fn spell_part(style: Style, names: [Name], decoded: Decoded) -> (Part, List<
     match take preference {
       :listed(person, spelling) => {
         part.set_preferred(at, spelling)
-        if person is some(id) { listed.push((at, id)) }
+        if person is some(id) { listed.push(Listed { at, id, spelling }) }
       }
       :unsure(ids) => part.set_flagged(at, :unsure_person(ids))
       :unlisted => if drafted.is_sure { sure.push(at) }

@@ -27,7 +27,8 @@ pub data Report {
   differing: List<Int>,
   // The entries that were flagged, so that there's no right way to compare them with.
   unchecked: List<Int>,
-  // For each name or person that's written in more than one way, all of its entries.
+  // For each name or person that's written in more than one way, all of its entries. Each of a
+  // person's listed spellings counts separately.
   inconsistent: List<List<Int>>,
   collisions: List<Collision>,
 }
@@ -51,6 +52,7 @@ pub fn check(style: Style, entries: [Entry]) -> Report {
     entries,
     pairs_in(result.spellings, entries),
   )
+  claim keeps_forms_apart(result.inconsistent, entries, pairs_in(result.spellings, entries))
   claim lists_ids_that_collide(result.collisions, entries, pairs_in(result.spellings, entries))
 
   // The report has all that `find` found, whose claims cover the entries with no id too.
@@ -85,9 +87,7 @@ pub fn check(style: Style, entries: [Entry]) -> Report {
 
   spec pairs = pairs_for(entries, parts, names.numbers)
   spec about = subjects_for(parts, names.numbers)
-  prove every at in 0..entries.size {
-    entries[at].id() is none or about[at].person == entries[at].id()
-  }
+  prove every at in 0..entries.size { follows_id(about[at], entries[at], pairs[at].listed) }
 
   prove every a in 0..entries.size {
     every b in 0..entries.size {
@@ -214,9 +214,9 @@ fn study(style: Style, entries: [Entry], positions: [Int]) -> Studied {
   proved require every at in positions { 0 <= at < entries.size }
   claim result.entries == positions.map(at => entries[at])
   claim every name in 0..positions.size {
-    person = entries[positions[name]].id()
-    batches.is_settled(result.outcomes.answer(name), style, entries[positions[name]].name())
-      and (person is none or result.subjects.subject(name).person == person)
+    (entry, answer) = (entries[positions[name]], result.outcomes.answer(name))
+    batches.is_settled(answer, style, entry.name())
+      and follows_id(result.subjects.subject(name), entry, listed_spelling(answer))
   }
 
   names = positions.map(at => entries[at].name())

@@ -3,7 +3,12 @@
 part of index
 
 // How an entry is written, and its right spelling unless it was flagged. Both are normalized.
-pub spec data Pair { written: List<u8>, right: List<u8>? }
+// `listed` is the right spelling as it's listed, if it's a person's own.
+pub spec data Pair { written: List<u8>, right: List<u8>?, listed: List<u8>? }
+
+spec fn listed_spelling(answer: Answer) -> List<u8>? {
+  if answer is :preferred(text) { text } else { none }
+}
 
 spec fn right_form(answer: Answer) -> List<u8>? {
   if answer.spelling() is some(text) { normal_form(text) } else { none }
@@ -19,7 +24,11 @@ spec fn written_form(written: Str, answer: Answer) -> [u8] {
 }
 
 spec fn pair_of(entry: Entry, answer: Answer) -> Pair {
-  Pair { written: written_form(entry.written, answer), right: right_form(answer) }
+  Pair {
+    written: written_form(entry.written, answer),
+    right: right_form(answer),
+    listed: listed_spelling(answer),
+  }
 }
 
 pub spec fn pairs_in(spelled: Spellings, entries: [Entry]) -> [Pair] {
@@ -111,15 +120,15 @@ spec fn has_all_bearers(found: Collision, pairs: [Pair]) -> Bool {
     and every at, pair in pairs { found.entries.has(at) == pair.bears(found.spelling.bytes) }
 }
 
-// The last two don't depend on how the Arabic is read, or on what makes two names the same.
+// The last three don't depend on how the Arabic is read, or on what makes two names the same.
 
 // A blank id is no id.
 spec fn Entry.id(self) -> Str? {
   if @person is some(id) and id.is_blank() { none } else { @person }
 }
 
-// Two entries with one id, or with no id and the very same Arabic but for a note, are never written
-// in two ways unreported.
+// Two entries are never written in two ways unreported, if they have the very same Arabic but for a
+// note and the same id or none, or if they have one id and don't get different listed spellings.
 pub spec fn lists_repeats_written_otherwise(
   groups: [List<Int>],
   entries: [Entry],
@@ -128,10 +137,21 @@ pub spec fn lists_repeats_written_otherwise(
   pairs.size == entries.size and every a in 0..entries.size {
     every b in 0..entries.size {
       if entries[a].id() == entries[b].id()
-          and (entries[a].id() is not none
-            or without_note(entries[a].arabic) == without_note(entries[b].arabic))
+          and (without_note(entries[a].arabic) == without_note(entries[b].arabic)
+            or (entries[a].id() is not none and pairs[a].listed == pairs[b].listed))
           and are_two_ways(pairs[a].written, pairs[b].written) {
         any group in groups { group.has(a) and group.has(b) }
+      }
+    }
+  }
+}
+
+// Entries with ids are never compared if they get different listed spellings.
+pub spec fn keeps_forms_apart(groups: [List<Int>], entries: [Entry], pairs: [Pair]) -> Bool {
+  pairs.size == entries.size and every group in groups {
+    are_positions(group, entries.size) and every a in group {
+      every b in group {
+        entries[a].id() is none or entries[b].id() is none or pairs[a].listed == pairs[b].listed
       }
     }
   }

@@ -2,33 +2,39 @@
 
 part proofs/keys
 
-import ./batches { Name }
+import ./batches { Listed, Name }
 import ./decoder { Decoded }
 import ./hashing { arabic_span, latin_span }
 import ./identity { Sound, key_of, may_be_same, width }
 
-// `name` is empty if the Arabic can't be read.
-pub data Subject { person: Str?, arabic: Str, name: [Sound] }
+// `name` is empty if the Arabic can't be read. `spelling` is the one that a listed person has in
+// this form of their name.
+pub data Subject { person: Str?, spelling: Str?, arabic: Str, name: [Sound] }
 
-// What makes two subjects the same: an id, or else the way that the name sounds.
-pub type Key = person(Text) | name(List<Sound>) | unreadable(Text)
+// What makes two subjects the same: an id and its listed spelling, or else the way that the name
+// sounds.
+pub type Key = person(Text, Text?) | name(List<Sound>) | unreadable(Text)
 
 pub spec fn Subject.key(self) -> Key {
-  if @person is some(id) { return :person(id) }
+  if @person is some(id) { return :person(id, @spelling) }
   if @name.is_empty() { :unreadable(@arabic) } else { :name(@name.map(sound => key_of(sound))) }
 }
 
-// Returns whether the two are taken to be the same person. If so, they never `differ`.
+// Returns whether the two are taken to be the same person, in the same form. If so, they never
+// `differ`.
 pub fn are_same(a: Subject, b: Subject) -> Bool {
   claim result == (a.key() == b.key())
 
-  if a.person is not none or b.person is not none { return a.person == b.person }
+  if a.person is not none or b.person is not none {
+    return a.person == b.person and a.spelling == b.spelling
+  }
+
   if a.name.is_empty() and b.name.is_empty() { return a.arabic == b.arabic }
   a.name.size == b.name.size
     and every at in 0..a.name.size { key_of(a.name[at]) == key_of(b.name[at]) }
 }
 
-// Returns whether the two are surely different people.
+// Returns whether the two are surely different people. One person's forms aren't.
 pub fn differ(a: Subject, b: Subject) -> Bool {
   if a.person is not none and b.person is not none { return a.person != b.person }
   if a.name.is_empty() or b.name.is_empty() { return a.arabic != b.arabic }
@@ -41,32 +47,32 @@ pub proof fn differing_is_mutual(a: Subject, b: Subject) { claim differ(a, b) ==
 pub type Subjects {
   // Each name has the id that it was given or found to have.
   names: List<Name>,
+  spellings: List<Str?>,
   sounds: List<Sound>,
   // Where each name's sounds start, and then where the last ones end.
   starts: List<Size>,
   pub readonly hashes: List<u64>,
 }
-  claim @hashes.size == @names.size and @starts.size == @names.size + 1
+  claim @hashes.size == @names.size
+    and @spellings.size == @names.size
+    and @starts.size == @names.size + 1
   claim every at in 0..@names.size { @starts[at] <= @starts[at + 1] <= @sounds.size }
   // Subjects that `are_same` have the same hash.
   claim every at in 0..@names.size {
-    @hashes[at] == hash_of(subject_in(@names, @sounds, @starts, at).key())
+    @hashes[at] == hash_of(subject_in(@names, @spellings, @sounds, @starts, at).key())
   }
 
 pub spec fn Subjects.subject(self, at: Int) -> Subject {
   require 0 <= at < @hashes.size
 
-  subject_in(@names, @sounds, @starts, at)
+  subject_in(@names, @spellings, @sounds, @starts, at)
 }
 
-pub simd fn Subjects.new(
-  take given: List<Name>,
-  decoded: Decoded,
-  listed: [(Int, Str)],
-) -> Subjects {
+pub simd fn Subjects.new(take given: List<Name>, decoded: Decoded, listed: [Listed]) -> Subjects {
   from given, listed
-  proved require every (at, id) in listed {
-    0 <= at < given.size and (given[at].person is none or given[at].person == id)
+  proved require every each in listed {
+    0 <= each.at < given.size
+      and (given[each.at].person is none or given[each.at].person == each.id)
   }
 
   claim result.hashes.size == given.size
@@ -74,13 +80,22 @@ pub simd fn Subjects.new(
     given[at].person is none or result.subject(at).person == given[at].person
   }
 
-  var names = given
-  for (at, id) in listed {
+  claim every at in 0..given.size {
+    if result.subject(at).spelling is some(spelling) {
+      any each in listed { each.at == at and each.spelling == spelling }
+    } else {
+      every each in listed { each.at != at }
+    }
+  }
+
+  var names = given, spellings = List<Str?>.filled(names.size, none)
+  for each in listed {
     invariant every i in 0..names.size {
       (old given)[i].person is none or names[i].person == (old given)[i].person
     }
 
-    names[at].person = id
+    names[each.at].person = each.id
+    spellings[each.at] = each.spelling
   }
 
   var sounds = List<Sound>.filled(decoded.letters.size + width, 0)
@@ -92,7 +107,7 @@ pub simd fn Subjects.new(
   var hashes = List.filled(names.size, u64(0))
   for at, name in names {
     hashes[at] = if name.person is some(id) {
-      hashing.hash<latin_span>(id)
+      hash_of_person(id, spellings[at])
     } else if starts[at] == starts[at + 1] {
       hashing.hash<arabic_span>(name.arabic)
     } else {
@@ -100,14 +115,24 @@ pub simd fn Subjects.new(
     }
   }
 
-  Subjects { names, sounds, starts, hashes }
+  Subjects { names, spellings, sounds, starts, hashes }
 }
 
 pub inline fn Subjects.get(self, at: Int) -> Subject {
   claim 0 <= at < @hashes.size and result == @subject(at)
 
   name = @names[at]
-  Subject { person: name.person, arabic: name.arabic, name: @sounds[@starts[at]..@starts[at + 1]] }
+  Subject {
+    person: name.person,
+    spelling: @spellings[at],
+    arabic: name.arabic,
+    name: @sounds[@starts[at]..@starts[at + 1]],
+  }
+}
+
+// A person's spellings all have different sizes.
+inline fn hash_of_person(id: Str, spelling: Str?) -> u64 {
+  hashing.hash<latin_span>(id) +% hashing.scrambled(u64((spelling else "").size))
 }
 
 fn make_weights() -> [u32; width] {

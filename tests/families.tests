@@ -169,3 +169,53 @@ test "an id has one Latin family name, however its letters are encoded" {
 
   expect spell(people, each("رِيشَة، عُمَر", "أَبُو رِيشَة، عُمَر")) == "Rīsha, Omar"
 }
+
+test "a person's forms aren't compared with each other, and two people's family names collide" {
+  house = House(sample, [
+    maalouf,
+    listing("elias", ("إِلْيَاس خُورِي", "Elias Khoury"), ("خُورِي", "Khoury")),
+    listing("raif", ("رَئِيف خُورِي", "Raif Khoury"), ("خُورِي", "Khoury")),
+  ])
+
+  report = house.check([
+    Entry { arabic: "أَمِين مَعْلُوف", written: "Amin Maalouf" },
+    Entry { arabic: "مَعْلُوف، أَمِين", written: "Maalouf, Amin" },
+    Entry { arabic: "مَعْلُوف", written: "Maalouf", person: "maalouf" },
+    Entry { arabic: "مَعْلُوف، أَمِين", written: "Malouf, Amin" },
+    Entry { arabic: "مَعْلُوف", written: "Maalouf" },
+    Entry { arabic: "خُورِي", written: "Khoury", person: "elias" },
+    Entry { arabic: "خُورِي", written: "Khoury", person: "raif" },
+  ])
+
+  expect report.differing == [3] and report.unchecked == [4] and report.inconsistent == [[1, 3]]
+  expect report.collisions == [Collision { spelling: "Khoury", entries: [5, 6] }]
+}
+
+test "entries in one form are compared, whether an id or the Arabic says whose they are" {
+  report = House(sample, authors).check([
+    Entry { arabic: "مَعْلُوف، أَمِين", written: "Maalouf, Amin" },
+    Entry { arabic: "معلوف، أ.", written: "Maalouf, A.", person: "maalouf" },
+  ])
+
+  expect report.inconsistent == [[0, 1]] and report.collisions == []
+}
+
+test "a person's forms never collide, even if they're written alike" {
+  report = House(sample, authors).check([
+    Entry { arabic: "أَمِين مَعْلُوف", written: "Amin Maalouf" },
+    Entry { arabic: "مَعْلُوف، أَمِين", written: "Amin Maalouf" },
+    Entry { arabic: "مَعْلُوف", written: "Amin Maalouf", person: "maalouf" },
+  ])
+
+  expect report.differing == [1, 2] and report.inconsistent == [] and report.collisions == []
+}
+
+test "one person's family name collides with another's whole name" {
+  samir = listing("samir", ("سَمِير فَيْرُوز", "Samir Fairuz"), ("فَيْرُوز", "Fairuz"))
+  report = House(sample, [rivals[2], samir]).check([
+    Entry { arabic: "فَيْرُوز", written: "Fairuz" },
+    Entry { arabic: "فَيْرُوز", written: "Fairuz", person: "samir" },
+  ])
+
+  expect report.collisions == [Collision { spelling: "Fairuz", entries: [0, 1] }]
+}

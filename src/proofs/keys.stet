@@ -2,13 +2,21 @@
 
 part of subjects
 
-spec fn subject_in(names: [Name], sounds: [Sound], starts: [Size], at: Int) -> Subject {
+spec fn subject_in(
+  names: [Name],
+  spellings: [Str?],
+  sounds: [Sound],
+  starts: [Size],
+  at: Int,
+) -> Subject {
   require 0 <= at < names.size,
+    spellings.size == names.size,
     starts.size == names.size + 1,
     starts[at] <= starts[at + 1] <= sounds.size <= Size.max_items()
 
   Subject {
     person: names[at].person,
+    spelling: spellings[at],
     arabic: names[at].arabic,
     name: sounds[starts[at]..starts[at + 1]],
   }
@@ -16,7 +24,7 @@ spec fn subject_in(names: [Name], sounds: [Sound], starts: [Size], at: Int) -> S
 
 pub spec fn hash_of(key: Key) -> u64 {
   match key {
-    :person(id) => hashing.hash<latin_span>(id)
+    :person(id, spelling) => hash_of_person(id, spelling)
     :unreadable(arabic) => hashing.hash<arabic_span>(arabic)
     :name(keys) => hash_of_rows(keys, keys.size.ceil_div(width))
   }

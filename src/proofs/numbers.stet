@@ -31,7 +31,10 @@ spec fn answer_for(parts: [Studied], name: Int) -> Answer {
 }
 
 spec fn subject_for(parts: [Studied], name: Int) -> Subject {
-  if not has_name(parts, name) { return Subject { person: none, arabic: "", name: [] } }
+  if not has_name(parts, name) {
+    return Subject { person: none, spelling: none, arabic: "", name: [] }
+  }
+
   parts[name / part_size].subjects.subject(name % part_size)
 }
 
@@ -179,6 +182,13 @@ proof fn collisions_are_of_texts(
   }
 }
 
+// If the entry has an id, its subject has that id and this listed spelling.
+spec fn follows_id(subject: Subject, entry: Entry, listed: List<u8>?) -> Bool {
+  entry.id() is none
+    or (subject.person == entry.id()
+      and if subject.spelling is some(text) { listed == text.bytes } else { listed is none })
+}
+
 proof fn nothing_plain_is_missed(
   groups: [List<Int>],
   collisions: [Collision],
@@ -189,7 +199,7 @@ proof fn nothing_plain_is_missed(
   require lists_inconsistencies(groups, pairs, about),
     lists_collisions(collisions, pairs, about),
     pairs.size == entries.size
-  require every at, entry in entries { entry.id() is none or about[at].person == entry.id() }
+  require every at, entry in entries { follows_id(about[at], entry, pairs[at].listed) }
 
   require every a in 0..entries.size {
     every b in 0..entries.size {
@@ -198,5 +208,6 @@ proof fn nothing_plain_is_missed(
   }
 
   claim lists_repeats_written_otherwise(groups, entries, pairs)
+  claim keeps_forms_apart(groups, entries, pairs)
   claim lists_ids_that_collide(collisions, entries, pairs)
 }
