@@ -213,3 +213,30 @@ test "a listed name is never spelled by the rules, in any lane or at any length"
   expect spellings.outcome(chosen) == :preferred("Own")
   expect spellings.outcome(70) is :preferred("Own") | :flagged(:unsure_person(_))
 }
+
+test "nor is any other form of it, whatever marks or note it has" (seed: u32) {
+  var rng = random.new(seed)
+  (rest, family) =
+    (generate.name(edit rng).replace(",", ""), generate.name(edit rng).replace(",", ""))
+  house = House(generate.style(edit rng), [
+    Person {
+      id: "p",
+      arabic: "{rest} {family}",
+      spelling: "Own Name",
+      family_arabic: family,
+      family_spelling: "Name",
+    },
+  ])
+
+  forms = ["{rest} {family}", "{family}، {rest}", family]
+  names = forms + forms.map(form => "{drop_some_marks(edit rng, form)} (1949–)")
+  spellings = house.spell(names.map(arabic => Name { arabic }))
+  expect spellings.outcome(0) == :preferred("Own Name")
+  expect spellings.outcome(1) == :preferred("Name, Own")
+  for at in [2, 5] {
+    expect spellings.outcome(at) is :flagged(:unsure_person(["p"]))
+  }
+
+  expect spellings.outcome(3) is :preferred("Own Name") | :flagged(:unsure_person(["p"]))
+  expect spellings.outcome(4) is :preferred("Name, Own") | :flagged(:unsure_person(["p"]))
+}

@@ -9,6 +9,7 @@ import ../src/reading
 import ../src/rules
 import ../src/speller { Speller }
 import ./plain
+import ./plain_forms { Form, Forms }
 import ./plain_identity { Identity, covers, identity_of, may_be_same, may_be_same_but_for_abu }
 import ./plain_notes { without_note }
 
@@ -34,8 +35,8 @@ data Row {
 
 pub fn check(text: Str, people: [Person], entries: [Entry]) -> Report {
   style = Style { speller: Speller(rules.parse(text)), rules: plain.parse(text) }
-  listings = people.map(person => (copy person, identity_of(person.arabic)))
-  rows = entries.map(entry => row_for(style, listings, entry))
+  forms = plain_forms.forms_of(people)
+  rows = entries.map(entry => row_for(style, forms, entry))
   positions = List.filled_by(rows.size, at => at)
   Report {
     outcomes: rows.map(row => row.outcome),
@@ -46,33 +47,53 @@ pub fn check(text: Str, people: [Person], entries: [Entry]) -> Report {
   }
 }
 
-fn row_for(style: Style, listings: [(Person, Identity)], entry: Entry) -> Row {
+fn might_be_family(family: Form, name: Identity?) -> Bool {
+  name is some(sounds) and may_be_same_but_for_abu(family.name, sounds)
+}
+
+// Returns none if the id isn't listed.
+fn spelling_by_id(forms: Forms, id: Str, arabic: Str, name: Identity?) -> Text? {
+  whole = try forms.listings.first_where(each => each.id == id)
+  index = forms.indexes.first_where(each => each.id == id) else return whole.spelling
+  if plain_forms.has_comma(arabic) { return index.spelling }
+  family = forms.families.first_where(each => each.id == id and might_be_family(each, name))
+  if family is some(found) { found.spelling } else { whole.spelling }
+}
+
+fn unsure(possible: [Form]) -> Outcome {
+  :flagged(:unsure_person(Set.of(possible.map(each => each.id)).keys()))
+}
+
+fn row_for(style: Style, forms: Forms, entry: Entry) -> Row {
   arabic = without_note(entry.arabic)
   name = some(identity_of(arabic)) catch _ { none }
   given = if entry.person is some(id) and id.is_blank() { none } else { entry.person }
-  possible = listings.filter(((person, listed)) => {
-    if given is some(id) { return person.id == id }
-    name is some(sounds) and may_be_same(listed, sounds)
+  possible = forms.listings.filter(each => name is some(sounds) and may_be_same(each.name, sounds))
+  sure = possible.first_where(each => name is some(sounds) and covers(each.name, sounds))
+  in_another_case = forms.listings.filter(each => {
+    name is some(sounds) and may_be_same_but_for_abu(each.name, sounds)
   })
 
-  sure = possible.first_where(((_, listed)) => {
-    given is not none or (name is some(sounds) and covers(listed, sounds))
-  })
-
-  in_another_case = listings.filter(((_, listed)) => {
-    given is none and name is some(sounds) and may_be_same_but_for_abu(listed, sounds)
-  })
+  families = forms.families.filter(each => might_be_family(each, name))
 
   var person = given.map(id => copy id)
-  outcome: Outcome = if possible.is_empty() and in_another_case.is_empty() {
-    by_rules(style, arabic)
-  } else if possible.is_empty() {
-    :flagged(:unsure_person(Set.of(in_another_case.map(each => each.0.id)).keys()))
-  } else if sure is some((owner, _)) and possible.all(each => each.0.spelling == owner.spelling) {
-    if possible.all(each => each.0.id == owner.id) { person = owner.id }
+  outcome: Outcome = if given is some(id) {
+    if spelling_by_id(forms, id, arabic, name) is some(own) {
+      :preferred(own)
+    } else {
+      by_rules(style, arabic)
+    }
+  } else if sure is some(owner) and possible.all(each => each.spelling == owner.spelling) {
+    if possible.all(each => each.id == owner.id) { person = owner.id }
     :preferred(owner.spelling)
+  } else if not possible.is_empty() {
+    unsure(possible)
+  } else if not in_another_case.is_empty() {
+    unsure(in_another_case)
+  } else if not families.is_empty() {
+    unsure(families)
   } else {
-    :flagged(:unsure_person(Set.of(possible.map(each => each.0.id)).keys()))
+    by_rules(style, arabic)
   }
 
   right = match outcome {
@@ -105,11 +126,14 @@ fn by_rules(style: Style, arabic: Str) -> Outcome {
   }
 }
 
-// Entries with the same key are taken to be about the same person.
-type Key = person(Text) | name(List<(u8, u16, Bool)>) | unreadable(Text)
+// Entries with the same key are taken to be about the same person, with one listed spelling.
+type Key = person(Text, Text?) | name(List<(u8, u16, Bool)>) | unreadable(Text)
 
 fn Row.key(self) -> Key {
-  if @person is some(id) { return :person(id) }
+  if @person is some(id) {
+    return :person(id, if @outcome is :preferred(own) { own } else { none })
+  }
+
   sounds = @name else return :unreadable(@arabic)
   :name(sounds.map(sound => (sound.letter, sound.forms, sound.has_alif)))
 }

@@ -5,6 +5,7 @@ import romanize { Entry, House, Person, Spellings }
 import unicode
 import ../bench/books { Line, Publisher, without_marks }
 import ./generate
+import ./plain_forms
 import ./plain_index
 
 const sample: Str = embed "../demo/house.rules"
@@ -180,4 +181,75 @@ test "a note on the Arabic never changes an entry's answers" (seed: u32) {
 
   expect after.differing == before.differing and after.unchecked == before.unchecked
   expect after.inconsistent == before.inconsistent and after.collisions == before.collisions
+}
+
+// Few words make for many rivals, and for family names that are other people's whole names.
+const few_words = "نَصْر نَصْر نصر نَصَر عَمْرُو عَمْرِو أَبُو أَبِي أَبَا الشَّيْخ رِضَا رِضًا جَان-بُول"
+const own_words: List<Text> = ["A B", "A B C", "B C", "C", "A Ā", "A (B) C", "A B (C)", "B, A"]
+
+// The family name is usually the listing's last words, and otherwise may well be refused.
+fn made_up_listing(edit rng: Rng, words: [Text], spellings: [Text]) -> Person {
+  number = rng.below(spellings.size)
+  whole = Person { id: "p{number}", arabic: words.join(" "), spelling: spellings[number] }
+  if rng.below(4) == 0 { return whole }
+
+  latin = unicode.nfd(whole.spelling).split(' ').map(word => copy word)
+  family = words.last_items(1 + rng.below(2)).join(" ")
+  Person {
+    ..whole,
+    family_arabic: if rng.below(4) == 0 { retyped(edit rng, family) } else { family },
+    family_spelling: latin.last_items(if rng.below(4) == 0 { rng.below(3) } else { 1 }).join(" "),
+  }
+}
+
+// Returns the whole name, some of its last words, or those and then the rest after a comma.
+fn some_form(edit rng: Rng, words: [Text]) -> Text {
+  start = rng.below(words.size)
+  family = words[start..].join(" ")
+  if start == 0 or rng.below(2) == 0 { family } else { "{family}, {words[..start].join(" ")}" }
+}
+
+test "family names are refused, matched and reported as in the plain version" (seed: u32) {
+  var rng = random.new(seed)
+  choices = few_words.words().list()
+  vocabulary = List.filled_by(4, _ => choices[rng.below(choices.size)])
+  names = List.filled_by(4, _ => {
+    List.filled_by(1 + rng.below(3), _ => copy vocabulary[rng.below(vocabulary.size)])
+  })
+
+  spellings = List.filled_by(3, _ => copy own_words[rng.below(own_words.size)])
+  var people = List<Person>()
+  for _ in 0..8 {
+    words = names[rng.below(names.size)]
+    people.push(
+      made_up_listing(
+        edit rng,
+        if rng.below(8) == 0 { [some_form(edit rng, words)] } else { words },
+        spellings,
+      )
+    )
+    _ = plain_forms.forms_of(people) catch plain_forms.Refused(refused) {
+      expect House(sample, people) fails romanize.PersonError { index, .. }
+        and index == refused.index
+      _ = people.pop()
+    }
+  }
+
+  var lines = List.filled_by(40, _ => Line {
+    arabic: retyped(edit rng, some_form(edit rng, names[rng.below(names.size)]))
+      + made_up_note(edit rng),
+    written: own_words[rng.below(own_words.size)],
+    person: made_up_id(edit rng),
+  })
+
+  rights = House(sample, people).spell(lines.map(line => line.name()))
+  for at in 0..lines.size {
+    if rights.outcome(at).spelling() is some(right) and rng.below(3) != 0 {
+      lines[at].written = right
+    }
+
+    lines[at].written.add(made_up_note(edit rng))
+  }
+
+  expect_same_report(sample, people, lines)
 }
