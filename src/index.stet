@@ -133,11 +133,18 @@ fn find(entries: [Entry], names: Numbering, parts: [Studied]) -> Findings {
   corrections = corrections_in(parts, names.firsts.size)
   keys: ProofOnly<List<Key>> =
     proof_only(range_list(0, names.firsts.size).map(name => subject_for(parts, name).key()))
-  texts = texts_to_number(entries, parts, names.numbers, corrections)
-  numbered_texts: ProofOnly<List<Str>> = proof_only(texts)
+  texts: ProofOnly<List<Str>> = proof_only(
+    range_list(0, entries.size + corrections.size)
+      .map(at => text_at(entries, parts, names.numbers, corrections, at))
+  )
   (subject_numbers, worded) = parallel.both_complete(
     () => number_subjects(parts, keys),
-    () => wordings.number(texts.size, numbered_texts, at => texts[at]),
+    () => wordings.number(
+      entries.size + corrections.size,
+      texts,
+      at => hashing.prefetch(typed_at(entries, corrections, at)),
+      at => text_at(entries, parts, names.numbers, corrections, at),
+    ),
   )
 
   // What each spelling's number stands for.
@@ -178,7 +185,9 @@ fn find(entries: [Entry], names: Numbering, parts: [Studied]) -> Findings {
         and collisions[k].entries == numbered[k].1
     }
 
-    spelling = wordings.normalized(texts[worded.firsts[wording]])
+    spelling = wordings.normalized(
+      text_at(entries, parts, names.numbers, corrections, worded.firsts[wording])
+    )
     collisions.push(Collision { spelling, entries: bearers })
   }
 
@@ -302,7 +311,7 @@ fn corrections_in(parts: [Studied], name_count: Size) -> List<Correction> {
   corrections
 }
 
-// Returns the number of each name's right spelling, given the numbers of `texts_to_number`.
+// Returns the number of each name's right spelling, given the numbers of the texts of `text_at`.
 fn rights_of(
   firsts: [Int],
   parts: [Studied],
@@ -345,26 +354,30 @@ fn rights_of(
 
 // The texts to number are what each entry has, and then the right spellings that may not be among
 // those.
-fn texts_to_number(
+inline fn typed_at(entries: [Entry], corrections: [Correction], at: Int) -> Str {
+  if at < entries.size { entries[at].written } else { corrections[at - entries.size].right }
+}
+
+// An entry's text loses its note, unless that's part of its right spelling.
+inline fn text_at(
   entries: [Entry],
   parts: [Studied],
   names: [Int],
   corrections: [Correction],
-) -> List<Str> {
+  at: Int,
+) -> Str {
   from entries, corrections
 
-  List.filled_by(entries.size + corrections.size, at => {
-    if at >= entries.size { return corrections[at - entries.size].right }
-    as_compared(entries[at].written, parts, names[at])
-  })
+  typed = typed_at(entries, corrections, at)
+  bare = without_note(typed)
+  if bare.size == typed.size or at >= entries.size or is_right(typed, parts, names[at]) {
+    typed
+  } else {
+    bare
+  }
 }
 
-// Sets aside a written spelling's note, unless it's part of the name's right spelling.
-inline fn as_compared(written: Str, parts: [Studied], name: Int) -> Str {
-  from written
-
-  bare = without_note(written)
-  if bare.size == written.size { return written }
-  right = parts[name / part_size].outcomes.outcome(name % part_size).spelling() else return bare
-  if wordings.normalized(right) == wordings.normalized(written) { written } else { bare }
+fn is_right(written: Str, parts: [Studied], name: Int) -> Bool {
+  right = parts[name / part_size].outcomes.outcome(name % part_size).spelling() else return false
+  wordings.normalized(right) == wordings.normalized(written)
 }

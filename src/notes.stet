@@ -8,14 +8,30 @@ pub inline fn without_note(text: Str) -> Str {
   if may_end_in_note(text) { before_note(text) } else { text }
 }
 
-// Two bytes rule out nearly every text that ends in a letter or its mark. The others end in a
-// bracket, or in the same way as some `is_padding` character.
+// The last two bytes rule out nearly every text. Looking them up is faster than comparing them.
 inline fn may_end_in_note(bytes: [u8]) -> Bool {
   [.., before, last] = bytes else return false
-  (last <= ')')
-    | ((last >= 0x80) & (before <= 0x9a))
-    | (before == 0xc2)
-    | ((before == 0xd8) & (last == 0x9c))
+  endings[before][last]
+}
+
+const endings: [[Bool; 256]; 256] = find_endings()
+
+// Marks each pair of bytes that may end a closing bracket or padding, which stops at U+3000.
+fn find_endings() -> [[Bool; 256]; 256] {
+  var found = [[false; 256]; 256]
+  for code in 0..=0x3000 {
+    char = Char.of(u32(code)) else panic("it's a character")
+    if char != ')' and not is_padding(char) { continue }
+
+    text = "{char}"
+    if text.bytes is [.., before, last] {
+      found[before][last] = true
+    } else {
+      for edit row in found { row[code] = true }
+    }
+  }
+
+  found
 }
 
 fn before_note(text: Str) -> Str {
