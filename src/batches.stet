@@ -101,6 +101,15 @@ pub spec fn is_answer_for(answer: Answer, style: Style, name: Name) -> Bool {
   }
 }
 
+pub proof fn right_answers_are_settled(part: Part, style: Style, batch: List<Name>) {
+  require batch.size <= Size.max_items(), decode(batch) returns _
+  require every at in 0..batch.size {
+    is_right(part.answer(at), style, batch[at], decode(batch), at)
+  }
+
+  claim every at in 0..batch.size { is_answer_for(part.answer(at), style, batch[at]) }
+}
+
 pub fn spell(style: Style, names: [Name]) -> Spellings {
   claim result.size() == names.size
   spec meant = names.map(name => as_meant(name))

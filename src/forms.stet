@@ -21,6 +21,17 @@ const comma_and_space: Identity = copy identity_of_text("ب، ب")[1..3]
 
 // Returns a listing for each form, given the identity of the person's whole name.
 pub fn forms_of(person: Person, name: [Sound]) -> List<Listing> fails Misfit {
+  // A listing with no family name is never refused here, and only has its whole form.
+  spec has_family = not (person.family_arabic.is_blank() and person.family_spelling.is_blank())
+  claim has_family or succeeds
+  claim if succeeds {
+    result.size == (if has_family { 3 } else { 1 })
+      and result[0]
+        == Listing { id: person.id, form: :whole, spelling: person.spelling, identity: name }
+  }
+
+  claim if succeeds and has_family { are_forms(result[0], result[1], result[2]) }
+
   whole = Listing { id: person.id, form: :whole, spelling: person.spelling, identity: name }
   if person.family_arabic.is_blank() and person.family_spelling.is_blank() { return [whole] }
   if person.family_arabic.is_blank() or person.family_spelling.is_blank() { fail :one_half }
@@ -38,6 +49,24 @@ pub fn forms_of(person: Person, name: [Sound]) -> List<Listing> fails Misfit {
   }
 
   [whole, index, Listing { id: person.id, form: :family, spelling: latin_family, identity: family }]
+}
+
+// The family form is the end of the whole one, after a space. The index form has it first, and then
+// a comma and the rest.
+spec fn are_forms(whole: Listing, index: Listing, family: Listing) -> Bool {
+  (name, spelling) = (whole.identity, whole.spelling.bytes)
+  (space, latin_space) =
+    (name.size - family.identity.size - 1, spelling.size - family.spelling.size - 1)
+  (index.id == whole.id and index.form is :index)
+    and (family.id == whole.id and family.form is :family)
+    and space > 0
+    and letter_of(name[space]) == symbols.space
+    and name[space + 1..] == family.identity
+    and (index.identity == family.identity + comma_and_space + name[..space]
+      or index.identity == family.identity + comma_and_space[..1] + name[..space])
+    and latin_space > 0
+    and spelling[latin_space..] == " ".bytes + family.spelling.bytes
+    and index.spelling.bytes == family.spelling.bytes + ", ".bytes + spelling[..latin_space]
 }
 
 // Returns what comes before the family name's space, and the family name with the name's own marks.

@@ -124,6 +124,7 @@ data Findings {
 fn find(entries: [Entry], names: Numbering, parts: [Studied]) -> Findings {
   proved require are_studied(parts, entries, names.firsts) and names.numbers.size == entries.size
   proved require every number in names.numbers { 0 <= number < names.firsts.size }
+  proved require every name, at in names.firsts { names.numbers[at] == name }
   spec pairs = pairs_for(entries, parts, names.numbers)
   spec about = subjects_for(parts, names.numbers)
   claim lists_mistakes(result.differing, result.unchecked, pairs)
@@ -133,18 +134,11 @@ fn find(entries: [Entry], names: Numbering, parts: [Studied]) -> Findings {
   corrections = corrections_in(parts, names.firsts.size)
   keys: ProofOnly<List<Key>> =
     proof_only(range_list(0, names.firsts.size).map(name => subject_for(parts, name).key()))
-  texts: ProofOnly<List<Str>> = proof_only(
-    range_list(0, entries.size + corrections.size)
-      .map(at => text_at(entries, parts, names.numbers, corrections, at))
-  )
+  texts = texts_to_number(entries, parts, names.numbers, corrections)
+  proof_texts: ProofOnly<List<Str>> = proof_only(texts)
   (subject_numbers, worded) = parallel.both_complete(
     () => number_subjects(parts, keys),
-    () => wordings.number(
-      entries.size + corrections.size,
-      texts,
-      at => hashing.prefetch(typed_at(entries, corrections, at)),
-      at => text_at(entries, parts, names.numbers, corrections, at),
-    ),
+    () => wordings.number(texts.size, proof_texts, at => texts[at]),
   )
 
   // What each spelling's number stands for.
@@ -185,9 +179,7 @@ fn find(entries: [Entry], names: Numbering, parts: [Studied]) -> Findings {
         and collisions[k].entries == numbered[k].1
     }
 
-    spelling = wordings.normalized(
-      text_at(entries, parts, names.numbers, corrections, worded.firsts[wording])
-    )
+    spelling = wordings.normalized(texts[worded.firsts[wording]])
     collisions.push(Collision { spelling, entries: bearers })
   }
 
@@ -231,7 +223,7 @@ fn study(style: Style, entries: [Entry], positions: [Int]) -> Studied {
   names = positions.map(at => entries[at].name())
   decoded = batches.decode(names)
   (outcomes, listed) = batches.spell_part(style, names, decoded)
-  prove every at in 0..names.size { batches.is_answer_for(outcomes.answer(at), style, names[at]) }
+  proof batches.right_answers_are_settled(outcomes, style, names)
 
   var is_spelled = List.filled(names.size, false), corrected = List<Int>()
   for name, at in positions {
@@ -311,7 +303,7 @@ fn corrections_in(parts: [Studied], name_count: Size) -> List<Correction> {
   corrections
 }
 
-// Returns the number of each name's right spelling, given the numbers of the texts of `text_at`.
+// Returns the number of each name's right spelling, given the numbers of `texts_to_number`.
 fn rights_of(
   firsts: [Int],
   parts: [Studied],
@@ -323,8 +315,9 @@ fn rights_of(
   proved require are_studied(parts, entries, firsts)
     and are_corrections(corrections, parts, firsts.size, firsts.size)
   proved require numbers.size == entries.size + corrections.size
-  proved require every at in 0..entries.size {
-    forms.get(numbers[at]) == normal_form(entries[at].written)
+  proved require every name, at in firsts {
+    forms.get(numbers[at])
+      == normal_form(compared_text(entries[at].written, answer_for(parts, name)))
   }
 
   proved require every at in 0..corrections.size {
@@ -353,31 +346,52 @@ fn rights_of(
 }
 
 // The texts to number are what each entry has, and then the right spellings that may not be among
-// those.
-inline fn typed_at(entries: [Entry], corrections: [Correction], at: Int) -> Str {
-  if at < entries.size { entries[at].written } else { corrections[at - entries.size].right }
-}
-
-// An entry's text loses its note, unless that's part of its right spelling.
-inline fn text_at(
+// those. `names` has the number of each entry's name.
+fn texts_to_number(
   entries: [Entry],
   parts: [Studied],
   names: [Int],
   corrections: [Correction],
-  at: Int,
-) -> Str {
+) -> List<Str> {
   from entries, corrections
-
-  typed = typed_at(entries, corrections, at)
-  bare = without_note(typed)
-  if bare.size == typed.size or at >= entries.size or is_right(typed, parts, names[at]) {
-    typed
-  } else {
-    bare
+  proved require names.size == entries.size
+  claim result.size == entries.size + corrections.size
+  claim every at in 0..entries.size {
+    result[at] == compared_text(entries[at].written, answer_for(parts, names[at]))
   }
+
+  claim every at in 0..corrections.size { result[entries.size + at] == corrections[at].right }
+
+  var texts = List<Str>()
+  texts.reserve(entries.size + corrections.size)
+  texts.grow_to(entries.size, "")
+  texts.parallel_chunks(part_size, (start, edit chunk) => {
+    invariant every at in 0..min(start, entries.size) {
+      texts[at] == compared_text(entries[at].written, answer_for(parts, names[at]))
+    }
+
+    for at in 0..chunk.size {
+      hashing.prefetch(entries[min(start + at + hashing.lookahead, entries.size - 1)].written)
+      chunk[at] = as_compared(entries[start + at].written, parts, names[start + at])
+    }
+  })
+
+  texts.append(corrections.map(each => each.right))
+  texts
+}
+
+// Sets aside a written spelling's note, unless it's part of the name's right spelling.
+inline fn as_compared(written: Str, parts: [Studied], name: Int) -> Str {
+  from written
+  claim result == compared_text(written, answer_for(parts, name))
+
+  bare = without_note(written)
+  if bare.size == written.size or is_right(written, parts, name) { written } else { bare }
 }
 
 fn is_right(written: Str, parts: [Studied], name: Int) -> Bool {
+  claim result == (right_form(answer_for(parts, name)) == normal_form(written))
+
   right = parts[name / part_size].outcomes.outcome(name % part_size).spelling() else return false
   wordings.normalized(right) == wordings.normalized(written)
 }

@@ -5,6 +5,8 @@ import unicode
 // Returns what comes before the text's note and the spaces and direction marks around it, or the
 // whole text if it doesn't end in a note.
 pub inline fn without_note(text: Str) -> Str {
+  claim text.starts_with(result)
+
   if may_end_in_note(text) { before_note(text) } else { text }
 }
 
@@ -35,6 +37,10 @@ fn find_endings() -> [[Bool; 256]; 256] {
 }
 
 fn before_note(text: Str) -> Str {
+  claim text.starts_with(result)
+  claim never panics
+  claim terminates
+
   closed = without_padding(text).strip_suffix(")") else return text
   (before, some(note)) = closed.cut('(') else return text
   if closed.has(')') or note.has('(') { text } else { without_padding(before) }

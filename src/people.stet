@@ -102,7 +102,9 @@ pub fn People.new(list: [Person]) -> People fails PersonError {
         or person.spelling.is_blank()
         or reading.decode(person.arabic) fails
         or forms_of(person, identities_of(list)[error.index]) fails
-        or any earlier in list[..error.index] { are_at_odds(earlier, person) })
+        or any earlier in 0..error.index {
+          are_at_odds(list, identities_of(list), earlier, error.index)
+        })
   }
 
   var people = People {
@@ -132,7 +134,10 @@ pub fn People.new(list: [Person]) -> People fails PersonError {
       fail PersonError { index, problem: misfit.problem }
     }
 
-    for listing in listings {
+    spec before = people.listings
+    for done, listing in listings {
+      invariant people.listings == before + listings[..done]
+
       if people.by_id.get(person.id) is some(own)
           and spelling_in(own, listing.form) is some(earlier)
           and earlier != listing.spelling {
@@ -147,13 +152,14 @@ pub fn People.new(list: [Person]) -> People fails PersonError {
   people
 }
 
-// They give one id two spellings, or two Latin family names.
-spec fn are_at_odds(a: Person, b: Person) -> Bool {
-  a.id == b.id
-    and (a.spelling != b.spelling
-      or (not a.family_spelling.is_blank()
-        and not b.family_spelling.is_blank()
-        and a.family_spelling != b.family_spelling))
+// Two of the people give one id two spellings for the same form.
+spec fn are_at_odds(list: [Person], names: [Identity], a: Int, b: Int) -> Bool {
+  0 <= a < b < min(list.size, names.size)
+    and forms_of(list[a], names[a]) returns firsts
+    and forms_of(list[b], names[b]) returns seconds
+    and any first in firsts {
+      any second in seconds { first.contradicts(second) }
+    }
 }
 
 // Each person's id has their spelling, and no other id is listed.

@@ -15,17 +15,15 @@ spec fn right_form(answer: Answer) -> List<u8>? {
 }
 
 // A written spelling loses its note, unless it's right as it stands.
-spec fn written_form(written: Str, answer: Answer) -> [u8] {
-  if right_form(answer) == normal_form(written) {
-    normal_form(written)
-  } else {
-    normal_form(without_note(written))
-  }
+spec fn compared_text(written: Str, answer: Answer) -> Str {
+  opaque
+
+  if right_form(answer) == normal_form(written) { written } else { without_note(written) }
 }
 
 spec fn pair_of(entry: Entry, answer: Answer) -> Pair {
   Pair {
-    written: written_form(entry.written, answer),
+    written: normal_form(compared_text(entry.written, answer)),
     right: right_form(answer),
     listed: listed_spelling(answer),
   }

@@ -13,10 +13,13 @@ pub data Subject { person: Str?, spelling: Str?, arabic: Str, name: [Sound] }
 
 // What makes two subjects the same: an id and its listed spelling, or else the way that the name
 // sounds.
-pub type Key = person(Text, Text?) | name(List<Sound>) | unreadable(Text)
+pub type Key = person(Text) | listed(Text, Text) | name(List<Sound>) | unreadable(Text)
 
 pub spec fn Subject.key(self) -> Key {
-  if @person is some(id) { return :person(id, @spelling) }
+  if @person is some(id) {
+    return if @spelling is some(own) { :listed(id, own) } else { :person(id) }
+  }
+
   if @name.is_empty() { :unreadable(@arabic) } else { :name(@name.map(sound => key_of(sound))) }
 }
 

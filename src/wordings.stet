@@ -38,11 +38,9 @@ pub spec fn is_blank_form(form: [u8]) -> Bool {
   every char in utf8_chars(form) { is_blank_char(char) }
 }
 
-// `prefetch` is told which text will be needed soon.
 pub inline fn number(
   count: Size,
   texts: ProofOnly<List<Str>>,
-  prefetch: pure fn(Int),
   text_at: pure fn(Int) -> Str,
 ) -> Wordings {
   proved require texts.size == count and every at in 0..count { text_at(at) == texts[at] }
@@ -53,7 +51,7 @@ pub inline fn number(
     result.is_blank[result.numbers[at]] == is_blank_form(forms[at])
   }
 
-  Numbering { numbers, firsts } = number_as_typed(count, texts, prefetch, text_at)
+  Numbering { numbers, firsts } = number_as_typed(count, texts, text_at)
   chunks = parallel.filled_by(firsts.size.ceil_div(chunk_size), chunk => {
     start = chunk * chunk_size
     inspect(firsts[start..min(start + chunk_size, firsts.size)].map(at => text_at(at)))
@@ -86,12 +84,7 @@ pub inline fn number(
     texts[firsts[numbers[at]]] == texts[at] and normal_texts[numbers[at]].bytes == forms[at]
   }
 
-  normal = number_as_typed(
-    firsts.size,
-    proof_only(normal_texts),
-    at => hashing.prefetch(normal_texts[at]),
-    at => normal_texts[at],
-  )
+  normal = number_as_typed(firsts.size, proof_only(normal_texts), at => normal_texts[at])
   Wordings {
     numbers: numbers.map(typed => normal.numbers[typed]),
     firsts: normal.firsts.map(typed => firsts[typed]),
@@ -102,7 +95,6 @@ pub inline fn number(
 inline fn number_as_typed(
   count: Size,
   texts: ProofOnly<List<Str>>,
-  prefetch: pure fn(Int),
   text_at: pure fn(Int) -> Str,
 ) -> Numbering {
   proved require texts.size == count and every at in 0..count { text_at(at) == texts[at] }
@@ -111,7 +103,7 @@ inline fn number_as_typed(
   repeats.number(
     count,
     texts,
-    prefetch,
+    at => hashing.prefetch(text_at(at)),
     at => hashing.hash<latin_span>(text_at(at)),
     (a, b) => hashing.are_equal<latin_span>(text_at(a), text_at(b)),
   )

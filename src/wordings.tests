@@ -14,7 +14,7 @@ const ways: List<Text> = [
 ]
 
 fn expect_numbered(texts: [Text]) {
-  wordings = number(texts.size, proof_only(texts.map(text => text[..])), _ => {}, at => texts[at])
+  wordings = number(texts.size, proof_only(texts.map(text => text[..])), at => texts[at])
   normal = texts.map(text => unicode.nfc(text))
   distinct = Set.of(normal).keys()
   expect wordings.numbers.map(each => distinct[each]) == normal

@@ -24,7 +24,8 @@ spec fn subject_in(
 
 pub spec fn hash_of(key: Key) -> u64 {
   match key {
-    :person(id, spelling) => hash_of_person(id, spelling)
+    :person(id) => hash_of_person(id, none)
+    :listed(id, spelling) => hash_of_person(id, spelling[..])
     :unreadable(arabic) => hashing.hash<arabic_span>(arabic)
     :name(keys) => hash_of_rows(keys, keys.size.ceil_div(width))
   }
