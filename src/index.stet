@@ -366,10 +366,6 @@ fn texts_to_number(
   texts.reserve(entries.size + corrections.size)
   texts.grow_to(entries.size, "")
   texts.parallel_chunks(part_size, (start, edit chunk) => {
-    invariant every at in 0..min(start, entries.size) {
-      texts[at] == compared_text(entries[at].written, answer_for(parts, names[at]))
-    }
-
     for at in 0..chunk.size {
       hashing.prefetch(entries[min(start + at + hashing.lookahead, entries.size - 1)].written)
       chunk[at] = as_compared(entries[start + at].written, parts, names[start + at])

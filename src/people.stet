@@ -141,6 +141,11 @@ pub fn People.new(list: [Person]) -> People fails PersonError {
       if people.by_id.get(person.id) is some(own)
           and spelling_in(own, listing.form) is some(earlier)
           and earlier != listing.spelling {
+        // A person's own forms all differ, so the other spelling is an earlier person's.
+        prove any other in before { other.contradicts(listing) }
+
+        // That person is the one whom the claim asks for.
+        prove any at in 0..index { are_at_odds(list, names, at, index) }
         what = if listing.form is :whole { "spelling" } else { "family name" }
         fail PersonError { index, problem: "{person.id} already has another {what}" }
       }
