@@ -2,6 +2,7 @@
 
 ## Open questions
 - **Do two people with one whole spelling collide if an index has them in different forms?** We take a collision still to need one spelling that both entries have. So one person's "George Khoury" doesn't collide with another's "Khoury, George", but "Fairuz" as a family name does with "Fairuz" as a whole one.
+- **Does a spelling collide with a listed one that it only matches with its note?** We take a note to be no part of the spelling. So if another name is written "Adonis (Ali Ahmad Said)", it has the spelling "Adonis", and doesn't collide with the person who is listed with those brackets.
 
 ## Rules that must always hold
 1. Every spelling, and the list of rules behind it, is exactly what I'd get by trying the house rules one by one.
