@@ -1,8 +1,7 @@
 # Notes
 
 ## Open questions
-- **Do two people with one whole spelling collide if an index has them in different forms?** We take a collision still to need one spelling that both entries have. So one person's "George Khoury" doesn't collide with another's "Khoury, George", but "Fairuz" as a family name does with "Fairuz" as a whole one.
-- **Does a spelling collide with a listed one that it only matches with its note?** We take a note to be no part of the spelling. So if another name is written "Adonis (Ali Ahmad Said)", it has the spelling "Adonis", and doesn't collide with the person who is listed with those brackets.
+- **What if a listed name itself opens with a title's word, as الشَّيْخ إِمَام "Sheikh Imam" or the family name الشَّيْخ عَلِي does?** Dropping the word would give that person the house spelling, against rules 3 and 8. Dropping it from the listing too would change the answer for a plain إِمَام, against rule 10. So we keep the word in a name that might be that listed one with it, and such a name gets the answer that it always has. With a listed id, that goes for the person's own forms, so that the id still picks the right one.
 
 ## Rules that must always hold
 1. Every spelling, and the list of rules behind it, is exactly what I'd get by trying the house rules one by one.
@@ -14,11 +13,13 @@
 7. An entry with a blank id gets just the answers that it would get with no id.
 8. A name with no id that might be a listed person's, in any of their forms, never gets the house spelling.
 9. A note on the Arabic never changes an entry's answers.
+10. Dropping titles never changes the spelling or the flag of a name that has none, or slows it down.
+11. How a title is marked never makes a name `missing_vowels`.
 
 ## Other rules
 - A letter that's bare by convention (README.md lists them) is never missing a vowel, even where a typist may have left one out.
 - An id ties a name to a person, and without one the Arabic does. Any form of a listed name that README.md doesn't match or flag needs its own listing or an id.
-- A collision is one Latin spelling that two different names or people have, whether by right or as a translator wrote it.
+- A collision is one Latin spelling that two different names or people have, whether by right or as a translator wrote it. Both entries need that very spelling, so one person's "George Khoury" doesn't collide with another's "Khoury, George", but "Fairuz" as a family name does with "Fairuz" as a whole one.
 - A missing mark is never taken to be a shadda, a tanwin or a dagger alif.
 - If a name's missing vowels don't change its spelling, the rules listed for it are those that apply when each is a sukun.
 - `missing_vowels` lists every letter whose vowel some rule asks about. Marking them all is enough, and fewer may be. A ل whose shadda was typed after the ا of لا has to be given a fatha, or else that shadda.
@@ -34,10 +35,12 @@
 - A person's entries are only compared for `inconsistent` if they get the same listed spelling. Their forms never collide with each other.
 - Only ( and ) make a note. The spaces around one are any of Unicode's, and the direction marks include its embeddings, overrides and isolates.
 - A name that's only a note is an empty name, so a listed id still gives it the whole spelling. A written spelling that's only a note is blank.
-- A written spelling that's right as it stands keeps its brackets in `inconsistent` and `collisions` too. Any other is compared there without its note.
+- A written spelling that's right as it stands keeps its brackets in `inconsistent` and `collisions` too. Any other is compared there without its note. So another name that's written "Adonis (Ali Ahmad Said)" doesn't collide with the person who is listed with those brackets.
+- The letter that follows a title has to be one that a name can have, so "د. Samir" has no title.
+- The د of "د." may have marks, and a space before its dot is an extra one. A title's word may have marks that conflict, but a hamza isn't a mark, so ألشيخ is no title.
 - Latin spellings are compared exactly, including capitals and spaces, apart from Unicode's two ways of writing a letter such as ā.
 - A blank entry is `differing` or `unchecked`, but its blank isn't an inconsistency or a collision.
-- Entries are only grouped as `inconsistent` if they're surely the same name or person, and only collide if they're surely different names or people. Unreadable entries are compared by their text, without its note.
+- Entries are only grouped as `inconsistent` if they're surely the same name or person, and only collide if they're surely different names or people. Unreadable entries are compared by their text, without its note or titles.
 - The sample style writes ī where a word, or what follows the article, opens with إ, a kasra and a long ي. It needs that kasra marked, so إيْمَان is flagged. A doubled ي isn't a long one there, so إِيَّاس is Iyyās.
 - Where a comma and a hyphen stand side by side, there's no space between them, or after the hyphen.
 - Any word of just the four letters عمرو counts as that word when names are compared, however it's marked.
