@@ -45,7 +45,7 @@ pub fn has_comma(text: Str) -> Bool {
 
 // Drops invisible characters and tatweel, joins a separate hamza to its seat, and replaces
 // presentation forms.
-fn normalize(text: Str) -> Text {
+pub fn normalize(text: Str) -> Text {
   var visible = ""
   for char in text.chars {
     if char is '\u{fc5e}'..='\u{fc63}' | '\u{fe70}'..='\u{fe7f}' {

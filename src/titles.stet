@@ -1,0 +1,83 @@
+// Finds the titles that may open a name, such as the word for doctor.
+
+import unicode
+import ./reading
+import ./symbols
+
+// Each is a title once a letter follows. A space before the dot is only an extra one.
+const titles: List<Text> = ["الدكتور ", "الدكتورة ", "الشيخ ", "د.", "د ."]
+
+// Returns the text from the first letter after the title that opens it, if one does.
+pub fn after_title(text: Str) -> Str? {
+  claim if result is some(rest) { text.ends_with(rest) }
+
+  var state: State = 0
+  for (at, char) in unicode.char_indices(text) {
+    state = if Int(char) >> 7 == arabic_page >> 7 {
+      steps[state][Int(char) & 127]
+    } else {
+      step(state, char)
+    }
+
+    if state == found { return text[at..] }
+    if state == ruled_out { break }
+  }
+
+  none
+}
+
+// How much of a title has been read, as a position in `openings`, or else how the search ended.
+type State = u8
+
+const openings: List<Text> = find_openings()
+const found = State(openings.size)
+const ruled_out: State = found + 1
+
+// Returns each way that a title can start, from the empty text on.
+fn find_openings() -> List<Text> {
+  var starts = List<Text>()
+  for title in titles {
+    for (at, _) in unicode.char_indices(title) { starts.push_unique(title[..at]) }
+  }
+
+  starts + titles
+}
+
+// The 128 characters from this one on are the usual ones, so their steps are looked up.
+const arabic_page = 0x600
+
+const steps: List<List<State>> = List.filled_by(openings.size, state => {
+  List.filled_by(128, offset => {
+    step(State(state), Char.of(u32(arabic_page + offset)) else panic("it's a character"))
+  })
+})
+
+// Reads a character as it was typed, which may stand for several or for none.
+fn step(before: State, typed: Char) -> State {
+  if typed.is_space() { return step_normalized(before, ' ') }
+
+  var state = before
+  for char in reading.normalize("{typed}").chars {
+    if state < found { state = step_normalized(state, char) }
+  }
+
+  state
+}
+
+fn step_normalized(state: State, char: Char) -> State {
+  seen = openings[state]
+  is_in_word = not (seen.is_empty() or seen.ends_with(" ") or seen.ends_with("."))
+  if char == ' ' and not is_in_word { return state }
+
+  var longer = "{seen}{char}"
+  if symbols.of_char(char) is some(symbol) {
+    if symbols.is_mark(symbol) {
+      return if is_in_word { state } else { ruled_out }
+    }
+
+    if symbols.is_letter(symbol) and titles.has(seen) { return found }
+    longer = "{seen}{symbols.char_of(symbol)}"
+  }
+
+  if openings.find(longer) is some(next) { State(next) } else { ruled_out }
+}
