@@ -15,9 +15,11 @@ import ./repeats { Numbering }
 import ./rules { Rule }
 import ./speller { Speller }
 import ./spellings { Answer, Part, Spellings, answer_at, part_size }
+import ./titles
 
 // `person` is the id of whoever has the name, if you know. It tells namesakes apart, so a name with
-// an id that isn't listed is spelled by the rules. A blank id is no id. `arabic` may end in a note.
+// an id that isn't listed is spelled by the rules. A blank id is no id. `arabic` may open with
+// titles, and may end in a note.
 pub data Name { arabic: Str, person: Str? = none }
 
 // `spell` and `check` see a caller's names only through this.
@@ -26,6 +28,12 @@ pub inline fn as_meant(name: Name) -> Name {
     arabic: without_note(name.arabic),
     person: if name.person is some(id) and id.is_blank() { none } else { name.person },
   }
+}
+
+// The name that's spelled and compared. Repeats are found first, so that they needn't be searched
+// for titles.
+pub inline fn without_titles(name: Name) -> Name {
+  Name { ..name, arabic: titles.without_titles(name.arabic) }
 }
 
 pub type Style { pub readonly speller: Speller, machines: Machines, pub readonly people: People }
@@ -144,7 +152,7 @@ fn spell_at(style: Style, names: [Name], positions: [Int]) -> Part {
     }
   }
 
-  distinct = positions.map(at => as_meant(names[at]))
+  distinct = positions.map(at => without_titles(as_meant(names[at])))
   decoded = decode(distinct)
   (part, _) = spell_part(style, distinct, decoded)
   prove every at in 0..distinct.size { is_answer_for(part.answer(at), style, distinct[at]) }

@@ -1,14 +1,24 @@
 // Finds the titles that may open a name, such as the word for doctor.
 
 import unicode
-import ./reading
+import ./reading { has_comma }
 import ./symbols
 
 // Each is a title once a letter follows. A space before the dot is only an extra one.
 const titles: List<Text> = ["الدكتور ", "الدكتورة ", "الشيخ ", "د.", "د ."]
 
+// Returns the name from the first letter after its titles. One with a comma has none, since it
+// opens with a family name.
+pub fn without_titles(arabic: Str) -> Str {
+  var rest = after_title(arabic) else return arabic
+  if has_comma(arabic) { return arabic }
+
+  while after_title(rest) is some(shorter) { rest = shorter }
+  rest
+}
+
 // Returns the text from the first letter after the title that opens it, if one does.
-pub fn after_title(text: Str) -> Str? {
+fn after_title(text: Str) -> Str? {
   claim if result is some(rest) { text.ends_with(rest) }
 
   var state: State = 0

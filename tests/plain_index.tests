@@ -12,6 +12,7 @@ import ./plain
 import ./plain_forms { Form, Forms }
 import ./plain_identity { Identity, covers, identity_of, may_be_same, may_be_same_but_for_abu }
 import ./plain_notes { without_note }
+import ./plain_titles
 
 pub type Outcome = by_rules(Text, List<u32>) | preferred(Text) | flagged(Flag)
 
@@ -65,7 +66,7 @@ fn unsure(possible: [Form]) -> Outcome {
 }
 
 fn row_for(style: Style, forms: Forms, entry: Entry) -> Row {
-  arabic = without_note(entry.arabic)
+  arabic = plain_titles.endings(without_note(entry.arabic)).last() else panic("it has one")
   name = some(identity_of(arabic)) catch _ { none }
   given = if entry.person is some(id) and id.is_blank() { none } else { entry.person }
   possible = forms.listings.filter(each => name is some(sounds) and may_be_same(each.name, sounds))

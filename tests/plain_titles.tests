@@ -3,6 +3,7 @@
 
 import unicode
 import ../src/reading { normalize }
+import ./plain_forms { has_comma }
 
 const marks = "\u{64b}\u{64c}\u{64d}\u{64e}\u{64f}\u{650}\u{651}\u{652}\u{670}"
 const letters = "ءآأؤإئاٱبةتثجحخدذرزسشصضطظعغفقكلمنهوىيپچژڤگ"
@@ -33,4 +34,14 @@ pub fn after_title(text: Str) -> Text? {
   }
 
   none
+}
+
+// Returns the name as it stands, and then what's left after each of its titles.
+pub fn endings(arabic: Str) -> List<Text> {
+  var found: List<Text> = [arabic]
+  while not has_comma(arabic) and after_title(found[found.size - 1]) is some(rest) {
+    found.push(rest)
+  }
+
+  found
 }

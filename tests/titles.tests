@@ -1,0 +1,76 @@
+import romanize { Entry, House, Name, Person }
+
+const sample: Str = embed "../demo/house.rules"
+
+const maalouf: Person = Person {
+  id: "maalouf",
+  arabic: "أَمِين مَعْلُوف",
+  spelling: "Amin Maalouf",
+  family_arabic: "مَعْلُوف",
+  family_spelling: "Maalouf",
+}
+
+fn spell(arabic: Str, person: Str? = none, people: [Person] = [maalouf]) -> Text {
+  match House(sample, people).spell([Name { arabic, person }]).outcome(0) {
+    :by_rules(text, _) | :preferred(text) => text
+    :flagged(:unreadable(_)) => "unreadable"
+    :flagged(flag) => "{flag}"
+  }
+}
+
+test "a name with titles is spelled by the same rules as one without" {
+  arabic = each(
+    "الدُّكْتُور سَمِير",
+    "الدكتور سَمِير",
+    "الدكتـــور سَمِير",
+    "د. سَمِير",
+    "د.سَمِير",
+    "الشَّيْخُ الدُّكْتُورُ سَمِير",
+  )
+  spellings = House(sample, [maalouf]).spell([Name { arabic }, Name { arabic: "سَمِير" }])
+  expect spellings.outcome(0) is :by_rules("Samīr", _)
+  expect spellings.outcome(0) == spellings.outcome(1)
+}
+
+test "a title's word is part of the name unless it opens it, and more follows" {
+  expect spell("الدكتورة حَنَان الشَّيْخ") == "Ḥanān al-Shaykh"
+  expect spell(each("الشَّيْخ", "د. الشَّيْخ", "الشَّيْخ (كاتب)")) == "al-Shaykh"
+}
+
+test "no other title is recognized" {
+  expect spell("الشَّيْخَة حَنَان") == "al-Shaykhah Ḥanān"
+  expect spell(each("د.", "أ. سَمِير", "د. أ. سَمِير")) == "unreadable"
+}
+
+test "a name with a comma has no title" {
+  expect spell("الشَّيْخ، حَنَان") == "al-Shaykh, Ḥanān"
+  expect spell("الشَّيْخ عَلِي{each("،", ",", "\u{fe50}")} سَمِير") == "al-Shaykh ʿAlī, Samīr"
+  expect spell("د. خُورِي، سَمِير") == "unreadable"
+}
+
+test "what follows a title is compared with the list" {
+  expect spell("د. أَمِين مَعْلُوف") == "Amin Maalouf"
+  expect spell("الدكتور مَعْلُوف") == "may be the name of maalouf"
+  expect spell("الدكتور مَعْلُوف", "maalouf") == "Maalouf"
+}
+
+test "a flag counts letters from after the titles, and a comma in a note doesn't count" {
+  expect spell("الدكتورة سمر (شاعرة، 1950)") == "needs a vowel mark on letters 1 (س), 2 (م)"
+}
+
+test "a name is one name with or without a title, but a written spelling keeps its own" {
+  house = House(sample, [maalouf])
+  entries = [
+    Entry { arabic: "الشَّيْخ سَمِير", written: "Samīr" },
+    Entry { arabic: "سَمِير", written: "Samīr" },
+    Entry { arabic: "د. سَمِير", written: "Dr. Samīr" },
+  ]
+
+  report = house.check(entries)
+  expect report.differing == [2] and report.unchecked == []
+  expect report.inconsistent == [[0, 1, 2]] and report.collisions == []
+
+  clean = house.check(entries[..2])
+  expect clean.differing == [] and clean.unchecked == []
+  expect clean.inconsistent == [] and clean.collisions == []
+}
