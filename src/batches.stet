@@ -32,8 +32,10 @@ pub inline fn as_meant(name: Name) -> Name {
 
 // The name that's spelled and compared. Repeats are found first, so that they needn't be searched
 // for titles.
-pub inline fn without_titles(name: Name) -> Name {
-  Name { ..name, arabic: titles.without_titles(name.arabic) }
+pub inline fn without_titles(name: Name, list: People) -> Name {
+  from name
+
+  Name { ..name, arabic: titles.without_titles(name.arabic, name.person, list) }
 }
 
 pub type Style { pub readonly speller: Speller, machines: Machines, pub readonly people: People }
@@ -152,7 +154,7 @@ fn spell_at(style: Style, names: [Name], positions: [Int]) -> Part {
     }
   }
 
-  distinct = positions.map(at => without_titles(as_meant(names[at])))
+  distinct = positions.map(at => without_titles(as_meant(names[at]), style.people))
   decoded = decode(distinct)
   (part, _) = spell_part(style, distinct, decoded)
   prove every at in 0..distinct.size { is_answer_for(part.answer(at), style, distinct[at]) }

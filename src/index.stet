@@ -220,7 +220,7 @@ fn study(style: Style, entries: [Entry], positions: [Int]) -> Studied {
       and follows_id(result.subjects.subject(name), entry, listed_spelling(answer))
   }
 
-  names = positions.map(at => batches.without_titles(entries[at].name()))
+  names = positions.map(at => batches.without_titles(entries[at].name(), style.people))
   decoded = batches.decode(names)
   (outcomes, listed) = batches.spell_part(style, names, decoded)
   proof batches.right_answers_are_settled(outcomes, style, names)

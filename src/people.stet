@@ -3,6 +3,7 @@
 import ./decoder
 import ./forms { Form, forms_of }
 import ./reading { has_comma }
+import ./titles
 import ./identity {
   Identity, Sound, covers, fingerprint_of, identity_of, may_be_same, may_be_same_but_for_abu,
 }
@@ -34,6 +35,8 @@ pub type People {
   families_by_fingerprint: Map<u32, List<Listing>>,
   // This has a bit set for the low half of each listed fingerprint.
   short_fingerprints: List<u64>,
+  // No listed form opens with more titles than this.
+  pub readonly most_titles: Size,
   // The whole list, which the other fields only help to search.
   pub readonly listings: ProofOnly<List<Listing>>,
 }
@@ -112,6 +115,7 @@ pub fn People.new(list: [Person]) -> People fails PersonError {
     by_fingerprint: Map(),
     families_by_fingerprint: Map(),
     short_fingerprints: List.filled(1024, 0),
+    most_titles: 0,
     listings: proof_only([]),
   }
 
@@ -208,6 +212,7 @@ fn People.add(edit self, listing: Listing) {
   fingerprint = identity.fingerprint(listing.identity)
   @by_id.get_or_insert(listing.id, []).push(listing)
   set_bit(edit @short_fingerprints, u16.wrap(fingerprint))
+  @most_titles = max(@most_titles, titles.count_in(listing.identity))
   edit filed = if listing.form is :family { @families_by_fingerprint } else { @by_fingerprint }
   filed.get_or_insert(fingerprint, []).push(listing)
   @listings = proof_only(@listings + [listing])
@@ -332,6 +337,25 @@ pub fn People.preference(self, name: [Sound]) -> Preference {
   families =
     filed_under(@families_by_fingerprint, fingerprint).filter(each => each.may_be_family_name(name))
   if families.is_empty() { :unlisted } else { :unsure(ids_of(families)) }
+}
+
+// Returns whether a name has to keep its title, which may be part of a listed name, as in Sheikh
+// Imam. `titled` is its identity with the title, and `rest` is that without.
+pub fn People.needs_title(self, person: Str?, titled: [Sound], rest: [Sound]) -> Bool {
+  if person is some(id) {
+    listings = @by_id.get(id) else return false
+    return listings.any(each => {
+      may_be_same(each.identity, titled) or may_be_same_but_for_abu(each.identity, titled)
+    })
+  }
+
+  // If the rest is surely one person's name, only another's whole name can be a rival.
+  if @preference(rest) is :listed(some(id), _) {
+    rivals = filed_under(@by_fingerprint, identity.fingerprint(titled))
+    return rivals.any(each => each.id != id and may_be_same(each.identity, titled))
+  }
+
+  @preference(titled) is not :unlisted
 }
 
 inline fn filed_under(by_fingerprint: Map<u32, List<Listing>>, fingerprint: u32) -> [Listing] {

@@ -1,6 +1,8 @@
 // Finds the titles that may open a name, such as the word for doctor.
 
 import unicode
+import ./identity { Identity, Sound, identity_of_text, letter_of, may_be_same }
+import ./people { People }
 import ./reading { has_comma }
 import ./symbols
 
@@ -8,13 +10,40 @@ import ./symbols
 const titles: List<Text> = ["الدكتور ", "الدكتورة ", "الشيخ ", "د.", "د ."]
 
 // Returns the name from the first letter after its titles. One with a comma has none, since it
-// opens with a family name.
-pub fn without_titles(arabic: Str) -> Str {
+// opens with a family name. A title stays if it may be part of a listed name.
+pub fn without_titles(arabic: Str, person: Str?, list: People) -> Str {
+  from arabic
+
   var rest = after_title(arabic) else return arabic
   if has_comma(arabic) { return arabic }
 
-  while after_title(rest) is some(shorter) { rest = shorter }
+  var titled: List<Str> = [arabic]
+  while after_title(rest) is some(shorter) {
+    titled.push(rest)
+    rest = shorter
+  }
+
+  for longer in reverse titled.last_items(list.most_titles) {
+    if list.needs_title(person, identity_of_text(longer), identity_of_text(rest)) { rest = longer }
+  }
+
   rest
+}
+
+// No name with a dot can be read, so a listing can only have the titles that are words.
+const words: List<Identity> =
+  titles.filter(title => not title.has('.')).map(word => identity_of_text(word))
+
+// Returns how many of a listed name's first words might be titles.
+pub fn count_in(name: [Sound]) -> Size {
+  var count: Size = 0, rest = name
+  while rest.find_where(sound => letter_of(sound) == symbols.space) is some(space)
+      and words.any(word => may_be_same(word, rest[..space])) {
+    count += 1
+    rest = rest[space + 1..]
+  }
+
+  count
 }
 
 // Returns the text from the first letter after the title that opens it, if one does.

@@ -65,10 +65,32 @@ fn unsure(possible: [Form]) -> Outcome {
   :flagged(:unsure_person(Set.of(possible.map(each => each.id)).keys()))
 }
 
+// Starts from the name with no titles, and puts back any that may be part of a listed name.
 fn row_for(style: Style, forms: Forms, entry: Entry) -> Row {
-  arabic = plain_titles.endings(without_note(entry.arabic)).last() else panic("it has one")
-  name = some(identity_of(arabic)) catch _ { none }
   given = if entry.person is some(id) and id.is_blank() { none } else { entry.person }
+  var endings = plain_titles.endings(without_note(entry.arabic))
+  var row = row_of(style, forms, endings.pop() else panic("it has one"), given, entry.written)
+  for titled in reverse endings {
+    name = identity_of(titled) catch _ { continue }
+    alike =
+      (forms.listings + forms.families).filter(each => { may_be_same_but_for_abu(each.name, name) })
+
+    is_listed = if given is some(id) {
+      alike.any(each => each.id == id)
+    } else if row.person is some(id) {
+      forms.listings.any(each => each.id != id and may_be_same(each.name, name))
+    } else {
+      not alike.is_empty()
+    }
+
+    if is_listed { row = row_of(style, forms, titled, given, entry.written) }
+  }
+
+  row
+}
+
+fn row_of(style: Style, forms: Forms, arabic: Str, given: Str?, as_written: Str) -> Row {
+  name = some(identity_of(arabic)) catch _ { none }
   possible = forms.listings.filter(each => name is some(sounds) and may_be_same(each.name, sounds))
   sure = possible.first_where(each => name is some(sounds) and covers(each.name, sounds))
   in_another_case = forms.listings.filter(each => {
@@ -102,8 +124,8 @@ fn row_for(style: Style, forms: Forms, entry: Entry) -> Row {
     :flagged(_) => none
   }
 
-  var written = unicode.nfc(entry.written)
-  if right != written { written = unicode.nfc(without_note(entry.written)) }
+  var written = unicode.nfc(as_written)
+  if right != written { written = unicode.nfc(without_note(as_written)) }
   Row { arabic, name, person, outcome, right, written }
 }
 

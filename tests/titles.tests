@@ -74,3 +74,51 @@ test "a name is one name with or without a title, but a written spelling keeps i
   expect clean.differing == [] and clean.unchecked == []
   expect clean.inconsistent == [] and clean.collisions == []
 }
+
+const imam: Person = Person { id: "imam", arabic: "الشَّيْخ إِمَام", spelling: "Sheikh Imam" }
+
+test "a listed name that opens with a title's word keeps it, and so keeps its spelling" {
+  expect spell(each("الشَّيْخ إِمَام", "د. الشَّيْخُ إِمَام (مغنّ)"), none, [imam]) == "Sheikh Imam"
+  expect spell("الشيخ إمام", none, [imam]) == "may be the name of imam"
+  expect spell(each("إِمَام", "الدكتور إِمَام"), none, [imam]) == "Imām"
+  expect spell("الشَّيْخ سَمِير", none, [imam]) == "Samīr"
+  expect spell("الشَّيْخ إِمَام", "another", [imam]) == "Imām"
+}
+
+test "so does one with several" {
+  people = [Person { ..imam, arabic: "الشَّيْخ الدُّكْتُور إِمَام" }]
+  expect spell("د. الشَّيْخ الدُّكْتُور إِمَام", none, people) == "Sheikh Imam"
+}
+
+test "so does a name that only might be the listed one, whose word is typed in another way" {
+  people = [Person { ..imam, arabic: each("أَلشَّيْخ إِمَام", "الشَّيْخًا إِمَام") }]
+  expect spell("الشيخ إِمَام", none, people) == "may be the name of imam"
+}
+
+test "so does a family name, and an id still picks the form" {
+  ali = Person {
+    id: "ali",
+    arabic: "سَمِير الشَّيْخ عَلِي",
+    spelling: "Samir Cheikh Ali",
+    family_arabic: "الشَّيْخ عَلِي",
+    family_spelling: "Cheikh Ali",
+  }
+
+  people = [ali, Person { ..imam, family_arabic: "إِمَام", family_spelling: "Imam" }]
+  expect spell(each("الشَّيْخ عَلِي", "د. الشَّيْخ عَلِي"), none, people) == "may be the name of ali"
+  expect spell(each("الشَّيْخ عَلِي", "د. الشَّيْخ عَلِي"), "ali", people) == "Cheikh Ali"
+  expect spell("الشَّيْخ إِمَام", each("imam", ""), people) == "Sheikh Imam"
+  expect spell("الدكتور إِمَام", "imam", people) == "Imam"
+}
+
+test "someone who is listed with a title isn't taken for someone who is listed without it" {
+  people = [imam, Person { id: "other", arabic: "إِمَام", spelling: "Emam" }]
+  expect spell("الشَّيْخ إِمَام", none, people) == "Sheikh Imam"
+  expect spell("الشيخ إِمَام", none, people) == "may be the name of imam"
+  expect spell(each("إِمَام", "د. إِمَام"), none, people) == "Emam"
+}
+
+test "if one person is listed both ways, the title needs no marks" {
+  people = [imam, Person { ..imam, arabic: "إِمَام" }]
+  expect spell(each("الشَّيْخ إِمَام", "الشيخ إِمَام"), none, people) == "Sheikh Imam"
+}
