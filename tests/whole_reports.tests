@@ -1,7 +1,7 @@
 // Compares everything that the package returns for an index with the plain version.
 
 import random { Rng }
-import romanize { Entry, House, Person, Spellings }
+import romanize { Entry, House, Name, Person, Spellings }
 import unicode
 import ../bench/books { Line, Publisher, without_marks }
 import ./generate
@@ -156,6 +156,19 @@ test "so do names and listings whose words differ in case, wherever they stand" 
   expect_same_report(sample, made_up_people(edit rng, names), lines)
 }
 
+fn expect_same_answers(house: House, lines: [Line], changed: [Line]) {
+  before = house.check(lines.map(line => line.entry()))
+  after = house.check(changed.map(line => line.entry()))
+  spellings = house.spell(changed.map(line => line.name()))
+  for at in 0..lines.size {
+    expect after.spellings.outcome(at) == before.spellings.outcome(at)
+    expect spellings.outcome(at) == before.spellings.outcome(at)
+  }
+
+  expect after.differing == before.differing and after.unchecked == before.unchecked
+  expect after.inconsistent == before.inconsistent and after.collisions == before.collisions
+}
+
 test "a note on the Arabic never changes an entry's answers" (seed: u32) {
   var rng = random.new(seed)
   names = List.filled_by(1 + rng.below(6), _ => generate.name(edit rng))
@@ -171,16 +184,7 @@ test "a note on the Arabic never changes an entry's answers" (seed: u32) {
     Line { ..line, arabic: line.arabic + note }
   })
 
-  before = house.check(lines.map(line => line.entry()))
-  after = house.check(noted.map(line => line.entry()))
-  spellings = house.spell(noted.map(line => line.name()))
-  for at in 0..lines.size {
-    expect after.spellings.outcome(at) == before.spellings.outcome(at)
-    expect spellings.outcome(at) == before.spellings.outcome(at)
-  }
-
-  expect after.differing == before.differing and after.unchecked == before.unchecked
-  expect after.inconsistent == before.inconsistent and after.collisions == before.collisions
+  expect_same_answers(house, lines, noted)
 }
 
 // Few words make for many rivals, and for family names that are other people's whole names.
@@ -252,4 +256,65 @@ test "family names are refused, matched and reported as in the plain version" (s
   }
 
   expect_same_report(sample, people, lines)
+}
+
+const titles = [
+  "الشَّيْخ ",
+  "الشيخ ",
+  "الشِّيخُ  ",
+  "الدُّكْتُور ",
+  "الدكتورة ",
+  "الدكتـور ",
+  "د. ",
+  "\u{200f}د.",
+]
+
+fn some_titles(edit rng: Rng) -> Text {
+  List.filled_by(rng.below(3), _ => titles[rng.below(titles.size)]).join("")
+}
+
+// These make listings that open with titles, and others that are what's left without them.
+const titled_words = "الشَّيْخ الشَّيْخ الشيخ أَلشَّيْخ الدُّكْتُور الدكتورة نَصْر نَصْر نصر أَبُو أَبِي"
+
+test "titles are dropped and kept as in the plain version" (seed: u32) {
+  var rng = random.new(seed)
+  choices = titled_words.words().list()
+  longest = List.filled_by(4, _ => copy choices[rng.below(choices.size)])
+  spellings = List.filled_by(3, _ => copy own_words[rng.below(own_words.size)])
+  var people = List<Person>()
+  for _ in 0..rng.below(6) {
+    people.push(made_up_listing(edit rng, longest[rng.below(4)..], spellings))
+    _ = plain_forms.forms_of(people) catch _ { _ = people.pop() }
+  }
+
+  lines = List.filled_by(40, _ => {
+    name = some_titles(edit rng) + some_form(edit rng, longest[rng.below(4)..])
+    Line {
+      arabic: retyped(edit rng, name) + made_up_note(edit rng),
+      written: own_words[rng.below(own_words.size)],
+      person: made_up_id(edit rng),
+    }
+  })
+
+  expect_same_report(sample, people, lines)
+
+  // Whatever its words, a listed name is never left to the house rules.
+  listed = House(sample, people).spell(people.map(person => Name { arabic: person.arabic }))
+  for at in 0..people.size {
+    expect listed.outcome(at) is :preferred(_) | :flagged(:unsure_person(_))
+  }
+}
+
+test "titles never change an entry's answers, if no listing has one" (seed: u32) {
+  var rng = random.new(seed)
+  names = List.filled_by(1 + rng.below(6), _ => generate.name(edit rng).replace(",", ""))
+  house = House(sample, made_up_people(edit rng, names))
+  lines = List.filled_by(rng.below(30), _ => Line {
+    arabic: without_marks(edit rng, names[rng.below(names.size)], rng.float() / 4.0),
+    written: ways[rng.below(ways.size)],
+    person: made_up_id(edit rng),
+  })
+
+  titled = lines.map(line => Line { ..line, arabic: some_titles(edit rng) + line.arabic })
+  expect_same_answers(house, lines, titled)
 }
