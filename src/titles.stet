@@ -1,5 +1,6 @@
 // Finds the titles that may open a name, such as the word for doctor.
 
+import arrays
 import unicode
 import ./identity { Identity, Sound, identity_of_text, letter_of, may_be_same }
 import ./people { People }
@@ -11,7 +12,30 @@ const titles: List<Text> = ["الدكتور ", "الدكتورة ", "الشيخ 
 
 // Returns the name from the first letter after its titles. One with a comma has none, since it
 // opens with a family name. A title stays if it may be part of a listed name.
-pub fn without_titles(arabic: Str, person: Str?, list: People) -> Str {
+pub inline fn without_titles(arabic: Str, person: Str?, list: People) -> Str {
+  from arabic
+
+  if may_have_title(arabic) { after_titles(arabic, person, list) } else { arabic }
+}
+
+// The first four characters rule out nearly every name. Many open with the article, so this reads
+// all four and has no branch to mispredict.
+inline fn may_have_title(bytes: [u8]) -> Bool {
+  if bytes.size < 8 { return true }
+
+  // Each character of the Arabic page is 0xd8 or 0xd9, and then a byte with its last six bits.
+  chars = bytes.load_le64(0)
+  is_arabic = (chars & (0xfe * in_each_char)) == 0xd8 * in_each_char
+  offsets = ((chars & in_each_char) << 6) | ((chars >> 8) & (63 * in_each_char))
+
+  var state: State = 0
+  for at in 0..4 { state = steps[0][state][(offsets >> (16 * at)) & 127] }
+  (not is_arabic) | (state != ruled_out)
+}
+
+const in_each_char: u64 = 0x0001_0001_0001_0001
+
+fn after_titles(arabic: Str, person: Str?, list: People) -> Str {
   from arabic
 
   var rest = after_title(arabic) else return arabic
@@ -52,8 +76,8 @@ fn after_title(text: Str) -> Str? {
 
   var state: State = 0
   for (at, char) in unicode.char_indices(text) {
-    state = if Int(char) >> 7 == arabic_page >> 7 {
-      steps[state][Int(char) & 127]
+    state = if pages.find(Int(char) & ~127) is some(page) {
+      steps[page][state][Int(char) & 127]
     } else {
       step(state, char)
     }
@@ -66,7 +90,7 @@ fn after_title(text: Str) -> Str? {
 }
 
 // How much of a title has been read, as a position in `openings`, or else how the search ended.
-type State = u8
+type State = u8 where it < 32
 
 const openings: List<Text> = find_openings()
 const found = State(openings.size)
@@ -82,21 +106,28 @@ fn find_openings() -> List<Text> {
   starts + titles
 }
 
-// The 128 characters from this one on are the usual ones, so their steps are looked up.
-const arabic_page = 0x600
+// The usual characters have their steps worked out beforehand, in pages of 128. These are Arabic,
+// ASCII, direction marks and presentation forms.
+const pages = [0x600, 0, 0x2000, 0xfe80]
 
-const steps: List<List<State>> = List.filled_by(openings.size, state => {
-  List.filled_by(128, offset => {
-    step(State(state), Char.of(u32(arabic_page + offset)) else panic("it's a character"))
-  })
-})
+const steps: [[[State; 128]; 32]; 4] = arrays.map(pages, first => steps_for(first))
+
+fn steps_for(first: Int) -> [[State; 128]; 32] {
+  var rows = [[ruled_out; 128]; 32]
+  for state in 0..=found {
+    for offset in 0..128 {
+      rows[state][offset] = step(state, Char.of(u32(first + offset)) else panic("it's a character"))
+    }
+  }
+
+  rows
+}
 
 // Reads a character as it was typed, which may stand for several or for none.
 fn step(before: State, typed: Char) -> State {
-  if typed.is_space() { return step_normalized(before, ' ') }
-
+  normal = if typed.is_space() { " " } else { reading.normalize("{typed}") }
   var state = before
-  for char in reading.normalize("{typed}").chars {
+  for char in normal.chars {
     if state < found { state = step_normalized(state, char) }
   }
 

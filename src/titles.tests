@@ -36,6 +36,7 @@ test "how a title was typed makes no difference" {
 
 fn expect_plain(text: Str) {
   expect (text, after_title(text).map(rest => copy rest)) == (text, plain.after_title(text))
+  expect may_have_title(text) or after_title(text) is none
 }
 
 test "every short text has the title that it does in the plain version" {
@@ -53,7 +54,8 @@ const blocks = [(0, 0x100), (0x600, 0x700), (0x2000, 0x2070), (0xfb50, 0xff20), 
 
 test "so does a title with another character in it or beside it" {
   set_time_limit(120s)
-  frame = each("_لشيخ ب", "ال_يخ ب", "الش_ ب", "الشيخ_ب", "الشيخ _", "_د.ب", "د_ب", "د._ب")
+  frame =
+    each("_لشيخ ب", "ا_لشيخ ب", "ال_يخ ب", "الش_ ب", "الشيخ_ب", "الشيخ _", "_د.ب", "د_ب", "د._ب")
   for (first, end) in blocks {
     for code in first..end {
       char = Char.of(u32(code)) else panic("it's a character")

@@ -141,7 +141,11 @@ fn by_rules(style: Style, arabic: Str) -> Outcome {
     flag is :missing_vowels(_)
   }
 
-  match plain.answer(style.rules, plain.read_name(arabic.replace("\u{200f}", "").replace("ـ", "")), depends) {
+  match plain.answer(
+    style.rules,
+    plain.read_name(arabic.replace("\u{200f}", "").replace("ـ", "")),
+    depends,
+  ) {
     :spelled(text, used) => :by_rules(text, used)
     :depends_on_vowel(letters) =>
       :flagged(:missing_vowels(letters.map(((letter, number)) => Unmarked { letter, number })))
