@@ -48,7 +48,8 @@ pub fn House.rule(self, number: u32) -> Citation {
   Citation { name: rule.name, line: rule.line else panic("the style has no such rule") }
 }
 
-// A note on the Arabic is set aside. A blank id is no id, and any other is taken as it stands.
+// A note on the Arabic is set aside, and then `batches.is_settled` drops its titles. A blank id is
+// no id, and any other is taken as it stands.
 spec fn is_settled(answer: spellings.Answer, style: Style, arabic: Str, person: Str?) -> Bool {
   if person is some(id) and id.is_blank() {
     batches.is_settled(answer, style, Name { arabic: without_note(arabic) })

@@ -142,9 +142,11 @@ pub fn spell(style: Style, names: [Name]) -> Spellings {
   spellings.of_parts(numbers, parts)
 }
 
-// What `spell` and `check` promise of each name.
+// What `spell` and `check` promise of each name. The answer is for what's left without its titles.
 pub spec fn is_settled(answer: Answer, style: Style, name: Name) -> Bool {
-  honors_id(answer, style.people, name.person) and is_answer_for(answer, style, name)
+  honors_id(answer, style.people, name.person)
+    and without_titles(name, style.people) returns _
+    and is_answer_for(answer, style, without_titles(name, style.people))
 }
 
 fn spell_at(style: Style, names: [Name], positions: [Int]) -> Part {

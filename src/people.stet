@@ -342,6 +342,23 @@ pub fn People.preference(self, name: [Sound]) -> Preference {
 // Returns whether a name has to keep its title, which may be part of a listed name, as in Sheikh
 // Imam. `titled` is its identity with the title, and `rest` is that without.
 pub fn People.needs_title(self, person: Str?, titled: [Sound], rest: [Sound]) -> Bool {
+  // With no id, dropping a title never leaves a name that might be listed to the house rules, and
+  // never gives it to another person.
+  claim if person is none and not result {
+    (not @might_have(titled) or @surely_have(rest)) and every own in @listings {
+      every other in @listings {
+        if own.might_fit(titled) and other.might_fit(rest) { own.id == other.id }
+      }
+    }
+  }
+
+  // A title is only kept for a listing's sake, so the house rules never spell it.
+  claim if person is some(id) {
+    result == any each in @listings { each.id == id and each.resembles(titled) }
+  } else {
+    not result or @might_have(titled)
+  }
+
   if person is some(id) {
     listings = @by_id.get(id) else return false
     return listings.any(each => {

@@ -14,6 +14,8 @@ const titles: List<Text> = ["الدكتور ", "الدكتورة ", "الشيخ 
 // opens with a family name. A title stays if it may be part of a listed name.
 pub inline fn without_titles(arabic: Str, person: Str?, list: People) -> Str {
   from arabic
+  claim arabic.ends_with(result)
+  claim if has_comma(arabic) { result == arabic }
 
   if may_have_title(arabic) { after_titles(arabic, person, list) } else { arabic }
 }
@@ -37,6 +39,8 @@ const in_each_char: u64 = 0x0001_0001_0001_0001
 
 fn after_titles(arabic: Str, person: Str?, list: People) -> Str {
   from arabic
+  claim arabic.ends_with(result)
+  claim if has_comma(arabic) { result == arabic }
 
   var rest = after_title(arabic) else return arabic
   if has_comma(arabic) { return arabic }
