@@ -122,3 +122,7 @@ test "if one person is listed both ways, the title needs no marks" {
   people = [imam, Person { ..imam, arabic: "إِمَام" }]
   expect spell(each("الشَّيْخ إِمَام", "الشيخ إِمَام"), none, people) == "Sheikh Imam"
 }
+
+test "any number of titles are dropped, without comparing the name with the list after each" {
+  expect spell("{each("د.", "الشَّيْخ ").repeat(20_000)}الشَّيْخ إِمَام", none, [imam]) == "Sheikh Imam"
+}
