@@ -1,7 +1,7 @@
 # Notes
 
 ## Open questions
-- **What if a listed name itself opens with a title's word, as الشَّيْخ إِمَام "Sheikh Imam" or the family name الشَّيْخ عَلِي does?** Dropping the word would give that person the house spelling, against rules 3 and 8. Dropping it from the listing too would change the answer for a plain إِمَام, against rule 10. So we keep the word in a name that might be that listed one with it, and such a name gets the answer that it always has. With a listed id, that goes for the person's own forms, so that the id still picks the right one.
+- **What if a listed name itself opens with a title's word, as الشَّيْخ إِمَام "Sheikh Imam" or the family name الشَّيْخ عَلِي does?** Dropping the word would give that person the house spelling, against rules 3 and 8. Dropping it from the listing too would change the answer for a plain إِمَام, against rule 10. So we keep the word in a name that might be that listed one with it, and match it as any other word: with too few marks the name is `unsure_person`, and with other marks, as in الشِّيخ إِمَام, the word is a title again. With a listed id, that goes for the person's own forms, so that the id still picks the right one.
 
 ## Rules that must always hold
 1. Every spelling, and the list of rules behind it, is exactly what I'd get by trying the house rules one by one.
