@@ -1,6 +1,5 @@
 // Finds the titles that may open a name, such as the word for doctor.
 
-import arrays
 import unicode
 import ./identity { Identity, Sound, identity_of_text, letter_of, may_be_same }
 import ./people { People }
@@ -114,17 +113,20 @@ fn find_openings() -> List<Text> {
 // ASCII, direction marks and presentation forms.
 const pages = [0x600, 0, 0x2000, 0xfe80]
 
-const steps: [[[State; 128]; 32]; 4] = arrays.map(pages, first => steps_for(first))
+type Steps = [[[State; 128]; 32]; 4]
 
-fn steps_for(first: Int) -> [[State; 128]; 32] {
-  var rows = [[ruled_out; 128]; 32]
-  for state in 0..=found {
+const steps: Steps = find_steps()
+
+fn find_steps() -> Steps {
+  var all: Steps = [[[ruled_out; 128]; 32]; 4]
+  for page, first in pages {
     for offset in 0..128 {
-      rows[state][offset] = step(state, Char.of(u32(first + offset)) else panic("it's a character"))
+      char = Char.of(u32(first + offset)) else panic("it's a character")
+      for state in 0..=found { all[page][state][offset] = step(state, char) }
     }
   }
 
-  rows
+  all
 }
 
 // Reads a character as it was typed, which may stand for several or for none.
