@@ -41,6 +41,9 @@ fn after_titles(arabic: Str, person: Str?, list: People) -> Str {
   claim arabic.ends_with(result)
   claim if has_comma(arabic) { result == arabic }
 
+  // The usual comma is quicker to find than a title, so an index form skips the search.
+  if arabic.contains("،") { return arabic }
+
   var rest = after_title(arabic) else return arabic
   if has_comma(arabic) { return arabic }
 
