@@ -126,3 +126,35 @@ test "if one person is listed both ways, the title needs no marks" {
 test "any number of titles are dropped, without comparing the name with the list after each" {
   expect spell("{each("د.", "الشَّيْخ ").repeat(20_000)}الشَّيْخ إِمَام", none, [imam]) == "Sheikh Imam"
 }
+
+const samir: Person = Person {
+  id: "samir",
+  arabic: "سَمِير الشَّيْخ عَلِي",
+  spelling: "Samir Sheikh Ali",
+  family_arabic: "الشَّيْخ عَلِي",
+  family_spelling: "Sheikh Ali",
+}
+
+const aly: Person = Person { id: "aly", arabic: "عَلِي", spelling: "Aly" }
+
+test "a family name doesn't become someone else's name by losing its title" {
+  arabic = each("الشَّيْخ عَلِي", "الشِّيخ عَلِي")
+  expect spell(arabic, none, [samir, aly]) == "may be the name of samir"
+  expect spell(arabic, "samir", [samir, aly]) == "Sheikh Ali"
+  expect spell(each("عَلِي", "الدُّكْتُور عَلِي"), none, [samir, aly]) == "Aly"
+}
+
+test "nor does a name whose title has other marks, or whose Abu is in another case" {
+  everyone = [
+    imam,
+    Person { id: "bakr", arabic: "الشَّيْخ أَبُو بَكْر", spelling: "Sheikh Abu Bakr" },
+    Person { id: "emam", arabic: "إِمَام", spelling: "Emam" },
+    Person { id: "abi", arabic: "أَبِي بَكْر", spelling: "Abi Bakr" },
+  ]
+
+  people = everyone[..each(2, 4)]
+  expect spell("الشَّيْخ إِمَام", none, people) == "Sheikh Imam"
+  expect spell(each("الشِّيخ إِمَام", "الشِّيخ إمام", "الشَُيخ إِمَام"), none, people)
+    == "may be the name of imam"
+  expect spell("الشَّيْخ أَبِي بَكْر", none, people) == "may be the name of bakr"
+}
