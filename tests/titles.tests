@@ -1,4 +1,6 @@
+import random { Rng }
 import romanize { Entry, House, Name, Person }
+import ./plain
 
 const sample: Str = embed "../demo/house.rules"
 
@@ -157,4 +159,58 @@ test "nor does a name whose title has other marks, or whose Abu is in another ca
   expect spell(each("الشِّيخ إِمَام", "الشِّيخ إمام", "الشَُيخ إِمَام"), none, people)
     == "may be the name of imam"
   expect spell("الشَّيْخ أَبِي بَكْر", none, people) == "may be the name of bakr"
+}
+
+// Gives each letter up to two marks, which may conflict.
+fn marked_anyhow(edit rng: Rng, word: Str) -> Text {
+  marks = plain.marks.char_list()
+  var marked = ""
+  for char in word.chars {
+    if marks.has(char) { continue }
+    marked.push_char(char)
+    for _ in 0..rng.below(3) * rng.below(2) { marked.push_char(marks[rng.below(marks.size)]) }
+  }
+
+  marked
+}
+
+const title_words = ["الشَّيْخ", "الدُّكْتُور", "الدُّكْتُورَة"]
+
+// The names in each row might be one person's.
+const alike_names: List<List<Text>> = [["عَلِي", "علي", "عَلِيٌّ"], ["أَبُو بَكْر", "أَبِي بَكْر", "أبا بكر"]]
+
+// This knows nothing of when a title is kept. It only knows whose name it started from.
+test "whoever else is listed, a listed name is never lost with its titles" (seed: u32) {
+  var rng = random.new(seed)
+  titles = List.filled_by(1 + rng.below(2), _ => title_words[rng.below(title_words.size)])
+  alike = alike_names[rng.below(alike_names.size)]
+  listed = "{titles.join(" ")} {alike[0]}"
+  (own, spelling) = if rng.chance(0.5) {
+    (Person { ..samir, arabic: "سَمِير {listed}", family_arabic: listed }, "Sheikh Ali")
+  } else {
+    (Person { ..imam, id: "samir", arabic: listed }, "Sheikh Imam")
+  }
+
+  // The others have fewer titles.
+  others = List.filled_by(rng.below(4), number => {
+    words = titles[1 + rng.below(titles.size)..] + [alike[rng.below(alike.size)][..]]
+    Person { id: "other {number}", arabic: words.join(" "), spelling: "Other {rng.below(2)}" }
+  })
+
+  house = House(sample, others + [own])
+  for _ in 0..20 {
+    before = rng.choice(["", "", "د. ", "الشيخ "]) else panic("there are four")
+    typed =
+      titles.map(word => if rng.chance(0.3) { copy word } else { marked_anyhow(edit rng, word) })
+    arabic = "{before}{typed.join(" ")} {alike[rng.below(alike.size)]}"
+    spellings = house.spell([Name { arabic }, Name { arabic, person: "samir" }])
+    is_safe = match spellings.outcome(0) {
+      :preferred(text) => text == spelling
+      :flagged(:unsure_person(ids)) => ids == ["samir"]
+      else => false
+    }
+
+    expect (arabic, is_safe) == (arabic, true)
+    expect (arabic, spellings.outcome(1)) == (arabic, :preferred(spelling))
+  }
 }
