@@ -1,7 +1,7 @@
 # Notes
 
 ## Open questions
-- **What if a listed name itself opens with a title's word, as الشَّيْخ إِمَام "Sheikh Imam" or the family name الشَّيْخ عَلِي does?** Dropping the word would give that person the house spelling, against rules 3 and 8. Dropping it from the listing too would change the answer for a plain إِمَام, against rule 10. So we keep the word in a name that might be that listed one with it, and match it as any other word: with too few marks the name is `unsure_person`, and with other marks, as in الشِّيخ إِمَام, the word is a title again. With a listed id, that goes for the person's own forms, so that the id still picks the right one.
+None.
 
 ## Rules that must always hold
 1. Every spelling, and the list of rules behind it, is exactly what I'd get by trying the house rules one by one.
@@ -11,7 +11,7 @@
 5. Every index entry that's spelled wrongly is reported, and so is every one that couldn't be checked.
 6. Two different names never share a spelling without my being told.
 7. An entry with a blank id gets just the answers that it would get with no id.
-8. A name with no id that might be a listed person's, in any of their forms, never gets the house spelling.
+8. A name with no id that might be a listed person's, in any of their forms, never gets the house spelling, or someone else's because its title was dropped.
 9. A note on the Arabic never changes an entry's answers.
 10. Dropping titles never changes the spelling or the flag of a name that has none, or slows it down.
 11. How a title is marked never makes a name `missing_vowels`.
@@ -38,6 +38,7 @@
 - A written spelling that's right as it stands keeps its brackets in `inconsistent` and `collisions` too. Any other is compared there without its note. So another name that's written "Adonis (Ali Ahmad Said)" doesn't collide with the person who is listed with those brackets.
 - The letter that follows a title has to be one that a name can have, so "د. Samir" has no title.
 - The د of "د." may have marks, and a space before its dot is an extra one. A title's word may have marks that conflict, but a hamza isn't a mark, so ألشيخ is no title.
+- A name with no id that keeps its title is matched as it was typed, if some listed form might fit it that way. If it's only kept whatever its marks, or to keep it from someone who is listed without it, its flag has everyone whose name it might be with the title, in any form. Reports then compare it with its title, but not the title's marks, as they do a name that keeps one for its id.
 - Latin spellings are compared exactly, including capitals and spaces, apart from Unicode's two ways of writing a letter such as ā.
 - A blank entry is `differing` or `unchecked`, but its blank isn't an inconsistency or a collision.
 - Entries are only grouped as `inconsistent` if they're surely the same name or person, and only collide if they're surely different names or people. Unreadable entries are compared by their text, without its note or titles.

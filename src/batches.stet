@@ -15,7 +15,7 @@ import ./repeats { Numbering }
 import ./rules { Rule }
 import ./speller { Speller }
 import ./spellings { Answer, Part, Spellings, answer_at, part_size }
-import ./titles
+import ./titles { Untitled }
 
 // `person` is the id of whoever has the name, if you know. It tells namesakes apart, so a name with
 // an id that isn't listed is spelled by the rules. A blank id is no id. `arabic` may open with
@@ -32,10 +32,10 @@ pub inline fn as_meant(name: Name) -> Name {
 
 // The name that's spelled and compared. Repeats are found first, so that they needn't be searched
 // for titles.
-pub inline fn without_titles(name: Name, list: People) -> Name {
+pub inline fn without_titles(name: Name, list: People) -> Untitled {
   from name
 
-  Name { ..name, arabic: titles.without_titles(name.arabic, name.person, list) }
+  titles.without_titles(name.arabic, name.person, list)
 }
 
 pub type Style { pub readonly speller: Speller, machines: Machines, pub readonly people: People }
@@ -50,11 +50,14 @@ pub fn Style.new(take rules: List<Rule>, take listed: People) -> Style {
 
 // A name with a listed id has the spelling of the form that its Arabic picks. With no id, one
 // that's surely a listed person's has that listing's spelling, and one that only might be is
-// flagged. No other name has a listed spelling. `sounds` is the name's identity.
-pub spec fn honors(answer: Answer, list: People, name: Name, sounds: [Sound]) -> Bool {
+// flagged, as is one whose title leaves it unsure. No other name has a listed spelling. `sounds` is
+// the name's identity.
+pub spec fn honors(answer: Answer, list: People, name: Untitled, sounds: [Sound]) -> Bool {
   if name.person is some(id) and list.has_id(id) {
     answer is :preferred(spelling)
       and list.gives(id, list.form_for(id, name.arabic, sounds), spelling)
+  } else if name.person is none and name.is_read_unmarked {
+    answer is :flagged(:unsure_person(_))
   } else if name.person is none and list.surely_have(sounds) {
     answer is :preferred(spelling) and list.prefer(spelling, sounds)
   } else if name.person is none and list.might_have(sounds) {
@@ -84,7 +87,13 @@ pub spec fn follows_rules(answer: Answer, rules: [Rule], name: [u8]) -> Bool {
 
 // The answer is right for a name that has this position in `decoded`. The rules are only vouched
 // for if the decoder has read the Arabic as reading.stet does, which is only tested.
-pub spec fn is_right(answer: Answer, style: Style, name: Name, decoded: Decoded, at: Int) -> Bool {
+pub spec fn is_right(
+  answer: Answer,
+  style: Style,
+  name: Untitled,
+  decoded: Decoded,
+  at: Int,
+) -> Bool {
   0 <= at < decoded.names.size
     and answer is not :pending
     and (if identity_of(decoded, decoded.names[at]) returns sounds {
@@ -101,17 +110,17 @@ pub spec fn is_right(answer: Answer, style: Style, name: Name, decoded: Decoded,
 }
 
 // The answer is right for the name, as it was decoded beside some others.
-pub spec fn is_answer_for(answer: Answer, style: Style, name: Name) -> Bool {
+pub spec fn is_answer_for(answer: Answer, style: Style, name: Untitled) -> Bool {
   opaque
 
-  any batch: List<Name> {
+  any batch: List<Untitled> {
     decode(batch) returns _ and any at in 0..batch.size {
       batch[at] == name and is_right(answer, style, name, decode(batch), at)
     }
   }
 }
 
-pub proof fn right_answers_are_settled(part: Part, style: Style, batch: List<Name>) {
+pub proof fn right_answers_are_settled(part: Part, style: Style, batch: List<Untitled>) {
   require batch.size <= Size.max_items(), decode(batch) returns _
   require every at in 0..batch.size {
     is_right(part.answer(at), style, batch[at], decode(batch), at)
@@ -192,7 +201,13 @@ inline fn are_equal(a: Name, b: Name) -> Bool {
   hashing.are_equal<arabic_span>(a.arabic, b.arabic) and a.person == b.person
 }
 
-pub fn decode(names: [Name]) -> Decoded { decoder.decode(names.size, at => names[at].arabic) }
+pub fn decode(names: [Untitled]) -> Decoded {
+  unmarked = names.map(name => {
+    if name.is_read_unmarked { some(titles.with_unmarked_titles(name.arabic)) } else { none }
+  })
+
+  decoder.decode(names.size, at => if unmarked[at] is some(text) { text } else { names[at].arabic })
+}
 
 // The position of a name that's surely one listed person's, their id, and the spelling that it
 // gets.
@@ -200,7 +215,7 @@ pub data Listed { at: Int, id: Str, spelling: Str }
 
 // Each has its answer's spelling, and any id that it came with. Of the first `count` names, none is
 // left out that came with a listed id.
-pub spec fn are_listed(listed: [Listed], names: [Name], part: Part, count: Int) -> Bool {
+pub spec fn are_listed(listed: [Listed], names: [Untitled], part: Part, count: Int) -> Bool {
   count <= names.size
     and (every each in listed {
       0 <= each.at < count
@@ -214,7 +229,7 @@ pub spec fn are_listed(listed: [Listed], names: [Name], part: Part, count: Int) 
     }
 }
 
-pub fn spell_part(style: Style, names: [Name], decoded: Decoded) -> (Part, List<Listed>) {
+pub fn spell_part(style: Style, names: [Untitled], decoded: Decoded) -> (Part, List<Listed>) {
   from style, names
   claim result.0.size() == names.size
   claim every at in 0..names.size {
@@ -251,6 +266,9 @@ pub fn spell_part(style: Style, names: [Name], decoded: Decoded) -> (Part, List<
     may_be_listed = drafted.size == 0 or style.people.may_list(drafted.fingerprint)
     preference = if name.person is some(id) {
       style.people.preference_by_id(id, name.arabic, identity_of(decoded, decoded.names[at]))
+    } else if name.is_read_unmarked {
+      possible = style.people.resembling(identity_of(decoded, decoded.names[at]))
+      people.Preference.unsure(people.ids_of(possible))
     } else if may_be_listed {
       style.people.preference(identity_of(decoded, decoded.names[at]))
     } else {

@@ -339,49 +339,84 @@ pub fn People.preference(self, name: [Sound]) -> Preference {
   if families.is_empty() { :unlisted } else { :unsure(ids_of(families)) }
 }
 
-// Returns whether a name has to keep its title, which may be part of a listed name, as in Sheikh
-// Imam. `titled` is its identity with the title, and `rest` is that without.
-pub fn People.needs_title(self, person: Str?, titled: [Sound], rest: [Sound]) -> Bool {
-  // With no id, dropping a title never leaves a name that might be listed to the house rules, and
-  // never gives it to another person.
-  claim if person is none and not result {
-    (not @might_have(titled) or @surely_have(rest)) and every own in @listings {
+// What becomes of a title, which may be part of a listed name, as in Sheikh Imam.
+pub type TitleFate = dropped | kept_as_typed | kept_unmarked
+
+// `typed` is the name's identity with the title, `unmarked` is that with no marks on the title, and
+// `rest` is that without the title.
+pub fn People.fate_of_title(
+  self,
+  person: Str?,
+  typed: [Sound],
+  unmarked: [Sound],
+  rest: [Sound],
+) -> TitleFate {
+  // With no id, dropping a title never leaves a name that might be listed to the house rules. Nor
+  // does it give the name to another person, unless it's surely theirs with the title too.
+  claim if person is none and result is :dropped {
+    every own in @listings {
+      if own.resembles(unmarked) or own.resembles(typed) { @surely_have(rest) }
+    }
+  }
+
+  claim if person is none and result is :dropped {
+    every own in @listings {
       every other in @listings {
-        if own.might_fit(titled) and other.might_fit(rest) { own.id == other.id }
+        if other.might_fit(rest) and other.id != own.id {
+          not own.might_fit(typed) and (not own.resembles(unmarked) or @surely_have(typed))
+        }
       }
     }
   }
 
   // A title is only kept for a listing's sake, so the house rules never spell it.
   claim if person is some(id) {
-    result == any each in @listings { each.id == id and each.resembles(titled) }
+    is_own = any each in @listings { each.id == id and each.resembles(unmarked) }
+    if is_own { result is :kept_unmarked } else { result is :dropped }
   } else {
-    not result or @might_have(titled)
+    (result is not :kept_as_typed or @might_have(typed))
+      and (result is not :kept_unmarked or @might_have(unmarked))
   }
 
+  owners = @resembling(unmarked)
   if person is some(id) {
-    listings = @by_id.get(id) else return false
-    return listings.any(each => {
-      may_be_same(each.identity, titled) or may_be_same_but_for_abu(each.identity, titled)
-    })
+    return if owners.any(each => each.id == id) { :kept_unmarked } else { :dropped }
   }
 
-  // If the rest is surely one person's name, only another's whole name can be a rival.
+  // If the rest is surely one person's name, the title only matters if it may make it another's.
   if @preference(rest) is :listed(some(id), _) {
-    rivals = filed_under(@by_fingerprint, identity.fingerprint(titled))
-    return rivals.any(each => each.id != id and may_be_same(each.identity, titled))
+    rivals = filed_under(@by_fingerprint, identity.fingerprint(typed))
+    if rivals.any(each => each.id != id and may_be_same(each.identity, typed)) {
+      return :kept_as_typed
+    }
+
+    is_theirs = owners.all(each => each.id == id) or @preference(typed) is :listed(_, _)
+    return if is_theirs { :dropped } else { :kept_unmarked }
   }
 
-  @preference(titled) is not :unlisted
+  if @preference(typed) is not :unlisted { return :kept_as_typed }
+  if owners.is_empty() { :dropped } else { :kept_unmarked }
+}
+
+// Returns every listing that the name might be, whatever its form.
+pub fn People.resembling(self, name: [Sound]) -> List<Listing> {
+  claim every listing in @listings { result.has(listing) == listing.resembles(name) }
+  claim every listing in result { @listings.has(listing) }
+
+  fingerprint = identity.fingerprint(name)
+  names = filed_under(@by_fingerprint, fingerprint).filter(each => each.may_be(name))
+  names + filed_under(@families_by_fingerprint, fingerprint).filter(each => each.may_be(name))
 }
 
 inline fn filed_under(by_fingerprint: Map<u32, List<Listing>>, fingerprint: u32) -> [Listing] {
   if by_fingerprint.get(fingerprint) is some(found) { found[..] } else { [] }
 }
 
-fn Listing.may_be_family_name(self, name: [Sound]) -> Bool {
-  @form is :family and (may_be_same(@identity, name) or may_be_same_but_for_abu(@identity, name))
+fn Listing.may_be(self, name: [Sound]) -> Bool {
+  may_be_same(@identity, name) or may_be_same_but_for_abu(@identity, name)
 }
+
+fn Listing.may_be_family_name(self, name: [Sound]) -> Bool { @form is :family and @may_be(name) }
 
 fn choose(listings: [Listing], name: [Sound]) -> Preference {
   from listings
@@ -437,4 +472,4 @@ fn choose(listings: [Listing], name: [Sound]) -> Preference {
   if possible.is_empty() { :unlisted } else { :unsure(ids_of(possible)) }
 }
 
-fn ids_of(listings: [Listing]) -> List<Text> { Set.of(listings.map(each => each.id)).keys() }
+pub fn ids_of(listings: [Listing]) -> List<Text> { Set.of(listings.map(each => each.id)).keys() }

@@ -2,10 +2,11 @@
 
 part proofs/keys
 
-import ./batches { Listed, Name }
+import ./batches { Listed }
 import ./decoder { Decoded }
 import ./hashing { arabic_span, latin_span }
 import ./identity { Sound, key_of, may_be_same, width }
+import ./titles { Untitled }
 
 // `name` is empty if the Arabic can't be read. `spelling` is the one that a listed person has in
 // this form of their name.
@@ -49,7 +50,7 @@ pub proof fn differing_is_mutual(a: Subject, b: Subject) { claim differ(a, b) ==
 // The subjects of one part's names.
 pub type Subjects {
   // Each name has the id that it was given or found to have.
-  names: List<Name>,
+  names: List<Untitled>,
   spellings: List<Str?>,
   sounds: List<Sound>,
   // Where each name's sounds start, and then where the last ones end.
@@ -71,7 +72,11 @@ pub spec fn Subjects.subject(self, at: Int) -> Subject {
   subject_in(@names, @spellings, @sounds, @starts, at)
 }
 
-pub simd fn Subjects.new(take given: List<Name>, decoded: Decoded, listed: [Listed]) -> Subjects {
+pub simd fn Subjects.new(
+  take given: List<Untitled>,
+  decoded: Decoded,
+  listed: [Listed],
+) -> Subjects {
   from given, listed
   proved require every each in listed {
     0 <= each.at < given.size

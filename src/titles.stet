@@ -9,14 +9,27 @@ import ./symbols
 // Each is a title once a letter follows. A space before the dot is only an extra one.
 const titles: List<Text> = ["الدكتور ", "الدكتورة ", "الشيخ ", "د.", "د ."]
 
+// A name as it's spelled and compared. If it's only kept its titles for a listed name that it might
+// be whatever their marks, it's read without those, and it then takes an id to say whose it is.
+pub data Untitled { arabic: Str, person: Str?, is_read_unmarked: Bool = false }
+
 // Returns the name from the first letter after its titles. One with a comma has none, since it
 // opens with a family name. A title stays if it may be part of a listed name.
-pub inline fn without_titles(arabic: Str, person: Str?, list: People) -> Str {
-  from arabic
-  claim arabic.ends_with(result)
-  claim if has_comma(arabic) { result == arabic }
+pub inline fn without_titles(arabic: Str, person: Str?, list: People) -> Untitled {
+  from arabic, person
+  claim result.is_end_of(arabic, person)
 
-  if may_have_title(arabic) { after_titles(arabic, person, list) } else { arabic }
+  if may_have_title(arabic) {
+    after_titles(arabic, person, list)
+  } else {
+    Untitled { arabic, person }
+  }
+}
+
+spec fn Untitled.is_end_of(self, arabic: Str, person: Str?) -> Bool {
+  @person == person
+    and arabic.ends_with(@arabic)
+    and if has_comma(arabic) { @arabic == arabic and not @is_read_unmarked }
 }
 
 // The first four characters rule out nearly every name. Many open with the article, so this reads
@@ -36,28 +49,42 @@ inline fn may_have_title(bytes: [u8]) -> Bool {
 
 const in_each_char: u64 = 0x0001_0001_0001_0001
 
-fn after_titles(arabic: Str, person: Str?, list: People) -> Str {
-  from arabic
-  claim arabic.ends_with(result)
-  claim if has_comma(arabic) { result == arabic }
+fn after_titles(arabic: Str, person: Str?, list: People) -> Untitled {
+  from arabic, person
+  claim result.is_end_of(arabic, person)
 
   // The usual comma is quicker to find than a title, so an index form skips the search.
-  if arabic.contains("،") { return arabic }
+  if arabic.contains("،") { return Untitled { arabic, person } }
 
-  var rest = after_title(arabic) else return arabic
-  if has_comma(arabic) { return arabic }
+  var rest = after_title(arabic) else return Untitled { arabic, person }
+  if has_comma(arabic) { return Untitled { arabic, person } }
 
-  var titled: List<Str> = [arabic]
+  var titled: List<Str> = [arabic], is_read_unmarked = false
   while after_title(rest) is some(shorter) {
     titled.push(rest)
     rest = shorter
   }
 
   for longer in reverse titled.last_items(list.most_titles) {
-    if list.needs_title(person, identity_of_text(longer), identity_of_text(rest)) { rest = longer }
+    unmarked = identity_of_text(with_unmarked_titles(longer))
+    if list.resembling(unmarked).is_empty() { continue }
+
+    fate = list.fate_of_title(person, identity_of_text(longer), unmarked, identity_of_text(rest))
+    if fate is not :dropped { (rest, is_read_unmarked) = (longer, fate is :kept_unmarked) }
   }
 
-  rest
+  Untitled { arabic: rest, person, is_read_unmarked }
+}
+
+// A title's marks may even conflict, so they're taken off before the name is read.
+pub fn with_unmarked_titles(arabic: Str) -> Text {
+  var unmarked = "", rest = arabic
+  while first_title(rest) is some((title, after)) {
+    unmarked.add(title)
+    rest = after
+  }
+
+  unmarked + rest
 }
 
 // No name with a dot can be read, so a listing can only have the titles that are words.
@@ -76,20 +103,23 @@ pub fn count_in(name: [Sound]) -> Size {
   count
 }
 
-// Returns the text from the first letter after the title that opens it, if one does.
-fn after_title(text: Str) -> Str? {
-  claim if result is some(rest) { text.ends_with(rest) }
+inline fn after_title(text: Str) -> Str? { first_title(text)?.1 }
+
+// If a title opens the text, returns it as `titles` has it, and the text from the next letter on.
+fn first_title(text: Str) -> (Str, Str)? {
+  claim if result is some((_, rest)) { text.ends_with(rest) }
 
   var state: State = 0
   for (at, char) in unicode.char_indices(text) {
-    state = if pages.find(Int(char) & ~127) is some(page) {
+    next = if pages.find(Int(char) & ~127) is some(page) {
       steps[page][state][Int(char) & 127]
     } else {
       step(state, char)
     }
 
-    if state == found { return text[at..] }
-    if state == ruled_out { break }
+    if next == found { return (openings[state], text[at..]) }
+    if next == ruled_out { break }
+    state = next
   }
 
   none

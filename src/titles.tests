@@ -37,6 +37,7 @@ test "how a title was typed makes no difference" {
 fn expect_plain(text: Str) {
   expect (text, after_title(text).map(rest => copy rest)) == (text, plain.after_title(text))
   expect may_have_title(text) or after_title(text) is none
+  if first_title(text) is some((title, _)) { expect titles.has(title) }
 }
 
 test "every short text has the title that it does in the plain version" {

@@ -65,25 +65,42 @@ fn unsure(possible: [Form]) -> Outcome {
   :flagged(:unsure_person(Set.of(possible.map(each => each.id)).keys()))
 }
 
+// Returns the forms of any kind that the Arabic might be.
+fn alike(forms: Forms, arabic: Str) -> List<Form> {
+  name = identity_of(arabic) catch _ { return [] }
+  (forms.listings + forms.families).filter(each => may_be_same_but_for_abu(each.name, name))
+}
+
 // Starts from the name with no titles, and puts back any that may be part of a listed name.
 fn row_for(style: Style, forms: Forms, entry: Entry) -> Row {
   given = if entry.person is some(id) and id.is_blank() { none } else { entry.person }
   var endings = plain_titles.endings(without_note(entry.arabic))
-  var row = row_of(style, forms, endings.pop() else panic("it has one"), given, entry.written)
+  rest = endings.pop() else panic("it has one")
+  var row = row_of(style, forms, rest, given, entry.written)
   for titled in reverse endings {
-    name = identity_of(titled) catch _ { continue }
-    alike =
-      (forms.listings + forms.families).filter(each => { may_be_same_but_for_abu(each.name, name) })
+    unmarked = "{plain_titles.unmarked(reading.normalize(titled.trim_suffix(rest)))} {rest}"
+    owners = alike(forms, unmarked)
+    if given is some(id) {
+      if owners.any(each => each.id == id) {
+        row = row_of(style, forms, unmarked, given, entry.written)
+      }
 
-    is_listed = if given is some(id) {
-      alike.any(each => each.id == id)
-    } else if row.person is some(id) {
-      forms.listings.any(each => each.id != id and may_be_same(each.name, name))
-    } else {
-      not alike.is_empty()
+      continue
     }
 
-    if is_listed { row = row_of(style, forms, titled, given, entry.written) }
+    as_typed = row_of(style, forms, titled, none, entry.written)
+    is_listed = if row.person is some(id) {
+      as_typed.name is some(name)
+        and forms.listings.any(each => each.id != id and may_be_same(each.name, name))
+    } else {
+      not alike(forms, titled).is_empty()
+    }
+
+    if is_listed {
+      row = as_typed
+    } else if as_typed.outcome is not :preferred(_) and owners.any(each => row.person != each.id) {
+      row = row_with(unmarked, none, unsure(owners), entry.written)
+    }
   }
 
   row
@@ -119,6 +136,11 @@ fn row_of(style: Style, forms: Forms, arabic: Str, given: Str?, as_written: Str)
     by_rules(style, arabic)
   }
 
+  row_with(arabic, person, outcome, as_written)
+}
+
+fn row_with(arabic: Str, take person: Text?, take outcome: Outcome, as_written: Str) -> Row {
+  name = some(identity_of(arabic)) catch _ { none }
   right = match outcome {
     :by_rules(text, _) | :preferred(text) => some(unicode.nfc(text))
     :flagged(_) => none

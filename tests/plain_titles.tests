@@ -11,7 +11,7 @@ const letters = "ءآأؤإئاٱبةتثجحخدذرزسشصضطظعغفقكل�
 fn is_one_of(chars: Str, char: Char?) -> Bool { char is some(one) and chars.chars.has(one) }
 
 // Takes off the marks that are on a letter.
-fn unmarked(text: Str) -> Text {
+pub fn unmarked(text: Str) -> Text {
   var kept = List<Char>()
   for char in text.chars {
     if not (is_one_of(marks, char) and is_one_of(letters, copy kept.last())) { kept.push(char) }

@@ -214,3 +214,28 @@ test "whoever else is listed, a listed name is never lost with its titles" (seed
     expect (arabic, spellings.outcome(1)) == (arabic, :preferred(spelling))
   }
 }
+
+test "a name that would be lost with its title is flagged with everyone whose it might be" {
+  people = [samir, Person { ..imam, arabic: "الشَّيْخ عَلِي" }, aly]
+  expect spell("الشِّيخ عَلِي", none, people) == "may be the name of imam or samir"
+  expect spell("الشَّيْخ عَلِي", none, people) == "Sheikh Imam"
+}
+
+test "someone who is listed both ways only keeps a name that may be another's if it's surely his" {
+  people = [samir, aly, Person { ..aly, arabic: "الشَّيْخ عَلِي" }]
+  expect spell("الشَّيْخ عَلِي", none, people) == "Aly"
+  expect spell(each("الشيخ عَلِي", "الشِّيخ عَلِي"), none, people) == "may be the name of aly or samir"
+  expect spell("الشِّيخ عَلِي", none, people[1..]) == "Aly"
+}
+
+test "such a name is reported with its title, whose marks don't make it another name" {
+  report = House(sample, [imam]).check([
+    Entry { arabic: "الشَّيْخ إِمَام", written: "Sheikh Imam" },
+    Entry { arabic: "الشِّيخ إِمَام", written: "Sheikh Imam" },
+    Entry { arabic: "الشَُيخ إِمَام", written: "Cheikh Imam" },
+    Entry { arabic: "إِمَام", written: "Imām" },
+  ])
+
+  expect report.differing == [] and report.unchecked == [1, 2]
+  expect report.inconsistent == [[1, 2]] and report.collisions == []
+}

@@ -262,6 +262,7 @@ const titles = [
   "الشَّيْخ ",
   "الشيخ ",
   "الشِّيخُ  ",
+  "الشَُيخ ",
   "الدُّكْتُور ",
   "الدكتورة ",
   "الدكتـور ",
@@ -274,7 +275,7 @@ fn some_titles(edit rng: Rng) -> Text {
 }
 
 // These make listings that open with titles, and others that are what's left without them.
-const titled_words = "الشَّيْخ الشَّيْخ الشيخ أَلشَّيْخ الدُّكْتُور الدكتورة نَصْر نَصْر نصر أَبُو أَبِي"
+const titled_words = "الشَّيْخ الشَّيْخ الشِّيخ الشيخ أَلشَّيْخ الدُّكْتُور الدكتورة نَصْر نَصْر نصر أَبُو أَبِي"
 
 test "titles are dropped and kept as in the plain version" (seed: u32) {
   var rng = random.new(seed)

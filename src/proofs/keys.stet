@@ -3,7 +3,7 @@
 part of subjects
 
 spec fn subject_in(
-  names: [Name],
+  names: [Untitled],
   spellings: [Str?],
   sounds: [Sound],
   starts: [Size],
