@@ -157,9 +157,13 @@ test "so do names and listings whose words differ in case, wherever they stand" 
 }
 
 fn expect_same_answers(house: House, lines: [Line], changed: [Line]) {
+  expect_same_answers_of(house, lines, house, changed)
+}
+
+fn expect_same_answers_of(house: House, lines: [Line], changed_house: House, changed: [Line]) {
   before = house.check(lines.map(line => line.entry()))
-  after = house.check(changed.map(line => line.entry()))
-  spellings = house.spell(changed.map(line => line.name()))
+  after = changed_house.check(changed.map(line => line.entry()))
+  spellings = changed_house.spell(changed.map(line => line.name()))
   for at in 0..lines.size {
     expect after.spellings.outcome(at) == before.spellings.outcome(at)
     expect spellings.outcome(at) == before.spellings.outcome(at)
@@ -318,4 +322,71 @@ test "titles never change an entry's answers, if no listing has one" (seed: u32)
 
   titled = lines.map(line => Line { ..line, arabic: some_titles(edit rng) + line.arabic })
   expect_same_answers(house, lines, titled)
+}
+
+const signs = ",،\u{fe10}\u{fe50}\u{ff0c}-\u{2010}\u{2011}\u{fe63}\u{ff0d}"
+
+// Returns nothing, or else commas and hyphens with spaces and direction marks beside them.
+fn some_signs(edit rng: Rng) -> Text {
+  var text = ""
+  for _ in 0..rng.below(3) {
+    for chars in [" \u{a0}\u{61c}", signs, " \t\u{200f}"] {
+      char = rng.choice(chars.char_list()) else panic("there are some")
+      if chars == signs or rng.chance(0.5) { text.push_char(char) }
+    }
+  }
+
+  text
+}
+
+fn between_signs(edit rng: Rng, text: Str) -> Text {
+  some_signs(edit rng) + text + some_signs(edit rng)
+}
+
+// Returns people with and without family names, and an index of their names in every form. Some
+// have titles, lack vowels or can't be read.
+fn made_up_book(edit rng: Rng, vocabulary: Str) -> (List<Person>, List<Line>) {
+  choices = vocabulary.words().list()
+  names = List.filled_by(3, _ => {
+    List.filled_by(1 + rng.below(3), _ => copy choices[rng.below(choices.size)])
+  })
+
+  var people = List<Person>()
+  for _ in 0..rng.below(5) {
+    people.push(made_up_listing(edit rng, names[rng.below(names.size)], own_words))
+    _ = plain_forms.forms_of(people) catch _ { _ = people.pop() }
+  }
+
+  lines = List.filled_by(30, _ => {
+    name = some_titles(edit rng).replace("\u{200f}", "")
+      + some_form(edit rng, names[rng.below(names.size)])
+    Line {
+      arabic: if rng.chance(0.2) { "{name}?" } else { name },
+      written: own_words[rng.below(own_words.size)],
+      person: made_up_id(edit rng),
+    }
+  })
+
+  (people, lines)
+}
+
+test "commas and hyphens at either end never change an entry's answers" (seed: u32) {
+  var rng = random.new(seed)
+  (people, lines) = made_up_book(edit rng, few_words)
+  relisted = people.map(person => Person {
+    ..person,
+    arabic: between_signs(edit rng, person.arabic),
+    family_arabic: between_signs(edit rng, person.family_arabic),
+  })
+
+  changed = lines.map(line => {
+    note = if rng.chance(0.3) { " (1949){some_signs(edit rng)}" } else { "" }
+    Line {
+      ..line,
+      arabic: between_signs(edit rng, line.arabic) + note,
+      written: between_signs(edit rng, line.written),
+    }
+  })
+
+  expect_same_answers_of(House(sample, people), lines, House(sample, relisted), changed)
 }
