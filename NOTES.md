@@ -12,7 +12,7 @@ None.
 6. Two different names never share a spelling without my being told.
 7. An entry with a blank id gets just the answers that it would get with no id.
 8. A name with no id that might be a listed person's, in any of their forms, never gets the house spelling, or someone else's because its title was dropped.
-9. A note on the Arabic never changes an entry's answers.
+9. A note on the Arabic, or a comma or a hyphen at either end of it, never changes an entry's answers.
 10. Dropping titles never changes the spelling or the flag of a name that has none, or slows it down.
 11. How a title is marked never makes a name `missing_vowels`.
 
@@ -35,13 +35,15 @@ None.
 - A person's entries are only compared for `inconsistent` if they get the same listed spelling. Their forms never collide with each other.
 - Only ( and ) make a note. The spaces around one are any of Unicode's, and the direction marks include its embeddings, overrides and isolates.
 - A name that's only a note is an empty name, so a listed id still gives it the whole spelling. A written spelling that's only a note is blank.
-- A written spelling that's right as it stands keeps its brackets in `inconsistent` and `collisions` too. Any other is compared there without its note. So another name that's written "Adonis (Ali Ahmad Said)" doesn't collide with the person who is listed with those brackets.
+- A comma or a hyphen is any character that's read as one, so an en dash isn't. In the Arabic, one is still at an end if only a tatweel or an invisible character lies beyond it. Spaces at an end that has none stay in a written spelling.
+- A name or a written spelling that's only commas and hyphens is empty, and so is such a family name's Arabic.
+- A written spelling that's right as it stands keeps its brackets, commas and hyphens in `inconsistent` and `collisions` too. Any other is compared there as it was last checked, without them. So another name that's written "Adonis (Ali Ahmad Said)" doesn't collide with the person who is listed with those brackets.
 - The letter that follows a title has to be one that a name can have, so "د. Samir" has no title.
 - The د of "د." may have marks, and a space before its dot is an extra one. A title's word may have marks that conflict, but a hamza isn't a mark, so ألشيخ is no title.
 - A name with no id that keeps its title is matched as it was typed, if some listed form might fit it that way. If it's only kept whatever its marks, or to keep it from someone who is listed without it, its flag has everyone whose name it might be with the title, in any form. Reports then compare it with its title, but not the title's marks, as they do a name that keeps one for its id.
 - Latin spellings are compared exactly, including capitals and spaces, apart from Unicode's two ways of writing a letter such as ā.
 - A blank entry is `differing` or `unchecked`, but its blank isn't an inconsistency or a collision.
-- Entries are only grouped as `inconsistent` if they're surely the same name or person, and only collide if they're surely different names or people. Unreadable entries are compared by their text, without its note or titles.
+- Entries are only grouped as `inconsistent` if they're surely the same name or person, and only collide if they're surely different names or people. Unreadable entries are compared by their text, without its note, its titles, or the commas and hyphens at its ends.
 - The sample style writes ī where a word, or what follows the article, opens with إ, a kasra and a long ي. It needs that kasra marked, so إيْمَان is flagged. A doubled ي isn't a long one there, so إِيَّاس is Iyyās.
 - Where a comma and a hyphen stand side by side, there's no space between them, or after the hyphen.
 - Any word of just the four letters عمرو counts as that word when names are compared, however it's marked.

@@ -5,7 +5,7 @@ pub module
 import ./src/batches { Style }
 import ./src/flags
 import ./src/index
-import ./src/notes { without_note }
+import ./src/notes { bare_name }
 import ./src/people { People }
 import ./src/reading
 import ./src/rules
@@ -48,13 +48,13 @@ pub fn House.rule(self, number: u32) -> Citation {
   Citation { name: rule.name, line: rule.line else panic("the style has no such rule") }
 }
 
-// A note on the Arabic is set aside, and then `batches.is_settled` drops its titles. A blank id is
-// no id, and any other is taken as it stands.
+// A note on the Arabic is set aside, as are commas and hyphens at its ends, and then
+// `batches.is_settled` drops its titles. A blank id is no id, and any other is taken as it stands.
 spec fn is_settled(answer: spellings.Answer, style: Style, arabic: Str, person: Str?) -> Bool {
   if person is some(id) and id.is_blank() {
-    batches.is_settled(answer, style, Name { arabic: without_note(arabic) })
+    batches.is_settled(answer, style, Name { arabic: bare_name(arabic) })
   } else {
-    batches.is_settled(answer, style, Name { arabic: without_note(arabic), person })
+    batches.is_settled(answer, style, Name { arabic: bare_name(arabic), person })
   }
 }
 

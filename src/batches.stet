@@ -8,7 +8,7 @@ import ./identity { Sound, identity_of }
 import ./lanes { Block }
 import ./machines { Machines }
 import ./model
-import ./notes { without_note }
+import ./notes { bare_name }
 import ./people { People }
 import ./reading
 import ./repeats { Numbering }
@@ -19,13 +19,13 @@ import ./titles { Untitled }
 
 // `person` is the id of whoever has the name, if you know. It tells namesakes apart, so a name with
 // an id that isn't listed is spelled by the rules. A blank id is no id. `arabic` may open with
-// titles, and may end in a note.
+// titles, may end in a note, and may have commas or hyphens at either end.
 pub data Name { arabic: Str, person: Str? = none }
 
 // `spell` and `check` see a caller's names only through this.
 pub inline fn as_meant(name: Name) -> Name {
   Name {
-    arabic: without_note(name.arabic),
+    arabic: bare_name(name.arabic),
     person: if name.person is some(id) and id.is_blank() { none } else { name.person },
   }
 }
@@ -188,7 +188,7 @@ pub inline fn number_names(
     names,
     at => hashing.prefetch(given_at(at).arabic),
     at => hash_of(as_meant(given_at(at))),
-    (a, b) => are_equal(as_meant(given_at(a)), as_meant(given_at(b))),
+    (a, b) => are_equal(given_at(a), given_at(b)) or mean_the_same(given_at(a), given_at(b)),
   )
 }
 
@@ -200,6 +200,9 @@ inline fn hash_of(name: Name) -> u64 {
 inline fn are_equal(a: Name, b: Name) -> Bool {
   hashing.are_equal<arabic_span>(a.arabic, b.arabic) and a.person == b.person
 }
+
+// Most repeats are typed alike, so they needn't come to this.
+fn mean_the_same(a: Name, b: Name) -> Bool { are_equal(as_meant(a), as_meant(b)) }
 
 pub fn decode(names: [Untitled]) -> Decoded {
   unmarked = names.map(name => {

@@ -1,6 +1,7 @@
 // Works out the forms in which an index may print a listed person's name.
 
 import ./identity { Identity, Sound, identity_of_text, letter_of, may_be_same }
+import ./notes { trim_arabic }
 import ./people { Listing, Person }
 import ./reading { has_comma }
 import ./symbols
@@ -22,7 +23,8 @@ const comma_and_space: Identity = copy identity_of_text("ب، ب")[1..3]
 // Returns a listing for each form, given the identity of the person's whole name.
 pub fn forms_of(person: Person, name: [Sound]) -> List<Listing> fails Misfit {
   // A listing with no family name is never refused here, and only has its whole form.
-  spec has_family = not (person.family_arabic.is_blank() and person.family_spelling.is_blank())
+  spec has_family =
+    not (trim_arabic(person.family_arabic).is_blank() and person.family_spelling.is_blank())
   claim has_family or succeeds
   claim if succeeds {
     result.size == (if has_family { 3 } else { 1 })
@@ -33,11 +35,12 @@ pub fn forms_of(person: Person, name: [Sound]) -> List<Listing> fails Misfit {
   claim if succeeds and has_family { are_forms(result[0], result[1], result[2]) }
 
   whole = Listing { id: person.id, form: :whole, spelling: person.spelling, identity: name }
-  if person.family_arabic.is_blank() and person.family_spelling.is_blank() { return [whole] }
-  if person.family_arabic.is_blank() or person.family_spelling.is_blank() { fail :one_half }
-  if has_comma(person.arabic) or has_comma(person.spelling) { fail :comma }
+  family_arabic = trim_arabic(person.family_arabic)
+  if family_arabic.is_blank() and person.family_spelling.is_blank() { return [whole] }
+  if family_arabic.is_blank() or person.family_spelling.is_blank() { fail :one_half }
+  if has_comma(trim_arabic(person.arabic)) or has_comma(person.spelling) { fail :comma }
 
-  (rest, family) = split_name(name, identity_of_text(person.family_arabic)) else fail :arabic
+  (rest, family) = split_name(name, identity_of_text(family_arabic)) else fail :arabic
   (latin_rest, latin_family) =
     split_spelling(person.spelling, person.family_spelling) else fail :spelling
 
@@ -45,7 +48,7 @@ pub fn forms_of(person: Person, name: [Sound]) -> List<Listing> fails Misfit {
     id: person.id,
     form: :index,
     spelling: "{latin_family}, {latin_rest}",
-    identity: joined_by_comma(family, rest),
+    identity: family + comma_and_space + rest,
   }
 
   [whole, index, Listing { id: person.id, form: :family, spelling: latin_family, identity: family }]
@@ -62,8 +65,7 @@ spec fn are_forms(whole: Listing, index: Listing, family: Listing) -> Bool {
     and space > 0
     and letter_of(name[space]) == symbols.space
     and name[space + 1..] == family.identity
-    and (index.identity == family.identity + comma_and_space + name[..space]
-      or index.identity == family.identity + comma_and_space[..1] + name[..space])
+    and index.identity == family.identity + comma_and_space + name[..space]
     and latin_space > 0
     and spelling[latin_space..] == " ".bytes + family.spelling.bytes
     and index.spelling.bytes == family.spelling.bytes + ", ".bytes + spelling[..latin_space]
@@ -88,15 +90,4 @@ fn split_spelling(spelling: Str, family: Str) -> (Str, Str)? {
   (rest, last_words) = (spelling[..space], spelling[space + 1..])
   if rest.is_blank() or normalized(last_words) != normalized(family) { return none }
   (rest, last_words)
-}
-
-// A comma is only read with a space if a letter follows it, and not a hyphen.
-fn joined_by_comma(first: [Sound], second: [Sound]) -> Identity {
-  between = if symbols.is_letter(letter_of(second[0])) {
-    comma_and_space[..]
-  } else {
-    comma_and_space[..1]
-  }
-
-  first + between + second
 }

@@ -9,14 +9,14 @@ import parallel
 import ./batches { Name, Style }
 import ./findings { Index, unknown }
 import ./hashing { latin_span }
-import ./notes { without_note }
+import ./notes { bare_name, trim_latin, without_note }
 import ./repeats { Numbering, is_rising }
 import ./spellings { Answer, Part, Spellings, answer_at, part_size }
 import ./subjects { Key, Subject, Subjects }
 import ./wordings { is_blank_form, normal_form }
 
-// A name in the index, and how its translator wrote it. Either may end in a note. `person` is as in
-// `Name`.
+// A name in the index, and how its translator wrote it. Either may end in a note, and have commas
+// or hyphens at its ends. `person` is as in `Name`.
 pub data Entry { arabic: Str, written: Str, person: Str? = none }
 
 // Each Int is the position of an entry in the index, and they're listed in order.
@@ -376,13 +376,25 @@ fn texts_to_number(
   texts
 }
 
-// Sets aside a written spelling's note, unless it's part of the name's right spelling.
+// Sets aside what's around a written spelling, unless it's part of the name's right spelling.
 inline fn as_compared(written: Str, parts: [Studied], name: Int) -> Str {
   from written
   claim result == compared_text(written, answer_for(parts, name))
 
-  bare = without_note(written)
-  if bare.size == written.size or is_right(written, parts, name) { written } else { bare }
+  if notes.is_surely_bare(written) { written } else { bared_until_right(written, parts, name) }
+}
+
+fn bared_until_right(written: Str, parts: [Studied], name: Int) -> Str {
+  from written
+  claim result == compared_text(written, answer_for(parts, name))
+
+  // It's slow to ask whether a text is right, so that's left until there's something to take off.
+  trimmed = trim_latin(written)
+  if trimmed != written and is_right(written, parts, name) { return written }
+  unnoted = without_note(trimmed)
+  if unnoted != trimmed and is_right(trimmed, parts, name) { return trimmed }
+  bare = trim_latin(unnoted)
+  if bare != unnoted and is_right(unnoted, parts, name) { unnoted } else { bare }
 }
 
 fn is_right(written: Str, parts: [Studied], name: Int) -> Bool {

@@ -37,3 +37,40 @@ test "so does a note with any character before it or after it" {
     }
   }
 }
+
+test trim_latin {
+  "Samir,"                 => "Samir"
+  " - Samir \u{200f}, -\t" => "Samir"
+  " Samir, "               => " Samir"
+  "Khoury, Jean-Paul"      => "Khoury, Jean-Paul"
+  "Samir (1949-)"          => "Samir (1949-)"
+  "Samir–"                 => "Samir–"
+  "Samir,\u{200b}"         => "Samir,\u{200b}"
+  "-"                      => ""
+}
+
+fn expect_plain_steps(text: Str) {
+  expect (text, trim_latin(text)) == (text, plain.trimmed(text, false)[..])
+  expect (text, bare_name(text)) == (text, plain.steps(text, true)[3][..])
+}
+
+test "every short text loses the commas and hyphens that it does in the plain version" {
+  pieces = ["", "()", "،", "-", " ", "ـ", "ب"]
+  var texts: List<Text> = [""]
+  for _ in 0..5 {
+    texts = texts.flat_map(text => pieces.map(piece => "{text}{piece}"))
+  }
+
+  for text in Set.of(texts) { expect_plain_steps(text) }
+}
+
+test "so does one with any character at either end" {
+  set_time_limit(120s)
+  for code in 0..=0xe1000 {
+    char = Char.of(u32(code)) else continue
+    if code >= 0x800 and not is_sign(char) and not is_unseen(char, true) { continue }
+    for text in ["{char}a", "a{char}", "{char}-a", "a-{char}", "-{char}a{char}-"] {
+      expect_plain_steps(text)
+    }
+  }
+}

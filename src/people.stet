@@ -2,6 +2,7 @@
 
 import ./decoder
 import ./forms { Form, forms_of }
+import ./notes { trim_arabic }
 import ./reading { has_comma }
 import ./titles
 import ./identity {
@@ -89,7 +90,7 @@ inline fn set_bit(edit words: [u64], bit: u16) {
 fn identities_of(list: [Person]) -> List<Identity> {
   claim result.size == list.size
 
-  decoded = decoder.decode(list.size, at => list[at].arabic)
+  decoded = decoder.decode(list.size, at => trim_arabic(list[at].arabic))
   List.filled_by(list.size, at => identity_of(decoded, decoded.names[at]))
 }
 
@@ -103,7 +104,7 @@ pub fn People.new(list: [Person]) -> People fails PersonError {
     list.get(error.index) is some(person)
       and (person.id.is_blank()
         or person.spelling.is_blank()
-        or reading.decode(person.arabic) fails
+        or reading.decode(trim_arabic(person.arabic)) fails
         or forms_of(person, identities_of(list)[error.index]) fails
         or any earlier in 0..error.index {
           are_at_odds(list, identities_of(list), earlier, error.index)
@@ -125,7 +126,7 @@ pub fn People.new(list: [Person]) -> People fails PersonError {
 
     name = names[index]
     if name.is_empty() {
-      _ = reading.decode(person.arabic) catch why {
+      _ = reading.decode(trim_arabic(person.arabic)) catch why {
         fail PersonError { index, problem: "the name can't be read, since {why}" }
       }
     }

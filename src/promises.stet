@@ -14,11 +14,16 @@ spec fn right_form(answer: Answer) -> List<u8>? {
   if answer.spelling() is some(text) { normal_form(text) } else { none }
 }
 
-// A written spelling loses its note, unless it's right as it stands.
+// A written spelling loses the commas and hyphens at its ends, then its note, and then those again.
+// It loses no more once it's right.
 spec fn compared_text(written: Str, answer: Answer) -> Str {
   opaque
 
-  if right_form(answer) == normal_form(written) { written } else { without_note(written) }
+  if right_form(answer) == normal_form(written) { return written }
+  trimmed = trim_latin(written)
+  if right_form(answer) == normal_form(trimmed) { return trimmed }
+  unnoted = without_note(trimmed)
+  if right_form(answer) == normal_form(unnoted) { unnoted } else { trim_latin(unnoted) }
 }
 
 spec fn pair_of(entry: Entry, answer: Answer) -> Pair {
@@ -125,8 +130,9 @@ spec fn Entry.id(self) -> Str? {
   if @person is some(id) and id.is_blank() { none } else { @person }
 }
 
-// Two entries are never written in two ways unreported, if they have the very same Arabic but for a
-// note and the same id or none, or if they have one id and don't get different listed spellings.
+// Two entries are never written in two ways unreported, if they have the very same Arabic but for
+// what's set aside and the same id or none, or if they have one id and don't get different listed
+// spellings.
 pub spec fn lists_repeats_written_otherwise(
   groups: [List<Int>],
   entries: [Entry],
@@ -135,7 +141,7 @@ pub spec fn lists_repeats_written_otherwise(
   pairs.size == entries.size and every a in 0..entries.size {
     every b in 0..entries.size {
       if entries[a].id() == entries[b].id()
-          and (without_note(entries[a].arabic) == without_note(entries[b].arabic)
+          and (bare_name(entries[a].arabic) == bare_name(entries[b].arabic)
             or (entries[a].id() is not none and pairs[a].listed == pairs[b].listed))
           and are_two_ways(pairs[a].written, pairs[b].written) {
         any group in groups { group.has(a) and group.has(b) }

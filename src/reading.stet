@@ -39,8 +39,19 @@ pub fn decode(text: Str) -> List<Symbol> fails Unreadable {
 }
 
 // Returns whether the text has anything that's read as a comma, even if the rest is unreadable.
-pub fn has_comma(text: Str) -> Bool {
-  text.chars.any(char => char is ',' | '\u{60c}' | '\u{fe10}' | '\u{fe50}' | '\u{ff0c}')
+pub fn has_comma(text: Str) -> Bool { text.chars.any(is_comma) }
+
+pub inline fn is_comma(char: Char) -> Bool {
+  char is ',' | '\u{60c}' | '\u{fe10}' | '\u{fe50}' | '\u{ff0c}'
+}
+
+pub inline fn is_hyphen(char: Char) -> Bool {
+  char is '-' | '\u{2010}' | '\u{2011}' | '\u{fe63}' | '\u{ff0d}'
+}
+
+// Returns whether a name is read as if this weren't there.
+pub inline fn is_skipped(char: Char) -> Bool {
+  if char is '\u{621}'..='\u{652}' { char == '\u{640}' } else { unicode.is_default_ignorable(char) }
 }
 
 // Drops invisible characters and tatweel, joins a separate hamza to its seat, and replaces

@@ -74,12 +74,14 @@ test "spaces before a comma or another space, or at either end, make no differen
   expect read_name(typed) == read_name(parts.join(""))
 }
 
-test "a text has a comma exactly if one would be read there" {
+test "a character is a comma, a hyphen or skipped exactly if it would be read that way" {
   set_time_limit(120s)
   for code in 0..0x10000 {
     char = Char.of(u32(code)) else continue
-    is_read = read_name("ب{char}ت").has(symbols.comma) catch _ { false }
-    expect (code, has_comma("x{char}x")) == (code, is_read)
+    name = read_name("ب{char}ت") catch _ { [] }
+    expect (code, has_comma("x{char}x")) == (code, name.has(symbols.comma))
+    expect (code, is_hyphen(char)) == (code, name.has(symbols.hyphen))
+    expect (code, is_skipped(char)) == (code, name == read_name("بت"))
   }
 }
 

@@ -89,7 +89,8 @@ test "a family name is no rival to a listing that might fit" {
 
 test "with a listed id, the Arabic picks the form" {
   expect spell(authors, each("مَعْلُوف", "معلوف", "مَعْلُوف (كاتب، 1949)"), "maalouf") == "Maalouf"
-  expect spell(authors, each("معلوف، أ.", "مَعْلُوف\u{ff0c}أَمِين", ","), "maalouf") == "Maalouf, Amin"
+  expect spell(authors, each("معلوف، أ.", "مَعْلُوف\u{ff0c}أَمِين", "?,?"), "maalouf") == "Maalouf, Amin"
+  expect spell(authors, ",", "maalouf") == "Amin Maalouf"
   expect spell(authors, each("أَمِين", "أَمِين مَعْلُوف (كاتب، 1949)", "الشَّيْخ", "(كاتب، 1949)"), "maalouf")
     == "Amin Maalouf"
   expect spell(authors, "أَبِي رِيشَة", "risha") == "Abu Risha"
@@ -110,7 +111,8 @@ test "a family name is found in a listing however either was typed" {
   expect spell([person], "مَعْلُوف، أَمِين") == "Maʿlu\u{304}f, Amīn"
 
   hyphened = listing("m", ("- أَمِين مَعْلُوف -", "Amin Maalouf"), ("مَعْلُوف-", "Maalouf"))
-  expect spell([hyphened], "مَعْلُوف -، - أَمِين") == "Maalouf, Amin"
+  expect spell([hyphened], "مَعْلُوف، أَمِين") == "Maalouf, Amin"
+  expect spell([hyphened], "مَعْلُوف -، - أَمِين") == "by the rules: Maʿlūf-,-Amīn"
 }
 
 test "a family name that isn't the last words of its listing is refused" {

@@ -4,6 +4,7 @@
 import romanize { Person }
 import unicode
 import ./plain_identity { Identity, identity_of, may_be_same }
+import ./plain_notes { trimmed }
 
 pub data Form { id: Text, name: Identity, spelling: Text }
 
@@ -24,7 +25,13 @@ fn splits(text: Str) -> List<(Text, Text)> {
 // The list mustn't have any fault but in its family names.
 pub fn forms_of(people: [Person]) -> Forms {
   var forms = Forms {}
-  for index, person in people {
+  for index, as_given in people {
+    person = Person {
+      ..as_given,
+      arabic: trimmed(as_given.arabic, true),
+      family_arabic: trimmed(as_given.family_arabic, true),
+    }
+
     id = person.id
     forms.listings.push(Form { id, name: identity_of(person.arabic), spelling: person.spelling })
     if person.family_arabic.is_blank() and person.family_spelling.is_blank() { continue }

@@ -25,3 +25,30 @@ pub fn without_note(text: Str) -> Text {
   while chars.last() is some(last) and is_space_or_direction_mark(last) { _ = chars.pop() }
   chars.map(char => "{char}").join("")
 }
+
+fn is_sign(char: Char) -> Bool { unicode.nfkc("{char}") is "," | "،" | "-" | "\u{2010}" }
+
+// Finds the innermost comma or hyphen that has nothing to see between it and the end.
+fn without_last_signs(chars: [Char], is_arabic: Bool) -> List<Char> {
+  var end = chars.size
+  for at in reverse 0..chars.size {
+    char = chars[at]
+    is_padding = is_space_or_direction_mark(char)
+    is_unread = is_arabic and (char == 'ـ' or unicode.is_default_ignorable(char))
+    if not (is_sign(char) or is_padding or is_unread) { break }
+    if is_sign(char) or (is_padding and end == at + 1 and end < chars.size) { end = at }
+  }
+
+  chars[..end]
+}
+
+pub fn trimmed(text: Str, is_arabic: Bool) -> Text {
+  rest = without_last_signs(text.char_list().reversed(), is_arabic).reversed()
+  without_last_signs(rest, is_arabic).map(char => "{char}").join("")
+}
+
+// Returns the text as it stands, and after each step that may take something off it.
+pub fn steps(text: Str, is_arabic: Bool) -> List<Text> {
+  first = trimmed(text, is_arabic)
+  [text, first, without_note(first), trimmed(without_note(first), is_arabic)]
+}

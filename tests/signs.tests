@@ -49,3 +49,25 @@ test "a written spelling loses them too" {
   expect report.differing == [4] and report.unchecked == []
   expect report.inconsistent == [[2, 3, 4]] and report.collisions == []
 }
+
+test "one is still at the end if only a tatweel or something invisible lies beyond it" {
+  expect spell(each("أَمِين مَعْلُوف،ـ", "\u{feff}- أَمِين مَعْلُوف", "أَمِين مَعْلُوف -\u{200c}"))
+    == "Amin Maalouf"
+}
+
+test "a listed spelling keeps its own, and nothing is taken from one that's written right" {
+  house = House(sample, [Person { id: "s", arabic: "سَمِير،", spelling: "Samir-" }])
+  ways = ["Samir-", "Samir- (1949)", ", Samir- (1949),", "Samir", "Samir-,"]
+  report = house.check(ways.map(written => Entry { arabic: "سَمِير", written }))
+  expect report.spellings.outcome(0) == :preferred("Samir-") and report.differing == [3, 4]
+}
+
+test "a spelling that's only commas and hyphens is blank" {
+  report = House(sample).check([
+    Entry { arabic: "سَمِير", written: "Samīr" },
+    Entry { arabic: "سَمِير", written: "-" },
+    Entry { arabic: "نُور", written: "-" },
+  ])
+
+  expect report.differing == [1, 2] and report.inconsistent == [] and report.collisions == []
+}

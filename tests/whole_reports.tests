@@ -61,13 +61,19 @@ fn retyped(edit rng: Rng, arabic: Str) -> Text {
 // Returns what might follow a name: most often nothing, or else a note or something like one.
 fn made_up_note(edit rng: Rng) -> Str {
   if rng.below(4) != 0 { return "" }
-  rng.choice([" (1949–)", "(كاتب، 1949)", "\u{200f} (x) \u{200e}", " (x) (y)", " (x", " (x) ب"])
-    else panic("there are notes")
+  notes = [" (1949–)", "(كاتب، 1949)", "\u{200f} (x) \u{200e}", " (x) (y)", " (x", " (x) ب"]
+  rng.choice(notes[..] + ["،", " - ", ", (x)", " (x),", "-(x)-"]) else panic("there are notes")
 }
 
 const ways: List<Text> = ["", " ", "Ā", "A\u{304}", "B", "Own 0", "O\u{301}wn 1", "\u{212b}", "Å"]
 
-const own_spellings: List<Text> = ["Own 0", "O\u{301}wn 1", "Own 0", "O\u{301}wn 1 (1949–)"]
+const own_spellings: List<Text> = [
+  "Own 0",
+  "O\u{301}wn 1",
+  "Own 0",
+  "O\u{301}wn 1 (1949–)",
+  "Own 0,",
+]
 
 fn made_up_people(edit rng: Rng, names: [Text]) -> List<Person> {
   List.filled_by(rng.below(4), _ => {
