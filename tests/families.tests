@@ -221,3 +221,19 @@ test "one person's family name collides with another's whole name" {
 
   expect report.collisions == [Collision { spelling: "Fairuz", entries: [0, 1] }]
 }
+
+const mbs: Person =
+  listing("mbs", ("مُحَمَّد بْن سَلْمَان", "Mohammed bin Salman"), ("بْن سَلْمَان", "bin Salman"))
+
+test "another way of typing ibn doesn't lose a listed spelling, in any form" {
+  expect spell([mbs], "مُحَمَّد بْنُ سَلْمَان") == "Mohammed bin Salman"
+  expect spell([mbs], "مُحَمَّد {each("بِن", "ابْن", "إِبْن")} سَلْمَان") == "may be the name of mbs"
+  expect spell([mbs], each("ابْن سَلْمَان، مُحَمَّد", "ابْن سَلْمَان")) == "may be the name of mbs"
+  expect spell([mbs], "ابْن سَلْمَان", "mbs") == "bin Salman"
+  expect spell([mbs], "مُحَمَّد بِن سَالِم") == "by the rules: Muḥammad ibn Sālim"
+}
+
+test "a listing that fits it as it stands comes first" {
+  other = listing("other", ("مُحَمَّد بِن سَلْمَان", "Mohamed Ben Salman"))
+  expect spell([mbs, other], "مُحَمَّد بِن سَلْمَان") == "Mohamed Ben Salman"
+}
