@@ -29,9 +29,9 @@ None.
 - The alif of a tanwin may or may not belong to the name, so حَسَنًا fits a listing of حَسَن, and رِضًا one of رِضَا. حَسَنًا and حَسَن never collide, but are only grouped as `inconsistent` if they're one person's.
 - A name with no id that several listed people may have, all with one spelling, gets that spelling, but is compared with other entries as a name and not as any of those people.
 - A list of people is refused if an id has two spellings or two Latin family names, an id or a spelling is blank, a name is unreadable, or a family name doesn't fit its listing.
-- A family name's Arabic has to have أَبُو in the listing's own case. Its spelling has to follow a plain space, and is compared like any other Latin spelling. A listing has a comma if its Arabic or its spelling does.
+- A family name's Arabic has to have أَبُو in the listing's own case, and بن or ابن as the listing has it. Its spelling has to follow a plain space, and is compared like any other Latin spelling. A listing has a comma if its Arabic or its spelling does.
 - A listing with no family name has no index form, even if its id has a family name in another. If it reads as that other's index form, the two are rivals, so that name needs an id.
-- A family name alone is flagged with the id of everyone whose family name it might be, whether as it stands or with أَبُو in another case.
+- A family name alone is flagged with the id of everyone whose family name it might be, whether as it stands or with another form of أَبُو or بن.
 - A person's entries are only compared for `inconsistent` if they get the same listed spelling. Their forms never collide with each other.
 - Only ( and ) make a note. The spaces around one are any of Unicode's, and the direction marks include its embeddings, overrides and isolates.
 - A name that's only a note is an empty name, so a listed id still gives it the whole spelling. A written spelling that's only a note is blank.
@@ -48,5 +48,6 @@ None.
 - Where a comma and a hyphen stand side by side, there's no space between them, or after the hyphen.
 - Any word of just the four letters عمرو counts as that word when names are compared, however it's marked.
 - A word may be أَبُو, أَبِي or أَبَا if it might fit a listing of one of them. So ابو, أَبًا and أَبِيّ may, and أُبَيّ and أَب may not.
+- A shadda on any letter keeps a word from being taken for بن or ابن, even where it's otherwise ignored, as in بُنّ. The alif of a tanwin doesn't, so ابْنًا counts, but بَنَا and آبِن don't.
 - A tanwin or a dagger alif on the ل of لا counts as a vowel other than a fatha. No mark moves from أ, إ or آ.
 - A name isn't flagged for being a listed one only with a mark left on the ا of لا. So أَلاَمِين is Alāmīn, even if أَلْاَمِين is listed.

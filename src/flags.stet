@@ -6,7 +6,7 @@ pub type Flag =
   // some rule asks about, so marking them settles it.
   | missing_vowels(List<Unmarked>)
   // The name may belong to one of the listed people who have these ids, but it lacks the vowels to
-  // tell, or they spell it differently, or it has Abu, Abi or Aba where they have another of those,
+  // tell, or they spell it differently, or it has Abu, Ibn or a title in another form than they do,
   // or it's only their family name. Giving the person's id settles it.
   | unsure_person(List<Text>)
   // No rule spells this letter or mark where it stands.

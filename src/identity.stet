@@ -23,6 +23,9 @@ const any_vowel: u8 = 15
 const with_alif: u8 = 16
 const without_alif: u8 = 32
 
+// This is set if the letter has a shadda, even where doubling tells no names apart.
+const with_shadda: u8 = 64
+
 // This is set beside the vowels if none was written. A bare waw after a damma, for instance, may
 // just have lost its vowel.
 const unwritten: u8 = 128
@@ -44,6 +47,7 @@ const alif_hamza_below = symbols.named("alif_hamza_below") else panic("it's in t
 const ba = symbols.named("ba") else panic("ba is in the table")
 const ayn = symbols.named("ayn") else panic("ayn is in the table")
 const mim = symbols.named("mim") else panic("mim is in the table")
+const nun = symbols.named("nun") else panic("nun is in the table")
 const ra = symbols.named("ra") else panic("ra is in the table")
 const amr: [u8; 4] = [ayn, mim, ra, symbols.waw]
 
@@ -189,7 +193,8 @@ inline fn sound_at(near: fn(Int) -> u8, marks: fn(Int) -> u8) -> (u8, u8) {
     letter
   }
 
-  (plain_letter | doubling, (if is_free { any_vowel } else { vowels }) | alif_after(near, marks))
+  extras = alif_after(near, marks) | if is_doubled { with_shadda } else { 0 }
+  (plain_letter | doubling, (if is_free { any_vowel } else { vowels }) | extras)
 }
 
 inline fn is_last_alif(before: u8, letter: u8, after: u8) -> Bool {
@@ -263,8 +268,26 @@ inline fn abu_at(name: [Sound], start: Size) -> Size? {
   none
 }
 
-// Returns whether the names may be the same, if the three cases of Abu are taken for one word.
-pub fn may_be_same_but_for_abu(a: [Sound], b: [Sound]) -> Bool {
+// Does the same for Ibn, with or without its alif, and with any marks but a shadda.
+inline fn ibn_at(name: [Sound], start: Size) -> Size? {
+  claim if result is some(size) {
+    start + size <= name.size and has_letters_of_ibn(name[start..start + size])
+  }
+
+  size = if letter_of(try name.get(start)) == symbols.alif { 3 } else { 2 }
+  if not is_word(name, start, size) { return none }
+
+  word = name[start..start + size]
+  is_ibn = letter_of(word[size - 2]) == ba
+    and letter_of(word[size - 1]) == nun
+    and ((word[size - 1] >> 8) & without_alif) != 0
+    and word.all(sound => ((sound >> 8) & with_shadda) == 0)
+  if is_ibn { size } else { none }
+}
+
+// Returns whether the names may be the same, but for the words that say whose father or son someone
+// is. The three cases of Abu are taken for one word, and so are the ways of typing Ibn.
+pub fn may_be_same_but_for_kin(a: [Sound], b: [Sound]) -> Bool {
   claim if result { fingerprint_of(a) == fingerprint_of(b) }
 
   var in_a: Size = 0, in_b: Size = 0
@@ -276,6 +299,11 @@ pub fn may_be_same_but_for_abu(a: [Sound], b: [Sound]) -> Bool {
     if abu_at(a, in_a) is some(size_in_a) and abu_at(b, in_b) is some(size_in_b) {
       proof abu_counts_as_its_ba(a, in_a, in_a + size_in_a)
       proof abu_counts_as_its_ba(b, in_b, in_b + size_in_b)
+      in_a += size_in_a
+      in_b += size_in_b
+    } else if ibn_at(a, in_a) is some(size_in_a) and ibn_at(b, in_b) is some(size_in_b) {
+      proof ibn_counts_without_its_alif(a, in_a, in_a + size_in_a)
+      proof ibn_counts_without_its_alif(b, in_b, in_b + size_in_b)
       in_a += size_in_a
       in_b += size_in_b
     } else if may_sound_alike(a[in_a], b[in_b]) {
@@ -291,9 +319,11 @@ pub fn may_be_same_but_for_abu(a: [Sound], b: [Sound]) -> Bool {
 
 // Two sounds have the same key if they have just the same ways of being pronounced, and an alif
 // follows both or neither.
-pub inline fn key_of(sound: Sound) -> Sound { sound & ~(u16(unwritten | without_alif) << 8) }
+pub inline fn key_of(sound: Sound) -> Sound {
+  sound & ~(u16(unwritten | without_alif | with_shadda) << 8)
+}
 
-// Names that may be the same, even but for the case of an Abu, have the same fingerprint.
+// Names that may be the same, even but for an Abu or an Ibn, have the same fingerprint.
 pub fn fingerprint(name: [Sound]) -> u32 {
   claim result == fingerprint_of(name)
 

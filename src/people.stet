@@ -6,7 +6,7 @@ import ./notes { trim_arabic }
 import ./reading { has_comma }
 import ./titles
 import ./identity {
-  Identity, Sound, covers, fingerprint_of, identity_of, may_be_same, may_be_same_but_for_abu,
+  Identity, Sound, covers, fingerprint_of, identity_of, may_be_same, may_be_same_but_for_kin,
 }
 
 // Someone who goes by several Arabic names may be listed under each, with one id and one spelling.
@@ -235,9 +235,9 @@ pub spec fn People.prefer(self, spelling: [u8], name: [Sound]) -> Bool {
   }
 }
 
-// The name might be this one, whatever its form, as it stands or with an Abu in another case.
+// The name might be this one, whatever its form, as it stands or with another Abu or Ibn.
 spec fn Listing.resembles(self, name: [Sound]) -> Bool {
-  may_be_same(@identity, name) or may_be_same_but_for_abu(@identity, name)
+  may_be_same(@identity, name) or may_be_same_but_for_kin(@identity, name)
 }
 
 pub spec fn People.might_have(self, name: [Sound]) -> Bool {
@@ -414,7 +414,7 @@ inline fn filed_under(by_fingerprint: Map<u32, List<Listing>>, fingerprint: u32)
 }
 
 fn Listing.may_be(self, name: [Sound]) -> Bool {
-  may_be_same(@identity, name) or may_be_same_but_for_abu(@identity, name)
+  may_be_same(@identity, name) or may_be_same_but_for_kin(@identity, name)
 }
 
 fn Listing.may_be_family_name(self, name: [Sound]) -> Bool { @form is :family and @may_be(name) }
@@ -424,7 +424,7 @@ fn choose(listings: [Listing], name: [Sound]) -> Preference {
 
   // The house rules only get a name that can't be any listed person's.
   claim (result is :unlisted) == listings.all(each => {
-    not may_be_same(each.identity, name) and not may_be_same_but_for_abu(each.identity, name)
+    not may_be_same(each.identity, name) and not may_be_same_but_for_kin(each.identity, name)
   })
 
   // Nobody's name is given another person's spelling.
@@ -466,8 +466,9 @@ fn choose(listings: [Listing], name: [Sound]) -> Preference {
 
   var possible = listings.filter(each => may_be_same(each.identity, name))
   if possible.is_empty() {
-    // Abi Nasr may be Abu Nasr in another case, or may be of another family.
-    possible = listings.filter(each => may_be_same_but_for_abu(each.identity, name))
+    // Abi Nasr may be Abu Nasr in another case, or may be of another family. So it is with
+    // Bin Salman and Ibn Salman.
+    possible = listings.filter(each => may_be_same_but_for_kin(each.identity, name))
   }
 
   if possible.is_empty() { :unlisted } else { :unsure(ids_of(possible)) }

@@ -237,3 +237,14 @@ test "a listing that fits it as it stands comes first" {
   other = listing("other", ("مُحَمَّد بِن سَلْمَان", "Mohamed Ben Salman"))
   expect spell([mbs, other], "مُحَمَّد بِن سَلْمَان") == "Mohamed Ben Salman"
 }
+
+test "a word with a shadda or another letter isn't ibn, in a name or in a listing" {
+  other = "مُحَمَّد {each("بُنّ", "بِّن", "اِبَّن", "بَنَا", "آبِن", "أَبُو")} سَلْمَان"
+  expect spell([mbs], other).starts_with("by the rules")
+  expect spell([listing("other", (other, "Other"))], mbs.arabic).starts_with("by the rules")
+}
+
+test "a family name has to have ibn as its listing does" {
+  family_arabic = each("بِن سَلْمَان", "ابْن سَلْمَان")
+  expect House(sample, [Person { ..mbs, family_arabic }]) fails PersonError { index: 0, .. }
+}

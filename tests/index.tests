@@ -72,6 +72,12 @@ test "Abu and Abi are different words in a report" {
   expect report.collisions == [Collision { spelling: "Abū Naṣr", entries: [0, 2] }]
 }
 
+test "so are the ways of typing ibn" {
+  report = check([("بْن بَاز", "Ibn Bāz"), ("بِن بَاز", "Bin Bāz"), ("ابْن بَاز", "Ibn Bāz")])
+  expect report.inconsistent == []
+  expect report.collisions == [Collision { spelling: "Ibn Bāz", entries: [0, 2] }]
+}
+
 test "names collide if the rules spell them alike" {
   report = check([("أَشْعَر", "Ashʿar"), ("أَسْهْعَر", "As-hʿar")])
   expect report.collisions == [Collision { spelling: "Ashʿar", entries: [0, 1] }]

@@ -14,6 +14,7 @@ pub data Sound {
   // Whether an alif follows it and ends the word, and whether a tanwin may be all that it's for.
   has_alif: Bool = false,
   may_lack_alif: Bool = true,
+  has_shadda: Bool,
 }
 
 pub type Identity = List<Sound>
@@ -47,7 +48,12 @@ pub fn identity_of(arabic: Str) -> Identity fails Unreadable {
         and not is_letter(symbol_at(name, before - 4)))
     letter = if opens_name { without_hamza(name[at]) } else { name[at] }
     forms = forms_at(name, at) & hamza_forms(name, at)
-    sounds.push(Sound { letter, forms, conceivable: forms_at(written, at) })
+    sounds.push(Sound {
+      letter,
+      forms,
+      conceivable: forms_at(written, at),
+      has_shadda: before == at - 4,
+    })
   }
 
   sounds
@@ -133,11 +139,14 @@ pub fn covers(listed: [Sound], name: [Sound]) -> Bool {
     and every at in 0..name.size { (name[at].forms & ~listed[at].forms) == 0 }
 }
 
-// Returns whether the names may be the same if Abu, Abi and Aba are one word.
-pub fn may_be_same_but_for_abu(a: [Sound], b: [Sound]) -> Bool {
+// Returns whether the names may be the same if Abu, Abi and Aba are one word, and Bin and Ibn are
+// another.
+pub fn may_be_same_but_for_kin(a: [Sound], b: [Sound]) -> Bool {
   (first, second) = (words_of(a), words_of(b))
   first.size == second.size and every at, word in first {
-    may_be_same(word, second[at]) or (may_be_abu(word) and may_be_abu(second[at]))
+    may_be_same(word, second[at])
+      or (may_be_abu(word) and may_be_abu(second[at]))
+      or (is_ibn(word) and is_ibn(second[at]))
   }
 }
 
@@ -160,4 +169,9 @@ fn may_be_abu(word: [Sound]) -> Bool {
   ["أَبُو", "أَبِي", "أَبَا"].any(form => may_be_same(word, identity_of(form) catch _ {
     panic("it's a name")
   }))
+}
+
+fn is_ibn(word: [Sound]) -> Bool {
+  word.all(sound => is_letter(sound.letter) and sound.may_lack_alif and not sound.has_shadda)
+    and word.map(sound => "{symbols.char_of(sound.letter)}").join("") is "بن" | "ابن"
 }

@@ -10,7 +10,7 @@ import ../src/rules
 import ../src/speller { Speller }
 import ./plain
 import ./plain_forms { Form, Forms }
-import ./plain_identity { Identity, covers, identity_of, may_be_same, may_be_same_but_for_abu }
+import ./plain_identity { Identity, covers, identity_of, may_be_same, may_be_same_but_for_kin }
 import ./plain_notes
 import ./plain_titles
 
@@ -49,7 +49,7 @@ pub fn check(text: Str, people: [Person], entries: [Entry]) -> Report {
 }
 
 fn might_be_family(family: Form, name: Identity?) -> Bool {
-  name is some(sounds) and may_be_same_but_for_abu(family.name, sounds)
+  name is some(sounds) and may_be_same_but_for_kin(family.name, sounds)
 }
 
 // Returns none if the id isn't listed.
@@ -68,7 +68,7 @@ fn unsure(possible: [Form]) -> Outcome {
 // Returns the forms of any kind that the Arabic might be.
 fn alike(forms: Forms, arabic: Str) -> List<Form> {
   name = identity_of(arabic) catch _ { return [] }
-  (forms.listings + forms.families).filter(each => may_be_same_but_for_abu(each.name, name))
+  (forms.listings + forms.families).filter(each => may_be_same_but_for_kin(each.name, name))
 }
 
 // Starts from the name with no titles, and puts back any that may be part of a listed name.
@@ -111,7 +111,7 @@ fn row_of(style: Style, forms: Forms, arabic: Str, given: Str?, as_written: Str)
   possible = forms.listings.filter(each => name is some(sounds) and may_be_same(each.name, sounds))
   sure = possible.first_where(each => name is some(sounds) and covers(each.name, sounds))
   in_another_case = forms.listings.filter(each => {
-    name is some(sounds) and may_be_same_but_for_abu(each.name, sounds)
+    name is some(sounds) and may_be_same_but_for_kin(each.name, sounds)
   })
 
   families = forms.families.filter(each => might_be_family(each, name))
@@ -165,7 +165,7 @@ fn by_rules(style: Style, arabic: Str) -> Outcome {
 
   match plain.answer(
     style.rules,
-    plain.read_name(arabic.replace("\u{200f}", "").replace("ـ", "")),
+    plain.read_name(arabic.replace("\u{200f}", "").replace("ـ", "").replace("ٱ", "ا")),
     depends,
   ) {
     :spelled(text, used) => :by_rules(text, used)

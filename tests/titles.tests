@@ -177,7 +177,11 @@ fn marked_anyhow(edit rng: Rng, word: Str) -> Text {
 const title_words = ["الشَّيْخ", "الدُّكْتُور", "الدُّكْتُورَة"]
 
 // The names in each row might be one person's.
-const alike_names: List<List<Text>> = [["عَلِي", "علي", "عَلِيٌّ"], ["أَبُو بَكْر", "أَبِي بَكْر", "أبا بكر"]]
+const alike_names: List<List<Text>> = [
+  ["عَلِي", "علي", "عَلِيٌّ"],
+  ["أَبُو بَكْر", "أَبِي بَكْر", "أبا بكر"],
+  ["بْن بَاز", "بِن بَاز", "ابن باز"],
+]
 
 // This knows nothing of when a title is kept. It only knows whose name it started from.
 test "whoever else is listed, a listed name is never lost with its titles" (seed: u32) {

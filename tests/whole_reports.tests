@@ -137,9 +137,14 @@ const declined_words = """
   أَبُو أَبِي أَبَا أَبُو أَبِي أَبَا أبو ابي أبا اَبُوْ أَبًا أَبِيّ أُبَيّ أَب أَبَّا أَبَى أَبُوا آبِي الْأَبِي أَبُوه بُو حَبِي عَمْرُو عَمْرِو عمرو
   """
 
-test "so do names and listings whose words differ in case, wherever they stand" (seed: u32) {
+// Ibn as it may be typed, and words that only look like it.
+const words_like_ibn = """
+  بْن بْنُ بِن بن ابْن اِبْنِ ابن إِبْن أَبَن ٱبْن ابْنًا بُنّ بِّن اّبْن ابَّن بَنَا آبِن ابْنَة لُبْن الْبِن أَبُو أَب
+  """
+
+test "so do names and listings with other forms of a word, wherever it stands" (seed: u32) {
   var rng = random.new(seed)
-  words = declined_words.words().list()
+  words = each(declined_words, words_like_ibn).words().list()
   frame = rng.choice([
     "_ نَصْر",
     "نَصْر _",
@@ -198,7 +203,7 @@ test "a note on the Arabic never changes an entry's answers" (seed: u32) {
 }
 
 // Few words make for many rivals, and for family names that are other people's whole names.
-const few_words = "نَصْر نَصْر نصر نَصَر عَمْرُو عَمْرِو أَبُو أَبِي أَبَا الشَّيْخ رِضَا رِضًا جَان-بُول"
+const few_words = "نَصْر نَصْر نصر نَصَر عَمْرُو عَمْرِو أَبُو أَبِي أَبَا الشَّيْخ بْن ابْن رِضَا رِضًا جَان-بُول"
 const own_words: List<Text> = ["A B", "A B C", "B C", "C", "A Ā", "A (B) C", "A B (C)", "B, A"]
 
 // The family name is usually the listing's last words, and otherwise may well be refused.

@@ -27,6 +27,21 @@ proof fn abu_counts_as_its_ba(name: [Sound], start: Int, end: Int) {
   prove fingerprint_of(name[..start + 2]) == add_to_fingerprint(fingerprint_of(name[..start]), ba)
 }
 
+spec fn has_letters_of_ibn(word: [Sound]) -> Bool {
+  (word.size == 2 or (word.size == 3 and letter_of(word[0]) == symbols.alif))
+    and letter_of(word[word.size - 2]) == ba
+    and letter_of(word[word.size - 1]) == nun
+}
+
+proof fn ibn_counts_without_its_alif(name: [Sound], start: Int, end: Int) {
+  require 0 <= start <= end <= name.size, has_letters_of_ibn(name[start..end])
+  claim fingerprint_of(name[..end])
+    == add_to_fingerprint(add_to_fingerprint(fingerprint_of(name[..start]), ba), nun)
+
+  prove fingerprint_of(name[..end - 2]) == fingerprint_of(name[..start])
+  prove fingerprint_of(name[..end - 1]) == add_to_fingerprint(fingerprint_of(name[..start]), ba)
+}
+
 // A sound's low byte has this letter, with or without its hamza.
 spec fn is_letter_of(low: u8, letter: u8) -> Bool {
   without_hamza(low & 63) == without_hamza(letter & 63)
