@@ -45,6 +45,7 @@ None.
 - A blank entry is `differing` or `unchecked`, but its blank isn't an inconsistency or a collision.
 - Entries are only grouped as `inconsistent` if they're surely the same name or person, and only collide if they're surely different names or people. Unreadable entries are compared by their text, without its note, its titles, or the commas and hyphens at its ends.
 - The sample style writes ī where a word, or what follows the article, opens with إ, a kasra and a long ي. It needs that kasra marked, so إيْمَان is flagged. A doubled ي isn't a long one there, so إِيَّاس is Iyyās.
+- The sample style writes بْن, with its sukun, and ابن as "ibn" after a space, and "Ibn" anywhere else. Other markings of بن are only "ibn" between two spaces, so بِن لَادِن is Bin Lādin. With a hamza, إِبْن is spelled as any other word.
 - Where a comma and a hyphen stand side by side, there's no space between them, or after the hyphen.
 - Any word of just the four letters عمرو counts as that word when names are compared, however it's marked.
 - A word may be أَبُو, أَبِي or أَبَا if it might fit a listing of one of them. So ابو, أَبًا and أَبِيّ may, and أُبَيّ and أَب may not.

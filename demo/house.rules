@@ -9,7 +9,9 @@ class hamzas = hamza alif_hamza alif_hamza_below waw_hamza ya_hamza
 allah:          edge [alif lam lam ha mark] edge                -> "Allāh"
 allah:          edge [alif lam lam shadda lam ha mark] edge     -> "Allāh"
 ibn:            space [ba nun mark] space                       -> "ibn" prefix
-ibn:            space [alif ba nun mark] space                  -> "ibn" prefix
+ibn:            space [ba sukun nun mark] edge                  -> "ibn" prefix
+ibn:            space [alif ba nun mark] edge                   -> "ibn" prefix
+ibn-first:      edge [ba sukun nun mark] edge                   -> "ibn"
 ibn-first:      edge [alif ba nun mark] edge                    -> "ibn"
 amr:            edge ayn fatha mim sukun [ra mark waw mark] edge -> "r"
 

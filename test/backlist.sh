@@ -8,5 +8,5 @@ for flag in "" --no-avx512; do
   stet build bench/backlist.stet $flag -o tmp/backlist
   printed=$(tmp/backlist)
   echo "$printed"
-  [ "${printed##* }" = 97944339344082 ]
+  [ "${printed##* }" = 99009767375190 ]
 done
