@@ -1,0 +1,18 @@
+// The letter آ already has a fatha in it, so typing one adds nothing.
+
+import romanize { House, Name, Person }
+
+const sample: Str = embed "../demo/house.rules"
+
+test "a fatha on it isn't a second vowel" {
+  (arabic, latin) = each(("آَمِنَة", "Āminah"), ("الْآَلُوسِي", "al-Ālūsī"), ("مَآَثِر", "Maʾāthir"))
+  bare = arabic.replace("آ\u{64e}", "آ")
+  spellings = House(sample).spell([Name { arabic }, Name { arabic: bare }])
+  expect spellings.outcome(0).spelling() == latin
+  expect spellings.outcome(0) == spellings.outcome(1)
+}
+
+test "nor does it lose a listed spelling" {
+  house = House(sample, [Person { id: "amna", arabic: each("آمِنَة", "آَمِنَة"), spelling: "Amna" }])
+  expect house.spell([Name { arabic: each("آمِنَة", "آَمِنَة") }]).outcome(0) == :preferred("Amna")
+}
