@@ -5,6 +5,7 @@ import romanize { Entry, House, Name, Person, Spellings }
 import unicode
 import ../bench/books { Line, Publisher, without_marks }
 import ./generate
+import ./plain
 import ./plain_forms
 import ./plain_index
 
@@ -400,4 +401,38 @@ test "commas and hyphens at either end never change an entry's answers" (seed: u
   })
 
   expect_same_answers_of(House(sample, people), lines, House(sample, relisted), changed)
+}
+
+// These have آ at each place in a word, with other marks, and in each way that it can be encoded.
+const words_with_madda = """
+  آمِنَة آمِنَة آمنة الْآلُوسِي مَآثِر لَآلِئ بَآ سَآ\u{651}ل آ\u{652}دَم آ\u{650}دَم آ\u{670}دَم نَصْر
+  ا\u{653}مِنَة \u{fe81}مِنَة \u{fef5}لِئ
+  """
+
+// Types a fatha or two before or after some of the marks of each آ.
+fn with_some_fathas(edit rng: Rng, text: Str) -> Text {
+  var typed = "", is_on_madda = false
+  for char in text.chars {
+    if char == '\u{653}' and rng.chance(0.3) { typed.push_char(plain.fatha) }
+    typed.push_char(char)
+    is_on_madda = char is 'آ' | '\u{653}' | '\u{fe81}' | '\u{fef5}'
+      or (is_on_madda and plain.marks.chars.has(char))
+    if is_on_madda { typed.add("{plain.fatha}".repeat(rng.below(3))) }
+  }
+
+  typed
+}
+
+test "a fatha on آ never changes an entry's answers, under any style" (seed: u32) {
+  var rng = random.new(seed)
+  style = if seed % 2 == 0 { copy sample } else { generate.style(edit rng) }
+  (people, lines) = made_up_book(edit rng, words_with_madda)
+  relisted = people.map(person => Person {
+    ..person,
+    arabic: with_some_fathas(edit rng, person.arabic),
+    family_arabic: with_some_fathas(edit rng, person.family_arabic),
+  })
+
+  changed = lines.map(line => Line { ..line, arabic: with_some_fathas(edit rng, line.arabic) })
+  expect_same_answers_of(House(style, people), lines, House(style, relisted), changed)
 }
