@@ -12,7 +12,7 @@ None.
 6. Two different names never share a spelling without my being told.
 7. An entry with a blank id gets just the answers that it would get with no id.
 8. A name with no id that might be a listed person's, in any of their forms, never gets the house spelling, or someone else's because its title was dropped.
-9. A note on the Arabic, or a comma or a hyphen at either end of it, never changes an entry's answers.
+9. A note on the Arabic, a comma or a hyphen at either end of it, or a fatha on آ, never changes an entry's answers.
 10. Dropping titles never changes the spelling or the flag of a name that has none, or slows it down.
 11. How a title is marked never makes a name `missing_vowels`.
 
@@ -43,7 +43,7 @@ None.
 - A name with no id that keeps its title is matched as it was typed, if some listed form might fit it that way. If it's only kept whatever its marks, or to keep it from someone who is listed without it, its flag has everyone whose name it might be with the title, in any form. Reports then compare it with its title, but not the title's marks, as they do a name that keeps one for its id.
 - Latin spellings are compared exactly, including capitals and spaces, apart from Unicode's two ways of writing a letter such as ā.
 - A blank entry is `differing` or `unchecked`, but its blank isn't an inconsistency or a collision.
-- Entries are only grouped as `inconsistent` if they're surely the same name or person, and only collide if they're surely different names or people. Unreadable entries are compared by their text, without its note, its titles, or the commas and hyphens at its ends.
+- Entries are only grouped as `inconsistent` if they're surely the same name or person, and only collide if they're surely different names or people. Unreadable entries are compared by their text, without its note, its titles, the commas and hyphens at its ends, or a fatha on آ.
 - The sample style writes ī where a word, or what follows the article, opens with إ, a kasra and a long ي. It needs that kasra marked, so إيْمَان is flagged. A doubled ي isn't a long one there, so إِيَّاس is Iyyās.
 - The sample style writes بْن, with its sukun, and ابن as "ibn" after a space, and "Ibn" anywhere else. Other markings of بن are only "ibn" between two spaces, so بِن لَادِن is Bin Lādin. With a hamza, إِبْن is spelled as any other word.
 - Where a comma and a hyphen stand side by side, there's no space between them, or after the hyphen.

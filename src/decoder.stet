@@ -8,7 +8,7 @@ import masks
 import ./hashing { arabic_span }
 import ./model
 import ./packing
-import ./reading { may_be_typed_late }
+import ./reading { is_part_of_letter, may_be_typed_late }
 import ./rows { Row }
 import ./symbols { alif, end, is_letter, lam, missing, no_mark, shadda, space }
 
@@ -222,6 +222,7 @@ inline fn pair_at(near: fn(Int) -> u8) -> (u8, u8) {
   var mark = if is_vowel(after) { after } else { missing }
   mark = if (after == shadda) | (is_vowel(after) & (near(2) == shadda)) { shadda } else { mark }
   mark = if (symbol == shadda) & is_vowel(before) { before } else { mark }
+  mark = if is_part_of_letter(mark, letter) { missing } else { mark }
   mark = if is_edge { no_mark } else { mark }
   (letter, mark)
 }

@@ -26,7 +26,7 @@ fn expect_decoded(texts: [Str]) {
 }
 
 const odd_characters =
-  "ببلااوي\u{64e}\u{64e}\u{650}\u{651}\u{651}\u{670}  -,،\u{640}\u{654}\u{200f}ٱڤیx\t"
+  "ببلااآوي\u{64e}\u{64e}\u{650}\u{651}\u{651}\u{670}  -,،\u{640}\u{654}\u{200f}ٱڤیx\t"
 
 test "any text is read as reading.stet reads it" (picks: List<u8>) {
   choices = odd_characters.char_list()
@@ -50,7 +50,7 @@ fn texts_of(chars: Str, count: Int) -> List<Text> {
 
 test "so is every short text of one character of each kind, beside any other" {
   set_time_limit(120s)
-  texts = texts_of("بل\u{64e}\u{670}\u{651} -،\u{640}", each(1..=5))
+  texts = texts_of("بلآ\u{64e}\u{670}\u{651} -،\u{640}", each(1..=5))
   expect_decoded(texts.map(text => text[..]))
 }
 

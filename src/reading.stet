@@ -131,6 +131,8 @@ fn letter_before(name: [Symbol], at: Int) -> Int {
 fn add_mark(edit name: List<Symbol>, mark: Symbol) fails Unreadable {
   if name.size < 2 or not is_letter(name[name.size - 2]) { fail :stray_mark }
 
+  if is_part_of_letter(mark, name[name.size - 2]) { return }
+
   last = name.size - 1
   vowel = name[last]
   if mark == symbols.shadda {
@@ -144,6 +146,29 @@ fn add_mark(edit name: List<Symbol>, mark: Symbol) fails Unreadable {
   } else {
     fail :conflicting_marks
   }
+}
+
+// The letter آ is a hamza, a fatha and an alif, so a fatha that's typed on it adds nothing.
+pub inline fn is_part_of_letter(mark: u8, letter: u8) -> Bool {
+  (mark == symbols.fatha) & (letter == symbols.alif_madda)
+}
+
+// Takes those fathas out of a text that may not be readable. Returns none if it has no آ.
+pub fn without_fathas_on_madda(text: Str) -> Text? {
+  if not text.chars.any(may_make_madda) { return none }
+
+  var rest = ""
+  for letter in unicode.graphemes(text) {
+    is_madda = letter.chars.any(may_make_madda) and normalize(letter).contains("آ")
+    rest.add(if is_madda { letter.replace("\u{64e}", "") } else { letter })
+  }
+
+  rest
+}
+
+// These are آ, the madda by itself, and the presentation forms that have it.
+fn may_make_madda(char: Char) -> Bool {
+  char is 'آ' | '\u{653}' | '\u{fe81}' | '\u{fe82}' | '\u{fef5}' | '\u{fef6}'
 }
 
 // Returns a letter's mark, supplying it if even a fully marked text would leave it out. `near(0)`

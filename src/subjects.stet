@@ -6,10 +6,11 @@ import ./batches { Listed }
 import ./decoder { Decoded }
 import ./hashing { arabic_span, latin_span }
 import ./identity { Sound, key_of, may_be_same, width }
+import ./reading
 import ./titles { Untitled }
 
-// `name` is empty if the Arabic can't be read. `spelling` is the one that a listed person has in
-// this form of their name.
+// `name` is empty if the Arabic can't be read, and `arabic` then has no fatha on an آ. `spelling`
+// is the one that a listed person has in this form of their name.
 pub data Subject { person: Str?, spelling: Str?, arabic: Str, name: [Sound] }
 
 // What makes two subjects the same: an id and its listed spelling, or else the way that the name
@@ -51,6 +52,8 @@ pub proof fn differing_is_mutual(a: Subject, b: Subject) { claim differ(a, b) ==
 pub type Subjects {
   // Each name has the id that it was given or found to have.
   names: List<Untitled>,
+  // By position, the unreadable names that have an آ, without its fathas.
+  retyped: Map<Int, Text>,
   spellings: List<Str?>,
   sounds: List<Sound>,
   // Where each name's sounds start, and then where the last ones end.
@@ -63,13 +66,13 @@ pub type Subjects {
   claim every at in 0..@names.size { @starts[at] <= @starts[at + 1] <= @sounds.size }
   // Subjects that `are_same` have the same hash.
   claim every at in 0..@names.size {
-    @hashes[at] == hash_of(subject_in(@names, @spellings, @sounds, @starts, at).key())
+    @hashes[at] == hash_of(subject_in(@names, @retyped, @spellings, @sounds, @starts, at).key())
   }
 
 pub spec fn Subjects.subject(self, at: Int) -> Subject {
   require 0 <= at < @hashes.size
 
-  subject_in(@names, @spellings, @sounds, @starts, at)
+  subject_in(@names, @retyped, @spellings, @sounds, @starts, at)
 }
 
 pub simd fn Subjects.new(
@@ -112,30 +115,40 @@ pub simd fn Subjects.new(
     starts[at + 1] = identity.write_identity(decoded, decoded.names[at], edit sounds, starts[at])
   }
 
+  var retyped = Map<Int, Text>()
+  for at, name in names {
+    if starts[at] == starts[at + 1] and reading.without_fathas_on_madda(name.arabic) is some(text) {
+      retyped[at] = text
+    }
+  }
+
   var hashes = List.filled(names.size, u64(0))
   for at, name in names {
     hashes[at] = if name.person is some(id) {
       hash_of_person(id, spellings[at])
     } else if starts[at] == starts[at + 1] {
-      hashing.hash<arabic_span>(name.arabic)
+      hashing.hash<arabic_span>(arabic_at(names, retyped, at))
     } else {
       hash_of_keys(sounds[starts[at]..], starts[at + 1] - starts[at])
     }
   }
 
-  Subjects { names, spellings, sounds, starts, hashes }
+  Subjects { names, retyped, spellings, sounds, starts, hashes }
 }
 
 pub inline fn Subjects.get(self, at: Int) -> Subject {
   claim 0 <= at < @hashes.size and result == @subject(at)
 
-  name = @names[at]
   Subject {
-    person: name.person,
+    person: @names[at].person,
     spelling: @spellings[at],
-    arabic: name.arabic,
+    arabic: arabic_at(@names, @retyped, at),
     name: @sounds[@starts[at]..@starts[at + 1]],
   }
+}
+
+inline fn arabic_at(names: [Untitled], retyped: Map<Int, Text>, at: Int) -> Str {
+  if not retyped.is_empty() and retyped.get(at) is some(text) { text } else { names[at].arabic }
 }
 
 // A person's spellings all have different sizes.

@@ -114,7 +114,7 @@ pub fn read_name(arabic: Str) -> List<Char> {
     if char == shadda {
       word[owner].is_doubled = true
     } else if is_in(marks, char) {
-      word[owner].vowel = char
+      if (word[owner].char, char) != ('آ', fatha) { word[owner].vowel = char }
     } else {
       word.push(Letter { char, vowel: if is_in(letters, char) { '?' } else { '.' } })
     }

@@ -148,7 +148,10 @@ fn row_with(arabic: Str, take person: Text?, take outcome: Outcome, as_written: 
 
   steps = plain_notes.steps(as_written, false).map(text => unicode.nfc(text))
   written = steps.first_where(text => right == text) else steps[3]
-  Row { arabic, name, person, outcome, right, written }
+
+  // This only finds a fatha that comes first or after a shadda, as in the made-up names.
+  text = arabic.replace("آ\u{64e}", "آ").replace("آ\u{651}\u{64e}", "آ\u{651}")
+  Row { arabic: text, name, person, outcome, right, written }
 }
 
 // A style as each version parses it.

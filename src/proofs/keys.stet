@@ -4,6 +4,7 @@ part of subjects
 
 spec fn subject_in(
   names: [Untitled],
+  retyped: Map<Int, Text>,
   spellings: [Str?],
   sounds: [Sound],
   starts: [Size],
@@ -17,7 +18,7 @@ spec fn subject_in(
   Subject {
     person: names[at].person,
     spelling: spellings[at],
-    arabic: names[at].arabic,
+    arabic: if retyped.get(at) is some(text) { text } else { names[at].arabic },
     name: sounds[starts[at]..starts[at + 1]],
   }
 }
