@@ -205,11 +205,15 @@ inline fn are_equal(a: Name, b: Name) -> Bool {
 fn mean_the_same(a: Name, b: Name) -> Bool { are_equal(as_meant(a), as_meant(b)) }
 
 pub fn decode(names: [Untitled]) -> Decoded {
-  unmarked = names.map(name => {
-    if name.is_read_unmarked { some(titles.with_unmarked_titles(name.arabic)) } else { none }
+  if not names.any(name => name.is_read_unmarked) {
+    return decoder.decode(names.size, at => names[at].arabic)
+  }
+
+  texts = names.map(name => {
+    if name.is_read_unmarked { titles.with_unmarked_titles(name.arabic) } else { copy name.arabic }
   })
 
-  decoder.decode(names.size, at => if unmarked[at] is some(text) { text } else { names[at].arabic })
+  decoder.decode(texts.size, at => texts[at])
 }
 
 // The position of a name that's surely one listed person's, their id, and the spelling that it
