@@ -1,7 +1,7 @@
 # Notes
 
 ## Open questions
-None.
+- **Whose ids should a flag give, if a name might be one person's with its title and another's without?** With Sheikh Imam and an Emam listed, الشِّيخ إمام was already flagged, but with Emam's id alone. We now give Sheikh Imam's, as for الشَّيْخ إمام, since a title's marks make no difference.
 
 ## Rules that must always hold
 1. Every spelling, and the list of rules behind it, is exactly what I'd get by trying the house rules one by one.
@@ -37,15 +37,16 @@ None.
 - A name that's only a note is an empty name, so a listed id still gives it the whole spelling. A written spelling that's only a note is blank.
 - A comma or a hyphen is any character that's read as one, so an en dash isn't. In the Arabic, one is still at an end if only a tatweel or an invisible character lies beyond it. Spaces at an end that has none stay in a written spelling.
 - A name or a written spelling that's only commas and hyphens is empty, and so is such a family name's Arabic.
-- A written spelling that's right as it stands keeps its brackets, commas and hyphens in `inconsistent` and `collisions` too. Any other is compared there as it was last checked, without them. So another name that's written "Adonis (Ali Ahmad Said)" doesn't collide with the person who is listed with those brackets.
+- A written spelling that's right as it stands keeps its brackets, commas and hyphens in `inconsistent` and `collisions` too. Any other loses them there in the same steps as when it's checked. So another name that's written "Adonis (Ali Ahmad Said)" doesn't collide with the person who is listed with those brackets.
 - The letter that follows a title has to be one that a name can have, so "د. Samir" has no title.
 - The د of "د." may have marks, and a space before its dot is an extra one. A title's word may have marks that conflict, but a hamza isn't a mark, so ألشيخ is no title.
 - A name with no id that keeps its title is matched as it was typed, if some listed form might fit it that way. If it's only kept whatever its marks, or to keep it from someone who is listed without it, its flag has everyone whose name it might be with the title, in any form. Reports then compare it with its title, but not the title's marks, as they do a name that keeps one for its id.
-- Latin spellings are compared exactly, including capitals and spaces, apart from Unicode's two ways of writing a letter such as ā.
-- A blank entry is `differing` or `unchecked`, but its blank isn't an inconsistency or a collision.
-- Entries are only grouped as `inconsistent` if they're surely the same name or person, and only collide if they're surely different names or people. Unreadable entries are compared by their text, without its note, its titles, the commas and hyphens at its ends, or a fatha on آ.
+- Latin spellings are compared exactly, including capitals and spaces. Unicode's two ways of writing a letter such as ā are one in reports, and when a family name is found in its listing. Between listings they're two spellings, so an id that has both is refused, and namesakes who have one each are flagged.
+- A blank entry is `differing` or `unchecked`, but its blank isn't an inconsistency or a collision. The exception is a name that the style spells as nothing, as the sample does أ and ء: a blank is then right, and two such names collide.
+- Entries are grouped as `inconsistent` if they're one person's, or have no id and just the same ways of being pronounced, as عَلِيًّا and عَلِيَّا do. An id that isn't listed has all its forms in one group, and so do all the entries with no Arabic and no id. Entries only collide if they're surely different names or people. Unreadable entries are compared by their text, without its note, its titles, the commas and hyphens at its ends, or a fatha on آ.
 - The sample style writes ī where a word, or what follows the article, opens with إ, a kasra and a long ي. It needs that kasra marked, so إيْمَان is flagged. A doubled ي isn't a long one there, so إِيَّاس is Iyyās.
 - The sample style writes بْن, with its sukun, and ابن as "ibn" after a space, and "Ibn" anywhere else. Other markings of بن are only "ibn" between two spaces, so بِن لَادِن is Bin Lādin. With a hamza, إِبْن is spelled as any other word.
+- The sample style needs a tanwin typed before its alif, so حَسَناً is `no_rule`.
 - Where a comma and a hyphen stand side by side, there's no space between them, or after the hyphen.
 - Any word of just the four letters عمرو counts as that word when names are compared, however it's marked.
 - A word may be أَبُو, أَبِي or أَبَا if it might fit a listing of one of them. So ابو, أَبًا and أَبِيّ may, and أُبَيّ and أَب may not.

@@ -9,8 +9,8 @@ import ./symbols
 // Each is a title once a letter follows. A space before the dot is only an extra one.
 const titles: List<Text> = ["الدكتور ", "الدكتورة ", "الشيخ ", "د.", "د ."]
 
-// A name as it's spelled and compared. If it's only kept its titles for a listed name that it might
-// be whatever their marks, it's read without those, and it then takes an id to say whose it is.
+// A name as it's spelled and compared. One that's read unmarked has kept titles that may be part of
+// a listed name, and their marks are ignored. Only an id can then say whose name it is.
 pub data Untitled { arabic: Str, person: Str?, is_read_unmarked: Bool = false }
 
 // Returns the name from the first letter after its titles. One with a comma has none, since it
