@@ -74,6 +74,12 @@ spec fn are_forms(whole: Listing, index: Listing, family: Listing) -> Bool {
 // Returns what comes before the family name's space, and the family name with the name's own marks.
 fn split_name(name: [Sound], family: [Sound]) -> ([Sound], [Sound])? {
   from name
+  claim if result is some((rest, last)) {
+    0 < rest.size < name.size
+      and rest == name[..rest.size]
+      and letter_of(name[rest.size]) == symbols.space
+      and last == name[rest.size + 1..]
+  }
 
   space = name.size - family.size - 1
   if family.is_empty() or space <= 0 or letter_of(name[space]) != symbols.space { return none }
@@ -83,6 +89,11 @@ fn split_name(name: [Sound], family: [Sound]) -> ([Sound], [Sound])? {
 // Does the same for a spelling, whose letters may be encoded in another way than the family name's.
 fn split_spelling(spelling: Str, family: Str) -> (Str, Str)? {
   from spelling
+  claim if result is some((rest, last)) {
+    0 < rest.size < spelling.size
+      and rest.bytes == spelling.bytes[..rest.size]
+      and spelling.bytes[rest.size..] == " ".bytes + last.bytes
+  }
 
   var space = spelling.size
   for _ in 0..=family.count(" ") { space = try spelling.bytes[..space].find_last(' ') }
