@@ -61,11 +61,15 @@ fn after_titles(arabic: Str, person: Str?, list: People) -> Untitled {
 
   var titled: List<Str> = [arabic], is_read_unmarked = false
   while after_title(rest) is some(shorter) {
+    invariant arabic.ends_with(rest) and every each in titled { arabic.ends_with(each) }
+
     titled.push(rest)
     rest = shorter
   }
 
   for longer in reverse titled.last_items(list.most_titles) {
+    invariant arabic.ends_with(rest)
+
     unmarked = identity_of_text(with_unmarked_titles(longer))
     if list.resembling(unmarked).is_empty() { continue }
 

@@ -39,7 +39,6 @@ proof fn ibn_counts_without_its_alif(name: [Sound], start: Int, end: Int) {
     == add_to_fingerprint(add_to_fingerprint(fingerprint_of(name[..start]), ba), nun)
 
   prove fingerprint_of(name[..end - 2]) == fingerprint_of(name[..start])
-  prove fingerprint_of(name[..end - 1]) == add_to_fingerprint(fingerprint_of(name[..start]), ba)
 }
 
 // A sound's low byte has this letter, with or without its hamza.
