@@ -1,4 +1,4 @@
-const sample: Str = embed "../demo/house.rules"
+import ../tests/helpers { sample }
 
 // Returns what the lanes make of a name by themselves, with no speller to fall back on.
 fn spell_in_lane(arabic: Str, lane: Int, style: Str = sample) -> Text? {

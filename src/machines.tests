@@ -1,4 +1,4 @@
-const sample: Str = embed "../demo/house.rules"
+import ../tests/helpers { sample }
 
 fn compiled(style: Str) -> Page { compile(rules.parse(style)).pages[0] }
 

@@ -1,7 +1,6 @@
 import unicode
+import ../tests/helpers { sample }
 import ./reading { read_name }
-
-const sample: Str = embed "../demo/house.rules"
 
 fn spell_by(style: Str, arabic: Str) -> Text {
   Speller(rules.parse(style)).spell(read_name(arabic)).text

@@ -4,9 +4,8 @@ import random
 import romanize { House, Name }
 import unicode
 import ./generate
+import ./helpers { sample }
 import ./plain
-
-const sample: Str = embed "../demo/house.rules"
 
 // This style shows just how a name was read.
 const every_mark = """

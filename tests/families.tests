@@ -1,6 +1,5 @@
 import romanize { Collision, Entry, House, Name, Person, PersonError }
-
-const sample: Str = embed "../demo/house.rules"
+import ./helpers { maalouf, sample, spell }
 
 // `names` and `families` each have the Arabic and then the Latin.
 fn listing(id: Str, names: (Str, Str), families: (Str, Str) = ("", "")) -> Person {
@@ -12,8 +11,6 @@ fn listing(id: Str, names: (Str, Str), families: (Str, Str) = ("", "")) -> Perso
     family_spelling: families.1,
   }
 }
-
-const maalouf: Person = listing("maalouf", ("أَمِين مَعْلُوف", "Amin Maalouf"), ("مَعْلُوف", "Maalouf"))
 
 const risha: Person =
   listing("risha", ("عُمَر أَبُو رِيشَة", "Omar Abu Risha"), ("أَبُو رِيشَة", "Abu Risha"))
@@ -31,14 +28,6 @@ const rivals: List<Person> = [
   listing("fairuz", ("فَيْرُوز", "Fairuz")),
   listing("samir", ("سَمِير فَيْرُوز", "Samir Fayrouz"), ("فَيْرُوز", "Fayrouz")),
 ]
-
-fn spell(people: [Person], arabic: Str, person: Str? = none) -> Text {
-  match House(sample, people).spell([Name { arabic, person }]).outcome(0) {
-    :by_rules(text, _) => "by the rules: {text}"
-    :preferred(text) => text
-    :flagged(flag) => "{flag}"
-  }
-}
 
 test "the index form is one more listing, with the listing's own marks" {
   people = [Person { ..maalouf, family_arabic: each("مَعْلُوف", "معلوف") }]

@@ -1,6 +1,5 @@
 import romanize { Collision, Entry, House, Person, Report }
-
-const sample: Str = embed "../demo/house.rules"
+import ./helpers { maalouf, sample }
 
 const listed: List<Person> = [
   Person { id: "adonis", arabic: "أَدُونِيس", spelling: "Adonis" },
@@ -103,7 +102,7 @@ test "namesakes collide, and aren't inconsistent" {
 }
 
 test "a blank id is no id" {
-  house = House(sample, [Person { id: "m", arabic: "أَمِين مَعْلُوف", spelling: "Amin Maalouf" }])
+  house = House(sample, [maalouf])
   report = house.check([
     Entry { arabic: "أَمِين مَعْلُوف", written: "Amin Maalouf", person: "" },
     Entry { arabic: "أَمِين مَعْلُوف", written: "Amin Maalouf", person: " " },

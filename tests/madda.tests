@@ -1,8 +1,7 @@
 // The letter آ already has a fatha in it, so typing one adds nothing.
 
 import romanize { Entry, House, Name, Person }
-
-const sample: Str = embed "../demo/house.rules"
+import ./helpers { sample }
 
 test "a fatha on it isn't a second vowel" {
   (arabic, latin) = each(("آَمِنَة", "Āminah"), ("الْآَلُوسِي", "al-Ālūsī"), ("مَآَثِر", "Maʾāthir"))

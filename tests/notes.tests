@@ -1,11 +1,7 @@
 import romanize { Collision, Entry, House, Name, Person, Unmarked }
+import ./helpers { adonis, maalouf, sample }
 
-const sample: Str = embed "../demo/house.rules"
-
-const listed: List<Person> = [
-  Person { id: "maalouf", arabic: "أَمِين مَعْلُوف", spelling: "Amin Maalouf" },
-  Person { id: "adonis", arabic: "أَدُونِيس", spelling: "Adonis (Ali Ahmad Said)" },
-]
+const listed: List<Person> = [maalouf, adonis]
 
 test "a note on the Arabic is set aside" {
   names = ["سَمِير (الأب)", "سَمِير", "أَمِين مَعْلُوف (1949–)", "سمر (شاعرة)"]

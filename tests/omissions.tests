@@ -3,9 +3,8 @@
 
 import random { Rng }
 import romanize { House, Name }
+import ./helpers { sample }
 import ./plain
-
-const sample: Str = embed "../demo/house.rules"
 
 // The usual shapes of a name, in which ف, ع and ل stand for the three letters of its root.
 const shapes = """

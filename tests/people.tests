@@ -2,34 +2,25 @@ import random
 import romanize { House, Name, Person }
 import unicode
 import ./generate
+import ./helpers { maalouf, sample, spell }
 import ./plain
-
-const sample: Str = embed "../demo/house.rules"
 
 const listed: List<Person> = [
   Person { id: "gibran", arabic: "جُبْرَان خَلِيل جُبْرَان", spelling: "Kahlil Gibran" },
   Person { id: "gibran", arabic: "خَلِيل جُبْرَان", spelling: "Kahlil Gibran" },
-  Person { id: "maalouf", arabic: "أمين معلوف", spelling: "Amin Maalouf" },
+  Person { ..maalouf, arabic: "أمين معلوف", family_arabic: "", family_spelling: "" },
   Person { id: "hassan", arabic: "حَسَن", spelling: "Hassan" },
   Person { id: "george", arabic: "جُورْج خُورِي", spelling: "George Khoury" },
   Person { id: "georges", arabic: "جُورْج خُورِي", spelling: "Georges Khouri" },
 ]
 
-fn spell(arabic: Str, person: Str? = none, people: [Person] = listed) -> Text {
-  spellings = House(sample, people).spell([Name { arabic, person }])
-  match spellings.outcome(0) {
-    :by_rules(text, _) => "by the rules: {text}"
-    :preferred(text) => text
-    :flagged(flag) => "{flag}"
-  }
-}
-
 test "a listed spelling wins, however the name is marked or typed" {
-  expect spell(each("جُبْرَان خَلِيل جُبْرَان", "خَلِيلُ  جُبْرَانَ", "\u{200f}خَلِيل جُبْــرَان")) == "Kahlil Gibran"
+  expect spell(listed, each("جُبْرَان خَلِيل جُبْرَان", "خَلِيلُ  جُبْرَانَ", "\u{200f}خَلِيل جُبْــرَان"))
+    == "Kahlil Gibran"
 }
 
 test "a listed spelling wins over a tanwin that's written with an alif" {
-  expect spell(each("حَسَنًا", "حَسَناً")) == "Hassan"
+  expect spell(listed, each("حَسَنًا", "حَسَناً")) == "Hassan"
 
   house = House(sample, [Person { id: "h", arabic: "هُدَى بَرَكَات", spelling: "Hoda Barakat" }])
   expect house.spell([Name { arabic: "هُدًى بَرَكَات" }]).outcome(0) == :preferred("Hoda Barakat")
@@ -37,12 +28,12 @@ test "a listed spelling wins over a tanwin that's written with an alif" {
 
 test "a listed spelling wins over the case ending inside Amr" {
   people = [Person { id: "d", arabic: "عَمْرُو دِيَاب", spelling: "Amr Diab" }]
-  expect spell(each("عَمْرِو دِيَاب", "عَمْرٍو دِيَاب", "عَمْرو دِيَاب"), people: people) == "Amr Diab"
-  expect spell("عُمَر دِيَاب", people: people) == "by the rules: ʿUmar Diyāb"
+  expect spell(people, each("عَمْرِو دِيَاب", "عَمْرٍو دِيَاب", "عَمْرو دِيَاب")) == "Amr Diab"
+  expect spell(people, "عُمَر دِيَاب") == "by the rules: ʿUmar Diyāb"
 }
 
 test "a listing with no vowels covers every way of marking the name" {
-  expect spell(each("أمين معلوف", "أَمِين مَعْلُوف", "أمين مَعلوف")) == "Amin Maalouf"
+  expect spell(listed, each("أمين معلوف", "أَمِين مَعْلُوف", "أمين مَعلوف")) == "Amin Maalouf"
 }
 
 test "a listed spelling wins if the hamza after the article is left off" {
@@ -52,17 +43,19 @@ test "a listed spelling wins if the hamza after the article is left off" {
 
 test "a hyphen has no spaces around it, and isn't a space" {
   people = [Person { id: "j", arabic: "جَان-بُول", spelling: "Jean-Paul" }]
-  expect spell(each("جَان - بُول", "جَان -بُول"), people: people) == "Jean-Paul"
-  expect spell("جَان بُول", people: people) == "by the rules: Jān Būl"
-  expect spell("جَان - بُول") == "by the rules: Jān-Būl"
+  expect spell(people, each("جَان - بُول", "جَان -بُول")) == "Jean-Paul"
+  expect spell(people, "جَان بُول") == "by the rules: Jān Būl"
+  expect spell(listed, "جَان - بُول") == "by the rules: Jān-Būl"
 }
 
 test "a listing may have its fatha typed after لا" {
   people = [Person { id: "j", arabic: "صَلاَح جَاهِين", spelling: "Salah Jahin" }]
-  expect spell("صَلَاح جَاهِين", people: people) == "Salah Jahin"
+  expect spell(people, "صَلَاح جَاهِين") == "Salah Jahin"
 }
 
-test "a name with other vowels is someone else's" { expect spell("حُسْن") == "by the rules: Ḥusn" }
+test "a name with other vowels is someone else's" {
+  expect spell(listed, "حُسْن") == "by the rules: Ḥusn"
+}
 
 test "any other form of a listed name needs its own listing" {
   people = [
@@ -70,14 +63,14 @@ test "any other form of a listed name needs its own listing" {
     Person { id: "nun", arabic: "ذُو النُّون", spelling: "Dhul-Nun" },
   ]
 
-  expect spell("عَمْرًا", people: people) == "by the rules: ʿAmran"
-  expect spell("ذِي النُّون", people: people) == "by the rules: Dhī al-Nūn"
+  expect spell(people, "عَمْرًا") == "by the rules: ʿAmran"
+  expect spell(people, "ذِي النُّون") == "by the rules: Dhī al-Nūn"
 }
 
 test "a name that only may be a listed person's is flagged" {
-  expect spell("حسن") == "may be the name of hassan"
-  expect spell("امين معلوف") == "may be the name of maalouf"
-  expect spell("جُورْج خُورِي") == "may be the name of george or georges"
+  expect spell(listed, "حسن") == "may be the name of hassan"
+  expect spell(listed, "امين معلوف") == "may be the name of maalouf"
+  expect spell(listed, "جُورْج خُورِي") == "may be the name of george or georges"
 }
 
 test "a listed name isn't mistaken for another when a vowel's absence looks like a long vowel" {
@@ -87,12 +80,11 @@ test "a listed name isn't mistaken for another when a vowel's absence looks like
 
 test "a name that may be a listed Abu in another case is flagged" {
   people = [Person { id: "nuwas", arabic: "أَبُو نُوَاس", spelling: "Abu Nuwas" }]
-  expect spell(each("أَبِي نُوَاس", "أَبَا نُوَاس", "أبي نواس"), people: people)
-    == "may be the name of nuwas"
-  expect spell("أَبِي نُوَاس", "nuwas", people) == "Abu Nuwas"
-  expect spell("أَبِي نُوَاس", "another", people) == "by the rules: Abī Nuwās"
-  expect spell("أُبَيّ نُوَاس", people: people) == "by the rules: Ubayy Nuwās"
-  expect spell("أَبِي تَمَّام", people: people) == "by the rules: Abī Tammām"
+  expect spell(people, each("أَبِي نُوَاس", "أَبَا نُوَاس", "أبي نواس")) == "may be the name of nuwas"
+  expect spell(people, "أَبِي نُوَاس", "nuwas") == "Abu Nuwas"
+  expect spell(people, "أَبِي نُوَاس", "another") == "by the rules: Abī Nuwās"
+  expect spell(people, "أُبَيّ نُوَاس") == "by the rules: Ubayy Nuwās"
+  expect spell(people, "أَبِي تَمَّام") == "by the rules: Abī Tammām"
 }
 
 test "but not if a listing fits it as it stands" {
@@ -101,21 +93,21 @@ test "but not if a listing fits it as it stands" {
     Person { id: "abi", arabic: "أَبِي نَصْر", spelling: "Abi Nasr" },
   ]
 
-  expect spell("أَبُو نَصْر", people: people) == "Abou Nasr"
-  expect spell("أَبِي نَصْر", people: people) == "Abi Nasr"
-  expect spell("أبي نصر", people: people) == "may be the name of abi"
-  expect spell("أَبَا نَصْر", people: people) == "may be the name of abou or abi"
+  expect spell(people, "أَبُو نَصْر") == "Abou Nasr"
+  expect spell(people, "أَبِي نَصْر") == "Abi Nasr"
+  expect spell(people, "أبي نصر") == "may be the name of abi"
+  expect spell(people, "أَبَا نَصْر") == "may be the name of abou or abi"
 }
 
 test "an id settles who is meant" {
-  expect spell("جُورْج خُورِي", "georges") == "Georges Khouri"
-  expect spell("جُورْج خُورِي", "a third one") == "by the rules: Jūrj Khūrī"
-  expect spell(each("حسن", "not Arabic"), "hassan") == "Hassan"
+  expect spell(listed, "جُورْج خُورِي", "georges") == "Georges Khouri"
+  expect spell(listed, "جُورْج خُورِي", "a third one") == "by the rules: Jūrj Khūrī"
+  expect spell(listed, each("حسن", "not Arabic"), "hassan") == "Hassan"
 }
 
 test "a blank id leaves it to the Arabic, and any other is compared exactly" {
-  expect spell("حَسَن", each("", " ", "\t\u{a0}")) == "Hassan"
-  expect spell("حَسَن", each(" hassan", "Hassan")) == "by the rules: Ḥasan"
+  expect spell(listed, "حَسَن", each("", " ", "\t\u{a0}")) == "Hassan"
+  expect spell(listed, "حَسَن", each(" hassan", "Hassan")) == "by the rules: Ḥasan"
 }
 
 test "a bad list is refused" {
@@ -184,7 +176,7 @@ test "a hamza that opens a name may be left off in the list or in the index, whe
 
 test "a lam that loses its sukun takes the fatha of the alif after it" {
   people = [Person { id: "p", arabic: "أَلْاَمِين", spelling: "El-Amine" }]
-  expect spell(each("أَلاَمِين", "أَلَامِين"), people: people) == "by the rules: Alāmīn"
+  expect spell(people, each("أَلاَمِين", "أَلَامِين")) == "by the rules: Alāmīn"
 }
 
 // A vowel that keeps a fatha or a shadda off the lam of لا stays, since that's another name without

@@ -1,39 +1,21 @@
 // Commas and hyphens at either end of an entry, as cutting off its page numbers leaves them.
 
 import romanize { Entry, House, Name, Person }
+import ./helpers { adonis, maalouf, sample, spell }
 
-const sample: Str = embed "../demo/house.rules"
-
-const listed: List<Person> = [
-  Person {
-    id: "maalouf",
-    arabic: "أَمِين مَعْلُوف",
-    spelling: "Amin Maalouf",
-    family_arabic: "مَعْلُوف",
-    family_spelling: "Maalouf",
-  },
-  Person { id: "adonis", arabic: "أَدُونِيس", spelling: "Adonis (Ali Ahmad Said)" },
-]
-
-fn spell(arabic: Str, person: Str? = none, people: [Person] = listed) -> Text {
-  match House(sample, people).spell([Name { arabic, person }]).outcome(0) {
-    :by_rules(text, _) | :preferred(text) => text
-    :flagged(:unreadable(_)) => "unreadable"
-    :flagged(flag) => "{flag}"
-  }
-}
+const listed: List<Person> = [maalouf, adonis]
 
 test "a comma or a hyphen at either end doesn't lose a listed spelling" {
-  expect spell(each("مَعْلُوف، أَمِين،", "مَعْلُوف، أَمِين، (1949)")) == "Maalouf, Amin"
-  expect spell(each("أَمِين مَعْلُوف - (1949)", "- أَمِين مَعْلُوف")) == "Amin Maalouf"
+  expect spell(listed, each("مَعْلُوف، أَمِين،", "مَعْلُوف، أَمِين، (1949)")) == "Maalouf, Amin"
+  expect spell(listed, each("أَمِين مَعْلُوف - (1949)", "- أَمِين مَعْلُوف")) == "Amin Maalouf"
 }
 
 test "it never counts as the name's comma" {
-  expect spell("أَمِين مَعْلُوف،", each("", "maalouf")) == "Amin Maalouf"
-  expect spell("مَعْلُوف،") == "may be the name of maalouf"
-  expect spell("مَعْلُوف،", "maalouf") == "Maalouf"
-  expect spell("الدُّكْتُور سَمِير (الأب)،") == "Samīr"
-  expect spell("، -") == "unreadable"
+  expect spell(listed, "أَمِين مَعْلُوف،", each("", "maalouf")) == "Amin Maalouf"
+  expect spell(listed, "مَعْلُوف،") == "may be the name of maalouf"
+  expect spell(listed, "مَعْلُوف،", "maalouf") == "Maalouf"
+  expect spell(listed, "الدُّكْتُور سَمِير (الأب)،") == "by the rules: Samīr"
+  expect spell(listed, "، -") == "can't be read, since it has no Arabic letters"
 }
 
 test "a written spelling loses them too" {
@@ -51,7 +33,7 @@ test "a written spelling loses them too" {
 }
 
 test "one is still at the end if only a tatweel or something invisible lies beyond it" {
-  expect spell(each("أَمِين مَعْلُوف،ـ", "\u{feff}- أَمِين مَعْلُوف", "أَمِين مَعْلُوف -\u{200c}"))
+  expect spell(listed, each("أَمِين مَعْلُوف،ـ", "\u{feff}- أَمِين مَعْلُوف", "أَمِين مَعْلُوف -\u{200c}"))
     == "Amin Maalouf"
 }
 

@@ -1,24 +1,7 @@
 import random { Rng }
 import romanize { Entry, House, Name, Person }
+import ./helpers { maalouf, sample, spell }
 import ./plain
-
-const sample: Str = embed "../demo/house.rules"
-
-const maalouf: Person = Person {
-  id: "maalouf",
-  arabic: "أَمِين مَعْلُوف",
-  spelling: "Amin Maalouf",
-  family_arabic: "مَعْلُوف",
-  family_spelling: "Maalouf",
-}
-
-fn spell(arabic: Str, person: Str? = none, people: [Person] = [maalouf]) -> Text {
-  match House(sample, people).spell([Name { arabic, person }]).outcome(0) {
-    :by_rules(text, _) | :preferred(text) => text
-    :flagged(:unreadable(_)) => "unreadable"
-    :flagged(flag) => "{flag}"
-  }
-}
 
 test "a name with titles is spelled by the same rules as one without" {
   arabic = each(
@@ -35,29 +18,33 @@ test "a name with titles is spelled by the same rules as one without" {
 }
 
 test "a title's word is part of the name unless it opens it, and more follows" {
-  expect spell("الدكتورة حَنَان الشَّيْخ") == "Ḥanān al-Shaykh"
-  expect spell(each("الشَّيْخ", "د. الشَّيْخ", "الشَّيْخ (كاتب)")) == "al-Shaykh"
+  expect spell([maalouf], "الدكتورة حَنَان الشَّيْخ") == "by the rules: Ḥanān al-Shaykh"
+  expect spell([maalouf], each("الشَّيْخ", "د. الشَّيْخ", "الشَّيْخ (كاتب)")) == "by the rules: al-Shaykh"
 }
 
 test "no other title is recognized" {
-  expect spell("الشَّيْخَة حَنَان") == "al-Shaykhah Ḥanān"
-  expect spell(each("د.", "أ. سَمِير", "د. أ. سَمِير")) == "unreadable"
+  expect spell([maalouf], "الشَّيْخَة حَنَان") == "by the rules: al-Shaykhah Ḥanān"
+  expect spell([maalouf], each("د.", "أ. سَمِير", "د. أ. سَمِير"))
+    == "can't be read, since U+002E isn't an Arabic letter or mark"
 }
 
 test "a name with a comma has no title" {
-  expect spell("الشَّيْخ، حَنَان") == "al-Shaykh, Ḥanān"
-  expect spell("الشَّيْخ عَلِي{each("،", ",", "\u{fe50}")} سَمِير") == "al-Shaykh ʿAlī, Samīr"
-  expect spell("د. خُورِي، سَمِير") == "unreadable"
+  expect spell([maalouf], "الشَّيْخ، حَنَان") == "by the rules: al-Shaykh, Ḥanān"
+  expect spell([maalouf], "الشَّيْخ عَلِي{each("،", ",", "\u{fe50}")} سَمِير")
+    == "by the rules: al-Shaykh ʿAlī, Samīr"
+  expect spell([maalouf], "د. خُورِي، سَمِير")
+    == "can't be read, since U+002E isn't an Arabic letter or mark"
 }
 
 test "what follows a title is compared with the list" {
-  expect spell("د. أَمِين مَعْلُوف") == "Amin Maalouf"
-  expect spell("الدكتور مَعْلُوف") == "may be the name of maalouf"
-  expect spell("الدكتور مَعْلُوف", "maalouf") == "Maalouf"
+  expect spell([maalouf], "د. أَمِين مَعْلُوف") == "Amin Maalouf"
+  expect spell([maalouf], "الدكتور مَعْلُوف") == "may be the name of maalouf"
+  expect spell([maalouf], "الدكتور مَعْلُوف", "maalouf") == "Maalouf"
 }
 
 test "a flag counts letters from after the titles, and a comma in a note doesn't count" {
-  expect spell("الدكتورة سمر (شاعرة، 1950)") == "needs a vowel mark on letters 1 (س), 2 (م)"
+  expect spell([maalouf], "الدكتورة سمر (شاعرة، 1950)")
+    == "needs a vowel mark on letters 1 (س), 2 (م)"
 }
 
 test "a name is one name with or without a title, but a written spelling keeps its own" {
@@ -80,21 +67,21 @@ test "a name is one name with or without a title, but a written spelling keeps i
 const imam: Person = Person { id: "imam", arabic: "الشَّيْخ إِمَام", spelling: "Sheikh Imam" }
 
 test "a listed name that opens with a title's word keeps it, and so keeps its spelling" {
-  expect spell(each("الشَّيْخ إِمَام", "د. الشَّيْخُ إِمَام (مغنّ)"), none, [imam]) == "Sheikh Imam"
-  expect spell("الشيخ إمام", none, [imam]) == "may be the name of imam"
-  expect spell(each("إِمَام", "الدكتور إِمَام"), none, [imam]) == "Imām"
-  expect spell("الشَّيْخ سَمِير", none, [imam]) == "Samīr"
-  expect spell("الشَّيْخ إِمَام", "another", [imam]) == "Imām"
+  expect spell([imam], each("الشَّيْخ إِمَام", "د. الشَّيْخُ إِمَام (مغنّ)")) == "Sheikh Imam"
+  expect spell([imam], "الشيخ إمام") == "may be the name of imam"
+  expect spell([imam], each("إِمَام", "الدكتور إِمَام")) == "by the rules: Imām"
+  expect spell([imam], "الشَّيْخ سَمِير") == "by the rules: Samīr"
+  expect spell([imam], "الشَّيْخ إِمَام", "another") == "by the rules: Imām"
 }
 
 test "so does one with several" {
   people = [Person { ..imam, arabic: "الشَّيْخ الدُّكْتُور إِمَام" }]
-  expect spell("د. الشَّيْخ الدُّكْتُور إِمَام", none, people) == "Sheikh Imam"
+  expect spell(people, "د. الشَّيْخ الدُّكْتُور إِمَام") == "Sheikh Imam"
 }
 
 test "so does a name that only might be the listed one, whose word is typed in another way" {
   people = [Person { ..imam, arabic: each("أَلشَّيْخ إِمَام", "الشَّيْخًا إِمَام") }]
-  expect spell("الشيخ إِمَام", none, people) == "may be the name of imam"
+  expect spell(people, "الشيخ إِمَام") == "may be the name of imam"
 }
 
 test "so does a family name, and an id still picks the form" {
@@ -107,26 +94,26 @@ test "so does a family name, and an id still picks the form" {
   }
 
   people = [ali, Person { ..imam, family_arabic: "إِمَام", family_spelling: "Imam" }]
-  expect spell(each("الشَّيْخ عَلِي", "د. الشَّيْخ عَلِي"), none, people) == "may be the name of ali"
-  expect spell(each("الشَّيْخ عَلِي", "د. الشَّيْخ عَلِي"), "ali", people) == "Cheikh Ali"
-  expect spell("الشَّيْخ إِمَام", each("imam", ""), people) == "Sheikh Imam"
-  expect spell("الدكتور إِمَام", "imam", people) == "Imam"
+  expect spell(people, each("الشَّيْخ عَلِي", "د. الشَّيْخ عَلِي")) == "may be the name of ali"
+  expect spell(people, each("الشَّيْخ عَلِي", "د. الشَّيْخ عَلِي"), "ali") == "Cheikh Ali"
+  expect spell(people, "الشَّيْخ إِمَام", each("imam", "")) == "Sheikh Imam"
+  expect spell(people, "الدكتور إِمَام", "imam") == "Imam"
 }
 
 test "someone who is listed with a title isn't taken for someone who is listed without it" {
   people = [imam, Person { id: "other", arabic: "إِمَام", spelling: "Emam" }]
-  expect spell("الشَّيْخ إِمَام", none, people) == "Sheikh Imam"
-  expect spell("الشيخ إِمَام", none, people) == "may be the name of imam"
-  expect spell(each("إِمَام", "د. إِمَام"), none, people) == "Emam"
+  expect spell(people, "الشَّيْخ إِمَام") == "Sheikh Imam"
+  expect spell(people, "الشيخ إِمَام") == "may be the name of imam"
+  expect spell(people, each("إِمَام", "د. إِمَام")) == "Emam"
 }
 
 test "if one person is listed both ways, the title needs no marks" {
   people = [imam, Person { ..imam, arabic: "إِمَام" }]
-  expect spell(each("الشَّيْخ إِمَام", "الشيخ إِمَام"), none, people) == "Sheikh Imam"
+  expect spell(people, each("الشَّيْخ إِمَام", "الشيخ إِمَام")) == "Sheikh Imam"
 }
 
 test "any number of titles are dropped, without comparing the name with the list after each" {
-  expect spell("{each("د.", "الشَّيْخ ").repeat(20_000)}الشَّيْخ إِمَام", none, [imam]) == "Sheikh Imam"
+  expect spell([imam], "{each("د.", "الشَّيْخ ").repeat(20_000)}الشَّيْخ إِمَام") == "Sheikh Imam"
 }
 
 const samir: Person = Person {
@@ -141,9 +128,9 @@ const aly: Person = Person { id: "aly", arabic: "عَلِي", spelling: "Aly" }
 
 test "a family name doesn't become someone else's name by losing its title" {
   arabic = each("الشَّيْخ عَلِي", "الشِّيخ عَلِي")
-  expect spell(arabic, none, [samir, aly]) == "may be the name of samir"
-  expect spell(arabic, "samir", [samir, aly]) == "Sheikh Ali"
-  expect spell(each("عَلِي", "الدُّكْتُور عَلِي"), none, [samir, aly]) == "Aly"
+  expect spell([samir, aly], arabic) == "may be the name of samir"
+  expect spell([samir, aly], arabic, "samir") == "Sheikh Ali"
+  expect spell([samir, aly], each("عَلِي", "الدُّكْتُور عَلِي")) == "Aly"
 }
 
 test "nor does a name whose title has other marks, or whose Abu is in another case" {
@@ -155,10 +142,9 @@ test "nor does a name whose title has other marks, or whose Abu is in another ca
   ]
 
   people = everyone[..each(2, 4)]
-  expect spell("الشَّيْخ إِمَام", none, people) == "Sheikh Imam"
-  expect spell(each("الشِّيخ إِمَام", "الشِّيخ إمام", "الشَُيخ إِمَام"), none, people)
-    == "may be the name of imam"
-  expect spell("الشَّيْخ أَبِي بَكْر", none, people) == "may be the name of bakr"
+  expect spell(people, "الشَّيْخ إِمَام") == "Sheikh Imam"
+  expect spell(people, each("الشِّيخ إِمَام", "الشِّيخ إمام", "الشَُيخ إِمَام")) == "may be the name of imam"
+  expect spell(people, "الشَّيْخ أَبِي بَكْر") == "may be the name of bakr"
 }
 
 // Gives each letter up to two marks, which may conflict.
@@ -221,15 +207,15 @@ test "whoever else is listed, a listed name is never lost with its titles" (seed
 
 test "a name that would be lost with its title is flagged with everyone whose it might be" {
   people = [samir, Person { ..imam, arabic: "الشَّيْخ عَلِي" }, aly]
-  expect spell("الشِّيخ عَلِي", none, people) == "may be the name of imam or samir"
-  expect spell("الشَّيْخ عَلِي", none, people) == "Sheikh Imam"
+  expect spell(people, "الشِّيخ عَلِي") == "may be the name of imam or samir"
+  expect spell(people, "الشَّيْخ عَلِي") == "Sheikh Imam"
 }
 
 test "someone who is listed both ways only keeps a name that may be another's if it's surely his" {
   people = [samir, aly, Person { ..aly, arabic: "الشَّيْخ عَلِي" }]
-  expect spell("الشَّيْخ عَلِي", none, people) == "Aly"
-  expect spell(each("الشيخ عَلِي", "الشِّيخ عَلِي"), none, people) == "may be the name of aly or samir"
-  expect spell("الشِّيخ عَلِي", none, people[1..]) == "Aly"
+  expect spell(people, "الشَّيْخ عَلِي") == "Aly"
+  expect spell(people, each("الشيخ عَلِي", "الشِّيخ عَلِي")) == "may be the name of aly or samir"
+  expect spell(people[1..], "الشِّيخ عَلِي") == "Aly"
 }
 
 test "such a name is reported with its title, whose marks don't make it another name" {

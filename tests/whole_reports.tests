@@ -5,11 +5,10 @@ import romanize { Entry, House, Name, Person, Spellings }
 import unicode
 import ../bench/books { Line, Publisher, without_marks }
 import ./generate
+import ./helpers { sample }
 import ./plain
 import ./plain_forms
 import ./plain_index
-
-const sample: Str = embed "../demo/house.rules"
 
 fn expect_outcomes(lines: [Line], spellings: Spellings, expected: [plain_index.Outcome]) {
   expect spellings.size() == lines.size
