@@ -1,4 +1,5 @@
 import unicode
+import ../tests/generate { every_text }
 
 fn symbols_of(decoded: Decoded, name: Extent, marks: [u8]) -> List<u8> {
   var found = List<u8>()
@@ -38,25 +39,18 @@ test "any text is read as reading.stet reads it" (picks: List<u8>) {
   expect_decoded(unicode.char_indices(ending).map(((start, _)) => ending[start..]) + [text[..]])
 }
 
-// Returns every text of this many of the characters.
-fn texts_of(chars: Str, count: Int) -> List<Text> {
-  var texts: List<Text> = [""]
-  for _ in 0..count {
-    texts = texts.flat_map(text => chars.char_list().map(char => "{text}{char}"))
-  }
-
-  texts
-}
-
 test "so is every short text of one character of each kind, beside any other" {
   set_time_limit(120s)
-  texts = texts_of("بلآ\u{64e}\u{670}\u{651} -،\u{640}", each(1..=5))
+  texts = every_text(
+    ["ب", "ل", "آ", "\u{64e}", "\u{670}", "\u{651}", " ", "-", "،", "\u{640}"],
+    each(1..=5),
+  )
   expect_decoded(texts.map(text => text[..]))
 }
 
 test "so is every short run of the letters and marks that the conventions look at" {
   set_time_limit(120s)
-  texts = texts_of("الوي\u{64f}\u{650}\u{652}\u{651}", 5)
+  texts = every_text(["ا", "ل", "و", "ي", "\u{64f}", "\u{650}", "\u{652}", "\u{651}"], 5)
   expect_decoded(texts.map(text => text[..]))
 }
 

@@ -1,3 +1,4 @@
+import ../tests/generate { every_text }
 import ../tests/plain_notes as plain
 
 test without_note {
@@ -18,12 +19,7 @@ test without_note {
 
 test "every short text loses what it does in the plain version" {
   pieces = ["", "(", ")", " ", "\u{200f}", "ب"]
-  var texts: List<Text> = [""]
-  for _ in 0..5 {
-    texts = texts.flat_map(text => pieces.map(piece => "{text}{piece}"))
-  }
-
-  for text in texts {
+  for text in every_text(pieces, 5) {
     expect (text, without_note(text)) == (text, plain.without_note(text)[..])
   }
 }
@@ -56,12 +52,7 @@ fn expect_plain_steps(text: Str) {
 
 test "every short text loses the commas and hyphens that it does in the plain version" {
   pieces = ["", "()", "،", "-", " ", "ـ", "ب"]
-  var texts: List<Text> = [""]
-  for _ in 0..5 {
-    texts = texts.flat_map(text => pieces.map(piece => "{text}{piece}"))
-  }
-
-  for text in Set.of(texts) { expect_plain_steps(text) }
+  for text in Set.of(every_text(pieces, 5)) { expect_plain_steps(text) }
 }
 
 test "so does one with any character at either end" {

@@ -1,3 +1,4 @@
+import ../tests/generate { every_text }
 import ../tests/plain_titles as plain
 
 test after_title {
@@ -42,12 +43,7 @@ fn expect_plain(text: Str) {
 
 test "every short text has the title that it does in the plain version" {
   pieces = ["", "د", ".", " ", "\u{64e}", "ـ", "الشيخ", "الدكتور", "ة"]
-  var texts: List<Text> = [""]
-  for _ in 0..4 {
-    texts = texts.flat_map(text => pieces.map(piece => "{text}{piece}"))
-  }
-
-  for text in texts { expect_plain("{text}ب") }
+  for text in every_text(pieces, 4) { expect_plain("{text}ب") }
 }
 
 // These have the spaces, the dots, the invisible characters and every form of an Arabic letter.

@@ -1,4 +1,5 @@
-// Makes up styles and names. They favor a few letters, so that rules often fit and often compete.
+// Makes up styles, names and short texts. The styles and names favor a few letters, so that rules
+// often fit and often compete.
 
 import random { Rng }
 import ./plain
@@ -119,6 +120,17 @@ pub fn name(edit rng: Rng) -> Text {
   }
 
   text
+}
+
+// Returns every text of this many of the pieces. If one is empty, that takes in the shorter texts
+// too.
+pub fn every_text(pieces: [Str], count: Int) -> List<Text> {
+  var texts: List<Text> = [""]
+  for _ in 0..count {
+    texts = texts.flat_map(text => pieces.map(piece => "{text}{piece}"))
+  }
+
+  texts
 }
 
 // Returns whether the mark at this byte, or one put there, is on a lam that would take a fatha or a
