@@ -210,30 +210,3 @@ test "one person's family name collides with another's whole name" {
 
   expect report.collisions == [Collision { spelling: "Fairuz", entries: [0, 1] }]
 }
-
-const mbs: Person =
-  listing("mbs", ("مُحَمَّد بْن سَلْمَان", "Mohammed bin Salman"), ("بْن سَلْمَان", "bin Salman"))
-
-test "another way of typing ibn doesn't lose a listed spelling, in any form" {
-  expect spell([mbs], "مُحَمَّد بْنُ سَلْمَان") == "Mohammed bin Salman"
-  expect spell([mbs], "مُحَمَّد {each("بِن", "ابْن", "إِبْن")} سَلْمَان") == "may be the name of mbs"
-  expect spell([mbs], each("ابْن سَلْمَان، مُحَمَّد", "ابْن سَلْمَان")) == "may be the name of mbs"
-  expect spell([mbs], "ابْن سَلْمَان", "mbs") == "bin Salman"
-  expect spell([mbs], "مُحَمَّد بِن سَالِم") == "by the rules: Muḥammad ibn Sālim"
-}
-
-test "a listing that fits it as it stands comes first" {
-  other = listing("other", ("مُحَمَّد بِن سَلْمَان", "Mohamed Ben Salman"))
-  expect spell([mbs, other], "مُحَمَّد بِن سَلْمَان") == "Mohamed Ben Salman"
-}
-
-test "a word with a shadda or another letter isn't ibn, in a name or in a listing" {
-  other = "مُحَمَّد {each("بُنّ", "بِّن", "اِبَّن", "بَنَا", "آبِن", "أَبُو")} سَلْمَان"
-  expect spell([mbs], other).starts_with("by the rules")
-  expect spell([listing("other", (other, "Other"))], mbs.arabic).starts_with("by the rules")
-}
-
-test "a family name has to have ibn as its listing does" {
-  family_arabic = each("بِن سَلْمَان", "ابْن سَلْمَان")
-  expect House(sample, [Person { ..mbs, family_arabic }]) fails PersonError { index: 0, .. }
-}

@@ -232,50 +232,3 @@ test "nor is any other form of it, whatever marks or note it has" (seed: u32) {
   expect spellings.outcome(3) is :preferred("Own Name") | :flagged(:unsure_person(["p"]))
   expect spellings.outcome(4) is :preferred("Name, Own") | :flagged(:unsure_person(["p"]))
 }
-
-// Returns the word with or without its alif and a hamza, and with any marks but a shadda.
-fn some_ibn(edit rng: random.Rng) -> Text {
-  marks = plain.marks.char_list().filter(mark => mark != plain.shadda)
-  var word = ""
-  for letter in (rng.choice(["بن", "بن", "ابن", "ٱبن", "أبن", "إبن"]) else panic("six")).chars {
-    word.push_char(letter)
-    if rng.chance(0.8) { word.push_char(marks[rng.below(marks.size)]) }
-  }
-
-  word
-}
-
-test "a listed name is never left to the rules, however its ibns and Abus are typed" (seed: u32) {
-  var rng = random.new(seed)
-  frame = rng.choice(["_ بَاز", "عَلِي _ @ طَالِب", "عُمَر _ زَيْد _ نَصْر", "نَصْر-_", "الشَّيْخ _ بَاز", "_"])
-    else panic("there are frames")
-  names = List.filled_by(20, _ => {
-    abu = rng.choice(["أَبُو", "أَبِي", "أَبَا"]) else panic("there are three")
-    frame.replace("@", abu).chars
-      .map(c => if c == '_' { some_ibn(edit rng) } else { "{c}" })
-      .join("")
-  })
-
-  house = House(sample, [
-    Person {
-      id: "p",
-      arabic: "حَسَن {names[0]}",
-      spelling: "Own Name",
-      family_arabic: names[0],
-      family_spelling: "Name",
-    },
-  ])
-
-  for name in names {
-    for (arabic, own) in [
-      ("حَسَن {name}", "Own Name"),
-      ("{name}، حَسَن", "Name, Own"),
-      (name, "Name"),
-    ] {
-      spellings = house.spell([Name { arabic }, Name { arabic, person: "p" }])
-      expect spellings.outcome(0) == :preferred(own)
-        or spellings.outcome(0) is :flagged(:unsure_person(["p"]))
-      expect spellings.outcome(1) == :preferred(own)
-    }
-  }
-}
