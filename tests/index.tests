@@ -172,3 +172,17 @@ test "a report agrees with comparing every pair of entries" (rows: List<(Who, Bo
     }
   }
 }
+
+test "unreadable entries are compared by their text, once the same things are set aside" {
+  report = House(sample).check([
+    Entry { arabic: "د. سَمِير ب.", written: "Samir B." },
+    Entry { arabic: "سَمِير ب. (1900)،", written: "Sameer B." },
+    Entry { arabic: "- الشيخ سَمِير ب.", written: "Samir B." },
+    Entry { arabic: "سَمِيْر ب.", written: "Samir B." },
+  ])
+
+  expect report.spellings.outcome(each(0..4)) is :flagged(:unreadable(_))
+  expect report.differing == [] and report.unchecked == [0, 1, 2, 3]
+  expect report.inconsistent == [[0, 1, 2]]
+  expect report.collisions == [Collision { spelling: "Samir B.", entries: [0, 2, 3] }]
+}

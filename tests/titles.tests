@@ -1,5 +1,5 @@
 import random { Rng }
-import romanize { Entry, House, Name, Person }
+import romanize { Collision, Entry, House, Name, Person }
 import ./helpers { maalouf, sample, spell }
 import ./plain
 
@@ -228,4 +228,21 @@ test "such a name is reported with its title, whose marks don't make it another 
 
   expect report.differing == [] and report.unchecked == [1, 2]
   expect report.inconsistent == [[1, 2]] and report.collisions == []
+}
+
+test "a title is kept or dropped alike under a note, commas, hyphens and other ways of typing" {
+  adam = Person { id: "adam", arabic: "الشَّيْخ آدَم بْن بَاز", spelling: "Sheikh Adam bin Baz" }
+  unsure = "- د. الشِّيخ آَدَم بِن بَاز (1910)،"
+  report = House(sample, [adam]).check([
+    Entry { arabic: unsure, written: "Sheikh Adam bin Baz," },
+    Entry { arabic: unsure, written: "Sheikh Adam bin Baz (1910),", person: "adam" },
+    Entry { arabic: "، د. الشَّيْخ آَدَم بْن بَاز (1910) -", written: "Cheikh Adam" },
+    Entry { arabic: "- د. آَدَم بْن بَاز (1910)،", written: "Ādam ibn Bāz" },
+  ])
+
+  expect report.spellings.outcome(0) is :flagged(:unsure_person(["adam"]))
+  expect report.spellings.outcome(each(1, 2)) == :preferred("Sheikh Adam bin Baz")
+  expect report.spellings.outcome(3) is :by_rules("Ādam ibn Bāz", _)
+  expect report.differing == [2] and report.unchecked == [0] and report.inconsistent == [[1, 2]]
+  expect report.collisions == [Collision { spelling: "Sheikh Adam bin Baz", entries: [0, 1, 2] }]
 }
