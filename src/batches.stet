@@ -4,18 +4,18 @@ import parallel
 import ./decoder { Decoded }
 import ./drafts { Draft }
 import ./hashing { arabic_span, latin_span }
-import ./identity { Sound, identity_of }
+import ./identity { identity_of }
 import ./lanes { Block }
 import ./machines { Machines }
 import ./model
 import ./notes { bare_name }
 import ./people { People }
+import ./prepared { PreparedName, decode, honors }
 import ./reading
 import ./repeats { Numbering }
 import ./rules { Rule }
 import ./speller { Speller }
 import ./spellings { Answer, Part, Spellings, answer_at, part_size }
-import ./titles { Untitled }
 
 // `person` is the id of whoever has the name, if you know. It tells namesakes apart, so a name with
 // an id that isn't listed is spelled by the rules. A blank id is no id. `arabic` may open with
@@ -32,10 +32,10 @@ pub inline fn as_meant(name: Name) -> Name {
 
 // The name that's spelled and compared. Repeats are found first, so that they needn't be searched
 // for titles.
-pub inline fn without_titles(name: Name, list: People) -> Untitled {
+pub inline fn prepare(name: Name, list: People) -> PreparedName {
   from name
 
-  titles.without_titles(name.arabic, name.person, list)
+  PreparedName(name.arabic, name.person, list)
 }
 
 pub type Style { pub readonly speller: Speller, machines: Machines, pub readonly people: People }
@@ -46,25 +46,6 @@ pub fn Style.new(take rules: List<Rule>, take listed: People) -> Style {
   claim result.speller.rules == rules and identical(result.people, listed)
 
   Style { machines: machines.compile(rules), speller: Speller(rules), people: listed }
-}
-
-// A name with a listed id has the spelling of the form that its Arabic picks. With no id, one
-// that's surely a listed person's has that listing's spelling, and one that only might be is
-// flagged, as is one whose title leaves it unsure. No other name has a listed spelling. `sounds` is
-// the name's identity.
-pub spec fn honors(answer: Answer, list: People, name: Untitled, sounds: [Sound]) -> Bool {
-  if name.person is some(id) and list.has_id(id) {
-    answer is :preferred(spelling)
-      and list.gives(id, list.form_for(id, name.arabic, sounds), spelling)
-  } else if name.person is none and name.is_read_unmarked {
-    answer is :flagged(:unsure_person(_))
-  } else if name.person is none and list.surely_have(sounds) {
-    answer is :preferred(spelling) and list.prefer(spelling, sounds)
-  } else if name.person is none and list.might_have(sounds) {
-    answer is :flagged(:unsure_person(_))
-  } else {
-    not answer.is_about_person()
-  }
 }
 
 // Whatever its Arabic, a name with an id has a listed spelling exactly when the id is listed, and
@@ -90,7 +71,7 @@ pub spec fn follows_rules(answer: Answer, rules: [Rule], name: [u8]) -> Bool {
 pub spec fn is_right(
   answer: Answer,
   style: Style,
-  name: Untitled,
+  name: PreparedName,
   decoded: Decoded,
   at: Int,
 ) -> Bool {
@@ -110,17 +91,17 @@ pub spec fn is_right(
 }
 
 // The answer is right for the name, as it was decoded beside some others.
-pub spec fn is_answer_for(answer: Answer, style: Style, name: Untitled) -> Bool {
+pub spec fn is_answer_for(answer: Answer, style: Style, name: PreparedName) -> Bool {
   opaque
 
-  any batch: List<Untitled> {
+  any batch: List<PreparedName> {
     decode(batch) returns _ and any at in 0..batch.size {
       batch[at] == name and is_right(answer, style, name, decode(batch), at)
     }
   }
 }
 
-pub proof fn right_answers_are_settled(part: Part, style: Style, batch: List<Untitled>) {
+pub proof fn right_answers_are_settled(part: Part, style: Style, batch: List<PreparedName>) {
   require batch.size <= Size.max_items(), decode(batch) returns _
   require every at in 0..batch.size {
     is_right(part.answer(at), style, batch[at], decode(batch), at)
@@ -151,11 +132,11 @@ pub fn spell(style: Style, names: [Name]) -> Spellings {
   spellings.of_parts(numbers, parts)
 }
 
-// What `spell` and `check` promise of each name. The answer is for what's left without its titles.
+// What `spell` and `check` promise of each name. The answer is for what's left once it's prepared.
 pub spec fn is_settled(answer: Answer, style: Style, name: Name) -> Bool {
   honors_id(answer, style.people, name.person)
-    and without_titles(name, style.people) returns _
-    and is_answer_for(answer, style, without_titles(name, style.people))
+    and prepare(name, style.people) returns _
+    and is_answer_for(answer, style, prepare(name, style.people))
 }
 
 fn spell_at(style: Style, names: [Name], positions: [Int]) -> Part {
@@ -165,7 +146,7 @@ fn spell_at(style: Style, names: [Name], positions: [Int]) -> Part {
     }
   }
 
-  distinct = positions.map(at => without_titles(as_meant(names[at]), style.people))
+  distinct = positions.map(at => prepare(as_meant(names[at]), style.people))
   decoded = decode(distinct)
   (part, _) = spell_part(style, distinct, decoded)
   prove every at in 0..distinct.size { is_answer_for(part.answer(at), style, distinct[at]) }
@@ -204,25 +185,13 @@ inline fn are_equal(a: Name, b: Name) -> Bool {
 // Most repeats are typed alike, so they needn't come to this.
 fn mean_the_same(a: Name, b: Name) -> Bool { are_equal(as_meant(a), as_meant(b)) }
 
-pub fn decode(names: [Untitled]) -> Decoded {
-  if not names.any(name => name.is_read_unmarked) {
-    return decoder.decode(names.size, at => names[at].arabic)
-  }
-
-  texts = names.map(name => {
-    if name.is_read_unmarked { titles.with_unmarked_titles(name.arabic) } else { copy name.arabic }
-  })
-
-  decoder.decode(texts.size, at => texts[at])
-}
-
 // The position of a name that's surely one listed person's, their id, and the spelling that it
 // gets.
 pub data Listed { at: Int, id: Str, spelling: Str }
 
 // Each has its answer's spelling, and any id that it came with. Of the first `count` names, none is
 // left out that came with a listed id.
-pub spec fn are_listed(listed: [Listed], names: [Untitled], part: Part, count: Int) -> Bool {
+pub spec fn are_listed(listed: [Listed], names: [PreparedName], part: Part, count: Int) -> Bool {
   count <= names.size
     and (every each in listed {
       0 <= each.at < count
@@ -236,7 +205,7 @@ pub spec fn are_listed(listed: [Listed], names: [Untitled], part: Part, count: I
     }
 }
 
-pub fn spell_part(style: Style, names: [Untitled], decoded: Decoded) -> (Part, List<Listed>) {
+pub fn spell_part(style: Style, names: [PreparedName], decoded: Decoded) -> (Part, List<Listed>) {
   from style, names
   claim result.0.size() == names.size
   claim every at in 0..names.size {
@@ -271,17 +240,7 @@ pub fn spell_part(style: Style, names: [Untitled], decoded: Decoded) -> (Part, L
 
     drafted = draft.names[at]
     may_be_listed = drafted.size == 0 or style.people.may_list(drafted.fingerprint)
-    preference = if name.person is some(id) {
-      style.people.preference_by_id(id, name.arabic, identity_of(decoded, decoded.names[at]))
-    } else if name.is_read_unmarked {
-      possible = style.people.resembling(identity_of(decoded, decoded.names[at]))
-      people.Preference.unsure(people.ids_of(possible))
-    } else if may_be_listed {
-      style.people.preference(identity_of(decoded, decoded.names[at]))
-    } else {
-      people.Preference.unlisted
-    }
-
+    preference = name.preference(style.people, may_be_listed, decoded, at)
     prove if not may_be_listed and identity_of(decoded, decoded.names[at]) returns sounds {
       not style.people.might_have(sounds)
     }

@@ -10,6 +10,7 @@ import ./batches { Name, Style }
 import ./findings { Index, unknown }
 import ./hashing { latin_span }
 import ./notes { bare_name, trim_latin, without_note }
+import ./prepared
 import ./repeats { Numbering, is_rising }
 import ./spellings { Answer, Part, Spellings, answer_at, part_size }
 import ./subjects { Key, Subject, Subjects }
@@ -220,8 +221,8 @@ fn study(style: Style, entries: [Entry], positions: [Int]) -> Studied {
       and follows_id(result.subjects.subject(name), entry, listed_spelling(answer))
   }
 
-  names = positions.map(at => batches.without_titles(entries[at].name(), style.people))
-  decoded = batches.decode(names)
+  names = positions.map(at => batches.prepare(entries[at].name(), style.people))
+  decoded = prepared.decode(names)
   (outcomes, listed) = batches.spell_part(style, names, decoded)
   proof batches.right_answers_are_settled(outcomes, style, names)
 

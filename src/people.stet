@@ -236,7 +236,7 @@ pub spec fn People.prefer(self, spelling: [u8], name: [Sound]) -> Bool {
 }
 
 // The name might be this one, whatever its form, as it stands or with another Abu or Ibn.
-spec fn Listing.resembles(self, name: [Sound]) -> Bool {
+pub spec fn Listing.resembles(self, name: [Sound]) -> Bool {
   may_be_same(@identity, name) or may_be_same_but_for_kin(@identity, name)
 }
 
@@ -340,63 +340,19 @@ pub fn People.preference(self, name: [Sound]) -> Preference {
   if families.is_empty() { :unlisted } else { :unsure(ids_of(families)) }
 }
 
-// What becomes of a title, which may be part of a listed name, as in Sheikh Imam.
-pub type TitleFate = dropped | kept_as_typed | kept_unmarked
+// For a name that can't be taken to be anyone's, this gives everyone whose it might be.
+pub fn People.unsure_preference(self, name: [Sound]) -> Preference {
+  claim result is :unsure(_)
 
-// `typed` is the name's identity with the title, `unmarked` is that with no marks on the title, and
-// `rest` is that without the title.
-pub fn People.fate_of_title(
-  self,
-  person: Str?,
-  typed: [Sound],
-  unmarked: [Sound],
-  rest: [Sound],
-) -> TitleFate {
-  // With no id, dropping a title never leaves a name that might be listed to the house rules. Nor
-  // does it give the name to another person, unless it's surely theirs with the title too.
-  claim if person is none and result is :dropped {
-    every own in @listings {
-      if own.resembles(unmarked) or own.resembles(typed) { @surely_have(rest) }
-    }
-  }
+  :unsure(ids_of(@resembling(name)))
+}
 
-  claim if person is none and result is :dropped {
-    every own in @listings {
-      every other in @listings {
-        if other.might_fit(rest) and other.id != own.id {
-          not own.might_fit(typed) and (not own.resembles(unmarked) or @surely_have(typed))
-        }
-      }
-    }
-  }
+// Returns whether the name might fit a whole or index form of anyone but this person.
+pub fn People.might_fit_another(self, id: Str, name: [Sound]) -> Bool {
+  claim result == any listing in @listings { listing.id != id and listing.might_fit(name) }
 
-  // A title is only kept for a listing's sake, so the house rules never spell it.
-  claim if person is some(id) {
-    is_own = any each in @listings { each.id == id and each.resembles(unmarked) }
-    if is_own { result is :kept_unmarked } else { result is :dropped }
-  } else {
-    (result is not :kept_as_typed or @might_have(typed))
-      and (result is not :kept_unmarked or @might_have(unmarked))
-  }
-
-  owners = @resembling(unmarked)
-  if person is some(id) {
-    return if owners.any(each => each.id == id) { :kept_unmarked } else { :dropped }
-  }
-
-  // If the rest is surely one person's name, the title only matters if it may make it another's.
-  if @preference(rest) is :listed(some(id), _) {
-    rivals = filed_under(@by_fingerprint, identity.fingerprint(typed))
-    if rivals.any(each => each.id != id and may_be_same(each.identity, typed)) {
-      return :kept_as_typed
-    }
-
-    is_theirs = owners.all(each => each.id == id) or @preference(typed) is :listed(_, _)
-    return if is_theirs { :dropped } else { :kept_unmarked }
-  }
-
-  if @preference(typed) is not :unlisted { return :kept_as_typed }
-  if owners.is_empty() { :dropped } else { :kept_unmarked }
+  listings = filed_under(@by_fingerprint, identity.fingerprint(name))
+  listings.any(each => each.id != id and may_be_same(each.identity, name))
 }
 
 // Returns every listing that the name might be, whatever its form.
@@ -474,4 +430,4 @@ fn choose(listings: [Listing], name: [Sound]) -> Preference {
   if possible.is_empty() { :unlisted } else { :unsure(ids_of(possible)) }
 }
 
-pub fn ids_of(listings: [Listing]) -> List<Text> { Set.of(listings.map(each => each.id)).keys() }
+fn ids_of(listings: [Listing]) -> List<Text> { Set.of(listings.map(each => each.id)).keys() }

@@ -6,8 +6,8 @@ import ./batches { Listed }
 import ./decoder { Decoded }
 import ./hashing { arabic_span, latin_span }
 import ./identity { Sound, key_of, may_be_same, width }
+import ./prepared { PreparedName }
 import ./reading
-import ./titles { Untitled }
 
 // `name` is empty if the Arabic can't be read, and `arabic` then has no fatha on an آ. `spelling`
 // is the one that a listed person has in this form of their name.
@@ -51,7 +51,7 @@ pub proof fn differing_is_mutual(a: Subject, b: Subject) { claim differ(a, b) ==
 // The subjects of one part's names.
 pub type Subjects {
   // Each name has the id that it was given or found to have.
-  names: List<Untitled>,
+  names: List<PreparedName>,
   // By position, the unreadable names that have an آ, without its fathas.
   retyped: Map<Int, Text>,
   spellings: List<Str?>,
@@ -76,7 +76,7 @@ pub spec fn Subjects.subject(self, at: Int) -> Subject {
 }
 
 pub simd fn Subjects.new(
-  take given: List<Untitled>,
+  take given: List<PreparedName>,
   decoded: Decoded,
   listed: [Listed],
 ) -> Subjects {
@@ -147,7 +147,7 @@ pub inline fn Subjects.get(self, at: Int) -> Subject {
   }
 }
 
-inline fn arabic_at(names: [Untitled], retyped: Map<Int, Text>, at: Int) -> Str {
+inline fn arabic_at(names: [PreparedName], retyped: Map<Int, Text>, at: Int) -> Str {
   if not retyped.is_empty() and retyped.get(at) is some(text) { text } else { names[at].arabic }
 }
 

@@ -1,40 +1,17 @@
-// Finds the titles that may open a name, such as the word for doctor.
+// Finds the titles that may open a name, such as the word for doctor. src/prepared.stet decides
+// which of them stay.
 
 import unicode
 import ./identity { Identity, Sound, identity_of_text, letter_of, may_be_same }
-import ./people { People }
-import ./reading { has_comma }
+import ./reading
 import ./symbols
 
 // Each is a title once a letter follows. A space before the dot is only an extra one.
 const titles: List<Text> = ["الدكتور ", "الدكتورة ", "الشيخ ", "د.", "د ."]
 
-// A name as it's spelled and compared. One that's read unmarked has kept titles that may be part of
-// a listed name, and their marks are ignored. Only an id can then say whose name it is.
-pub data Untitled { arabic: Str, person: Str?, is_read_unmarked: Bool = false }
-
-// Returns the name from the first letter after its titles. One with a comma has none, since it
-// opens with a family name. A title stays if it may be part of a listed name.
-pub inline fn without_titles(arabic: Str, person: Str?, list: People) -> Untitled {
-  from arabic, person
-  claim result.is_end_of(arabic, person)
-
-  if may_have_title(arabic) {
-    after_titles(arabic, person, list)
-  } else {
-    Untitled { arabic, person }
-  }
-}
-
-spec fn Untitled.is_end_of(self, arabic: Str, person: Str?) -> Bool {
-  @person == person
-    and arabic.ends_with(@arabic)
-    and if has_comma(arabic) { @arabic == arabic and not @is_read_unmarked }
-}
-
 // The first four characters rule out nearly every name. Many open with the article, so this reads
 // all four and has no branch to mispredict.
-inline fn may_have_title(bytes: [u8]) -> Bool {
+pub inline fn may_have_title(bytes: [u8]) -> Bool {
   if bytes.size < 8 { return true }
 
   // Each character of the Arabic page is 0xd8 or 0xd9, and then a byte with its last six bits.
@@ -48,37 +25,6 @@ inline fn may_have_title(bytes: [u8]) -> Bool {
 }
 
 const in_each_char: u64 = 0x0001_0001_0001_0001
-
-fn after_titles(arabic: Str, person: Str?, list: People) -> Untitled {
-  from arabic, person
-  claim result.is_end_of(arabic, person)
-
-  // The usual comma is quicker to find than a title, so an index form skips the search.
-  if arabic.contains("،") { return Untitled { arabic, person } }
-
-  var rest = after_title(arabic) else return Untitled { arabic, person }
-  if has_comma(arabic) { return Untitled { arabic, person } }
-
-  var titled: List<Str> = [arabic], is_read_unmarked = false
-  while after_title(rest) is some(shorter) {
-    invariant arabic.ends_with(rest) and every each in titled { arabic.ends_with(each) }
-
-    titled.push(rest)
-    rest = shorter
-  }
-
-  for longer in reverse titled.last_items(list.most_titles) {
-    invariant arabic.ends_with(rest)
-
-    unmarked = identity_of_text(with_unmarked_titles(longer))
-    if list.resembling(unmarked).is_empty() { continue }
-
-    fate = list.fate_of_title(person, identity_of_text(longer), unmarked, identity_of_text(rest))
-    if fate is not :dropped { (rest, is_read_unmarked) = (longer, fate is :kept_unmarked) }
-  }
-
-  Untitled { arabic: rest, person, is_read_unmarked }
-}
 
 // A title's marks may even conflict, so they're taken off before the name is read.
 pub fn with_unmarked_titles(arabic: Str) -> Text {
@@ -107,7 +53,7 @@ pub fn count_in(name: [Sound]) -> Size {
   count
 }
 
-inline fn after_title(text: Str) -> Str? { first_title(text)?.1 }
+pub inline fn after_title(text: Str) -> Str? { first_title(text)?.1 }
 
 // If a title opens the text, returns it as `titles` has it, and the text from the next letter on.
 fn first_title(text: Str) -> (Str, Str)? {

@@ -3,7 +3,7 @@
 part of subjects
 
 spec fn subject_in(
-  names: [Untitled],
+  names: [PreparedName],
   retyped: Map<Int, Text>,
   spellings: [Str?],
   sounds: [Sound],
