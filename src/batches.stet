@@ -239,10 +239,10 @@ pub fn spell_part(style: Style, names: [PreparedName], decoded: Decoded) -> (Par
     invariant are_listed(listed, names, part, at)
 
     drafted = draft.names[at]
-    may_be_listed = drafted.size == 0 or style.people.may_list(drafted.fingerprint)
+    may_be_listed = drafted.size == 0 or style.people.may_have_fingerprint(drafted.fingerprint)
     preference = name.preference(style.people, may_be_listed, decoded, at)
     prove if not may_be_listed and identity_of(decoded, decoded.names[at]) returns sounds {
-      not style.people.might_have(sounds)
+      not style.people.any_form_might_fit_but_for_kin(sounds)
     }
 
     match take preference {

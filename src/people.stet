@@ -219,33 +219,38 @@ fn People.add(edit self, listing: Listing) {
   @listings = proof_only(@listings + [listing])
 }
 
-// Whether a name with no id might be this listing's. A family name alone isn't enough to go on.
-pub spec fn Listing.might_fit(self, name: [Sound]) -> Bool {
+// A name is matched with a listing in two ways, and each function's name says which.
+// - As a full name, it's compared with the whole and index forms, and has to have their Abu or Ibn.
+//   Only this can settle whose name it is, since a family name alone could be anyone's.
+// - But for kin, it's compared with any form, family names included, and may have another Abu or
+//   Ibn. That's enough to keep it from the house rules, or to pick a form for an id.
+
+pub spec fn Listing.might_fit_as_full_name(self, name: [Sound]) -> Bool {
   @form is not :family and may_be_same(@identity, name)
 }
 
-pub spec fn Listing.surely_fits(self, name: [Sound]) -> Bool {
+pub spec fn Listing.surely_fits_as_full_name(self, name: [Sound]) -> Bool {
   @form is not :family and covers(@identity, name)
+}
+
+pub spec fn Listing.might_fit_but_for_kin(self, name: [Sound]) -> Bool {
+  may_be_same(@identity, name) or may_be_same_but_for_kin(@identity, name)
+}
+
+pub spec fn People.any_form_might_fit_but_for_kin(self, name: [Sound]) -> Bool {
+  any listing in @listings { listing.might_fit_but_for_kin(name) }
 }
 
 // The name is surely a listed one with this spelling, and can't be one with any other.
 pub spec fn People.prefer(self, spelling: [u8], name: [Sound]) -> Bool {
-  (any listing in @listings { listing.surely_fits(name) }) and every listing in @listings {
-    if listing.might_fit(name) { listing.spelling.bytes == spelling }
-  }
-}
-
-// The name might be this one, whatever its form, as it stands or with another Abu or Ibn.
-pub spec fn Listing.resembles(self, name: [Sound]) -> Bool {
-  may_be_same(@identity, name) or may_be_same_but_for_kin(@identity, name)
-}
-
-pub spec fn People.might_have(self, name: [Sound]) -> Bool {
-  any listing in @listings { listing.resembles(name) }
+  (any listing in @listings { listing.surely_fits_as_full_name(name) })
+    and every listing in @listings {
+      if listing.might_fit_as_full_name(name) { listing.spelling.bytes == spelling }
+    }
 }
 
 // The name is surely a listed one, and no listing that might fit has another spelling.
-pub spec fn People.surely_have(self, name: [Sound]) -> Bool {
+pub spec fn People.surely_have_full_name(self, name: [Sound]) -> Bool {
   any listing in @listings { @prefer(listing.spelling.bytes, name) }
 }
 
@@ -258,7 +263,7 @@ pub spec fn People.form_for(self, id: Str, arabic: Str, name: [Sound]) -> Form {
   if has_comma(arabic) and any each in @listings { each.id == id and each.form is :index } {
     :index
   } else if any each in @listings {
-    each.id == id and each.form is :family and each.resembles(name)
+    each.id == id and each.form is :family and each.might_fit_but_for_kin(name)
   } {
     :family
   } else {
@@ -274,10 +279,10 @@ pub type Preference =
   // The ids of the people whose name it might be.
   | unsure(List<Text>)
 
-// Returns false if no listed name has this short fingerprint, which is so for most names.
-pub inline fn People.may_list(self, fingerprint: u16) -> Bool {
+// Returns false if no listed form has this short fingerprint, which is so for most names.
+pub inline fn People.may_have_fingerprint(self, fingerprint: u16) -> Bool {
   claim result or every name: List<Sound> {
-    if u16.wrap(fingerprint_of(name)) == fingerprint { not @might_have(name) }
+    if u16.wrap(fingerprint_of(name)) == fingerprint { not @any_form_might_fit_but_for_kin(name) }
   }
 
   has_bit(@short_fingerprints, fingerprint)
@@ -297,7 +302,7 @@ pub fn People.preference_by_id(self, id: Str, arabic: Str, name: [Sound]) -> Pre
   listings = @by_id.get(id) else return :unlisted
   form: Form = if listings.any(each => each.form is :index) and has_comma(arabic) {
     :index
-  } else if listings.any(each => each.may_be_family_name(name)) {
+  } else if listings.any(each => each.form is :family and each.may_fit_but_for_kin(name)) {
     :family
   } else {
     :whole
@@ -309,18 +314,20 @@ pub fn People.preference_by_id(self, id: Str, arabic: Str, name: [Sound]) -> Pre
 // Does the same for a name with no id.
 pub fn People.preference(self, name: [Sound]) -> Preference {
   // The answer is what searching the whole list would give.
-  claim (result is :unlisted) == not @might_have(name)
-  claim (result is :listed(_, _)) == @surely_have(name)
+  claim (result is :unlisted) == not @any_form_might_fit_but_for_kin(name)
+  claim (result is :listed(_, _)) == @surely_have_full_name(name)
   claim if result is :listed(_, spelling) { @prefer(spelling.bytes, name) }
   claim if result is :listed(some(id), _) {
-    (any listing in @listings { listing.id == id and listing.surely_fits(name) })
-      and every listing in @listings { listing.id == id or not listing.might_fit(name) }
+    (any listing in @listings { listing.id == id and listing.surely_fits_as_full_name(name) })
+      and every listing in @listings {
+        listing.id == id or not listing.might_fit_as_full_name(name)
+      }
   }
 
   fingerprint = identity.fingerprint(name)
   listings = filed_under(@by_fingerprint, fingerprint)
   prove every listing in @listings {
-    if listing.might_fit(name) { listings.has(listing) }
+    if listing.might_fit_as_full_name(name) { listings.has(listing) }
   }
 
   prove every sure in @listings {
@@ -335,8 +342,7 @@ pub fn People.preference(self, name: [Sound]) -> Preference {
   if chosen is not :unlisted { return chosen }
 
   // A family name alone could be anyone's.
-  families =
-    filed_under(@families_by_fingerprint, fingerprint).filter(each => each.may_be_family_name(name))
+  families = filed_but_for_kin(@families_by_fingerprint, fingerprint, name)
   if families.is_empty() { :unlisted } else { :unsure(ids_of(families)) }
 }
 
@@ -344,36 +350,45 @@ pub fn People.preference(self, name: [Sound]) -> Preference {
 pub fn People.unsure_preference(self, name: [Sound]) -> Preference {
   claim result is :unsure(_)
 
-  :unsure(ids_of(@resembling(name)))
+  :unsure(ids_of(@find_forms_but_for_kin(name)))
 }
 
-// Returns whether the name might fit a whole or index form of anyone but this person.
-pub fn People.might_fit_another(self, id: Str, name: [Sound]) -> Bool {
-  claim result == any listing in @listings { listing.id != id and listing.might_fit(name) }
+// Returns whether the name might be the full name of anyone but this person.
+pub fn People.might_fit_another_full_name(self, id: Str, name: [Sound]) -> Bool {
+  claim result
+    == any listing in @listings { listing.id != id and listing.might_fit_as_full_name(name) }
 
   listings = filed_under(@by_fingerprint, identity.fingerprint(name))
   listings.any(each => each.id != id and may_be_same(each.identity, name))
 }
 
-// Returns every listing that the name might be, whatever its form.
-pub fn People.resembling(self, name: [Sound]) -> List<Listing> {
-  claim every listing in @listings { result.has(listing) == listing.resembles(name) }
+// Returns every listing that the name might fit but for kin, with the family names last.
+pub fn People.find_forms_but_for_kin(self, name: [Sound]) -> List<Listing> {
+  claim every listing in @listings { result.has(listing) == listing.might_fit_but_for_kin(name) }
   claim every listing in result { @listings.has(listing) }
 
   fingerprint = identity.fingerprint(name)
-  names = filed_under(@by_fingerprint, fingerprint).filter(each => each.may_be(name))
-  names + filed_under(@families_by_fingerprint, fingerprint).filter(each => each.may_be(name))
+  full_names = filed_but_for_kin(@by_fingerprint, fingerprint, name)
+  full_names + filed_but_for_kin(@families_by_fingerprint, fingerprint, name)
 }
 
 inline fn filed_under(by_fingerprint: Map<u32, List<Listing>>, fingerprint: u32) -> [Listing] {
   if by_fingerprint.get(fingerprint) is some(found) { found[..] } else { [] }
 }
 
-fn Listing.may_be(self, name: [Sound]) -> Bool {
-  may_be_same(@identity, name) or may_be_same_but_for_kin(@identity, name)
+// Returns the listings under the name's fingerprint that it might fit but for kin.
+inline fn filed_but_for_kin(
+  by_fingerprint: Map<u32, List<Listing>>,
+  fingerprint: u32,
+  name: [Sound],
+) -> List<Listing> {
+  filed_under(by_fingerprint, fingerprint).filter(each => each.may_fit_but_for_kin(name))
 }
 
-fn Listing.may_be_family_name(self, name: [Sound]) -> Bool { @form is :family and @may_be(name) }
+// This is the code that runs for `might_fit_but_for_kin`, which is only for claims.
+fn Listing.may_fit_but_for_kin(self, name: [Sound]) -> Bool {
+  may_be_same(@identity, name) or may_be_same_but_for_kin(@identity, name)
+}
 
 fn choose(listings: [Listing], name: [Sound]) -> Preference {
   from listings

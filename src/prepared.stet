@@ -60,7 +60,7 @@ fn drop_titles(arabic: Str, person: Str?, list: People) -> PreparedName {
 
     // A title that's part of no listed name, however it's marked, has no reason to stay.
     unmarked = identity_of_text(with_unmarked_titles(longer))
-    if list.resembling(unmarked).is_empty() { continue }
+    if list.find_forms_but_for_kin(unmarked).is_empty() { continue }
 
     fate = fate_of_title(list, person, identity_of_text(longer), unmarked, identity_of_text(rest))
     if fate is not :dropped {
@@ -86,15 +86,18 @@ fn fate_of_title(
   // does it give the name to another person, unless it's surely theirs with the title too.
   claim if person is none and result is :dropped {
     every own in list.listings {
-      if own.resembles(unmarked) or own.resembles(typed) { list.surely_have(rest) }
+      if own.might_fit_but_for_kin(unmarked) or own.might_fit_but_for_kin(typed) {
+        list.surely_have_full_name(rest)
+      }
     }
   }
 
   claim if person is none and result is :dropped {
     every own in list.listings {
       every other in list.listings {
-        if other.might_fit(rest) and other.id != own.id {
-          not own.might_fit(typed) and (not own.resembles(unmarked) or list.surely_have(typed))
+        if other.might_fit_as_full_name(rest) and other.id != own.id {
+          not own.might_fit_as_full_name(typed)
+            and (not own.might_fit_but_for_kin(unmarked) or list.surely_have_full_name(typed))
         }
       }
     }
@@ -102,14 +105,14 @@ fn fate_of_title(
 
   // A title is only kept for a listing's sake, so the house rules never spell it.
   claim if person is some(id) {
-    is_own = any each in list.listings { each.id == id and each.resembles(unmarked) }
+    is_own = any each in list.listings { each.id == id and each.might_fit_but_for_kin(unmarked) }
     if is_own { result is :kept_unmarked } else { result is :dropped }
   } else {
-    (result is not :kept_as_typed or list.might_have(typed))
-      and (result is not :kept_unmarked or list.might_have(unmarked))
+    (result is not :kept_as_typed or list.any_form_might_fit_but_for_kin(typed))
+      and (result is not :kept_unmarked or list.any_form_might_fit_but_for_kin(unmarked))
   }
 
-  owners = list.resembling(unmarked)
+  owners = list.find_forms_but_for_kin(unmarked)
 
   // An id has settled who is meant, so the title only matters for picking one of their own forms.
   if person is some(id) {
@@ -119,7 +122,7 @@ fn fate_of_title(
   // If the rest is surely one person's name, the title only matters if it may make it another's.
   if list.preference(rest) is :listed(some(id), _) {
     // As it's typed, it may be another's name, so the list has to choose or flag it.
-    if list.might_fit_another(id, typed) { return :kept_as_typed }
+    if list.might_fit_another_full_name(id, typed) { return :kept_as_typed }
 
     // It's still this person's if nobody else has it with the title, or if it's surely theirs that
     // way too. Otherwise dropping the title could give one person another's spelling.
@@ -180,9 +183,9 @@ pub spec fn honors(answer: Answer, list: People, name: PreparedName, sounds: [So
       and list.gives(id, list.form_for(id, name.arabic, sounds), spelling)
   } else if name.person is none and name.has_unmarked_titles {
     answer is :flagged(:unsure_person(_))
-  } else if name.person is none and list.surely_have(sounds) {
+  } else if name.person is none and list.surely_have_full_name(sounds) {
     answer is :preferred(spelling) and list.prefer(spelling, sounds)
-  } else if name.person is none and list.might_have(sounds) {
+  } else if name.person is none and list.any_form_might_fit_but_for_kin(sounds) {
     answer is :flagged(:unsure_person(_))
   } else {
     not answer.is_about_person()

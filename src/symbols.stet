@@ -62,37 +62,37 @@ const letter_words = """
   pe:پ che:چ zhe:ژ ve:ڤ gaf:گ
   """
 
-data Listing { symbol: Symbol, name: Text, chars: List<Char> }
+data NamedSymbol { symbol: Symbol, name: Text, chars: List<Char> }
 
-fn listings_from(first: Symbol, words: Str) -> List<Listing> {
-  var found = List<Listing>()
+fn named_from(first: Symbol, words: Str) -> List<NamedSymbol> {
+  var found = List<NamedSymbol>()
   for word in words.words() {
     (name, chars) = word.cut(':')
     symbol = u8(first + found.size)
-    found.push(Listing { symbol, name, chars: (chars else "").char_list() })
+    found.push(NamedSymbol { symbol, name, chars: (chars else "").char_list() })
   }
 
   found
 }
 
-const listings: List<Listing> = listings_from(fatha, mark_words)
-  + listings_from(start, edge_words)
-  + listings_from(first_letter, letter_words)
+const named_symbols: List<NamedSymbol> = named_from(fatha, mark_words)
+  + named_from(start, edge_words)
+  + named_from(first_letter, letter_words)
 
 const by_char: Map<Char, Symbol> =
-  Map.of_pairs(listings.flat_map(listing => listing.chars.map(char => (char, listing.symbol))))
+  Map.of_pairs(named_symbols.flat_map(each => each.chars.map(char => (char, each.symbol))))
 
-pub fn named(name: Str) -> Symbol? { listings.first_where(each => each.name == name)?.symbol }
+pub fn named(name: Str) -> Symbol? { named_symbols.first_where(each => each.name == name)?.symbol }
 
 pub fn of_char(char: Char) -> Symbol? { by_char.get(char) }
 
 // Returns what a rule calls the symbol. Rules can't name `missing` or `no_mark`.
 pub fn name_of(symbol: Symbol) -> Text {
-  listings.first_where(each => each.symbol == symbol)?.name else panic("the symbol has a name")
+  named_symbols.first_where(each => each.symbol == symbol)?.name else panic("the symbol has a name")
 }
 
 const first_chars: List<Char?> = List.filled_by(64, symbol => {
-  copy try listings.first_where(each => each.symbol == symbol)?.chars.first()
+  copy try named_symbols.first_where(each => each.symbol == symbol)?.chars.first()
 })
 
 pub inline fn char_of(letter: Symbol) -> Char { first_chars[letter] else panic("it's a letter") }
@@ -125,8 +125,8 @@ pub fn has(set: SymbolSet, symbol: Symbol) -> Bool {
 
 pub fn set_where(test: fn(Symbol) -> Bool) -> SymbolSet {
   var set: SymbolSet = 0
-  for listing in listings {
-    if test(listing.symbol) { set |= only(listing.symbol) }
+  for each in named_symbols {
+    if test(each.symbol) { set |= only(each.symbol) }
   }
 
   set

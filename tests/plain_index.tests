@@ -110,7 +110,7 @@ fn row_of(style: Style, forms: Forms, arabic: Str, given: Str?, as_written: Str)
   name = some(identity_of(arabic)) catch _ { none }
   possible = forms.listings.filter(each => name is some(sounds) and may_be_same(each.name, sounds))
   sure = possible.first_where(each => name is some(sounds) and covers(each.name, sounds))
-  in_another_case = forms.listings.filter(each => {
+  but_for_kin = forms.listings.filter(each => {
     name is some(sounds) and may_be_same_but_for_kin(each.name, sounds)
   })
 
@@ -128,8 +128,8 @@ fn row_of(style: Style, forms: Forms, arabic: Str, given: Str?, as_written: Str)
     :preferred(owner.spelling)
   } else if not possible.is_empty() {
     unsure(possible)
-  } else if not in_another_case.is_empty() {
-    unsure(in_another_case)
+  } else if not but_for_kin.is_empty() {
+    unsure(but_for_kin)
   } else if not families.is_empty() {
     unsure(families)
   } else {
