@@ -5,11 +5,11 @@ pub module
 import ./src/batches { Style }
 import ./src/flags
 import ./src/index
-import ./src/notes { bare_name }
 import ./src/people { People }
 import ./src/reading
 import ./src/rules
 import ./src/spellings
+import ./src/trimming { trimmed_name }
 
 pub type Collision = index.Collision
 pub type Entry = index.Entry
@@ -52,9 +52,9 @@ pub fn House.rule(self, number: u32) -> Citation {
 // `batches.is_settled` drops its titles. A blank id is no id, and any other is taken as it stands.
 spec fn is_settled(answer: spellings.Answer, style: Style, arabic: Str, person: Str?) -> Bool {
   if person is some(id) and id.is_blank() {
-    batches.is_settled(answer, style, Name { arabic: bare_name(arabic) })
+    batches.is_settled(answer, style, Name { arabic: trimmed_name(arabic) })
   } else {
-    batches.is_settled(answer, style, Name { arabic: bare_name(arabic), person })
+    batches.is_settled(answer, style, Name { arabic: trimmed_name(arabic), person })
   }
 }
 

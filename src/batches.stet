@@ -8,7 +8,6 @@ import ./identity { identity_of }
 import ./lanes { Block }
 import ./machines { Machines }
 import ./model
-import ./notes { bare_name }
 import ./people { People }
 import ./prepared { PreparedName, decode, honors }
 import ./reading
@@ -16,6 +15,7 @@ import ./repeats { Numbering }
 import ./rules { Rule }
 import ./speller { Speller }
 import ./spellings { Answer, Part, Spellings, answer_at, part_size }
+import ./trimming { trimmed_name }
 
 // `person` is the id of whoever has the name, if you know. It tells namesakes apart, so a name with
 // an id that isn't listed is spelled by the rules. A blank id is no id. `arabic` may open with
@@ -25,7 +25,7 @@ pub data Name { arabic: Str, person: Str? = none }
 // `spell` and `check` see a caller's names only through this.
 pub inline fn as_meant(name: Name) -> Name {
   Name {
-    arabic: bare_name(name.arabic),
+    arabic: trimmed_name(name.arabic),
     person: if name.person is some(id) and id.is_blank() { none } else { name.person },
   }
 }

@@ -1,10 +1,10 @@
 // Works out the forms in which an index may print a listed person's name.
 
 import ./identity { Identity, Sound, identity_of_text, letter_of, may_be_same }
-import ./notes { trim_arabic }
 import ./people { Listing, Person }
 import ./reading { has_comma }
 import ./symbols
+import ./trimming { trim_arabic }
 import ./wordings { normalized }
 
 // These are as in "Amin Maalouf", "Maalouf, Amin" and "Maalouf".

@@ -9,11 +9,11 @@ import parallel
 import ./batches { Name, Style }
 import ./findings { Index, unknown }
 import ./hashing { latin_span }
-import ./notes { bare_name, trim_latin, without_note }
 import ./prepared
 import ./repeats { Numbering, is_rising }
 import ./spellings { Answer, Part, Spellings, answer_at, part_size }
 import ./subjects { Key, Subject, Subjects }
+import ./trimming { trimmed_name, trim_latin, without_note }
 import ./wordings { is_blank_form, normal_form }
 
 // A name in the index, and how its translator wrote it. Either may end in a note, and have commas
@@ -382,10 +382,14 @@ inline fn as_compared(written: Str, parts: [Studied], name: Int) -> Str {
   from written
   claim result == compared_text(written, answer_for(parts, name))
 
-  if notes.is_surely_bare(written) { written } else { bared_until_right(written, parts, name) }
+  if trimming.is_surely_trimmed(written) {
+    written
+  } else {
+    trimmed_until_right(written, parts, name)
+  }
 }
 
-fn bared_until_right(written: Str, parts: [Studied], name: Int) -> Str {
+fn trimmed_until_right(written: Str, parts: [Studied], name: Int) -> Str {
   from written
   claim result == compared_text(written, answer_for(parts, name))
 
@@ -394,8 +398,8 @@ fn bared_until_right(written: Str, parts: [Studied], name: Int) -> Str {
   if trimmed != written and is_right(written, parts, name) { return written }
   unnoted = without_note(trimmed)
   if unnoted != trimmed and is_right(trimmed, parts, name) { return trimmed }
-  bare = trim_latin(unnoted)
-  if bare != unnoted and is_right(unnoted, parts, name) { unnoted } else { bare }
+  rest = trim_latin(unnoted)
+  if rest != unnoted and is_right(unnoted, parts, name) { unnoted } else { rest }
 }
 
 fn is_right(written: Str, parts: [Studied], name: Int) -> Bool {

@@ -2,9 +2,9 @@
 
 import ./decoder
 import ./forms { Form, forms_of }
-import ./notes { trim_arabic }
 import ./reading { has_comma }
 import ./titles
+import ./trimming { trim_arabic }
 import ./identity {
   Identity, Sound, covers, fingerprint_of, identity_of, may_be_same, may_be_same_but_for_kin,
 }

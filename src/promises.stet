@@ -141,7 +141,7 @@ pub spec fn lists_repeats_written_otherwise(
   pairs.size == entries.size and every a in 0..entries.size {
     every b in 0..entries.size {
       if entries[a].id() == entries[b].id()
-          and (bare_name(entries[a].arabic) == bare_name(entries[b].arabic)
+          and (trimmed_name(entries[a].arabic) == trimmed_name(entries[b].arabic)
             or (entries[a].id() is not none and pairs[a].listed == pairs[b].listed))
           and are_two_ways(pairs[a].written, pairs[b].written) {
         any group in groups { group.has(a) and group.has(b) }

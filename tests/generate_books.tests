@@ -133,23 +133,23 @@ pub fn made_up_book(edit rng: Rng, vocabulary: Str) -> (List<Person>, List<Line>
   (people, lines)
 }
 
-const signs = ",،\u{fe10}\u{fe50}\u{ff0c}-\u{2010}\u{2011}\u{fe63}\u{ff0d}"
+const commas_and_hyphens = ",،\u{fe10}\u{fe50}\u{ff0c}-\u{2010}\u{2011}\u{fe63}\u{ff0d}"
 
 // Returns nothing, or else commas and hyphens with spaces and direction marks beside them.
-pub fn some_signs(edit rng: Rng) -> Text {
+pub fn some_commas_and_hyphens(edit rng: Rng) -> Text {
   var text = ""
   for _ in 0..rng.below(3) {
-    for chars in [" \u{a0}\u{61c}", signs, " \t\u{200f}"] {
+    for chars in [" \u{a0}\u{61c}", commas_and_hyphens, " \t\u{200f}"] {
       char = rng.choice(chars.char_list()) else panic("there are some")
-      if chars == signs or rng.chance(0.5) { text.push_char(char) }
+      if chars == commas_and_hyphens or rng.chance(0.5) { text.push_char(char) }
     }
   }
 
   text
 }
 
-pub fn between_signs(edit rng: Rng, text: Str) -> Text {
-  some_signs(edit rng) + text + some_signs(edit rng)
+pub fn between_commas_and_hyphens(edit rng: Rng, text: Str) -> Text {
+  some_commas_and_hyphens(edit rng) + text + some_commas_and_hyphens(edit rng)
 }
 
 // Types a fatha or two before or after some of the marks of each آ.

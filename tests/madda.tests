@@ -5,8 +5,8 @@ import ./helpers { sample }
 
 test "a fatha on it isn't a second vowel" {
   (arabic, latin) = each(("آَمِنَة", "Āminah"), ("الْآَلُوسِي", "al-Ālūsī"), ("مَآَثِر", "Maʾāthir"))
-  bare = arabic.replace("آ\u{64e}", "آ")
-  spellings = House(sample).spell([Name { arabic }, Name { arabic: bare }])
+  without_fatha = arabic.replace("آ\u{64e}", "آ")
+  spellings = House(sample).spell([Name { arabic }, Name { arabic: without_fatha }])
   expect spellings.outcome(0).spelling() == latin
   expect spellings.outcome(0) == spellings.outcome(1)
 }

@@ -94,8 +94,8 @@ data Letter { char: Char, vowel: Char = '.', is_doubled: Bool = false }
 // A comma has one space before a letter that follows it, and a hyphen has none around it.
 fn respaced(arabic: Str) -> Text {
   var text = arabic.words().list().join(" ")
-  for sign in [",", "-"] {
-    text = text.replace(" {sign}", sign).replace("{sign} ", sign)
+  for separator in [",", "-"] {
+    text = text.replace(" {separator}", separator).replace("{separator} ", separator)
   }
 
   for letter in letters.chars { text = text.replace(",{letter}", ", {letter}") }

@@ -4,7 +4,7 @@
 import romanize { Person }
 import unicode
 import ./plain_identity { Identity, identity_of, may_be_same }
-import ./plain_notes { trimmed }
+import ./plain_trimming { trimmed }
 
 pub data Form { id: Text, name: Identity, spelling: Text }
 

@@ -11,8 +11,8 @@ import ../src/speller { Speller }
 import ./plain
 import ./plain_forms { Form, Forms }
 import ./plain_identity { Identity, covers, identity_of, may_be_same, may_be_same_but_for_kin }
-import ./plain_notes
 import ./plain_titles
+import ./plain_trimming
 
 pub type Outcome = by_rules(Text, List<u32>) | preferred(Text) | flagged(Flag)
 
@@ -74,7 +74,7 @@ fn alike(forms: Forms, arabic: Str) -> List<Form> {
 // Starts from the name with no titles, and puts back any that may be part of a listed name.
 fn row_for(style: Style, forms: Forms, entry: Entry) -> Row {
   given = if entry.person is some(id) and id.is_blank() { none } else { entry.person }
-  var endings = plain_titles.endings(plain_notes.steps(entry.arabic, true)[3])
+  var endings = plain_titles.endings(plain_trimming.steps(entry.arabic, true)[3])
   rest = endings.pop() else panic("it has one")
   var row = row_of(style, forms, rest, given, entry.written)
   for titled in reverse endings {
@@ -146,7 +146,7 @@ fn row_with(arabic: Str, take person: Text?, take outcome: Outcome, as_written: 
     :flagged(_) => none
   }
 
-  steps = plain_notes.steps(as_written, false).map(text => unicode.nfc(text))
+  steps = plain_trimming.steps(as_written, false).map(text => unicode.nfc(text))
   written = steps.first_where(text => right == text) else steps[3]
 
   // This only finds a fatha that comes first or after a shadda, as in the made-up names.

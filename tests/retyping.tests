@@ -6,8 +6,8 @@ import romanize { House, Person }
 import ../bench/books { Line, without_marks }
 import ./generate
 import ./generate_books {
-  between_signs, few_words, made_up_book, made_up_id, made_up_people, retyped, some_signs,
-  some_titles, ways, with_some_fathas,
+  between_commas_and_hyphens, few_words, made_up_book, made_up_id, made_up_people, retyped,
+  some_commas_and_hyphens, some_titles, ways, with_some_fathas,
 }
 import ./helpers { sample }
 
@@ -65,16 +65,16 @@ test "commas and hyphens at either end never change an entry's answers" (seed: u
   (people, lines) = made_up_book(edit rng, few_words)
   relisted = people.map(person => Person {
     ..person,
-    arabic: between_signs(edit rng, person.arabic),
-    family_arabic: between_signs(edit rng, person.family_arabic),
+    arabic: between_commas_and_hyphens(edit rng, person.arabic),
+    family_arabic: between_commas_and_hyphens(edit rng, person.family_arabic),
   })
 
   changed = lines.map(line => {
-    note = if rng.chance(0.3) { " (1949){some_signs(edit rng)}" } else { "" }
+    note = if rng.chance(0.3) { " (1949){some_commas_and_hyphens(edit rng)}" } else { "" }
     Line {
       ..line,
-      arabic: between_signs(edit rng, line.arabic) + note,
-      written: between_signs(edit rng, line.written),
+      arabic: between_commas_and_hyphens(edit rng, line.arabic) + note,
+      written: between_commas_and_hyphens(edit rng, line.written),
     }
   })
 

@@ -1,5 +1,5 @@
 import ../tests/generate { every_text }
-import ../tests/plain_notes as plain
+import ../tests/plain_trimming as plain
 
 test without_note {
   "Samir (father)"                => "Samir"
@@ -47,7 +47,7 @@ test trim_latin {
 
 fn expect_plain_steps(text: Str) {
   expect (text, trim_latin(text)) == (text, plain.trimmed(text, false)[..])
-  expect (text, bare_name(text)) == (text, plain.steps(text, true)[3][..])
+  expect (text, trimmed_name(text)) == (text, plain.steps(text, true)[3][..])
 }
 
 test "every short text loses the commas and hyphens that it does in the plain version" {
@@ -59,7 +59,7 @@ test "so does one with any character at either end" {
   set_time_limit(120s)
   for code in 0..=0xe1000 {
     char = Char.of(u32(code)) else continue
-    if code >= 0x800 and not is_sign(char) and not is_unseen(char, true) { continue }
+    if code >= 0x800 and not is_comma_or_hyphen(char) and not is_unseen(char, true) { continue }
     for text in ["{char}a", "a{char}", "{char}-a", "a-{char}", "-{char}a{char}-"] {
       expect_plain_steps(text)
     }

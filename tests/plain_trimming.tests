@@ -1,4 +1,4 @@
-// The plain version of src/notes.stet, which looks at every character.
+// The plain version of src/trimming.stet, which looks at every character.
 
 import unicode
 
@@ -26,25 +26,25 @@ pub fn without_note(text: Str) -> Text {
   chars.map(char => "{char}").join("")
 }
 
-fn is_sign(char: Char) -> Bool { unicode.nfkc("{char}") is "," | "،" | "-" | "\u{2010}" }
+fn is_comma_or_hyphen(char: Char) -> Bool { unicode.nfkc("{char}") is "," | "،" | "-" | "\u{2010}" }
 
 // Finds the innermost comma or hyphen that has nothing to see between it and the end.
-fn without_last_signs(chars: [Char], is_arabic: Bool) -> List<Char> {
+fn without_last_commas_and_hyphens(chars: [Char], is_arabic: Bool) -> List<Char> {
   var end = chars.size
   for at in reverse 0..chars.size {
     char = chars[at]
     is_padding = is_space_or_direction_mark(char)
     is_unread = is_arabic and (char == 'ـ' or unicode.is_default_ignorable(char))
-    if not (is_sign(char) or is_padding or is_unread) { break }
-    if is_sign(char) or (is_padding and end == at + 1 and end < chars.size) { end = at }
+    if not (is_comma_or_hyphen(char) or is_padding or is_unread) { break }
+    if is_comma_or_hyphen(char) or (is_padding and end == at + 1 and end < chars.size) { end = at }
   }
 
   chars[..end]
 }
 
 pub fn trimmed(text: Str, is_arabic: Bool) -> Text {
-  rest = without_last_signs(text.char_list().reversed(), is_arabic).reversed()
-  without_last_signs(rest, is_arabic).map(char => "{char}").join("")
+  rest = without_last_commas_and_hyphens(text.char_list().reversed(), is_arabic).reversed()
+  without_last_commas_and_hyphens(rest, is_arabic).map(char => "{char}").join("")
 }
 
 // Returns the text as it stands, and after each step that may take something off it.
