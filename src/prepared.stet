@@ -15,7 +15,11 @@ import ./spellings { Answer }
 import ./titles { after_title, may_have_title, with_unmarked_titles }
 
 // `arabic` opens with any titles that stay, as they were typed.
-pub type PreparedName { pub arabic: Str, pub person: Str?, has_unmarked_titles: Bool = false }
+pub type PreparedName {
+  pub readonly arabic: Str,
+  pub readonly person: Str?,
+  has_unmarked_titles: Bool = false,
+}
 
 // Returns the name from its first title that stays, or else from the first letter after its titles.
 // One with a comma has none, since it opens with a family name.

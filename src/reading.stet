@@ -153,9 +153,9 @@ pub inline fn is_part_of_letter(mark: u8, letter: u8) -> Bool {
   (mark == symbols.fatha) & (letter == symbols.alif_madda)
 }
 
-// Takes those fathas out of a text that may not be readable. Returns none if it has no آ.
-pub fn without_fathas_on_madda(text: Str) -> Text? {
-  if not text.chars.any(may_make_madda) { return none }
+// Takes those fathas out of a text that may not be readable.
+pub fn without_fathas_on_madda(text: Str) -> Text {
+  if not text.chars.any(may_make_madda) { return text }
 
   var rest = ""
   for letter in unicode.graphemes(text) {

@@ -9,9 +9,10 @@ import ./identity { Sound, key_of, may_be_same, width }
 import ./prepared { PreparedName }
 import ./reading
 
-// `name` is empty if the Arabic can't be read, and `arabic` then has no fatha on an آ. `spelling`
-// is the one that a listed person has in this form of their name.
-pub data Subject { person: Str?, spelling: Str?, arabic: Str, name: [Sound] }
+// `spelling` is the one that a listed person has in this form of their name. If the Arabic can't be
+// read, `name` is empty, and the subject is compared by `unreadable_text` instead. That's the
+// Arabic without any fatha on an آ, which never changes an answer.
+pub data Subject { person: Str?, spelling: Str?, name: [Sound], unreadable_text: Str }
 
 // What makes two subjects the same: an id and its listed spelling, or else the way that the name
 // sounds.
@@ -22,7 +23,11 @@ pub spec fn Subject.key(self) -> Key {
     return if @spelling is some(own) { :listed(id, own) } else { :person(id) }
   }
 
-  if @name.is_empty() { :unreadable(@arabic) } else { :name(@name.map(sound => key_of(sound))) }
+  if @name.is_empty() {
+    :unreadable(@unreadable_text)
+  } else {
+    :name(@name.map(sound => key_of(sound)))
+  }
 }
 
 // Returns whether the two are taken to be the same person, in the same form. If so, they never
@@ -34,7 +39,7 @@ pub fn are_same(a: Subject, b: Subject) -> Bool {
     return a.person == b.person and a.spelling == b.spelling
   }
 
-  if a.name.is_empty() and b.name.is_empty() { return a.arabic == b.arabic }
+  if a.name.is_empty() and b.name.is_empty() { return a.unreadable_text == b.unreadable_text }
   a.name.size == b.name.size
     and every at in 0..a.name.size { key_of(a.name[at]) == key_of(b.name[at]) }
 }
@@ -42,7 +47,7 @@ pub fn are_same(a: Subject, b: Subject) -> Bool {
 // Returns whether the two are surely different people. One person's forms aren't.
 pub fn differ(a: Subject, b: Subject) -> Bool {
   if a.person is not none and b.person is not none { return a.person != b.person }
-  if a.name.is_empty() or b.name.is_empty() { return a.arabic != b.arabic }
+  if a.name.is_empty() and b.name.is_empty() { return a.unreadable_text != b.unreadable_text }
   not may_be_same(a.name, b.name)
 }
 
@@ -50,36 +55,34 @@ pub proof fn differing_is_mutual(a: Subject, b: Subject) { claim differ(a, b) ==
 
 // The subjects of one part's names.
 pub type Subjects {
-  // Each name has the id that it was given or found to have.
-  names: List<PreparedName>,
-  // By position, the unreadable names that have an آ, without its fathas.
-  retyped: Map<Int, Text>,
+  // The id that each name was given or found to have.
+  ids: List<Str?>,
   spellings: List<Str?>,
+  // Each is empty if its name can be read.
+  unreadable_texts: List<Text>,
   sounds: List<Sound>,
   // Where each name's sounds start, and then where the last ones end.
   starts: List<Size>,
   pub readonly hashes: List<u64>,
 }
-  claim @hashes.size == @names.size
-    and @spellings.size == @names.size
-    and @starts.size == @names.size + 1
-  claim every at in 0..@names.size { @starts[at] <= @starts[at + 1] <= @sounds.size }
+  claim @hashes.size == @ids.size
+    and @spellings.size == @ids.size
+    and @unreadable_texts.size == @ids.size
+    and @starts.size == @ids.size + 1
+  claim every at in 0..@ids.size { @starts[at] <= @starts[at + 1] <= @sounds.size }
   // Subjects that `are_same` have the same hash.
-  claim every at in 0..@names.size {
-    @hashes[at] == hash_of(subject_in(@names, @retyped, @spellings, @sounds, @starts, at).key())
+  claim every at in 0..@ids.size {
+    @hashes[at]
+      == hash_of(subject_in(@ids, @spellings, @unreadable_texts, @sounds, @starts, at).key())
   }
 
 pub spec fn Subjects.subject(self, at: Int) -> Subject {
   require 0 <= at < @hashes.size
 
-  subject_in(@names, @retyped, @spellings, @sounds, @starts, at)
+  subject_in(@ids, @spellings, @unreadable_texts, @sounds, @starts, at)
 }
 
-pub simd fn Subjects.new(
-  take given: List<PreparedName>,
-  decoded: Decoded,
-  listed: [Listed],
-) -> Subjects {
+pub simd fn Subjects.new(given: [PreparedName], decoded: Decoded, listed: [Listed]) -> Subjects {
   from given, listed
   proved require every each in listed {
     0 <= each.at < given.size
@@ -99,59 +102,55 @@ pub simd fn Subjects.new(
     }
   }
 
-  var names = given, spellings = List<Str?>.filled(names.size, none)
+  var ids = given.map(name => name.person), spellings = List<Str?>.filled(given.size, none)
   for each in listed {
-    invariant every i in 0..names.size {
-      (old given)[i].person is none or names[i].person == (old given)[i].person
-    }
+    invariant every i in 0..given.size { given[i].person is none or ids[i] == given[i].person }
 
-    names[each.at].person = each.id
+    ids[each.at] = each.id
     spellings[each.at] = each.spelling
   }
 
   var sounds = List<Sound>.filled(decoded.letters.size + width, 0)
-  var starts = List<Size>.filled(names.size + 1, 0)
-  for at in 0..names.size {
+  var starts = List<Size>.filled(given.size + 1, 0)
+  for at in 0..given.size {
     starts[at + 1] = identity.write_identity(decoded, decoded.names[at], edit sounds, starts[at])
   }
 
-  var retyped = Map<Int, Text>()
-  for at, name in names {
-    if starts[at] == starts[at + 1] and reading.without_fathas_on_madda(name.arabic) is some(text) {
-      retyped[at] = text
+  unreadable_texts = List<Text>.filled_by(given.size, at => {
+    if starts[at] == starts[at + 1] {
+      reading.without_fathas_on_madda(given[at].arabic)
+    } else {
+      ""
     }
-  }
+  })
 
-  var hashes = List.filled(names.size, u64(0))
-  for at, name in names {
-    hashes[at] = if name.person is some(id) {
+  var hashes = List.filled(given.size, u64(0))
+  for at, person in ids {
+    hashes[at] = if person is some(id) {
       hash_of_person(id, spellings[at])
     } else if starts[at] == starts[at + 1] {
-      hashing.hash<arabic_span>(arabic_at(names, retyped, at))
+      hashing.hash<arabic_span>(unreadable_texts[at])
     } else {
       hash_of_keys(sounds[starts[at]..], starts[at + 1] - starts[at])
     }
   }
 
-  Subjects { names, retyped, spellings, sounds, starts, hashes }
+  Subjects { ids, spellings, unreadable_texts, sounds, starts, hashes }
 }
 
 pub inline fn Subjects.get(self, at: Int) -> Subject {
   claim 0 <= at < @hashes.size and result == @subject(at)
 
   Subject {
-    person: @names[at].person,
+    person: @ids[at],
     spelling: @spellings[at],
-    arabic: arabic_at(@names, @retyped, at),
     name: @sounds[@starts[at]..@starts[at + 1]],
+    unreadable_text: @unreadable_texts[at],
   }
 }
 
-inline fn arabic_at(names: [PreparedName], retyped: Map<Int, Text>, at: Int) -> Str {
-  if not retyped.is_empty() and retyped.get(at) is some(text) { text } else { names[at].arabic }
-}
-
-// A person's spellings all have different sizes.
+// A person's forms are different subjects, so they should have different hashes. Their spellings
+// all have different sizes, so the size does that without the cost of hashing the text.
 inline fn hash_of_person(id: Str, spelling: Str?) -> u64 {
   hashing.hash<latin_span>(id) +% hashing.scrambled(u64((spelling else "").size))
 }

@@ -3,23 +3,24 @@
 part of subjects
 
 spec fn subject_in(
-  names: [PreparedName],
-  retyped: Map<Int, Text>,
+  ids: [Str?],
   spellings: [Str?],
+  unreadable_texts: [Text],
   sounds: [Sound],
   starts: [Size],
   at: Int,
 ) -> Subject {
-  require 0 <= at < names.size,
-    spellings.size == names.size,
-    starts.size == names.size + 1,
+  require 0 <= at < ids.size,
+    spellings.size == ids.size,
+    unreadable_texts.size == ids.size,
+    starts.size == ids.size + 1,
     starts[at] <= starts[at + 1] <= sounds.size <= Size.max_items()
 
   Subject {
-    person: names[at].person,
+    person: ids[at],
     spelling: spellings[at],
-    arabic: if retyped.get(at) is some(text) { text } else { names[at].arabic },
     name: sounds[starts[at]..starts[at + 1]],
+    unreadable_text: unreadable_texts[at],
   }
 }
 

@@ -32,7 +32,7 @@ spec fn answer_for(parts: [Studied], name: Int) -> Answer {
 
 spec fn subject_for(parts: [Studied], name: Int) -> Subject {
   if not has_name(parts, name) {
-    return Subject { person: none, spelling: none, arabic: "", name: [] }
+    return Subject { person: none, spelling: none, name: [], unreadable_text: "" }
   }
 
   parts[name / part_size].subjects.subject(name % part_size)
