@@ -205,6 +205,8 @@ pub spec fn are_listed(listed: [Listed], names: [PreparedName], part: Part, coun
     }
 }
 
+// Gives each name its answer from the first of three steps that has one. It also returns the names
+// that are surely one listed person's.
 pub fn spell_part(style: Style, names: [PreparedName], decoded: Decoded) -> (Part, List<Listed>) {
   from style, names
   claim result.0.size() == names.size
@@ -216,20 +218,71 @@ pub fn spell_part(style: Style, names: [PreparedName], decoded: Decoded) -> (Par
 
   claim are_listed(result.1, names, result.0, names.size)
 
-  var block = Block.new(), part = Part(names.size), sure = List<Int>(), listed = List<Listed>()
+  var block = Block.new()
   draft = Draft(edit block, decoded, style.machines.pages)
+  var (part, listed, sure) = look_up(style.people, names, decoded, draft)
+  spec listed_only = part
+  spell_in_lanes(style, decoded, draft, sure, edit block, edit part)
+  spell_singly(style, names, proof_only(decoded), edit part)
+  prove part.fills_in(listed_only)
+  (part, listed)
+}
+
+// The list has had its say on the first `count` names, and nothing has overruled it.
+spec fn honors_list(
+  part: Part,
+  list: People,
+  names: [PreparedName],
+  decoded: Decoded,
+  count: Int,
+) -> Bool {
+  count <= names.size and count <= decoded.names.size and every at in 0..count {
+    honors_id(part.answer(at), list, names[at].person)
+      and if identity_of(decoded, decoded.names[at]) returns sounds {
+        honors(part.answer(at), list, names[at], sounds)
+      }
+  }
+}
+
+// No answer so far goes against the rules.
+spec fn keeps_to_rules(part: Part, rules: [Rule], decoded: Decoded, count: Int) -> Bool {
+  count <= decoded.names.size and every at in 0..count {
+    (part.answer(at) is :pending
+        or not decoded.has_names()
+        or follows_rules(part.answer(at), rules, decoded.name(at)))
+      and if part.answer(at) is :by_rules(_, _) { not decoded.name(at).is_empty() }
+  }
+}
+
+// Answers for the names that are, or might be, listed people's. It also returns those that are
+// surely one person's, and the positions of the unlisted ones that the lanes were sure of.
+fn look_up(
+  list: People,
+  names: [PreparedName],
+  decoded: Decoded,
+  draft: Draft,
+) -> (Part, List<Listed>, List<Int>) {
+  from list, names
+  proved require draft.names.size == decoded.names.size and every at in 0..decoded.names.size {
+    draft.names[at].is_of(decoded.symbols_of(decoded.names[at]))
+  }
+
+  claim result.0.size() == names.size and honors_list(result.0, list, names, decoded, names.size)
+  claim every at in 0..names.size {
+    result.0.answer(at) is :pending or result.0.answer(at).is_about_person()
+  }
+
+  claim are_listed(result.1, names, result.0, names.size)
+  claim every at in result.2 {
+    0 <= at < names.size and result.0.answer(at) is :pending and draft.names[at].is_sure
+  }
+
+  var part = Part(names.size), sure = List<Int>(), listed = List<Listed>()
   for at, name in names {
-    invariant part.size() == names.size and at <= decoded.names.size
+    invariant part.size() == names.size and honors_list(part, list, names, decoded, at)
     invariant every i in at..names.size { part.answer(i) is :pending }
     invariant every i in 0..at {
-      (part.answer(i) is :pending or part.answer(i).is_about_person())
-        and honors_id(part.answer(i), style.people, names[i].person)
-    }
-
-    invariant every i in 0..at {
-      if identity_of(decoded, decoded.names[i]) returns sounds {
-        honors(part.answer(i), style.people, names[i], sounds)
-      }
+      part.answer(i) is :pending or part.answer(i).is_about_person()
     }
 
     invariant every i in sure {
@@ -239,10 +292,10 @@ pub fn spell_part(style: Style, names: [PreparedName], decoded: Decoded) -> (Par
     invariant are_listed(listed, names, part, at)
 
     drafted = draft.names[at]
-    may_be_listed = drafted.size == 0 or style.people.may_have_fingerprint(drafted.fingerprint)
-    preference = name.preference(style.people, may_be_listed, decoded, at)
+    may_be_listed = drafted.size == 0 or list.may_have_fingerprint(drafted.fingerprint)
+    preference = name.preference(list, may_be_listed, decoded, at)
     prove if not may_be_listed and identity_of(decoded, decoded.names[at]) returns sounds {
-      not style.people.any_form_might_fit_but_for_kin(sounds)
+      not list.any_form_might_fit_but_for_kin(sounds)
     }
 
     match take preference {
@@ -255,7 +308,30 @@ pub fn spell_part(style: Style, names: [PreparedName], decoded: Decoded) -> (Par
     }
   }
 
-  spec listed_only = part
+  (part, listed, sure)
+}
+
+// Records the lanes' spellings of the names in `sure`, and has them flag those that plainly need a
+// vowel.
+fn spell_in_lanes(
+  style: Style,
+  decoded: Decoded,
+  draft: Draft,
+  sure: [Int],
+  edit block: Block,
+  edit part: Part,
+) {
+  proved require draft.is_for(decoded, style.machines.pages) and part.size() <= decoded.names.size
+  proved require every at in 0..part.size() {
+    part.answer(at) is :pending or part.answer(at).is_about_person()
+  }
+
+  proved require every at in sure {
+    part.answer(at) is :pending and draft.names.get(at) is some(name) and name.is_sure
+  }
+
+  claim part.fills_in(old part) and keeps_to_rules(part, style.speller.rules, decoded, part.size())
+
   draft.write(
     sure,
     style.machines.pages,
@@ -264,19 +340,18 @@ pub fn spell_part(style: Style, names: [PreparedName], decoded: Decoded) -> (Par
     proof_only(style.speller.rules),
   )
   draft.flag(edit block, decoded, style.machines, edit part, proof_only(style.speller.rules))
-  prove part.fills_in(listed_only)
-  prove every i in 0..names.size {
-    part.answer(i) is :pending
-      or not decoded.has_names()
-      or follows_rules(part.answer(i), style.speller.rules, decoded.name(i))
-  }
+}
 
-  prove every i in 0..names.size {
-    if part.answer(i) is :by_rules(_, _) { not decoded.name(i).is_empty() }
-  }
+// Has the speller spell or flag each name that's left.
+fn spell_singly(style: Style, names: [PreparedName], decoded: ProofOnly<Decoded>, edit part: Part) {
+  proved require part.size() == names.size
+    and honors_list(part, style.people, names, decoded, names.size)
+  proved require keeps_to_rules(part, style.speller.rules, decoded, names.size)
+  claim part.fills_in(old part)
+  claim every at in 0..names.size { is_right(part.answer(at), style, names[at], decoded, at) }
 
   for at, name in names {
-    invariant part.fills_in(listed_only)
+    invariant part.fills_in(old part)
     invariant every i in 0..names.size {
       if i < at or part.answer(i) is not :pending {
         is_right(part.answer(i), style, names[i], decoded, i)
@@ -288,6 +363,4 @@ pub fn spell_part(style: Style, names: [PreparedName], decoded: Decoded) -> (Par
       part.set_flagged(at, flag)
     }
   }
-
-  (part, listed)
 }
