@@ -53,33 +53,28 @@ pub fn differ(a: Subject, b: Subject) -> Bool {
 
 pub proof fn differing_is_mutual(a: Subject, b: Subject) { claim differ(a, b) == differ(b, a) }
 
+// All of a subject but its sounds. `person` is the id that the name was given or found to have.
+data Details { person: Str?, spelling: Str?, unreadable_text: Text }
+
 // The subjects of one part's names.
 pub type Subjects {
-  // The id that each name was given or found to have.
-  ids: List<Str?>,
-  spellings: List<Str?>,
-  // Each is empty if its name can be read.
-  unreadable_texts: List<Text>,
+  details: List<Details>,
   sounds: List<Sound>,
   // Where each name's sounds start, and then where the last ones end.
   starts: List<Size>,
   pub readonly hashes: List<u64>,
 }
-  claim @hashes.size == @ids.size
-    and @spellings.size == @ids.size
-    and @unreadable_texts.size == @ids.size
-    and @starts.size == @ids.size + 1
-  claim every at in 0..@ids.size { @starts[at] <= @starts[at + 1] <= @sounds.size }
+  claim @hashes.size == @details.size and @starts.size == @details.size + 1
+  claim every at in 0..@details.size { @starts[at] <= @starts[at + 1] <= @sounds.size }
   // Subjects that `are_same` have the same hash.
-  claim every at in 0..@ids.size {
-    @hashes[at]
-      == hash_of(subject_in(@ids, @spellings, @unreadable_texts, @sounds, @starts, at).key())
+  claim every at in 0..@details.size {
+    @hashes[at] == hash_of(subject_in(@details, @sounds, @starts, at).key())
   }
 
 pub spec fn Subjects.subject(self, at: Int) -> Subject {
   require 0 <= at < @hashes.size
 
-  subject_in(@ids, @spellings, @unreadable_texts, @sounds, @starts, at)
+  subject_in(@details, @sounds, @starts, at)
 }
 
 pub simd fn Subjects.new(given: [PreparedName], decoded: Decoded, listed: [Listed]) -> Subjects {
@@ -102,50 +97,53 @@ pub simd fn Subjects.new(given: [PreparedName], decoded: Decoded, listed: [Liste
     }
   }
 
-  var ids = given.map(name => name.person), spellings = List<Str?>.filled(given.size, none)
-  for each in listed {
-    invariant every i in 0..given.size { given[i].person is none or ids[i] == given[i].person }
-
-    ids[each.at] = each.id
-    spellings[each.at] = each.spelling
-  }
-
   var sounds = List<Sound>.filled(decoded.letters.size + width, 0)
   var starts = List<Size>.filled(given.size + 1, 0)
   for at in 0..given.size {
     starts[at + 1] = identity.write_identity(decoded, decoded.names[at], edit sounds, starts[at])
   }
 
-  unreadable_texts = List<Text>.filled_by(given.size, at => {
-    if starts[at] == starts[at + 1] {
+  var details = List.filled_by(given.size, at => Details {
+    person: given[at].person,
+    spelling: none,
+    unreadable_text: if starts[at] == starts[at + 1] {
       reading.without_fathas_on_madda(given[at].arabic)
     } else {
       ""
-    }
+    },
   })
 
+  for each in listed {
+    invariant every i in 0..given.size {
+      given[i].person is none or details[i].person == given[i].person
+    }
+
+    details[each.at].person = each.id
+    details[each.at].spelling = each.spelling
+  }
+
   var hashes = List.filled(given.size, u64(0))
-  for at, person in ids {
-    hashes[at] = if person is some(id) {
-      hash_of_person(id, spellings[at])
+  for at, each in details {
+    hashes[at] = if each.person is some(id) {
+      hash_of_person(id, each.spelling)
     } else if starts[at] == starts[at + 1] {
-      hashing.hash<arabic_span>(unreadable_texts[at])
+      hashing.hash<arabic_span>(each.unreadable_text)
     } else {
       hash_of_keys(sounds[starts[at]..], starts[at + 1] - starts[at])
     }
   }
 
-  Subjects { ids, spellings, unreadable_texts, sounds, starts, hashes }
+  Subjects { details, sounds, starts, hashes }
 }
 
 pub inline fn Subjects.get(self, at: Int) -> Subject {
   claim 0 <= at < @hashes.size and result == @subject(at)
 
   Subject {
-    person: @ids[at],
-    spelling: @spellings[at],
+    person: @details[at].person,
+    spelling: @details[at].spelling,
     name: @sounds[@starts[at]..@starts[at + 1]],
-    unreadable_text: @unreadable_texts[at],
+    unreadable_text: @details[at].unreadable_text,
   }
 }
 

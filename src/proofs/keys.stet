@@ -2,25 +2,16 @@
 
 part of subjects
 
-spec fn subject_in(
-  ids: [Str?],
-  spellings: [Str?],
-  unreadable_texts: [Text],
-  sounds: [Sound],
-  starts: [Size],
-  at: Int,
-) -> Subject {
-  require 0 <= at < ids.size,
-    spellings.size == ids.size,
-    unreadable_texts.size == ids.size,
-    starts.size == ids.size + 1,
+spec fn subject_in(details: [Details], sounds: [Sound], starts: [Size], at: Int) -> Subject {
+  require 0 <= at < details.size,
+    starts.size == details.size + 1,
     starts[at] <= starts[at + 1] <= sounds.size <= Size.max_items()
 
   Subject {
-    person: ids[at],
-    spelling: spellings[at],
+    person: details[at].person,
+    spelling: details[at].spelling,
     name: sounds[starts[at]..starts[at + 1]],
-    unreadable_text: unreadable_texts[at],
+    unreadable_text: details[at].unreadable_text,
   }
 }
 
