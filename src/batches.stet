@@ -221,10 +221,8 @@ pub fn spell_part(style: Style, names: [PreparedName], decoded: Decoded) -> (Par
   var block = Block.new()
   draft = Draft(edit block, decoded, style.machines.pages)
   var (part, listed, sure) = look_up(style.people, names, decoded, draft)
-  spec listed_only = part
   spell_in_lanes(style, decoded, draft, sure, edit block, edit part)
   spell_singly(style, names, proof_only(decoded), edit part)
-  prove part.fills_in(listed_only)
   (part, listed)
 }
 

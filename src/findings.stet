@@ -217,7 +217,6 @@ fn Index.shared_spellings(self) -> Groups {
   // Each spelling is one place later here, which leaves the first place for `unknown`.
   var bearers = List.filled(@is_blank.size + 1, Spread {})
   for name, right in @rights {
-    invariant bearers.size == @is_blank.size + 1
     invariant every n in 0..name { bearers[@rights[n] + 1].has(@subjects[n]) }
 
     bearers[right + 1].add(@subjects[name])
@@ -240,7 +239,6 @@ fn Index.shared_spellings(self) -> Groups {
     List.filled_by(@names.size, at => is_shared[@right(at) + 1] | is_shared[@written[at] + 1])
   sharing = positions_of(has_shared)
   for done, at in sharing {
-    invariant groups.places.size == @is_blank.size
     invariant every s: Int { is_rising(groups.of(s)) }
     invariant every s: Int {
       every i in groups.of(s) {

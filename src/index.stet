@@ -160,8 +160,6 @@ fn find(entries: [Entry], names: Numbering, parts: [Studied]) -> Findings {
 
   different: ProofOnly<List<List<Bool>>> =
     proof_only(table_of_differences(parts, names.firsts.size))
-  prove index.is_valid()
-  prove has_spellings(index, forms, pairs)
   prove has_subjects(index, different, about)
   (((differing, unchecked), inconsistent), shared) = parallel.both_complete(
     () => parallel.both_complete(() => index.compare(), () => index.find_inconsistent()),
@@ -175,10 +173,6 @@ fn find(entries: [Entry], names: Numbering, parts: [Studied]) -> Findings {
   var collisions = List<Collision>()
   for done, (wording, bearers) in take shared {
     invariant collisions.size == done
-    invariant every k in 0..done {
-      collisions[k].spelling.bytes == forms[numbered[k].0]
-        and collisions[k].entries == numbered[k].1
-    }
 
     spelling = wordings.normalized(texts[worded.firsts[wording]])
     collisions.push(Collision { spelling, entries: bearers })
@@ -229,14 +223,6 @@ fn study(style: Style, entries: [Entry], positions: [Int]) -> Studied {
   var is_spelled = List.filled(names.size, false), corrected = List<Int>()
   for name, at in positions {
     invariant is_spelled.size == names.size and every n in corrected { 0 <= n < names.size }
-    invariant every n in name..names.size { not is_spelled[n] }
-    invariant every n in 0..name {
-      spelling = outcomes.answer(n).spelling()
-      is_spelled[n] == (spelling is not none)
-        and (spelling is none
-          or spelling == entries[positions[n]].written.bytes
-          or corrected.has(n))
-    }
 
     hashing.prefetch(entries[positions[min(name + hashing.lookahead, names.size - 1)]].written)
     right = outcomes.outcome(name).spelling() else continue

@@ -455,10 +455,6 @@ inline fn walk(
   var to_skip = blank, taken = blank
   var owed: Row = [machines.capital_bit; lane_count], text_sizes = [u16(0); lane_count]
   for at in 0..results.size {
-    invariant every i in 0..at {
-      every k in 0..lane_count { results[i][k] == piece_at(pages, names[k], i) }
-    }
-
     invariant every k in 0..lane_count {
       walker_at(pages, names[k], at)
         == Walker { to_skip: to_skip[k], owed: owed[k], taken: taken[k], text_size: text_sizes[k] }

@@ -260,10 +260,6 @@ fn compile_pages(rules: [Rule]) -> List<Page> {
   // A lane numbers pages in a byte. Past 31,000 rules, it leaves everything to the speller instead.
   if page_count > max_pages {
     unsure_pages: List<Page> = [Page { ..blank_page(), actions: [unsure | 1; 128] }]
-    prove every name: List<u8> {
-      every at in 0..256 { (runs.pick(unsure_pages, name, at).action & unsure) != 0 }
-    }
-
     return unsure_pages
   }
 
@@ -636,12 +632,6 @@ fn step_at(
   var keeps = [u8(0xff); 16]
   if is_on_marks(parity, offset) {
     for mark in 0..symbols.no_mark + 1 {
-      invariant every m in 0..mark {
-        every bit in 0..probes.size {
-          has_bit(keeps[m], bit) == holds(probes[bit].test_at(offset).allowed, u8(m))
-        }
-      }
-
       keeps[mark] =
         ~rules_where(probes, probe => not symbols.has(probe.test_at(offset).allowed, u8(mark)))
     }

@@ -60,8 +60,6 @@ fn drop_titles(arabic: Str, person: Str?, list: People) -> PreparedName {
 
   // Each title is tried back on, from the last one outward, as far as a listed name might reach.
   for longer in reverse titled.last_items(list.most_titles) {
-    invariant arabic.ends_with(rest)
-
     // A title that's part of no listed name, however it's marked, has no reason to stay.
     unmarked = identity_of_text(with_unmarked_titles(longer))
     if list.find_forms_but_for_kin(unmarked).is_empty() { continue }

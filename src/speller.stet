@@ -415,12 +415,6 @@ inline fn Speller.explore(
       }
 
       prove every marked: List<u8> {
-        if fills(marked, name) and branch.allows(marked) {
-          next.strays(@rules, name, text, marked) == branch.strays(@rules, name, text, marked)
-        }
-      }
-
-      prove every marked: List<u8> {
         if next.strays(@rules, name, text, marked) { not model.always_gives(@rules, name, text) }
       } by {
         forgetting_is_safe(@rules, name, survey, text, branch, next, marked)

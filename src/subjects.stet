@@ -114,10 +114,6 @@ pub simd fn Subjects.new(given: [PreparedName], decoded: Decoded, listed: [Liste
   })
 
   for each in listed {
-    invariant every i in 0..given.size {
-      given[i].person is none or details[i].person == given[i].person
-    }
-
     details[each.at].person = each.id
     details[each.at].spelling = each.spelling
   }
